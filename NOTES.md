@@ -1,0 +1,16 @@
+# Notes
+
+## Open questions about the spec
+- **What is "available capacity"?** We count the running machines, and the stopped ones that would be allowed to start in that hour. The time that a start takes isn't modeled. Only capacity counts, so a spare counts even if the demand is below the lowest load in its table.
+- **Should the planner spend power to keep an hour protected?** The spec only asks for the check, so it doesn't. Stopping a machine can leave the hours of its rest unprotected, and the plan marks them so.
+- **What if demand is below what a machine's table covers?** Surplus cooling would break the balance, and a lower load would extend the table, so the machine doesn't run, even if that leaves a shortfall. Nor is it started if such an hour falls in its minimum run. A machine that can idle should have a point at 0 kW.
+- **What if a machine that's already running can't finish its minimum run?** Maintenance, the weather or a low demand may be in the way. Every plan would then break a rule, so the call fails, and names the hour. Which rule gives way is the engineers' choice.
+- **How many is "a handful"?** Up to eight. The work doubles or triples with each machine.
+
+## Rules that must always hold
+1. **Every kilowatt is accounted for.** In each hour, the machines' loads plus the declared shortfall equal the demand, in whole kilowatts, and none of them is negative.
+2. **No machine is stopped or restarted too soon.** That includes a run or a rest that began before the plan.
+3. **No machine is run outside its table,** in load or in outdoor temperature, and no power or capacity figure comes from outside it.
+4. **No machine is run, or counted on as a spare, during its maintenance.**
+5. **A protected hour survives the loss of any one machine.** What's still available covers the whole demand.
+6. **Cooling is never given up to save power.** A plan that's marked optimal has the least shortfall that the rules allow, and then the least energy plus start costs.
