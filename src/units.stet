@@ -1,0 +1,11 @@
+// The quantities that cross the library's boundary. Their ranges are far beyond any real plant's,
+// and keep the arithmetic inside 64 bits.
+
+// Cooling, up to a gigawatt.
+pub type Kilowatts = Int where 0 <= it <= 1_000_000
+
+// Electric power, up to a gigawatt.
+pub type Watts = Int where 0 <= it <= 1_000_000_000
+
+// Tenths of a degree Celsius, so 215 is 21.5 degrees.
+pub type Temperature = Int where -1000 <= it <= 1000
