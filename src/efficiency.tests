@@ -1,6 +1,4 @@
-fn points(pairs: [(Kilowatts, Watts)]) -> List<Point> {
-  pairs.map(((load_kw, power_w)) => Point { load_kw, power_w })
-}
+import ./samples { points }
 
 // This machine loses range at both ends as the weather gets hot.
 const rows: List<Row> = [

@@ -9,3 +9,9 @@ pub type Watts = Int where 0 <= it <= 1_000_000_000
 
 // Tenths of a degree Celsius, so 215 is 21.5 degrees.
 pub type Temperature = Int where -1000 <= it <= 1000
+
+// Electric energy, up to a gigawatt-hour.
+pub type WattHours = Int where 0 <= it <= 1_000_000_000
+
+// A length of time, up to about a century.
+pub type Hours = Int where 0 <= it <= 1_000_000
