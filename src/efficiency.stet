@@ -16,6 +16,9 @@ pub fn loads_rise(points: [Point]) -> Bool {
   points.size > 0 and every i in 1..points.size { points[i - 1].load_kw < points[i].load_kw }
 }
 
+// The curve of a machine that's stopped.
+pub fn Curve.stopped() -> Curve { Curve { points: [Point { load_kw: 0, power_w: 0 }] } }
+
 pub fn Curve.min_kw(self) -> Kilowatts { @points[0].load_kw }
 pub fn Curve.capacity_kw(self) -> Kilowatts { @points[@points.size - 1].load_kw }
 

@@ -1,0 +1,149 @@
+// Turns one hour's lineup into its part of the plan: loads, power and reserve.
+
+import ./efficiency { Curve, curve_at }
+import ./machine { Machine, State }
+import ./sharing { share }
+import ./units { Kilowatts, Temperature, WattHours, Watts }
+
+// One hour of the forecast.
+pub data Hour { demand_kw: Kilowatts, outdoor: Temperature }
+
+// What a machine does in an hour. One that's stopped has the first status that applies.
+pub type Status =
+  | running
+  | in_maintenance
+  // Its table has no data for the weather.
+  | outside_table
+  // It hasn't finished its minimum rest.
+  | resting
+  // A minimum run wouldn't end before its maintenance.
+  | maintenance_due
+  // It could be started if another machine were lost.
+  | standby
+
+// One machine's part in one hour.
+pub data Assignment {
+  status: Status,
+  is_starting: Bool,
+  // How long it has been running, or stopped, by the end of this hour.
+  hours_in_state: Size,
+  load_kw: Kilowatts,
+  power_w: Watts,
+  // Its start cost if it's starting, and otherwise 0.
+  start_cost_wh: WattHours,
+  // Its capacity in this weather if it's running or on standby, and otherwise 0.
+  available_kw: Kilowatts,
+}
+
+pub data HourPlan {
+  // One for each machine, in the order that they were given.
+  assignments: List<Assignment>,
+  cooling_kw: Kilowatts,
+  // The demand that isn't met.
+  shortfall_kw: Kilowatts,
+  power_w: Int,
+  // The capacity of the machines that are running.
+  running_kw: Int,
+  // The capacity of the machines that are running or on standby.
+  available_kw: Int,
+  // What's available beyond the demand once the largest machine is lost. It may be negative.
+  reserve_kw: Int,
+  // Whether the demand is met, and the reserve isn't negative.
+  is_protected: Bool,
+}
+
+pub fn Assignment.state(self) -> State {
+  State { is_running: @status is :running, hours: @hours_in_state }
+}
+
+// Plans hour number `at`, in which the machines pass from the states `before` to running or not as
+// `lineup` says. The search chose the lineup, so this panics if it breaks a rule.
+pub fn plan_hour(
+  machines: [Machine],
+  before: [State],
+  lineup: [Bool],
+  at: Size,
+  hour: Hour,
+) -> HourPlan {
+  require before.size == machines.size, lineup.size == machines.size
+
+  curves = List.filled_by(machines.size, m => working_curve(machines[m], lineup[m], at, hour))
+  loads = share(curves, hour.demand_kw)
+
+  var assignments = List<Assignment>()
+  for m, machine in machines {
+    assignments.push(assign(machine, before[m], lineup[m], at, hour, curves[m], loads[m]))
+  }
+
+  add_up(assignments, hour.demand_kw)
+}
+
+fn working_curve(machine: Machine, is_running: Bool, at: Size, hour: Hour) -> Curve {
+  if not is_running { return Curve.stopped() }
+  if machine.is_in_maintenance(at) { panic("a lineup has a machine that's in maintenance") }
+  curve_at(machine.rows, hour.outdoor) else panic("a lineup has a machine with no data")
+}
+
+fn assign(
+  machine: Machine,
+  before: State,
+  is_running: Bool,
+  at: Size,
+  hour: Hour,
+  curve: Curve,
+  load_kw: Kilowatts,
+) -> Assignment {
+  if is_running != before.is_running and machine.hours_held(before) > 0 {
+    panic("a lineup starts or stops a machine too soon")
+  }
+
+  after = before.after_hour(is_running)
+  is_starting = is_running and not before.is_running
+  (status, available_kw) = if is_running {
+    (Status.running, curve.capacity_kw())
+  } else {
+    readiness(machine, after.hours - 1, at, hour)
+  }
+
+  Assignment {
+    status,
+    is_starting,
+    hours_in_state: after.hours,
+    load_kw,
+    power_w: curve.power_at(load_kw),
+    start_cost_wh: if is_starting { machine.start_cost_wh } else { 0 },
+    available_kw,
+  }
+}
+
+// Returns the status of a stopped machine, and the capacity that it could offer. The loss that it
+// covers may come as the hour begins, so only rest before the hour counts.
+fn readiness(machine: Machine, hours_rested: Int, at: Size, hour: Hour) -> (Status, Kilowatts) {
+  if machine.is_in_maintenance(at) { return (:in_maintenance, 0) }
+  curve = curve_at(machine.rows, hour.outdoor) else return (:outside_table, 0)
+  if hours_rested < machine.min_rest_hours { return (:resting, 0) }
+  if not machine.has_time_to_run(at) { return (:maintenance_due, 0) }
+  (:standby, curve.capacity_kw())
+}
+
+fn add_up(take assignments: List<Assignment>, demand_kw: Kilowatts) -> HourPlan {
+  cooling_kw = assignments.sum(each => each.load_kw)
+  available_kw = assignments.sum(each => each.available_kw)
+  largest_kw = assignments.map(each => each.available_kw).max() else 0
+  reserve_kw = available_kw - largest_kw - demand_kw
+
+  HourPlan {
+    cooling_kw,
+    shortfall_kw: demand_kw - cooling_kw,
+    power_w: assignments.sum(each => each.power_w),
+    running_kw: assignments.sum(each => if each.status is :running {
+      each.available_kw
+    } else {
+      0
+    }),
+    available_kw,
+    reserve_kw,
+    is_protected: cooling_kw == demand_kw and reserve_kw >= 0,
+    assignments,
+  }
+}

@@ -1,0 +1,63 @@
+import ./efficiency { Row }
+import ./samples { machine_with, period, points }
+
+const large = machine_with([(200, 30_000), (1000, 150_000)])
+const small = machine_with([(100, 20_000), (600, 120_000)])
+
+fn first_hour(machines: [Machine], lineup: [Bool], demand_kw: Kilowatts) -> HourPlan {
+  before = machines.map(machine => machine.first_state())
+  plan_hour(machines, before, lineup, 0, Hour { demand_kw, outdoor: 200 })
+}
+
+test "an hour is itemized by machine" {
+  machines = [Machine { ..large, is_running: true }, Machine { ..small, start_cost_wh: 700 }, small]
+  planned = first_hour(machines, [true, true, false], 1150)
+  expect planned.assignments.map(a => (a.status, a.load_kw, a.power_w, a.available_kw))
+    == [(:running, 1000, 150_000, 1000), (:running, 150, 30_000, 600), (:standby, 0, 0, 600)]
+  expect planned.assignments.map(a => (a.is_starting, a.start_cost_wh, a.hours_in_state))
+    == [(false, 0, 101), (true, 700, 1), (false, 0, 101)]
+  expect (planned.cooling_kw, planned.shortfall_kw, planned.power_w) == (1150, 0, 180_000)
+  expect (planned.running_kw, planned.available_kw, planned.reserve_kw) == (1600, 2200, 50)
+}
+
+test "protection ends at the first kilowatt that the largest loss would leave uncovered" {
+  lineup = [true, true, false]
+  expect first_hour([large, small, small], lineup, 1200).is_protected
+  planned = first_hour([large, small, small], lineup, 1201)
+  expect not planned.is_protected and planned.reserve_kw == -1 and planned.shortfall_kw == 0
+}
+
+test "one machine can't protect itself, but a twin can" {
+  expect not first_hour([large], [true], 200).is_protected
+  expect first_hour([large, large], [true, false], 1000).is_protected
+}
+
+test "an hour with a shortfall isn't protected, whatever is on standby" {
+  planned = first_hour([large, large], [false, false], 50)
+  expect planned.shortfall_kw == 50 and planned.reserve_kw == 950 and not planned.is_protected
+}
+
+test "a machine that couldn't be started is no spare" {
+  for (spare, status) in [
+    (Machine { ..large, maintenance: [period(0, 1)] }, Status.in_maintenance),
+    (Machine { ..large, rows: large.rows[..1] }, Status.outside_table),
+    (Machine { ..large, min_rest_hours: 3, hours_in_state: 2 }, Status.resting),
+    (Machine { ..large, min_rest_hours: 1, is_running: true }, Status.resting),
+    (Machine { ..large, min_run_hours: 3, maintenance: [period(2, 4)] }, Status.maintenance_due),
+  ] {
+    planned = first_hour([large, spare], [true, false], 500)
+    expect planned.assignments[1].status == status and planned.available_kw == 1000
+    expect not planned.is_protected
+  }
+}
+
+test "a machine is a spare as soon as it has rested" {
+  rested = Machine { ..large, min_rest_hours: 3, hours_in_state: 3 }
+  expect first_hour([large, rested], [true, false], 500).is_protected
+}
+
+test "a spare counts for its capacity in the hour's weather" {
+  hot = Row { outdoor: 400, points: points([(200, 40_000), (700, 160_000)]) }
+  derated = Machine { ..large, rows: [large.rows[0], hot] }
+  expect first_hour([large, derated], [true, false], 800).reserve_kw == -100
+}
