@@ -1,12 +1,14 @@
 // Small ways to describe machines, for the other tests.
 
-import ./efficiency { Point, Row }
+import ./efficiency { Curve, Point, Row }
 import ./machine { Machine, Period }
 import ./units { Kilowatts, Watts }
 
 pub fn points(pairs: [(Kilowatts, Watts)]) -> List<Point> {
   pairs.map(((load_kw, power_w)) => Point { load_kw, power_w })
 }
+
+pub fn curve_of(pairs: [(Kilowatts, Watts)]) -> Curve { Curve { points: points(pairs) } }
 
 pub fn period(from_hour: Int, until_hour: Int) -> Period { Period { from_hour, until_hour } }
 
@@ -22,4 +24,29 @@ pub fn machine_with(pairs: [(Kilowatts, Watts)]) -> Machine {
     is_running: false,
     hours_in_state: 100,
   }
+}
+
+// Any small curve: it may be concave, flat or falling, or have only one point.
+pub type Small = Int where 0 <= it <= 7
+pub type Power = Int where 0 <= it <= 60
+pub data Sketch { min_kw: Small, power_w: Power, steps: Steps }
+pub type Steps = List<(Small, Power)> where it.size <= 3
+
+pub fn Sketch.curve(self) -> Curve {
+  var pairs: List<(Kilowatts, Watts)> = [(@min_kw, @power_w)]
+  for at, (step, power_w) in @steps { pairs.push((pairs[at].0 + step + 1, power_w)) }
+  curve_of(pairs)
+}
+
+// Tries every way to split the load.
+pub fn least_power_by_trial(curves: [Curve], load_kw: Int) -> Int? {
+  first = curves.first() else return if load_kw == 0 { 0 } else { none }
+  var powers = List<Int>()
+  for kw in first.min_kw()..=min(first.capacity_kw(), load_kw) {
+    if least_power_by_trial(curves[1..], load_kw - kw) is some(rest) {
+      powers.push(first.power_at(kw) + rest)
+    }
+  }
+
+  powers.min()
 }

@@ -46,6 +46,20 @@ pub fn Group.plus(self, curve: Curve) -> Group? {
   Group { limit_kw: @limit_kw, min_kw, least_power_w }
 }
 
+// Returns the most that two groups can carry within the limit, and the least power for that. It's
+// none if their lowest loads add up to over the limit.
+pub fn Group.best_with(self, other: Group) -> (Int, Int)? {
+  total_kw = min(@max_kw() + other.max_kw(), @limit_kw)
+  if @min_kw + other.min_kw > total_kw { return none }
+
+  var power_w = Int.max_value()
+  for kw in max(@min_kw, total_kw - other.max_kw())..=min(@max_kw(), total_kw - other.min_kw) {
+    power_w = min(power_w, @power_at(kw) + other.power_at(total_kw - kw))
+  }
+
+  (total_kw, power_w)
+}
+
 // Lowers each `least[total]` to the best split of `total` between `others[taken]` and a machine
 // that's `total - taken` along the segment.
 //

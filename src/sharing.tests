@@ -1,7 +1,4 @@
-import ./samples { points }
-import ./units { Watts }
-
-fn curve_of(pairs: [(Kilowatts, Watts)]) -> Curve { Curve { points: points(pairs) } }
+import ./samples { Sketch, curve_of, least_power_by_trial }
 
 const convex = curve_of([(200, 30_000), (600, 70_000), (1000, 150_000)])
 
@@ -28,32 +25,8 @@ test "machines that can't carry the demand all run at capacity" {
   expect share([], 5000) == []
 }
 
-// Any small curve: it may be concave, flat or falling, or have only one point.
-type Small = Int where 0 <= it <= 7
-type Power = Int where 0 <= it <= 60
-data Sketch { min_kw: Small, power_w: Power, steps: Steps }
-type Steps = List<(Small, Power)> where it.size <= 3
 type Sketches = List<Sketch> where it.size <= 4
 type Demand = Int where 0 <= it <= 50
-
-fn Sketch.curve(self) -> Curve {
-  var pairs: List<(Kilowatts, Watts)> = [(@min_kw, @power_w)]
-  for at, (step, power_w) in @steps { pairs.push((pairs[at].0 + step + 1, power_w)) }
-  curve_of(pairs)
-}
-
-// Tries every way to split the load.
-fn least_power_by_trial(curves: [Curve], load_kw: Int) -> Int? {
-  first = curves.first() else return if load_kw == 0 { 0 } else { none }
-  var powers = List<Int>()
-  for kw in first.min_kw()..=min(first.capacity_kw(), load_kw) {
-    if least_power_by_trial(curves[1..], load_kw - kw) is some(rest) {
-      powers.push(first.power_at(kw) + rest)
-    }
-  }
-
-  powers.min()
-}
 
 test "no other split takes less power" (sketches: Sketches, above_minimum: Demand) {
   curves = sketches.map(sketch => sketch.curve())

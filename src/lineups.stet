@@ -1,0 +1,49 @@
+// Prices every lineup that could run in an hour, taking each hour by itself.
+
+import ./cost { Cost }
+import ./efficiency { Curve, curve_at }
+import ./hourly { Hour }
+import ./machine { Machine }
+import ./sharing { Group }
+import ./units { Kilowatts }
+
+// The most machines in a plant. The work grows exponentially with their number.
+export const max_machines = 8
+
+// A set of machines, in which machine m is bit m.
+pub type Lineup = Int
+
+pub fn only(machine: Int) -> Lineup { 1 << machine }
+pub fn includes(lineup: Lineup, machine: Int) -> Bool { (lineup & only(machine)) != 0 }
+
+// Returns the cost of running each lineup in hour number `at`, apart from starts. It's none for a
+// lineup with a machine that can't run then, or whose lowest loads add up to more than the demand.
+pub fn price_lineups(machines: [Machine], at: Size, hour: Hour) -> List<Cost?> {
+  curves: List<Curve?> = machines.map(machine => {
+    if machine.is_in_maintenance(at) { none } else { curve_at(machine.rows, hour.outdoor) }
+  })
+
+  // Joining two groups for one demand is far cheaper than building a group, so each lineup is a
+  // group from one half of the plant and a group from the other.
+  half = machines.size / 2
+  lower = all_groups(curves[..half], hour.demand_kw)
+  upper = all_groups(curves[half..], hour.demand_kw)
+  List.filled_by(only(machines.size), lineup => {
+    price(lower[lineup % lower.size], upper[lineup / lower.size], hour.demand_kw)
+  })
+}
+
+// Returns the group for each lineup of these machines, or none for one that can't run.
+fn all_groups(curves: [Curve?], demand_kw: Kilowatts) -> List<Group?> {
+  var groups: List<Group?> = [Group(demand_kw)]
+  for curve in curves {
+    groups.append(groups.map(group => (try group).plus(try curve)))
+  }
+
+  groups
+}
+
+fn price(lower: Group?, upper: Group?, demand_kw: Kilowatts) -> Cost? {
+  (cooling_kw, power_w) = try (try lower).best_with(try upper)
+  Cost { shortfall_kwh: demand_kw - cooling_kw, energy_wh: power_w }
+}
