@@ -1,0 +1,55 @@
+import ./hourly { Hour }
+import ./lineups { price_lineups }
+import ./samples { machine_with, period }
+import ./units { Kilowatts }
+
+// At 300 kW the small machine draws 10 kW less than the large one. Only the large one can carry
+// 900 kW.
+const large = Machine { ..machine_with([(200, 60_000), (1000, 140_000)]), is_running: true }
+const small = machine_with([(100, 20_000), (400, 80_000)])
+
+fn lineups_for(machines: [Machine], demands: [Kilowatts]) -> List<Lineup> {
+  prices = List.filled_by(demands.size, at => {
+    price_lineups(machines, at, Hour { demand_kw: demands[at], outdoor: 200 })
+  })
+
+  choose_lineups(machines, prices)
+}
+
+const dip: List<Kilowatts> = [900, 300, 300, 900]
+
+test "a machine stops for a dip only if that saves more than its restart costs" {
+  expect lineups_for([Machine { ..large, start_cost_wh: 19_999 }, small], dip) == [1, 2, 2, 1]
+  expect lineups_for([Machine { ..large, start_cost_wh: 20_000 }, small], dip) == [1, 1, 1, 1]
+}
+
+test "a machine isn't stopped if it would still be resting when it's needed" {
+  expect lineups_for([Machine { ..large, min_rest_hours: 2 }, small], dip) == [1, 2, 2, 1]
+  expect lineups_for([Machine { ..large, min_rest_hours: 3 }, small], dip) == [1, 1, 1, 1]
+}
+
+test "a machine finishes the run or the rest that it's in as the plan begins" {
+  started = Machine { ..large, min_run_hours: 3, hours_in_state: 1 }
+  expect lineups_for([started, small], [300, 300, 300]) == [1, 1, 2]
+  stopped = Machine { ..small, min_rest_hours: 3, hours_in_state: 2 }
+  expect lineups_for([large, stopped], [300, 300, 300]) == [1, 2, 2]
+}
+
+test "a machine isn't started if its minimum run would outlast the demand" {
+  expect lineups_for([Machine { ..small, min_run_hours: 2 }], [300, 0, 300, 300, 0])
+    == [0, 0, 1, 1, 0]
+}
+
+test "a machine starts early to finish its run before maintenance" {
+  due = Machine { ..small, min_run_hours: 3, maintenance: [period(3, 9)] }
+  expect lineups_for([large, due], [900, 900, 1300, 900]) == [3, 3, 3, 1]
+}
+
+test "a machine isn't started if its run would meet maintenance after the plan's end" {
+  due = Machine { ..small, min_run_hours: 3, maintenance: [period(2, 9)] }
+  expect lineups_for([large, due], [300]) == [1]
+}
+
+test "twins aren't swapped for nothing" {
+  expect lineups_for([Machine { ..large, is_running: false }, large], [500, 500]) == [2, 2]
+}
