@@ -1,0 +1,197 @@
+// Compares the planner with a model that tries every schedule and every split of the load. The
+// model is written from the rules, and calls none of the planner's code.
+
+import random
+import ../chiller { Plan, plan }
+import ../src/efficiency { Point, Row }
+import ../src/hourly { Hour }
+import ../src/machine { Machine, Period }
+
+// Every power is a multiple of 48, points are at most 4 kW apart and rows are 4 tenths of a degree
+// apart. So interpolation is exact, and the model needs no rounding.
+fn random_row(edit rng: random.Rng, outdoor: Int) -> Row {
+  var points = List<Point>(), load_kw = rng.below(3)
+  for _ in 0..1 + rng.below(3) {
+    points.push(Point { load_kw, power_w: 48 * (load_kw + rng.below(6)) })
+    load_kw += 1 + rng.below(4)
+  }
+
+  Row { outdoor, points }
+}
+
+fn random_machine(edit rng: random.Rng) -> Machine {
+  from_hour = rng.below(12) - 2
+  Machine {
+    rows: [random_row(edit rng, 0), random_row(edit rng, 4), random_row(edit rng, 8)],
+    min_run_hours: rng.below(5),
+    min_rest_hours: rng.below(5),
+    start_cost_wh: 24 * rng.below(5),
+    maintenance: [Period { from_hour, until_hour: from_hour + rng.below(3) }],
+    is_running: rng.below(2) == 0,
+    hours_in_state: rng.below(6),
+  }
+}
+
+fn random_hour(edit rng: random.Rng) -> Hour {
+  outdoor = if rng.below(12) == 0 { 10 * rng.below(2) - 1 } else { rng.below(9) }
+  Hour { demand_kw: rng.below(13), outdoor }
+}
+
+fn power_in_row(row: Row, kw: Int) -> Int? {
+  a = try row.points.last_where(point => point.load_kw <= kw)
+  b = try row.points.first_where(point => point.load_kw >= kw)
+  if a == b { return a.power_w }
+  (a.power_w * (b.load_kw - kw) + b.power_w * (kw - a.load_kw)) / (b.load_kw - a.load_kw)
+}
+
+fn power(machine: Machine, outdoor: Int, kw: Int) -> Int? {
+  a = try machine.rows.last_where(row => row.outdoor <= outdoor)
+  b = try machine.rows.first_where(row => row.outdoor >= outdoor)
+  (in_a, in_b) = (try power_in_row(a, kw), try power_in_row(b, kw))
+  if a == b { return in_a }
+  (in_a * (b.outdoor - outdoor) + in_b * (outdoor - a.outdoor)) / (b.outdoor - a.outdoor)
+}
+
+fn is_out(machine: Machine, at: Int) -> Bool {
+  machine.maintenance.any(period => period.from_hour <= at and at < period.until_hour)
+}
+
+// A schedule says whether one machine runs in each hour. This returns its number of starts, or none
+// if it breaks a rule.
+fn count_starts(machine: Machine, schedule: [Bool]) -> Int? {
+  var was_running = machine.is_running, since = -machine.hours_in_state, starts = 0
+  for at, is_running in schedule {
+    if is_running and is_out(machine, at) { return none }
+    if is_running == was_running { continue }
+    if at - since < if was_running { machine.min_run_hours } else { machine.min_rest_hours } {
+      return none
+    }
+
+    if is_running {
+      if any later in at..at + machine.min_run_hours { is_out(machine, later) } { return none }
+      starts += 1
+    }
+
+    (was_running, since) = (is_running, at)
+  }
+
+  starts
+}
+
+// Returns the least (shortfall, power) that these machines can reach if they all run.
+fn best_split(running: [Machine], outdoor: Int, demand_kw: Int) -> (Int, Int)? {
+  first = running.first() else return (demand_kw, 0)
+  var options = List<(Int, Int)>()
+  for kw in 0..=demand_kw {
+    own = power(first, outdoor, kw) else continue
+    (shortfall, others) = best_split(running[1..], outdoor, demand_kw - kw) else continue
+    options.push((shortfall, own + others))
+  }
+
+  options.min()
+}
+
+fn bits(number: Int, count: Size) -> List<Bool> {
+  List.filled_by(count, at => (number >> at) % 2 == 1)
+}
+
+// Returns the least (shortfall, energy with start costs, starts) of any plan.
+fn best_by_trial(machines: [Machine], hours: [Hour]) -> (Int, Int, Int)? {
+  splits = hours.map(hour => List.filled_by(1 << machines.size, set => {
+    var running = List<Machine>()
+    for m, is_in in bits(set, machines.size) {
+      if is_in { running.push(machines[m]) }
+    }
+
+    best_split(running, hour.outdoor, hour.demand_kw)
+  }))
+
+  // Each option has the set that runs in each hour, the cost of its starts, and their number.
+  var options: List<(List<Int>, Int, Int)> = [(List.filled(hours.size, 0), 0, 0)]
+  for m, machine in machines {
+    var wider = List<(List<Int>, Int, Int)>()
+    for number in 0..1 << hours.size {
+      schedule = bits(number, hours.size)
+      starts = count_starts(machine, schedule) else continue
+      for (sets, cost, count) in options {
+        joined = List.filled_by(hours.size, at => sets[at] + (Int(schedule[at]) << m))
+        wider.push((joined, cost + starts * machine.start_cost_wh, count + starts))
+      }
+    }
+
+    options = wider
+  }
+
+  options
+    .filter_map(((sets, cost, count)) => {
+      var shortfall = 0, energy = cost
+      for at, set in sets {
+        split = try splits[at][set]
+        (shortfall, energy) = (shortfall + split.0, energy + split.1)
+      }
+
+      (shortfall, energy, count)
+    })
+    .min()
+}
+
+fn cost_of(planned: Plan) -> (Int, Int, Int) {
+  starts = planned.hours.sum(hour => hour.assignments.count(each => each.is_starting))
+  (planned.shortfall_kwh, planned.energy_wh + planned.start_cost_wh, starts)
+}
+
+// What a machine could carry in an hour: it either runs, or could have been started then.
+fn available_kw(machine: Machine, schedule: [Bool], at: Size, hour: Hour) -> Int {
+  if not schedule[at] {
+    had_run = if at == 0 { machine.is_running } else { schedule[at - 1] }
+    if had_run and machine.min_rest_hours > 0 { return 0 }
+    if any later in at..at + machine.min_run_hours { is_out(machine, later) } { return 0 }
+    if count_starts(machine, schedule[..at] + [true]) is none { return 0 }
+  }
+
+  for kw in reverse 0..12 {
+    if power(machine, hour.outdoor, kw) is not none { return kw }
+  }
+
+  0
+}
+
+fn expect_lawful(machines: [Machine], hours: [Hour], planned: Plan) {
+  schedules = List.filled_by(
+    machines.size,
+    m => planned.hours.map(hour => hour.assignments[m].status is :running),
+  )
+  for m, machine in machines { expect count_starts(machine, schedules[m]) is not none }
+
+  for at, hour in hours {
+    actual = planned.hours[at]
+    expect actual.assignments.sum(each => each.load_kw) + actual.shortfall_kw == hour.demand_kw
+    for m, each in actual.assignments {
+      if schedules[m][at] {
+        expect each.power_w == power(machines[m], hour.outdoor, each.load_kw)
+      } else {
+        expect each.load_kw == 0 and each.power_w == 0
+      }
+    }
+
+    offers = List.filled_by(machines.size, m => available_kw(machines[m], schedules[m], at, hour))
+    expect actual.assignments.map(each => Int(each.available_kw)) == offers
+    expect actual.is_protected
+      == (actual.shortfall_kw == 0 and offers.all(lost => offers.sum() - lost >= hour.demand_kw))
+  }
+}
+
+test "the plan is lawful and the best there is, and is refused only if there's none" (seed: u64) {
+  var rng = random.new(seed)
+  count = 1 + rng.below(4)
+  machines = List.filled_by(count, _ => random_machine(edit rng))
+  hours = List.filled_by(if count == 4 { 3 } else { 7 - count }, _ => random_hour(edit rng))
+
+  if best_by_trial(machines, hours) is some(best) {
+    planned = plan(machines, hours)
+    expect_lawful(machines, hours, planned)
+    expect cost_of(planned) == best
+  } else {
+    expect plan(machines, hours) fails :unfinished_run(_)
+  }
+}
