@@ -5,7 +5,7 @@ import ./efficiency { Curve, curve_at }
 import ./hourly { Hour }
 import ./machine { Machine }
 import ./sharing { Group }
-import ./units { Kilowatts }
+import ./units { Hours, Kilowatts }
 
 // The most machines in a plant. The work grows exponentially with their number.
 export const max_machines = 8
@@ -13,8 +13,22 @@ export const max_machines = 8
 // A set of machines, in which machine m is bit m.
 pub type Lineup = Int
 
+// For each machine, how many more hours it has to stay as it is.
+pub type Holds = [Hours; max_machines]
+
 pub fn only(machine: Int) -> Lineup { 1 << machine }
 pub fn includes(lineup: Lineup, machine: Int) -> Bool { (lineup & only(machine)) != 0 }
+
+pub fn start_cost(machines: [Machine], started: Lineup) -> Cost {
+  var cost = Cost {}
+  for m, machine in machines {
+    if includes(started, m) {
+      cost = cost.plus(Cost { energy_wh: machine.start_cost_wh, starts: 1 })
+    }
+  }
+
+  cost
+}
 
 // Returns the cost of running each lineup in hour number `at`, apart from starts. It's none for a
 // lineup with a machine that can't run then, or whose lowest loads add up to more than the demand.

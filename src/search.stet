@@ -5,12 +5,8 @@
 // another has the same lineup, costs no more and holds no machine for longer.
 
 import ./cost { Cost }
-import ./lineups { Lineup, includes, max_machines, only }
+import ./lineups { Holds, Lineup, includes, max_machines, only, start_cost }
 import ./machine { Machine, State }
-import ./units { Hours }
-
-// For each machine, how many more hours it has to stay as it is.
-type Holds = [Hours; max_machines]
 
 // A plan for the first few hours. `parent` is its position among those that are an hour shorter.
 data Partial { lineup: Lineup, holds: Holds, cost: Cost, parent: Int }
@@ -56,23 +52,12 @@ fn Search.extensions(self, partials: [Partial], at: Size) -> List<Partial> {
     for lineup, price in @prices[at] {
       if ((lineup ^ partial.lineup) & ~switchable) != 0 { continue }
       running_cost = price else continue
-      cost = partial.cost.plus(running_cost).plus(@start_cost(lineup & ~partial.lineup))
+      cost = partial.cost.plus(running_cost).plus(start_cost(@machines, lineup & ~partial.lineup))
       longer.push(Partial { lineup, holds: @holds_after(partial, lineup, at), cost, parent })
     }
   }
 
   longer
-}
-
-fn Search.start_cost(self, started: Lineup) -> Cost {
-  var cost = Cost {}
-  for m, machine in @machines {
-    if includes(started, m) {
-      cost = cost.plus(Cost { energy_wh: machine.start_cost_wh, starts: 1 })
-    }
-  }
-
-  cost
 }
 
 // Holds are cut off at the plan's end, where their differences stop mattering.
