@@ -5,7 +5,11 @@ import ./src/hourly { Hour, HourPlan, plan_hour }
 import ./src/lineups { includes, price_lineups, Lineup }
 import ./src/machine { Machine }
 import ./src/problem { Problem, find_problem }
-import ./src/search { choose_lineups }
+import ./src/search { SearchWidth, choose_lineups }
+
+// A search width that suits most plants. A larger one takes more time and memory, but only where a
+// smaller one would have left `is_optimal` false.
+export const default_search_width = 4096
 
 pub data Plan {
   // One for each hour that was given.
@@ -15,19 +19,28 @@ pub data Plan {
   start_cost_wh: Int,
   shortfall_kwh: Int,
   protected_hours: Int,
+  // Whether the search ruled out every better plan. If not, this is the best that it found within
+  // its width, and still keeps every rule.
+  is_optimal: Bool,
 }
 
-// Returns the plan that has the least shortfall, and then the least energy plus start costs.
-export fn plan(machines: [Machine], hours: [Hour]) -> Plan fails Problem {
+// Looks for the plan that has the least shortfall, and then the least energy plus start costs.
+export fn plan(
+  machines: [Machine],
+  hours: [Hour],
+  search_width: SearchWidth = default_search_width,
+) -> Plan fails Problem {
   if find_problem(machines, hours) is some(problem) { fail problem }
 
   prices = List.filled_by(hours.size, at => price_lineups(machines, at, hours[at]))
-  planned = follow(machines, hours, choose_lineups(machines, prices))
+  choice = choose_lineups(machines, prices, search_width)
+  planned = follow(machines, hours, choice.lineups)
   Plan {
     energy_wh: planned.sum(hour => hour.power_w),
     start_cost_wh: planned.sum(hour => hour.assignments.sum(each => each.start_cost_wh)),
     shortfall_kwh: planned.sum(hour => hour.shortfall_kw),
     protected_hours: planned.count(hour => hour.is_protected),
+    is_optimal: choice.is_optimal,
     hours: planned,
   }
 }

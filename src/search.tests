@@ -8,12 +8,14 @@ import ./units { Kilowatts }
 const large = Machine { ..machine_with([(200, 60_000), (1000, 140_000)]), is_running: true }
 const small = machine_with([(100, 20_000), (400, 80_000)])
 
-fn lineups_for(machines: [Machine], demands: [Kilowatts]) -> List<Lineup> {
-  prices = List.filled_by(demands.size, at => {
+fn prices_for(machines: [Machine], demands: [Kilowatts]) -> List<List<Cost?>> {
+  List.filled_by(demands.size, at => {
     price_lineups(machines, at, Hour { demand_kw: demands[at], outdoor: 200 })
   })
+}
 
-  choose_lineups(machines, prices)
+fn lineups_for(machines: [Machine], demands: [Kilowatts]) -> List<Lineup> {
+  choose_lineups(machines, prices_for(machines, demands), 1000).lineups
 }
 
 const dip: List<Kilowatts> = [900, 300, 300, 900]
@@ -52,4 +54,17 @@ test "a machine isn't started if its run would meet maintenance after the plan's
 
 test "twins aren't swapped for nothing" {
   expect lineups_for([Machine { ..large, is_running: false }, large], [500, 500]) == [2, 2]
+}
+
+// Stopping the large machine saves 10 kWh in the first hour, but forces a costly start in the
+// second. Neither bound sees that, since one ignores the rest and the other ignores the start.
+test "a search that's too narrow says so, and a wider one does better" {
+  resting = Machine { ..large, min_rest_hours: 2 }
+  cheap = Machine { ..small, is_running: true }
+  costly = Machine { ..small, start_cost_wh: 100_000 }
+  machines = [resting, cheap, costly]
+  prices = prices_for(machines, [300, 420])
+
+  expect choose_lineups(machines, prices, 1) == Choice { lineups: [2, 6], is_optimal: false }
+  expect choose_lineups(machines, prices, 8) == Choice { lineups: [1, 1], is_optimal: true }
 }

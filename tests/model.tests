@@ -190,8 +190,66 @@ test "the plan is lawful and the best there is, and is refused only if there's n
   if best_by_trial(machines, hours) is some(best) {
     planned = plan(machines, hours)
     expect_lawful(machines, hours, planned)
-    expect cost_of(planned) == best
+    expect cost_of(planned) == best and planned.is_optimal
+
+    // A narrow search may do worse, but then it has to say so.
+    for search_width in 1..=3 {
+      hurried = plan(machines, hours, search_width)
+      expect_lawful(machines, hours, hurried)
+      if hurried.is_optimal { expect cost_of(hurried) == best }
+    }
   } else {
     expect plan(machines, hours) fails :unfinished_run(_)
   }
+}
+
+// The model is too slow for a full plant or a whole day, so these compare plans with each other.
+
+// Returns machines that are free to stop at once, so that there's always a plan.
+fn random_plant(edit rng: random.Rng, count: Size) -> List<Machine> {
+  List.filled_by(count, _ => {
+    machine = random_machine(edit rng)
+    Machine {
+      ..machine,
+      hours_in_state: if machine.is_running { 5 } else { machine.hours_in_state },
+    }
+  })
+}
+
+test "the order of eight machines doesn't change what their plan costs" (seed: u64) {
+  var rng = random.new(seed)
+  var machines = random_plant(edit rng, 8)
+  hours = List.filled_by(5, _ => Hour { ..random_hour(edit rng), demand_kw: rng.below(30) })
+  planned = plan(machines, hours)
+  expect_lawful(machines, hours, planned)
+
+  rng.shuffle(edit machines)
+  expect planned.is_optimal and cost_of(plan(machines, hours)) == cost_of(planned)
+}
+
+test "planning again partway through the day finds the rest of the same cost" (seed: u64) {
+  var rng = random.new(seed)
+  machines = random_plant(edit rng, 4)
+  hours = List.filled_by(24, _ => random_hour(edit rng))
+  whole = plan(machines, hours)
+  expect_lawful(machines, hours, whole)
+
+  done = 1 + rng.below(23)
+  carried = List.filled_by(machines.size, m => {
+    last = whole.hours[done - 1].assignments[m]
+    Machine {
+      ..machines[m],
+      is_running: last.status is :running,
+      hours_in_state: last.hours_in_state,
+      maintenance: machines[m].maintenance.map(period => {
+        Period { from_hour: period.from_hour - done, until_hour: period.until_hour - done }
+      }),
+    }
+  })
+
+  rest = plan(carried, hours[done..])
+  left = whole.hours[done..]
+  expect rest.shortfall_kwh == left.sum(hour => hour.shortfall_kw)
+  expect rest.energy_wh + rest.start_cost_wh
+    == left.sum(hour => hour.assignments.sum(each => each.power_w + each.start_cost_wh))
 }
