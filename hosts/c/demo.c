@@ -1,0 +1,103 @@
+// Plans a summer day for a plant of four chillers, and prints the plan.
+#include <inttypes.h>
+#include <stdio.h>
+#include "chiller.h"
+
+#define COUNT(array) (sizeof(array) / sizeof *(array))
+
+// The capacity of 0 tells the library that the memory is ours.
+#define LIST(array) {.data = (array), .size = COUNT(array), .capacity = 0}
+
+// Each point is a load in kW and the power that it takes in W. Each row is for an outdoor
+// temperature, in tenths of a degree Celsius.
+static chiller_Point large_cool[] = {{500, 62000}, {1000, 98000}, {1500, 150000}, {2000, 226000}};
+static chiller_Point large_warm[] = {{500, 88000}, {1000, 142000}, {1500, 213000}, {2000, 312000}};
+static chiller_Point large_hot[] = {{600, 131000}, {1000, 192000}, {1500, 288000}, {1800, 366000}};
+static chiller_Row large_table[] = {{100, LIST(large_cool)}, {250, LIST(large_warm)}, {400, LIST(large_hot)}};
+
+static chiller_Point small_cool[] = {{150, 19000}, {500, 49000}, {900, 108000}};
+static chiller_Point small_hot[] = {{150, 41000}, {500, 104000}, {800, 186000}};
+static chiller_Row small_table[] = {{100, LIST(small_cool)}, {400, LIST(small_hot)}};
+
+static chiller_Period tube_cleaning[] = {{.from_hour = 9, .until_hour = 13}};
+
+static const chiller_Machine machines[] = {
+  {.rows = LIST(large_table), .min_run_hours = 4, .min_rest_hours = 2, .start_cost_wh = 40000,
+   .is_running = true, .hours_in_state = 30},
+  {.rows = LIST(large_table), .min_run_hours = 4, .min_rest_hours = 2, .start_cost_wh = 40000,
+   .is_running = false, .hours_in_state = 1, .maintenance = LIST(tube_cleaning)},
+  {.rows = LIST(small_table), .min_run_hours = 2, .min_rest_hours = 1, .start_cost_wh = 12000,
+   .is_running = false, .hours_in_state = 6},
+  {.rows = LIST(small_table), .min_run_hours = 2, .min_rest_hours = 1, .start_cost_wh = 12000,
+   .is_running = false, .hours_in_state = 6},
+};
+
+// The heat load in kW, and the outdoor temperature.
+static const chiller_Hour hours[] = {
+  {1500, 190}, {1400, 182}, {1350, 175}, {1300, 170}, {1300, 168}, {1400, 172},
+  {1600, 188}, {1900, 210}, {2300, 235}, {2650, 258}, {2900, 280}, {3100, 299},
+  {3500, 315}, {3550, 328}, {3600, 335}, {3500, 331}, {3300, 320}, {3000, 301},
+  {2650, 278}, {2300, 255}, {2050, 236}, {1850, 220}, {1700, 208}, {1600, 198},
+};
+
+static const char *const status_names[] = {
+  [chiller_Status_in_maintenance] = "maintenance",
+  [chiller_Status_outside_table] = "no data",
+  [chiller_Status_resting] = "resting",
+  [chiller_Status_maintenance_due] = "maint. due",
+  [chiller_Status_standby] = "standby",
+};
+
+static void print_assignment(const chiller_Assignment *assignment) {
+  if (assignment->status == chiller_Status_running) {
+    printf(" %5" PRId64 " @ %5.1f%c", assignment->load_kw, assignment->power_w / 1000.0,
+           assignment->is_starting ? '*' : ' ');
+  } else {
+    printf(" %13s ", status_names[assignment->status]);
+  }
+}
+
+static void print_plan(const chiller_Plan *plan) {
+  puts("All figures are kW. A running machine shows its cooling @ its power, and * as it starts.\n");
+  printf("hour demand");
+  for (size_t m = 0; m < COUNT(machines); m++) printf("     machine %zu ", m);
+  puts("  power short reserve");
+
+  for (size_t at = 0; at < plan->hours.size; at++) {
+    const chiller_HourPlan *hour = &plan->hours.data[at];
+    printf("%4zu %6" PRId64, at, hours[at].demand_kw);
+    for (size_t m = 0; m < hour->assignments.size; m++) print_assignment(&hour->assignments.data[m]);
+    printf(" %6.1f %5" PRId64 " %7" PRId64 " %s\n", hour->power_w / 1000.0, hour->shortfall_kw,
+           hour->reserve_kw, hour->is_protected ? "protected" : "UNPROTECTED");
+  }
+
+  printf("\nEnergy %.1f kWh, start costs %.1f kWh, shortfall %" PRId64 " kWh.\n",
+         plan->energy_wh / 1000.0, plan->start_cost_wh / 1000.0, plan->shortfall_kwh);
+  printf("%" PRId64 " of %zu hours are protected. %s\n", plan->protected_hours, plan->hours.size,
+         plan->is_optimal ? "No plan is better." : "A wider search might do better.");
+}
+
+int main(void) {
+  // The plain chiller_plan would abort the process on a number that's out of range, or if memory
+  // ran out. The try_ form returns a status instead.
+  chiller_Heap heap = {0};
+  chiller_PlanOrProblem result;
+  chiller_TryStatus status = chiller_try_plan(
+    &heap, (chiller_MachineSlice){machines, COUNT(machines)}, (chiller_HourSlice){hours, COUNT(hours)},
+    chiller_default_search_width, &result);
+
+  int exit_code = 1;
+  if (status != chiller_RETURNED) {
+    fprintf(stderr, "The planner stopped: %s\n", chiller_stopped());
+  } else if (result.kind == chiller_PlanOrProblem_failed) {
+    chiller_Text why = chiller_describe(&result.failed);
+    fprintf(stderr, "There's no plan: %.*s\n", (int)why.size, why.data);
+    chiller_drop_Text(&why);
+  } else {
+    print_plan(&result.ok);
+    exit_code = 0;
+  }
+
+  chiller_free_heap(&heap);  // This frees the plan too.
+  return exit_code;
+}

@@ -1,0 +1,14 @@
+#!/bin/sh
+# Builds the library for C, and runs the C tests and the demo. It runs in the package's folder.
+set -e
+
+stet build --lib c chiller.stet -o dist/c
+for program in tests demo; do
+  cc -O2 -Wall -Wextra -Werror -Idist/c hosts/c/$program.c dist/c/chiller_rt.c dist/c/chiller_try.c \
+    dist/c/libchiller.a -pthread -o dist/$program
+done
+
+dist/tests
+dist/demo > dist/demo.txt
+grep -Fx 'Energy 8401.8 kWh, start costs 64.0 kWh, shortfall 100 kWh.' dist/demo.txt
+grep -Fx '14 of 24 hours are protected. No plan is better.' dist/demo.txt
