@@ -5,6 +5,7 @@ import ./src/hourly { Hour, HourPlan, plan_hour }
 import ./src/lineups { includes, price_lineups, Lineup }
 import ./src/machine { Machine }
 import ./src/problem { Problem, find_problem }
+import ./src/rules
 import ./src/search { SearchWidth, choose_lineups }
 
 // A search width that suits most plants. A larger one takes more time and memory, but only where a
@@ -30,6 +31,11 @@ export fn plan(
   hours: [Hour],
   search_width: SearchWidth = default_search_width,
 ) -> Plan fails Problem {
+  claim if succeeds {
+    result.hours.size == hours.size
+      and every at, hour in hours { rules.is_lawful_hour(machines, at, hour, result.hours[at]) }
+  }
+
   if find_problem(machines, hours) is some(problem) { fail problem }
 
   prices = List.filled_by(hours.size, at => price_lineups(machines, at, hours[at]))
@@ -47,6 +53,9 @@ export fn plan(
 
 // Plans each hour with its lineup, carrying the machines' states from one to the next.
 fn follow(machines: [Machine], hours: [Hour], lineups: [Lineup]) -> List<HourPlan> {
+  claim result.size == hours.size
+  claim every at, hour in hours { rules.is_lawful_hour(machines, at, hour, result[at]) }
+
   var planned = List<HourPlan>(), states = machines.map(machine => machine.first_state())
   for at, hour in hours {
     lineup = List.filled_by(machines.size, m => includes(lineups[at], m))

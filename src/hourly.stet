@@ -2,6 +2,7 @@
 
 import ./efficiency { Curve, curve_at }
 import ./machine { Machine, State }
+import ./rules
 import ./sharing { share }
 import ./units { Kilowatts, Temperature, WattHours, Watts }
 
@@ -66,16 +67,23 @@ pub fn plan_hour(
   hour: Hour,
 ) -> HourPlan {
   require before.size == machines.size, lineup.size == machines.size
+  claim rules.is_lawful_hour(machines, at, hour, result)
 
   curves = List.filled_by(machines.size, m => working_curve(machines[m], lineup[m], at, hour))
   loads = share(curves, hour.demand_kw)
 
   var assignments = List<Assignment>()
   for m, machine in machines {
+    invariant assignments.size == m
+    invariant assignments.sum(each => each.load_kw) == loads[..m].sum()
+    invariant every done in 0..m {
+      rules.is_lawful_assignment(machines[done], at, hour, assignments[done])
+    }
+
     assignments.push(assign(machine, before[m], lineup[m], at, hour, curves[m], loads[m]))
   }
 
-  add_up(assignments, hour.demand_kw)
+  add_up(assignments, hour)
 }
 
 fn working_curve(machine: Machine, is_running: Bool, at: Size, hour: Hour) -> Curve {
@@ -126,15 +134,19 @@ fn readiness(machine: Machine, hours_rested: Int, at: Size, hour: Hour) -> (Stat
   (:standby, curve.capacity_kw())
 }
 
-fn add_up(take assignments: List<Assignment>, demand_kw: Kilowatts) -> HourPlan {
+fn add_up(take assignments: List<Assignment>, hour: Hour) -> HourPlan {
+  claim result.assignments == old assignments
+  claim rules.is_balanced(hour, result)
+  claim result.is_protected == (result.shortfall_kw == 0 and rules.survives_any_loss(hour, result))
+
   cooling_kw = assignments.sum(each => each.load_kw)
   available_kw = assignments.sum(each => each.available_kw)
   largest_kw = assignments.map(each => each.available_kw).max() else 0
-  reserve_kw = available_kw - largest_kw - demand_kw
+  reserve_kw = available_kw - largest_kw - hour.demand_kw
 
   HourPlan {
     cooling_kw,
-    shortfall_kw: demand_kw - cooling_kw,
+    shortfall_kw: hour.demand_kw - cooling_kw,
     power_w: assignments.sum(each => each.power_w),
     running_kw: assignments.sum(each => if each.status is :running {
       each.available_kw
@@ -143,7 +155,7 @@ fn add_up(take assignments: List<Assignment>, demand_kw: Kilowatts) -> HourPlan 
     }),
     available_kw,
     reserve_kw,
-    is_protected: cooling_kw == demand_kw and reserve_kw >= 0,
+    is_protected: cooling_kw == hour.demand_kw and reserve_kw >= 0,
     assignments,
   }
 }
