@@ -36,11 +36,22 @@ export fn plan(
       and every at, hour in hours { rules.is_lawful_hour(machines, at, hour, result.hours[at]) }
   }
 
+  claim if succeeds {
+    every m, machine in machines {
+      rules.has_lawful_steps(machine, m, result.hours)
+        and rules.respects_minimum_times(machine, m, result.hours)
+    }
+  }
+
   if find_problem(machines, hours) is some(problem) { fail problem }
 
   prices = List.filled_by(hours.size, at => price_lineups(machines, at, hours[at]))
   choice = choose_lineups(machines, prices, search_width)
   planned = follow(machines, hours, choice.lineups)
+  prove every m, machine in machines { rules.respects_minimum_times(machine, m, planned) } by {
+    rules.steps_respect_minimum_times(machine, m, planned)
+  }
+
   Plan {
     energy_wh: planned.sum(hour => hour.power_w),
     start_cost_wh: planned.sum(hour => hour.assignments.sum(each => each.start_cost_wh)),
@@ -55,9 +66,17 @@ export fn plan(
 fn follow(machines: [Machine], hours: [Hour], lineups: [Lineup]) -> List<HourPlan> {
   claim result.size == hours.size
   claim every at, hour in hours { rules.is_lawful_hour(machines, at, hour, result[at]) }
+  claim every m, machine in machines { rules.has_lawful_steps(machine, m, result) }
 
   var planned = List<HourPlan>(), states = machines.map(machine => machine.first_state())
   for at, hour in hours {
+    invariant planned.size == at and states.size == machines.size
+    invariant every m, machine in machines {
+      rules.has_lawful_steps(machine, m, planned)
+        and states[m].is_running == rules.ran_before(machine, m, planned, at)
+        and states[m].hours == rules.hours_before(machine, m, planned, at)
+    }
+
     lineup = List.filled_by(machines.size, m => includes(lineups[at], m))
     planned.push(plan_hour(machines, states, lineup, at, hour))
     states = planned[at].assignments.map(assignment => assignment.state())

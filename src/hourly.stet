@@ -68,6 +68,9 @@ pub fn plan_hour(
 ) -> HourPlan {
   require before.size == machines.size, lineup.size == machines.size
   claim rules.is_lawful_hour(machines, at, hour, result)
+  claim every m, machine in machines {
+    rules.is_lawful_step(machine, before[m].is_running, before[m].hours, result.assignments[m])
+  }
 
   curves = List.filled_by(machines.size, m => working_curve(machines[m], lineup[m], at, hour))
   loads = share(curves, hour.demand_kw)
@@ -78,6 +81,15 @@ pub fn plan_hour(
     invariant assignments.sum(each => each.load_kw) == loads[..m].sum()
     invariant every done in 0..m {
       rules.is_lawful_assignment(machines[done], at, hour, assignments[done])
+    }
+
+    invariant every done in 0..m {
+      rules.is_lawful_step(
+        machines[done],
+        before[done].is_running,
+        before[done].hours,
+        assignments[done],
+      )
     }
 
     assignments.push(assign(machine, before[m], lineup[m], at, hour, curves[m], loads[m]))

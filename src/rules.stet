@@ -61,3 +61,91 @@ pub spec fn is_lawful_hour(machines: [Machine], at: Int, hour: Hour, planned: Ho
     and is_balanced(hour, planned)
     and planned.is_protected == (planned.shortfall_kw == 0 and survives_any_loss(hour, planned))
 }
+
+// Whether machine m ran in the hour before hour number `at`.
+pub spec fn ran_before(machine: Machine, m: Int, planned: [HourPlan], at: Int) -> Bool {
+  if at == 0 { machine.is_running } else { planned[at - 1].assignments[m].status is :running }
+}
+
+// Whether machine m starts or stops as hour number `at` begins.
+spec fn switches(machine: Machine, m: Int, planned: [HourPlan], at: Int) -> Bool {
+  ran_before(machine, m, planned, at) != ran_before(machine, m, planned, at + 1)
+}
+
+spec fn minimum_hours(machine: Machine, is_running: Bool) -> Int {
+  if is_running { machine.min_run_hours } else { machine.min_rest_hours }
+}
+
+// A stop comes at least a minimum run after every earlier switch, and a start at least a minimum
+// rest after. That includes the last switch before the plan.
+pub spec fn respects_minimum_times(machine: Machine, m: Int, planned: [HourPlan]) -> Bool {
+  every at in 0..planned.size {
+    if switches(machine, m, planned, at) {
+      minimum = minimum_hours(machine, ran_before(machine, m, planned, at))
+      machine.hours_in_state + at >= minimum and every earlier in 0..at {
+        if switches(machine, m, planned, earlier) { at - earlier >= minimum }
+      }
+    }
+  }
+}
+
+pub spec fn hours_before(machine: Machine, m: Int, planned: [HourPlan], at: Int) -> Int {
+  if at == 0 { machine.hours_in_state } else { planned[at - 1].assignments[m].hours_in_state }
+}
+
+// How an assignment follows from the state that its machine was in.
+pub spec fn is_lawful_step(
+  machine: Machine,
+  was_running: Bool,
+  hours: Int,
+  next: Assignment,
+) -> Bool {
+  if (next.status is :running) == was_running {
+    next.hours_in_state == hours + 1 and not next.is_starting
+  } else {
+    next.hours_in_state == 1
+      and next.is_starting == not was_running
+      and hours >= minimum_hours(machine, was_running)
+  }
+}
+
+// Each hour's count of hours carries on from the one before.
+pub spec fn has_lawful_steps(machine: Machine, m: Int, planned: [HourPlan]) -> Bool {
+  every at in 0..planned.size {
+    0 <= m < planned[at].assignments.size
+      and is_lawful_step(
+        machine,
+        ran_before(machine, m, planned, at),
+        hours_before(machine, m, planned, at),
+        planned[at].assignments[m],
+      )
+  }
+}
+
+pub proof fn steps_respect_minimum_times(machine: Machine, m: Int, planned: [HourPlan]) {
+  require has_lawful_steps(machine, m, planned)
+  claim respects_minimum_times(machine, m, planned)
+
+  prove every at in 0..planned.size {
+    hours_before(machine, m, planned, at) <= machine.hours_in_state + at
+      and every earlier in 0..at {
+        if switches(machine, m, planned, earlier) {
+          hours_before(machine, m, planned, at) <= at - earlier
+        }
+      }
+  } by {
+    hours_are_not_overcounted(machine, m, planned, at)
+  }
+}
+
+proof fn hours_are_not_overcounted(machine: Machine, m: Int, planned: [HourPlan], at: Int) {
+  require has_lawful_steps(machine, m, planned), 0 <= at < planned.size
+  claim hours_before(machine, m, planned, at) <= machine.hours_in_state + at
+  claim every earlier in 0..at {
+    if switches(machine, m, planned, earlier) {
+      hours_before(machine, m, planned, at) <= at - earlier
+    }
+  }
+
+  if at > 0 { hours_are_not_overcounted(machine, m, planned, at - 1) }
+}
