@@ -43,6 +43,12 @@ export fn plan(
     }
   }
 
+  claim if succeeds {
+    result.energy_wh == result.hours.sum(hour => hour.power_w)
+      and result.shortfall_kwh == result.hours.sum(hour => hour.shortfall_kw)
+      and result.protected_hours == result.hours.count(hour => hour.is_protected)
+  }
+
   if find_problem(machines, hours) is some(problem) { fail problem }
 
   prices = List.filled_by(hours.size, at => price_lineups(machines, at, hours[at]))

@@ -3,7 +3,7 @@
 import ./efficiency { Curve, curve_at }
 import ./machine { Machine, State }
 import ./rules
-import ./sharing { share }
+import ./sharing { share, total_capacity_kw }
 import ./units { Kilowatts, Temperature, WattHours, Watts }
 
 // One hour of the forecast.
@@ -79,6 +79,7 @@ pub fn plan_hour(
   for m, machine in machines {
     invariant assignments.size == m
     invariant assignments.sum(each => each.load_kw) == loads[..m].sum()
+    invariant rules.running_capacity_kw(assignments) == total_capacity_kw(curves[..m])
     invariant every done in 0..m {
       rules.is_lawful_assignment(machines[done], at, hour, assignments[done])
     }
@@ -148,7 +149,7 @@ fn readiness(machine: Machine, hours_rested: Int, at: Size, hour: Hour) -> (Stat
 
 fn add_up(take assignments: List<Assignment>, hour: Hour) -> HourPlan {
   claim result.assignments == old assignments
-  claim rules.is_balanced(hour, result)
+  claim rules.is_balanced(hour, result) and rules.is_itemized(result)
   claim result.is_protected == (result.shortfall_kw == 0 and rules.survives_any_loss(hour, result))
 
   cooling_kw = assignments.sum(each => each.load_kw)

@@ -10,6 +10,20 @@ pub spec fn is_balanced(hour: Hour, planned: HourPlan) -> Bool {
     and planned.cooling_kw + planned.shortfall_kw == hour.demand_kw
 }
 
+pub spec fn running_capacity_kw(assignments: [Assignment]) -> Int {
+  assignments.sum(each => if each.status is :running { each.available_kw } else { 0 })
+}
+
+// No shortfall is declared while a running machine has room for more.
+pub spec fn holds_nothing_back(planned: HourPlan) -> Bool {
+  planned.shortfall_kw == 0 or planned.cooling_kw == running_capacity_kw(planned.assignments)
+}
+
+pub spec fn is_itemized(planned: HourPlan) -> Bool {
+  planned.power_w == planned.assignments.sum(each => each.power_w)
+    and planned.available_kw == planned.assignments.sum(each => each.available_kw)
+}
+
 pub spec fn keeps_to_table(machine: Machine, hour: Hour, assignment: Assignment) -> Bool {
   if assignment.status is :running {
     has_data(machine.rows, hour.outdoor, assignment.load_kw)
@@ -59,6 +73,8 @@ pub spec fn is_lawful_hour(machines: [Machine], at: Int, hour: Hour, planned: Ho
       is_lawful_assignment(machine, at, hour, planned.assignments[m])
     })
     and is_balanced(hour, planned)
+    and holds_nothing_back(planned)
+    and is_itemized(planned)
     and planned.is_protected == (planned.shortfall_kw == 0 and survives_any_loss(hour, planned))
 }
 
