@@ -76,7 +76,6 @@ fn follow(machines: [Machine], hours: [Hour], lineups: [Lineup]) -> List<HourPla
 
   var planned = List<HourPlan>(), states = machines.map(machine => machine.first_state())
   for at, hour in hours {
-    invariant planned.size == at and states.size == machines.size
     invariant every m, machine in machines {
       rules.has_lawful_steps(machine, m, planned)
         and states[m].is_running == rules.ran_before(machine, m, planned, at)

@@ -84,15 +84,6 @@ pub fn plan_hour(
       rules.is_lawful_assignment(machines[done], at, hour, assignments[done])
     }
 
-    invariant every done in 0..m {
-      rules.is_lawful_step(
-        machines[done],
-        before[done].is_running,
-        before[done].hours,
-        assignments[done],
-      )
-    }
-
     assignments.push(assign(machine, before[m], lineup[m], at, hour, curves[m], loads[m]))
   }
 

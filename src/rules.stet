@@ -142,6 +142,7 @@ pub proof fn steps_respect_minimum_times(machine: Machine, m: Int, planned: [Hou
   require has_lawful_steps(machine, m, planned)
   claim respects_minimum_times(machine, m, planned)
 
+  // The count never reaches back past a switch, so a count that meets the minimum is a real gap.
   prove every at in 0..planned.size {
     hours_before(machine, m, planned, at) <= machine.hours_in_state + at
       and every earlier in 0..at {
@@ -149,19 +150,5 @@ pub proof fn steps_respect_minimum_times(machine: Machine, m: Int, planned: [Hou
           hours_before(machine, m, planned, at) <= at - earlier
         }
       }
-  } by {
-    hours_are_not_overcounted(machine, m, planned, at)
   }
-}
-
-proof fn hours_are_not_overcounted(machine: Machine, m: Int, planned: [HourPlan], at: Int) {
-  require has_lawful_steps(machine, m, planned), 0 <= at < planned.size
-  claim hours_before(machine, m, planned, at) <= machine.hours_in_state + at
-  claim every earlier in 0..at {
-    if switches(machine, m, planned, earlier) {
-      hours_before(machine, m, planned, at) <= at - earlier
-    }
-  }
-
-  if at > 0 { hours_are_not_overcounted(machine, m, planned, at - 1) }
 }

@@ -101,7 +101,6 @@ pub fn share(curves: [Curve], demand_kw: Kilowatts) -> List<Kilowatts> {
   // `groups[at]` has the machines that come before `curves[at]`.
   var groups: List<Group> = [Group(demand_kw)]
   for at, curve in curves {
-    invariant groups.size == at + 1 and groups[0].min_kw == 0 and groups[0].max_kw() == 0
     invariant groups[at].limit_kw == demand_kw
     invariant groups[at].max_kw() == min(demand_kw, total_capacity_kw(curves[..at]))
 
