@@ -42,6 +42,11 @@ test "a demand below every table is a shortfall, unless a machine can idle" {
   expect planned.hours.map(hour => hour.power_w) == [24_800, 5000, 5000, 0]
 }
 
+test "a start in the last hour isn't refused for a run that outlasts the plan" {
+  planned = plan([Machine { ..small, min_run_hours: 1_000_000 }], mild([0, 300]))
+  expect statuses(planned, 0) == [:standby, :running]
+}
+
 test "there may be no hours, or no machines" {
   expect plan([large], []).hours.is_empty()
   expect plan([], mild([5, 0])).hours.map(hour => hour.shortfall_kw) == [5, 0]

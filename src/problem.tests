@@ -1,4 +1,5 @@
-import ./samples { machine_with, period }
+import ./efficiency { Row }
+import ./samples { machine_with, period, points }
 import ./units { Kilowatts }
 
 const plain = machine_with([(200, 30_000), (1000, 150_000)])
@@ -21,6 +22,13 @@ test "a flaw is reported with its machine" {
     == "machine 1: row 1 isn't warmer than the one before it"
   expect complaint([Machine { ..plain, maintenance: [period(22, 6)] }], [])
     == "machine 0: maintenance period 0 ends before it begins"
+  expect complaint([Machine { ..plain, rows: [] }], []) == "machine 0: its table has no rows"
+  expect complaint([Machine { ..plain, rows: [Row { outdoor: 0, points: [] }] }], [])
+    == "machine 0: row 0 has no points"
+
+  backward = Row { outdoor: 0, points: points([(500, 9000), (400, 8000)]) }
+  expect complaint([Machine { ..plain, rows: [backward] }], [])
+    == "machine 0: the loads in row 0 don't rise"
 }
 
 test "a run that can't be finished is reported with its hour and its obstacle" {
