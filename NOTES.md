@@ -14,3 +14,13 @@
 4. **No machine is run, or counted on as a spare, during its maintenance.**
 5. **A protected hour survives the loss of any one machine.** What's still available covers the whole demand.
 6. **Cooling is never given up to save power.** A plan that's marked optimal has the least shortfall that the rules allow, and then the least energy plus start costs.
+
+## Other rules
+- Power is rounded up to a whole watt, once between two rows and once between two points.
+- Shortfall is weighed by its total in kWh, so the planner doesn't care which hours it falls in.
+- Of plans that cost the same, the one with the fewest starts wins. Of shares that take the same power, a more even one wins.
+- A machine isn't started if its minimum run would meet its maintenance, even after the plan's last hour. Nothing else after that hour is weighed, so a run or a rest may outlast the plan. Pass some of the next day's hours to have them considered.
+- Hours in maintenance count as rest.
+- A machine with a minimum rest of 0 is a spare in the very hour that it stops.
+- A maintenance period that ends before it begins is refused, and an empty one has no effect.
+- With no hours, the plan is empty. With no machines, all demand is shortfall.
