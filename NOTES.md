@@ -1,11 +1,7 @@
 # Notes
 
 ## Open questions about the spec
-- **What is "available capacity"?** We count the running machines, and the stopped ones that would be allowed to start in that hour. The time that a start takes isn't modeled. Only capacity counts, so a spare counts even if the demand is below the lowest load in its table.
-- **Should the planner spend power to keep an hour protected?** The spec only asks for the check, so it doesn't. Stopping a machine can leave the hours of its rest unprotected, and the plan marks them so.
-- **What if demand is below what a machine's table covers?** Surplus cooling would break the balance, and a lower load would extend the table, so the machine doesn't run, even if that leaves a shortfall. Nor is it started if such an hour falls in its minimum run. A machine that can idle should have a point at 0 kW.
-- **What if a machine that's already running can't finish its minimum run?** Maintenance, the weather or a low demand may be in the way. Every plan would then break a rule, so the call fails, and names the hour. Which rule gives way is the engineers' choice.
-- **How many is "a handful"?** Up to eight. The work doubles or triples with each machine.
+None.
 
 ## Rules that must always hold
 1. **Every kilowatt is accounted for.** In each hour, the machines' loads plus the declared shortfall equal the demand, in whole kilowatts, and none of them is negative.
@@ -16,6 +12,11 @@
 6. **Cooling is never given up to save power.** A plan that's marked optimal has the least shortfall that the rules allow, and then the least energy plus start costs.
 
 ## Other rules
+- Available capacity is what's running or could start in that hour, whatever its lowest load. The time that a start takes isn't modeled.
+- Protection is reported, and no power is spent on it. Stopping a machine can leave the hours of its rest unprotected.
+- Demand below every table is shortfall. Nor is a machine started if its minimum run has an hour whose demand is below its table. A machine that can idle should have a point at 0 kW.
+- A running machine that can't finish its minimum run fails the call, which names the machine and the hour. Maintenance, the weather or a low demand may be in the way.
+- A handful is at most eight machines.
 - Power is rounded up to a whole watt, once between two rows and once between two points.
 - Shortfall is weighed by its total in kWh, so the planner doesn't care which hours it falls in.
 - Of plans that cost the same, the one with the fewest starts wins. Of shares that take the same power, a more even one wins.
