@@ -1,6 +1,7 @@
+import ./src/efficiency { Row }
 import ./src/hourly { Status }
-import ./src/samples { machine_with, period }
-import ./src/units { Kilowatts }
+import ./src/samples { machine_with, period, points }
+import ./src/units { Kilowatts, Watts }
 
 const large = Machine { ..machine_with([(200, 60_000), (1000, 140_000)]), is_running: true }
 const small = machine_with([(100, 20_000), (400, 80_000)])
@@ -55,4 +56,57 @@ test "there may be no hours, or no machines" {
 test "a bad request gets no plan" {
   expect plan(List.filled(9, small), mild([500])) fails :too_many_machines
   expect plan([Machine { ..small, rows: [] }], mild([500])) fails :bad_machine(_)
+}
+
+// Returns a machine that has one row, at 25 degrees, and has just begun its minimum run.
+fn must_run(pairs: [(Kilowatts, Watts)]) -> Machine {
+  Machine {
+    ..machine_with(pairs),
+    rows: [Row { outdoor: 250, points: points(pairs) }],
+    min_run_hours: 2,
+    is_running: true,
+    hours_in_state: 0,
+  }
+}
+
+// Plans one hour at 25 degrees.
+fn loads_and_power(machines: [Machine], demand_kw: Kilowatts) -> (List<Kilowatts>, Int) {
+  hour = plan(machines, [Hour { demand_kw, outdoor: 250 }]).hours[0]
+  (hour.assignments.map(each => each.load_kw), hour.power_w)
+}
+
+const big = must_run([(500, 88_000), (1000, 142_000), (1500, 213_000), (2000, 312_000)])
+const little = must_run([(150, 30_000), (500, 72_000), (800, 132_000)])
+
+test "twins share evenly, wherever another machine is listed" {
+  expect loads_and_power([little, big, big], 3000) == ([500, 1250, 1250], 427_000)
+  expect loads_and_power([big, little, big], 3000) == ([1250, 500, 1250], 427_000)
+  expect loads_and_power([big, big, little], 3000) == ([1250, 1250, 500], 427_000)
+}
+
+test "an odd kilowatt goes to either twin" {
+  (loads, power_w) = loads_and_power([little, big, big], 3001)
+  expect (loads[0], loads[1..].sorted(), power_w) == (500, [1250, 1251], 427_142)
+}
+
+test "three of a kind share evenly beside two of another" {
+  expect loads_and_power([little, little, big, big, big], 4900)
+    == ([500, 500, 1300, 1300, 1300], 697_800)
+}
+
+test "unlike machines share as evenly as their tables allow" {
+  machines = [100, 1000, 600].map(kw => must_run([(0, 0), (kw, 100 * kw)]))
+  expect loads_and_power(machines, 1500) == ([100, 800, 600], 150_000)
+}
+
+test "twins share unevenly when that saves power" {
+  humped = must_run([(0, 0), (100, 30_000), (500, 40_000)])
+  (loads, power_w) = loads_and_power([humped, humped], 500)
+  expect (loads.sorted(), power_w) == ([0, 500], 40_000)
+}
+
+test "one watt that rounding saves outweighs an even share" {
+  twin = must_run([(0, 0), (300, 1000)])
+  (loads, power_w) = loads_and_power([twin, twin], 302)
+  expect (loads.sorted(), power_w) == ([150, 152], 1007)
 }
