@@ -21,6 +21,7 @@ pub fn Curve.stopped() -> Curve { Curve { points: [Point { load_kw: 0, power_w: 
 
 pub fn Curve.min_kw(self) -> Kilowatts { @points[0].load_kw }
 pub fn Curve.capacity_kw(self) -> Kilowatts { @points[@points.size - 1].load_kw }
+pub spec fn Curve.covers(self, load_kw: Int) -> Bool { @min_kw() <= load_kw <= @capacity_kw() }
 
 pub fn Curve.power_at(self, load_kw: Int) -> Watts {
   require @min_kw() <= load_kw <= @capacity_kw()

@@ -3,7 +3,7 @@
 import ./efficiency { Curve, curve_at }
 import ./machine { Machine, State }
 import ./rules
-import ./sharing { share, total_capacity_kw }
+import ./sharing { evening_costs_power, share, total_capacity_kw }
 import ./units { Kilowatts, Temperature, WattHours, Watts }
 
 // One hour of the forecast.
@@ -57,6 +57,20 @@ pub fn Assignment.state(self) -> State {
   State { is_running: @status is :running, hours: @hours_in_state }
 }
 
+// No load could move to bring two running machines closer for no more power. Unlike the statements
+// in rules.stet, this one relies on the planner's own interpolation for its power figures.
+pub spec fn is_evenly_loaded(machines: [Machine], hour: Hour, parts: [Assignment]) -> Bool {
+  parts.size == machines.size and every a in 0..parts.size {
+    every b in 0..parts.size {
+      if parts[a].status is :running and parts[b].status is :running {
+        curve_at(machines[a].rows, hour.outdoor) is some(heavy)
+          and curve_at(machines[b].rows, hour.outdoor) is some(light)
+          and evening_costs_power(heavy, parts[a].load_kw, light, parts[b].load_kw)
+      }
+    }
+  }
+}
+
 // Plans hour number `at`, in which the machines pass from the states `before` to running or not as
 // `lineup` says. The search chose the lineup, so this panics if it breaks a rule.
 pub fn plan_hour(
@@ -68,6 +82,7 @@ pub fn plan_hour(
 ) -> HourPlan {
   require before.size == machines.size, lineup.size == machines.size
   claim rules.is_lawful_hour(machines, at, hour, result)
+  claim is_evenly_loaded(machines, hour, result.assignments)
   claim every m, machine in machines {
     rules.is_lawful_step(machine, before[m].is_running, before[m].hours, result.assignments[m])
   }

@@ -90,13 +90,29 @@ fn try_segment(others: [Int], from: Point, to: Point, edit least: [Int]) {
 
 pub spec fn total_capacity_kw(curves: [Curve]) -> Int { curves.sum(curve => curve.capacity_kw()) }
 
+// Whether it takes more power to bring a heavier machine's load closer to a lighter one's, however
+// much is moved. The gap narrows exactly when less than the whole gap is moved.
+pub spec fn evening_costs_power(heavy: Curve, heavy_kw: Int, light: Curve, light_kw: Int) -> Bool {
+  heavy.covers(heavy_kw) and light.covers(light_kw) and every moved in 1..heavy_kw - light_kw {
+    if heavy.covers(heavy_kw - moved) and light.covers(light_kw + moved) {
+      heavy.power_at(heavy_kw - moved) + light.power_at(light_kw + moved)
+        > heavy.power_at(heavy_kw) + light.power_at(light_kw)
+    }
+  }
+}
+
 // Returns a load for each machine. Together they carry as much of the demand as they can, for the
-// least power.
+// least power. One carries more than another only where bringing them closer would take more.
 pub fn share(curves: [Curve], demand_kw: Kilowatts) -> List<Kilowatts> {
   require curves.sum(curve => curve.min_kw()) <= demand_kw
   claim result.size == curves.size
   claim every at, curve in curves { curve.min_kw() <= result[at] <= curve.capacity_kw() }
   claim result.sum() == min(demand_kw, total_capacity_kw(curves))
+  claim every a in 0..curves.size {
+    every b in 0..curves.size {
+      evening_costs_power(curves[a], result[a], curves[b], result[b])
+    }
+  }
 
   // `groups[at]` has the machines that come before `curves[at]`.
   var groups: List<Group> = [Group(demand_kw)]

@@ -4,11 +4,11 @@
 import random
 import ../chiller { Plan, plan }
 import ../src/efficiency { Point, Row }
-import ../src/hourly { Hour }
+import ../src/hourly { Hour, HourPlan }
 import ../src/machine { Machine, Period }
 
 // Every power is a multiple of 48, points are at most 4 kW apart and rows are 4 tenths of a degree
-// apart. So interpolation is exact, and the model needs no rounding.
+// apart. So interpolation is exact, and the model needs no rounding between rows.
 fn random_row(edit rng: random.Rng, outdoor: Int) -> Row {
   var points = List<Point>(), load_kw = rng.below(3)
   for _ in 0..1 + rng.below(3) {
@@ -41,7 +41,7 @@ fn power_in_row(row: Row, kw: Int) -> Int? {
   a = try row.points.last_where(point => point.load_kw <= kw)
   b = try row.points.first_where(point => point.load_kw >= kw)
   if a == b { return a.power_w }
-  (a.power_w * (b.load_kw - kw) + b.power_w * (kw - a.load_kw)) / (b.load_kw - a.load_kw)
+  (a.power_w * (b.load_kw - kw) + b.power_w * (kw - a.load_kw)).ceil_div(b.load_kw - a.load_kw)
 }
 
 fn power(machine: Machine, outdoor: Int, kw: Int) -> Int? {
@@ -156,6 +156,24 @@ fn available_kw(machine: Machine, schedule: [Bool], at: Size, hour: Hour) -> Int
   0
 }
 
+// Tries every move of load from one running machine to another. Any that narrows their gap has to
+// leave a table or take more power.
+fn expect_even(machines: [Machine], hour: Hour, actual: HourPlan) {
+  for g, giver in actual.assignments {
+    for t, taker in actual.assignments {
+      if giver.status is not :running or taker.status is not :running { continue }
+
+      gap = giver.load_kw - taker.load_kw
+      for moved in 1..=giver.load_kw {
+        if (gap - 2 * moved).abs() >= gap.abs() { continue }
+        giver_w = power(machines[g], hour.outdoor, giver.load_kw - moved) else continue
+        taker_w = power(machines[t], hour.outdoor, taker.load_kw + moved) else continue
+        expect giver_w + taker_w > giver.power_w + taker.power_w
+      }
+    }
+  }
+}
+
 fn expect_lawful(machines: [Machine], hours: [Hour], planned: Plan) {
   schedules = List.filled_by(
     machines.size,
@@ -173,6 +191,8 @@ fn expect_lawful(machines: [Machine], hours: [Hour], planned: Plan) {
         expect each.load_kw == 0 and each.power_w == 0
       }
     }
+
+    expect_even(machines, hour, actual)
 
     offers = List.filled_by(machines.size, m => available_kw(machines[m], schedules[m], at, hour))
     expect actual.assignments.map(each => Int(each.available_kw)) == offers
@@ -252,4 +272,31 @@ test "planning again partway through the day finds the rest of the same cost" (s
   expect rest.shortfall_kwh == left.sum(hour => hour.shortfall_kw)
   expect rest.energy_wh + rest.start_cost_wh
     == left.sum(hour => hour.assignments.sum(each => each.power_w + each.start_cost_wh))
+}
+
+// Returns a row whose slopes are each about 1 or 2 times `sevenths / 7` watts a kilowatt. Among
+// such rows many splits tie, and rounding sets others a watt apart.
+fn row_with_ties(edit rng: random.Rng, sevenths: Int) -> Row {
+  var points = List<Point>(), load_kw = rng.below(10), power_w = 200
+  for _ in 0..1 + rng.below(4) {
+    points.push(Point { load_kw, power_w })
+    width = if rng.below(2) == 0 { 7 * (1 + rng.below(3)) } else { 1 + rng.below(20) }
+    load_kw += width
+    power_w += width * (1 + rng.below(2)) * sevenths / 7
+  }
+
+  Row { outdoor: 0, points }
+}
+
+test "no load could move to bring two machines closer for no more power" (seed: u64) {
+  var rng = random.new(seed)
+  sevenths = rng.below(22) - 7
+  kinds = List.filled_by(1 + rng.below(5), _ => row_with_ties(edit rng, sevenths))
+  machines = random_plant(edit rng, 2 + rng.below(7))
+    .map(machine => { Machine { ..machine, rows: [kinds[rng.below(kinds.size)]] } })
+  hours = List.filled_by(4, _ => Hour { demand_kw: rng.below(25 * machines.size), outdoor: 0 })
+
+  planned = plan(machines, hours)
+  for at, hour in hours { expect_even(machines, hour, planned.hours[at]) }
+  expect plan(machines, hours) == planned
 }
