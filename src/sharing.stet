@@ -132,12 +132,12 @@ pub fn share(curves: [Curve], demand_kw: Kilowatts) -> List<Kilowatts> {
     left_kw -= loads[at]
   }
 
+  even_out(curves, edit loads)
   loads
 }
 
 // Returns the part of `total_kw` to give one machine, when `others` carry the rest. Of the parts
-// that take equal power, it's the nearest to `even_kw`, so that twins aren't loaded unevenly for
-// no gain.
+// that take equal power, it's the nearest to `even_kw`, which leaves `even_out` less to do.
 fn best_load(curve: Curve, others: Group, total_kw: Int, even_kw: Int) -> Kilowatts {
   claim curve.min_kw() <= result <= curve.capacity_kw()
   claim others.min_kw <= total_kw - result <= others.max_kw()
@@ -153,4 +153,43 @@ fn best_load(curve: Curve, others: Group, total_kw: Int, even_kw: Int) -> Kilowa
   }
 
   best_kw
+}
+
+// Moves load between pairs of machines until no gap can narrow for free. One move can open the way
+// for another, so it goes round until nothing moves.
+fn even_out(curves: [Curve], edit loads: [Kilowatts]) {
+  loop {
+    var has_moved = false
+    for a in 0..curves.size {
+      for b in 0..curves.size {
+        moved = free_move(curves[a], loads[a], curves[b], loads[b]) else continue
+        loads[a] -= moved
+        loads[b] += moved
+        has_moved = true
+      }
+    }
+
+    if not has_moved { return }
+  }
+}
+
+// Returns the load to move from one machine to a lighter one that brings them closest for no more
+// power, or none if no such move narrows their gap.
+fn free_move(heavy: Curve, heavy_kw: Int, light: Curve, light_kw: Int) -> Int? {
+  gap = heavy_kw - light_kw
+  room = min(heavy_kw - heavy.min_kw(), light.capacity_kw() - light_kw)
+  power_w = heavy.power_at(heavy_kw) + light.power_at(light_kw)
+
+  // Humps and rounding can make any one move free, including one that makes the lighter machine the
+  // heavier. So this tries them all, outward from the middle.
+  for short in reverse 1..=min(gap / 2, room) {
+    for moved in [short, gap - short] {
+      if moved <= room
+          and heavy.power_at(heavy_kw - moved) + light.power_at(light_kw + moved) <= power_w {
+        return moved
+      }
+    }
+  }
+
+  none
 }
