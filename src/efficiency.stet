@@ -34,6 +34,17 @@ pub fn Curve.power_at(self, load_kw: Int) -> Watts {
   interpolate(below.power_w, above.power_w, load_kw - below.load_kw, above.load_kw - below.load_kw)
 }
 
+// Returns the load of the first point that's passed on the way up or down from `from_kw` to
+// `to_kw`, or `to_kw` if there's none.
+pub fn Curve.straight_until(self, from_kw: Int, to_kw: Int) -> Int {
+  var end_kw = to_kw
+  for point in @points {
+    if min(from_kw, end_kw) < point.load_kw < max(from_kw, end_kw) { end_kw = point.load_kw }
+  }
+
+  end_kw
+}
+
 // Returns the power that's `part / whole` of the way between two others, rounded up to a watt.
 pub fn interpolate(from: Watts, to: Watts, part: Int, whole: Int) -> Watts {
   require 0 <= part <= whole, whole > 0

@@ -35,6 +35,12 @@ test "power follows straight lines between the points" {
     == [30_000, 50_000, 70_000, 70_200, 150_000]
 }
 
+test "a curve is straight as far as its next point, in either direction" {
+  curve = Curve { points: rows[0].points }
+  expect [200, 599, 600, 1000].map(kw => curve.straight_until(kw, 1000)) == [600, 600, 1000, 1000]
+  expect [1000, 601, 600].map(kw => curve.straight_until(kw, 250)) == [600, 600, 250]
+}
+
 test interpolate {
   0, 10, 1, 3                          => 4
   10, 0, 1, 3                          => 7

@@ -1,9 +1,10 @@
 // Turns one hour's lineup into its part of the plan: loads, power and reserve.
 
 import ./efficiency { Curve, curve_at }
+import ./evening { evening_costs_power }
 import ./machine { Machine, State }
 import ./rules
-import ./sharing { evening_costs_power, share, total_capacity_kw }
+import ./sharing { share, total_capacity_kw }
 import ./units { Kilowatts, Temperature, WattHours, Watts }
 
 // One hour of the forecast.

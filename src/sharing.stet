@@ -5,6 +5,7 @@
 // at a time.
 
 import ./efficiency { Curve, Point, interpolate }
+import ./evening { even_out, evening_costs_power }
 import ./units { Kilowatts }
 
 // Some machines that run together. `least_power_w[i]` is the least that they draw to carry
@@ -90,17 +91,6 @@ fn try_segment(others: [Int], from: Point, to: Point, edit least: [Int]) {
 
 pub spec fn total_capacity_kw(curves: [Curve]) -> Int { curves.sum(curve => curve.capacity_kw()) }
 
-// Whether it takes more power to bring a heavier machine's load closer to a lighter one's, however
-// much is moved. The gap narrows exactly when less than the whole gap is moved.
-pub spec fn evening_costs_power(heavy: Curve, heavy_kw: Int, light: Curve, light_kw: Int) -> Bool {
-  heavy.covers(heavy_kw) and light.covers(light_kw) and every moved in 1..heavy_kw - light_kw {
-    if heavy.covers(heavy_kw - moved) and light.covers(light_kw + moved) {
-      heavy.power_at(heavy_kw - moved) + light.power_at(light_kw + moved)
-        > heavy.power_at(heavy_kw) + light.power_at(light_kw)
-    }
-  }
-}
-
 // Returns a load for each machine. Together they carry as much of the demand as they can, for the
 // least power. One carries more than another only where bringing them closer would take more.
 pub fn share(curves: [Curve], demand_kw: Kilowatts) -> List<Kilowatts> {
@@ -153,43 +143,4 @@ fn best_load(curve: Curve, others: Group, total_kw: Int, even_kw: Int) -> Kilowa
   }
 
   best_kw
-}
-
-// Moves load between pairs of machines until no gap can narrow for free. One move can open the way
-// for another, so it goes round until nothing moves.
-fn even_out(curves: [Curve], edit loads: [Kilowatts]) {
-  loop {
-    var has_moved = false
-    for a in 0..curves.size {
-      for b in 0..curves.size {
-        moved = free_move(curves[a], loads[a], curves[b], loads[b]) else continue
-        loads[a] -= moved
-        loads[b] += moved
-        has_moved = true
-      }
-    }
-
-    if not has_moved { return }
-  }
-}
-
-// Returns the load to move from one machine to a lighter one that brings them closest for no more
-// power, or none if no such move narrows their gap.
-fn free_move(heavy: Curve, heavy_kw: Int, light: Curve, light_kw: Int) -> Int? {
-  gap = heavy_kw - light_kw
-  room = min(heavy_kw - heavy.min_kw(), light.capacity_kw() - light_kw)
-  power_w = heavy.power_at(heavy_kw) + light.power_at(light_kw)
-
-  // Humps and rounding can make any one move free, including one that makes the lighter machine the
-  // heavier. So this tries them all, outward from the middle.
-  for short in reverse 1..=min(gap / 2, room) {
-    for moved in [short, gap - short] {
-      if moved <= room
-          and heavy.power_at(heavy_kw - moved) + light.power_at(light_kw + moved) <= power_w {
-        return moved
-      }
-    }
-  }
-
-  none
 }
