@@ -1,5 +1,7 @@
 // Reads efficiency tables. It interpolates between their data, and never goes beyond it.
 
+part proofs/efficiency
+
 import ./units { Kilowatts, Temperature, Watts }
 
 // The electric power that a machine draws to deliver a load.
@@ -37,12 +39,24 @@ pub fn Curve.power_at(self, load_kw: Int) -> Watts {
 // Returns the load of the first point that's passed on the way up or down from `from_kw` to
 // `to_kw`, or `to_kw` if there's none.
 pub fn Curve.straight_until(self, from_kw: Int, to_kw: Int) -> Int {
+  claim min(from_kw, to_kw) <= result <= max(from_kw, to_kw)
+  claim @is_straight(min(from_kw, result), max(from_kw, result))
+
   var end_kw = to_kw
-  for point in @points {
+  for at, point in @points {
+    invariant min(from_kw, to_kw) <= end_kw <= max(from_kw, to_kw)
+    invariant every seen in @points[..at] {
+      not (min(from_kw, end_kw) < seen.load_kw < max(from_kw, end_kw))
+    }
+
     if min(from_kw, end_kw) < point.load_kw < max(from_kw, end_kw) { end_kw = point.load_kw }
   }
 
   end_kw
+}
+
+pub spec fn Curve.is_straight(self, low_kw: Int, high_kw: Int) -> Bool {
+  every point in @points { point.load_kw <= low_kw or high_kw <= point.load_kw }
 }
 
 // Returns the power that's `part / whole` of the way between two others, rounded up to a watt.

@@ -89,6 +89,12 @@ pub fn plan_hour(
   }
 
   curves = List.filled_by(machines.size, m => working_curve(machines[m], lineup[m], at, hour))
+  prove every m in 0..machines.size {
+    if lineup[m] {
+      curve_at(machines[m].rows, hour.outdoor) is some(curve) and identical(curve, curves[m])
+    }
+  }
+
   loads = share(curves, hour.demand_kw)
 
   var assignments = List<Assignment>()
@@ -100,13 +106,23 @@ pub fn plan_hour(
       rules.is_lawful_assignment(machines[done], at, hour, assignments[done])
     }
 
+    invariant every done in 0..m {
+      assignments[done].load_kw == loads[done]
+        and (assignments[done].status is :running) == lineup[done]
+    }
+
     assignments.push(assign(machine, before[m], lineup[m], at, hour, curves[m], loads[m]))
   }
 
+  prove is_evenly_loaded(machines, hour, assignments)
   add_up(assignments, hour)
 }
 
 fn working_curve(machine: Machine, is_running: Bool, at: Size, hour: Hour) -> Curve {
+  claim if is_running {
+    curve_at(machine.rows, hour.outdoor) is some(curve) and identical(curve, result)
+  }
+
   if not is_running { return Curve.stopped() }
   if machine.is_in_maintenance(at) { panic("a lineup has a machine that's in maintenance") }
   curve_at(machine.rows, hour.outdoor) else panic("a lineup has a machine with no data")
