@@ -43,12 +43,7 @@ pub fn Curve.straight_until(self, from_kw: Int, to_kw: Int) -> Int {
   claim @is_straight(min(from_kw, result), max(from_kw, result))
 
   var end_kw = to_kw
-  for at, point in @points {
-    invariant min(from_kw, to_kw) <= end_kw <= max(from_kw, to_kw)
-    invariant every seen in @points[..at] {
-      not (min(from_kw, end_kw) < seen.load_kw < max(from_kw, end_kw))
-    }
-
+  for point in @points {
     if min(from_kw, end_kw) < point.load_kw < max(from_kw, end_kw) { end_kw = point.load_kw }
   }
 

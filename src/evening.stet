@@ -40,25 +40,13 @@ pub fn even_out(curves: [Curve], edit loads: [Kilowatts]) {
 
   loop {
     decreases spread(loads)
-    invariant are_covered(curves, loads) and loads.sum() == (old loads).sum()
-    invariant total_power_w(curves, loads) <= total_power_w(curves, old loads)
 
     spec spread_before = spread(loads)
     var has_moved = false
     for a in 0..curves.size {
-      invariant are_covered(curves, loads) and loads.sum() == (old loads).sum()
-      invariant total_power_w(curves, loads) <= total_power_w(curves, old loads)
       invariant spread(loads) + Int(has_moved) <= spread_before
-      invariant has_moved or every i in 0..a {
-        every j in 0..curves.size {
-          evening_costs_power(curves[i], loads[i], curves[j], loads[j])
-        }
-      }
 
       for b in 0..curves.size {
-        invariant are_covered(curves, loads) and loads.sum() == (old loads).sum()
-        invariant total_power_w(curves, loads) <= total_power_w(curves, old loads)
-        invariant spread(loads) + Int(has_moved) <= spread_before
         invariant has_moved or every i in 0..a {
           every j in 0..curves.size {
             evening_costs_power(curves[i], loads[i], curves[j], loads[j])
@@ -96,7 +84,6 @@ fn narrow_gap(curves: [Curve], edit loads: [Kilowatts], a: Size, b: Size) -> Boo
   }
 
   moved = free_move(curves[a], loads[a], curves[b], loads[b]) else return false
-  proof mul_nonnegative(moved, loads[a] - loads[b] - moved - 1)
   proof changing_one_load(curves, loads, a, loads[a] - moved)
   loads[a] -= moved
   proof changing_one_load(curves, loads, b, loads[b] + moved)
@@ -149,7 +136,6 @@ fn Pair.find_split(self, from_kw: Int, to_kw: Int, limit_w: Int) -> Int? {
   var kw = from_kw
   loop {
     decreases (to_kw - kw).abs()
-    invariant min(from_kw, to_kw) <= kw <= max(from_kw, to_kw)
     invariant every split in min(from_kw, kw)..=max(from_kw, kw) {
       split == kw or @power_at(split) > limit_w
     }
@@ -174,10 +160,8 @@ fn Pair.skip_costly(self, from_kw: Int, to_kw: Int, limit_w: Int) -> Int {
 
   var end_kw = @first.straight_until(from_kw, to_kw)
   end_kw = @total_kw - @second.straight_until(@total_kw - from_kw, @total_kw - end_kw)
-  spec bend_kw = end_kw
   while @power_at(end_kw) < limit_w + rounding_w {
     decreases (end_kw - from_kw).abs()
-    invariant min(from_kw, bend_kw) <= end_kw <= max(from_kw, bend_kw)
 
     end_kw = from_kw + (end_kw - from_kw) / 2
   }

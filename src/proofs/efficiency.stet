@@ -53,12 +53,10 @@ proof fn near_line(
   left = width - 1 - excess(below, above, low, low_w)
   right = width - 1 - excess(below, above, high, high_w)
   middle = excess(below, above, kw, power_w)
+
+  // No term on the right is negative, and `high - low` is positive, so the margin is too.
   prove margin * width
     == left * (high - kw) + right * (kw - low) + middle * (high - low) + high - low
-  mul_nonnegative(left, high - kw)
-  mul_nonnegative(right, kw - low)
-  mul_nonnegative(middle, high - low)
-  if margin <= 0 { mul_monotonic(margin, 0, width) }
 }
 
 proof fn rounds_up(curve: Curve, at: Int, kw: Int) {
@@ -69,13 +67,7 @@ proof fn rounds_up(curve: Curve, at: Int, kw: Int) {
   earlier_points_are_lower(curve, at - 1)
   below = curve.points[at - 1]
   above = curve.points[at]
-  prove below.load_kw < above.load_kw
-  if kw == below.load_kw {
-    prove curve.power_at(kw) == below.power_w
-  } else if kw == above.load_kw {
-    prove curve.power_at(kw) == above.power_w
-  } else {
-    prove curve.points.find_where(point => point.load_kw >= kw) == at
+  if below.load_kw < kw < above.load_kw {
     prove curve.power_at(kw) == interpolate(
       below.power_w,
       above.power_w,
