@@ -10,6 +10,8 @@ None.
 4. **No machine is run, or counted on as a spare, during its maintenance.**
 5. **A protected hour survives the loss of any one machine.** What's still available covers the whole demand.
 6. **Cooling is never given up to save power.** A plan that's marked optimal has the least shortfall that the rules allow, and then the least energy plus start costs.
+7. **No machine carries more than another when load could be moved to bring them closer for no more power.** That goes for any two running machines, and any move of whole kilowatts that narrows their gap and leaves both inside their tables. Power is the whole watts that the plan reports, so a split that saves one watt still wins.
+8. **Evening the loads never costs a watt,** loses a kilowatt, or takes a machine outside its table.
 
 ## Other rules
 - Available capacity is what's running or could start in that hour, whatever its lowest load. The time that a start takes isn't modeled.
@@ -19,7 +21,8 @@ None.
 - A handful is at most eight machines.
 - Power is rounded up to a whole watt, once between two rows and once between two points.
 - Shortfall is weighed by its total in kWh, so the planner doesn't care which hours it falls in.
-- Of plans that cost the same, the one with the fewest starts wins. Of shares that take the same power, a more even one wins.
+- Of plans that cost the same, the one with the fewest starts wins.
+- Where several splits of least power keep rule 7, any may be chosen, and the order of the machines can decide which. The same request always gets the same one.
 - A machine isn't started if its minimum run would meet its maintenance, even after the plan's last hour. Nothing else after that hour is weighed, so a run or a rest may outlast the plan. Pass some of the next day's hours to have them considered.
 - Hours in maintenance count as rest.
 - A machine with a minimum rest of 0 is a spare in the very hour that it stops.
