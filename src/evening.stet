@@ -30,6 +30,7 @@ spec fn total_power_w(curves: [Curve], loads: [Kilowatts]) -> Int {
 // for another, so it goes round until nothing moves.
 pub fn even_out(curves: [Curve], edit loads: [Kilowatts]) {
   proved require are_covered(curves, loads)
+  claim terminates
   claim are_covered(curves, loads) and loads.sum() == (old loads).sum()
   claim total_power_w(curves, loads) <= total_power_w(curves, old loads)
   claim every a in 0..curves.size {
