@@ -64,7 +64,6 @@ proof fn rounds_up(curve: Curve, at: Int, kw: Int) {
   require curve.covers(kw)
   claim is_rounded_up(curve.points[at - 1], curve.points[at], kw, curve.power_at(kw))
 
-  earlier_points_are_lower(curve, at - 1)
   below = curve.points[at - 1]
   above = curve.points[at]
   if below.load_kw < kw < above.load_kw {
@@ -75,11 +74,4 @@ proof fn rounds_up(curve: Curve, at: Int, kw: Int) {
       above.load_kw - below.load_kw,
     )
   }
-}
-
-proof fn earlier_points_are_lower(curve: Curve, at: Int) {
-  require 0 <= at < curve.points.size
-  claim every earlier in 0..at { curve.points[earlier].load_kw < curve.points[at].load_kw }
-
-  if at > 0 { earlier_points_are_lower(curve, at - 1) }
 }
