@@ -19,7 +19,10 @@ None.
 - Demand below every table is shortfall. Nor is a machine started if its minimum run has an hour whose demand is below its table. A machine that can idle should have a point at 0 kW.
 - A running machine that can't finish its minimum run fails the call, which names the machine and the hour. Maintenance, the weather or a low demand may be in the way.
 - A handful is at most eight machines.
-- Power is rounded up to a whole watt, once between two rows and once between two points.
+- Power is rounded up to a whole watt at each step of reading a table. At a row's own temperature there's one step, between two of its points. Between two rows there are three:
+  1. At each load that either row lists, each row's own power is read between its points.
+  2. Those two figures are blended by the temperature.
+  3. Any other load is read between the blended figures of the listed loads on each side of it.
 - Shortfall is weighed by its total in kWh, so the planner doesn't care which hours it falls in.
 - Of plans that cost the same, the one with the fewest starts wins.
 - Where several splits of least power keep rule 7, any may be chosen, and the order of the machines can decide which. The same request always gets the same one.

@@ -1,7 +1,7 @@
 import ./src/efficiency { Row }
 import ./src/hourly { Status }
 import ./src/samples { machine_with, period, points }
-import ./src/units { Kilowatts, Watts }
+import ./src/units { Kilowatts, Temperature, Watts }
 
 const large = Machine { ..machine_with([(200, 60_000), (1000, 140_000)]), is_running: true }
 const small = machine_with([(100, 20_000), (400, 80_000)])
@@ -109,4 +109,29 @@ test "one watt that rounding saves outweighs an even share" {
   twin = must_run([(0, 0), (300, 1000)])
   (loads, power_w) = loads_and_power([twin, twin], 302)
   expect (loads.sorted(), power_w) == ([150, 152], 1007)
+}
+
+// Plans one hour for a machine that has a row at 20 degrees and another at 30.
+fn power_between(
+  cool: [(Kilowatts, Watts)],
+  hot: [(Kilowatts, Watts)],
+  demand_kw: Kilowatts,
+  outdoor: Temperature,
+) -> Int {
+  rows: List<Row> = [
+    Row { outdoor: 200, points: points(cool) },
+    Row { outdoor: 300, points: points(hot) },
+  ]
+  plan([Machine { ..small, rows }], [Hour { demand_kw, outdoor }]).energy_wh
+}
+
+test "a row's own power is rounded up before the rows are blended" {
+  // The cool row gives 33,333.3 W. Blending that unrounded would give exactly 33,600.
+  cool: List<(Kilowatts, Watts)> = [(100, 20_000), (400, 60_000)]
+  expect power_between(cool, [(100, 24_000), (200, 36_000), (400, 70_000)], 200, 210) == 33_601
+}
+
+test "rows are blended and rounded at their listed loads, before a load between is read" {
+  // The blends of 0.1 and 10.1 W become 1 and 11. Blending at 5 kW itself would give 1.
+  expect power_between([(0, 0), (100, 10)], [(0, 1), (100, 11)], 5, 210) == 2
 }

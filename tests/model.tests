@@ -7,12 +7,12 @@ import ../src/efficiency { Point, Row }
 import ../src/hourly { Hour, HourPlan }
 import ../src/machine { Machine, Period }
 
-// Every power is a multiple of 48, points are at most 4 kW apart and rows are 4 tenths of a degree
-// apart. So interpolation is exact, and the model needs no rounding between rows.
-fn random_row(edit rng: random.Rng, outdoor: Int) -> Row {
+// Every power is a multiple of `unit_w`, points are at most 4 kW apart and rows are 4 tenths of a
+// degree apart. So a unit of 48 needs no rounding and gives many ties, and the others need it.
+fn random_row(edit rng: random.Rng, outdoor: Int, unit_w: Int) -> Row {
   var points = List<Point>(), load_kw = rng.below(3)
   for _ in 0..1 + rng.below(3) {
-    points.push(Point { load_kw, power_w: 48 * (load_kw + rng.below(6)) })
+    points.push(Point { load_kw, power_w: unit_w * (load_kw + rng.below(6)) })
     load_kw += 1 + rng.below(4)
   }
 
@@ -21,8 +21,9 @@ fn random_row(edit rng: random.Rng, outdoor: Int) -> Row {
 
 fn random_machine(edit rng: random.Rng) -> Machine {
   from_hour = rng.below(12) - 2
+  unit_w = [48, 48, 47, 1][rng.below(4)]
   Machine {
-    rows: [random_row(edit rng, 0), random_row(edit rng, 4), random_row(edit rng, 8)],
+    rows: List.filled_by(3, at => random_row(edit rng, 4 * at, unit_w)),
     min_run_hours: rng.below(5),
     min_rest_hours: rng.below(5),
     start_cost_wh: 24 * rng.below(5),
@@ -37,19 +38,34 @@ fn random_hour(edit rng: random.Rng) -> Hour {
   Hour { demand_kw: rng.below(13), outdoor }
 }
 
+// Reads the straight line through two (position, power) pairs, and rounds up.
+fn on_line(a: (Int, Int), b: (Int, Int), position: Int) -> Int {
+  if a.0 == b.0 { return a.1 }
+  (a.1 * (b.0 - position) + b.1 * (position - a.0)).ceil_div(b.0 - a.0)
+}
+
 fn power_in_row(row: Row, kw: Int) -> Int? {
   a = try row.points.last_where(point => point.load_kw <= kw)
   b = try row.points.first_where(point => point.load_kw >= kw)
-  if a == b { return a.power_w }
-  (a.power_w * (b.load_kw - kw) + b.power_w * (kw - a.load_kw)).ceil_div(b.load_kw - a.load_kw)
+  on_line((a.load_kw, a.power_w), (b.load_kw, b.power_w), kw)
 }
 
+fn blended_power(a: Row, b: Row, outdoor: Int, kw: Int) -> Int? {
+  on_line((a.outdoor, try power_in_row(a, kw)), (b.outdoor, try power_in_row(b, kw)), outdoor)
+}
+
+// Takes the three steps that NOTES.md gives.
 fn power(machine: Machine, outdoor: Int, kw: Int) -> Int? {
   a = try machine.rows.last_where(row => row.outdoor <= outdoor)
   b = try machine.rows.first_where(row => row.outdoor >= outdoor)
-  (in_a, in_b) = (try power_in_row(a, kw), try power_in_row(b, kw))
-  if a == b { return in_a }
-  (in_a * (b.outdoor - outdoor) + in_b * (outdoor - a.outdoor)) / (b.outdoor - a.outdoor)
+  listed = (a.points + b.points).map(point => Int(point.load_kw))
+  below = try listed.filter(load => load <= kw).max()
+  above = try listed.filter(load => load >= kw).min()
+  on_line(
+    (below, try blended_power(a, b, outdoor, below)),
+    (above, try blended_power(a, b, outdoor, above)),
+    kw,
+  )
 }
 
 fn is_out(machine: Machine, at: Int) -> Bool {
@@ -299,4 +315,36 @@ test "no load could move to bring two machines closer for no more power" (seed: 
   planned = plan(machines, hours)
   for at, hour in hours { expect_even(machines, hour, planned.hours[at]) }
   expect plan(machines, hours) == planned
+}
+
+// Returns a row with figures of any size, whose loads seldom match another row's.
+fn rough_row(edit rng: random.Rng, outdoor: Int) -> Row {
+  var points = List<Point>(), load_kw = rng.below(200)
+  for _ in 0..1 + rng.below(6) {
+    points.push(Point { load_kw, power_w: rng.below(10.pow(1 + rng.below(9))) })
+    load_kw += 1 + rng.below(300)
+  }
+
+  Row { outdoor, points }
+}
+
+test "power is rounded as the notes say, at any load and temperature" (seed: u64) {
+  var rng = random.new(seed)
+  rows = List.filled_by(3, at => rough_row(edit rng, 150 * at - rng.below(150)))
+  machine = Machine {
+    ..random_plant(edit rng, 1)[0],
+    rows,
+    min_run_hours: 0,
+    min_rest_hours: 0,
+    maintenance: [],
+  }
+
+  hours = List.filled_by(30, _ => Hour { demand_kw: rng.below(600), outdoor: rng.below(400) - 125 })
+
+  for at, actual in plan([machine], hours).hours {
+    Hour { demand_kw, outdoor } = hours[at]
+    if demand_kw > 0 and power(machine, outdoor, demand_kw) is some(power_w) {
+      expect (actual.cooling_kw, actual.power_w) == (demand_kw, power_w)
+    }
+  }
 }
