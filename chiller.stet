@@ -1,7 +1,7 @@
 // Plans which chillers carry a data center's cooling load in each hour, and at what shares. The
 // caller controls the plant. README.md shows how to call this from C.
 
-import ./src/hourly { Hour, HourPlan, is_evenly_loaded, plan_hour }
+import ./src/hourly { Hour, HourPlan, plan_hour }
 import ./src/lineups { includes, price_lineups, Lineup }
 import ./src/machine { Machine }
 import ./src/problem { Problem, find_problem }
@@ -38,7 +38,7 @@ export fn plan(
 
   claim if succeeds {
     every at, hour in hours {
-      is_evenly_loaded(machines, hour, result.hours[at].assignments)
+      rules.is_evenly_loaded(machines, hour, result.hours[at].assignments)
     }
   }
 
@@ -76,9 +76,13 @@ export fn plan(
 
 // Plans each hour with its lineup, carrying the machines' states from one to the next.
 fn follow(machines: [Machine], hours: [Hour], lineups: [Lineup]) -> List<HourPlan> {
+  proved require rules.are_well_formed(machines)
   claim result.size == hours.size
   claim every at, hour in hours { rules.is_lawful_hour(machines, at, hour, result[at]) }
-  claim every at, hour in hours { is_evenly_loaded(machines, hour, result[at].assignments) }
+  claim every at, hour in hours {
+    rules.is_evenly_loaded(machines, hour, result[at].assignments)
+  }
+
   claim every m, machine in machines { rules.has_lawful_steps(machine, m, result) }
 
   var planned = List<HourPlan>(), states = machines.map(machine => machine.first_state())

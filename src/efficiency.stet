@@ -1,7 +1,10 @@
 // Reads efficiency tables. It interpolates between their data, and never goes beyond it.
 
-part proofs/efficiency
+part proofs/efficiency, proofs/tables
 
+import ./table_rules {
+  blended_w, has_data, is_in_order, is_rising, on_line, power_between_rows_w, row_power_w, spans,
+}
 import ./units { Kilowatts, Temperature, Watts }
 
 // The electric power that a machine draws to deliver a load.
@@ -15,6 +18,8 @@ pub data Row { outdoor: Temperature, points: List<Point> }
 pub data Curve { points: List<Point> } where loads_rise(points)
 
 pub fn loads_rise(points: [Point]) -> Bool {
+  claim result == is_rising(points)
+
   points.size > 0 and every i in 1..points.size { points[i - 1].load_kw < points[i].load_kw }
 }
 
@@ -27,8 +32,11 @@ pub spec fn Curve.covers(self, load_kw: Int) -> Bool { @min_kw() <= load_kw <= @
 
 pub fn Curve.power_at(self, load_kw: Int) -> Watts {
   require @min_kw() <= load_kw <= @capacity_kw()
+  claim never panics
+  claim result == row_power_w(@points, load_kw)
 
   at = @points.find_where(point => point.load_kw >= load_kw) else panic("the load is in range")
+  proof power_in_segment(@points, at, load_kw)
   above = @points[at]
   if above.load_kw == load_kw { return above.power_w }
 
@@ -58,71 +66,119 @@ pub spec fn Curve.is_straight(self, low_kw: Int, high_kw: Int) -> Bool {
 pub fn interpolate(from: Watts, to: Watts, part: Int, whole: Int) -> Watts {
   require 0 <= part <= whole, whole > 0
   claim min(from, to) <= result <= max(from, to)
+  claim result == on_line(0, from, whole, to, part)
 
   from + ((to - from) * part).ceil_div(whole)
 }
 
-// Whether a table has data for a load at a temperature: either one row is at that temperature or
-// two neighbors are on each side of it, and the load is within the points of each.
-pub spec fn has_data(rows: [Row], outdoor: Int, load_kw: Int) -> Bool {
-  any cooler in 0..rows.size {
-    any warmer in 0..rows.size {
-      cooler <= warmer <= cooler + 1
-        and rows[cooler].outdoor <= outdoor <= rows[warmer].outdoor
-        and spans(rows[cooler].points, load_kw)
-        and spans(rows[warmer].points, load_kw)
-    }
-  }
-}
+// Whether a curve has exactly the loads that a table has data for, and the table's power for each.
+pub spec fn Curve.matches(self, rows: [Row], outdoor: Int) -> Bool {
+  opaque
 
-spec fn spans(points: [Point], load_kw: Int) -> Bool {
-  points.size > 0 and points[0].load_kw <= load_kw <= points[points.size - 1].load_kw
+  (every kw: Int { has_data(rows, outdoor, kw) == @covers(kw) })
+    and every kw in @min_kw()..=@capacity_kw() {
+      @power_at(kw) == table_rules.power_w(rows, outdoor, kw)
+    }
 }
 
 // Returns a machine's curve at a temperature, or none if its table has no data there. Between two
 // rows, the curve has only the loads that both of them cover.
 pub fn curve_at(rows: [Row], outdoor: Temperature) -> Curve? {
+  proved require is_in_order(rows)
+  claim never panics
   claim if result is some(curve) {
-    every kw in curve.min_kw()..=curve.capacity_kw() { has_data(rows, outdoor, kw) }
+    curve.matches(rows, outdoor)
+  } else {
+    every kw: Int { not has_data(rows, outdoor, kw) }
   }
 
   at = try rows.find_where(row => row.outdoor >= outdoor)
   warmer = rows[at]
-  if warmer.outdoor == outdoor { return Curve { points: warmer.points } }
-  if at == 0 { return none }
+  if warmer.outdoor == outdoor {
+    proof own_row_matches(rows, at, Curve { points: warmer.points })
+    return Curve { points: warmer.points }
+  }
 
-  cooler = rows[at - 1]
-  blend(
-    Curve { points: cooler.points },
-    Curve { points: warmer.points },
-    outdoor - cooler.outdoor,
-    warmer.outdoor - cooler.outdoor,
-  )
+  if at == 0 { return none }
+  proof between_neighbors(rows, at, outdoor)
+  blend(rows[at - 1], warmer, outdoor)
 }
 
-// Returns the curve that's `part / whole` of the way between two others, where they overlap.
-fn blend(from: Curve, to: Curve, part: Int, whole: Int) -> Curve? {
-  claim if result is some(curve) {
-    curve.min_kw() == max(from.min_kw(), to.min_kw())
-      and curve.capacity_kw() == min(from.capacity_kw(), to.capacity_kw())
+// Returns the curve for a temperature between two rows, where they overlap.
+fn blend(cooler: Row, warmer: Row, outdoor: Temperature) -> Curve? {
+  proved require is_rising(cooler.points), is_rising(warmer.points)
+  proved require cooler.outdoor < outdoor < warmer.outdoor
+  claim never panics
+  claim every kw: Int {
+    (result is some(curve) and curve.covers(kw))
+      == (spans(cooler.points, kw) and spans(warmer.points, kw))
   }
+
+  claim if result is some(curve) {
+    every kw in curve.min_kw()..=curve.capacity_kw() {
+      curve.power_at(kw) == power_between_rows_w(cooler, warmer, outdoor, kw)
+    }
+  }
+
+  from = Curve { points: cooler.points }
+  to = Curve { points: warmer.points }
+  loads = shared_loads(from, to)
+  if loads.is_empty() { return none }
+
+  (part, whole) = (outdoor - cooler.outdoor, warmer.outdoor - cooler.outdoor)
+  points = loads.map(load_kw => Point {
+    load_kw,
+    power_w: interpolate(from.power_at(load_kw), to.power_at(load_kw), part, whole),
+  })
+
+  prove every at, point in points {
+    point.load_kw == loads[at] and point.power_w == blended_w(cooler, warmer, outdoor, loads[at])
+  } by {
+    line_shifts(
+      cooler.outdoor,
+      from.power_at(loads[at]),
+      warmer.outdoor,
+      to.power_at(loads[at]),
+      outdoor,
+    )
+  }
+
+  curve = Curve { points }
+  prove every kw in curve.min_kw()..=curve.capacity_kw() {
+    curve.power_at(kw) == power_between_rows_w(cooler, warmer, outdoor, kw)
+  } by {
+    blend_matches(cooler, warmer, outdoor, loads, curve.points, kw)
+  }
+
+  curve
+}
+
+// Returns the loads that either curve lists and both cover, in rising order.
+fn shared_loads(from: Curve, to: Curve) -> List<Kilowatts> {
+  claim never panics
+  claim are_shared_loads(from.points, to.points, result)
 
   low = max(from.min_kw(), to.min_kw())
   high = min(from.capacity_kw(), to.capacity_kw())
-  if low > high { return none }
+  var loads = (from.points + to.points).map(point => point.load_kw).filter(kw => low <= kw <= high)
+  loads.sort()
+  loads.dedup()
+  loads
+}
 
-  var bends = (from.points + to.points).map(point => point.load_kw).filter(kw => low < kw < high)
-  bends.sort()
-  bends.dedup()
-
-  var loads: List<Kilowatts> = [low]
-  loads.append(bends)
-  if high > low { loads.push(high) }
-
-  Curve {
-    points: loads.map(load_kw => Point {
-      load_kw,
-      power_w: interpolate(from.power_at(load_kw), to.power_at(load_kw), part, whole),
-    }),
-  }
+spec fn are_shared_loads(from: [Point], to: [Point], loads: [Kilowatts]) -> Bool {
+  (every later in 0..loads.size {
+    every earlier in 0..later { loads[earlier] < loads[later] }
+  })
+    and (every kw in loads {
+      spans(from, kw)
+        and spans(to, kw)
+        and ((any p in from { p.load_kw == kw }) or any p in to { p.load_kw == kw })
+    })
+    and (every p in from {
+      if spans(from, p.load_kw) and spans(to, p.load_kw) { loads.has(p.load_kw) }
+    })
+    and (every p in to {
+      if spans(from, p.load_kw) and spans(to, p.load_kw) { loads.has(p.load_kw) }
+    })
 }

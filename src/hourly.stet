@@ -1,10 +1,13 @@
 // Turns one hour's lineup into its part of the plan: loads, power and reserve.
 
+part proofs/hourly
+
 import ./efficiency { Curve, curve_at }
 import ./evening { evening_costs_power }
 import ./machine { Machine, State }
 import ./rules
 import ./sharing { share, total_capacity_kw }
+import ./table_rules
 import ./units { Kilowatts, Temperature, WattHours, Watts }
 
 // One hour of the forecast.
@@ -58,20 +61,6 @@ pub fn Assignment.state(self) -> State {
   State { is_running: @status is :running, hours: @hours_in_state }
 }
 
-// No load could move to bring two running machines closer for no more power. Unlike the statements
-// in rules.stet, this one relies on the planner's own interpolation for its power figures.
-pub spec fn is_evenly_loaded(machines: [Machine], hour: Hour, parts: [Assignment]) -> Bool {
-  parts.size == machines.size and every a in 0..parts.size {
-    every b in 0..parts.size {
-      if parts[a].status is :running and parts[b].status is :running {
-        curve_at(machines[a].rows, hour.outdoor) is some(heavy)
-          and curve_at(machines[b].rows, hour.outdoor) is some(light)
-          and evening_costs_power(heavy, parts[a].load_kw, light, parts[b].load_kw)
-      }
-    }
-  }
-}
-
 // Plans hour number `at`, in which the machines pass from the states `before` to running or not as
 // `lineup` says. The search chose the lineup, so this panics if it breaks a rule.
 pub fn plan_hour(
@@ -82,17 +71,16 @@ pub fn plan_hour(
   hour: Hour,
 ) -> HourPlan {
   require before.size == machines.size, lineup.size == machines.size
+  proved require rules.are_well_formed(machines)
   claim rules.is_lawful_hour(machines, at, hour, result)
-  claim is_evenly_loaded(machines, hour, result.assignments)
+  claim rules.is_evenly_loaded(machines, hour, result.assignments)
   claim every m, machine in machines {
     rules.is_lawful_step(machine, before[m].is_running, before[m].hours, result.assignments[m])
   }
 
   curves = List.filled_by(machines.size, m => working_curve(machines[m], lineup[m], at, hour))
   prove every m in 0..machines.size {
-    if lineup[m] {
-      curve_at(machines[m].rows, hour.outdoor) is some(curve) and identical(curve, curves[m])
-    }
+    is_working_curve(machines[m], lineup[m], at, hour, curves[m])
   }
 
   loads = share(curves, hour.demand_kw)
@@ -114,14 +102,28 @@ pub fn plan_hour(
     assignments.push(assign(machine, before[m], lineup[m], at, hour, curves[m], loads[m]))
   }
 
-  prove is_evenly_loaded(machines, hour, assignments)
+  proof even_by_the_tables(machines, hour, curves, loads, assignments)
   add_up(assignments, hour)
 }
 
-fn working_curve(machine: Machine, is_running: Bool, at: Size, hour: Hour) -> Curve {
-  claim if is_running {
-    curve_at(machine.rows, hour.outdoor) is some(curve) and identical(curve, result)
+spec fn is_working_curve(
+  machine: Machine,
+  is_running: Bool,
+  at: Int,
+  hour: Hour,
+  curve: Curve,
+) -> Bool {
+  if is_running {
+    curve.matches(machine.rows, hour.outdoor)
+      and every period in machine.maintenance { not period.from_hour <= at < period.until_hour }
+  } else {
+    curve.min_kw() == 0 and curve.capacity_kw() == 0 and curve.power_at(0) == 0
   }
+}
+
+fn working_curve(machine: Machine, is_running: Bool, at: Size, hour: Hour) -> Curve {
+  proved require rules.is_well_formed(machine)
+  claim is_working_curve(machine, is_running, at, hour, result)
 
   if not is_running { return Curve.stopped() }
   if machine.is_in_maintenance(at) { panic("a lineup has a machine that's in maintenance") }
@@ -137,6 +139,13 @@ fn assign(
   curve: Curve,
   load_kw: Kilowatts,
 ) -> Assignment {
+  proved require rules.is_well_formed(machine), curve.covers(load_kw)
+  proved require is_working_curve(machine, is_running, at, hour, curve)
+  claim result.load_kw == load_kw and (result.status is :running) == is_running
+  claim if is_running { result.available_kw == curve.capacity_kw() }
+  claim rules.is_lawful_assignment(machine, at, hour, result)
+  claim rules.is_lawful_step(machine, before.is_running, before.hours, result)
+
   if is_running != before.is_running and machine.hours_held(before) > 0 {
     panic("a lineup starts or stops a machine too soon")
   }
@@ -163,6 +172,8 @@ fn assign(
 // Returns the status of a stopped machine, and the capacity that it could offer. The loss that it
 // covers may come as the hour begins, so only rest before the hour counts.
 fn readiness(machine: Machine, hours_rested: Int, at: Size, hour: Hour) -> (Status, Kilowatts) {
+  proved require rules.is_well_formed(machine)
+
   if machine.is_in_maintenance(at) { return (:in_maintenance, 0) }
   curve = curve_at(machine.rows, hour.outdoor) else return (:outside_table, 0)
   if hours_rested < machine.min_rest_hours { return (:resting, 0) }

@@ -4,6 +4,7 @@ import ./cost { Cost }
 import ./efficiency { Curve, curve_at }
 import ./hourly { Hour }
 import ./machine { Machine }
+import ./rules
 import ./sharing { Group }
 import ./units { Hours, Kilowatts }
 
@@ -33,6 +34,8 @@ pub fn start_cost(machines: [Machine], started: Lineup) -> Cost {
 // Returns the cost of running each lineup in hour number `at`, apart from starts. It's none for a
 // lineup with a machine that can't run then, or whose lowest loads add up to more than the demand.
 pub fn price_lineups(machines: [Machine], at: Size, hour: Hour) -> List<Cost?> {
+  proved require rules.are_well_formed(machines)
+
   curves: List<Curve?> = machines.map(machine => {
     if machine.is_in_maintenance(at) { none } else { curve_at(machine.rows, hour.outdoor) }
   })

@@ -2,6 +2,7 @@
 // first, which is 0.
 
 import ./efficiency { Row, loads_rise }
+import ./rules
 import ./units { Hours, WattHours }
 
 // The hours from `from_hour` up to, but not including, `until_hour`. It may reach outside the plan.
@@ -31,6 +32,8 @@ pub type Flaw =
   | backward_period(Size)
 
 pub fn Machine.find_flaw(self) -> Flaw? {
+  claim (result is none) == rules.is_well_formed(self)
+
   if @rows.is_empty() { return :empty_table }
 
   for at, row in @rows {

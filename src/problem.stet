@@ -5,6 +5,7 @@ import ./efficiency { curve_at }
 import ./hourly { Hour }
 import ./lineups { max_machines }
 import ./machine { Flaw, Machine }
+import ./rules
 
 // Machines, hours, rows and periods are all numbered from 0.
 pub type Problem =
@@ -24,6 +25,8 @@ pub type Obstacle =
   | low_demand
 
 pub fn find_problem(machines: [Machine], hours: [Hour]) -> Problem? {
+  claim if result is none { rules.are_well_formed(machines) }
+
   if machines.size > max_machines { return :too_many_machines }
 
   for m, machine in machines {
@@ -38,6 +41,8 @@ pub fn find_problem(machines: [Machine], hours: [Hour]) -> Problem? {
 }
 
 fn find_unfinished_run(machines: [Machine], at: Size, hour: Hour) -> UnfinishedRun? {
+  proved require rules.are_well_formed(machines)
+
   var min_kw = 0
   for m, machine in machines {
     if not machine.is_running or machine.hours_held(machine.first_state()) <= at { continue }

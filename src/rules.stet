@@ -1,9 +1,19 @@
 // The rules in NOTES.md, as statements about a request and its plan. Only claims use them, and they
 // call none of the planner's code, so that one slip can't change both.
 
-import ./efficiency { has_data }
+import ./table_rules { has_data, is_in_order, power_w }
+import ./efficiency { Row }
 import ./hourly { Assignment, Hour, HourPlan }
 import ./machine { Machine }
+
+pub spec fn is_well_formed(machine: Machine) -> Bool {
+  is_in_order(machine.rows)
+    and every period in machine.maintenance { period.from_hour <= period.until_hour }
+}
+
+pub spec fn are_well_formed(machines: [Machine]) -> Bool {
+  every machine in machines { is_well_formed(machine) }
+}
 
 pub spec fn is_balanced(hour: Hour, planned: HourPlan) -> Bool {
   planned.cooling_kw == planned.assignments.sum(each => each.load_kw)
@@ -28,6 +38,7 @@ pub spec fn keeps_to_table(machine: Machine, hour: Hour, assignment: Assignment)
   if assignment.status is :running {
     has_data(machine.rows, hour.outdoor, assignment.load_kw)
       and assignment.load_kw <= assignment.available_kw
+      and assignment.power_w == power_w(machine.rows, hour.outdoor, assignment.load_kw)
   } else {
     assignment.load_kw == 0 and assignment.power_w == 0
   }
@@ -76,6 +87,37 @@ pub spec fn is_lawful_hour(machines: [Machine], at: Int, hour: Hour, planned: Ho
     and holds_nothing_back(planned)
     and is_itemized(planned)
     and planned.is_protected == (planned.shortfall_kw == 0 and survives_any_loss(hour, planned))
+}
+
+// Any move of load that narrows the gap between two running machines, inside their tables, would
+// take more than the power that the plan reports for them. The gap narrows exactly when less than
+// the whole of it is moved.
+pub spec fn is_evenly_loaded(machines: [Machine], hour: Hour, parts: [Assignment]) -> Bool {
+  parts.size == machines.size and every a, heavy in parts {
+    every b, light in parts {
+      if heavy.status is :running and light.status is :running {
+        has_no_free_move(machines[a].rows, heavy, machines[b].rows, light, hour.outdoor)
+      }
+    }
+  }
+}
+
+pub spec fn has_no_free_move(
+  heavy_rows: [Row],
+  heavy: Assignment,
+  light_rows: [Row],
+  light: Assignment,
+  outdoor: Int,
+) -> Bool {
+  opaque
+
+  every moved in 1..heavy.load_kw - light.load_kw {
+    (heavy_kw, light_kw) = (heavy.load_kw - moved, light.load_kw + moved)
+    if has_data(heavy_rows, outdoor, heavy_kw) and has_data(light_rows, outdoor, light_kw) {
+      power_w(heavy_rows, outdoor, heavy_kw) + power_w(light_rows, outdoor, light_kw)
+        > heavy.power_w + light.power_w
+    }
+  }
 }
 
 // Whether machine m ran in the hour before hour number `at`.
