@@ -51,6 +51,8 @@ export fn plan(
 
   claim if succeeds {
     result.energy_wh == result.hours.sum(hour => hour.power_w)
+      and result.start_cost_wh
+        == result.hours.sum(hour => hour.assignments.sum(each => each.start_cost_wh))
       and result.shortfall_kwh == result.hours.sum(hour => hour.shortfall_kw)
       and result.protected_hours == result.hours.count(hour => hour.is_protected)
   }

@@ -87,9 +87,9 @@ pub fn curve_at(rows: [Row], outdoor: Temperature) -> Curve? {
   proved require is_in_order(rows)
   claim never panics
   claim if result is some(curve) {
-    curve.matches(rows, outdoor)
+    curve.matches(rows, outdoor) and has_data(rows, outdoor, curve.capacity_kw())
   } else {
-    every kw: Int { not has_data(rows, outdoor, kw) }
+    not table_rules.covers_weather(rows, outdoor)
   }
 
   at = try rows.find_where(row => row.outdoor >= outdoor)

@@ -114,8 +114,7 @@ spec fn is_working_curve(
   curve: Curve,
 ) -> Bool {
   if is_running {
-    curve.matches(machine.rows, hour.outdoor)
-      and every period in machine.maintenance { not period.from_hour <= at < period.until_hour }
+    curve.matches(machine.rows, hour.outdoor) and not rules.is_in_maintenance(machine, at)
   } else {
     curve.min_kw() == 0 and curve.capacity_kw() == 0 and curve.power_at(0) == 0
   }
@@ -152,6 +151,10 @@ fn assign(
 
   after = before.after_hour(is_running)
   is_starting = is_running and not before.is_running
+  if is_starting and not machine.has_time_to_run(at) {
+    panic("a lineup starts a machine too near its maintenance")
+  }
+
   (status, available_kw) = if is_running {
     (Status.running, curve.capacity_kw())
   } else {
@@ -184,6 +187,7 @@ fn readiness(machine: Machine, hours_rested: Int, at: Size, hour: Hour) -> (Stat
 fn add_up(take assignments: List<Assignment>, hour: Hour) -> HourPlan {
   claim result.assignments == old assignments
   claim rules.is_balanced(hour, result) and rules.is_itemized(result)
+  claim rules.has_true_reserve(hour, result)
   claim result.is_protected == (result.shortfall_kw == 0 and rules.survives_any_loss(hour, result))
 
   cooling_kw = assignments.sum(each => each.load_kw)

@@ -47,13 +47,22 @@ pub fn Machine.find_flaw(self) -> Flaw? {
 }
 
 pub fn Machine.is_in_maintenance(self, hour: Int) -> Bool {
+  claim result == rules.is_in_maintenance(self, hour)
+
   @maintenance.any(period => period.from_hour <= hour < period.until_hour)
 }
 
 // Whether a run that began in this hour could reach its minimum before any maintenance, even
 // maintenance that comes after the plan's last hour.
 pub fn Machine.has_time_to_run(self, hour: Size) -> Bool {
+  claim result == rules.has_time_to_run(self, hour)
+
   end = hour + max(@min_run_hours, 1)
+  prove every period in @maintenance {
+    first = max(period.from_hour, hour)
+    if first < period.until_hour { rules.is_in_maintenance(self, first) }
+  }
+
   not @maintenance.any(period => max(period.from_hour, hour) < min(period.until_hour, end))
 }
 

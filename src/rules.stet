@@ -1,9 +1,9 @@
 // The rules in NOTES.md, as statements about a request and its plan. Only claims use them, and they
 // call none of the planner's code, so that one slip can't change both.
 
-import ./table_rules { has_data, is_in_order, power_w }
+import ./table_rules { covers_weather, has_data, is_capacity, is_in_order, power_w }
 import ./efficiency { Row }
-import ./hourly { Assignment, Hour, HourPlan }
+import ./hourly { Assignment, Hour, HourPlan, Status }
 import ./machine { Machine }
 
 pub spec fn is_well_formed(machine: Machine) -> Bool {
@@ -31,7 +31,17 @@ pub spec fn holds_nothing_back(planned: HourPlan) -> Bool {
 
 pub spec fn is_itemized(planned: HourPlan) -> Bool {
   planned.power_w == planned.assignments.sum(each => each.power_w)
+    and planned.running_kw == running_capacity_kw(planned.assignments)
     and planned.available_kw == planned.assignments.sum(each => each.available_kw)
+}
+
+// The reserve is what the worst single loss would leave beyond the demand.
+pub spec fn has_true_reserve(hour: Hour, planned: HourPlan) -> Bool {
+  spare_kw = planned.assignments.sum(each => each.available_kw) - hour.demand_kw
+  if planned.assignments.is_empty() { return planned.reserve_kw == spare_kw }
+
+  (every lost in planned.assignments { planned.reserve_kw <= spare_kw - lost.available_kw })
+    and any lost in planned.assignments { planned.reserve_kw == spare_kw - lost.available_kw }
 }
 
 pub spec fn keeps_to_table(machine: Machine, hour: Hour, assignment: Assignment) -> Bool {
@@ -60,6 +70,49 @@ pub spec fn is_really_available(machine: Machine, hour: Hour, assignment: Assign
       and (assignment.status is :running or assignment.hours_in_state > machine.min_rest_hours))
 }
 
+pub spec fn is_in_maintenance(machine: Machine, at: Int) -> Bool {
+  any period in machine.maintenance { period.from_hour <= at < period.until_hour }
+}
+
+// Whether a run that began in hour number `at` would be out of maintenance until its minimum, even
+// if that's after the plan's last hour.
+pub spec fn has_time_to_run(machine: Machine, at: Int) -> Bool {
+  opaque
+
+  every later in at..at + max(machine.min_run_hours, 1) { not is_in_maintenance(machine, later) }
+}
+
+// A stopped machine has the first status that applies, so it's a spare exactly when it could start.
+pub spec fn has_true_status(machine: Machine, at: Int, hour: Hour, assignment: Assignment) -> Bool {
+  assignment.status
+    == if assignment.status is :running {
+      Status.running
+    } else if is_in_maintenance(machine, at) {
+      Status.in_maintenance
+    } else if not covers_weather(machine.rows, hour.outdoor) {
+      Status.outside_table
+    } else if assignment.hours_in_state <= machine.min_rest_hours {
+      Status.resting
+    } else if not has_time_to_run(machine, at) {
+      Status.maintenance_due
+    } else {
+      Status.standby
+    }
+}
+
+// A machine that's running or on standby counts for its whole capacity, and any other for nothing.
+pub spec fn counts_its_capacity(machine: Machine, hour: Hour, assignment: Assignment) -> Bool {
+  if assignment.status is :running | :standby {
+    is_capacity(machine.rows, hour.outdoor, assignment.available_kw)
+  } else {
+    assignment.available_kw == 0
+  }
+}
+
+pub spec fn pays_for_its_start(machine: Machine, assignment: Assignment) -> Bool {
+  assignment.start_cost_wh == if assignment.is_starting { machine.start_cost_wh } else { 0 }
+}
+
 pub spec fn survives_any_loss(hour: Hour, planned: HourPlan) -> Bool {
   every lost in planned.assignments {
     planned.assignments.sum(each => each.available_kw) - lost.available_kw >= hour.demand_kw
@@ -75,6 +128,10 @@ pub spec fn is_lawful_assignment(
   keeps_to_table(machine, hour, assignment)
     and keeps_out_of_maintenance(machine, at, assignment)
     and is_really_available(machine, hour, assignment)
+    and has_true_status(machine, at, hour, assignment)
+    and counts_its_capacity(machine, hour, assignment)
+    and pays_for_its_start(machine, assignment)
+    and if assignment.is_starting or assignment.status is :standby { has_time_to_run(machine, at) }
 }
 
 // All the rules that concern one hour alone.
@@ -86,6 +143,7 @@ pub spec fn is_lawful_hour(machines: [Machine], at: Int, hour: Hour, planned: Ho
     and is_balanced(hour, planned)
     and holds_nothing_back(planned)
     and is_itemized(planned)
+    and has_true_reserve(hour, planned)
     and planned.is_protected == (planned.shortfall_kw == 0 and survives_any_loss(hour, planned))
 }
 

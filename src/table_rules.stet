@@ -34,6 +34,16 @@ pub spec fn spans(points: [Point], load_kw: Int) -> Bool {
   points.size > 0 and points[0].load_kw <= load_kw <= points[points.size - 1].load_kw
 }
 
+pub spec fn covers_weather(rows: [Row], outdoor: Int) -> Bool {
+  any kw: Int { has_data(rows, outdoor, kw) }
+}
+
+pub spec fn is_capacity(rows: [Row], outdoor: Int, capacity_kw: Int) -> Bool {
+  has_data(rows, outdoor, capacity_kw) and every kw: Int {
+    if has_data(rows, outdoor, kw) { kw <= capacity_kw }
+  }
+}
+
 // The power that a table gives for a load, where it has data. At a row's own temperature, that row
 // is both the cooler and the warmer.
 pub spec fn power_w(rows: [Row], outdoor: Int, load_kw: Int) -> Int {

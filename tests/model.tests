@@ -195,7 +195,14 @@ fn expect_lawful(machines: [Machine], hours: [Hour], planned: Plan) {
     machines.size,
     m => planned.hours.map(hour => hour.assignments[m].status is :running),
   )
-  for m, machine in machines { expect count_starts(machine, schedules[m]) is not none }
+  var start_cost_wh = 0
+  for m, machine in machines {
+    starts = count_starts(machine, schedules[m])
+    expect starts is not none
+    start_cost_wh += (starts else 0) * machine.start_cost_wh
+  }
+
+  expect planned.start_cost_wh == start_cost_wh
 
   for at, hour in hours {
     actual = planned.hours[at]
@@ -212,6 +219,9 @@ fn expect_lawful(machines: [Machine], hours: [Hour], planned: Plan) {
 
     offers = List.filled_by(machines.size, m => available_kw(machines[m], schedules[m], at, hour))
     expect actual.assignments.map(each => Int(each.available_kw)) == offers
+    expect actual.reserve_kw == offers.sum() - (offers.max() else 0) - hour.demand_kw
+    expect actual.running_kw
+      == List.filled_by(machines.size, m => Int(schedules[m][at]) * offers[m]).sum()
     expect actual.is_protected
       == (actual.shortfall_kw == 0 and offers.all(lost => offers.sum() - lost >= hour.demand_kw))
   }
