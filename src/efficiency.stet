@@ -24,7 +24,12 @@ pub fn loads_rise(points: [Point]) -> Bool {
 }
 
 // The curve of a machine that's stopped.
-pub fn Curve.stopped() -> Curve { Curve { points: [Point { load_kw: 0, power_w: 0 }] } }
+pub fn Curve.stopped() -> Curve {
+  claim never panics
+  claim result.points == [Point { load_kw: 0, power_w: 0 }]
+
+  Curve { points: [Point { load_kw: 0, power_w: 0 }] }
+}
 
 pub fn Curve.min_kw(self) -> Kilowatts { @points[0].load_kw }
 pub fn Curve.capacity_kw(self) -> Kilowatts { @points[@points.size - 1].load_kw }

@@ -3,6 +3,7 @@
 part proofs/evening
 
 import ./efficiency { Curve, stays_near_line }
+import ./splits { are_covered, total_power_w }
 import ./units { Kilowatts }
 
 // Whether it takes more power to bring a heavier machine's load closer to a lighter one's, however
@@ -16,20 +17,11 @@ pub spec fn evening_costs_power(heavy: Curve, heavy_kw: Int, light: Curve, light
   }
 }
 
-spec fn are_covered(curves: [Curve], loads: [Kilowatts]) -> Bool {
-  loads.size == curves.size and every at, curve in curves { curve.covers(loads[at]) }
-}
-
-spec fn total_power_w(curves: [Curve], loads: [Kilowatts]) -> Int {
-  require are_covered(curves, loads)
-
-  range_list(0, curves.size).sum(at => curves[at].power_at(loads[at]))
-}
-
 // Moves load between pairs of machines until no gap can narrow for free. One move can open the way
 // for another, so it goes round until nothing moves.
 pub fn even_out(curves: [Curve], edit loads: [Kilowatts]) {
   proved require are_covered(curves, loads)
+  claim never panics
   claim terminates
   claim are_covered(curves, loads) and loads.sum() == (old loads).sum()
   claim total_power_w(curves, loads) <= total_power_w(curves, old loads)

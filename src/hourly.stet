@@ -6,7 +6,8 @@ import ./efficiency { Curve, curve_at }
 import ./evening { evening_costs_power }
 import ./machine { Machine, State }
 import ./rules
-import ./sharing { share, total_capacity_kw }
+import ./sharing { share }
+import ./splits { total_capacity_kw }
 import ./table_rules
 import ./units { Kilowatts, Temperature, WattHours, Watts }
 

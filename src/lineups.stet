@@ -1,11 +1,14 @@
 // Prices every lineup that could run in an hour, taking each hour by itself.
 
+part proofs/lineups
+
 import ./cost { Cost }
 import ./efficiency { Curve, curve_at }
 import ./hourly { Hour }
 import ./machine { Machine }
 import ./rules
 import ./sharing { Group }
+import ./splits { total_min_kw }
 import ./units { Hours, Kilowatts }
 
 // The most machines in a plant. The work grows exponentially with their number.
@@ -18,7 +21,18 @@ pub type Lineup = Int
 pub type Holds = [Hours; max_machines]
 
 pub fn only(machine: Int) -> Lineup { 1 << machine }
-pub fn includes(lineup: Lineup, machine: Int) -> Bool { (lineup & only(machine)) != 0 }
+
+pub fn includes(lineup: Lineup, machine: Int) -> Bool {
+  claim if machine < max_machines { result == is_in(lineup, machine) }
+
+  (lineup & only(machine)) != 0
+}
+
+pub spec fn is_in(lineup: Lineup, machine: Int) -> Bool {
+  opaque
+
+  0 <= machine < max_machines and (lineup & (1 << machine)) != 0
+}
 
 pub fn start_cost(machines: [Machine], started: Lineup) -> Cost {
   var cost = Cost {}
@@ -52,11 +66,29 @@ pub fn price_lineups(machines: [Machine], at: Size, hour: Hour) -> List<Cost?> {
 
 // Returns the group for each lineup of these machines, or none for one that can't run.
 fn all_groups(curves: [Curve?], demand_kw: Kilowatts) -> List<Group?> {
+  proved require curves.size <= max_machines
+  claim never panics
+  claim terminates
+  claim result.size == 1 << curves.size
+  claim every lineup, group in result { is_group_for(curves, lineup, demand_kw, group) }
+
   var groups: List<Group?> = [Group(demand_kw)]
-  for curve in curves {
-    groups.append(groups.map(group => (try group).plus(try curve)))
+  prove running_curves(curves[..0], 0) == []
+  for at, curve in curves {
+    invariant groups.size == 1 << at
+    invariant every lineup, group in groups { is_group_for(curves[..at], lineup, demand_kw, group) }
+
+    prove every group in groups {
+      if group is some(each) { each.is_valid() }
+    }
+
+    larger = groups.map(group => (try group).plus(try curve))
+    proof groups_double(curves[..at], curve, demand_kw, groups, larger)
+    prove curves[..at] + [curve] == curves[..at + 1]
+    groups.append(larger)
   }
 
+  prove curves[..curves.size] == curves
   groups
 }
 

@@ -12,7 +12,7 @@ pub spec fn is_well_formed(machine: Machine) -> Bool {
 }
 
 pub spec fn are_well_formed(machines: [Machine]) -> Bool {
-  every machine in machines { is_well_formed(machine) }
+  machines.size <= 8 and every machine in machines { is_well_formed(machine) }
 }
 
 pub spec fn is_balanced(hour: Hour, planned: HourPlan) -> Bool {

@@ -7,6 +7,9 @@ proof fn changing_one_load(curves: [Curve], loads: [Kilowatts], at: Size, kw: Ki
   claim total_power_w(curves, loads.with_item_at(at, kw)) - total_power_w(curves, loads)
     == curves[at].power_at(kw) - curves[at].power_at(loads[at])
   claim spread(loads.with_item_at(at, kw)) - spread(loads) == kw * kw - loads[at] * loads[at]
+
+  prove splits.powers_w(curves, loads.with_item_at(at, kw))
+    == splits.powers_w(curves, loads).with_item_at(at, curves[at].power_at(kw))
 }
 
 proof fn stays_costly(pair: Pair, low: Int, kw: Int, high: Int) {

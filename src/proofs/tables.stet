@@ -136,3 +136,17 @@ proof fn blend_matches(
   prove low.power_w == blended_w(cooler, warmer, outdoor, low_kw)
   prove high.power_w == blended_w(cooler, warmer, outdoor, high_kw)
 }
+
+pub proof fn power_along_segment(curve: Curve, at: Int, kw: Int) {
+  require 0 < at < curve.points.size
+
+  spec from = curve.points[at - 1]
+  spec to = curve.points[at]
+
+  require from.load_kw <= kw <= to.load_kw
+
+  claim row_power_w(curve.points, kw)
+    == on_line(0, from.power_w, to.load_kw - from.load_kw, to.power_w, kw - from.load_kw)
+
+  power_in_segment(curve.points, if kw == from.load_kw { at - 1 } else { at }, kw)
+}
