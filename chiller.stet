@@ -39,6 +39,7 @@ export fn plan(
   claim if succeeds {
     every at, hour in hours {
       rules.is_evenly_loaded(machines, hour, result.hours[at].assignments)
+        and rules.has_best_loads(machines, hour, result.hours[at])
     }
   }
 
@@ -85,6 +86,7 @@ fn follow(machines: [Machine], hours: [Hour], lineups: [Lineup]) -> List<HourPla
     rules.is_evenly_loaded(machines, hour, result[at].assignments)
   }
 
+  claim every at, hour in hours { rules.has_best_loads(machines, hour, result[at]) }
   claim every m, machine in machines { rules.has_lawful_steps(machine, m, result) }
 
   var planned = List<HourPlan>(), states = machines.map(machine => machine.first_state())

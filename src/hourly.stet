@@ -75,6 +75,7 @@ pub fn plan_hour(
   proved require rules.are_well_formed(machines)
   claim rules.is_lawful_hour(machines, at, hour, result)
   claim rules.is_evenly_loaded(machines, hour, result.assignments)
+  claim rules.has_best_loads(machines, hour, result)
   claim every m, machine in machines {
     rules.is_lawful_step(machine, before[m].is_running, before[m].hours, result.assignments[m])
   }
@@ -84,6 +85,7 @@ pub fn plan_hour(
     is_working_curve(machines[m], lineup[m], at, hour, curves[m])
   }
 
+  prove splits.are_curves_of(machines, hour, lineup, curves)
   loads = share(curves, hour.demand_kw)
 
   var assignments = List<Assignment>()
@@ -104,7 +106,10 @@ pub fn plan_hour(
   }
 
   proof even_by_the_tables(machines, hour, curves, loads, assignments)
-  add_up(assignments, hour)
+  proof best_by_the_tables(machines, hour, lineup, curves, loads, assignments)
+  planned = add_up(assignments, hour)
+  prove rules.running_in(planned) == lineup
+  planned
 }
 
 spec fn is_working_curve(
@@ -117,7 +122,7 @@ spec fn is_working_curve(
   if is_running {
     curve.matches(machine.rows, hour.outdoor) and not rules.is_in_maintenance(machine, at)
   } else {
-    curve.min_kw() == 0 and curve.capacity_kw() == 0 and curve.power_at(0) == 0
+    curve == Curve.stopped()
   }
 }
 

@@ -2,6 +2,7 @@
 // call none of the planner's code, so that one slip can't change both.
 
 import ./table_rules { covers_weather, has_data, is_capacity, is_in_order, power_w }
+import ./units { Kilowatts }
 import ./efficiency { Row }
 import ./hourly { Assignment, Hour, HourPlan, Status }
 import ./machine { Machine }
@@ -176,6 +177,60 @@ pub spec fn has_no_free_move(
         > heavy.power_w + light.power_w
     }
   }
+}
+
+pub spec fn running_in(planned: HourPlan) -> [Bool] {
+  planned.assignments.map(each => each.status is :running)
+}
+
+// Whether the running machines could carry these loads, inside their tables and the demand.
+pub spec fn can_carry(
+  machines: [Machine],
+  hour: Hour,
+  running: [Bool],
+  loads: [Kilowatts],
+) -> Bool {
+  running.size == machines.size
+    and loads.size == machines.size
+    and loads.sum() <= hour.demand_kw
+    and every m, machine in machines {
+      if running[m] { has_data(machine.rows, hour.outdoor, loads[m]) } else { loads[m] == 0 }
+    }
+}
+
+// What each machine would draw at these loads.
+pub spec fn powers_w(
+  machines: [Machine],
+  hour: Hour,
+  running: [Bool],
+  loads: [Kilowatts],
+) -> [Int] {
+  require running.size == machines.size, loads.size == machines.size
+
+  range_list(0, machines.size)
+    .map(m => if running[m] { power_w(machines[m].rows, hour.outdoor, loads[m]) } else { 0 })
+}
+
+// No loads on these machines would leave less shortfall, or the same for less power.
+pub spec fn no_loads_beat(
+  machines: [Machine],
+  hour: Hour,
+  running: [Bool],
+  shortfall_kw: Int,
+  drawn_w: Int,
+) -> Bool {
+  opaque
+
+  every loads: List<Kilowatts> {
+    if can_carry(machines, hour, running, loads) {
+      (shortfall_kw, drawn_w)
+        <= (hour.demand_kw - loads.sum(), powers_w(machines, hour, running, loads).sum())
+    }
+  }
+}
+
+pub spec fn has_best_loads(machines: [Machine], hour: Hour, planned: HourPlan) -> Bool {
+  no_loads_beat(machines, hour, running_in(planned), planned.shortfall_kw, planned.power_w)
 }
 
 // Whether machine m ran in the hour before hour number `at`.

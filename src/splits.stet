@@ -3,7 +3,10 @@
 part proofs/splits
 
 import ./efficiency { Curve }
+import ./hourly { Hour }
 import ./lineups { max_machines }
+import ./machine { Machine }
+import ./rules { can_carry, no_loads_beat }
 import ./table_rules { row_power_w }
 import ./units { Kilowatts }
 
@@ -50,4 +53,20 @@ pub spec fn must_draw(curves: [Curve], total_kw: Int, power_w: Int) -> Bool {
 
 pub spec fn is_least_power(curves: [Curve], total_kw: Int, power_w: Int) -> Bool {
   can_draw(curves, total_kw, power_w) and must_draw(curves, total_kw, power_w)
+}
+
+// Whether each curve is its machine's in this hour if that's running, and otherwise a stopped one.
+pub spec fn are_curves_of(
+  machines: [Machine],
+  hour: Hour,
+  running: [Bool],
+  curves: [Curve],
+) -> Bool {
+  running.size == machines.size and curves.size == machines.size and every m, machine in machines {
+    if running[m] {
+      curves[m].matches(machine.rows, hour.outdoor)
+    } else {
+      curves[m] == Curve.stopped()
+    }
+  }
 }

@@ -85,3 +85,69 @@ pub proof fn both_can_draw(a: [Curve], a_kw: Int, a_w: Int, b: [Curve], b_kw: In
     some_split_draws(a + b, first + second)
   }
 }
+
+pub proof fn same_by_the_tables(
+  machines: [Machine],
+  hour: Hour,
+  running: [Bool],
+  curves: [Curve],
+  loads: [Kilowatts],
+) {
+  require are_curves_of(machines, hour, running, curves)
+  claim can_carry(machines, hour, running, loads)
+    == (are_covered(curves, loads) and loads.sum() <= hour.demand_kw)
+  claim if are_covered(curves, loads) {
+    rules.powers_w(machines, hour, running, loads) == powers_w(curves, loads)
+  }
+
+  prove Curve.stopped().power_at(0) == 0
+
+  if loads.size == curves.size {
+    prove every m, curve in curves {
+      curve.covers(loads[m])
+        == if running[m] {
+          table_rules.has_data(machines[m].rows, hour.outdoor, loads[m])
+        } else {
+          loads[m] == 0
+        }
+    }
+  }
+
+  if are_covered(curves, loads) {
+    prove every m, curve in curves {
+      curve.power_at(loads[m])
+        == if running[m] {
+          table_rules.power_w(machines[m].rows, hour.outdoor, loads[m])
+        } else {
+          0
+        }
+    }
+  }
+}
+
+pub proof fn best_by_the_tables(
+  machines: [Machine],
+  hour: Hour,
+  running: [Bool],
+  curves: [Curve],
+  power_w: Int,
+) {
+  spec cooling_kw = min(hour.demand_kw, total_capacity_kw(curves))
+
+  require machines.size <= max_machines, are_curves_of(machines, hour, running, curves)
+  require must_draw(curves, cooling_kw, power_w)
+
+  claim no_loads_beat(machines, hour, running, hour.demand_kw - cooling_kw, power_w)
+
+  prove every loads: List<Kilowatts> {
+    if can_carry(machines, hour, running, loads) {
+      loads.sum() <= cooling_kw
+        and if loads.sum() == cooling_kw {
+          power_w <= rules.powers_w(machines, hour, running, loads).sum()
+        }
+    }
+  } by {
+    same_by_the_tables(machines, hour, running, curves, loads)
+    total_is_covered(curves, loads)
+  }
+}
