@@ -8,7 +8,7 @@ import ./hourly { Hour }
 import ./machine { Machine }
 import ./rules
 import ./sharing { Group }
-import ./splits { total_min_kw }
+import ./splits { is_least_power, total_capacity_kw, total_min_kw }
 import ./units { Hours, Kilowatts }
 
 // The most machines in a plant. The work grows exponentially with their number.
@@ -34,6 +34,10 @@ pub spec fn is_in(lineup: Lineup, machine: Int) -> Bool {
   0 <= machine < max_machines and (lineup & (1 << machine)) != 0
 }
 
+pub spec fn as_list(lineup: Lineup, count: Int) -> [Bool] {
+  range_list(0, count).map(m => is_in(lineup, m))
+}
+
 pub fn start_cost(machines: [Machine], started: Lineup) -> Cost {
   var cost = Cost {}
   for m, machine in machines {
@@ -45,23 +49,75 @@ pub fn start_cost(machines: [Machine], started: Lineup) -> Cost {
   cost
 }
 
+// Whether a price is the least that any loads on these machines cost, or none if they can't run.
+pub spec fn is_price(
+  machines: [Machine],
+  at: Int,
+  hour: Hour,
+  running: [Bool],
+  price: Cost?,
+) -> Bool {
+  opaque
+
+  cost = price else return not rules.can_run(machines, at, hour, running)
+  rules.can_run(machines, at, hour, running)
+    and cost.starts == 0
+    and cost.shortfall_kwh >= 0
+    and cost.energy_wh >= 0
+    and rules.no_loads_beat(machines, hour, running, cost.shortfall_kwh, cost.energy_wh)
+    and any loads: List<Kilowatts> {
+      rules.can_carry(machines, hour, running, loads)
+        and cost.shortfall_kwh == hour.demand_kw - loads.sum()
+        and cost.energy_wh == rules.powers_w(machines, hour, running, loads).sum()
+    }
+}
+
+pub spec fn are_prices(machines: [Machine], at: Int, hour: Hour, prices: [Cost?]) -> Bool {
+  machines.size <= max_machines
+    and prices.size == 1 << machines.size
+    and every lineup, price in prices {
+      is_price(machines, at, hour, as_list(lineup, machines.size), price)
+    }
+}
+
 // Returns the cost of running each lineup in hour number `at`, apart from starts. It's none for a
 // lineup with a machine that can't run then, or whose lowest loads add up to more than the demand.
 pub fn price_lineups(machines: [Machine], at: Size, hour: Hour) -> List<Cost?> {
   proved require rules.are_well_formed(machines)
+  claim never panics
+  claim terminates
+  claim are_prices(machines, at, hour, result)
 
   curves: List<Curve?> = machines.map(machine => {
     if machine.is_in_maintenance(at) { none } else { curve_at(machine.rows, hour.outdoor) }
   })
+
+  prove are_offered(machines, at, hour, curves)
 
   // Joining two groups for one demand is far cheaper than building a group, so each lineup is a
   // group from one half of the plant and a group from the other.
   half = machines.size / 2
   lower = all_groups(curves[..half], hour.demand_kw)
   upper = all_groups(curves[half..], hour.demand_kw)
-  List.filled_by(only(machines.size), lineup => {
-    price(lower[lineup % lower.size], upper[lineup / lower.size], hour.demand_kw)
-  })
+
+  var prices = List<Cost?>()
+  for lineup in 0..only(machines.size) {
+    invariant prices.size == lineup
+    invariant every done, price in prices {
+      is_price(machines, at, hour, as_list(done, machines.size), price)
+    }
+
+    proof halves(lineup, half, machines.size)
+    (low, high) = (lineup % lower.size, lineup / lower.size)
+    prove is_group_for(curves[..half], low, hour.demand_kw, lower[low])
+    prove is_group_for(curves[half..], high, hour.demand_kw, upper[high])
+    cost = price(lower[low], upper[high], hour.demand_kw)
+    proof halves_give_least(curves, half, lineup, hour.demand_kw, lower[low], upper[high], cost)
+    proof least_is_price(machines, at, hour, curves, lineup, cost)
+    prices.push(cost)
+  }
+
+  prices
 }
 
 // Returns the group for each lineup of these machines, or none for one that can't run.
@@ -78,9 +134,7 @@ fn all_groups(curves: [Curve?], demand_kw: Kilowatts) -> List<Group?> {
     invariant groups.size == 1 << at
     invariant every lineup, group in groups { is_group_for(curves[..at], lineup, demand_kw, group) }
 
-    prove every group in groups {
-      if group is some(each) { each.is_valid() }
-    }
+    prove every group in groups { is_usable(group) }
 
     larger = groups.map(group => (try group).plus(try curve))
     proof groups_double(curves[..at], curve, demand_kw, groups, larger)
@@ -93,6 +147,9 @@ fn all_groups(curves: [Curve?], demand_kw: Kilowatts) -> List<Group?> {
 }
 
 fn price(lower: Group?, upper: Group?, demand_kw: Kilowatts) -> Cost? {
+  proved require is_usable(lower), is_usable(upper)
+  claim is_joined(lower, upper, demand_kw, result)
+
   (cooling_kw, power_w) = try (try lower).best_with(try upper)
   Cost { shortfall_kwh: demand_kw - cooling_kw, energy_wh: power_w }
 }

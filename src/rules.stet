@@ -198,6 +198,17 @@ pub spec fn can_carry(
     }
 }
 
+// Whether these machines could all run in hour number `at`.
+pub spec fn can_run(machines: [Machine], at: Int, hour: Hour, running: [Bool]) -> Bool {
+  opaque
+
+  running.size == machines.size
+    and (every m, machine in machines {
+      if running[m] { not is_in_maintenance(machine, at) }
+    })
+    and any loads: List<Kilowatts> { can_carry(machines, hour, running, loads) }
+}
+
 // What each machine would draw at these loads.
 pub spec fn powers_w(
   machines: [Machine],

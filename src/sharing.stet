@@ -17,7 +17,7 @@ import ./units { Kilowatts }
 
 // Some machines that run together. `least_power_w[i]` is the least that they draw to carry
 // `min_kw + i`. The list ends at their capacity or at `limit_kw`, whichever is lower.
-pub type Group { limit_kw: Kilowatts, min_kw: Int, least_power_w: List<Int> }
+pub type Group { limit_kw: Kilowatts, min_kw: Kilowatts, least_power_w: List<Int> }
 
 // Returns a group of no machines, which will never be asked to carry more than `limit_kw`.
 pub fn Group.new(limit_kw: Kilowatts) -> Group {
@@ -31,7 +31,7 @@ fn Group.max_kw(self) -> Int { @min_kw + @least_power_w.size - 1 }
 fn Group.power_at(self, load_kw: Int) -> Int { @least_power_w[load_kw - @min_kw] }
 
 pub spec fn Group.is_valid(self) -> Bool {
-  are_powers(@least_power_w) and 0 <= @min_kw and @min_kw + @least_power_w.size - 1 <= @limit_kw
+  are_powers(@least_power_w) and @min_kw + @least_power_w.size - 1 <= @limit_kw
 }
 
 // Whether this has the least power of these machines, for every total that's within the limit.
@@ -100,11 +100,24 @@ pub fn Group.plus(self, curve: Curve) -> Group? {
 // Returns the most that two groups can carry within the limit, and the least power for that. It's
 // none if their lowest loads add up to over the limit.
 pub fn Group.best_with(self, other: Group) -> (Int, Int)? {
+  proved require @is_valid(), other.is_valid()
+  claim never panics
+  claim is_best_join(self, other, result)
+
   total_kw = min(@max_kw() + other.max_kw(), @limit_kw)
   if @min_kw + other.min_kw > total_kw { return none }
 
+  low = max(@min_kw, total_kw - other.max_kw())
   var power_w = Int.max_value()
-  for kw in max(@min_kw, total_kw - other.max_kw())..=min(@max_kw(), total_kw - other.min_kw) {
+  for kw in low..min(@max_kw(), total_kw - other.min_kw) + 1 {
+    invariant every tried in low..kw { power_w <= joined_w(self, other, total_kw, tried) }
+    invariant if kw == low {
+      power_w == Int.max_value()
+    } else {
+      any tried in low..kw { power_w == joined_w(self, other, total_kw, tried) }
+    }
+
+    prove joined_w(self, other, total_kw, kw) == @power_at(kw) + other.power_at(total_kw - kw)
     power_w = min(power_w, @power_at(kw) + other.power_at(total_kw - kw))
   }
 

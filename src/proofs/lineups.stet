@@ -2,6 +2,8 @@
 
 part of lineups
 
+import ../table_rules
+
 pub proof fn highest_bit(lineup: Lineup, count: Int) {
   require 0 <= count < max_machines, 0 <= lineup < 1 << count
   claim not is_in(lineup, count) and is_in(lineup + (1 << count), count)
@@ -119,5 +121,140 @@ proof fn group_with(
     if group is some(each) and larger is some(sum) {
       sharing.sum_is_least(each, before, added, sum, demand_kw)
     }
+  }
+}
+
+spec fn is_usable(group: Group?) -> Bool {
+  if group is some(each) { each.is_valid() }
+}
+
+proof fn halves(lineup: Lineup, half: Int, count: Int) {
+  require 0 <= half <= count <= max_machines, 0 <= lineup < 1 << count
+  claim 0 <= lineup % (1 << half) < 1 << half and 0 <= lineup / (1 << half) < 1 << (count - half)
+  claim every m in 0..half { is_in(lineup % (1 << half), m) == is_in(lineup, m) } by { cases half }
+  claim every m in 0..count - half {
+    is_in(lineup / (1 << half), m) == is_in(lineup, half + m)
+  } by {
+    cases half
+  }
+}
+
+// Whether each machine has its curve, or has none because it can't run in this hour.
+spec fn are_offered(machines: [Machine], at: Int, hour: Hour, curves: [Curve?]) -> Bool {
+  curves.size == machines.size and every m, machine in machines {
+    if curves[m] is some(curve) {
+      curve.matches(machine.rows, hour.outdoor) and not rules.is_in_maintenance(machine, at)
+    } else {
+      rules.is_in_maintenance(machine, at)
+        or not table_rules.covers_weather(machine.rows, hour.outdoor)
+    }
+  }
+}
+
+spec fn is_joined(lower: Group?, upper: Group?, demand_kw: Int, price: Cost?) -> Bool {
+  require is_usable(lower), is_usable(upper)
+
+  a = lower else return price is none
+  b = upper else return price is none
+  cost = price else return sharing.is_best_join(a, b, none)
+  cost.starts == 0 and sharing.is_best_join(a, b, (demand_kw - cost.shortfall_kwh, cost.energy_wh))
+}
+
+spec fn is_least_cost(curves: [Curve?], lineup: Lineup, demand_kw: Int, price: Cost?) -> Bool {
+  running = running_curves(curves, lineup)
+  cost = price else return not has_curves(curves, lineup) or total_min_kw(running) > demand_kw
+  has_curves(curves, lineup)
+    and cost.starts == 0
+    and demand_kw - cost.shortfall_kwh == min(demand_kw, total_capacity_kw(running))
+    and is_least_power(running, demand_kw - cost.shortfall_kwh, cost.energy_wh)
+}
+
+proof fn halves_give_least(
+  curves: [Curve?],
+  half: Int,
+  lineup: Lineup,
+  demand_kw: Int,
+  lower: Group?,
+  upper: Group?,
+  price: Cost?,
+) {
+  require 0 <= half <= curves.size <= max_machines, 0 <= lineup < 1 << curves.size
+
+  spec low = lineup % (1 << half)
+  spec high = lineup / (1 << half)
+
+  require is_group_for(curves[..half], low, demand_kw, lower),
+    is_group_for(curves[half..], high, demand_kw, upper)
+  require is_usable(lower), is_usable(upper), is_joined(lower, upper, demand_kw, price)
+
+  claim is_least_cost(curves, lineup, demand_kw, price)
+
+  halves(lineup, half, curves.size)
+  prove every m in half..curves.size {
+    is_in(lineup, m) == is_in(high, m - half) and curves[m] == curves[half..][m - half]
+  }
+
+  first = running_curves(curves[..half], low)
+  second = running_curves(curves[half..], high)
+  prove running_curves(curves, lineup) == first + second
+  prove has_curves(curves, lineup)
+    == (has_curves(curves[..half], low) and has_curves(curves[half..], high))
+  prove total_min_kw(first + second) >= max(total_min_kw(first), total_min_kw(second))
+  if lower is some(a) and upper is some(b) {
+    if price is some(cost) {
+      sharing.join_is_least(
+        a,
+        first,
+        b,
+        second,
+        demand_kw,
+        (demand_kw - cost.shortfall_kwh, cost.energy_wh),
+      )
+    } else {
+      sharing.join_is_least(a, first, b, second, demand_kw, none)
+    }
+  }
+}
+
+proof fn least_is_price(
+  machines: [Machine],
+  at: Int,
+  hour: Hour,
+  curves: [Curve?],
+  lineup: Lineup,
+  price: Cost?,
+) {
+  require machines.size <= max_machines, are_offered(machines, at, hour, curves)
+  require is_least_cost(curves, lineup, hour.demand_kw, price)
+  claim is_price(machines, at, hour, as_list(lineup, machines.size), price)
+
+  running = as_list(lineup, machines.size)
+  working = running_curves(curves, lineup)
+  prove every m in 0..machines.size { running[m] == is_in(lineup, m) }
+  if not has_curves(curves, lineup) {
+    prove not rules.can_run(machines, at, hour, running)
+    return
+  }
+
+  prove splits.are_curves_of(machines, hour, running, working)
+  prove every loads: List<Kilowatts> {
+    rules.can_carry(machines, hour, running, loads)
+        == (splits.are_covered(working, loads) and loads.sum() <= hour.demand_kw)
+      and if splits.are_covered(working, loads) {
+        loads.sum() >= total_min_kw(working)
+          and rules.powers_w(machines, hour, running, loads).sum()
+            == splits.total_power_w(working, loads)
+      }
+  } by {
+    splits.same_by_the_tables(machines, hour, running, working, loads)
+    if splits.are_covered(working, loads) { splits.total_is_covered(working, loads) }
+  }
+
+  if price is some(cost) {
+    splits.best_by_the_tables(machines, hour, running, working, cost.energy_wh)
+    splits.power_is_bounded(working, hour.demand_kw - cost.shortfall_kwh, cost.energy_wh)
+    prove rules.can_run(machines, at, hour, running)
+  } else {
+    prove not rules.can_run(machines, at, hour, running)
   }
 }

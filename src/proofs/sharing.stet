@@ -392,3 +392,70 @@ pub proof fn stopped_adds_nothing(group: Group, curves: [Curve], limit_kw: Int) 
 
   sum_is_least(group, curves, stopped, group, limit_kw)
 }
+
+// The power when one group carries `kw`, and another carries the rest of the total.
+spec fn joined_w(a: Group, b: Group, total_kw: Int, kw: Int) -> Int {
+  opaque
+
+  (a.least_power_w.get(kw - a.min_kw) else 0)
+    + (b.least_power_w.get(total_kw - kw - b.min_kw) else 0)
+}
+
+pub spec fn is_best_join(a: Group, b: Group, best: (Int, Int)?) -> Bool {
+  require a.is_valid(), b.is_valid()
+
+  (total_kw, power_w) = best else return a.min_kw + b.min_kw > a.limit_kw
+  low = max(a.min_kw, total_kw - b.max_kw())
+  high = min(a.max_kw(), total_kw - b.min_kw)
+  total_kw == min(a.max_kw() + b.max_kw(), a.limit_kw)
+    and (every kw in low..=high { power_w <= joined_w(a, b, total_kw, kw) })
+    and any kw in low..=high { power_w == joined_w(a, b, total_kw, kw) }
+}
+
+pub proof fn join_is_least(
+  a: Group,
+  a_curves: [Curve],
+  b: Group,
+  b_curves: [Curve],
+  limit_kw: Int,
+  best: (Int, Int)?,
+) {
+  spec curves = a_curves + b_curves
+
+  require curves.size <= max_machines, a.is_valid(), b.is_valid(), is_best_join(a, b, best)
+  require a.is_least(a_curves, limit_kw), b.is_least(b_curves, limit_kw)
+
+  claim if best is some((total_kw, power_w)) {
+    total_kw == min(limit_kw, total_capacity_kw(curves))
+      and is_least_power(curves, total_kw, power_w)
+  } else {
+    total_min_kw(curves) > limit_kw
+  }
+
+  prove total_min_kw(curves) == a.min_kw + b.min_kw
+  prove total_capacity_kw(curves) == total_capacity_kw(a_curves) + total_capacity_kw(b_curves)
+  (total_kw, power_w) = best else return
+  prove every kw in max(a.min_kw, total_kw - b.max_kw())..=min(a.max_kw(), total_kw - b.min_kw) {
+    can_draw(curves, total_kw, joined_w(a, b, total_kw, kw))
+  } by {
+    splits.both_can_draw(
+      a_curves,
+      kw,
+      a.power_at(kw),
+      b_curves,
+      total_kw - kw,
+      b.power_at(total_kw - kw),
+    )
+  }
+
+  prove every loads: List<Kilowatts> {
+    if are_covered(curves, loads) and loads.sum() == total_kw {
+      total_power_w(curves, loads) >= power_w
+    }
+  } by {
+    splits.parts_add_up(a_curves, b_curves, loads)
+    group_must_draw(a, a_curves, limit_kw, loads[..a_curves.size])
+    group_must_draw(b, b_curves, limit_kw, loads[a_curves.size..])
+    prove power_w <= joined_w(a, b, total_kw, loads[..a_curves.size].sum())
+  }
+}
