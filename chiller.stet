@@ -31,6 +31,8 @@ export fn plan(
   hours: [Hour],
   search_width: SearchWidth = default_search_width,
 ) -> Plan fails Problem {
+  claim succeeds == rules.has_no_problem(machines, hours)
+
   claim if succeeds {
     result.hours.size == hours.size
       and every at, hour in hours { rules.is_lawful_hour(machines, at, hour, result.hours[at]) }

@@ -6,6 +6,8 @@ import ./hourly { Hour }
 import ./lineups { max_machines }
 import ./machine { Flaw, Machine }
 import ./rules
+import ./table_rules { has_data }
+import ./units { Kilowatts }
 
 // Machines, hours, rows and periods are all numbered from 0.
 pub type Problem =
@@ -25,7 +27,9 @@ pub type Obstacle =
   | low_demand
 
 pub fn find_problem(machines: [Machine], hours: [Hour]) -> Problem? {
-  claim if result is none { rules.are_well_formed(machines) }
+  claim never panics
+  claim terminates
+  claim (result is none) == rules.has_no_problem(machines, hours)
 
   if machines.size > max_machines { return :too_many_machines }
 
@@ -42,17 +46,47 @@ pub fn find_problem(machines: [Machine], hours: [Hour]) -> Problem? {
 
 fn find_unfinished_run(machines: [Machine], at: Size, hour: Hour) -> UnfinishedRun? {
   proved require rules.are_well_formed(machines)
+  spec running = rules.must_run(machines, at)
+  claim never panics
+  claim (result is none) == rules.can_run(machines, at, hour, running)
 
+  spec var lowest = List<Kilowatts>()
   var min_kw = 0
   for m, machine in machines {
-    if not machine.is_running or machine.hours_held(machine.first_state()) <= at { continue }
+    invariant lowest.size == m and lowest.sum() == min_kw <= hour.demand_kw
+    invariant every done in 0..m {
+      if running[done] {
+        has_data(machines[done].rows, hour.outdoor, lowest[done])
+          and not rules.is_in_maintenance(machines[done], at)
+      } else {
+        lowest[done] == 0
+      }
+    }
 
+    invariant every loads: List<Kilowatts> {
+      if rules.can_carry(machines, hour, running, loads) { loads[..m].sum() >= min_kw }
+    }
+
+    if not machine.is_running or machine.hours_held(machine.first_state()) <= at {
+      spec lowest = lowest + [0]
+      continue
+    }
+
+    prove running[m]
     if machine.is_in_maintenance(at) { return unfinished(m, at, :maintenance) }
     curve = curve_at(machine.rows, hour.outdoor) else return unfinished(m, at, :weather)
     min_kw += curve.min_kw()
+    spec lowest = lowest + [curve.min_kw()]
+    prove every loads: List<Kilowatts> {
+      if rules.can_carry(machines, hour, running, loads) {
+        loads.sum() >= loads[..m + 1].sum() >= min_kw
+      }
+    }
+
     if min_kw > hour.demand_kw { return unfinished(m, at, :low_demand) }
   }
 
+  prove rules.can_carry(machines, hour, running, lowest)
   none
 }
 

@@ -209,6 +209,19 @@ pub spec fn can_run(machines: [Machine], at: Int, hour: Hour, running: [Bool]) -
     and any loads: List<Kilowatts> { can_carry(machines, hour, running, loads) }
 }
 
+// The machines that are still in the minimum run that they were in as the plan began.
+pub spec fn must_run(machines: [Machine], at: Int) -> [Bool] {
+  machines.map(
+    machine => machine.is_running and machine.hours_in_state + at < machine.min_run_hours
+  )
+}
+
+// A request has no problem if it's well formed, and every run that has begun can be finished.
+pub spec fn has_no_problem(machines: [Machine], hours: [Hour]) -> Bool {
+  are_well_formed(machines)
+    and every at, hour in hours { can_run(machines, at, hour, must_run(machines, at)) }
+}
+
 // What each machine would draw at these loads.
 pub spec fn powers_w(
   machines: [Machine],
