@@ -1,9 +1,18 @@
 // Lower bounds on what the rest of a plan will cost. The search uses them to rank partial plans,
 // and to drop those that can't win. A bound that's ever too high would lose the best plan.
 
-import ./cost { Cost }
-import ./lineups { Holds, Lineup, includes, only, start_cost }
+part proofs/bounds
+
+import ./cost { Cost, total_overflows }
+import ./lineups {
+  Holds, Lineup, includes, is_in, is_part_of, lineup_of, max_machines, only, start_cost,
+  starts_weight,
+}
 import ./machine { Machine }
+import ./schedules {
+  are_searchable, can_finish, keeps_holds, still_held_on, is_all_priced, is_priced, lineup_before,
+  price_weight, weight_before,
+}
 
 pub type Bounds {
   machine_count: Size,
@@ -21,8 +30,20 @@ const free = 2
 
 // `prices[at][lineup]` is the cost of running a lineup in an hour, or none if it can't run.
 pub fn Bounds.new(machines: [Machine], prices: [List<Cost?>]) -> Bounds {
+  proved require are_searchable(machines, prices)
+  claim never panics except [total_overflows]
+  claim terminates
+  claim result.has_shape(machines.size, prices.size) and result.is_sound(machines, prices)
+
   var unheld = List.filled(prices.size + 1, List.filled(only(machines.size), Cost {}))
   for at, hour_prices in reverse prices {
+    invariant unheld.size == prices.size + 1
+      and every costs in unheld { costs.size == 1 << machines.size }
+    invariant every cost in unheld[prices.size] { cost.weight() == 0 }
+    invariant every done in at..prices.size {
+      is_unheld_before(machines, prices[done], unheld[done + 1], unheld[done])
+    }
+
     unheld[at] = unheld_before(machines, hour_prices, unheld[at + 1])
   }
 
@@ -32,42 +53,92 @@ pub fn Bounds.new(machines: [Machine], prices: [List<Cost?>]) -> Bounds {
 
 // Takes `unheld` back by one hour.
 fn unheld_before(machines: [Machine], prices: [Cost?], after: [Cost]) -> List<Cost> {
+  proved require machines.size <= max_machines, prices.size == 1 << machines.size
+  proved require after.size == prices.size, prices[0] is not none
+  claim never panics except [total_overflows]
+  claim result.size == prices.size and is_unheld_before(machines, prices, after, result)
+
   var least: List<Cost?> =
     List.filled_by(prices.size, lineup => (try prices[lineup]).plus(after[lineup]))
+  proof with_no_switches(machines, prices, after, least)
 
   // Each pass lets one more machine start or stop as the hour begins.
   for m in 0..machines.size {
+    invariant least.size == prices.size and allows_switches(machines, prices, after, m, least)
+
     start = start_cost(machines, only(m))
-    for off in 0..least.size {
-      if includes(off, m) { continue }
-      on = off | only(m)
-      (if_off, if_on) = (least[off], least[on])
-      least[off] = cheaper(if_off, if_on.map(cost => cost.plus(start)))
-      least[on] = cheaper(if_off, if_on)
-    }
+    freer = allow_switch(least, m, start, machines.size)
+    proof with_one_more_switch(machines, prices, after, m, start, least, freer)
+    least = freer
   }
 
+  proof with_all_switches(machines, prices, after, least)
   least.map(cost => cost else panic("running nothing is always possible"))
 }
 
-// Each pass turns one more of a lineup's bits into a pattern's digit, from the lowest up.
-fn cheapest_by_pattern(prices: [Cost?], machine_count: Size) -> List<Cost?> {
-  var least: List<Cost?> = copy prices, place = 1
-  for _ in 0..machine_count {
-    var wider = List<Cost?>()
-    for block in least.chunks(2 * place) {
-      wider.extend(block)
-      for at in 0..place { wider.push(cheaper(block[at], block[place + at])) }
-    }
+// Returns each lineup's cost if machine m may stop for nothing, or start for `start`.
+fn allow_switch(least: [Cost?], m: Size, start: Cost, machine_count: Size) -> List<Cost?> {
+  proved require m < machine_count <= max_machines, least.size == 1 << machine_count
+  claim never panics except [total_overflows]
+  claim result.size == least.size
+    and every lineup, cost in result { may_switch(least, m, start, lineup, cost) }
 
-    least = wider
-    place *= 3
+  prove every lineup in 0..least.size { 0 <= (lineup ^ (1 << m)) < least.size } by {
+    lineups.switching_one(lineup, m, machine_count)
   }
 
-  least
+  List.filled_by(least.size, lineup => {
+    switched = least[lineup ^ only(m)]
+    cheaper(
+      least[lineup],
+      if includes(lineup, m) { switched } else { switched.map(cost => cost.plus(start)) },
+    )
+  })
 }
 
-fn cheaper(a: Cost?, b: Cost?) -> Cost? { min(a else return b, b else return a) }
+// It begins with a block for each lineup. Each pass joins them in pairs, which turns one more of a
+// lineup's bits into a pattern's digit, from the lowest up.
+fn cheapest_by_pattern(prices: [Cost?], machine_count: Size) -> List<Cost?> {
+  proved require machine_count <= max_machines, prices.size == 1 << machine_count
+  claim never panics
+  claim result.size == pattern_count(machine_count) and is_by_pattern(prices, machine_count, result)
+
+  var blocks: List<List<Cost?>> = prices.map(price => [price])
+  prove every at, block in blocks { is_block(prices, 0, at, block) } by {
+    first_block(prices, at, block)
+  }
+
+  for m in 0..machine_count {
+    invariant blocks.size == 1 << (machine_count - m)
+    invariant every at, block in blocks {
+      block.size == pattern_count(m) and is_block(prices, m, at, block)
+    }
+
+    joined = List.filled_by(blocks.size / 2, at => join(blocks[2 * at], blocks[2 * at + 1]))
+    prove every at, block in joined { is_block(prices, m + 1, at, block) } by {
+      joined_block(prices, m, at, blocks[2 * at], blocks[2 * at + 1], block)
+    }
+
+    blocks = joined
+  }
+
+  prove is_block(prices, machine_count, 0, blocks[0]) and prices[0..prices.size] == prices
+  blocks.remove(0)
+}
+
+// Returns the costs with a machine held off, then with it held on, and then with it free.
+fn join(off: [Cost?], on: [Cost?]) -> List<Cost?> {
+  proved require off.size == on.size <= pattern_count(max_machines)
+  claim is_joined(off, on, result)
+
+  off + on + List.filled_by(off.size, at => cheaper(off[at], on[at]))
+}
+
+fn cheaper(a: Cost?, b: Cost?) -> Cost? {
+  claim is_cheaper(a, b, result)
+
+  min(a else return b, b else return a)
+}
 
 // Returns a bound that ignores minimum times. It's quick, and counts every start.
 pub fn Bounds.if_unheld(self, at: Size, lineup: Lineup) -> Cost { @unheld[at][lineup] }
@@ -76,25 +147,46 @@ pub fn Bounds.if_unheld(self, at: Size, lineup: Lineup) -> Cost { @unheld[at][li
 // a machine will still be resting when it's needed. It's none if and only if the plan can't be
 // finished, because the machines that are held on can't run in some hour.
 pub fn Bounds.if_held(self, at: Size, lineup: Lineup, holds: Holds) -> Cost? {
+  proved require @has_room_for(at, holds)
+  claim never panics except [total_overflows]
+  claim terminates
+  claim @is_held_bound(at, lineup, holds, result)
+
   longest = holds.max() else 0
 
   var cost = @unheld[at + longest][only(@machine_count) - 1]
+  spec rest = cost.weight()
   for ahead in 0..longest {
-    var pattern = 0
-    for m in reverse 0..@machine_count {
-      digit = if holds[m] <= ahead {
-        free
-      } else if includes(lineup, m) {
-        held_on
-      } else {
-        held_off
-      }
+    invariant cost.weight() == rest + @held_weight(at, lineup, holds, ahead)
+    invariant every done in 0..ahead { @cheapest(at, lineup, holds, done) is not none }
 
-      pattern = 3 * pattern + digit
-    }
-
-    cost = cost.plus(try @by_pattern[at + ahead][pattern])
+    least = @by_pattern[at + ahead][pattern_for(lineup, holds, ahead, @machine_count)]
+    prove least == @cheapest(at, lineup, holds, ahead)
+    cost = cost.plus(try least)
   }
 
   cost
+}
+
+// Returns the pattern that the holds leave, some hours ahead.
+fn pattern_for(lineup: Lineup, holds: Holds, ahead: Size, machine_count: Size) -> Size {
+  proved require machine_count <= max_machines
+  claim never panics
+  claim result
+    == as_number(digits_for(lineup, holds, ahead), machine_count)
+    < pattern_count(machine_count)
+
+  var pattern = 0, place = 1
+  for m in 0..machine_count {
+    invariant pattern == as_number(digits_for(lineup, holds, ahead), m)
+    invariant 0 <= pattern < place and place == pattern_count(m)
+
+    digit = if holds[m] <= ahead { free } else if includes(lineup, m) { held_on } else { held_off }
+
+    prove digit == digits_for(lineup, holds, ahead)[m]
+    pattern += digit * place
+    place *= 3
+  }
+
+  pattern
 }

@@ -7,9 +7,22 @@ pub data Cost { shortfall_kwh: Int = 0, energy_wh: Int = 0, starts: Int = 0 }
 pub Cost is Ordered
 
 pub fn Cost.plus(self, other: Cost) -> Cost {
+  claim never panics except [total_overflows]
+  claim result.weight() == @weight() + other.weight()
+
   Cost {
-    shortfall_kwh: @shortfall_kwh + other.shortfall_kwh,
-    energy_wh: @energy_wh + other.energy_wh,
-    starts: @starts + other.starts,
+    shortfall_kwh: @shortfall_kwh.checked_add(other.shortfall_kwh) else total_overflows(),
+    energy_wh: @energy_wh.checked_add(other.energy_wh) else total_overflows(),
+    starts: @starts.checked_add(other.starts) else total_overflows(),
   }
+}
+
+pub fn total_overflows() -> never { panic("a total doesn't fit in 64 bits") }
+
+// A cost as one number, for proofs. No field can carry into the next, so weights add and compare
+// as costs do.
+pub spec fn Cost.weight(self) -> Int { weight_of(@shortfall_kwh, @energy_wh, @starts) }
+
+pub spec fn weight_of(shortfall_kwh: Int, energy_wh: Int, starts: Int) -> Int {
+  shortfall_kwh * (1 << 200) + energy_wh * (1 << 100) + starts
 }

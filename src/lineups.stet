@@ -2,7 +2,7 @@
 
 part proofs/lineups
 
-import ./cost { Cost }
+import ./cost { Cost, total_overflows, weight_of }
 import ./efficiency { Curve, curve_at }
 import ./hourly { Hour }
 import ./machine { Machine }
@@ -20,10 +20,17 @@ pub type Lineup = Int
 // For each machine, how many more hours it has to stay as it is.
 pub type Holds = [Hours; max_machines]
 
-pub fn only(machine: Int) -> Lineup { 1 << machine }
+pub fn only(machine: Int) -> Lineup {
+  proved require 0 <= machine <= max_machines
+  claim never panics
+
+  1 << machine
+}
 
 pub fn includes(lineup: Lineup, machine: Int) -> Bool {
-  claim if machine < max_machines { result == is_in(lineup, machine) }
+  proved require 0 <= machine < max_machines
+  claim never panics
+  claim result == is_in(lineup, machine)
 
   (lineup & only(machine)) != 0
 }
@@ -38,9 +45,39 @@ pub spec fn as_list(lineup: Lineup, count: Int) -> [Bool] {
   range_list(0, count).map(m => is_in(lineup, m))
 }
 
+pub spec fn is_part_of(part: Lineup, whole: Lineup, count: Int) -> Bool {
+  every m in 0..count {
+    if is_in(part, m) { is_in(whole, m) }
+  }
+}
+
+pub spec fn lineup_of(running: [Bool]) -> Lineup {
+  opaque
+
+  last = running.last() else return 0
+  lineup_of(running[..running.size - 1]) + if last { 1 << (running.size - 1) } else { 0 }
+}
+
+// The cost of the starts between two lineups, among the first `count` machines.
+pub spec fn starts_weight(machines: [Machine], before: Lineup, after: Lineup, count: Int) -> Int {
+  require count <= machines.size
+  claim result >= 0
+
+  if count <= 0 { return 0 }
+  is_starting = is_in(after, count - 1) and not is_in(before, count - 1)
+  starts_weight(machines, before, after, count - 1)
+    + if is_starting { weight_of(0, machines[count - 1].start_cost_wh, 1) } else { 0 }
+}
+
 pub fn start_cost(machines: [Machine], started: Lineup) -> Cost {
+  proved require machines.size <= max_machines
+  claim never panics except [total_overflows]
+  claim result.weight() == starts_weight(machines, 0, started, machines.size)
+
   var cost = Cost {}
   for m, machine in machines {
+    invariant cost.weight() == starts_weight(machines, 0, started, m)
+
     if includes(started, m) {
       cost = cost.plus(Cost { energy_wh: machine.start_cost_wh, starts: 1 })
     }

@@ -258,3 +258,77 @@ proof fn least_is_price(
     prove not rules.can_run(machines, at, hour, running)
   }
 }
+
+pub proof fn members_of(running: [Bool]) {
+  require running.size <= max_machines
+  claim 0 <= lineup_of(running) < 1 << running.size
+  claim every m, is_running in running { is_in(lineup_of(running), m) == is_running }
+
+  if running.size > 0 {
+    members_of(running[..running.size - 1])
+    highest_bit(lineup_of(running[..running.size - 1]), running.size - 1)
+  }
+}
+
+pub proof fn same_members(a: Lineup, b: Lineup, count: Int) {
+  require 0 <= count <= max_machines, 0 <= a < 1 << count, 0 <= b < 1 << count
+  require every m in 0..count { is_in(a, m) == is_in(b, m) }
+  decreases count
+  claim a == b
+
+  if count > 0 {
+    top = 1 << (count - 1)
+    (low_a, low_b) = (if a < top { a } else { a - top }, if b < top { b } else { b - top })
+    highest_bit(low_a, count - 1)
+    highest_bit(low_b, count - 1)
+    same_members(low_a, low_b, count - 1)
+  }
+}
+
+pub proof fn none_and_all(count: Int) {
+  require 0 <= count <= max_machines
+  claim every m in 0..count { not is_in(0, m) and is_in((1 << count) - 1, m) }
+}
+
+pub proof fn switching_one(lineup: Lineup, machine: Int, count: Int) {
+  require 0 <= machine < count <= max_machines, 0 <= lineup < 1 << count
+  claim 0 <= (lineup ^ (1 << machine)) < 1 << count
+  claim every m in 0..count {
+    is_in(lineup ^ (1 << machine), m) == (is_in(lineup, m) != (m == machine))
+  }
+}
+
+// A change that starts no machine that another doesn't costs no more.
+pub proof fn fewer_starts(
+  machines: [Machine],
+  before: Lineup,
+  after: Lineup,
+  other_before: Lineup,
+  other_after: Lineup,
+  count: Int,
+) {
+  require count <= machines.size
+  require every m in 0..count {
+    if is_in(after, m) and not is_in(before, m) {
+      is_in(other_after, m) and not is_in(other_before, m)
+    }
+  }
+
+  claim starts_weight(machines, before, after, count)
+    <= starts_weight(machines, other_before, other_after, count)
+
+  if count > 0 {
+    fewer_starts(machines, before, after, other_before, other_after, count - 1)
+  }
+}
+
+pub proof fn one_start(machines: [Machine], machine: Int, count: Int) {
+  require 0 <= machine < machines.size <= max_machines, count <= machines.size
+  claim starts_weight(machines, 0, 1 << machine, count)
+    == if machine < count { weight_of(0, machines[machine].start_cost_wh, 1) } else { 0 }
+
+  if count > 0 {
+    one_start(machines, machine, count - 1)
+    prove is_in(1 << machine, count - 1) == (machine == count - 1) and not is_in(0, count - 1)
+  }
+}

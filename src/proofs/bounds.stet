@@ -1,0 +1,639 @@
+// What the bounds' tables hold, and lemmas on why no bound is too high.
+
+part of bounds
+
+pub spec fn Bounds.has_shape(self, machine_count: Int, hour_count: Int) -> Bool {
+  @machine_count == machine_count <= max_machines
+    and @unheld.size == hour_count + 1
+    and @by_pattern.size == hour_count
+    and (every costs in @unheld { costs.size == 1 << machine_count })
+    and every costs in @by_pattern { costs.size == pattern_count(machine_count) }
+}
+
+pub spec fn Bounds.is_sound(self, machines: [Machine], prices: [List<Cost?>]) -> Bool {
+  opaque
+
+  @has_shape(machines.size, prices.size)
+    and (every cost in @unheld[prices.size] { cost.weight() == 0 })
+    and every at, hour in prices {
+      is_unheld_before(machines, hour, @unheld[at + 1], @unheld[at])
+        and is_by_pattern(hour, machines.size, @by_pattern[at])
+    }
+}
+
+spec fn is_at_most(cost: Cost?, weight: Int) -> Bool {
+  cost is some(each) and each.weight() <= weight
+}
+
+spec fn is_cheaper(a: Cost?, b: Cost?, least: Cost?) -> Bool {
+  (least is none) == (a is none and b is none)
+    and (if a is some(cost) { is_at_most(least, cost.weight()) })
+    and if b is some(cost) { is_at_most(least, cost.weight()) }
+}
+
+// No choice of lineup for the hour does better than `least` says.
+spec fn is_unheld_before(
+  machines: [Machine],
+  prices: [Cost?],
+  after: [Cost],
+  least: [Cost],
+) -> Bool {
+  opaque
+
+  after.size == prices.size and every before, cost in least {
+    every lineup, price in prices {
+      if price is some(each) {
+        cost.weight()
+          <= starts_weight(machines, before, lineup, machines.size)
+            + each.weight()
+            + after[lineup].weight()
+      }
+    }
+  }
+}
+
+// The same, where only the first `count` machines may start or stop.
+spec fn allows_switches(
+  machines: [Machine],
+  prices: [Cost?],
+  after: [Cost],
+  count: Int,
+  least: [Cost?],
+) -> Bool {
+  opaque
+
+  after.size == prices.size and count <= machines.size and every before, cost in least {
+    every lineup, price in prices {
+      if price is some(each) and agree_from(before, lineup, count, machines.size) {
+        is_at_most(
+          cost,
+          starts_weight(machines, before, lineup, count) + each.weight() + after[lineup].weight(),
+        )
+      }
+    }
+  }
+}
+
+spec fn agree_from(a: Lineup, b: Lineup, first: Int, end: Int) -> Bool {
+  opaque
+
+  every m in first..end { is_in(a, m) == is_in(b, m) }
+}
+
+spec fn may_switch(least: [Cost?], m: Size, start: Cost, lineup: Lineup, cost: Cost?) -> Bool {
+  require m < max_machines, 0 <= lineup < least.size
+
+  other = lineup ^ (1 << m)
+  0 <= other < least.size
+    and (if least[lineup] is some(each) { is_at_most(cost, each.weight()) })
+    and if least[other] is some(each) {
+      is_at_most(cost, each.weight() + if is_in(lineup, m) { 0 } else { start.weight() })
+    }
+}
+
+proof fn with_no_switches(machines: [Machine], prices: [Cost?], after: [Cost], least: [Cost?]) {
+  require machines.size <= max_machines,
+    prices.size == 1 << machines.size,
+    after.size == prices.size,
+    least.size == prices.size
+  require every lineup, price in prices {
+    if price is some(each) {
+      is_at_most(least[lineup], each.weight() + after[lineup].weight())
+    }
+  }
+
+  claim allows_switches(machines, prices, after, 0, least)
+
+  prove every before in 0..prices.size {
+    every lineup in 0..prices.size {
+      if agree_from(before, lineup, 0, machines.size) { before == lineup }
+    }
+  } by {
+    lineups.same_members(before, lineup, machines.size)
+  }
+}
+
+proof fn with_one_more_switch(
+  machines: [Machine],
+  prices: [Cost?],
+  after: [Cost],
+  m: Size,
+  start: Cost,
+  least: [Cost?],
+  freer: [Cost?],
+) {
+  require m < machines.size <= max_machines, prices.size == 1 << machines.size
+  require after.size == prices.size, least.size == prices.size, freer.size == prices.size
+  require start.weight() == starts_weight(machines, 0, 1 << m, machines.size)
+  require allows_switches(machines, prices, after, m, least)
+  require every lineup, cost in freer { may_switch(least, m, start, lineup, cost) }
+  claim allows_switches(machines, prices, after, m + 1, freer)
+
+  lineups.one_start(machines, m, machines.size)
+  prove every before, cost in freer {
+    every lineup, price in prices {
+      if price is some(each) and agree_from(before, lineup, m + 1, machines.size) {
+        is_at_most(
+          cost,
+          starts_weight(machines, before, lineup, m + 1) + each.weight() + after[lineup].weight(),
+        )
+      }
+    }
+  } by {
+    rest = (price else Cost {}).weight() + after[lineup].weight()
+    if is_in(before, m) == is_in(lineup, m) {
+      prove agree_from(before, lineup, m, machines.size)
+      prove is_at_most(least[before], starts_weight(machines, before, lineup, m) + rest)
+    } else {
+      other = before ^ (1 << m)
+      lineups.switching_one(before, m, machines.size)
+      lineups.fewer_starts(machines, other, lineup, before, lineup, m)
+      prove agree_from(other, lineup, m, machines.size)
+      prove is_at_most(least[other], starts_weight(machines, other, lineup, m) + rest)
+    }
+  }
+}
+
+proof fn with_all_switches(machines: [Machine], prices: [Cost?], after: [Cost], least: [Cost?]) {
+  require prices.size > 0,
+    prices[0] is not none,
+    allows_switches(machines, prices, after, machines.size, least)
+  claim every cost in least { cost is not none }
+  claim after.size == prices.size and every before, cost in least {
+    every lineup, price in prices {
+      if price is some(each) {
+        is_at_most(
+          cost,
+          starts_weight(machines, before, lineup, machines.size)
+            + each.weight()
+            + after[lineup].weight(),
+        )
+      }
+    }
+  }
+
+  prove every before in 0..least.size { agree_from(before, 0, machines.size, machines.size) }
+}
+
+spec fn pattern_count(machine_count: Int) -> Int {
+  claim result >= 1 and if machine_count <= max_machines { result <= 6561 }
+
+  match machine_count {
+    1 => 3
+    2 => 9
+    3 => 27
+    4 => 81
+    5 => 243
+    6 => 729
+    7 => 2187
+    8 => 6561
+    else => 1
+  }
+}
+
+spec fn are_digits(digits: [Int]) -> Bool {
+  digits.size == max_machines and every digit in digits { held_off <= digit <= free }
+}
+
+spec fn digits_for(lineup: Lineup, holds: Holds, ahead: Int) -> [Int] {
+  claim are_digits(result)
+
+  range_list(0, max_machines)
+    .map(m => if holds[m] <= ahead { free } else if is_in(lineup, m) { held_on } else { held_off })
+}
+
+spec fn as_number(digits: [Int], count: Int) -> Int {
+  require are_digits(digits), count <= max_machines
+  claim 0 <= result < pattern_count(count)
+
+  if count <= 0 { return 0 }
+  place = pattern_count(count - 1)
+  as_number(digits, count - 1)
+    + if digits[count - 1] == held_off {
+      0
+    } else if digits[count - 1] == held_on {
+      place
+    } else {
+      2 * place
+    }
+}
+
+spec fn fits(lineup: Lineup, digits: [Int], count: Int) -> Bool {
+  opaque
+
+  count <= digits.size and every m in 0..count {
+    digits[m] == free or (digits[m] == held_on) == is_in(lineup, m)
+  }
+}
+
+// No lineup that fits the pattern costs less than `least`, which is none if none has a price.
+spec fn is_cheapest_fit(prices: [Cost?], digits: [Int], count: Int, least: Cost?) -> Bool {
+  opaque
+
+  (every lineup, price in prices {
+    if price is some(each) and fits(lineup, digits, count) { is_at_most(least, each.weight()) }
+  })
+    and (least is none
+      or any lineup, price in prices { price is not none and fits(lineup, digits, count) })
+}
+
+spec fn is_by_pattern(prices: [Cost?], count: Int, least: [Cost?]) -> Bool {
+  opaque
+
+  count <= max_machines and least.size == pattern_count(count) and every digits: List<Int> {
+    if are_digits(digits) {
+      is_cheapest_fit(prices, digits, count, least[as_number(digits, count)])
+    }
+  }
+}
+
+// Block number `at` is for the lineups whose machines from `count` on spell that number.
+spec fn is_block(prices: [Cost?], count: Int, at: Int, block: [Cost?]) -> Bool {
+  opaque
+
+  0 <= count <= max_machines
+    and at >= 0
+    and (at + 1) * (1 << count) <= prices.size
+    and is_by_pattern(prices[at * (1 << count)..(at + 1) * (1 << count)], count, block)
+}
+
+spec fn is_joined(off: [Cost?], on: [Cost?], joined: [Cost?]) -> Bool {
+  on.size == off.size and joined.size == 3 * off.size and every at in 0..off.size {
+    joined[at] == off[at]
+      and joined[off.size + at] == on[at]
+      and is_cheaper(off[at], on[at], joined[2 * off.size + at])
+  }
+}
+
+proof fn first_block(prices: [Cost?], at: Int, block: [Cost?]) {
+  require 0 <= at < prices.size, block == [prices[at]]
+  claim is_block(prices, 0, at, block)
+
+  prove prices[at..at + 1] == block
+  prove every digits: List<Int> {
+    if are_digits(digits) { is_cheapest_fit(block, digits, 0, block[0]) }
+  } by {
+    prove fits(0, digits, 0)
+  }
+
+  prove is_by_pattern(block, 0, block)
+}
+
+proof fn joined_block(
+  prices: [Cost?],
+  count: Int,
+  at: Int,
+  off: [Cost?],
+  on: [Cost?],
+  joined: [Cost?],
+) {
+  require 0 <= count < max_machines, is_joined(off, on, joined)
+  require is_block(prices, count, 2 * at, off), is_block(prices, count, 2 * at + 1, on)
+  claim is_block(prices, count + 1, at, joined)
+
+  size = 1 << count
+  first = 2 * at * size
+  prove at >= 0
+    and first >= 0
+    and (2 * at + 1) * size == first + size
+    and (2 * at + 2) * size == first + 2 * size
+  prove at * (1 << (count + 1)) == first and (at + 1) * (1 << (count + 1)) == first + 2 * size
+  prove first + 2 * size <= prices.size
+  (without, with_it) = (prices[first..first + size], prices[first + size..first + 2 * size])
+  prove is_by_pattern(without, count, off) and is_by_pattern(with_it, count, on)
+  prove prices[first..first + 2 * size] == without + with_it
+  joined_patterns(without, with_it, count, off, on, joined)
+}
+
+proof fn joined_patterns(
+  without: [Cost?],
+  with_it: [Cost?],
+  count: Int,
+  off: [Cost?],
+  on: [Cost?],
+  joined: [Cost?],
+) {
+  require 0 <= count < max_machines, without.size == 1 << count, with_it.size == 1 << count
+  require is_by_pattern(without, count, off),
+    is_by_pattern(with_it, count, on),
+    is_joined(off, on, joined)
+  claim is_by_pattern(without + with_it, count + 1, joined)
+
+  prove off.size == pattern_count(count) and joined.size == pattern_count(count + 1)
+  prove every digits: List<Int> {
+    if are_digits(digits) {
+      is_cheapest_fit(without + with_it, digits, count + 1, joined[as_number(digits, count + 1)])
+    }
+  } by {
+    at = as_number(digits, count)
+    joined_fit(
+      without,
+      with_it,
+      digits,
+      count,
+      off[at],
+      on[at],
+      joined[as_number(digits, count + 1)],
+    )
+  }
+}
+
+proof fn joined_fit(
+  without: [Cost?],
+  with_it: [Cost?],
+  digits: [Int],
+  count: Int,
+  off: Cost?,
+  on: Cost?,
+  least: Cost?,
+) {
+  require 0 <= count < max_machines,
+    without.size == 1 << count,
+    with_it.size == 1 << count,
+    are_digits(digits)
+  require is_cheapest_fit(without, digits, count, off), is_cheapest_fit(with_it, digits, count, on)
+  require is_cheaper(
+    if digits[count] == held_on { none } else { off },
+    if digits[count] == held_off { none } else { on },
+    least,
+  )
+  claim is_cheapest_fit(without + with_it, digits, count + 1, least)
+
+  both = without + with_it
+  prove every lineup in 0..without.size {
+    fits(lineup, digits, count + 1) == (fits(lineup, digits, count) and digits[count] != held_on)
+      and fits(lineup + without.size, digits, count + 1)
+        == (fits(lineup, digits, count) and digits[count] != held_off)
+      and both[lineup] == without[lineup]
+      and both[lineup + without.size] == with_it[lineup]
+  } by {
+    lineups.highest_bit(lineup, count)
+  }
+
+  prove every lineup, price in both {
+    if price is some(each) and fits(lineup, digits, count + 1) { is_at_most(least, each.weight()) }
+  } by {
+    if lineup >= without.size {
+      prove price == with_it[lineup - without.size] and fits(lineup - without.size, digits, count)
+    }
+  }
+}
+
+pub spec fn Bounds.has_room_for(self, at: Int, holds: Holds) -> Bool {
+  @has_shape(@machine_count, @by_pattern.size)
+    and every hours in holds { at + hours <= @by_pattern.size }
+}
+
+// The least that an hour could cost, within the holds.
+spec fn Bounds.cheapest(self, at: Int, lineup: Lineup, holds: Holds, ahead: Int) -> Cost? {
+  opaque
+
+  if @machine_count > max_machines { return none }
+  costs = @by_pattern.get(at + ahead) else return none
+  costs.get(as_number(digits_for(lineup, holds, ahead), @machine_count)) else none
+}
+
+spec fn Bounds.held_weight(self, at: Int, lineup: Lineup, holds: Holds, hours: Int) -> Int {
+  if hours <= 0 { return 0 }
+  @held_weight(at, lineup, holds, hours - 1)
+    + if @cheapest(at, lineup, holds, hours - 1) is some(cost) { cost.weight() } else { 0 }
+}
+
+// Whether this is what `if_held` should return.
+pub spec fn Bounds.is_held_bound(
+  self,
+  at: Size,
+  lineup: Lineup,
+  holds: Holds,
+  bound: Cost?,
+) -> Bool {
+  opaque
+
+  longest = holds.max() else 0
+  @has_room_for(at, holds)
+    and (bound is not none)
+      == (every ahead in 0..longest { @cheapest(at, lineup, holds, ahead) is not none })
+    and if bound is some(cost) {
+      cost.weight()
+        == @unheld[at + longest][(1 << @machine_count) - 1].weight()
+          + @held_weight(at, lineup, holds, longest)
+    }
+}
+
+// The bound without holds isn't too high, and nor is that of any larger lineup.
+pub proof fn unheld_is_low_enough(
+  bounds: Bounds,
+  machines: [Machine],
+  prices: [List<Cost?>],
+  schedule: [Lineup],
+  at: Size,
+  lineup: Lineup,
+) {
+  require are_searchable(machines, prices),
+    bounds.has_shape(machines.size, prices.size),
+    bounds.is_sound(machines, prices)
+  require schedule.size == prices.size, is_all_priced(prices, schedule), at <= prices.size
+  require 0 <= lineup < 1 << machines.size,
+    is_part_of(lineup_before(machines, schedule, at), lineup, machines.size)
+  decreases prices.size - at
+  claim bounds.if_unheld(at, lineup).weight()
+    <= weight_before(machines, prices, schedule, prices.size)
+      - weight_before(machines, prices, schedule, at)
+
+  if at < prices.size {
+    next = schedule[at]
+    prove is_priced(prices, at, next)
+    unheld_is_low_enough(bounds, machines, prices, schedule, at + 1, next)
+    lineups.fewer_starts(
+      machines,
+      lineup,
+      next,
+      lineup_before(machines, schedule, at),
+      next,
+      machines.size,
+    )
+    prove is_unheld_before(machines, prices[at], bounds.unheld[at + 1], bounds.unheld[at])
+    prove bounds.unheld[at][lineup].weight()
+      <= starts_weight(machines, lineup, next, machines.size)
+        + price_weight(prices, at, next)
+        + bounds.unheld[at + 1][next].weight()
+  }
+}
+
+pub proof fn nothing_follows_the_end(
+  bounds: Bounds,
+  machines: [Machine],
+  prices: [List<Cost?>],
+  lineup: Lineup,
+) {
+  require bounds.has_shape(machines.size, prices.size), bounds.is_sound(machines, prices)
+  require 0 <= lineup < 1 << machines.size, prices.size <= 1 << 56
+  claim bounds.if_unheld(prices.size, lineup).weight() == 0
+}
+
+proof fn cheapest_fits(
+  bounds: Bounds,
+  machines: [Machine],
+  prices: [List<Cost?>],
+  at: Int,
+  lineup: Lineup,
+  holds: Holds,
+  ahead: Int,
+) {
+  require bounds.is_sound(machines, prices), 0 <= at + ahead < prices.size
+  claim is_cheapest_fit(
+    prices[at + ahead],
+    digits_for(lineup, holds, ahead),
+    machines.size,
+    bounds.cheapest(at, lineup, holds, ahead),
+  )
+
+  prove bounds.has_shape(machines.size, prices.size)
+  prove is_by_pattern(prices[at + ahead], machines.size, bounds.by_pattern[at + ahead])
+  prove bounds.cheapest(at, lineup, holds, ahead)
+    == bounds.by_pattern[at + ahead][as_number(digits_for(lineup, holds, ahead), machines.size)]
+}
+
+proof fn fitting_is_keeping(other: Lineup, lineup: Lineup, holds: Holds, ahead: Int, count: Int) {
+  require count <= max_machines
+  claim fits(other, digits_for(lineup, holds, ahead), count) == every m in 0..count {
+    if holds[m] > ahead { is_in(other, m) == is_in(lineup, m) }
+  }
+
+  digits = digits_for(lineup, holds, ahead)
+  prove every m in 0..count {
+    (digits[m] == free) == (holds[m] <= ahead)
+      and if holds[m] > ahead { (digits[m] == held_on) == is_in(lineup, m) }
+  }
+}
+
+proof fn held_hours_are_low_enough(
+  bounds: Bounds,
+  machines: [Machine],
+  prices: [List<Cost?>],
+  schedule: [Lineup],
+  at: Size,
+  lineup: Lineup,
+  holds: Holds,
+  hours: Size,
+) {
+  require bounds.is_sound(machines, prices),
+    schedule.size == prices.size,
+    is_all_priced(prices, schedule)
+  require at + hours <= prices.size, keeps_holds(schedule, at, lineup, holds, machines.size)
+  claim every ahead in 0..hours { bounds.cheapest(at, lineup, holds, ahead) is not none }
+  claim bounds.held_weight(at, lineup, holds, hours)
+    <= weight_before(machines, prices, schedule, at + hours)
+      - weight_before(machines, prices, schedule, at)
+
+  if hours > 0 {
+    ahead = hours - 1
+    held_hours_are_low_enough(bounds, machines, prices, schedule, at, lineup, holds, ahead)
+    cheapest_fits(bounds, machines, prices, at, lineup, holds, ahead)
+    fitting_is_keeping(schedule[at + ahead], lineup, holds, ahead, machines.size)
+    prove is_priced(prices, at + ahead, schedule[at + ahead])
+    prove is_at_most(
+      bounds.cheapest(at, lineup, holds, ahead),
+      price_weight(prices, at + ahead, schedule[at + ahead]),
+    )
+  }
+}
+
+// The bound with holds isn't too high for any schedule that keeps them.
+pub proof fn held_is_low_enough(
+  bounds: Bounds,
+  machines: [Machine],
+  prices: [List<Cost?>],
+  schedule: [Lineup],
+  at: Size,
+  lineup: Lineup,
+  holds: Holds,
+  bound: Cost?,
+) {
+  require are_searchable(machines, prices),
+    bounds.is_sound(machines, prices),
+    bounds.is_held_bound(at, lineup, holds, bound)
+  require schedule.size == prices.size,
+    is_all_priced(prices, schedule),
+    keeps_holds(schedule, at, lineup, holds, machines.size)
+  claim at <= prices.size
+    and bound is some(cost)
+    and cost.weight()
+      <= weight_before(machines, prices, schedule, prices.size)
+        - weight_before(machines, prices, schedule, at)
+
+  longest = holds.max() else 0
+  prove bounds.has_shape(machines.size, prices.size) and bounds.has_room_for(at, holds)
+  held_hours_are_low_enough(bounds, machines, prices, schedule, at, lineup, holds, longest)
+  lineups.none_and_all(machines.size)
+  unheld_is_low_enough(bounds, machines, prices, schedule, at + longest, (1 << machines.size) - 1)
+}
+
+proof fn held_on_is_enough(
+  bounds: Bounds,
+  machines: [Machine],
+  prices: [List<Cost?>],
+  at: Size,
+  lineup: Lineup,
+  holds: Holds,
+  ahead: Size,
+) {
+  require are_searchable(machines, prices),
+    bounds.is_sound(machines, prices),
+    at + ahead < prices.size
+
+  spec fewest = lineup_of(still_held_on(lineup, holds, ahead, machines.size))
+  claim (bounds.cheapest(at, lineup, holds, ahead) is not none)
+    == is_priced(prices, at + ahead, fewest)
+  claim if every hours in holds { hours <= ahead } { is_priced(prices, at + ahead, fewest) }
+
+  count = machines.size
+  hour = prices[at + ahead]
+  cheapest_fits(bounds, machines, prices, at, lineup, holds, ahead)
+  lineups.members_of(still_held_on(lineup, holds, ahead, count))
+  prove every m in 0..count { is_in(fewest, m) == (is_in(lineup, m) and holds[m] > ahead) }
+  fitting_is_keeping(fewest, lineup, holds, ahead, count)
+  prove fits(fewest, digits_for(lineup, holds, ahead), count)
+  prove every other, price in hour {
+    if price is not none and fits(other, digits_for(lineup, holds, ahead), count) {
+      hour[fewest] is not none
+    }
+  } by {
+    fitting_is_keeping(other, lineup, holds, ahead, count)
+    prove is_part_of(fewest, other, count)
+  }
+
+  prove if every hours in holds { hours <= ahead } { is_part_of(fewest, 0, count) }
+}
+
+// The bound with holds is none exactly at a dead end.
+pub proof fn held_finds_dead_ends(
+  bounds: Bounds,
+  machines: [Machine],
+  prices: [List<Cost?>],
+  at: Size,
+  lineup: Lineup,
+  holds: Holds,
+  bound: Cost?,
+) {
+  require are_searchable(machines, prices),
+    bounds.is_sound(machines, prices),
+    bounds.is_held_bound(at, lineup, holds, bound)
+  claim (bound is not none) == can_finish(prices, at, lineup, holds, machines.size)
+
+  longest = holds.max() else 0
+  prove bounds.has_shape(machines.size, prices.size) and bounds.has_room_for(at, holds)
+  prove every hour in at..prices.size {
+    is_priced(prices, hour, lineup_of(still_held_on(lineup, holds, hour - at, machines.size)))
+      == (hour - at >= longest or bounds.cheapest(at, lineup, holds, hour - at) is not none)
+  } by {
+    held_on_is_enough(bounds, machines, prices, at, lineup, holds, hour - at)
+  }
+
+  prove every ahead in 0..longest {
+    is_priced(prices, at + ahead, lineup_of(still_held_on(lineup, holds, ahead, machines.size)))
+      == (bounds.cheapest(at, lineup, holds, ahead) is not none)
+  } by {
+    held_on_is_enough(bounds, machines, prices, at, lineup, holds, ahead)
+  }
+}

@@ -1,0 +1,99 @@
+// What the search looks for. A schedule is a lineup for each hour so far, and `prices[at][lineup]`
+// is the cost of running a lineup in an hour, or none if it can't run. Only claims use this.
+
+import ./cost { Cost }
+import ./lineups { Holds, Lineup, is_in, is_part_of, lineup_of, max_machines, starts_weight }
+import ./machine { Machine }
+
+// In each hour, running nothing has a price, and so has any part of a lineup that has one.
+pub spec fn are_searchable(machines: [Machine], prices: [List<Cost?>]) -> Bool {
+  machines.size <= max_machines and every hour in prices {
+    hour.size == 1 << machines.size and hour[0] is not none and has_all_parts(hour, machines.size)
+  }
+}
+
+pub spec fn has_all_parts(prices: [Cost?], count: Int) -> Bool {
+  opaque
+
+  every whole in 0..prices.size {
+    every part in 0..prices.size {
+      if prices[whole] is not none and is_part_of(part, whole, count) { prices[part] is not none }
+    }
+  }
+}
+
+pub spec fn is_priced(prices: [List<Cost?>], at: Int, lineup: Lineup) -> Bool {
+  0 <= at < prices.size and 0 <= lineup < prices[at].size and prices[at][lineup] is not none
+}
+
+pub spec fn price_weight(prices: [List<Cost?>], at: Int, lineup: Lineup) -> Int {
+  if is_priced(prices, at, lineup) and prices[at][lineup] is some(cost) { cost.weight() } else { 0 }
+}
+
+pub spec fn is_all_priced(prices: [List<Cost?>], schedule: [Lineup]) -> Bool {
+  every at, lineup in schedule { is_priced(prices, at, lineup) }
+}
+
+// The machines that run in the hour before hour number `at`.
+pub spec fn lineup_before(machines: [Machine], schedule: [Lineup], at: Int) -> Lineup {
+  require at <= schedule.size
+
+  if at <= 0 { lineup_of(machines.map(machine => machine.is_running)) } else { schedule[at - 1] }
+}
+
+// The cost of the hours before hour number `at`, with their starts.
+pub spec fn weight_before(
+  machines: [Machine],
+  prices: [List<Cost?>],
+  schedule: [Lineup],
+  at: Int,
+) -> Int {
+  require at <= schedule.size
+
+  if at <= 0 { return 0 }
+  weight_before(machines, prices, schedule, at - 1)
+    + starts_weight(
+      machines,
+      lineup_before(machines, schedule, at - 1),
+      schedule[at - 1],
+      machines.size,
+    )
+    + price_weight(prices, at - 1, schedule[at - 1])
+}
+
+// Whether a schedule leaves each machine as it is in `lineup`, from hour `at` until its hold ends.
+pub spec fn keeps_holds(
+  schedule: [Lineup],
+  at: Int,
+  lineup: Lineup,
+  holds: Holds,
+  count: Int,
+) -> Bool {
+  count <= max_machines and at >= 0 and every m in 0..count {
+    every hour in at..min(at + holds[m], schedule.size) {
+      is_in(schedule[hour], m) == is_in(lineup, m)
+    }
+  }
+}
+
+// The machines that are still held on, some hours ahead.
+pub spec fn still_held_on(lineup: Lineup, holds: Holds, ahead: Int, count: Int) -> [Bool] {
+  require count <= max_machines
+
+  range_list(0, count).map(m => is_in(lineup, m) and holds[m] > ahead)
+}
+
+// Whether the machines that are held on can run by themselves in each hour from `at` on.
+pub spec fn can_finish(
+  prices: [List<Cost?>],
+  at: Int,
+  lineup: Lineup,
+  holds: Holds,
+  count: Int,
+) -> Bool {
+  opaque
+
+  count <= max_machines and every hour in at..prices.size {
+    is_priced(prices, hour, lineup_of(still_held_on(lineup, holds, hour - at, count)))
+  }
+}
