@@ -267,7 +267,7 @@ spec fn switches(machine: Machine, m: Int, planned: [HourPlan], at: Int) -> Bool
   ran_before(machine, m, planned, at) != ran_before(machine, m, planned, at + 1)
 }
 
-spec fn minimum_hours(machine: Machine, is_running: Bool) -> Int {
+pub spec fn minimum_hours(machine: Machine, is_running: Bool) -> Int {
   if is_running { machine.min_run_hours } else { machine.min_rest_hours }
 }
 

@@ -1,9 +1,12 @@
 // What the search looks for. A schedule is a lineup for each hour so far, and `prices[at][lineup]`
 // is the cost of running a lineup in an hour, or none if it can't run. Only claims use this.
 
+part proofs/schedules
+
 import ./cost { Cost }
 import ./lineups { Holds, Lineup, is_in, is_part_of, lineup_of, max_machines, starts_weight }
 import ./machine { Machine }
+import ./rules { has_time_to_run, minimum_hours, must_run }
 
 // In each hour, running nothing has a price, and so has any part of a lineup that has one.
 pub spec fn are_searchable(machines: [Machine], prices: [List<Cost?>]) -> Bool {
@@ -39,6 +42,51 @@ pub spec fn lineup_before(machines: [Machine], schedule: [Lineup], at: Int) -> L
   require at <= schedule.size
 
   if at <= 0 { lineup_of(machines.map(machine => machine.is_running)) } else { schedule[at - 1] }
+}
+
+pub spec fn ran_before(machine: Machine, m: Int, schedule: [Lineup], at: Int) -> Bool {
+  require at <= schedule.size
+
+  if at <= 0 { machine.is_running } else { is_in(schedule[at - 1], m) }
+}
+
+// How many more hours machine m has to stay as it is, as hour number `at` begins.
+pub spec fn hours_held(machine: Machine, m: Int, schedule: [Lineup], at: Int) -> Int {
+  require at <= schedule.size
+  claim result >= 0
+
+  is_running = ran_before(machine, m, schedule, at)
+  if at <= 0 {
+    return max(minimum_hours(machine, is_running) - machine.hours_in_state, 0)
+  }
+
+  if is_running != ran_before(machine, m, schedule, at - 1) {
+    return max(minimum_hours(machine, is_running) - 1, 0)
+  }
+
+  max(hours_held(machine, m, schedule, at - 1) - 1, 0)
+}
+
+// Whether each machine that starts or stops as hour number `at` begins is free to.
+pub spec fn has_lawful_switches(machines: [Machine], schedule: [Lineup], at: Int) -> Bool {
+  opaque
+
+  0 <= at < schedule.size and every m, machine in machines {
+    if is_in(schedule[at], m) != ran_before(machine, m, schedule, at) {
+      hours_held(machine, m, schedule, at) == 0
+        and if is_in(schedule[at], m) { has_time_to_run(machine, at) }
+    }
+  }
+}
+
+pub spec fn is_lawful(machines: [Machine], prices: [List<Cost?>], schedule: [Lineup]) -> Bool {
+  is_all_priced(prices, schedule)
+    and every at in 0..schedule.size { has_lawful_switches(machines, schedule, at) }
+}
+
+// Whether the runs that have begun can be finished, with no other machine running.
+pub spec fn can_begin(machines: [Machine], prices: [List<Cost?>]) -> Bool {
+  every at in 0..prices.size { is_priced(prices, at, lineup_of(must_run(machines, at))) }
 }
 
 // The cost of the hours before hour number `at`, with their starts.

@@ -8,10 +8,19 @@
 // few in each hour, and notes the best that the others could have done. If that might beat the plan
 // that it found, a wider pass follows.
 
+part proofs/search
+
 import ./bounds { Bounds }
-import ./cost { Cost }
-import ./lineups { Holds, Lineup, includes, max_machines, only, start_cost }
+import ./cost { Cost, total_overflows }
+import ./lineups {
+  Holds, Lineup, includes, is_in, lineup_of, max_machines, only, start_cost, starts_weight,
+}
 import ./machine { Machine, State }
+import ./rules { has_time_to_run, minimum_hours }
+import ./schedules {
+  are_searchable, can_begin, can_finish, has_lawful_switches, hours_held, is_lawful, is_priced,
+  lineup_before, price_weight, still_held_on, weight_before,
+}
 
 // The most partial plans that the search keeps for each hour.
 pub type SearchWidth = Int where it >= 1
@@ -52,63 +61,177 @@ pub fn choose_lineups(
   max_width: SearchWidth,
 ) -> Choice {
   require machines.size <= max_machines
+  proved require are_searchable(machines, prices), can_begin(machines, prices)
+  claim never panics except [total_overflows]
+  claim terminates
+  claim result.lineups.size == prices.size and is_lawful(machines, prices, result.lineups)
 
   search = Search { machines, prices, bounds: Bounds(machines, prices) }
-  var width = 1, pass = search.run(width, none)
-  var best = pass.found else panic("every partial plan that's kept can be finished")
+  first = search.run(1, none)
+  var width = 1, lowest_cut = first.lowest_cut
+  var best = first.found else panic("every partial plan that's kept can be finished")
   loop {
-    is_optimal = not (pass.lowest_cut is some(cut) and cut < best.cost)
+    decreases max_width - width
+    invariant 1 <= width <= max_width and search.is_solution(best)
+    invariant if lowest_cut is not none { width <= 1 << 56 }
+
+    is_optimal = not (lowest_cut is some(cut) and cut < best.cost)
     if is_optimal or width == max_width { return Choice { lineups: best.lineups, is_optimal } }
 
     width = min(width * widening, max_width)
     pass = search.run(width, best.cost)
+    lowest_cut = pass.lowest_cut
     if pass.found is some(better) { best = better }
   }
 }
 
 // Looks for a plan that costs less than `to_beat`.
 fn Search.run(self, width: Int, to_beat: Cost?) -> Pass {
+  proved require @is_valid(), width >= 1
+  claim never panics except [total_overflows]
+  claim terminates
+  claim if result.found is some(found) { @is_solution(found) } else { to_beat is not none }
+  claim if result.lowest_cut is not none { width <= 1 << 56 }
+
   var partials: List<Partial> = [@beginning()], layers = List<List<Link>>(), cuts = List<Cost>()
   for at in 0..@prices.size {
-    partials = most_promising(@extensions(partials, at, to_beat), width, edit cuts)
-    layers.push(partials.map(partial => Link { lineup: partial.lineup, parent: partial.parent }))
+    invariant layers.size == at and @are_open(partials, at) and @are_traced(partials, layers)
+    invariant to_beat is not none or partials.size > 0
+    invariant cuts.size == 0 or width <= 1 << 56
+
+    longer = @extensions(partials, at, to_beat)
+    kept = most_promising(longer, width, edit cuts)
+    layer = kept.map(partial => Link { lineup: partial.lineup, parent: partial.parent })
+    prove @are_next(partials, kept, at)
+    proof still_traced(self, partials, layers, kept, layer)
+    layers.push(layer)
+    partials = kept
   }
 
-  found = partials.first().map(best => Solution { lineups: trace_back(layers), cost: best.cost })
-  Pass { found, lowest_cut: cuts.min() }
+  best = partials.first() else return Pass { found: none, lowest_cut: cuts.min() }
+  prove is_linked(layers, 0) and @ends(best, traced(layers, 0))
+  Pass { found: Solution { lineups: trace_back(layers), cost: best.cost }, lowest_cut: cuts.min() }
 }
 
 fn Search.beginning(self) -> Partial {
+  proved require @is_valid()
+  claim never panics
+  claim @is_open(result, 0) and @ends(result, [])
+
   var lineup = 0, holds: Holds = [0; max_machines]
   for m, machine in @machines {
+    invariant 0 <= lineup < 1 << m
+      and every done in 0..m { is_in(lineup, done) == @machines[done].is_running }
+    invariant every done in 0..m {
+      holds[done] == min(hours_held(@machines[done], done, [], 0), @prices.size)
+    }
+
+    invariant every later in m..max_machines { holds[later] == 0 }
+
+    proof lineups.adding_highest(lineup, m)
     if machine.is_running { lineup |= only(m) }
     holds[m] = min(machine.hours_held(machine.first_state()), @prices.size)
   }
 
-  Partial { lineup, holds, cost: Cost {}, bound: Cost {}, parent: 0 }
+  partial = Partial { lineup, holds, cost: Cost {}, bound: Cost {}, parent: 0 }
+  proof beginning_is_open(self, partial)
+  partial
 }
 
 // Returns every way to add hour number `at` to one of the partial plans that might still win.
 fn Search.extensions(self, partials: [Partial], at: Size, to_beat: Cost?) -> List<Partial> {
-  var startable = 0
-  for m, machine in @machines {
-    if machine.has_time_to_run(at) { startable |= only(m) }
+  proved require @is_valid(), @are_open(partials, at), at < @prices.size
+  claim never panics except [total_overflows]
+  claim terminates
+  claim @are_next(partials, result, at)
+  claim every parent, partial in partials {
+    every lineup in 0..1 << @machines.size {
+      if @needs(partial, lineup, at, to_beat) { has_extension(result, parent, lineup) }
+    }
   }
 
+  claim if to_beat is none and partials.size > 0 { result.size > 0 }
+
+  startable = @startable(at)
   var longer = List<Partial>()
   for parent, partial in partials {
-    var switchable = partial.lineup | startable
-    for m, hours in partial.holds {
-      if hours > 0 { switchable &= ~only(m) }
+    invariant @are_next(partials, longer, at)
+    invariant every done in 0..parent {
+      every lineup in 0..1 << @machines.size {
+        if @needs(partials[done], lineup, at, to_beat) { has_extension(longer, done, lineup) }
+      }
     }
 
+    switchable = switchable_after(partial, startable)
     for lineup in 0..only(@machines.size) {
+      invariant @are_next(partials, longer, at)
+      invariant every done in 0..parent {
+        every other in 0..1 << @machines.size {
+          if @needs(partials[done], other, at, to_beat) { has_extension(longer, done, other) }
+        }
+      }
+
+      invariant every done in 0..lineup {
+        if @needs(partial, done, at, to_beat) { has_extension(longer, parent, done) }
+      }
+
+      proof switches_are_checked(self, partial, lineup, at, startable, switchable)
+      proof needed_may_follow(self, partial, lineup, at, to_beat)
       if ((lineup ^ partial.lineup) & ~switchable) != 0 { continue }
-      if @extend(partial, parent, lineup, at, to_beat) is some(next) { longer.push(next) }
+      if @extend(partial, parent, lineup, at, to_beat) is some(next) {
+        proof one_more_extension(longer, next)
+        longer.push(next)
+      }
     }
+  }
+
+  prove if to_beat is none and partials.size > 0 { longer.size > 0 } by {
+    fewest_is_needed(self, partials[0], at)
   }
 
   longer
+}
+
+// Returns the machines that have time for a minimum run before their maintenance.
+fn Search.startable(self, at: Size) -> Lineup {
+  proved require @machines.size <= max_machines
+  claim never panics
+  claim @are_startable(result, at)
+
+  var startable = 0
+  for m, machine in @machines {
+    invariant 0 <= startable < 1 << m and every done in 0..m {
+      is_in(startable, done) == has_time_to_run(@machines[done], at)
+    }
+
+    proof lineups.adding_highest(startable, m)
+    if machine.has_time_to_run(at) { startable |= only(m) }
+  }
+
+  startable
+}
+
+// Returns the machines that may start or stop in a partial plan's next hour.
+fn switchable_after(partial: Partial, startable: Lineup) -> Lineup {
+  proved require 0 <= partial.lineup < 1 << max_machines, 0 <= startable < 1 << max_machines
+  claim never panics
+  claim are_switchable(result, partial, startable)
+
+  proof lineups.bit_operations(partial.lineup, startable)
+  var switchable = partial.lineup | startable
+  for m, hours in partial.holds {
+    invariant 0 <= switchable < 1 << max_machines and every each in 0..max_machines {
+      is_in(switchable, each)
+        == ((is_in(partial.lineup, each) or is_in(startable, each))
+          and (each >= m or partial.holds[each] == 0))
+    }
+
+    proof lineups.one_member(m)
+    proof lineups.bit_operations(switchable, 1 << m)
+    if hours > 0 { switchable &= ~only(m) }
+  }
+
+  switchable
 }
 
 // Returns the partial plan with one more lineup, or none if that can't be finished or can't win.
@@ -120,13 +243,28 @@ fn Search.extend(
   at: Size,
   to_beat: Cost?,
 ) -> Partial? {
+  proved require @is_valid(), @is_open(partial, at), at < @prices.size
+  proved require 0 <= lineup < 1 << @machines.size, @may_follow(partial, lineup, at)
+  claim never panics except [total_overflows]
+  claim terminates
+  claim if result is some(next) {
+    next.parent == parent and next.lineup == lineup and @is_next(partial, next, at)
+  } else {
+    not @needs(partial, lineup, at, to_beat)
+  }
+
+  proof needed_may_follow(self, partial, lineup, at, to_beat)
   price = try @prices[at][lineup]
+  proof starts_of_change(self, partial, lineup)
   cost = partial.cost.plus(price).plus(start_cost(@machines, lineup & ~partial.lineup))
   quick_bound = cost.plus(@bounds.if_unheld(at + 1, lineup))
   if not beats(quick_bound, to_beat) { return none }
 
   holds = @holds_after(partial, lineup, at)
-  bound = max(quick_bound, cost.plus(try @bounds.if_held(at + 1, lineup, holds)))
+  held = @bounds.if_held(at + 1, lineup, holds)
+  proof bounds.held_finds_dead_ends(@bounds, @machines, @prices, at + 1, lineup, holds, held)
+  proof fewest_can_finish(self, partial, lineup, at, holds)
+  bound = max(quick_bound, cost.plus(try held))
   if beats(bound, to_beat) { Partial { lineup, holds, cost, bound, parent } } else { none }
 }
 
@@ -134,8 +272,24 @@ fn beats(cost: Cost, to_beat: Cost?) -> Bool { cost < (to_beat else return true)
 
 // Holds are cut off at the plan's end, where their differences stop mattering.
 fn Search.holds_after(self, partial: Partial, lineup: Lineup, at: Size) -> Holds {
+  proved require @is_valid(),
+    @is_open(partial, at),
+    at < @prices.size,
+    0 <= lineup < 1 << @machines.size
+  claim never panics
+  claim @are_next_holds(partial, lineup, at, result) and @bounds.has_room_for(at + 1, result)
+
+  proof lineups.no_other_members(lineup, @machines.size)
+  proof lineups.no_other_members(partial.lineup, @machines.size)
+  proof lineups.bit_operations(lineup, partial.lineup)
   var holds = partial.holds
   for m, machine in @machines {
+    invariant every done in 0..m {
+      holds[done] == @next_hold(partial, lineup, at, done) and at + holds[done] < @prices.size
+    }
+
+    invariant every later in m..max_machines { holds[later] == partial.holds[later] }
+
     holds[m] = if includes(lineup ^ partial.lineup, m) {
       state = State { is_running: includes(lineup, m), hours: 1 }
       min(machine.hours_held(state), @prices.size - at - 1)
@@ -154,10 +308,25 @@ fn most_promising(
   width: Int,
   edit cuts: List<Cost>,
 ) -> List<Partial> {
+  proved require width >= 1, every partial in partials { 0 <= partial.lineup < 1 << max_machines }
+  claim never panics
+  claim terminates
+  claim every partial in result { (old partials).has(partial) }
+  claim if (old partials).size > 0 { result.size > 0 }
+  claim cuts.size == (old cuts).size or width <= 1 << 56
+
   partials.sort_by(partial => (partial.bound, partial.cost))
 
   var kept = List<Partial>(), kept_by_lineup = List.filled(only(max_machines), List<Partial>())
-  for partial in partials {
+  for at, partial in partials {
+    invariant kept_by_lineup.size == 1 << max_machines and cuts == old cuts
+    invariant every each in kept { partials.has(each) }
+    invariant every lineup, rivals in kept_by_lineup {
+      every rival in rivals { rival.lineup == lineup and kept.has(rival) }
+    }
+
+    invariant if at > 0 { kept.size > 0 }
+
     edit rivals = kept_by_lineup[partial.lineup]
     if rivals.any(rival => is_as_good(rival, partial)) { continue }
     if kept.size == width {
@@ -179,8 +348,16 @@ fn is_as_good(a: Partial, b: Partial) -> Bool {
 
 // Returns the lineups of the first plan in the last layer.
 fn trace_back(layers: [List<Link>]) -> List<Lineup> {
+  proved require is_linked(layers, 0)
+  claim never panics
+  claim result == traced(layers, 0)
+
   var lineups = List<Lineup>(), position = 0
-  for layer in reverse layers {
+  for at, layer in reverse layers {
+    invariant is_linked(layers[..at], position)
+    invariant traced(layers[..at], position) + lineups.reversed() == traced(layers, 0)
+
+    prove layers[..at + 1][..at] == layers[..at]
     lineups.push(layer[position].lineup)
     position = layer[position].parent
   }

@@ -332,3 +332,31 @@ pub proof fn one_start(machines: [Machine], machine: Int, count: Int) {
     prove is_in(1 << machine, count - 1) == (machine == count - 1) and not is_in(0, count - 1)
   }
 }
+
+pub proof fn bit_operations(a: Lineup, b: Lineup) {
+  require 0 <= a < 1 << max_machines, 0 <= b < 1 << max_machines
+  claim 0 <= (a | b) < 1 << max_machines and 0 <= (a ^ b) < 1 << max_machines and 0 <= (a & ~b) <= a
+  claim every m in 0..max_machines { is_in(a | b, m) == (is_in(a, m) or is_in(b, m)) }
+  claim every m in 0..max_machines { is_in(a ^ b, m) == (is_in(a, m) != is_in(b, m)) }
+  claim every m in 0..max_machines { is_in(a & ~b, m) == (is_in(a, m) and not is_in(b, m)) }
+}
+
+pub proof fn one_member(machine: Int) {
+  require 0 <= machine < max_machines
+  claim 0 < 1 << machine < 1 << max_machines
+  claim every m in 0..max_machines { is_in(1 << machine, m) == (m == machine) }
+}
+
+pub proof fn no_other_members(lineup: Lineup, count: Int) {
+  require 0 <= count <= max_machines, 0 <= lineup < 1 << count
+  claim lineup < 1 << max_machines and every m in count..max_machines { not is_in(lineup, m) }
+}
+
+pub proof fn adding_highest(lineup: Lineup, count: Int) {
+  require 0 <= count < max_machines, 0 <= lineup < 1 << count
+  claim (lineup | (1 << count)) == lineup + (1 << count)
+  claim not is_in(lineup, count) and is_in(lineup + (1 << count), count)
+  claim every m in 0..count { is_in(lineup + (1 << count), m) == is_in(lineup, m) }
+
+  highest_bit(lineup, count)
+}

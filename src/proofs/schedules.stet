@@ -1,0 +1,46 @@
+// Lemmas on schedules.
+
+part of schedules
+
+pub proof fn members_before(
+  machines: [Machine],
+  prices: [List<Cost?>],
+  schedule: [Lineup],
+  at: Int,
+) {
+  require are_searchable(machines, prices),
+    is_all_priced(prices, schedule),
+    0 <= at <= schedule.size
+  claim 0 <= lineup_before(machines, schedule, at) < 1 << machines.size
+  claim every m, machine in machines {
+    is_in(lineup_before(machines, schedule, at), m) == ran_before(machine, m, schedule, at)
+  }
+
+  lineups.members_of(machines.map(machine => machine.is_running))
+  if at > 0 { prove is_priced(prices, at - 1, schedule[at - 1]) }
+}
+
+// What comes later changes nothing before it.
+pub proof fn past_is_fixed(
+  machines: [Machine],
+  prices: [List<Cost?>],
+  schedule: [Lineup],
+  next: Lineup,
+  at: Int,
+) {
+  require 0 <= at <= schedule.size
+  decreases at
+
+  spec longer = schedule + [next]
+  claim weight_before(machines, prices, longer, at) == weight_before(machines, prices, schedule, at)
+  claim every m, machine in machines {
+    hours_held(machine, m, longer, at) == hours_held(machine, m, schedule, at)
+      and ran_before(machine, m, longer, at) == ran_before(machine, m, schedule, at)
+  }
+
+  if at > 0 {
+    past_is_fixed(machines, prices, schedule, next, at - 1)
+    prove longer[at - 1] == schedule[at - 1]
+    prove lineup_before(machines, longer, at - 1) == lineup_before(machines, schedule, at - 1)
+  }
+}
