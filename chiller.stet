@@ -1,11 +1,14 @@
 // Plans which chillers carry a data center's cooling load in each hour, and at what shares. The
 // caller controls the plant. README.md shows how to call this from C.
 
-import ./src/hourly { Hour, HourPlan, plan_hour }
-import ./src/lineups { includes, price_lineups, Lineup }
+import ./src/cost { total, total_overflows }
+import ./src/hourly { Hour, HourPlan, may_become, plan_hour }
+import ./src/plans
+import ./src/lineups { Lineup, are_prices, as_list, includes, price_lineups }
 import ./src/machine { Machine }
 import ./src/problem { Problem, find_problem }
 import ./src/rules
+import ./src/schedules
 import ./src/search { SearchWidth, choose_lineups }
 
 // A search width that suits most plants. A larger one takes more time and memory, but only where a
@@ -31,7 +34,10 @@ export fn plan(
   hours: [Hour],
   search_width: SearchWidth = default_search_width,
 ) -> Plan fails Problem {
+  // A request with no problem gets a plan.
   claim succeeds == rules.has_no_problem(machines, hours)
+  claim never panics except [total_overflows]
+  claim terminates
 
   claim if succeeds {
     result.hours.size == hours.size
@@ -63,16 +69,18 @@ export fn plan(
   if find_problem(machines, hours) is some(problem) { fail problem }
 
   prices = List.filled_by(hours.size, at => price_lineups(machines, at, hours[at]))
+  proof plans.prices_are_searchable(machines, hours, prices)
   choice = choose_lineups(machines, prices, search_width)
+  proof plans.lineups_can_run(machines, hours, prices, choice.lineups)
   planned = follow(machines, hours, choice.lineups)
   prove every m, machine in machines { rules.respects_minimum_times(machine, m, planned) } by {
     rules.steps_respect_minimum_times(machine, m, planned)
   }
 
   Plan {
-    energy_wh: planned.sum(hour => hour.power_w),
-    start_cost_wh: planned.sum(hour => hour.assignments.sum(each => each.start_cost_wh)),
-    shortfall_kwh: planned.sum(hour => hour.shortfall_kw),
+    energy_wh: total(planned.map(hour => hour.power_w)),
+    start_cost_wh: total(planned.map(hour => hour.assignments.sum(each => each.start_cost_wh))),
+    shortfall_kwh: total(planned.map(hour => hour.shortfall_kw)),
     protected_hours: planned.count(hour => hour.is_protected),
     is_optimal: choice.is_optimal,
     hours: planned,
@@ -81,8 +89,14 @@ export fn plan(
 
 // Plans each hour with its lineup, carrying the machines' states from one to the next.
 fn follow(machines: [Machine], hours: [Hour], lineups: [Lineup]) -> List<HourPlan> {
-  proved require rules.are_well_formed(machines)
+  proved require rules.are_well_formed(machines), plans.can_follow(machines, hours, lineups)
+  claim never panics
+  claim terminates
   claim result.size == hours.size
+  claim every at, lineup in lineups {
+    rules.running_in(result[at]) == as_list(lineup, machines.size)
+  }
+
   claim every at, hour in hours { rules.is_lawful_hour(machines, at, hour, result[at]) }
   claim every at, hour in hours {
     rules.is_evenly_loaded(machines, hour, result[at].assignments)
@@ -99,7 +113,14 @@ fn follow(machines: [Machine], hours: [Hour], lineups: [Lineup]) -> List<HourPla
         and states[m].hours == rules.hours_before(machine, m, planned, at)
     }
 
+    invariant planned.size == at and plans.are_states(machines, lineups, at, states)
+
     lineup = List.filled_by(machines.size, m => includes(lineups[at], m))
+    prove lineup == as_list(lineups[at], machines.size)
+    prove every m, machine in machines { may_become(machine, states[m], lineup[m], at) } by {
+      prove schedules.has_lawful_switches(machines, lineups, at)
+    }
+
     planned.push(plan_hour(machines, states, lineup, at, hour))
     states = planned[at].assignments.map(assignment => assignment.state())
   }

@@ -17,6 +17,7 @@ pub fn Cost.plus(self, other: Cost) -> Cost {
   }
 }
 
+// An hour adds at most 16 GWh to a total, so this takes a plan of more than 500 million hours.
 pub fn total_overflows() -> never { panic("a total doesn't fit in 64 bits") }
 
 // A cost as one number, for proofs. No field can carry into the next, so weights add and compare
@@ -25,4 +26,13 @@ pub spec fn Cost.weight(self) -> Int { weight_of(@shortfall_kwh, @energy_wh, @st
 
 pub spec fn weight_of(shortfall_kwh: Int, energy_wh: Int, starts: Int) -> Int {
   shortfall_kwh * (1 << 200) + energy_wh * (1 << 100) + starts
+}
+
+pub fn total(amounts: [Int]) -> Int {
+  claim never panics except [total_overflows]
+  claim result == amounts.sum()
+
+  var sum = 0
+  for amount in amounts { sum = sum.checked_add(amount) else total_overflows() }
+  sum
 }

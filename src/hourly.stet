@@ -4,6 +4,7 @@ part proofs/hourly
 
 import ./efficiency { Curve, curve_at }
 import ./evening { evening_costs_power }
+import ./lineups { max_machines }
 import ./machine { Machine, State }
 import ./rules
 import ./sharing { share }
@@ -62,8 +63,18 @@ pub fn Assignment.state(self) -> State {
   State { is_running: @status is :running, hours: @hours_in_state }
 }
 
+// Whether a machine may run, or rest, in hour number `at`, given the state that it's in.
+pub spec fn may_become(machine: Machine, before: State, is_running: Bool, at: Int) -> Bool {
+  before.hours <= machine.hours_in_state + at
+    and at < 1 << 48
+    and if is_running != before.is_running {
+      before.hours >= rules.minimum_hours(machine, before.is_running)
+        and if is_running { rules.has_time_to_run(machine, at) }
+    }
+}
+
 // Plans hour number `at`, in which the machines pass from the states `before` to running or not as
-// `lineup` says. The search chose the lineup, so this panics if it breaks a rule.
+// `lineup` says.
 pub fn plan_hour(
   machines: [Machine],
   before: [State],
@@ -72,12 +83,20 @@ pub fn plan_hour(
   hour: Hour,
 ) -> HourPlan {
   require before.size == machines.size, lineup.size == machines.size
-  proved require rules.are_well_formed(machines)
+  proved require rules.are_well_formed(machines), rules.can_run(machines, at, hour, lineup)
+  proved require every m, machine in machines { may_become(machine, before[m], lineup[m], at) }
+  claim never panics
+  claim terminates
+  claim rules.running_in(result) == lineup
   claim rules.is_lawful_hour(machines, at, hour, result)
   claim rules.is_evenly_loaded(machines, hour, result.assignments)
   claim rules.has_best_loads(machines, hour, result)
   claim every m, machine in machines {
     rules.is_lawful_step(machine, before[m].is_running, before[m].hours, result.assignments[m])
+  }
+
+  prove every m, machine in machines {
+    if lineup[m] { can_work(machine, at, hour) }
   }
 
   curves = List.filled_by(machines.size, m => working_curve(machines[m], lineup[m], at, hour))
@@ -86,6 +105,7 @@ pub fn plan_hour(
   }
 
   prove splits.are_curves_of(machines, hour, lineup, curves)
+  proof splits.lowest_loads_fit(machines, at, hour, lineup, curves)
   loads = share(curves, hour.demand_kw)
 
   var assignments = List<Assignment>()
@@ -112,6 +132,11 @@ pub fn plan_hour(
   planned
 }
 
+spec fn can_work(machine: Machine, at: Int, hour: Hour) -> Bool {
+  not rules.is_in_maintenance(machine, at)
+    and table_rules.covers_weather(machine.rows, hour.outdoor)
+}
+
 spec fn is_working_curve(
   machine: Machine,
   is_running: Bool,
@@ -127,7 +152,8 @@ spec fn is_working_curve(
 }
 
 fn working_curve(machine: Machine, is_running: Bool, at: Size, hour: Hour) -> Curve {
-  proved require rules.is_well_formed(machine)
+  proved require rules.is_well_formed(machine), if is_running { can_work(machine, at, hour) }
+  claim never panics
   claim is_working_curve(machine, is_running, at, hour, result)
 
   if not is_running { return Curve.stopped() }
@@ -146,6 +172,8 @@ fn assign(
 ) -> Assignment {
   proved require rules.is_well_formed(machine), curve.covers(load_kw)
   proved require is_working_curve(machine, is_running, at, hour, curve)
+  proved require may_become(machine, before, is_running, at)
+  claim never panics
   claim result.load_kw == load_kw and (result.status is :running) == is_running
   claim if is_running { result.available_kw == curve.capacity_kw() }
   claim rules.is_lawful_assignment(machine, at, hour, result)
@@ -191,6 +219,9 @@ fn readiness(machine: Machine, hours_rested: Int, at: Size, hour: Hour) -> (Stat
 }
 
 fn add_up(take assignments: List<Assignment>, hour: Hour) -> HourPlan {
+  proved require assignments.size <= max_machines,
+    assignments.sum(each => each.load_kw) <= hour.demand_kw
+  claim never panics
   claim result.assignments == old assignments
   claim rules.is_balanced(hour, result) and rules.is_itemized(result)
   claim rules.has_true_reserve(hour, result)

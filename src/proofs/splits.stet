@@ -151,3 +151,21 @@ pub proof fn best_by_the_tables(
     total_is_covered(curves, loads)
   }
 }
+
+pub proof fn lowest_loads_fit(
+  machines: [Machine],
+  at: Int,
+  hour: Hour,
+  running: [Bool],
+  curves: [Curve],
+) {
+  require are_curves_of(machines, hour, running, curves), rules.can_run(machines, at, hour, running)
+  claim total_min_kw(curves) <= hour.demand_kw
+
+  prove every loads: List<Kilowatts> {
+    if can_carry(machines, hour, running, loads) { total_min_kw(curves) <= hour.demand_kw }
+  } by {
+    same_by_the_tables(machines, hour, running, curves, loads)
+    total_is_covered(curves, loads)
+  }
+}

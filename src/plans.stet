@@ -1,0 +1,127 @@
+// Lemmas that tie the search's prices and schedules to the rules about a request and its plan.
+
+import ./cost { Cost }
+import ./hourly { Hour }
+import ./lineups { Lineup, are_prices, as_list, is_in, is_part_of, is_price, lineup_of }
+import ./machine { Machine, State }
+import ./rules { can_carry, can_run, minimum_hours, must_run }
+import ./schedules {
+  are_searchable, can_begin, has_all_parts, has_lawful_switches, hours_held, is_lawful, is_priced,
+}
+import ./units { Kilowatts }
+
+pub spec fn are_all_prices(machines: [Machine], hours: [Hour], prices: [List<Cost?>]) -> Bool {
+  machines.size <= lineups.max_machines
+    and prices.size == hours.size
+    and every at, hour in hours { are_prices(machines, at, hour, prices[at]) }
+}
+
+pub spec fn can_follow(machines: [Machine], hours: [Hour], schedule: [Lineup]) -> Bool {
+  schedule.size == hours.size and every at, hour in hours {
+    can_run(machines, at, hour, as_list(schedule[at], machines.size))
+      and has_lawful_switches(machines, schedule, at)
+  }
+}
+
+// Whether these are the machines' states as hour number `at` of a schedule begins.
+pub spec fn are_states(machines: [Machine], schedule: [Lineup], at: Int, states: [State]) -> Bool {
+  at <= schedule.size and states.size == machines.size and every m, machine in machines {
+    states[m].is_running == schedules.ran_before(machine, m, schedule, at)
+      and states[m].hours <= machine.hours_in_state + at
+      and hours_held(machine, m, schedule, at)
+        == max(minimum_hours(machine, states[m].is_running) - states[m].hours, 0)
+  }
+}
+
+// Stopping some of the machines never keeps the others from running.
+pub proof fn fewer_can_run(
+  machines: [Machine],
+  at: Int,
+  hour: Hour,
+  running: [Bool],
+  fewer: [Bool],
+) {
+  require machines.size <= lineups.max_machines,
+    can_run(machines, at, hour, running),
+    fewer.size == running.size
+  require every m, is_running in fewer {
+    if is_running { running[m] }
+  }
+
+  claim can_run(machines, at, hour, fewer)
+
+  prove every loads: List<Kilowatts> {
+    if can_carry(machines, hour, running, loads) { can_run(machines, at, hour, fewer) }
+  } by {
+    kept: [Kilowatts] = range_list(0, loads.size).map(m => if fewer[m] { loads[m] } else { 0 })
+    prove kept.sum() <= loads.sum()
+    prove can_carry(machines, hour, fewer, kept)
+  }
+}
+
+proof fn priced_can_run(machines: [Machine], at: Int, hour: Hour, prices: [Cost?], lineup: Lineup) {
+  require are_prices(machines, at, hour, prices), 0 <= lineup < prices.size
+  claim (prices[lineup] is not none) == can_run(machines, at, hour, as_list(lineup, machines.size))
+
+  prove is_price(machines, at, hour, as_list(lineup, machines.size), prices[lineup])
+}
+
+pub proof fn prices_are_searchable(machines: [Machine], hours: [Hour], prices: [List<Cost?>]) {
+  require rules.has_no_problem(machines, hours), are_all_prices(machines, hours, prices)
+  claim are_searchable(machines, prices) and can_begin(machines, prices)
+
+  prove every at, hour in prices {
+    hour.size == 1 << machines.size
+      and hour[0] is not none
+      and has_all_parts(hour, machines.size)
+      and is_priced(prices, at, lineup_of(must_run(machines, at)))
+  } by {
+    hour_is_searchable(machines, at, hours[at], hour)
+  }
+}
+
+proof fn hour_is_searchable(machines: [Machine], at: Int, hour: Hour, prices: [Cost?]) {
+  spec held = lineup_of(must_run(machines, at))
+
+  require are_prices(machines, at, hour, prices),
+    can_run(machines, at, hour, must_run(machines, at))
+
+  claim 0 <= held < prices.size and prices[held] is not none
+  claim prices[0] is not none and has_all_parts(prices, machines.size)
+
+  count = machines.size
+  lineups.members_of(must_run(machines, at))
+  prove as_list(held, count) == must_run(machines, at)
+  priced_can_run(machines, at, hour, prices, held)
+  prove every whole in 0..prices.size {
+    every part in 0..prices.size {
+      if prices[whole] is not none and is_part_of(part, whole, count) { prices[part] is not none }
+    }
+  } by {
+    priced_can_run(machines, at, hour, prices, whole)
+    fewer_can_run(machines, at, hour, as_list(whole, count), as_list(part, count))
+    priced_can_run(machines, at, hour, prices, part)
+  }
+
+  lineups.none_and_all(count)
+  prove is_part_of(0, held, count)
+}
+
+pub proof fn lineups_can_run(
+  machines: [Machine],
+  hours: [Hour],
+  prices: [List<Cost?>],
+  schedule: [Lineup],
+) {
+  require are_all_prices(machines, hours, prices),
+    schedule.size == hours.size,
+    is_lawful(machines, prices, schedule)
+  claim can_follow(machines, hours, schedule)
+
+  prove every at, hour in hours {
+    can_run(machines, at, hour, as_list(schedule[at], machines.size))
+  } by {
+    prove is_priced(prices, at, schedule[at])
+    priced_can_run(machines, at, hour, prices[at], schedule[at])
+  }
+}
