@@ -145,3 +145,15 @@ pub spec fn can_finish(
     is_priced(prices, hour, lineup_of(still_held_on(lineup, holds, hour - at, count)))
   }
 }
+
+// Whether no lawful schedule for all the hours costs less than this one.
+pub spec fn is_cheapest(machines: [Machine], prices: [List<Cost?>], schedule: [Lineup]) -> Bool {
+  opaque
+
+  schedule.size == prices.size and every rival: List<Lineup> {
+    if rival.size == prices.size and is_lawful(machines, prices, rival) {
+      weight_before(machines, prices, schedule, prices.size)
+        <= weight_before(machines, prices, rival, prices.size)
+    }
+  }
+}

@@ -8,7 +8,7 @@
 // few in each hour, and notes the best that the others could have done. If that might beat the plan
 // that it found, a wider pass follows.
 
-part proofs/search
+part proofs/search, proofs/rivals
 
 import ./bounds { Bounds }
 import ./cost { Cost, total_overflows }
@@ -18,8 +18,8 @@ import ./lineups {
 import ./machine { Machine, State }
 import ./rules { has_time_to_run, minimum_hours }
 import ./schedules {
-  are_searchable, can_begin, can_finish, has_lawful_switches, hours_held, is_lawful, is_priced,
-  lineup_before, price_weight, still_held_on, weight_before,
+  are_searchable, can_begin, can_finish, has_lawful_switches, hours_held, is_cheapest, is_lawful,
+  is_priced, lineup_before, price_weight, still_held_on, weight_before,
 }
 
 // The most partial plans that the search keeps for each hour.
@@ -65,6 +65,8 @@ pub fn choose_lineups(
   claim never panics except [total_overflows]
   claim terminates
   claim result.lineups.size == prices.size and is_lawful(machines, prices, result.lineups)
+  claim if result.is_optimal { is_cheapest(machines, prices, result.lineups) }
+  claim if max_width == Int.max_value() { result.is_optimal }
 
   search = Search { machines, prices, bounds: Bounds(machines, prices) }
   first = search.run(1, none)
@@ -73,7 +75,8 @@ pub fn choose_lineups(
   loop {
     decreases max_width - width
     invariant 1 <= width <= max_width and search.is_solution(best)
-    invariant if lowest_cut is not none { width <= 1 << 56 }
+    invariant if lowest_cut is not none { width <= 1 << 56 and prices.size > 0 }
+    invariant search.only_cuts_beat(best.cost, lowest_cut)
 
     is_optimal = not (lowest_cut is some(cut) and cut < best.cost)
     if is_optimal or width == max_width { return Choice { lineups: best.lineups, is_optimal } }
@@ -91,16 +94,33 @@ fn Search.run(self, width: Int, to_beat: Cost?) -> Pass {
   claim never panics except [total_overflows]
   claim terminates
   claim if result.found is some(found) { @is_solution(found) } else { to_beat is not none }
-  claim if result.lowest_cut is not none { width <= 1 << 56 }
+  claim if result.lowest_cut is not none { width <= 1 << 56 and @prices.size > 0 }
+  claim if result.found is some(found) and @prices.size > 0 { beats(found.cost, to_beat) }
+  claim every rival: List<Lineup> {
+    if @wins(rival, to_beat) {
+      (result.found is some(found) and found.cost.weight() <= @weight(rival))
+        or (result.lowest_cut is some(cut) and cut.weight() <= @weight(rival))
+    }
+  }
 
   var partials: List<Partial> = [@beginning()], layers = List<List<Link>>(), cuts = List<Cost>()
+  proof beginning_covers_all(self, partials, cuts, to_beat)
   for at in 0..@prices.size {
     invariant layers.size == at and @are_open(partials, at) and @are_traced(partials, layers)
     invariant to_beat is not none or partials.size > 0
     invariant cuts.size == 0 or width <= 1 << 56
+    invariant @loses_no_rival(partials, at, cuts, to_beat)
+    invariant if at == 0 {
+      partials.size == 1 and cuts.size == 0
+    } else {
+      @have_true_bounds(partials, at, to_beat) and is_best_first(partials)
+    }
 
     longer = @extensions(partials, at, to_beat)
+    spec tried = longer
+    spec earlier_cuts = cuts
     kept = most_promising(longer, width, edit cuts)
+    proof still_loses_no_rival(self, partials, at, earlier_cuts, to_beat, tried, kept, cuts)
     layer = kept.map(partial => Link { lineup: partial.lineup, parent: partial.parent })
     prove @are_next(partials, kept, at)
     proof still_traced(self, partials, layers, kept, layer)
@@ -108,6 +128,7 @@ fn Search.run(self, width: Int, to_beat: Cost?) -> Pass {
     partials = kept
   }
 
+  proof first_beats_every_rival(self, partials, cuts, to_beat)
   best = partials.first() else return Pass { found: none, lowest_cut: cuts.min() }
   prove is_linked(layers, 0) and @ends(best, traced(layers, 0))
   Pass { found: Solution { lineups: trace_back(layers), cost: best.cost }, lowest_cut: cuts.min() }
@@ -143,19 +164,15 @@ fn Search.extensions(self, partials: [Partial], at: Size, to_beat: Cost?) -> Lis
   proved require @is_valid(), @are_open(partials, at), at < @prices.size
   claim never panics except [total_overflows]
   claim terminates
-  claim @are_next(partials, result, at)
-  claim every parent, partial in partials {
-    every lineup in 0..1 << @machines.size {
-      if @needs(partial, lineup, at, to_beat) { has_extension(result, parent, lineup) }
-    }
-  }
+  claim @are_next(partials, result, at) and @have_true_bounds(result, at + 1, to_beat)
+  claim @has_all_needed(result, partials, at, to_beat)
 
   claim if to_beat is none and partials.size > 0 { result.size > 0 }
 
   startable = @startable(at)
   var longer = List<Partial>()
   for parent, partial in partials {
-    invariant @are_next(partials, longer, at)
+    invariant @are_next(partials, longer, at) and @have_true_bounds(longer, at + 1, to_beat)
     invariant every done in 0..parent {
       every lineup in 0..1 << @machines.size {
         if @needs(partials[done], lineup, at, to_beat) { has_extension(longer, done, lineup) }
@@ -164,7 +181,7 @@ fn Search.extensions(self, partials: [Partial], at: Size, to_beat: Cost?) -> Lis
 
     switchable = switchable_after(partial, startable)
     for lineup in 0..only(@machines.size) {
-      invariant @are_next(partials, longer, at)
+      invariant @are_next(partials, longer, at) and @have_true_bounds(longer, at + 1, to_beat)
       invariant every done in 0..parent {
         every other in 0..1 << @machines.size {
           if @needs(partials[done], other, at, to_beat) { has_extension(longer, done, other) }
@@ -248,7 +265,10 @@ fn Search.extend(
   claim never panics except [total_overflows]
   claim terminates
   claim if result is some(next) {
-    next.parent == parent and next.lineup == lineup and @is_next(partial, next, at)
+    next.parent == parent
+      and next.lineup == lineup
+      and @is_next(partial, next, at)
+      and @has_true_bound(next, at + 1, to_beat)
   } else {
     not @needs(partial, lineup, at, to_beat)
   }
@@ -258,14 +278,20 @@ fn Search.extend(
   proof starts_of_change(self, partial, lineup)
   cost = partial.cost.plus(price).plus(start_cost(@machines, lineup & ~partial.lineup))
   quick_bound = cost.plus(@bounds.if_unheld(at + 1, lineup))
+  proof quick_bound_spares_rivals(self, partial, lineup, at, to_beat)
   if not beats(quick_bound, to_beat) { return none }
 
   holds = @holds_after(partial, lineup, at)
   held = @bounds.if_held(at + 1, lineup, holds)
   proof bounds.held_finds_dead_ends(@bounds, @machines, @prices, at + 1, lineup, holds, held)
   proof fewest_can_finish(self, partial, lineup, at, holds)
+  proof held_bound_spares_rivals(self, partial, lineup, at, to_beat, holds, held)
   bound = max(quick_bound, cost.plus(try held))
-  if beats(bound, to_beat) { Partial { lineup, holds, cost, bound, parent } } else { none }
+  if not beats(bound, to_beat) { return none }
+
+  next = Partial { lineup, holds, cost, bound, parent }
+  proof bound_is_true(self, next, at + 1, to_beat, held)
+  next
 }
 
 fn beats(cost: Cost, to_beat: Cost?) -> Bool { cost < (to_beat else return true) }
@@ -314,8 +340,18 @@ fn most_promising(
   claim every partial in result { (old partials).has(partial) }
   claim if (old partials).size > 0 { result.size > 0 }
   claim cuts.size == (old cuts).size or width <= 1 << 56
+  claim (old cuts).is_prefix_of(cuts) and is_best_first(result)
+  claim every partial in old partials {
+    is_matched(result, partial) or has_cut(cuts, partial.bound.weight())
+  }
 
   partials.sort_by(partial => (partial.bound, partial.cost))
+
+  prove every later in 0..partials.size {
+    every earlier in 0..later {
+      partials[earlier].bound.weight() <= partials[later].bound.weight()
+    }
+  }
 
   var kept = List<Partial>(), kept_by_lineup = List.filled(only(max_machines), List<Partial>())
   for at, partial in partials {
@@ -325,15 +361,21 @@ fn most_promising(
       every rival in rivals { rival.lineup == lineup and kept.has(rival) }
     }
 
-    invariant if at > 0 { kept.size > 0 }
+    invariant if at > 0 { kept.size > 0 and kept[0] == partials[0] } else { kept.size == 0 }
+    invariant every done in 0..at { is_matched(kept, partials[done]) }
 
     edit rivals = kept_by_lineup[partial.lineup]
     if rivals.any(rival => is_as_good(rival, partial)) { continue }
     if kept.size == width {
       cuts.push(partial.bound)
+      prove every later in at..partials.size { has_cut(cuts, partials[later].bound.weight()) } by {
+        prove cuts[cuts.size - 1] == partial.bound
+      }
+
       break
     }
 
+    proof one_more_match(kept, partial)
     rivals.push(partial)
     kept.push(partial)
   }

@@ -256,12 +256,27 @@ spec fn Search.fewest(self, partial: Partial) -> Lineup {
   lineup_of(still_held_on(partial.lineup, partial.holds, 0, min(@machines.size, max_machines)))
 }
 
-// Whether the search has to try this lineup after a partial plan. Until it has a plan to beat, that
-// includes the fewest machines, which never lead to a dead end.
-spec fn Search.needs(self, partial: Partial, lineup: Lineup, _at: Int, to_beat: Cost?) -> Bool {
+// Whether the search has to try this lineup after a partial plan, because a winning rival would.
+// Until there's a plan to beat, it also needs the fewest machines, which never lead to a dead end.
+spec fn Search.needs(self, partial: Partial, lineup: Lineup, at: Int, to_beat: Cost?) -> Bool {
   opaque
 
-  to_beat is none and lineup == @fewest(partial)
+  (to_beat is none and lineup == @fewest(partial))
+    or any rival: List<Lineup> { @leads_to(partial, lineup, at, to_beat, rival) }
+}
+
+spec fn Search.has_all_needed(
+  self,
+  longer: [Partial],
+  partials: [Partial],
+  at: Int,
+  to_beat: Cost?,
+) -> Bool {
+  every parent, partial in partials {
+    every lineup in 0..1 << @machines.size {
+      if @needs(partial, lineup, at, to_beat) { has_extension(longer, parent, lineup) }
+    }
+  }
 }
 
 spec fn has_extension(longer: [Partial], parent: Int, lineup: Lineup) -> Bool {
@@ -311,6 +326,13 @@ proof fn needed_may_follow(
     lineup_of(still_held_on(partial.lineup, partial.holds, at - at, search.machines.size)),
   )
   prove search.may_follow(partial, search.fewest(partial), at)
+  prove every rival: List<Lineup> {
+    if search.leads_to(partial, lineup, at, to_beat, rival) {
+      search.may_follow(partial, lineup, at) and is_priced(search.prices, at, lineup)
+    }
+  } by {
+    keeps_up_with(search, partial, at, rival)
+  }
 }
 
 proof fn fewest_can_finish(
