@@ -39,6 +39,15 @@ export fn plan(
   claim never panics except [total_overflows]
   claim terminates
 
+  // A request that's well formed is refused only if the rules allow no plan for it.
+  claim if fails and rules.are_well_formed(machines) {
+    every other: List<HourPlan> { not rules.is_allowed(machines, hours, other) }
+  }
+
+  claim if succeeds { rules.is_allowed(machines, hours, result.hours) }
+  claim if succeeds and result.is_optimal { rules.is_best(machines, hours, result.hours) }
+  claim if succeeds and search_width == Int.max_value() { result.is_optimal }
+
   claim if succeeds {
     result.hours.size == hours.size
       and every at, hour in hours { rules.is_lawful_hour(machines, at, hour, result.hours[at]) }
@@ -66,6 +75,7 @@ export fn plan(
       and result.protected_hours == result.hours.count(hour => hour.is_protected)
   }
 
+  proof plans.problems_allow_no_plan(machines, hours)
   if find_problem(machines, hours) is some(problem) { fail problem }
 
   prices = List.filled_by(hours.size, at => price_lineups(machines, at, hours[at]))
@@ -75,6 +85,11 @@ export fn plan(
   planned = follow(machines, hours, choice.lineups)
   prove every m, machine in machines { rules.respects_minimum_times(machine, m, planned) } by {
     rules.steps_respect_minimum_times(machine, m, planned)
+  }
+
+  proof plans.lawful_is_allowed(machines, hours, planned)
+  prove if choice.is_optimal { rules.is_best(machines, hours, planned) } by {
+    plans.cheapest_is_best(machines, hours, prices, choice.lineups, planned)
   }
 
   Plan {

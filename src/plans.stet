@@ -1,12 +1,19 @@
 // Lemmas that tie the search's prices and schedules to the rules about a request and its plan.
 
-import ./cost { Cost }
-import ./hourly { Hour }
-import ./lineups { Lineup, are_prices, as_list, is_in, is_part_of, is_price, lineup_of }
+part proofs/best
+
+import ./cost { Cost, weight_of }
+import ./hourly { Assignment, Hour, HourPlan }
+import ./lineups {
+  Lineup, are_prices, as_list, is_in, is_part_of, is_price, lineup_of, starts_weight,
+}
 import ./machine { Machine, State }
-import ./rules { can_carry, can_run, minimum_hours, must_run }
+import ./rules {
+  can_carry, can_run, cost_of, is_allowed, is_allowed_hour, minimum_hours, must_run, running_in,
+}
 import ./schedules {
   are_searchable, can_begin, has_all_parts, has_lawful_switches, hours_held, is_lawful, is_priced,
+  lineup_before, price_weight, weight_before,
 }
 import ./units { Kilowatts }
 

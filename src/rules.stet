@@ -263,7 +263,7 @@ pub spec fn ran_before(machine: Machine, m: Int, planned: [HourPlan], at: Int) -
 }
 
 // Whether machine m starts or stops as hour number `at` begins.
-spec fn switches(machine: Machine, m: Int, planned: [HourPlan], at: Int) -> Bool {
+pub spec fn switches(machine: Machine, m: Int, planned: [HourPlan], at: Int) -> Bool {
   ran_before(machine, m, planned, at) != ran_before(machine, m, planned, at + 1)
 }
 
@@ -314,6 +314,49 @@ pub spec fn has_lawful_steps(machine: Machine, m: Int, planned: [HourPlan]) -> B
         hours_before(machine, m, planned, at),
         planned[at].assignments[m],
       )
+  }
+}
+
+// Whether an hour's figures are true, and each machine that runs or starts in it may. Its loads
+// needn't be even or cheap, and its spares aren't looked at.
+pub spec fn is_allowed_hour(machines: [Machine], at: Int, hour: Hour, planned: HourPlan) -> Bool {
+  planned.assignments.size == machines.size
+    and is_balanced(hour, planned)
+    and planned.power_w == planned.assignments.sum(each => each.power_w)
+    and every m, each in planned.assignments {
+      keeps_to_table(machines[m], hour, each)
+        and pays_for_its_start(machines[m], each)
+        and (if each.status is :running { not is_in_maintenance(machines[m], at) })
+        and if each.is_starting { has_time_to_run(machines[m], at) }
+    }
+}
+
+// Whether the rules allow a plan, whoever made it.
+pub spec fn is_allowed(machines: [Machine], hours: [Hour], planned: [HourPlan]) -> Bool {
+  planned.size == hours.size
+    and (every at, hour in hours { is_allowed_hour(machines, at, hour, planned[at]) })
+    and every m, machine in machines {
+      respects_minimum_times(machine, m, planned) and every at in 0..planned.size {
+        planned[at].assignments[m].is_starting
+          == (ran_before(machine, m, planned, at + 1) and not ran_before(machine, m, planned, at))
+      }
+    }
+}
+
+// Plans compare by their shortfall, then their energy plus start costs, and then their starts.
+pub spec fn cost_of(planned: [HourPlan]) -> (Int, Int, Int) {
+  (
+    planned.sum(hour => hour.shortfall_kw),
+    planned.sum(hour => hour.power_w + hour.assignments.sum(each => each.start_cost_wh)),
+    planned.sum(hour => hour.assignments.count(each => each.is_starting)),
+  )
+}
+
+pub spec fn is_best(machines: [Machine], hours: [Hour], planned: [HourPlan]) -> Bool {
+  opaque
+
+  every other: List<HourPlan> {
+    if is_allowed(machines, hours, other) { cost_of(planned) <= cost_of(other) }
   }
 }
 

@@ -183,7 +183,7 @@ proof fn held_bound_holds_for(
   prove every m in 0..machines.size {
     every hour in at..min(at + holds[m], rival.size) { is_in(rival[hour], m) == is_in(lineup, m) }
   } by {
-    schedules.hold_is_kept(machines, prices, rival, m, at, hour + 1)
+    schedules.hold_is_kept(machines, rival, m, at, hour + 1)
   }
 
   bounds.held_is_low_enough(search.bounds, machines, prices, rival, at, lineup, holds, held)

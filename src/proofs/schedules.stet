@@ -46,17 +46,9 @@ pub proof fn past_is_fixed(
 }
 
 // A lawful schedule leaves a machine as it is for as long as it's held.
-pub proof fn hold_is_kept(
-  machines: [Machine],
-  prices: [List<Cost?>],
-  schedule: [Lineup],
-  m: Int,
-  at: Int,
-  hour: Int,
-) {
-  require is_lawful(machines, prices, schedule),
-    0 <= m < machines.size,
-    0 <= at <= hour <= schedule.size
+pub proof fn hold_is_kept(machines: [Machine], schedule: [Lineup], m: Int, at: Int, hour: Int) {
+  require every each in 0..schedule.size { has_lawful_switches(machines, schedule, each) }
+  require 0 <= m < machines.size, 0 <= at <= hour <= schedule.size
   require hour <= at + hours_held(machines[m], m, schedule, at)
   decreases hour - at
   claim ran_before(machines[m], m, schedule, hour) == ran_before(machines[m], m, schedule, at)
@@ -64,7 +56,7 @@ pub proof fn hold_is_kept(
     == at + hours_held(machines[m], m, schedule, at) - hour
 
   if hour > at {
-    hold_is_kept(machines, prices, schedule, m, at, hour - 1)
+    hold_is_kept(machines, schedule, m, at, hour - 1)
     prove has_lawful_switches(machines, schedule, hour - 1)
   }
 }
