@@ -358,3 +358,70 @@ test "power is rounded as the notes say, at any load and temperature" (seed: u64
     }
   }
 }
+
+// The proofs say nothing of how often a search of ordinary width ends up optimal, or of how good a
+// plan is when it doesn't. These tests do.
+
+// Returns eight machines of 1 to 3 MW, which are stopped and well rested.
+fn megawatt_plant(edit rng: random.Rng) -> List<Machine> {
+  List.filled_by(8, _ => {
+    capacity_kw = 1000 + rng.below(2001)
+    rows = List.filled_by(2, heat => Row {
+      outdoor: 400 * heat,
+      points: List.filled_by(4, at => {
+        load_kw = capacity_kw * (at + 1) / 4
+        Point { load_kw, power_w: load_kw * (120 + 60 * heat + rng.below(50)) }
+      }),
+    })
+
+    Machine {
+      rows,
+      min_run_hours: rng.below(5),
+      min_rest_hours: rng.below(5),
+      start_cost_wh: rng.below(60_000),
+      maintenance: [],
+      is_running: false,
+      hours_in_state: 100,
+    }
+  })
+}
+
+// Returns a day whose demand rises to a peak and falls again. All the machines together could run
+// in every hour of it, and meet its demand.
+fn day_for(edit rng: random.Rng, machines: [Machine]) -> List<Hour> {
+  capacity_kw = machines.sum(machine => machine.rows[0].points[3].load_kw)
+  List.filled_by(24, at => {
+    rise = 12 - (at - 12).abs()
+    Hour {
+      demand_kw: capacity_kw * (26 + 5 * rise + rng.below(10)) / 100,
+      outdoor: 150 + 15 * rise,
+    }
+  })
+}
+
+test "an ordinary day for eight large machines is optimal at the default width" {
+  set_time_limit(120s)
+  var rng = random.new(each(1, 2, 3))
+  machines = megawatt_plant(edit rng)
+  hours = day_for(edit rng, machines)
+  planned = plan(machines, hours)
+  expect planned.is_optimal and planned.shortfall_kwh == 0
+
+  // Even the narrowest search meets the demand, and wastes under a hundredth.
+  hurried = cost_of(plan(machines, hours, 1))
+  expect hurried.0 == 0 and hurried.1 * 100 <= cost_of(planned).1 * 101
+}
+
+test "with no minimum times, the narrowest search is optimal" (seed: u64) {
+  var rng = random.new(seed)
+  machines = random_plant(edit rng, 8).map(machine => Machine {
+    ..machine,
+    min_run_hours: rng.below(2),
+    min_rest_hours: rng.below(2),
+  })
+
+  hours = List.filled_by(6, _ => Hour { ..random_hour(edit rng), demand_kw: rng.below(30) })
+  planned = plan(machines, hours, 1)
+  expect_lawful(machines, hours, planned)
+  expect planned.is_optimal
+}
