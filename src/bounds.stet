@@ -131,7 +131,18 @@ fn join(off: [Cost?], on: [Cost?]) -> List<Cost?> {
   proved require off.size == on.size <= pattern_count(max_machines)
   claim is_joined(off, on, result)
 
-  off + on + List.filled_by(off.size, at => cheaper(off[at], on[at]))
+  var joined = List<Cost?>()
+  joined.reserve(3 * off.size)
+  joined.extend(off)
+  joined.extend(on)
+  for at in 0..off.size {
+    invariant joined.size == 2 * off.size + at and joined[..2 * off.size] == off + on
+    invariant every done in 0..at { is_cheaper(off[done], on[done], joined[2 * off.size + done]) }
+
+    joined.push(cheaper(off[at], on[at]))
+  }
+
+  joined
 }
 
 fn cheaper(a: Cost?, b: Cost?) -> Cost? {

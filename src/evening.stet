@@ -115,7 +115,13 @@ fn free_move(heavy: Curve, heavy_kw: Kilowatts, light: Curve, light_kw: Kilowatt
 type Pair { first: read Curve, second: read Curve, total_kw: Int }
 
 spec fn Pair.covers(self, kw: Int) -> Bool { @first.covers(kw) and @second.covers(@total_kw - kw) }
-fn Pair.power_at(self, kw: Int) -> Int { @first.power_at(kw) + @second.power_at(@total_kw - kw) }
+
+fn Pair.power_at(self, kw: Int) -> Int {
+  proved require @covers(kw)
+  claim never panics
+
+  @first.power_at(kw) + @second.power_at(@total_kw - kw)
+}
 
 // Returns the first split that takes at most `limit_w`, going up or down from `from_kw` to `to_kw`.
 fn Pair.find_split(self, from_kw: Int, to_kw: Int, limit_w: Int) -> Int? {
