@@ -3,9 +3,9 @@
 
 import ./src/cost { total, total_overflows }
 import ./src/hourly { Hour, HourPlan, may_become, plan_hour }
-import ./src/plans
-import ./src/lineups { Lineup, are_prices, as_list, includes, price_lineups }
+import ./src/lineups { Lineup, as_list, includes, price_lineups }
 import ./src/machine { Machine }
+import ./src/plans
 import ./src/problem { Problem, find_problem }
 import ./src/rules
 import ./src/schedules

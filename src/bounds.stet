@@ -10,8 +10,8 @@ import ./lineups {
 }
 import ./machine { Machine }
 import ./schedules {
-  are_searchable, can_finish, keeps_holds, still_held_on, is_all_priced, is_priced, lineup_before,
-  price_weight, weight_before,
+  are_searchable, can_finish, is_all_priced, is_priced, keeps_holds, lineup_before, still_held_on,
+  weight_before,
 }
 
 pub type Bounds {
@@ -83,10 +83,6 @@ fn allow_switch(least: [Cost?], m: Size, start: Cost, machine_count: Size) -> Li
   claim result.size == least.size
     and every lineup, cost in result { may_switch(least, m, start, lineup, cost) }
 
-  prove every lineup in 0..least.size { 0 <= (lineup ^ (1 << m)) < least.size } by {
-    lineups.switching_one(lineup, m, machine_count)
-  }
-
   List.filled_by(least.size, lineup => {
     switched = least[lineup ^ only(m)]
     cheaper(
@@ -104,9 +100,6 @@ fn cheapest_by_pattern(prices: [Cost?], machine_count: Size) -> List<Cost?> {
   claim result.size == pattern_count(machine_count) and is_by_pattern(prices, machine_count, result)
 
   var blocks: List<List<Cost?>> = prices.map(price => [price])
-  prove every at, block in blocks { is_block(prices, 0, at, block) } by {
-    first_block(prices, at, block)
-  }
 
   for m in 0..machine_count {
     invariant blocks.size == 1 << (machine_count - m)
@@ -122,7 +115,6 @@ fn cheapest_by_pattern(prices: [Cost?], machine_count: Size) -> List<Cost?> {
     blocks = joined
   }
 
-  prove is_block(prices, machine_count, 0, blocks[0]) and prices[0..prices.size] == prices
   blocks.remove(0)
 }
 
@@ -135,12 +127,7 @@ fn join(off: [Cost?], on: [Cost?]) -> List<Cost?> {
   joined.reserve(3 * off.size)
   joined.extend(off)
   joined.extend(on)
-  for at in 0..off.size {
-    invariant joined.size == 2 * off.size + at and joined[..2 * off.size] == off + on
-    invariant every done in 0..at { is_cheaper(off[done], on[done], joined[2 * off.size + done]) }
-
-    joined.push(cheaper(off[at], on[at]))
-  }
+  for at in 0..off.size { joined.push(cheaper(off[at], on[at])) }
 
   joined
 }
@@ -169,7 +156,6 @@ pub fn Bounds.if_held(self, at: Size, lineup: Lineup, holds: Holds) -> Cost? {
   spec rest = cost.weight()
   for ahead in 0..longest {
     invariant cost.weight() == rest + @held_weight(at, lineup, holds, ahead)
-    invariant every done in 0..ahead { @cheapest(at, lineup, holds, done) is not none }
 
     least = @by_pattern[at + ahead][pattern_for(lineup, holds, ahead, @machine_count)]
     prove least == @cheapest(at, lineup, holds, ahead)
@@ -194,7 +180,6 @@ fn pattern_for(lineup: Lineup, holds: Holds, ahead: Size, machine_count: Size) -
 
     digit = if holds[m] <= ahead { free } else if includes(lineup, m) { held_on } else { held_off }
 
-    prove digit == digits_for(lineup, holds, ahead)[m]
     pattern += digit * place
     place *= 3
   }

@@ -95,23 +95,17 @@ pub fn plan_hour(
     rules.is_lawful_step(machine, before[m].is_running, before[m].hours, result.assignments[m])
   }
 
-  prove every m, machine in machines {
-    if lineup[m] { can_work(machine, at, hour) }
-  }
-
   curves = List.filled_by(machines.size, m => working_curve(machines[m], lineup[m], at, hour))
   prove every m in 0..machines.size {
     is_working_curve(machines[m], lineup[m], at, hour, curves[m])
   }
 
-  prove splits.are_curves_of(machines, hour, lineup, curves)
   proof splits.lowest_loads_fit(machines, at, hour, lineup, curves)
   loads = share(curves, hour.demand_kw)
 
   var assignments = List<Assignment>()
   for m, machine in machines {
     invariant assignments.size == m
-    invariant assignments.sum(each => each.load_kw) == loads[..m].sum()
     invariant rules.running_capacity_kw(assignments) == total_capacity_kw(curves[..m])
     invariant every done in 0..m {
       rules.is_lawful_assignment(machines[done], at, hour, assignments[done])

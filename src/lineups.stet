@@ -129,8 +129,6 @@ pub fn price_lineups(machines: [Machine], at: Size, hour: Hour) -> List<Cost?> {
     if machine.is_in_maintenance(at) { none } else { curve_at(machine.rows, hour.outdoor) }
   })
 
-  prove are_offered(machines, at, hour, curves)
-
   // Joining two groups for one demand is far cheaper than building a group, so each lineup is a
   // group from one half of the plant and a group from the other.
   half = machines.size / 2
@@ -140,14 +138,9 @@ pub fn price_lineups(machines: [Machine], at: Size, hour: Hour) -> List<Cost?> {
   var prices = List<Cost?>()
   for lineup in 0..only(machines.size) {
     invariant prices.size == lineup
-    invariant every done, price in prices {
-      is_price(machines, at, hour, as_list(done, machines.size), price)
-    }
 
     proof halves(lineup, half, machines.size)
     (low, high) = (lineup % lower.size, lineup / lower.size)
-    prove is_group_for(curves[..half], low, hour.demand_kw, lower[low])
-    prove is_group_for(curves[half..], high, hour.demand_kw, upper[high])
     cost = price(lower[low], upper[high], hour.demand_kw)
     proof halves_give_least(curves, half, lineup, hour.demand_kw, lower[low], upper[high], cost)
     proof least_is_price(machines, at, hour, curves, lineup, cost)
@@ -166,20 +159,14 @@ fn all_groups(curves: [Curve?], demand_kw: Kilowatts) -> List<Group?> {
   claim every lineup, group in result { is_group_for(curves, lineup, demand_kw, group) }
 
   var groups: List<Group?> = [Group(demand_kw)]
-  prove running_curves(curves[..0], 0) == []
   for at, curve in curves {
-    invariant groups.size == 1 << at
     invariant every lineup, group in groups { is_group_for(curves[..at], lineup, demand_kw, group) }
-
-    prove every group in groups { is_usable(group) }
 
     larger = groups.map(group => (try group).plus(try curve))
     proof groups_double(curves[..at], curve, demand_kw, groups, larger)
-    prove curves[..at] + [curve] == curves[..at + 1]
     groups.append(larger)
   }
 
-  prove curves[..curves.size] == curves
   groups
 }
 

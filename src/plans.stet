@@ -66,13 +66,6 @@ pub proof fn fewer_can_run(
   }
 }
 
-proof fn priced_can_run(machines: [Machine], at: Int, hour: Hour, prices: [Cost?], lineup: Lineup) {
-  require are_prices(machines, at, hour, prices), 0 <= lineup < prices.size
-  claim (prices[lineup] is not none) == can_run(machines, at, hour, as_list(lineup, machines.size))
-
-  prove is_price(machines, at, hour, as_list(lineup, machines.size), prices[lineup])
-}
-
 pub proof fn prices_are_searchable(machines: [Machine], hours: [Hour], prices: [List<Cost?>]) {
   require rules.has_no_problem(machines, hours), are_all_prices(machines, hours, prices)
   claim are_searchable(machines, prices) and can_begin(machines, prices)
@@ -98,20 +91,15 @@ proof fn hour_is_searchable(machines: [Machine], at: Int, hour: Hour, prices: [C
 
   count = machines.size
   lineups.members_of(must_run(machines, at))
-  prove as_list(held, count) == must_run(machines, at)
-  priced_can_run(machines, at, hour, prices, held)
   prove every whole in 0..prices.size {
     every part in 0..prices.size {
       if prices[whole] is not none and is_part_of(part, whole, count) { prices[part] is not none }
     }
   } by {
-    priced_can_run(machines, at, hour, prices, whole)
     fewer_can_run(machines, at, hour, as_list(whole, count), as_list(part, count))
-    priced_can_run(machines, at, hour, prices, part)
   }
 
   lineups.none_and_all(count)
-  prove is_part_of(0, held, count)
 }
 
 pub proof fn lineups_can_run(
@@ -124,11 +112,4 @@ pub proof fn lineups_can_run(
     schedule.size == hours.size,
     is_lawful(machines, prices, schedule)
   claim can_follow(machines, hours, schedule)
-
-  prove every at, hour in hours {
-    can_run(machines, at, hour, as_list(schedule[at], machines.size))
-  } by {
-    prove is_priced(prices, at, schedule[at])
-    priced_can_run(machines, at, hour, prices[at], schedule[at])
-  }
 }

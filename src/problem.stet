@@ -72,21 +72,14 @@ fn find_unfinished_run(machines: [Machine], at: Size, hour: Hour) -> UnfinishedR
       continue
     }
 
-    prove running[m]
     if machine.is_in_maintenance(at) { return unfinished(m, at, :maintenance) }
     curve = curve_at(machine.rows, hour.outdoor) else return unfinished(m, at, :weather)
     min_kw += curve.min_kw()
     spec lowest = lowest + [curve.min_kw()]
-    prove every loads: List<Kilowatts> {
-      if rules.can_carry(machines, hour, running, loads) {
-        loads.sum() >= loads[..m + 1].sum() >= min_kw
-      }
-    }
 
     if min_kw > hour.demand_kw { return unfinished(m, at, :low_demand) }
   }
 
-  prove rules.can_carry(machines, hour, running, lowest)
   none
 }
 

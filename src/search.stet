@@ -109,12 +109,9 @@ fn Search.run(self, width: Int, to_beat: Cost?) -> Pass {
     invariant layers.size == at and @are_open(partials, at) and @are_traced(partials, layers)
     invariant to_beat is not none or partials.size > 0
     invariant cuts.size == 0 or width <= 1 << 56
+
+    // This is why the search is exact: a better plan can only be lost by a cut.
     invariant @loses_no_rival(partials, at, cuts, to_beat)
-    invariant if at == 0 {
-      partials.size == 1 and cuts.size == 0
-    } else {
-      @have_true_bounds(partials, at, to_beat) and is_best_first(partials)
-    }
 
     longer = @extensions(partials, at, to_beat)
     spec tried = longer
@@ -122,7 +119,6 @@ fn Search.run(self, width: Int, to_beat: Cost?) -> Pass {
     kept = most_promising(longer, width, edit cuts)
     proof still_loses_no_rival(self, partials, at, earlier_cuts, to_beat, tried, kept, cuts)
     layer = kept.map(partial => Link { lineup: partial.lineup, parent: partial.parent })
-    prove @are_next(partials, kept, at)
     proof still_traced(self, partials, layers, kept, layer)
     layers.push(layer)
     partials = kept
@@ -130,7 +126,6 @@ fn Search.run(self, width: Int, to_beat: Cost?) -> Pass {
 
   proof first_beats_every_rival(self, partials, cuts, to_beat)
   best = partials.first() else return Pass { found: none, lowest_cut: cuts.min() }
-  prove is_linked(layers, 0) and @ends(best, traced(layers, 0))
   Pass { found: Solution { lineups: trace_back(layers), cost: best.cost }, lowest_cut: cuts.min() }
 }
 
@@ -141,15 +136,7 @@ fn Search.beginning(self) -> Partial {
 
   var lineup = 0, holds: Holds = [0; max_machines]
   for m, machine in @machines {
-    invariant 0 <= lineup < 1 << m
-      and every done in 0..m { is_in(lineup, done) == @machines[done].is_running }
-    invariant every done in 0..m {
-      holds[done] == min(hours_held(@machines[done], done, [], 0), @prices.size)
-    }
-
-    invariant every later in m..max_machines { holds[later] == 0 }
-
-    proof lineups.adding_highest(lineup, m)
+    proof lineups.highest_bit(lineup, m)
     if machine.is_running { lineup |= only(m) }
     holds[m] = min(machine.hours_held(machine.first_state()), @prices.size)
   }
@@ -166,19 +153,11 @@ fn Search.extensions(self, partials: [Partial], at: Size, to_beat: Cost?) -> Lis
   claim terminates
   claim @are_next(partials, result, at) and @have_true_bounds(result, at + 1, to_beat)
   claim @has_all_needed(result, partials, at, to_beat)
-
   claim if to_beat is none and partials.size > 0 { result.size > 0 }
 
   startable = @startable(at)
   var longer = List<Partial>()
   for parent, partial in partials {
-    invariant @are_next(partials, longer, at) and @have_true_bounds(longer, at + 1, to_beat)
-    invariant every done in 0..parent {
-      every lineup in 0..1 << @machines.size {
-        if @needs(partials[done], lineup, at, to_beat) { has_extension(longer, done, lineup) }
-      }
-    }
-
     switchable = switchable_after(partial, startable)
     for lineup in 0..only(@machines.size) {
       invariant @are_next(partials, longer, at) and @have_true_bounds(longer, at + 1, to_beat)
@@ -188,17 +167,10 @@ fn Search.extensions(self, partials: [Partial], at: Size, to_beat: Cost?) -> Lis
         }
       }
 
-      invariant every done in 0..lineup {
-        if @needs(partial, done, at, to_beat) { has_extension(longer, parent, done) }
-      }
-
       proof switches_are_checked(self, partial, lineup, at, startable, switchable)
       proof needed_may_follow(self, partial, lineup, at, to_beat)
       if ((lineup ^ partial.lineup) & ~switchable) != 0 { continue }
-      if @extend(partial, parent, lineup, at, to_beat) is some(next) {
-        proof one_more_extension(longer, next)
-        longer.push(next)
-      }
+      if @extend(partial, parent, lineup, at, to_beat) is some(next) { longer.push(next) }
     }
   }
 
@@ -217,11 +189,7 @@ fn Search.startable(self, at: Size) -> Lineup {
 
   var startable = 0
   for m, machine in @machines {
-    invariant 0 <= startable < 1 << m and every done in 0..m {
-      is_in(startable, done) == has_time_to_run(@machines[done], at)
-    }
-
-    proof lineups.adding_highest(startable, m)
+    proof lineups.highest_bit(startable, m)
     if machine.has_time_to_run(at) { startable |= only(m) }
   }
 
@@ -234,7 +202,6 @@ fn switchable_after(partial: Partial, startable: Lineup) -> Lineup {
   claim never panics
   claim are_switchable(result, partial, startable)
 
-  proof lineups.bit_operations(partial.lineup, startable)
   var switchable = partial.lineup | startable
   for m, hours in partial.holds {
     invariant 0 <= switchable < 1 << max_machines and every each in 0..max_machines {
@@ -305,17 +272,9 @@ fn Search.holds_after(self, partial: Partial, lineup: Lineup, at: Size) -> Holds
   claim never panics
   claim @are_next_holds(partial, lineup, at, result) and @bounds.has_room_for(at + 1, result)
 
-  proof lineups.no_other_members(lineup, @machines.size)
-  proof lineups.no_other_members(partial.lineup, @machines.size)
   proof lineups.bit_operations(lineup, partial.lineup)
   var holds = partial.holds
   for m, machine in @machines {
-    invariant every done in 0..m {
-      holds[done] == @next_hold(partial, lineup, at, done) and at + holds[done] < @prices.size
-    }
-
-    invariant every later in m..max_machines { holds[later] == partial.holds[later] }
-
     holds[m] = if includes(lineup ^ partial.lineup, m) {
       state = State { is_running: includes(lineup, m), hours: 1 }
       min(machine.hours_held(state), @prices.size - at - 1)
@@ -396,10 +355,8 @@ fn trace_back(layers: [List<Link>]) -> List<Lineup> {
 
   var lineups = List<Lineup>(), position = 0
   for at, layer in reverse layers {
-    invariant is_linked(layers[..at], position)
     invariant traced(layers[..at], position) + lineups.reversed() == traced(layers, 0)
 
-    prove layers[..at + 1][..at] == layers[..at]
     lineups.push(layer[position].lineup)
     position = layer[position].parent
   }

@@ -78,22 +78,18 @@ pub fn Group.plus(self, curve: Curve) -> Group? {
 
   proof best_at_lowest_load(@least_power_w, curve, least_power_w)
   for at in 1..curve.points.size {
-    invariant least_power_w.size == max_kw - min_kw + 1
+    // Each total has the best of the splits that use only the segments so far.
     invariant are_best_up_to(@least_power_w, curve, curve.points[at - 1].load_kw, least_power_w)
 
     from = curve.points[at - 1]
     offset = from.load_kw - curve.min_kw()
-    if offset >= least_power_w.size {
-      proof rest_is_out_of_reach(@least_power_w, curve, from.load_kw, least_power_w)
-      break
-    }
+    if offset >= least_power_w.size { break }
 
     spec before = least_power_w
     try_segment(@least_power_w, from, curve.points[at], edit least_power_w[offset..])
     proof best_after_segment(@least_power_w, curve, at, before, least_power_w)
   }
 
-  prove are_best_up_to(@least_power_w, curve, curve.capacity_kw(), least_power_w)
   Group { limit_kw: @limit_kw, min_kw, least_power_w }
 }
 
@@ -110,14 +106,12 @@ pub fn Group.best_with(self, other: Group) -> (Int, Int)? {
   low = max(@min_kw, total_kw - other.max_kw())
   var power_w = Int.max_value()
   for kw in low..min(@max_kw(), total_kw - other.min_kw) + 1 {
-    invariant every tried in low..kw { power_w <= joined_w(self, other, total_kw, tried) }
     invariant if kw == low {
       power_w == Int.max_value()
     } else {
       any tried in low..kw { power_w == joined_w(self, other, total_kw, tried) }
     }
 
-    prove joined_w(self, other, total_kw, kw) == @power_at(kw) + other.power_at(total_kw - kw)
     power_w = min(power_w, @power_at(kw) + other.power_at(total_kw - kw))
   }
 
@@ -145,13 +139,7 @@ fn try_segment(others: [Int], from: Point, to: Point, edit least: [Int]) {
   spec ranks = ranks_on_line(others, width, rise)
   var window = Deque<Int>()
   for total in 0..min(least.size, others.size + width) {
-    invariant least.size == (old least).size
     invariant is_window(ranks, window.items(), total - 1 - width, min(total, others.size))
-    invariant every done in 0..total {
-      is_lowered(others, from, to, done, (old least)[done], least[done])
-    }
-
-    invariant every later in total..least.size { least[later] == (old least)[later] }
 
     if total < others.size {
       spec before = window.items()
@@ -256,15 +244,10 @@ fn best_load(curve: Curve, others: Group, total_kw: Int, even_kw: Int) -> Kilowa
 
   var best_kw = low, best_rank = (Int.max_value(), 0)
   for kw in low..high + 1 {
-    invariant low <= best_kw <= high
     invariant if kw == low {
       best_rank.0 == Int.max_value()
     } else {
       best_rank.0 == curve.power_at(best_kw) + others.power_at(total_kw - best_kw)
-    }
-
-    invariant every tried in low..kw {
-      best_rank.0 <= curve.power_at(tried) + others.power_at(total_kw - tried)
     }
 
     rank = (curve.power_at(kw) + others.power_at(total_kw - kw), (kw - even_kw).abs())

@@ -33,18 +33,12 @@ pub proof fn lawful_is_allowed(machines: [Machine], hours: [Hour], planned: [Hou
   }
 
   claim is_allowed(machines, hours, planned)
-
-  prove every at, hour in hours { is_allowed_hour(machines, at, hour, planned[at]) }
 }
 
 proof fn same_runs(machines: [Machine], schedule: [Lineup], planned: [HourPlan], m: Int, at: Int) {
   require follows(machines, schedule, planned), 0 <= m < machines.size, 0 <= at <= planned.size
   claim rules.ran_before(machines[m], m, planned, at)
     == schedules.ran_before(machines[m], m, schedule, at)
-
-  if at > 0 {
-    prove running_in(planned[at - 1])[m] == as_list(schedule[at - 1], machines.size)[m]
-  }
 }
 
 // A hold comes from a switch in the plan, or from the last one before it.
@@ -86,14 +80,6 @@ proof fn allowed_switch(
   if hours_held(machine, m, schedule, at) > 0 {
     hold_has_a_cause(machine, m, schedule, at)
     same_runs(machines, schedule, planned, m, at)
-    since = at
-      + hours_held(machine, m, schedule, at)
-      - minimum_hours(machine, schedules.ran_before(machine, m, schedule, at))
-    if 0 <= since < at and since != -machine.hours_in_state {
-      same_runs(machines, schedule, planned, m, since)
-      same_runs(machines, schedule, planned, m, since + 1)
-      prove rules.switches(machine, m, planned, since)
-    }
   }
 }
 
@@ -118,7 +104,6 @@ proof fn allowed_has_schedule(machines: [Machine], hours: [Hour], planned: [Hour
   spec schedule = schedule_of(planned)
   claim follows(machines, schedule, planned) and can_follow(machines, hours, schedule)
 
-  prove every hour in planned { hour.assignments.size == machines.size }
   prove every at, hour in planned {
     0 <= schedule[at] < 1 << machines.size
       and running_in(hour) == as_list(schedule[at], machines.size)
@@ -136,13 +121,8 @@ proof fn allowed_has_schedule(machines: [Machine], hours: [Hour], planned: [Hour
       }
     }
   } by {
-    same_runs(machines, schedule, planned, m, at)
-    same_runs(machines, schedule, planned, m, at + 1)
     allowed_switch(machines, schedule, planned, m, at)
-    prove is_allowed_hour(machines, at, hours[at], planned[at])
   }
-
-  prove every at in 0..planned.size { has_lawful_switches(machines, schedule, at) }
 }
 
 proof fn followed_has_no_problem(machines: [Machine], hours: [Hour], schedule: [Lineup]) {
@@ -210,13 +190,6 @@ proof fn price_is_lowest(
     and if rules.has_best_loads(machines, hour, planned) { cost.weight() == weight }
 
   allowed_hour_can_run(machines, at, hour, planned)
-  prove 0 <= planned.power_w <= machines.size * 1_000_000_000
-  cost = price else return
-  prove rules.no_loads_beat(machines, hour, running_in(planned), cost.shortfall_kwh, cost.energy_wh)
-  prove (cost.shortfall_kwh, cost.energy_wh) <= (planned.shortfall_kw, planned.power_w)
-  prove if rules.has_best_loads(machines, hour, planned) {
-    (planned.shortfall_kw, planned.power_w) <= (cost.shortfall_kwh, cost.energy_wh)
-  }
 }
 
 spec fn have_best_loads(machines: [Machine], hours: [Hour], planned: [HourPlan]) -> Bool {
@@ -248,8 +221,6 @@ proof fn hour_costs_its_price(
 
   parts = planned[at].assignments
   before = lineup_before(machines, schedule, at)
-  prove is_allowed_hour(machines, at, hours[at], planned[at])
-    and are_prices(machines, at, hours[at], prices[at])
   price_is_lowest(machines, at, hours[at], planned[at], prices[at][schedule[at]])
   lineups.members_of(machines.map(machine => machine.is_running))
   prove every m, each in parts {
@@ -260,7 +231,6 @@ proof fn hour_costs_its_price(
   }
 
   starts_add_up(machines, before, schedule[at], parts, parts.size)
-  prove parts[..parts.size] == parts
 }
 
 proof fn plan_costs_its_schedule(
@@ -317,7 +287,6 @@ proof fn allowed_is_in_range(machines: [Machine], hours: [Hour], planned: [HourP
   require machines.size <= lineups.max_machines, is_allowed(machines, hours, planned)
   claim every at, hour in planned { is_in_range(hour) and hour.power_w <= 8_000_000_000 } by {
     prove is_allowed_hour(machines, at, hours[at], hour)
-    prove 0 <= hour.power_w <= hour.assignments.size * 1_000_000_000
   }
 }
 
@@ -337,7 +306,6 @@ pub proof fn cheapest_is_best(
   claim rules.is_best(machines, hours, planned)
 
   plan_costs_its_schedule(machines, hours, prices, schedule, planned, hours.size)
-  allowed_is_in_range(machines, hours, planned)
   weights_add_up(planned)
   prove planned[..hours.size] == planned
   prove every other: List<HourPlan> {
@@ -350,7 +318,5 @@ pub proof fn cheapest_is_best(
     weights_add_up(other)
     prove other[..hours.size] == other
     prove is_lawful(machines, prices, rival)
-    prove weight_before(machines, prices, schedule, prices.size)
-      <= weight_before(machines, prices, rival, prices.size)
   }
 }

@@ -147,7 +147,6 @@ proof fn with_one_more_switch(
     } else {
       other = before ^ (1 << m)
       lineups.switching_one(before, m, machines.size)
-      lineups.fewer_starts(machines, other, lineup, before, lineup, m)
       prove agree_from(other, lineup, m, machines.size)
       prove is_at_most(least[other], starts_weight(machines, other, lineup, m) + rest)
     }
@@ -171,8 +170,6 @@ proof fn with_all_switches(machines: [Machine], prices: [Cost?], after: [Cost], 
       }
     }
   }
-
-  prove every before in 0..least.size { agree_from(before, 0, machines.size, machines.size) }
 }
 
 spec fn pattern_count(machine_count: Int) -> Int {
@@ -265,20 +262,6 @@ spec fn is_joined(off: [Cost?], on: [Cost?], joined: [Cost?]) -> Bool {
   }
 }
 
-proof fn first_block(prices: [Cost?], at: Int, block: [Cost?]) {
-  require 0 <= at < prices.size, block == [prices[at]]
-  claim is_block(prices, 0, at, block)
-
-  prove prices[at..at + 1] == block
-  prove every digits: List<Int> {
-    if are_digits(digits) { is_cheapest_fit(block, digits, 0, block[0]) }
-  } by {
-    prove fits(0, digits, 0)
-  }
-
-  prove is_by_pattern(block, 0, block)
-}
-
 proof fn joined_block(
   prices: [Cost?],
   count: Int,
@@ -293,15 +276,7 @@ proof fn joined_block(
 
   size = 1 << count
   first = 2 * at * size
-  prove at >= 0
-    and first >= 0
-    and (2 * at + 1) * size == first + size
-    and (2 * at + 2) * size == first + 2 * size
-  prove at * (1 << (count + 1)) == first and (at + 1) * (1 << (count + 1)) == first + 2 * size
-  prove first + 2 * size <= prices.size
   (without, with_it) = (prices[first..first + size], prices[first + size..first + 2 * size])
-  prove is_by_pattern(without, count, off) and is_by_pattern(with_it, count, on)
-  prove prices[first..first + 2 * size] == without + with_it
   joined_patterns(without, with_it, count, off, on, joined)
 }
 
@@ -319,7 +294,6 @@ proof fn joined_patterns(
     is_joined(off, on, joined)
   claim is_by_pattern(without + with_it, count + 1, joined)
 
-  prove off.size == pattern_count(count) and joined.size == pattern_count(count + 1)
   prove every digits: List<Int> {
     if are_digits(digits) {
       is_cheapest_fit(without + with_it, digits, count + 1, joined[as_number(digits, count + 1)])
@@ -368,14 +342,6 @@ proof fn joined_fit(
       and both[lineup + without.size] == with_it[lineup]
   } by {
     lineups.highest_bit(lineup, count)
-  }
-
-  prove every lineup, price in both {
-    if price is some(each) and fits(lineup, digits, count + 1) { is_at_most(least, each.weight()) }
-  } by {
-    if lineup >= without.size {
-      prove price == with_it[lineup - without.size] and fits(lineup - without.size, digits, count)
-    }
   }
 }
 
@@ -442,7 +408,6 @@ pub proof fn unheld_is_low_enough(
 
   if at < prices.size {
     next = schedule[at]
-    prove is_priced(prices, at, next)
     unheld_is_low_enough(bounds, machines, prices, schedule, at + 1, next)
     lineups.fewer_starts(
       machines,
@@ -452,23 +417,7 @@ pub proof fn unheld_is_low_enough(
       next,
       machines.size,
     )
-    prove is_unheld_before(machines, prices[at], bounds.unheld[at + 1], bounds.unheld[at])
-    prove bounds.unheld[at][lineup].weight()
-      <= starts_weight(machines, lineup, next, machines.size)
-        + price_weight(prices, at, next)
-        + bounds.unheld[at + 1][next].weight()
   }
-}
-
-pub proof fn nothing_follows_the_end(
-  bounds: Bounds,
-  machines: [Machine],
-  prices: [List<Cost?>],
-  lineup: Lineup,
-) {
-  require bounds.has_shape(machines.size, prices.size), bounds.is_sound(machines, prices)
-  require 0 <= lineup < 1 << machines.size, prices.size <= 1 << 56
-  claim bounds.if_unheld(prices.size, lineup).weight() == 0
 }
 
 proof fn cheapest_fits(
@@ -487,23 +436,12 @@ proof fn cheapest_fits(
     machines.size,
     bounds.cheapest(at, lineup, holds, ahead),
   )
-
-  prove bounds.has_shape(machines.size, prices.size)
-  prove is_by_pattern(prices[at + ahead], machines.size, bounds.by_pattern[at + ahead])
-  prove bounds.cheapest(at, lineup, holds, ahead)
-    == bounds.by_pattern[at + ahead][as_number(digits_for(lineup, holds, ahead), machines.size)]
 }
 
 proof fn fitting_is_keeping(other: Lineup, lineup: Lineup, holds: Holds, ahead: Int, count: Int) {
   require count <= max_machines
   claim fits(other, digits_for(lineup, holds, ahead), count) == every m in 0..count {
     if holds[m] > ahead { is_in(other, m) == is_in(lineup, m) }
-  }
-
-  digits = digits_for(lineup, holds, ahead)
-  prove every m in 0..count {
-    (digits[m] == free) == (holds[m] <= ahead)
-      and if holds[m] > ahead { (digits[m] == held_on) == is_in(lineup, m) }
   }
 }
 
@@ -531,11 +469,6 @@ proof fn held_hours_are_low_enough(
     held_hours_are_low_enough(bounds, machines, prices, schedule, at, lineup, holds, ahead)
     cheapest_fits(bounds, machines, prices, at, lineup, holds, ahead)
     fitting_is_keeping(schedule[at + ahead], lineup, holds, ahead, machines.size)
-    prove is_priced(prices, at + ahead, schedule[at + ahead])
-    prove is_at_most(
-      bounds.cheapest(at, lineup, holds, ahead),
-      price_weight(prices, at + ahead, schedule[at + ahead]),
-    )
   }
 }
 
@@ -563,9 +496,7 @@ pub proof fn held_is_low_enough(
         - weight_before(machines, prices, schedule, at)
 
   longest = holds.max() else 0
-  prove bounds.has_shape(machines.size, prices.size) and bounds.has_room_for(at, holds)
   held_hours_are_low_enough(bounds, machines, prices, schedule, at, lineup, holds, longest)
-  lineups.none_and_all(machines.size)
   unheld_is_low_enough(bounds, machines, prices, schedule, at + longest, (1 << machines.size) - 1)
 }
 
@@ -591,19 +522,14 @@ proof fn held_on_is_enough(
   hour = prices[at + ahead]
   cheapest_fits(bounds, machines, prices, at, lineup, holds, ahead)
   lineups.members_of(still_held_on(lineup, holds, ahead, count))
-  prove every m in 0..count { is_in(fewest, m) == (is_in(lineup, m) and holds[m] > ahead) }
   fitting_is_keeping(fewest, lineup, holds, ahead, count)
-  prove fits(fewest, digits_for(lineup, holds, ahead), count)
   prove every other, price in hour {
     if price is not none and fits(other, digits_for(lineup, holds, ahead), count) {
       hour[fewest] is not none
     }
   } by {
-    fitting_is_keeping(other, lineup, holds, ahead, count)
     prove is_part_of(fewest, other, count)
   }
-
-  prove if every hours in holds { hours <= ahead } { is_part_of(fewest, 0, count) }
 }
 
 // The bound with holds is none exactly at a dead end.
@@ -622,18 +548,10 @@ pub proof fn held_finds_dead_ends(
   claim (bound is not none) == can_finish(prices, at, lineup, holds, machines.size)
 
   longest = holds.max() else 0
-  prove bounds.has_shape(machines.size, prices.size) and bounds.has_room_for(at, holds)
   prove every hour in at..prices.size {
     is_priced(prices, hour, lineup_of(still_held_on(lineup, holds, hour - at, machines.size)))
       == (hour - at >= longest or bounds.cheapest(at, lineup, holds, hour - at) is not none)
   } by {
     held_on_is_enough(bounds, machines, prices, at, lineup, holds, hour - at)
-  }
-
-  prove every ahead in 0..longest {
-    is_priced(prices, at + ahead, lineup_of(still_held_on(lineup, holds, ahead, machines.size)))
-      == (bounds.cheapest(at, lineup, holds, ahead) is not none)
-  } by {
-    held_on_is_enough(bounds, machines, prices, at, lineup, holds, ahead)
   }
 }

@@ -6,6 +6,7 @@ import ../table_rules
 
 pub proof fn highest_bit(lineup: Lineup, count: Int) {
   require 0 <= count < max_machines, 0 <= lineup < 1 << count
+  claim (lineup | (1 << count)) == lineup + (1 << count)
   claim not is_in(lineup, count) and is_in(lineup + (1 << count), count)
   claim every m in 0..count { is_in(lineup + (1 << count), m) == is_in(lineup, m) }
 }
@@ -112,8 +113,6 @@ proof fn group_with(
 
   highest_bit(lineup, curves.size)
   wider = lineup + (1 << curves.size)
-  prove (curves + [curve])[curves.size] == curve
-  prove has_curves(curves + [curve], wider) == (has_curves(curves, lineup) and curve is not none)
   if curve is some(added) {
     before = running_curves(curves, lineup)
     prove running_curves(curves + [curve], wider) == before + [added]
@@ -131,12 +130,8 @@ spec fn is_usable(group: Group?) -> Bool {
 proof fn halves(lineup: Lineup, half: Int, count: Int) {
   require 0 <= half <= count <= max_machines, 0 <= lineup < 1 << count
   claim 0 <= lineup % (1 << half) < 1 << half and 0 <= lineup / (1 << half) < 1 << (count - half)
-  claim every m in 0..half { is_in(lineup % (1 << half), m) == is_in(lineup, m) } by { cases half }
-  claim every m in 0..count - half {
-    is_in(lineup / (1 << half), m) == is_in(lineup, half + m)
-  } by {
-    cases half
-  }
+  claim every m in 0..half { is_in(lineup % (1 << half), m) == is_in(lineup, m) }
+  claim every m in 0..count - half { is_in(lineup / (1 << half), m) == is_in(lineup, half + m) }
 }
 
 // Whether each machine has its curve, or has none because it can't run in this hour.
@@ -190,15 +185,10 @@ proof fn halves_give_least(
   claim is_least_cost(curves, lineup, demand_kw, price)
 
   halves(lineup, half, curves.size)
-  prove every m in half..curves.size {
-    is_in(lineup, m) == is_in(high, m - half) and curves[m] == curves[half..][m - half]
-  }
 
   first = running_curves(curves[..half], low)
   second = running_curves(curves[half..], high)
   prove running_curves(curves, lineup) == first + second
-  prove has_curves(curves, lineup)
-    == (has_curves(curves[..half], low) and has_curves(curves[half..], high))
   prove total_min_kw(first + second) >= max(total_min_kw(first), total_min_kw(second))
   if lower is some(a) and upper is some(b) {
     if price is some(cost) {
@@ -230,13 +220,8 @@ proof fn least_is_price(
 
   running = as_list(lineup, machines.size)
   working = running_curves(curves, lineup)
-  prove every m in 0..machines.size { running[m] == is_in(lineup, m) }
-  if not has_curves(curves, lineup) {
-    prove not rules.can_run(machines, at, hour, running)
-    return
-  }
+  if not has_curves(curves, lineup) { return }
 
-  prove splits.are_curves_of(machines, hour, running, working)
   prove every loads: List<Kilowatts> {
     rules.can_carry(machines, hour, running, loads)
         == (splits.are_covered(working, loads) and loads.sum() <= hour.demand_kw)
@@ -253,9 +238,6 @@ proof fn least_is_price(
   if price is some(cost) {
     splits.best_by_the_tables(machines, hour, running, working, cost.energy_wh)
     splits.power_is_bounded(working, hour.demand_kw - cost.shortfall_kwh, cost.energy_wh)
-    prove rules.can_run(machines, at, hour, running)
-  } else {
-    prove not rules.can_run(machines, at, hour, running)
   }
 }
 
@@ -327,10 +309,7 @@ pub proof fn one_start(machines: [Machine], machine: Int, count: Int) {
   claim starts_weight(machines, 0, 1 << machine, count)
     == if machine < count { weight_of(0, machines[machine].start_cost_wh, 1) } else { 0 }
 
-  if count > 0 {
-    one_start(machines, machine, count - 1)
-    prove is_in(1 << machine, count - 1) == (machine == count - 1) and not is_in(0, count - 1)
-  }
+  if count > 0 { one_start(machines, machine, count - 1) }
 }
 
 pub proof fn bit_operations(a: Lineup, b: Lineup) {
@@ -350,13 +329,4 @@ pub proof fn one_member(machine: Int) {
 pub proof fn no_other_members(lineup: Lineup, count: Int) {
   require 0 <= count <= max_machines, 0 <= lineup < 1 << count
   claim lineup < 1 << max_machines and every m in count..max_machines { not is_in(lineup, m) }
-}
-
-pub proof fn adding_highest(lineup: Lineup, count: Int) {
-  require 0 <= count < max_machines, 0 <= lineup < 1 << count
-  claim (lineup | (1 << count)) == lineup + (1 << count)
-  claim not is_in(lineup, count) and is_in(lineup + (1 << count), count)
-  claim every m in 0..count { is_in(lineup + (1 << count), m) == is_in(lineup, m) }
-
-  highest_bit(lineup, count)
 }

@@ -119,8 +119,6 @@ proof fn one_more_match(kept: [Partial], partial: Partial) {
   claim every other: Partial {
     if is_matched(kept, other) { is_matched(kept + [partial], other) }
   }
-
-  prove (kept + [partial])[kept.size] == partial
 }
 
 proof fn beginning_covers_all(search: Search, partials: [Partial], cuts: [Cost], to_beat: Cost?) {
@@ -147,7 +145,6 @@ proof fn keeps_up_with(search: Search, partial: Partial, at: Int, rival: [Lineup
   }
 
   schedules.members_before(search.machines, search.prices, rival, at)
-  prove search.is_no_freer(rival, at, partial.lineup, partial.holds)
   prove has_lawful_switches(search.machines, rival, at)
 }
 
@@ -160,7 +157,6 @@ proof fn unheld_bound_holds_for(search: Search, rival: [Lineup], at: Size) {
       + search.bounds.if_unheld(at, lineup).weight()
     <= search.weight(rival)
 
-  schedules.members_before(search.machines, search.prices, rival, at)
   bounds.unheld_is_low_enough(search.bounds, search.machines, search.prices, rival, at, lineup)
 }
 
@@ -207,7 +203,6 @@ proof fn quick_bound_spares_rivals(
   prove every rival: List<Lineup> {
     if search.leads_to(partial, lineup, at, to_beat, rival) { is_below(weight, to_beat) }
   } by {
-    keeps_up_with(search, partial, at, rival)
     unheld_bound_holds_for(search, rival, at + 1)
   }
 }
@@ -251,16 +246,11 @@ proof fn bound_is_true(search: Search, partial: Partial, at: Size, to_beat: Cost
         + max(search.bounds.if_unheld(at, partial.lineup).weight(), cost.weight())
   claim search.has_true_bound(partial, at, to_beat)
 
-  if at == search.prices.size {
-    bounds.nothing_follows_the_end(search.bounds, search.machines, search.prices, partial.lineup)
-  }
-
   prove every rival: List<Lineup> {
     if search.is_rival(rival) and search.covers(partial, rival, at) {
       partial.bound.weight() <= search.weight(rival)
     }
   } by {
-    prove search.is_no_freer(rival, at, partial.lineup, partial.holds)
     unheld_bound_holds_for(search, rival, at)
     held_bound_holds_for(search, rival, at, partial.lineup, partial.holds, held)
   }
@@ -285,9 +275,7 @@ proof fn cover_is_extended(
   parent = partials.find_where(partial => search.covers(partial, rival, at)) else return
   partial = partials[parent]
   keeps_up_with(search, partial, at, rival)
-  prove search.leads_to(partial, rival[at], at, to_beat, rival)
   prove search.needs(partial, rival[at], at, to_beat)
-  prove has_extension(longer, parent, rival[at])
   next = longer.first_where(each => each.parent == parent and each.lineup == rival[at]) else return
   prove search.is_next(partial, next, at)
   prove search.covers(next, rival, at + 1)
@@ -361,6 +349,4 @@ proof fn first_beats_every_rival(
         or any cut in cuts { cut.weight() <= search.weight(rival) }
     }
   }
-
-  prove if partials.size > 0 and end > 0 { search.has_true_bound(partials[0], end, to_beat) }
 }

@@ -17,7 +17,6 @@ pub proof fn members_before(
   }
 
   lineups.members_of(machines.map(machine => machine.is_running))
-  if at > 0 { prove is_priced(prices, at - 1, schedule[at - 1]) }
 }
 
 // What comes later changes nothing before it.
@@ -38,11 +37,7 @@ pub proof fn past_is_fixed(
       and ran_before(machine, m, longer, at) == ran_before(machine, m, schedule, at)
   }
 
-  if at > 0 {
-    past_is_fixed(machines, prices, schedule, next, at - 1)
-    prove longer[at - 1] == schedule[at - 1]
-    prove lineup_before(machines, longer, at - 1) == lineup_before(machines, schedule, at - 1)
-  }
+  if at > 0 { past_is_fixed(machines, prices, schedule, next, at - 1) }
 }
 
 // A lawful schedule leaves a machine as it is for as long as it's held.
@@ -55,8 +50,5 @@ pub proof fn hold_is_kept(machines: [Machine], schedule: [Lineup], m: Int, at: I
   claim hours_held(machines[m], m, schedule, hour)
     == at + hours_held(machines[m], m, schedule, at) - hour
 
-  if hour > at {
-    hold_is_kept(machines, schedule, m, at, hour - 1)
-    prove has_lawful_switches(machines, schedule, hour - 1)
-  }
+  if hour > at { hold_is_kept(machines, schedule, m, at, hour - 1) }
 }

@@ -152,20 +152,11 @@ proof fn next_ends_longer(search: Search, partial: Partial, schedule: [Lineup], 
   schedules.past_is_fixed(machines, prices, schedule, next.lineup, at)
   prove every done in 0..at { has_lawful_switches(machines, longer, done) } by {
     schedules.past_is_fixed(machines, prices, schedule, next.lineup, done)
-    prove has_lawful_switches(machines, schedule, done) and longer[done] == schedule[done]
   }
 
-  prove search.may_follow(partial, next.lineup, at)
   prove has_lawful_switches(machines, longer, at)
-  prove is_lawful(machines, prices, longer)
-  prove lineup_before(machines, longer, at) == partial.lineup
-  prove next.cost.weight() == weight_before(machines, prices, longer, at + 1)
   prove every m, machine in machines {
     next.holds[m] == min(hours_held(machine, m, longer, at + 1), prices.size - at - 1)
-  } by {
-    prove next.holds[m] == search.next_hold(partial, next.lineup, at, m)
-    prove partial.holds[m] == min(hours_held(machine, m, longer, at), prices.size - at)
-    prove is_in(partial.lineup, m) == schedules.ran_before(machine, m, longer, at)
   }
 }
 
@@ -186,11 +177,9 @@ proof fn still_traced(
 
   claim search.are_traced(longer, layers + [layer]) and search.are_open(longer, layers.size + 1)
 
-  prove (layers + [layer])[..layers.size] == layers
   prove every position, next in longer {
     is_linked(layers + [layer], position) and search.ends(next, traced(layers + [layer], position))
   } by {
-    prove traced(layers + [layer], position) == traced(layers, next.parent) + [next.lineup]
     next_ends_longer(search, partials[next.parent], traced(layers, next.parent), next)
   }
 }
@@ -223,14 +212,9 @@ proof fn switches_are_checked(
   claim (((lineup ^ partial.lineup) & ~switchable) == 0) == search.may_follow(partial, lineup, at)
 
   lineups.no_other_members(lineup, count)
-  lineups.no_other_members(partial.lineup, count)
-  lineups.bit_operations(lineup, partial.lineup)
-  lineups.bit_operations(lineup ^ partial.lineup, switchable)
-  lineups.none_and_all(max_machines)
   unlawful = (lineup ^ partial.lineup) & ~switchable
   prove search.may_follow(partial, lineup, at)
     == every m in 0..max_machines { not is_in(unlawful, m) }
-  if search.may_follow(partial, lineup, at) { lineups.same_members(unlawful, 0, max_machines) }
 }
 
 proof fn starts_of_change(search: Search, partial: Partial, lineup: Lineup) {
@@ -241,12 +225,7 @@ proof fn starts_of_change(search: Search, partial: Partial, lineup: Lineup) {
   claim starts_weight(search.machines, 0, lineup & ~partial.lineup, count)
     == starts_weight(search.machines, partial.lineup, lineup, count)
 
-  lineups.no_other_members(lineup, count)
-  lineups.no_other_members(partial.lineup, count)
   lineups.bit_operations(lineup, partial.lineup)
-  lineups.none_and_all(count)
-  lineups.fewer_starts(search.machines, 0, lineup & ~partial.lineup, partial.lineup, lineup, count)
-  lineups.fewer_starts(search.machines, partial.lineup, lineup, 0, lineup & ~partial.lineup, count)
 }
 
 // The lineup that stops every machine that may stop, and starts none.
@@ -285,17 +264,6 @@ spec fn has_extension(longer: [Partial], parent: Int, lineup: Lineup) -> Bool {
   any next in longer { next.parent == parent and next.lineup == lineup }
 }
 
-proof fn one_more_extension(longer: [Partial], next: Partial) {
-  claim has_extension(longer + [next], next.parent, next.lineup)
-  claim every parent: Int {
-    every lineup: Lineup {
-      if has_extension(longer, parent, lineup) { has_extension(longer + [next], parent, lineup) }
-    }
-  }
-
-  prove (longer + [next])[longer.size] == next
-}
-
 proof fn fewest_is_needed(search: Search, partial: Partial, at: Int) {
   require search.machines.size <= max_machines
   claim 0 <= search.fewest(partial) < 1 << search.machines.size
@@ -320,12 +288,6 @@ proof fn needed_may_follow(
   }
 
   fewest_is_needed(search, partial, at)
-  prove is_priced(
-    search.prices,
-    at,
-    lineup_of(still_held_on(partial.lineup, partial.holds, at - at, search.machines.size)),
-  )
-  prove search.may_follow(partial, search.fewest(partial), at)
   prove every rival: List<Lineup> {
     if search.leads_to(partial, lineup, at, to_beat, rival) {
       search.may_follow(partial, lineup, at) and is_priced(search.prices, at, lineup)

@@ -67,17 +67,6 @@ proof fn window_grows(ranks: [Int], window: [Int], kept: Int, first: Int, end: I
   require every at in kept..window.size { ranks[end] <= ranks[window[at]] }
   require kept == 0 or ranks[window[kept - 1]] <= ranks[end]
   claim is_window(ranks, window[..kept] + [end], first, end + 1)
-
-  grown = window[..kept] + [end]
-  prove grown[kept] == end
-  prove every taken in max(first, 0)..end + 1 { is_outranked(ranks, grown, taken) } by {
-    if taken < end {
-      prove is_outranked(ranks, window, taken)
-      if window.find_where(other => taken <= other and ranks[other] <= ranks[taken]) is some(at) {
-        prove if at < kept { grown[at] == window[at] }
-      }
-    }
-  }
 }
 
 proof fn window_slides(ranks: [Int], window: [Int], first: Int, end: Int) {
@@ -87,17 +76,6 @@ proof fn window_slides(ranks: [Int], window: [Int], first: Int, end: Int) {
     window.size > 1 and is_window(ranks, window[1..], first, end)
   } else {
     is_window(ranks, window, first, end)
-  }
-
-  prove is_outranked(ranks, window, end - 1)
-
-  if window[0] < first {
-    prove every taken in max(first, 0)..end { is_outranked(ranks, window[1..], taken) } by {
-      prove is_outranked(ranks, window, taken)
-      if window.find_where(other => taken <= other and ranks[other] <= ranks[taken]) is some(at) {
-        prove window[1..][at - 1] == window[at]
-      }
-    }
   }
 }
 
@@ -130,7 +108,6 @@ proof fn first_is_best(
       <= segment_split_w(others, from, to, total, taken)
   } by {
     prove is_outranked(ranks, window, taken)
-    prove ranks[window[0]] <= ranks[taken]
     lower_rank_is_no_worse(
       from.power_w,
       to.power_w,
@@ -157,12 +134,6 @@ proof fn lower_rank_is_no_worse(
   require width > 0, a_w * width - a * (to_w - from_w) <= b_w * width - b * (to_w - from_w)
   claim a_w + on_line(0, from_w, width, to_w, total - a)
     <= b_w + on_line(0, from_w, width, to_w, total - b)
-
-  on_a = on_line(0, from_w, width, to_w, total - a)
-  on_b = on_line(0, from_w, width, to_w, total - b)
-  prove on_a * width < from_w * width + (to_w - from_w) * (total - a) + width
-  prove on_b * width >= from_w * width + (to_w - from_w) * (total - b)
-  prove (a_w + on_a - b_w - on_b - 1) * width < 0
 }
 
 // The power when a group carries its load number `taken`, and a machine carries the rest of their
@@ -195,19 +166,6 @@ proof fn best_at_lowest_load(others: [Int], curve: Curve, least: [Int]) {
   }
 
   claim are_best_up_to(others, curve, curve.min_kw(), least)
-
-  prove curve.power_at(curve.min_kw()) == curve.points[0].power_w
-  prove every at, power_w in least {
-    is_best_up_to(others, curve, curve.min_kw(), at, power_w)
-  } by {
-    prove if at < others.size { power_w == split_w(others, curve, at, at) }
-  }
-}
-
-proof fn rest_is_out_of_reach(others: [Int], curve: Curve, top_kw: Int, least: [Int]) {
-  require are_best_up_to(others, curve, top_kw, least)
-  require curve.min_kw() + least.size <= top_kw <= curve.capacity_kw()
-  claim are_best_up_to(others, curve, curve.capacity_kw(), least)
 }
 
 proof fn best_after_segment(others: [Int], curve: Curve, at: Int, before: [Int], after: [Int]) {
@@ -228,9 +186,7 @@ proof fn best_after_segment(others: [Int], curve: Curve, at: Int, before: [Int],
   prove every total, power_w in after {
     is_best_up_to(others, curve, to.load_kw, total, power_w)
   } by {
-    prove is_best_up_to(others, curve, from.load_kw, total, before[total])
     if total >= offset {
-      prove is_lowered(others, from, to, total - offset, before[total], power_w)
       prove every taken in max(0, total - (to.load_kw - curve.min_kw()))..min(
         total - offset + 1,
         others.size,
@@ -261,21 +217,6 @@ proof fn best_split_is_in_sum(group: Group, curve: Curve, sum: Group, total_kw: 
   require is_best_load(curve, group, total_kw, best_kw)
   claim row_power_w(curve.points, best_kw) + group.power_at(total_kw - best_kw)
     == sum.power_at(total_kw)
-
-  others = group.least_power_w
-  total = total_kw - sum.min_kw
-  best_w = split_w(others, curve, total, total_kw - best_kw - group.min_kw)
-  prove best_w == curve.power_at(best_kw) + group.power_at(total_kw - best_kw)
-  prove is_best_up_to(others, curve, curve.capacity_kw(), total, sum.least_power_w[total])
-  prove every taken in max(0, total - (curve.capacity_kw() - curve.min_kw()))..min(
-    total + 1,
-    others.size,
-  ) {
-    best_w <= split_w(others, curve, total, taken)
-  } by {
-    kw = curve.min_kw() + total - taken
-    prove best_w <= curve.power_at(kw) + group.power_at(total_kw - kw)
-  }
 }
 
 pub proof fn sum_is_least(group: Group, curves: [Curve], curve: Curve, sum: Group, limit_kw: Int) {
@@ -293,9 +234,6 @@ pub proof fn sum_is_least(group: Group, curves: [Curve], curve: Curve, sum: Grou
     sum_must_draw(group, curves, curve, limit_kw, total, power_w)
     splits.power_is_bounded(curves + [curve], sum.min_kw + total, power_w)
   }
-
-  prove total_min_kw(curves + [curve]) == total_min_kw(curves) + curve.min_kw()
-  prove total_capacity_kw(curves + [curve]) == total_capacity_kw(curves) + curve.capacity_kw()
 }
 
 proof fn sum_can_draw(
@@ -313,8 +251,6 @@ proof fn sum_can_draw(
 
   others = group.least_power_w
   first = max(0, total - (curve.capacity_kw() - curve.min_kw()))
-  prove curve.min_kw() <= curve.capacity_kw()
-  prove power_w <= split_w(others, curve, total, first)
   prove split_w(others, curve, total, first)
     == others[first] + curve.power_at(curve.min_kw() + total - first)
   prove every taken in first..min(total + 1, others.size) {
@@ -360,8 +296,6 @@ proof fn sum_must_draw(
     splits.parts_add_up(curves, [curve], loads)
     group_must_draw(group, curves, limit_kw, loads[..curves.size])
     kw = loads[curves.size]
-    prove loads[curves.size..] == [kw]
-    prove curve.covers(kw) and total_power_w([curve], loads[curves.size..]) == curve.power_at(kw)
     prove power_w <= split_w(group.least_power_w, curve, total, total_kw - kw - group.min_kw)
   }
 }
@@ -373,9 +307,6 @@ proof fn group_must_draw(group: Group, curves: [Curve], limit_kw: Int, loads: [K
     loads.sum() <= limit_kw
   claim 0 <= loads.sum() - group.min_kw < group.least_power_w.size
   claim total_power_w(curves, loads) >= group.least_power_w[loads.sum() - group.min_kw]
-
-  splits.total_is_covered(curves, loads)
-  splits.no_split_draws_less(curves, loads, group.least_power_w[loads.sum() - group.min_kw])
 }
 
 pub proof fn stopped_adds_nothing(group: Group, curves: [Curve], limit_kw: Int) {
@@ -383,12 +314,6 @@ pub proof fn stopped_adds_nothing(group: Group, curves: [Curve], limit_kw: Int) 
   claim group.is_least(curves + [Curve.stopped()], limit_kw)
 
   stopped = Curve.stopped()
-  prove stopped.power_at(0) == 0
-  prove every at, power_w in group.least_power_w {
-    is_best_up_to(group.least_power_w, stopped, 0, at, power_w)
-  } by {
-    prove split_w(group.least_power_w, stopped, at, at) == power_w
-  }
 
   sum_is_least(group, curves, stopped, group, limit_kw)
 }
@@ -433,7 +358,6 @@ pub proof fn join_is_least(
   }
 
   prove total_min_kw(curves) == a.min_kw + b.min_kw
-  prove total_capacity_kw(curves) == total_capacity_kw(a_curves) + total_capacity_kw(b_curves)
   (total_kw, power_w) = best else return
   prove every kw in max(a.min_kw, total_kw - b.max_kw())..=min(a.max_kw(), total_kw - b.min_kw) {
     can_draw(curves, total_kw, joined_w(a, b, total_kw, kw))

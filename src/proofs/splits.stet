@@ -7,13 +7,6 @@ pub proof fn some_split_draws(curves: [Curve], loads: [Kilowatts]) {
   claim can_draw(curves, loads.sum(), total_power_w(curves, loads))
 }
 
-pub proof fn no_split_draws_less(curves: [Curve], loads: [Kilowatts], power_w: Int) {
-  require curves.size <= max_machines,
-    are_covered(curves, loads),
-    must_draw(curves, loads.sum(), power_w)
-  claim total_power_w(curves, loads) >= power_w
-}
-
 pub proof fn nothing_draws_nothing() {
   claim is_least_power([], 0, 0)
 
@@ -79,10 +72,7 @@ pub proof fn both_can_draw(a: [Curve], a_kw: Int, a_w: Int, b: [Curve], b_kw: In
       }
     }
   } by {
-    prove are_covered(a + b, first + second)
     parts_add_up(a, b, first + second)
-    prove (first + second)[..a.size] == first and (first + second)[a.size..] == second
-    some_split_draws(a + b, first + second)
   }
 }
 
@@ -98,30 +88,6 @@ pub proof fn same_by_the_tables(
     == (are_covered(curves, loads) and loads.sum() <= hour.demand_kw)
   claim if are_covered(curves, loads) {
     rules.powers_w(machines, hour, running, loads) == powers_w(curves, loads)
-  }
-
-  prove Curve.stopped().power_at(0) == 0
-
-  if loads.size == curves.size {
-    prove every m, curve in curves {
-      curve.covers(loads[m])
-        == if running[m] {
-          table_rules.has_data(machines[m].rows, hour.outdoor, loads[m])
-        } else {
-          loads[m] == 0
-        }
-    }
-  }
-
-  if are_covered(curves, loads) {
-    prove every m, curve in curves {
-      curve.power_at(loads[m])
-        == if running[m] {
-          table_rules.power_w(machines[m].rows, hour.outdoor, loads[m])
-        } else {
-          0
-        }
-    }
   }
 }
 
@@ -148,7 +114,6 @@ pub proof fn best_by_the_tables(
     }
   } by {
     same_by_the_tables(machines, hour, running, curves, loads)
-    total_is_covered(curves, loads)
   }
 }
 
@@ -164,8 +129,5 @@ pub proof fn lowest_loads_fit(
 
   prove every loads: List<Kilowatts> {
     if can_carry(machines, hour, running, loads) { total_min_kw(curves) <= hour.demand_kw }
-  } by {
-    same_by_the_tables(machines, hour, running, curves, loads)
-    total_is_covered(curves, loads)
   }
 }

@@ -21,21 +21,6 @@ proof fn power_in_segment(points: [Point], at: Int, kw: Int) {
         kw - points[at - 1].load_kw,
       )
     }
-
-  prove table_rules.above(points, kw) == points[at]
-
-  if points[at].load_kw == kw {
-    prove table_rules.below(points, kw) == points[at]
-  } else {
-    prove table_rules.below(points, kw) == points[at - 1]
-    line_shifts(
-      points[at - 1].load_kw,
-      points[at - 1].power_w,
-      points[at].load_kw,
-      points[at].power_w,
-      kw,
-    )
-  }
 }
 
 proof fn nearest_points(points: [Point], kw: Int) {
@@ -57,9 +42,6 @@ proof fn nearest_points(points: [Point], kw: Int) {
 proof fn listed_power(points: [Point], point: Point) {
   require is_rising(points), points.has(point)
   claim row_power_w(points, point.load_kw) == point.power_w
-
-  at = points.find(point) else return
-  power_in_segment(points, at, point.load_kw)
 }
 
 proof fn one_row_power(row: Row, kw: Int) {
@@ -68,11 +50,7 @@ proof fn one_row_power(row: Row, kw: Int) {
 
   nearest_points(row.points, kw)
   low = table_rules.below(row.points, kw)
-  high = table_rules.above(row.points, kw)
   listed_power(row.points, low)
-  listed_power(row.points, high)
-  prove blended_w(row, row, row.outdoor, low.load_kw) == low.power_w
-  prove blended_w(row, row, row.outdoor, high.load_kw) == high.power_w
 }
 
 proof fn own_row_matches(rows: [Row], at: Int, curve: Curve) {
@@ -80,12 +58,9 @@ proof fn own_row_matches(rows: [Row], at: Int, curve: Curve) {
   claim curve.matches(rows, rows[at].outdoor)
 
   outdoor = rows[at].outdoor
-  prove every kw: Int { has_data(rows, outdoor, kw) == curve.covers(kw) }
   prove every kw in curve.min_kw()..=curve.capacity_kw() {
     curve.power_at(kw) == table_rules.power_w(rows, outdoor, kw)
   } by {
-    prove table_rules.power_w(rows, outdoor, kw)
-      == power_between_rows_w(rows[at], rows[at], outdoor, kw)
     one_row_power(rows[at], kw)
   }
 }
@@ -121,8 +96,6 @@ proof fn blend_matches(
   prove spans(cooler.points, kw) and spans(warmer.points, kw)
 
   nearest_points(points, kw)
-  nearest_points(cooler.points, kw)
-  nearest_points(warmer.points, kw)
   low = table_rules.below(points, kw)
   high = table_rules.above(points, kw)
   low_kw =
@@ -131,10 +104,6 @@ proof fn blend_matches(
     min(table_rules.above(cooler.points, kw).load_kw, table_rules.above(warmer.points, kw).load_kw)
   prove loads.has(low_kw) and loads.has(high_kw)
   prove loads.has(low.load_kw) and loads.has(high.load_kw)
-  prove low.load_kw == low_kw
-  prove high.load_kw == high_kw
-  prove low.power_w == blended_w(cooler, warmer, outdoor, low_kw)
-  prove high.power_w == blended_w(cooler, warmer, outdoor, high_kw)
 }
 
 pub proof fn power_along_segment(curve: Curve, at: Int, kw: Int) {
