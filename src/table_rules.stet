@@ -1,6 +1,8 @@
 // What an efficiency table says, as README.md and NOTES.md put it. Only claims use this, and it
 // calls none of the planner's code, so that one slip can't change both.
 
+part proofs/table_rules
+
 import ./efficiency { Point, Row }
 
 pub spec fn is_rising(points: [Point]) -> Bool {
@@ -96,4 +98,36 @@ pub spec fn on_line(low: Int, low_w: Int, high: Int, high_w: Int, at: Int) -> In
 
   if high <= low { return low_w }
   (low_w * (high - at) + high_w * (at - low)).ceil_div(high - low)
+}
+
+spec fn are_within(points: [Point], low_w: Int, high_w: Int) -> Bool {
+  every point in points { low_w <= point.power_w <= high_w }
+}
+
+// However it's rounded, no figure is lower than all of those in its table, or higher than them all.
+pub proof fn power_stays_in_table(
+  rows: [Row],
+  outdoor: Int,
+  load_kw: Int,
+  low_w: Int,
+  high_w: Int,
+) {
+  require is_in_order(rows), has_data(rows, outdoor, load_kw)
+  require every row in rows { are_within(row.points, low_w, high_w) }
+  claim low_w <= power_w(rows, outdoor, load_kw) <= high_w
+
+  cooler = rows.last_where(row => row.outdoor <= outdoor) else return
+  warmer = rows.first_where(row => row.outdoor >= outdoor) else return
+  prove spans(cooler.points, load_kw) and spans(warmer.points, load_kw)
+  low_kw = max(below(cooler.points, load_kw).load_kw, below(warmer.points, load_kw).load_kw)
+  high_kw = min(above(cooler.points, load_kw).load_kw, above(warmer.points, load_kw).load_kw)
+  blend_stays_within(cooler, warmer, outdoor, low_kw, low_w, high_w)
+  blend_stays_within(cooler, warmer, outdoor, high_kw, low_w, high_w)
+  line_stays_within(
+    low_kw,
+    blended_w(cooler, warmer, outdoor, low_kw),
+    high_kw,
+    blended_w(cooler, warmer, outdoor, high_kw),
+    load_kw,
+  )
 }
