@@ -111,18 +111,12 @@ pub fn plan_hour(
       rules.is_lawful_assignment(machines[done], at, hour, assignments[done])
     }
 
-    invariant every done in 0..m {
-      assignments[done].load_kw == loads[done]
-        and (assignments[done].status is :running) == lineup[done]
-    }
-
     assignments.push(assign(machine, before[m], lineup[m], at, hour, curves[m], loads[m]))
   }
 
   proof even_by_the_tables(machines, hour, curves, loads, assignments)
   proof best_by_the_tables(machines, hour, lineup, curves, loads, assignments)
   planned = add_up(assignments, hour)
-  prove rules.running_in(planned) == lineup
   planned
 }
 

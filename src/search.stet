@@ -76,6 +76,8 @@ pub fn choose_lineups(
     decreases max_width - width
     invariant 1 <= width <= max_width and search.is_solution(best)
     invariant if lowest_cut is not none { width <= 1 << 56 and prices.size > 0 }
+
+    // A better plan could only have come from a partial plan that was cut.
     invariant search.only_cuts_beat(best.cost, lowest_cut)
 
     is_optimal = not (lowest_cut is some(cut) and cut < best.cost)

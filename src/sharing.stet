@@ -146,6 +146,8 @@ fn try_segment(others: [Int], from: Point, to: Point, edit least: [Int]) {
       while window.last() is some(last)
           and (others[total] - others[last]) * width <= (total - last) * rise {
         invariant window.size <= before.size and window.items() == before[..window.size]
+
+        // What has been dropped is no better than the new position, and leaves reach sooner.
         invariant every at in window.size..before.size { ranks[total] <= ranks[before[at]] }
         decreases window.size
 

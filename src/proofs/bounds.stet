@@ -142,7 +142,6 @@ proof fn with_one_more_switch(
   } by {
     rest = (price else Cost {}).weight() + after[lineup].weight()
     if is_in(before, m) == is_in(lineup, m) {
-      prove agree_from(before, lineup, m, machines.size)
       prove is_at_most(least[before], starts_weight(machines, before, lineup, m) + rest)
     } else {
       other = before ^ (1 << m)

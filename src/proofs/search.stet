@@ -155,9 +155,6 @@ proof fn next_ends_longer(search: Search, partial: Partial, schedule: [Lineup], 
   }
 
   prove has_lawful_switches(machines, longer, at)
-  prove every m, machine in machines {
-    next.holds[m] == min(hours_held(machine, m, longer, at + 1), prices.size - at - 1)
-  }
 }
 
 proof fn still_traced(

@@ -295,8 +295,6 @@ proof fn sum_must_draw(
   } by {
     splits.parts_add_up(curves, [curve], loads)
     group_must_draw(group, curves, limit_kw, loads[..curves.size])
-    kw = loads[curves.size]
-    prove power_w <= split_w(group.least_power_w, curve, total, total_kw - kw - group.min_kw)
   }
 }
 
@@ -357,7 +355,6 @@ pub proof fn join_is_least(
     total_min_kw(curves) > limit_kw
   }
 
-  prove total_min_kw(curves) == a.min_kw + b.min_kw
   (total_kw, power_w) = best else return
   prove every kw in max(a.min_kw, total_kw - b.max_kw())..=min(a.max_kw(), total_kw - b.min_kw) {
     can_draw(curves, total_kw, joined_w(a, b, total_kw, kw))

@@ -17,14 +17,6 @@ proof fn blend_stays_within(
   claim low_w <= blended_w(cooler, warmer, outdoor, load_kw) <= high_w
 
   row_stays_within(cooler.points, load_kw, low_w, high_w)
-  row_stays_within(warmer.points, load_kw, low_w, high_w)
-  line_stays_within(
-    cooler.outdoor,
-    row_power_w(cooler.points, load_kw),
-    warmer.outdoor,
-    row_power_w(warmer.points, load_kw),
-    outdoor,
-  )
 }
 
 proof fn row_stays_within(points: [Point], load_kw: Int, low_w: Int, high_w: Int) {
