@@ -48,7 +48,7 @@ int main(void) {
 - **A shortfall is part of a plan,** and not an error, so check `shortfall_kwh`.
 - **A problem** comes back in place of a plan for more than eight machines, a malformed table or period, or a running machine that can't finish its minimum run. `chiller_describe` words it, as the demo shows.
 - **A number out of range** stops the call, and `chiller_stopped()` says why. Loads go up to 1,000,000 kW, power to 1 GW, start costs to 1 GWh, times to 1,000,000 hours, and temperatures from -100 to 100 °C. Use `chiller_try_plan`, since the plain `chiller_plan` then aborts the process.
-- **Tables** are interpolated in straight lines. Between two rows, a machine has only the loads that both cover. Beyond its first or last row it can't run.
+- **Tables** are interpolated in straight lines, and rounded up as NOTES.md says. Between two rows, a machine has only the loads that both cover. Beyond its first or last row it can't run.
 - **Loads are evened** between any two running machines, as far as that takes no more power. Twins can still differ, where a hump in their curve or a watt of rounding makes that cheaper.
 - **Reserve** is the capacity that's running or on standby, less the largest such machine's, less the demand. A machine isn't on standby while it rests, is in maintenance, is too near its maintenance for a minimum run, or is outside its table.
 - **`is_optimal`** says that the search ruled out every better plan. If it's false, the plan still keeps rules 1 to 5, 7 and 8 of NOTES.md, but a larger `search_width` may find less energy or even less shortfall.
@@ -57,22 +57,38 @@ int main(void) {
 A day for eight machines of 1 to 3 MW takes about 0.3 s and 15 MB. Time grows with the hours and with the kilowatts, to about 30 s and 250 MB for a day at a gigawatt.
 
 ## What's proved, checked and tested
-**Proved** of every plan that's returned (src/rules.stet has the statements, except that those on even loads are in src/hourly.stet and src/evening.stet):
+The claims are on `plan` in chiller.stet, and hold for requests of any size. They're written in the terms of src/rules.stet and src/table_rules.stet, which call none of the planner's code.
+
+**Proved** of every request:
+- It gets a plan unless it has more than eight machines, a malformed table or period, or a run that has begun and can't be finished. That last is refused only where the rules allow no plan at all.
+- The call ends, and no slip in the planner can stop it, apart from the limits below.
+
+**Proved** of every plan that's returned:
 - In each hour, the loads plus the shortfall equal the demand. There's no shortfall while a running machine has room for more.
-- Each running machine's load, and each capacity that's counted, is within its table's data for that hour's temperature. A stopped machine has no load and draws no power.
-- No load could move from one running machine to another to narrow their gap, inside their curves and for no more power. That's by the planner's own reading of the tables, and it's only tested that a curve has the right power and all of its table's loads.
-- Evening the loads always ends, keeps their total, keeps each inside its table, and never raises the power.
-- An hour is marked protected exactly when it has no shortfall, and the capacity that's counted would cover the demand without any one machine. No capacity is counted for a machine that's in maintenance or hasn't finished its rest.
-- An hour's power is the sum of its machines', and the plan's energy, shortfall and protected hours are the sums of its hours'.
+- Minimum running and resting times are respected, including those that began before the plan.
+- No machine runs in its maintenance. None is started, or counted as a spare, if a minimum run would meet it.
+- Each running machine's load is within its table's data for that hour's temperature. Its power is exactly what the table gives, rounded as NOTES.md says, and so never beyond the table's lowest and highest figures. A stopped machine has no load and draws no power.
+- No other loads on an hour's running machines would leave less shortfall, or the same for less power. So evening the loads costs no watt.
+- No load could move from one running machine to another to narrow their gap, inside their tables, for no more than the power that's reported.
+- Each stopped machine has the right status, and is a spare exactly when it could start. Running machines and spares count for their whole capacity in that weather, and the others for nothing.
+- `running_kw`, `available_kw` and `reserve_kw` follow from those capacities. An hour is marked protected exactly when it has no shortfall, and they'd cover the demand without any one machine.
+- Each start is charged its machine's start cost, and nothing else is. An hour's power is the sum of its machines', and the plan's totals are the sums of its hours'.
+- If it's marked optimal, no plan that the rules allow has less shortfall, or the same for less energy plus start costs, or both the same with fewer starts. With a `search_width` of `INT64_MAX`, it's always marked optimal.
 
-**Checked on every call:** the lineups that the search chose respect the minimum running and resting times, maintenance, and the tables' temperatures and lowest loads. It's proved that no plan gets past those checks with such a rule broken. The search itself isn't proved, so a bug in it would stop the call.
+**Where the proofs stop:**
+- They don't limit time or memory, and a very wide search can need too much of either.
+- A total that doesn't fit in 64 bits stops the call. That would take over 500 million hours.
+- They don't say that a search of ordinary width ends up optimal, or how good its choice of lineups is when it doesn't.
 
-**Only tested,** against a model that tries every schedule and every split for small plants, and by examples:
-- A plan is found whenever one exists, and one that's marked optimal is the best.
-- The interpolated power figures, the start costs, `running_kw` and `reserve_kw` are right.
-- Every machine that could start is counted as a spare, and none is started or counted too near its maintenance.
+**Checked on every call:** the ranges of the numbers that C passes in. The search's lineups are also checked again as each hour is itemized, though it's proved that they pass.
+
+**Only tested:**
+- The default width is enough for some ordinary days with eight large machines, and on those a width of 1 meets the demand and comes within 1% of the best.
+- A problem names the right machine, hour and reason, and `chiller_describe` words it.
 - The same request gets the same plan.
 - The C interface, including calls from several threads.
+
+As a check on the statements themselves, tests/model.tests has a separate reading of the rules. It tries every schedule and every split for small plants, with tables that need rounding.
 
 ## Where things are
 | File | What it does |
@@ -84,5 +100,7 @@ A day for eight machines of 1 to 3 MW takes about 0.3 s and 15 MB. Time grows wi
 | src/evening.stet | Evens out a split, where that takes no more power |
 | src/search.stet, src/bounds.stet | Chooses the lineups across the hours |
 | src/hourly.stet | Itemizes an hour, and works out its reserve |
+| src/rules.stet, src/table_rules.stet | The rules, as statements for the claims |
+| src/splits.stet, src/schedules.stet, src/plans.stet | The terms that the proofs use on the way there |
 | src/proofs/, proofs/ | Lemmas, and the proofs that `stet prove` saved |
 | hosts/c/ | The demo and the C tests |
