@@ -48,6 +48,27 @@ test "a start in the last hour isn't refused for a run that outlasts the plan" {
   expect statuses(planned, 0) == [:standby, :running]
 }
 
+test "a plan can carry on from a machine that has been as it is for the longest time" {
+  is_running = each(false, true)
+  var machine = Machine {
+    ..small,
+    min_run_hours: 1_000_000,
+    min_rest_hours: 1_000_000,
+    is_running,
+    hours_in_state: 1_000_000,
+  }
+
+  for _ in 0..3 {
+    last = plan([machine], mild([if is_running { 300 } else { 0 }])).hours[0].assignments[0]
+    expect last.status == if is_running { Status.running } else { Status.standby }
+    machine.hours_in_state = last.hours_in_state
+  }
+
+  // It's still free to stop or start.
+  switched = plan([machine], mild([if is_running { 0 } else { 300 }]))
+  expect statuses(switched, 0) == [if is_running { Status.resting } else { Status.running }]
+}
+
 test "there may be no hours, or no machines" {
   expect plan([large], []).hours.is_empty()
   expect plan([], mild([5, 0])).hours.map(hour => hour.shortfall_kw) == [5, 0]
