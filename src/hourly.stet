@@ -10,7 +10,7 @@ import ./rules
 import ./sharing { share }
 import ./splits { total_capacity_kw }
 import ./table_rules
-import ./units { Kilowatts, Temperature, WattHours, Watts }
+import ./units { HoursInState, Kilowatts, Temperature, WattHours, Watts }
 
 // One hour of the forecast.
 pub data Hour { demand_kw: Kilowatts, outdoor: Temperature }
@@ -33,7 +33,7 @@ pub data Assignment {
   status: Status,
   is_starting: Bool,
   // How long it has been running, or stopped, by the end of this hour.
-  hours_in_state: Size,
+  hours_in_state: HoursInState,
   load_kw: Kilowatts,
   power_w: Watts,
   // Its start cost if it's starting, and otherwise 0.

@@ -3,7 +3,7 @@
 
 import ./efficiency { Row, loads_rise }
 import ./rules
-import ./units { Hours, WattHours }
+import ./units { Hours, HoursInState, WattHours }
 
 // The hours from `from_hour` up to, but not including, `until_hour`. It may reach outside the plan.
 pub data Period { from_hour: Int, until_hour: Int }
@@ -20,7 +20,7 @@ pub data Machine {
   // Whether it's running as the plan begins.
   is_running: Bool,
   // How long it has been running, or stopped, as the plan begins.
-  hours_in_state: Hours,
+  hours_in_state: HoursInState,
 }
 
 // A mistake in a machine's description. The number is the position of the row or the period.
@@ -67,7 +67,7 @@ pub fn Machine.has_time_to_run(self, hour: Size) -> Bool {
 }
 
 // Whether a machine is running between two hours, and for how long it has been so.
-pub data State { is_running: Bool, hours: Size }
+pub data State { is_running: Bool, hours: HoursInState }
 
 pub fn Machine.first_state(self) -> State {
   State { is_running: @is_running, hours: @hours_in_state }

@@ -15,3 +15,7 @@ pub type WattHours = Int where 0 <= it <= 1_000_000_000
 
 // A length of time, up to about a century.
 pub type Hours = Int where 0 <= it <= 1_000_000
+
+// How long a machine has been running, or stopped. A request and a plan share this type, so that
+// any count in a plan can begin the next one.
+pub type HoursInState = Int where 0 <= it <= 1_000_000
