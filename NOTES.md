@@ -28,6 +28,7 @@ None.
 - Where several splits of least power keep rule 7, any may be chosen, and the order of the machines can decide which. The same request always gets the same one.
 - A machine isn't started if its minimum run would meet its maintenance, even after the plan's last hour. Nothing else after that hour is weighed, so a run or a rest may outlast the plan. Pass some of the next day's hours to have them considered.
 - Hours in maintenance count as rest.
+- `hours_in_state` stops counting at 1,000,001, which is longer than any minimum time. A request may give any count that a plan reports.
 - A machine with a minimum rest of 0 is a spare in the very hour that it stops.
 - A maintenance period that ends before it begins is refused, and an empty one has no effect.
 - With no hours, the plan is empty. With no machines, all demand is shortfall.

@@ -47,7 +47,7 @@ int main(void) {
 
 - **A shortfall is part of a plan,** and not an error, so check `shortfall_kwh`.
 - **A problem** comes back in place of a plan for more than eight machines, a malformed table or period, or a running machine that can't finish its minimum run. `chiller_describe` words it, as the demo shows.
-- **A number out of range** stops the call, and `chiller_stopped()` says why. Loads go up to 1,000,000 kW, power to 1 GW, start costs to 1 GWh, times to 1,000,000 hours, and temperatures from -100 to 100 °C. Use `chiller_try_plan`, since the plain `chiller_plan` then aborts the process.
+- **A number out of range** stops the call, and `chiller_stopped()` says why. Loads go up to 1,000,000 kW, power to 1 GW, start costs to 1 GWh, minimum times to 1,000,000 hours, `hours_in_state` to 1,000,001, and temperatures from -100 to 100 °C. Use `chiller_try_plan`, since the plain `chiller_plan` then aborts the process.
 - **Tables** are interpolated in straight lines, and rounded up as NOTES.md says. Between two rows, a machine has only the loads that both cover. Beyond its first or last row it can't run.
 - **Loads are evened** between any two running machines, as far as that takes no more power. Twins can still differ, where a hump in their curve or a watt of rounding makes that cheaper.
 - **Reserve** is the capacity that's running or on standby, less the largest such machine's, less the demand. A machine isn't on standby while it rests, is in maintenance, is too near its maintenance for a minimum run, or is outside its table.

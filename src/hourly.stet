@@ -32,7 +32,7 @@ pub type Status =
 pub data Assignment {
   status: Status,
   is_starting: Bool,
-  // How long it has been running, or stopped, by the end of this hour.
+  // How long it has been running, or stopped, by the end of this hour, up to `max_hours_in_state`.
   hours_in_state: HoursInState,
   load_kw: Kilowatts,
   power_w: Watts,

@@ -3,7 +3,7 @@
 
 import ./efficiency { Row, loads_rise }
 import ./rules
-import ./units { Hours, HoursInState, WattHours }
+import ./units { Hours, HoursInState, WattHours, max_hours_in_state }
 
 // The hours from `from_hour` up to, but not including, `until_hour`. It may reach outside the plan.
 pub data Period { from_hour: Int, until_hour: Int }
@@ -75,7 +75,8 @@ pub fn Machine.first_state(self) -> State {
 
 // Returns the state after one more hour, of running or of rest.
 pub fn State.after_hour(self, is_running: Bool) -> State {
-  State { is_running, hours: if is_running == @is_running { @hours + 1 } else { 1 } }
+  hours = if is_running == @is_running { min(@hours + 1, max_hours_in_state) } else { 1 }
+  State { is_running, hours }
 }
 
 // Returns how many more hours the machine has to stay as it is.

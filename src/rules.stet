@@ -296,7 +296,7 @@ pub spec fn is_lawful_step(
   next: Assignment,
 ) -> Bool {
   if (next.status is :running) == was_running {
-    next.hours_in_state == hours + 1 and not next.is_starting
+    next.hours_in_state == min(hours + 1, 1_000_001) and not next.is_starting
   } else {
     next.hours_in_state == 1
       and next.is_starting == not was_running

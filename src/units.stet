@@ -18,4 +18,7 @@ pub type Hours = Int where 0 <= it <= 1_000_000
 
 // How long a machine has been running, or stopped. A request and a plan share this type, so that
 // any count in a plan can begin the next one.
-pub type HoursInState = Int where 0 <= it <= 1_000_000
+pub type HoursInState = Int where 0 <= it <= max_hours_in_state
+
+// `hours_in_state` stops counting here, which is longer than any minimum time.
+export const max_hours_in_state = 1_000_001
