@@ -61,6 +61,7 @@ The claims are on `plan` in chiller.stet, and hold for requests of any size. The
 
 **Proved** of every request:
 - It gets a plan unless it has more than eight machines, a malformed table or period, or a run that has begun and can't be finished. That last is refused only where the rules allow no plan at all.
+- A refusal is true: the machine that it names has that flaw in that row or period, or has to run in that hour and meets that obstacle.
 - The call ends, and no slip in the planner can stop it, apart from the limits below.
 
 **Proved** of every plan that's returned:
@@ -84,7 +85,7 @@ The claims are on `plan` in chiller.stet, and hold for requests of any size. The
 
 **Only tested:**
 - The default width is enough for some ordinary days with eight large machines, and on those a width of 1 meets the demand and comes within 1% of the best.
-- A problem names the right machine, hour and reason, and `chiller_describe` words it.
+- How `chiller_describe` words a problem.
 - The same request gets the same plan.
 - The C interface, including calls from several threads.
 

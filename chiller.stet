@@ -39,6 +39,9 @@ export fn plan(
   claim never panics except [total_overflows]
   claim terminates
 
+  // A refusal names a problem that's really there.
+  claim if fails Problem(named) { rules.has_problem(machines, hours, named) }
+
   // A request that's well formed is refused only if the rules allow no plan for it.
   claim if fails and rules.are_well_formed(machines) {
     every other: List<HourPlan> { not rules.is_allowed(machines, hours, other) }

@@ -33,6 +33,7 @@ pub type Flaw =
 
 pub fn Machine.find_flaw(self) -> Flaw? {
   claim (result is none) == rules.is_well_formed(self)
+  claim if result is some(flaw) { rules.has_flaw(self, flaw) }
 
   if @rows.is_empty() { return :empty_table }
 

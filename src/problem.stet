@@ -30,6 +30,7 @@ pub fn find_problem(machines: [Machine], hours: [Hour]) -> Problem? {
   claim never panics
   claim terminates
   claim (result is none) == rules.has_no_problem(machines, hours)
+  claim if result is some(problem) { rules.has_problem(machines, hours, problem) }
 
   if machines.size > max_machines { return :too_many_machines }
 
@@ -49,6 +50,7 @@ fn find_unfinished_run(machines: [Machine], at: Size, hour: Hour) -> UnfinishedR
   spec running = rules.must_run(machines, at)
   claim never panics
   claim (result is none) == rules.can_run(machines, at, hour, running)
+  claim if result is some(run) { run.hour == at and rules.is_blocked(machines, hour, run) }
 
   spec var lowest = List<Kilowatts>()
   var min_kw = 0
@@ -65,6 +67,12 @@ fn find_unfinished_run(machines: [Machine], at: Size, hour: Hour) -> UnfinishedR
 
     invariant every loads: List<Kilowatts> {
       if rules.can_carry(machines, hour, running, loads) { loads[..m].sum() >= min_kw }
+    }
+
+    invariant every loads: List<Kilowatts> {
+      if rules.can_carry(machines, hour, rules.must_run_with_data(machines, at, hour), loads) {
+        loads[..m].sum() >= min_kw
+      }
     }
 
     if not machine.is_running or machine.hours_held(machine.first_state()) <= at {

@@ -1,11 +1,12 @@
 // The rules in NOTES.md, as statements about a request and its plan. Only claims use them, and they
 // call none of the planner's code, so that one slip can't change both.
 
-import ./table_rules { covers_weather, has_data, is_capacity, is_in_order, power_w }
+import ./table_rules { covers_weather, has_data, is_capacity, is_in_order, is_rising, power_w }
 import ./units { Kilowatts }
 import ./efficiency { Row }
 import ./hourly { Assignment, Hour, HourPlan, Status }
-import ./machine { Machine }
+import ./machine { Flaw, Machine }
+import ./problem { Problem, UnfinishedRun }
 
 pub spec fn is_well_formed(machine: Machine) -> Bool {
   is_in_order(machine.rows)
@@ -220,6 +221,48 @@ pub spec fn must_run(machines: [Machine], at: Int) -> [Bool] {
 pub spec fn has_no_problem(machines: [Machine], hours: [Hour]) -> Bool {
   are_well_formed(machines)
     and every at, hour in hours { can_run(machines, at, hour, must_run(machines, at)) }
+}
+
+// Whether a request has the problem that it was refused for, in the place that's named.
+pub spec fn has_problem(machines: [Machine], hours: [Hour], named: Problem) -> Bool {
+  match named {
+    :too_many_machines => machines.size > 8
+    :bad_machine(bad) => bad.machine < machines.size and has_flaw(machines[bad.machine], bad.flaw)
+    :unfinished_run(run) => run.hour < hours.size and is_blocked(machines, hours[run.hour], run)
+  }
+}
+
+pub spec fn has_flaw(machine: Machine, flaw: Flaw) -> Bool {
+  rows = machine.rows
+  match flaw {
+    :empty_table => rows.is_empty()
+    :row_out_of_order(at) => 0 < at < rows.size and rows[at].outdoor <= rows[at - 1].outdoor
+    :empty_row(at) => at < rows.size and rows[at].points.is_empty()
+    :loads_out_of_order(at) => {
+      at < rows.size and not rows[at].points.is_empty() and not is_rising(rows[at].points)
+    }
+    :backward_period(at) => {
+      machine.maintenance.get(at) is some(period) and period.until_hour < period.from_hour
+    }
+  }
+}
+
+// Whether the machine has to run in the hour, and the obstacle is really there.
+pub spec fn is_blocked(machines: [Machine], hour: Hour, run: UnfinishedRun) -> Bool {
+  machine = machines.get(run.machine) else return false
+  must_run(machines, run.hour)[run.machine] and match run.obstacle {
+    :maintenance => is_in_maintenance(machine, run.hour)
+    :weather => not covers_weather(machine.rows, hour.outdoor)
+    :low_demand => every loads: List<Kilowatts> {
+      not can_carry(machines, hour, must_run_with_data(machines, run.hour, hour), loads)
+    }
+  }
+}
+
+// This leaves out any machine that the weather rules out, so that the demand isn't blamed for it.
+pub spec fn must_run_with_data(machines: [Machine], at: Int, hour: Hour) -> [Bool] {
+  range_list(0, machines.size)
+    .map(m => must_run(machines, at)[m] and covers_weather(machines[m].rows, hour.outdoor))
 }
 
 // What each machine would draw at these loads.
