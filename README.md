@@ -74,12 +74,13 @@ The claims are on `plan` in chiller.stet, and hold for requests of any size. The
 - Each stopped machine has the right status, and is a spare exactly when it could start. Running machines and spares count for their whole capacity in that weather, and the others for nothing.
 - `running_kw`, `available_kw` and `reserve_kw` follow from those capacities. An hour is marked protected exactly when it has no shortfall, and they'd cover the demand without any one machine.
 - Each start is charged its machine's start cost, and nothing else is. An hour's power is the sum of its machines', and the plan's totals are the sums of its hours'.
-- If it's marked optimal, no plan that the rules allow has less shortfall, or the same for less energy plus start costs, or both the same with fewer starts. With a `search_width` of `INT64_MAX`, it's always marked optimal.
+- If it's marked optimal, no plan that the rules allow has less shortfall, or the same for less energy plus start costs, or both the same with fewer starts.
+- It's marked optimal if `search_width` is `INT64_MAX`, or at least the product of each machine's `min_run_hours + min_rest_hours`, taking a minimum of 0 as 1. So the default width is always enough for eight machines whose minimum times are an hour, six with 2 hours, four with 4 or three with 8.
 
 **Where the proofs stop:**
 - They don't limit time or memory, and a very wide search can need too much of either.
 - A total that doesn't fit in 64 bits stops the call. That would take over 500 million hours.
-- They don't say that a search of ordinary width ends up optimal, or how good its choice of lineups is when it doesn't.
+- They don't say that a narrower search than that ends up optimal, or how good its choice of lineups is when it doesn't.
 
 **Checked on every call:** the ranges of the numbers that C passes in. The search's lineups are also checked again as each hour is itemized, though it's proved that they pass.
 

@@ -50,6 +50,7 @@ export fn plan(
   claim if succeeds { rules.is_allowed(machines, hours, result.hours) }
   claim if succeeds and result.is_optimal { rules.is_best(machines, hours, result.hours) }
   claim if succeeds and search_width == Int.max_value() { result.is_optimal }
+  claim if succeeds and search_width >= rules.state_count(machines) { result.is_optimal }
 
   claim if succeeds {
     result.hours.size == hours.size

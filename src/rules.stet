@@ -403,6 +403,18 @@ pub spec fn is_best(machines: [Machine], hours: [Hour], planned: [HourPlan]) -> 
   }
 }
 
+// Between two hours a machine is running or stopped, with some of its minimum time still to go.
+pub spec fn states_of(machine: Machine) -> Int {
+  max(machine.min_run_hours, 1) + max(machine.min_rest_hours, 1)
+}
+
+pub spec fn state_count(machines: [Machine]) -> Int {
+  claim result >= 1
+
+  last = machines.last() else return 1
+  state_count(machines[..machines.size - 1]) * states_of(last)
+}
+
 pub proof fn steps_respect_minimum_times(machine: Machine, m: Int, planned: [HourPlan]) {
   require has_lawful_steps(machine, m, planned)
   claim respects_minimum_times(machine, m, planned)

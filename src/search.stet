@@ -8,7 +8,7 @@
 // few in each hour, and notes the best that the others could have done. If that might beat the plan
 // that it found, a wider pass follows.
 
-part proofs/search, proofs/rivals
+part proofs/search, proofs/rivals, proofs/width
 
 import ./bounds { Bounds }
 import ./cost { Cost, total_overflows }
@@ -16,7 +16,7 @@ import ./lineups {
   Holds, Lineup, includes, is_in, lineup_of, max_machines, only, start_cost, starts_weight,
 }
 import ./machine { Machine, State }
-import ./rules { has_time_to_run, minimum_hours }
+import ./rules { has_time_to_run, minimum_hours, state_count, states_of }
 import ./schedules {
   are_searchable, can_begin, can_finish, has_lawful_switches, hours_held, is_cheapest, is_lawful,
   is_priced, lineup_before, price_weight, still_held_on, weight_before,
@@ -66,7 +66,7 @@ pub fn choose_lineups(
   claim terminates
   claim result.lineups.size == prices.size and is_lawful(machines, prices, result.lineups)
   claim if result.is_optimal { is_cheapest(machines, prices, result.lineups) }
-  claim if max_width == Int.max_value() { result.is_optimal }
+  claim if max_width == Int.max_value() or max_width >= state_count(machines) { result.is_optimal }
 
   search = Search { machines, prices, bounds: Bounds(machines, prices) }
   first = search.run(1, none)
@@ -76,6 +76,7 @@ pub fn choose_lineups(
     decreases max_width - width
     invariant 1 <= width <= max_width and search.is_solution(best)
     invariant if lowest_cut is not none { width <= 1 << 56 and prices.size > 0 }
+    invariant if lowest_cut is not none { width < state_count(machines) }
 
     // A better plan could only have come from a partial plan that was cut.
     invariant search.only_cuts_beat(best.cost, lowest_cut)
@@ -97,6 +98,7 @@ fn Search.run(self, width: Int, to_beat: Cost?) -> Pass {
   claim terminates
   claim if result.found is some(found) { @is_solution(found) } else { to_beat is not none }
   claim if result.lowest_cut is not none { width <= 1 << 56 and @prices.size > 0 }
+  claim if result.lowest_cut is not none { width < state_count(@machines) }
   claim if result.found is some(found) and @prices.size > 0 { beats(found.cost, to_beat) }
   claim every rival: List<Lineup> {
     if @wins(rival, to_beat) {
@@ -110,7 +112,7 @@ fn Search.run(self, width: Int, to_beat: Cost?) -> Pass {
   for at in 0..@prices.size {
     invariant layers.size == at and @are_open(partials, at) and @are_traced(partials, layers)
     invariant to_beat is not none or partials.size > 0
-    invariant cuts.size == 0 or width <= 1 << 56
+    invariant cuts.size == 0 or (width <= 1 << 56 and width < state_count(@machines))
 
     // This is why the search is exact: a better plan can only be lost by a cut.
     invariant @loses_no_rival(partials, at, cuts, to_beat)
@@ -120,6 +122,7 @@ fn Search.run(self, width: Int, to_beat: Cost?) -> Pass {
     spec earlier_cuts = cuts
     kept = most_promising(longer, width, edit cuts)
     proof still_loses_no_rival(self, partials, at, earlier_cuts, to_beat, tried, kept, cuts)
+    proof only_narrow_overflows(self, partials, layers, tried, width)
     layer = kept.map(partial => Link { lineup: partial.lineup, parent: partial.parent })
     proof still_traced(self, partials, layers, kept, layer)
     layers.push(layer)
@@ -300,7 +303,7 @@ fn most_promising(
   claim terminates
   claim every partial in result { (old partials).has(partial) }
   claim if (old partials).size > 0 { result.size > 0 }
-  claim cuts.size == (old cuts).size or width <= 1 << 56
+  claim cuts.size == (old cuts).size or (width <= 1 << 56 and overflows_width(old partials, width))
   claim (old cuts).is_prefix_of(cuts) and is_best_first(result)
   claim every partial in old partials {
     is_matched(result, partial) or has_cut(cuts, partial.bound.weight())
@@ -324,10 +327,21 @@ fn most_promising(
 
     invariant if at > 0 { kept.size > 0 and kept[0] == partials[0] } else { kept.size == 0 }
     invariant every done in 0..at { is_matched(kept, partials[done]) }
+    invariant are_all_unlike(kept)
+    invariant every each in kept {
+      kept_by_lineup[each.lineup].has(each)
+        and each.bound.weight() <= partials[at - 1].bound.weight()
+    }
 
     edit rivals = kept_by_lineup[partial.lineup]
     if rivals.any(rival => is_as_good(rival, partial)) { continue }
+
+    proof one_more_unlike(kept, partial)
     if kept.size == width {
+      prove overflows_width(old partials, width) by {
+        prove every each in kept + [partial] { (old partials).has(each) }
+      }
+
       cuts.push(partial.bound)
       prove every later in at..partials.size { has_cut(cuts, partials[later].bound.weight()) } by {
         prove cuts[cuts.size - 1] == partial.bound

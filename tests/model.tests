@@ -359,8 +359,8 @@ test "power is rounded as the notes say, at any load and temperature" (seed: u64
   }
 }
 
-// The proofs say nothing of how often a search of ordinary width ends up optimal, or of how good a
-// plan is when it doesn't. These tests do.
+// Where a plant has more states than the search has room for, the proofs say nothing of how good
+// its plan is. These tests do.
 
 // Returns eight machines of 1 to 3 MW, which are stopped and well rested.
 fn megawatt_plant(edit rng: random.Rng) -> List<Machine> {

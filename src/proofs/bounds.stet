@@ -385,6 +385,18 @@ pub spec fn Bounds.is_held_bound(
     }
 }
 
+// The higher of the two bounds.
+pub spec fn Bounds.rest_weight(self, at: Int, lineup: Lineup, holds: Holds) -> Int {
+  opaque
+
+  longest = holds.max() else 0
+  max(
+    @unheld[at][lineup].weight(),
+    @unheld[at + longest][(1 << @machine_count) - 1].weight()
+      + @held_weight(at, lineup, holds, longest),
+  )
+}
+
 // The bound without holds isn't too high, and nor is that of any larger lineup.
 pub proof fn unheld_is_low_enough(
   bounds: Bounds,

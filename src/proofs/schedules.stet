@@ -52,3 +52,12 @@ pub proof fn hold_is_kept(machines: [Machine], schedule: [Lineup], m: Int, at: I
 
   if hour > at { hold_is_kept(machines, schedule, m, at, hour - 1) }
 }
+
+pub proof fn hold_is_within_minimum(machine: Machine, m: Int, schedule: [Lineup], at: Int) {
+  require 0 <= at <= schedule.size
+  decreases at
+  claim hours_held(machine, m, schedule, at)
+    <= minimum_hours(machine, ran_before(machine, m, schedule, at))
+
+  if at > 0 { hold_is_within_minimum(machine, m, schedule, at - 1) }
+}

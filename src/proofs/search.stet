@@ -71,6 +71,8 @@ spec fn Search.is_next(self, partial: Partial, next: Partial, at: Int) -> Bool {
     and @may_follow(partial, next.lineup, at)
     and @are_next_holds(partial, next.lineup, at, next.holds)
     and next.cost.weight() == @next_weight(partial, next.lineup, at)
+    and next.bound.weight()
+      == next.cost.weight() + @bounds.rest_weight(at + 1, next.lineup, next.holds)
 }
 
 spec fn Search.are_next(self, partials: [Partial], longer: [Partial], at: Int) -> Bool {
