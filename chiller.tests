@@ -28,6 +28,22 @@ test "maintenance and rest take a machine out of the reserve" {
   expect planned.hours.map(hour => hour.is_protected) == [false, false, false, false, true]
 }
 
+// Machine 0 is the most efficient, but the peak needs all eight from hour 11. So it has to stop by
+// hour 3 to have rested by then, though it could run until its maintenance in hour 9.
+test "a machine stops well before its maintenance, so as to have rested by the peak" {
+  machines = List.filled_by(8, m => Machine {
+    ..machine_with([(600, 108_000 + 3000 * m), (2000, 300_000 + 10_000 * m)]),
+    min_run_hours: 8,
+    min_rest_hours: 8,
+    start_cost_wh: 20_000,
+    maintenance: if m == 0 { [period(9, 11)] } else { [] },
+    is_running: m < 2,
+  })
+
+  morning = mild([3200, 3400, 4000, 4800, 6000, 7400, 8800, 10_200, 11_600, 12_800, 13_600, 14_200])
+  expect plan(machines, morning + mild([14_400]) + morning[1..].reversed()).shortfall_kwh == 0
+}
+
 test "weather beyond every table is a declared shortfall" {
   planned = plan([large, small], [Hour { demand_kw: 700, outdoor: each(-1, 401) }])
   expect planned.shortfall_kwh == 700 and planned.energy_wh == 0
