@@ -425,3 +425,44 @@ test "with no minimum times, the narrowest search is optimal" (seed: u64) {
   expect_lawful(machines, hours, planned)
   expect planned.is_optimal
 }
+
+// Maintenance or the weather stops machine 0 for a while, so its minimum times keep it stopped for
+// longer. The demand needs it only in hours when a lawful schedule runs it.
+test "even the narrowest search plans around one machine's forced stop" (seed: u64) {
+  var rng = random.new(seed)
+  (min_run_hours, min_rest_hours) = (1 + rng.below(6), 1 + rng.below(6))
+  is_running = rng.below(2) == 0
+  from_hour = min_run_hours + rng.below(min_rest_hours)
+  until_hour = from_hour + 1 + rng.below(3)
+  is_too_hot = rng.below(2) == 0
+
+  machines = List.filled_by(3, m => {
+    points: List<Point> = [
+      Point { load_kw: 0, power_w: rng.below(50) },
+      Point { load_kw: 10, power_w: 50 + rng.below(100) },
+    ]
+
+    Machine {
+      rows: [Row { outdoor: 0, points }, Row { outdoor: if m == 0 { 1 } else { 2 }, points }],
+      min_run_hours: if m == 0 { min_run_hours } else { 0 },
+      min_rest_hours: if m == 0 { min_rest_hours } else { 0 },
+      start_cost_wh: rng.below(50),
+      maintenance: if m == 0 and not is_too_hot { [Period { from_hour, until_hour }] } else { [] },
+      is_running,
+      hours_in_state: 100,
+    }
+  })
+
+  start = if is_running { 0 } else { from_hour - min_run_hours }
+  stop = if is_running { rng.below(from_hour + 1) } else { from_hour }
+  restart = max(stop + min_rest_hours, until_hour)
+  schedule = List.filled_by(1 + rng.below(18), at => start <= at < stop or at >= restart)
+  expect count_starts(machines[0], schedule) is not none
+
+  hours = List.filled_by(schedule.size, at => Hour {
+    demand_kw: rng.below(if schedule[at] { 31 } else { 21 }),
+    outdoor: if is_too_hot and from_hour <= at < until_hour { 2 } else { 0 },
+  })
+
+  expect plan(machines, hours, 1).shortfall_kwh == 0
+}
