@@ -86,6 +86,7 @@ The claims are on `plan` in chiller.stet, and hold for requests of any size. The
 
 **Only tested:**
 - The default width is enough for some ordinary days with eight large machines, and on those a width of 1 meets the demand and comes within 1% of the best.
+- The search sees a forced stop coming, and stops or starts the machine early enough to meet the demand. That's tested at a width of 1 where only one machine has minimum times, and at the default width on a day for eight.
 - How `chiller_describe` words a problem.
 - The same request gets the same plan.
 - The C interface, including calls from several threads.
@@ -101,6 +102,7 @@ As a check on the statements themselves, tests/model.tests has a separate readin
 | src/sharing.stet, src/lineups.stet | The best split of a load, and each lineup's price in an hour |
 | src/evening.stet | Evens out a split, where that takes no more power |
 | src/search.stet, src/bounds.stet | Chooses the lineups across the hours |
+| src/outages.stet | The hours that a machine is sure to miss around a forced stop |
 | src/hourly.stet | Itemizes an hour, and works out its reserve |
 | src/rules.stet, src/table_rules.stet | The rules, as statements for the claims |
 | src/splits.stet, src/schedules.stet, src/plans.stet | The terms that the proofs use on the way there |

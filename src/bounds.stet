@@ -9,6 +9,7 @@ import ./lineups {
   starts_weight,
 }
 import ./machine { Machine }
+import ./outages { Outage, find_outage, is_forced, keeps_outage }
 import ./schedules {
   are_searchable, can_finish, is_all_priced, is_priced, keeps_holds, lineup_before, still_held_on,
   weight_before,
@@ -22,7 +23,11 @@ pub type Bounds {
   // `by_pattern[at][pattern]` is the least cost of one hour, among the lineups that fit a pattern.
   // That's a number in base 3, whose digit for each machine is one of the three below.
   by_pattern: List<List<Cost?>>,
+  // `outlooks[at][m]` is for machine m as hour `at` begins.
+  outlooks: List<List<Outlook>>,
 }
+
+data Outlook { if_running: Outage, if_stopped: Outage }
 
 const held_off = 0
 const held_on = 1
@@ -48,7 +53,19 @@ pub fn Bounds.new(machines: [Machine], prices: [List<Cost?>]) -> Bounds {
   }
 
   by_pattern = prices.map(hour_prices => cheapest_by_pattern(hour_prices, machines.size))
-  Bounds { machine_count: machines.size, unheld, by_pattern }
+  outlooks = List.filled_by(prices.size + 1, at => outlooks_at(machines, prices, at))
+  Bounds { machine_count: machines.size, unheld, by_pattern, outlooks }
+}
+
+fn outlooks_at(machines: [Machine], prices: [List<Cost?>], at: Size) -> List<Outlook> {
+  proved require are_searchable(machines, prices), at <= prices.size
+  claim never panics
+  claim fit_in(result, machines.size, prices.size - at) and are_forced(machines, prices, at, result)
+
+  List.filled_by(machines.size, m => Outlook {
+    if_running: find_outage(machines, prices, m, at, true),
+    if_stopped: find_outage(machines, prices, m, at, false),
+  })
 }
 
 // Takes `unheld` back by one hour.
@@ -141,23 +158,22 @@ fn cheaper(a: Cost?, b: Cost?) -> Cost? {
 // Returns a bound that ignores minimum times. It's quick, and counts every start.
 pub fn Bounds.if_unheld(self, at: Size, lineup: Lineup) -> Cost { @unheld[at][lineup] }
 
-// Returns a bound that respects the holds, but ignores starts while any lasts. It's what shows that
-// a machine will still be resting when it's needed. It's none if and only if the plan can't be
-// finished, because the machines that are held on can't run in some hour.
+// Returns a bound that respects the holds and the outages after them, but ignores starts while any
+// lasts. It's what shows that a machine will be resting when it's needed. It's none if and only if
+// the plan can't be finished, because the machines that are held on can't run in some hour.
 pub fn Bounds.if_held(self, at: Size, lineup: Lineup, holds: Holds) -> Cost? {
   proved require @has_room_for(at, holds)
   claim never panics except [total_overflows]
   claim terminates
   claim @is_held_bound(at, lineup, holds, result)
 
-  longest = holds.max() else 0
-
+  longest = @hours_constrained(at, lineup, holds)
   var cost = @unheld[at + longest][only(@machine_count) - 1]
   spec rest = cost.weight()
   for ahead in 0..longest {
     invariant cost.weight() == rest + @held_weight(at, lineup, holds, ahead)
 
-    least = @by_pattern[at + ahead][pattern_for(lineup, holds, ahead, @machine_count)]
+    least = @by_pattern[at + ahead][@pattern_for(at, lineup, holds, ahead)]
     prove least == @cheapest(at, lineup, holds, ahead)
     cost = cost.plus(try least)
   }
@@ -165,20 +181,51 @@ pub fn Bounds.if_held(self, at: Size, lineup: Lineup, holds: Holds) -> Cost? {
   cost
 }
 
-// Returns the pattern that the holds leave, some hours ahead.
-fn pattern_for(lineup: Lineup, holds: Holds, ahead: Size, machine_count: Size) -> Size {
-  proved require machine_count <= max_machines
+// Returns machine m's outage, counted from the end of its hold.
+fn Bounds.outage_after_hold(self, at: Size, lineup: Lineup, holds: Holds, m: Size) -> Outage {
+  proved require @has_room_for(at, holds), m < @machine_count
+  claim never panics
+  claim result == @outage(at, lineup, holds, m) and at + holds[m] + result.until <= @by_pattern.size
+
+  outlook = @outlooks[at + holds[m]][m]
+  if includes(lineup, m) { outlook.if_running } else { outlook.if_stopped }
+}
+
+// Returns how long it is until every hold and outage is over.
+fn Bounds.hours_constrained(self, at: Size, lineup: Lineup, holds: Holds) -> Size {
+  proved require @has_room_for(at, holds)
+  claim never panics
+  claim result == @horizon(at, lineup, holds, @machine_count) and at + result <= @by_pattern.size
+
+  var longest = 0
+  for m in 0..@machine_count {
+    invariant longest == @horizon(at, lineup, holds, m) and at + longest <= @by_pattern.size
+
+    longest = max(longest, holds[m] + @outage_after_hold(at, lineup, holds, m).until)
+  }
+
+  longest
+}
+
+// Returns the pattern that the holds and outages leave, some hours ahead.
+fn Bounds.pattern_for(self, at: Size, lineup: Lineup, holds: Holds, ahead: Size) -> Size {
+  proved require @has_room_for(at, holds)
   claim never panics
   claim result
-    == as_number(digits_for(lineup, holds, ahead), machine_count)
-    < pattern_count(machine_count)
+    == as_number(@digits_for(at, lineup, holds, ahead), @machine_count)
+    < pattern_count(@machine_count)
 
   var pattern = 0, place = 1
-  for m in 0..machine_count {
-    invariant pattern == as_number(digits_for(lineup, holds, ahead), m)
+  for m in 0..@machine_count {
+    invariant pattern == as_number(@digits_for(at, lineup, holds, ahead), m)
     invariant 0 <= pattern < place and place == pattern_count(m)
 
-    digit = if holds[m] <= ahead { free } else if includes(lineup, m) { held_on } else { held_off }
+    digit = if ahead < holds[m] {
+      if includes(lineup, m) { held_on } else { held_off }
+    } else {
+      outage = @outage_after_hold(at, lineup, holds, m)
+      if outage.from <= ahead - holds[m] < outage.until { held_off } else { free }
+    }
 
     pattern += digit * place
     place *= 3

@@ -6,6 +6,8 @@ pub spec fn Bounds.has_shape(self, machine_count: Int, hour_count: Int) -> Bool 
   @machine_count == machine_count <= max_machines
     and @unheld.size == hour_count + 1
     and @by_pattern.size == hour_count
+    and @outlooks.size == hour_count + 1
+    and (every at, each in @outlooks { fit_in(each, machine_count, hour_count - at) })
     and (every costs in @unheld { costs.size == 1 << machine_count })
     and every costs in @by_pattern { costs.size == pattern_count(machine_count) }
 }
@@ -15,10 +17,33 @@ pub spec fn Bounds.is_sound(self, machines: [Machine], prices: [List<Cost?>]) ->
 
   @has_shape(machines.size, prices.size)
     and (every cost in @unheld[prices.size] { cost.weight() == 0 })
+    and (every at, each in @outlooks { are_forced(machines, prices, at, each) })
     and every at, hour in prices {
       is_unheld_before(machines, hour, @unheld[at + 1], @unheld[at])
         and is_by_pattern(hour, machines.size, @by_pattern[at])
     }
+}
+
+spec fn fit_in(outlooks: [Outlook], machine_count: Int, hours_left: Int) -> Bool {
+  opaque
+
+  outlooks.size == machine_count and every each in outlooks {
+    each.if_running.until <= hours_left and each.if_stopped.until <= hours_left
+  }
+}
+
+spec fn are_forced(
+  machines: [Machine],
+  prices: [List<Cost?>],
+  at: Int,
+  outlooks: [Outlook],
+) -> Bool {
+  opaque
+
+  every m, each in outlooks {
+    is_forced(machines, prices, m, at, true, each.if_running)
+      and is_forced(machines, prices, m, at, false, each.if_stopped)
+  }
 }
 
 spec fn is_at_most(cost: Cost?, weight: Int) -> Bool {
@@ -191,11 +216,40 @@ spec fn are_digits(digits: [Int]) -> Bool {
   digits.size == max_machines and every digit in digits { held_off <= digit <= free }
 }
 
-spec fn digits_for(lineup: Lineup, holds: Holds, ahead: Int) -> [Int] {
+spec fn Bounds.outage(self, at: Int, lineup: Lineup, holds: Holds, m: Int) -> Outage {
+  opaque
+
+  outlooks = @outlooks.get(at + (holds.get(m) else 0)) else return Outage {}
+  outlook = outlooks.get(m) else return Outage {}
+  if is_in(lineup, m) { outlook.if_running } else { outlook.if_stopped }
+}
+
+// How long it is until the holds and outages of the first `count` machines are over.
+spec fn Bounds.horizon(self, at: Int, lineup: Lineup, holds: Holds, count: Int) -> Int {
+  claim result >= 0 and every m in 0..min(count, max_machines) { holds[m] <= result }
+
+  if count <= 0 { return 0 }
+  m = count - 1
+  max(@horizon(at, lineup, holds, m), (holds.get(m) else 0) + @outage(at, lineup, holds, m).until)
+}
+
+spec fn Bounds.is_out(self, at: Int, lineup: Lineup, holds: Holds, ahead: Int, m: Int) -> Bool {
+  require 0 <= m < max_machines
+
+  outage = @outage(at, lineup, holds, m)
+  outage.from <= ahead - holds[m] < outage.until
+}
+
+spec fn Bounds.digits_for(self, at: Int, lineup: Lineup, holds: Holds, ahead: Int) -> [Int] {
   claim are_digits(result)
 
-  range_list(0, max_machines)
-    .map(m => if holds[m] <= ahead { free } else if is_in(lineup, m) { held_on } else { held_off })
+  range_list(0, max_machines).map(m => {
+    if ahead < holds[m] {
+      return if is_in(lineup, m) { held_on } else { held_off }
+    }
+
+    if @is_out(at, lineup, holds, ahead, m) { held_off } else { free }
+  })
 }
 
 spec fn as_number(digits: [Int], count: Int) -> Int {
@@ -355,7 +409,7 @@ spec fn Bounds.cheapest(self, at: Int, lineup: Lineup, holds: Holds, ahead: Int)
 
   if @machine_count > max_machines { return none }
   costs = @by_pattern.get(at + ahead) else return none
-  costs.get(as_number(digits_for(lineup, holds, ahead), @machine_count)) else none
+  costs.get(as_number(@digits_for(at, lineup, holds, ahead), @machine_count)) else none
 }
 
 spec fn Bounds.held_weight(self, at: Int, lineup: Lineup, holds: Holds, hours: Int) -> Int {
@@ -374,8 +428,9 @@ pub spec fn Bounds.is_held_bound(
 ) -> Bool {
   opaque
 
-  longest = holds.max() else 0
+  longest = @horizon(at, lineup, holds, @machine_count)
   @has_room_for(at, holds)
+    and at + longest <= @by_pattern.size
     and (bound is not none)
       == (every ahead in 0..longest { @cheapest(at, lineup, holds, ahead) is not none })
     and if bound is some(cost) {
@@ -389,12 +444,17 @@ pub spec fn Bounds.is_held_bound(
 pub spec fn Bounds.rest_weight(self, at: Int, lineup: Lineup, holds: Holds) -> Int {
   opaque
 
-  longest = holds.max() else 0
+  longest = @horizon(at, lineup, holds, @machine_count)
   max(
-    @unheld[at][lineup].weight(),
-    @unheld[at + longest][(1 << @machine_count) - 1].weight()
+    @unheld_weight(at, lineup),
+    @unheld_weight(at + longest, (1 << min(@machine_count, max_machines)) - 1)
       + @held_weight(at, lineup, holds, longest),
   )
+}
+
+spec fn Bounds.unheld_weight(self, at: Int, lineup: Lineup) -> Int {
+  costs = @unheld.get(at) else return 0
+  if costs.get(lineup) is some(cost) { cost.weight() } else { 0 }
 }
 
 // The bound without holds isn't too high, and nor is that of any larger lineup.
@@ -443,16 +503,58 @@ proof fn cheapest_fits(
   require bounds.is_sound(machines, prices), 0 <= at + ahead < prices.size
   claim is_cheapest_fit(
     prices[at + ahead],
-    digits_for(lineup, holds, ahead),
+    bounds.digits_for(at, lineup, holds, ahead),
     machines.size,
     bounds.cheapest(at, lineup, holds, ahead),
   )
 }
 
-proof fn fitting_is_keeping(other: Lineup, lineup: Lineup, holds: Holds, ahead: Int, count: Int) {
+proof fn fitting_is_keeping(
+  bounds: Bounds,
+  other: Lineup,
+  at: Int,
+  lineup: Lineup,
+  holds: Holds,
+  ahead: Int,
+  count: Int,
+) {
   require count <= max_machines
-  claim fits(other, digits_for(lineup, holds, ahead), count) == every m in 0..count {
-    if holds[m] > ahead { is_in(other, m) == is_in(lineup, m) }
+  claim fits(other, bounds.digits_for(at, lineup, holds, ahead), count) == every m in 0..count {
+    if holds[m] > ahead {
+      is_in(other, m) == is_in(lineup, m)
+    } else {
+      not (is_in(other, m) and bounds.is_out(at, lineup, holds, ahead, m))
+    }
+  }
+}
+
+proof fn outages_are_kept(
+  bounds: Bounds,
+  machines: [Machine],
+  prices: [List<Cost?>],
+  schedule: [Lineup],
+  at: Size,
+  lineup: Lineup,
+  holds: Holds,
+) {
+  require bounds.is_sound(machines, prices), bounds.has_room_for(at, holds)
+  require at <= schedule.size == prices.size, schedules.is_lawful(machines, prices, schedule)
+  require lineup == lineup_before(machines, schedule, at)
+  require keeps_holds(schedule, at, lineup, holds, machines.size)
+  claim every m in 0..machines.size {
+    keeps_outage(schedule, m, at + holds[m], bounds.outage(at, lineup, holds, m))
+  } by {
+    lineups.members_of(machines.map(machine => machine.is_running))
+    prove schedules.ran_before(machines[m], m, schedule, at + holds[m]) == is_in(lineup, m)
+    prove are_forced(machines, prices, at + holds[m], bounds.outlooks[at + holds[m]])
+    prove is_forced(
+      machines,
+      prices,
+      m,
+      at + holds[m],
+      is_in(lineup, m),
+      bounds.outage(at, lineup, holds, m),
+    )
   }
 }
 
@@ -468,8 +570,9 @@ proof fn held_hours_are_low_enough(
 ) {
   require bounds.is_sound(machines, prices),
     schedule.size == prices.size,
-    is_all_priced(prices, schedule)
+    schedules.is_lawful(machines, prices, schedule)
   require at + hours <= prices.size, keeps_holds(schedule, at, lineup, holds, machines.size)
+  require bounds.has_room_for(at, holds), lineup == lineup_before(machines, schedule, at)
   claim every ahead in 0..hours { bounds.cheapest(at, lineup, holds, ahead) is not none }
   claim bounds.held_weight(at, lineup, holds, hours)
     <= weight_before(machines, prices, schedule, at + hours)
@@ -479,7 +582,8 @@ proof fn held_hours_are_low_enough(
     ahead = hours - 1
     held_hours_are_low_enough(bounds, machines, prices, schedule, at, lineup, holds, ahead)
     cheapest_fits(bounds, machines, prices, at, lineup, holds, ahead)
-    fitting_is_keeping(schedule[at + ahead], lineup, holds, ahead, machines.size)
+    outages_are_kept(bounds, machines, prices, schedule, at, lineup, holds)
+    fitting_is_keeping(bounds, schedule[at + ahead], at, lineup, holds, ahead, machines.size)
   }
 }
 
@@ -498,15 +602,15 @@ pub proof fn held_is_low_enough(
     bounds.is_sound(machines, prices),
     bounds.is_held_bound(at, lineup, holds, bound)
   require schedule.size == prices.size,
-    is_all_priced(prices, schedule),
+    schedules.is_lawful(machines, prices, schedule),
     keeps_holds(schedule, at, lineup, holds, machines.size)
-  claim at <= prices.size
-    and bound is some(cost)
+  require at <= prices.size, lineup == lineup_before(machines, schedule, at)
+  claim bound is some(cost)
     and cost.weight()
       <= weight_before(machines, prices, schedule, prices.size)
         - weight_before(machines, prices, schedule, at)
 
-  longest = holds.max() else 0
+  longest = bounds.horizon(at, lineup, holds, machines.size)
   held_hours_are_low_enough(bounds, machines, prices, schedule, at, lineup, holds, longest)
   unheld_is_low_enough(bounds, machines, prices, schedule, at + longest, (1 << machines.size) - 1)
 }
@@ -527,15 +631,17 @@ proof fn held_on_is_enough(
   spec fewest = lineup_of(still_held_on(lineup, holds, ahead, machines.size))
   claim (bounds.cheapest(at, lineup, holds, ahead) is not none)
     == is_priced(prices, at + ahead, fewest)
-  claim if every hours in holds { hours <= ahead } { is_priced(prices, at + ahead, fewest) }
+  claim if every m in 0..machines.size { holds[m] <= ahead } {
+    is_priced(prices, at + ahead, fewest)
+  }
 
   count = machines.size
   hour = prices[at + ahead]
   cheapest_fits(bounds, machines, prices, at, lineup, holds, ahead)
   lineups.members_of(still_held_on(lineup, holds, ahead, count))
-  fitting_is_keeping(fewest, lineup, holds, ahead, count)
+  fitting_is_keeping(bounds, fewest, at, lineup, holds, ahead, count)
   prove every other, price in hour {
-    if price is not none and fits(other, digits_for(lineup, holds, ahead), count) {
+    if price is not none and fits(other, bounds.digits_for(at, lineup, holds, ahead), count) {
       hour[fewest] is not none
     }
   } by {
@@ -558,7 +664,7 @@ pub proof fn held_finds_dead_ends(
     bounds.is_held_bound(at, lineup, holds, bound)
   claim (bound is not none) == can_finish(prices, at, lineup, holds, machines.size)
 
-  longest = holds.max() else 0
+  longest = bounds.horizon(at, lineup, holds, machines.size)
   prove every hour in at..prices.size {
     is_priced(prices, hour, lineup_of(still_held_on(lineup, holds, hour - at, machines.size)))
       == (hour - at >= longest or bounds.cheapest(at, lineup, holds, hour - at) is not none)

@@ -1,0 +1,47 @@
+// An hour in which a machine can't run takes it out of other hours too. One that's running has to
+// rest once it has stopped, and one that's stopped needs time for a whole run before that hour.
+
+part proofs/outages
+
+import ./cost { Cost }
+import ./lineups { Lineup, is_in, is_part_of, only }
+import ./machine { Machine }
+import ./rules { has_time_to_run }
+import ./schedules {
+  are_searchable, has_lawful_switches, hours_held, is_lawful, is_priced, ran_before,
+}
+import ./units { Hours }
+
+// The hours from `from` up to, but not including, `until`, counted from some given hour.
+pub data Outage { from: Hours = 0, until: Hours = 0 }
+
+// Returns hours in which machine m is sure to be stopped, given whether it's running as hour number
+// `at` begins. They're counted from that hour.
+pub fn find_outage(
+  machines: [Machine],
+  prices: [List<Cost?>],
+  m: Size,
+  at: Size,
+  is_running: Bool,
+) -> Outage {
+  proved require are_searchable(machines, prices), m < machines.size, at <= prices.size
+  claim never panics
+  claim at + result.until <= prices.size
+  claim is_forced(machines, prices, m, at, is_running, result)
+
+  machine = machines[m]
+  minimum = if is_running { machine.min_rest_hours } else { machine.min_run_hours }
+  reach = min(minimum, prices.size - at)
+  blocked = prices[at..at + reach].find_where(hour => hour[only(m)] is none)
+  outage = if blocked is some(ahead) {
+    if is_running { Outage { from: ahead, until: reach } } else { Outage { until: ahead } }
+  } else if not is_running
+      and (every hour in at..at + reach { not machine.has_time_to_run(hour) }) {
+    Outage { until: reach }  // Its maintenance comes just after the plan's end.
+  } else {
+    Outage {}
+  }
+
+  proof cause_forces_outage(machines, prices, m, at, is_running, outage)
+  outage
+}
