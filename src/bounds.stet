@@ -199,8 +199,6 @@ fn Bounds.hours_constrained(self, at: Size, lineup: Lineup, holds: Holds) -> Siz
 
   var longest = 0
   for m in 0..@machine_count {
-    invariant longest == @horizon(at, lineup, holds, m) and at + longest <= @by_pattern.size
-
     longest = max(longest, holds[m] + @outage_after_hold(at, lineup, holds, m).until)
   }
 
@@ -217,6 +215,7 @@ fn Bounds.pattern_for(self, at: Size, lineup: Lineup, holds: Holds, ahead: Size)
 
   var pattern = 0, place = 1
   for m in 0..@machine_count {
+    // The pattern spells the digits of the machines so far.
     invariant pattern == as_number(@digits_for(at, lineup, holds, ahead), m)
     invariant 0 <= pattern < place and place == pattern_count(m)
 

@@ -66,10 +66,6 @@ fn find_unfinished_run(machines: [Machine], at: Size, hour: Hour) -> UnfinishedR
     }
 
     invariant every loads: List<Kilowatts> {
-      if rules.can_carry(machines, hour, running, loads) { loads[..m].sum() >= min_kw }
-    }
-
-    invariant every loads: List<Kilowatts> {
       if rules.can_carry(machines, hour, rules.must_run_with_data(machines, at, hour), loads) {
         loads[..m].sum() >= min_kw
       }

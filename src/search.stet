@@ -108,7 +108,6 @@ fn Search.run(self, width: Int, to_beat: Cost?) -> Pass {
   }
 
   var partials: List<Partial> = [@beginning()], layers = List<List<Link>>(), cuts = List<Cost>()
-  proof beginning_covers_all(self, partials, cuts, to_beat)
   for at in 0..@prices.size {
     invariant layers.size == at and @are_open(partials, at) and @are_traced(partials, layers)
     invariant to_beat is not none or partials.size > 0

@@ -62,7 +62,6 @@ proof fn running_is_priced_alone(
   require are_searchable(machines, prices), is_priced(prices, at, lineup), 0 <= m < machines.size
   claim if is_in(lineup, m) { is_priced(prices, at, 1 << m) }
 
-  lineups.one_member(m)
   prove if is_in(lineup, m) { is_part_of(1 << m, lineup, machines.size) }
 }
 
@@ -114,7 +113,7 @@ proof fn is_stopped_in_outage(
   } else if every each in at..until { not has_time_to_run(machines[m], each) } {
     stays_stopped(machines, schedule, m, at, hour + 1)
   } else if is_in(schedule[hour], m) {
-    running_is_priced_alone(machines, prices, m, until, schedule[until])
+    // A start since hour `at` would hold it on into the hour in which it can't run.
     switch_is_held(machines[m], m, schedule, at, hour + 1)
     schedules.hold_is_kept(machines, schedule, m, hour + 1, until + 1)
   }

@@ -121,13 +121,6 @@ proof fn one_more_match(kept: [Partial], partial: Partial) {
   }
 }
 
-proof fn beginning_covers_all(search: Search, partials: [Partial], cuts: [Cost], to_beat: Cost?) {
-  require partials.size == 1, search.ends(partials[0], [])
-  claim search.loses_no_rival(partials, 0, cuts, to_beat)
-
-  prove every rival: List<Lineup> { search.covers(partials[0], rival, 0) }
-}
-
 // A partial plan that covers a rival can take the rival's next lineup, and still cover it.
 proof fn keeps_up_with(search: Search, partial: Partial, at: Int, rival: [Lineup]) {
   require search.is_valid(),

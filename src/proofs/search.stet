@@ -151,7 +151,6 @@ proof fn next_ends_longer(search: Search, partial: Partial, schedule: [Lineup], 
   longer = schedule + [next.lineup]
   prove is_lawful(machines, prices, schedule) and at < prices.size and longer[at] == next.lineup
   schedules.members_before(machines, prices, schedule, at)
-  schedules.past_is_fixed(machines, prices, schedule, next.lineup, at)
   prove every done in 0..at { has_lawful_switches(machines, longer, done) } by {
     schedules.past_is_fixed(machines, prices, schedule, next.lineup, done)
   }

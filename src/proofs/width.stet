@@ -93,11 +93,8 @@ proof fn same_number_is_alike(
   require state_number(search.machines, a) == state_number(search.machines, b)
   claim are_alike(a, b)
 
-  prove search.is_next(partials[a.parent], a, at) and search.is_next(partials[b.parent], b, at)
-
   number_gives_state(search.machines, a, b)
   lineups.same_members(a.lineup, b.lineup, search.machines.size)
-  prove a.holds == b.holds
 }
 
 proof fn only_narrow_overflows(
