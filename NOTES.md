@@ -1,7 +1,10 @@
 # Notes
 
 ## Open questions about the spec
-None.
+- **Should the search go past its width when a plan with less shortfall may exist?** Today it stops and leaves `is_optimal` false, so rule 6 can be missed. At the default width, that happened on at least 10 of 144 drawn days whose demand jumps at random, and was found on none of 1,044 smooth days. Going on would keep rule 6 for every plan, but with no limit on time: 21 of those days were still unsettled after 15 s.
+  - For example, machine m of eight has the points (600, 108000 + 3000m) and (2000, 300000 + 10000m), minimum times of 6 hours and a start cost of 20 kWh, and is rested. Hour h of 24 needs 1000 + 100 × (43h² mod 140) kW. The default width leaves 20,300 kWh short, and a width of 32768 leaves 16,300.
+- **Should protection break ties?** Today it doesn't, so the order of the machines can lose an hour's protection for no saving. If one of two running twins has to stop, and one is too near its maintenance to restart, stopping the other would keep a spare. The alternative is to prefer the most protected hours among plans that cost the same.
+- **Should an hour with no cooling count for more than its kWh?** Today only the total counts, so a plan will give up all of one hour's cooling to deliver 1 kWh more in another. The alternative is to make the worst hour as mild as possible first.
 
 ## Rules that must always hold
 1. **Every kilowatt is accounted for.** In each hour, the machines' loads plus the declared shortfall equal the demand, in whole kilowatts, and none of them is negative.
@@ -17,7 +20,7 @@ None.
 - Available capacity is what's running or could start in that hour, whatever its lowest load. The time that a start takes isn't modeled.
 - Protection is reported, and no power is spent on it. Stopping a machine can leave the hours of its rest unprotected.
 - Demand below every table is shortfall. Nor is a machine started if its minimum run has an hour whose demand is below its table. A machine that can idle should have a point at 0 kW.
-- A running machine that can't finish its minimum run fails the call, which names the machine and the hour. Maintenance, the weather or a low demand may be in the way.
+- A running machine that can't finish its minimum run fails the call, which names the machine and the hour. Maintenance, the weather or a low demand may be in the way. Only the plan's own hours are checked for that.
 - A handful is at most eight machines.
 - Power is rounded up to a whole watt at each step of reading a table. At a row's own temperature there's one step, between two of its points. Between two rows there are three:
   1. At each load that either row lists, each row's own power is read between its points.

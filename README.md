@@ -54,7 +54,7 @@ int main(void) {
 - **`is_optimal`** says that the search ruled out every better plan. If it's false, the plan still keeps rules 1 to 5, 7 and 8 of NOTES.md, but a larger `search_width` may find less energy or even less shortfall.
 - **To plan on from any hour,** give each machine the running state and `hours_in_state` from its last assignment, and number its maintenance from the new hour 0.
 
-A day for eight machines of 1 to 3 MW takes about 0.3 s and 15 MB. Time grows with the hours and with the kilowatts, to about 30 s and 250 MB for a day at a gigawatt.
+A day for eight machines of 1 to 3 MW takes about 0.3 s and 15 MB. Time grows with the hours, the kilowatts and the points in a row. It's about 4 s for a day with 100 points in each row, 30 to 50 s and 250 MB for a day at a gigawatt, and a minute and 1.5 GB for a year. Long minimum times with an erratic demand can take a few seconds for a day.
 
 ## What's proved, checked and tested
 The claims are on `plan` in chiller.stet, and hold for requests of any size. They're written in the terms of src/rules.stet and src/table_rules.stet, which call none of the planner's code.
@@ -79,8 +79,8 @@ The claims are on `plan` in chiller.stet, and hold for requests of any size. The
 
 **Where the proofs stop:**
 - They don't limit time or memory, and a very wide search can need too much of either.
-- A total that doesn't fit in 64 bits stops the call. That would take over 500 million hours.
-- They don't say that a narrower search than that ends up optimal, or how good its choice of lineups is when it doesn't.
+- A total that doesn't fit in 64 bits stops the call. That would take over 500 million hours, a figure that's worked out by hand and not proved.
+- They don't say that a narrower search than that ends up optimal, or how good its choice of lineups is when it doesn't. Such a plan can have a shortfall that a wider search would avoid, as NOTES.md shows.
 
 **Checked on every call:** the ranges of the numbers that C passes in. The search's lineups are also checked again as each hour is itemized, though it's proved that they pass.
 

@@ -11,8 +11,8 @@ import ./src/rules
 import ./src/schedules
 import ./src/search { SearchWidth, choose_lineups }
 
-// A search width that suits most plants. A larger one takes more time and memory, but only where a
-// smaller one would have left `is_optimal` false.
+// A search width that suits most plants. A larger one takes more time and memory, but only where
+// this one would have left `is_optimal` false.
 export const default_search_width = 4096
 
 pub data Plan {
@@ -24,7 +24,7 @@ pub data Plan {
   shortfall_kwh: Int,
   protected_hours: Int,
   // Whether the search ruled out every better plan. If not, this is the best that it found within
-  // its width, and still keeps every rule.
+  // its width. It's still safe for the machines, but a wider search may find less shortfall.
   is_optimal: Bool,
 }
 
