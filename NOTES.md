@@ -5,6 +5,7 @@
   - For example, machine m of eight has the points (600, 108000 + 3000m) and (2000, 300000 + 10000m), minimum times of 6 hours and a start cost of 20 kWh, and is rested. Hour h of 24 needs 1000 + 100 × (43h² mod 140) kW. The default width leaves 20,300 kWh short, and a width of 32768 leaves 16,300.
 - **Should protection break ties?** Today it doesn't, so the order of the machines can lose an hour's protection for no saving. If one of two running twins has to stop, and one is too near its maintenance to restart, stopping the other would keep a spare. The alternative is to prefer the most protected hours among plans that cost the same.
 - **Should an hour with no cooling count for more than its kWh?** Today only the total counts, so a plan will give up all of one hour's cooling to deliver 1 kWh more in another. The alternative is to make the worst hour as mild as possible first.
+- **Should a plan guard the hours after its end?** Today it may stop a machine in its last hour to save 10 kWh, and that machine's rest can leave the next plan 3,500 kWh short. The caller avoids that by passing extra hours. The alternative is to make no voluntary stop whose rest would outlast the plan.
 
 ## Rules that must always hold
 1. **Every kilowatt is accounted for.** In each hour, the machines' loads plus the declared shortfall equal the demand, in whole kilowatts, and none of them is negative.
