@@ -26,6 +26,10 @@ pub data Plan {
   // Whether the search ruled out every better plan. If not, this is the best that it found within
   // its width. It's still safe for the machines, but a wider search may find less shortfall.
   is_optimal: Bool,
+  exposure_kwh: Int,
+  plant_gap_kwh: Int,
+  // How many hours have any exposure.
+  exposed_hours: Int,
 }
 
 // Looks for the plan that has the least shortfall, and then the least energy plus start costs.
@@ -79,6 +83,12 @@ export fn plan(
       and result.protected_hours == result.hours.count(hour => hour.is_protected)
   }
 
+  claim if succeeds {
+    result.exposure_kwh == result.hours.sum(hour => hour.exposure_kw)
+      and result.plant_gap_kwh == result.hours.sum(hour => hour.plant_gap_kw)
+      and result.exposed_hours == result.hours.count(hour => hour.exposure_kw > 0)
+  }
+
   proof plans.problems_allow_no_plan(machines, hours)
   if find_problem(machines, hours) is some(problem) { fail problem }
 
@@ -102,6 +112,9 @@ export fn plan(
     shortfall_kwh: total(planned.map(hour => hour.shortfall_kw)),
     protected_hours: planned.count(hour => hour.is_protected),
     is_optimal: choice.is_optimal,
+    exposure_kwh: total(planned.map(hour => hour.exposure_kw)),
+    plant_gap_kwh: total(planned.map(hour => hour.plant_gap_kw)),
+    exposed_hours: planned.count(hour => hour.exposure_kw > 0),
     hours: planned,
   }
 }

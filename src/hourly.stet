@@ -1,4 +1,4 @@
-// Turns one hour's lineup into its part of the plan: loads, power and reserve.
+// Turns one hour's lineup into its part of the plan: loads, power, reserves and exposure.
 
 part proofs/hourly
 
@@ -6,14 +6,15 @@ import ./efficiency { Curve, curve_at }
 import ./evening { evening_costs_power }
 import ./lineups { max_machines }
 import ./machine { Machine, State }
+import ./protection { Protection, plant_gap, reserve_of }
 import ./rules
 import ./sharing { share }
 import ./splits { total_capacity_kw }
 import ./table_rules
 import ./units { HoursInState, Kilowatts, Temperature, WattHours, Watts }
 
-// One hour of the forecast.
-pub data Hour { demand_kw: Kilowatts, outdoor: Temperature }
+// One hour of the forecast, and the protection that it asks for.
+pub data Hour { demand_kw: Kilowatts, outdoor: Temperature, protection: Protection = :not_asked }
 
 // What a machine does in an hour. One that's stopped has the first status that applies.
 pub type Status =
@@ -55,8 +56,16 @@ pub data HourPlan {
   available_kw: Int,
   // What's available beyond the demand once the largest machine is lost. It may be negative.
   reserve_kw: Int,
-  // Whether the demand is met, and the reserve isn't negative.
+  // Whether the demand is met, and the reserve isn't negative, whatever the hour asked for.
   is_protected: Bool,
+  // The reserve of the running machines alone. It may be negative.
+  running_reserve_kw: Int,
+  // How far the reserve that the hour asked for is below zero, or its shortfall if that's larger.
+  // It's 0 if the hour asked for nothing.
+  exposure_kw: Kilowatts,
+  // How far the reserve would be below zero even with every machine that's neither in maintenance
+  // nor outside its table. No lineup can help with that. It's 0 if the hour asked for nothing.
+  plant_gap_kw: Kilowatts,
 }
 
 pub fn Assignment.state(self) -> State {
@@ -116,7 +125,7 @@ pub fn plan_hour(
 
   proof even_by_the_tables(machines, hour, curves, loads, assignments)
   proof best_by_the_tables(machines, hour, lineup, curves, loads, assignments)
-  planned = add_up(assignments, hour)
+  planned = add_up(assignments, hour, plant_gap(machines, at, hour))
   planned
 }
 
@@ -206,32 +215,39 @@ fn readiness(machine: Machine, hours_rested: Int, at: Size, hour: Hour) -> (Stat
   (:standby, curve.capacity_kw())
 }
 
-fn add_up(take assignments: List<Assignment>, hour: Hour) -> HourPlan {
+fn add_up(take assignments: List<Assignment>, hour: Hour, plant_gap_kw: Kilowatts) -> HourPlan {
   proved require assignments.size <= max_machines,
     assignments.sum(each => each.load_kw) <= hour.demand_kw
   claim never panics
-  claim result.assignments == old assignments
+  claim result.assignments == old assignments and result.plant_gap_kw == plant_gap_kw
   claim rules.is_balanced(hour, result) and rules.is_itemized(result)
   claim rules.has_true_reserve(hour, result)
   claim result.is_protected == (result.shortfall_kw == 0 and rules.survives_any_loss(hour, result))
+  claim rules.has_true_running_reserve(hour, result) and rules.has_true_exposure(hour, result)
 
   cooling_kw = assignments.sum(each => each.load_kw)
-  available_kw = assignments.sum(each => each.available_kw)
-  largest_kw = assignments.map(each => each.available_kw).max() else 0
-  reserve_kw = available_kw - largest_kw - hour.demand_kw
+  shortfall_kw = hour.demand_kw - cooling_kw
+  available = assignments.map(each => each.available_kw)
+  running: List<Kilowatts> =
+    assignments.map(each => if each.status is :running { each.available_kw } else { 0 })
+  reserve_kw = reserve_of(available, hour.demand_kw)
+  running_reserve_kw = reserve_of(running, hour.demand_kw)
 
   HourPlan {
     cooling_kw,
-    shortfall_kw: hour.demand_kw - cooling_kw,
+    shortfall_kw,
     power_w: assignments.sum(each => each.power_w),
-    running_kw: assignments.sum(each => if each.status is :running {
-      each.available_kw
-    } else {
-      0
-    }),
-    available_kw,
+    running_kw: running.sum(),
+    available_kw: available.sum(),
     reserve_kw,
-    is_protected: cooling_kw == hour.demand_kw and reserve_kw >= 0,
+    is_protected: shortfall_kw == 0 and reserve_kw >= 0,
+    running_reserve_kw,
+    exposure_kw: match hour.protection {
+      :not_asked => 0
+      :standby => max(-reserve_kw, shortfall_kw)
+      :running => max(-running_reserve_kw, shortfall_kw)
+    },
+    plant_gap_kw,
     assignments,
   }
 }

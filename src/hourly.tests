@@ -4,9 +4,14 @@ import ./samples { machine_with, period, points }
 const large = machine_with([(200, 30_000), (1000, 150_000)])
 const small = machine_with([(100, 20_000), (600, 120_000)])
 
-fn first_hour(machines: [Machine], lineup: [Bool], demand_kw: Kilowatts) -> HourPlan {
+fn first_hour(
+  machines: [Machine],
+  lineup: [Bool],
+  demand_kw: Kilowatts,
+  protection: Protection = :not_asked,
+) -> HourPlan {
   before = machines.map(machine => machine.first_state())
-  plan_hour(machines, before, lineup, 0, Hour { demand_kw, outdoor: 200 })
+  plan_hour(machines, before, lineup, 0, Hour { demand_kw, outdoor: 200, protection })
 }
 
 test "an hour is itemized by machine" {
@@ -60,4 +65,31 @@ test "a spare counts for its capacity in the hour's weather" {
   hot = Row { outdoor: 400, points: points([(200, 40_000), (700, 160_000)]) }
   derated = Machine { ..large, rows: [large.rows[0], hot] }
   expect first_hour([large, derated], [true, false], 800).reserve_kw == -100
+}
+
+test "exposure is how far the reserve that was asked for is below zero" {
+  (protection, exposure_kw) =
+    each((Protection.not_asked, 0), (Protection.standby, 100), (Protection.running, 700))
+  planned = first_hour([large, small, small], [true, true, false], 1300, protection)
+  expect (planned.reserve_kw, planned.running_reserve_kw) == (-100, -700)
+  expect planned.exposure_kw == exposure_kw
+}
+
+test "a shortfall is exposure, whatever is on standby" {
+  expect first_hour([large, large], [false, false], 50, :standby).exposure_kw == 50
+  expect first_hour([large, large], [false, false], 50).exposure_kw == 0
+}
+
+test "the plant gap counts every machine that's neither in maintenance nor outside its table" {
+  for (other, plant_gap_kw) in [
+    (Machine { ..large, maintenance: [period(0, 1)] }, 200),
+    (Machine { ..large, rows: large.rows[..1] }, 200),
+    (Machine { ..large, min_rest_hours: 3, hours_in_state: 2 }, 0),
+    (Machine { ..large, min_run_hours: 3, maintenance: [period(2, 4)] }, 0),
+  ] {
+    (machines, lineup) = ([large, small, other], [true, false, false])
+    expect first_hour(machines, lineup, 800, :standby).plant_gap_kw == plant_gap_kw
+    expect first_hour(machines, lineup, 800, :running).plant_gap_kw == plant_gap_kw
+    expect first_hour(machines, lineup, 800).plant_gap_kw == 0
+  }
 }

@@ -121,6 +121,81 @@ pub spec fn survives_any_loss(hour: Hour, planned: HourPlan) -> Bool {
   }
 }
 
+// The machines' capacity, less the largest of them, less the demand.
+pub spec fn reserve_kw(capacities: [Kilowatts], demand_kw: Int) -> Int {
+  opaque
+
+  capacities.sum() - (capacities.max() else 0) - demand_kw
+}
+
+pub spec fn available_capacities(planned: HourPlan) -> [Kilowatts] {
+  planned.assignments.map(each => each.available_kw)
+}
+
+pub spec fn running_capacities(planned: HourPlan) -> [Kilowatts] {
+  planned.assignments.map(each => if each.status is :running { each.available_kw } else { 0 })
+}
+
+pub spec fn has_true_running_reserve(hour: Hour, planned: HourPlan) -> Bool {
+  planned.running_reserve_kw == reserve_kw(running_capacities(planned), hour.demand_kw)
+}
+
+// The capacities that count in an hour that asks for protection.
+pub spec fn counted_capacities(hour: Hour, planned: HourPlan) -> [Kilowatts] {
+  if hour.protection is :running {
+    running_capacities(planned)
+  } else {
+    available_capacities(planned)
+  }
+}
+
+pub spec fn has_true_exposure(hour: Hour, planned: HourPlan) -> Bool {
+  opaque
+
+  if hour.protection is :not_asked { return planned.exposure_kw == 0 }
+  planned.exposure_kw
+    == max(-reserve_kw(counted_capacities(hour, planned), hour.demand_kw), planned.shortfall_kw)
+}
+
+// Whether the demand is met, and the machines that count would cover it without any one of them.
+pub spec fn has_its_protection(hour: Hour, planned: HourPlan) -> Bool {
+  opaque
+
+  counted = counted_capacities(hour, planned)
+  planned.shortfall_kw == 0
+    and every lost_kw in counted { counted.sum() - lost_kw >= hour.demand_kw }
+}
+
+pub spec fn is_plant_capacity(machine: Machine, at: Int, hour: Hour, capacity_kw: Int) -> Bool {
+  opaque
+
+  if is_in_maintenance(machine, at) or not covers_weather(machine.rows, hour.outdoor) {
+    capacity_kw == 0
+  } else {
+    is_capacity(machine.rows, hour.outdoor, capacity_kw)
+  }
+}
+
+pub spec fn are_plant_capacities(
+  machines: [Machine],
+  at: Int,
+  hour: Hour,
+  capacities: [Kilowatts],
+) -> Bool {
+  capacities.size == machines.size
+    and every m, machine in machines { is_plant_capacity(machine, at, hour, capacities[m]) }
+}
+
+pub spec fn is_plant_gap(machines: [Machine], at: Int, hour: Hour, gap_kw: Int) -> Bool {
+  opaque
+
+  if hour.protection is :not_asked { return gap_kw == 0 }
+  any capacities: List<Kilowatts> {
+    are_plant_capacities(machines, at, hour, capacities)
+      and gap_kw == max(-reserve_kw(capacities, hour.demand_kw), 0)
+  }
+}
+
 pub spec fn is_lawful_assignment(
   machine: Machine,
   at: Int,
@@ -147,6 +222,9 @@ pub spec fn is_lawful_hour(machines: [Machine], at: Int, hour: Hour, planned: Ho
     and is_itemized(planned)
     and has_true_reserve(hour, planned)
     and planned.is_protected == (planned.shortfall_kw == 0 and survives_any_loss(hour, planned))
+    and has_true_running_reserve(hour, planned)
+    and has_true_exposure(hour, planned)
+    and is_plant_gap(machines, at, hour, planned.plant_gap_kw)
 }
 
 // Any move of load that narrows the gap between two running machines, inside their tables, would

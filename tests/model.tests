@@ -352,7 +352,7 @@ test "power is rounded as the notes say, at any load and temperature" (seed: u64
   hours = List.filled_by(30, _ => Hour { demand_kw: rng.below(600), outdoor: rng.below(400) - 125 })
 
   for at, actual in plan([machine], hours).hours {
-    Hour { demand_kw, outdoor } = hours[at]
+    Hour { demand_kw, outdoor, protection: _ } = hours[at]
     if demand_kw > 0 and power(machine, outdoor, demand_kw) is some(power_w) {
       expect (actual.cooling_kw, actual.power_w) == (demand_kw, power_w)
     }

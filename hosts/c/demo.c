@@ -32,12 +32,14 @@ static const chiller_Machine machines[] = {
    .is_running = false, .hours_in_state = 6},
 };
 
-// The heat load in kW, and the outdoor temperature.
+// The heat load in kW, and the outdoor temperature. The level of protection is left at zero.
+#define HOUR(kw, tenths) {.demand_kw = (kw), .outdoor = (tenths)}
+
 static const chiller_Hour hours[] = {
-  {1500, 190}, {1400, 182}, {1350, 175}, {1300, 170}, {1300, 168}, {1400, 172},
-  {1600, 188}, {1900, 210}, {2300, 235}, {2650, 258}, {2900, 280}, {3100, 299},
-  {3500, 315}, {3550, 328}, {3600, 335}, {3500, 331}, {3300, 320}, {3000, 301},
-  {2650, 278}, {2300, 255}, {2050, 236}, {1850, 220}, {1700, 208}, {1600, 198},
+  HOUR(1500, 190), HOUR(1400, 182), HOUR(1350, 175), HOUR(1300, 170), HOUR(1300, 168), HOUR(1400, 172),
+  HOUR(1600, 188), HOUR(1900, 210), HOUR(2300, 235), HOUR(2650, 258), HOUR(2900, 280), HOUR(3100, 299),
+  HOUR(3500, 315), HOUR(3550, 328), HOUR(3600, 335), HOUR(3500, 331), HOUR(3300, 320), HOUR(3000, 301),
+  HOUR(2650, 278), HOUR(2300, 255), HOUR(2050, 236), HOUR(1850, 220), HOUR(1700, 208), HOUR(1600, 198),
 };
 
 static const char *const status_names[] = {

@@ -26,7 +26,8 @@ static const chiller_Machine plant[] = {
   {.rows = LIST(large_rows), .is_running = true, .hours_in_state = 5},
   {.rows = LIST(small_rows), .start_cost_wh = 500},
 };
-static const chiller_Hour day[] = {{900, 200}, {300, 200}, {1500, 200}};
+static const chiller_Hour day[] = {
+  {.demand_kw = 900, .outdoor = 200}, {.demand_kw = 300, .outdoor = 200}, {.demand_kw = 1500, .outdoor = 200}};
 
 static void test_figures_arrive(void) {
   chiller_PlanOrProblem result = chiller_plan(MACHINES(plant), HOURS(day), chiller_default_search_width);
@@ -85,8 +86,8 @@ static chiller_TryStatus status_of(chiller_Machine machine, chiller_Hour hour, i
 }
 
 static void test_stopped_calls_return_a_status(void) {
-  EXPECT(status_of(plant[0], (chiller_Hour){-1, 200}, 1, 0) == chiller_PANICKED);
-  EXPECT(status_of(plant[0], (chiller_Hour){500, -9999}, 1, 0) == chiller_PANICKED);
+  EXPECT(status_of(plant[0], (chiller_Hour){.demand_kw = -1, .outdoor = 200}, 1, 0) == chiller_PANICKED);
+  EXPECT(status_of(plant[0], (chiller_Hour){.demand_kw = 500, .outdoor = -9999}, 1, 0) == chiller_PANICKED);
   EXPECT(status_of(plant[0], day[0], 0, 0) == chiller_PANICKED);
 
   chiller_Point negative[] = {{100, -1}};
@@ -95,6 +96,14 @@ static void test_stopped_calls_return_a_status(void) {
 
   EXPECT(status_of(plant[0], day[0], 1, 1000) == chiller_OUT_OF_MEMORY);
   EXPECT(status_of(plant[0], day[0], 1, 0) == chiller_RETURNED);
+}
+
+static void test_any_other_level_stops_the_call(void) {
+  EXPECT(chiller_Protection_not_asked == 0);
+  for (int level = 0; level <= UINT8_MAX; level++) {
+    chiller_Hour hour = {.demand_kw = 500, .outdoor = 200, .protection = level};
+    EXPECT(status_of(plant[0], hour, 1, 0) == (level < 3 ? chiller_RETURNED : chiller_PANICKED));
+  }
 }
 
 static void *plan_repeatedly(void *unused) {
@@ -119,7 +128,9 @@ static void test_full_plant_for_two_days(void) {
   }
 
   chiller_Hour hours[48];
-  for (size_t at = 0; at < COUNT(hours); at++) hours[at] = (chiller_Hour){5000 + at * at * 7919 % 19000, 200};
+  for (size_t at = 0; at < COUNT(hours); at++) {
+    hours[at] = (chiller_Hour){.demand_kw = 5000 + at * at * 7919 % 19000, .outdoor = 200};
+  }
 
   // Running all eight throughout would meet every hour's demand, so no width may leave a shortfall.
   int64_t widths[] = {1, chiller_default_search_width};
@@ -141,7 +152,8 @@ static void test_largest_numbers(void) {
       .maintenance = LIST(long_ago_and_never), .hours_in_state = 1000000};
   }
 
-  chiller_Hour hours[] = {{1000000, 999}, {1000000, -1000}, {1000000, 1000}};
+  chiller_Hour hours[] = {{.demand_kw = 1000000, .outdoor = 999}, {.demand_kw = 1000000, .outdoor = -1000},
+                          {.demand_kw = 1000000, .outdoor = 1000}};
   chiller_PlanOrProblem result = chiller_plan(MACHINES(machines), HOURS(hours), INT64_MAX);
   EXPECT(result.kind == chiller_PlanOrProblem_ok && result.ok.is_optimal && result.ok.protected_hours == 3);
   EXPECT(result.ok.energy_wh == 0 && result.ok.start_cost_wh == 2000000000);
@@ -153,6 +165,7 @@ int main(void) {
   test_problem_names_its_machine_and_hour();
   test_null_lists_are_empty();
   test_stopped_calls_return_a_status();
+  test_any_other_level_stops_the_call();
   test_threads_share_a_request();
   test_full_plant_for_two_days();
   test_largest_numbers();

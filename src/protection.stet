@@ -1,0 +1,56 @@
+// The levels of protection that an hour can ask for, and the figures that say how far it's met.
+
+import ./efficiency { curve_at }
+import ./hourly { Hour }
+import ./lineups { max_machines }
+import ./machine { Machine }
+import ./rules
+import ./units { Kilowatts }
+
+// Which machines have to cover an hour's demand after the loss of any one.
+pub type Protection =
+  // None. This is zero in C.
+  | not_asked
+  // Those that are running or on standby.
+  | standby
+  // The running machines alone.
+  | running
+
+// Returns what these capacities leave beyond the demand once the largest is lost.
+pub fn reserve_of(capacities: [Kilowatts], demand_kw: Kilowatts) -> Int {
+  proved require capacities.size <= max_machines
+  claim never panics
+  claim result == rules.reserve_kw(capacities, demand_kw) and result >= -demand_kw
+
+  capacities.sum() - (capacities.max() else 0) - demand_kw
+}
+
+// Returns each machine's capacity in hour number `at`, or 0 if it's in maintenance or outside its
+// table.
+pub fn plant_capacities(machines: [Machine], at: Size, hour: Hour) -> List<Kilowatts> {
+  proved require rules.are_well_formed(machines)
+  claim never panics
+  claim rules.are_plant_capacities(machines, at, hour, result)
+
+  machines.map(machine => capacity_of(machine, at, hour))
+}
+
+fn capacity_of(machine: Machine, at: Size, hour: Hour) -> Kilowatts {
+  proved require rules.is_well_formed(machine)
+  claim never panics
+  claim rules.is_plant_capacity(machine, at, hour, result)
+
+  if machine.is_in_maintenance(at) { return 0 }
+  curve = curve_at(machine.rows, hour.outdoor) else return 0
+  curve.capacity_kw()
+}
+
+// Returns the exposure that no lineup could avoid in hour number `at`.
+pub fn plant_gap(machines: [Machine], at: Size, hour: Hour) -> Kilowatts {
+  proved require rules.are_well_formed(machines)
+  claim never panics
+  claim rules.is_plant_gap(machines, at, hour, result)
+
+  if hour.protection is :not_asked { return 0 }
+  max(-reserve_of(plant_capacities(machines, at, hour), hour.demand_kw), 0)
+}
