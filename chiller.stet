@@ -7,6 +7,7 @@ import ./src/lineups { Lineup, as_list, includes, price_lineups }
 import ./src/machine { Machine }
 import ./src/plans
 import ./src/problem { Problem, find_problem }
+import ./src/protection { with_exposure }
 import ./src/rules
 import ./src/schedules
 import ./src/search { SearchWidth, choose_lineups }
@@ -32,7 +33,8 @@ pub data Plan {
   exposed_hours: Int,
 }
 
-// Looks for the plan that has the least shortfall, and then the least energy plus start costs.
+// Looks for the plan that has the least shortfall, then the least exposure, and then the least
+// energy plus start costs.
 export fn plan(
   machines: [Machine],
   hours: [Hour],
@@ -94,7 +96,8 @@ export fn plan(
 
   prices = List.filled_by(hours.size, at => price_lineups(machines, at, hours[at]))
   proof plans.prices_are_searchable(machines, hours, prices)
-  choice = choose_lineups(machines, prices, search_width)
+  exposed = List.filled_by(hours.size, at => with_exposure(machines, at, hours[at], prices[at]))
+  choice = choose_lineups(machines, exposed, search_width)
   proof plans.lineups_can_run(machines, hours, prices, choice.lineups)
   planned = follow(machines, hours, choice.lineups)
   prove every m, machine in machines { rules.respects_minimum_times(machine, m, planned) } by {

@@ -1,8 +1,9 @@
-// What the planner minimizes. Costs compare field by field, so no saving of energy outweighs a
-// kilowatt-hour of shortfall, and the number of starts only breaks ties.
+// What the planner minimizes. Costs compare field by field, so no protection outweighs a
+// kilowatt-hour of shortfall, no saving of energy outweighs one of exposure, and the number of
+// starts only breaks ties.
 
 // `energy_wh` includes the costs of starts.
-pub data Cost { shortfall_kwh: Int = 0, energy_wh: Int = 0, starts: Int = 0 }
+pub data Cost { shortfall_kwh: Int = 0, exposure_kwh: Int = 0, energy_wh: Int = 0, starts: Int = 0 }
 
 pub Cost is Ordered
 
@@ -12,6 +13,7 @@ pub fn Cost.plus(self, other: Cost) -> Cost {
 
   Cost {
     shortfall_kwh: @shortfall_kwh.checked_add(other.shortfall_kwh) else total_overflows(),
+    exposure_kwh: @exposure_kwh.checked_add(other.exposure_kwh) else total_overflows(),
     energy_wh: @energy_wh.checked_add(other.energy_wh) else total_overflows(),
     starts: @starts.checked_add(other.starts) else total_overflows(),
   }
@@ -22,10 +24,12 @@ pub fn total_overflows() -> never { panic("a total doesn't fit in 64 bits") }
 
 // A cost as one number, for proofs. No field can carry into the next, so weights add and compare
 // as costs do.
-pub spec fn Cost.weight(self) -> Int { weight_of(@shortfall_kwh, @energy_wh, @starts) }
+pub spec fn Cost.weight(self) -> Int {
+  weight_of(@shortfall_kwh, @exposure_kwh, @energy_wh, @starts)
+}
 
-pub spec fn weight_of(shortfall_kwh: Int, energy_wh: Int, starts: Int) -> Int {
-  shortfall_kwh * (1 << 200) + energy_wh * (1 << 100) + starts
+pub spec fn weight_of(shortfall_kwh: Int, exposure_kwh: Int, energy_wh: Int, starts: Int) -> Int {
+  shortfall_kwh * (1 << 300) + exposure_kwh * (1 << 200) + energy_wh * (1 << 100) + starts
 }
 
 pub fn total(amounts: [Int]) -> Int {

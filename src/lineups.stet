@@ -66,7 +66,7 @@ pub spec fn starts_weight(machines: [Machine], before: Lineup, after: Lineup, co
   if count <= 0 { return 0 }
   is_starting = is_in(after, count - 1) and not is_in(before, count - 1)
   starts_weight(machines, before, after, count - 1)
-    + if is_starting { weight_of(0, machines[count - 1].start_cost_wh, 1) } else { 0 }
+    + if is_starting { weight_of(0, 0, machines[count - 1].start_cost_wh, 1) } else { 0 }
 }
 
 pub fn start_cost(machines: [Machine], started: Lineup) -> Cost {

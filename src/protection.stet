@@ -1,8 +1,9 @@
 // The levels of protection that an hour can ask for, and the figures that say how far it's met.
 
+import ./cost { Cost }
 import ./efficiency { curve_at }
 import ./hourly { Hour }
-import ./lineups { max_machines }
+import ./lineups { includes, max_machines, only }
 import ./machine { Machine }
 import ./rules
 import ./units { Kilowatts }
@@ -53,4 +54,33 @@ pub fn plant_gap(machines: [Machine], at: Size, hour: Hour) -> Kilowatts {
 
   if hour.protection is :not_asked { return 0 }
   max(-reserve_of(plant_capacities(machines, at, hour), hour.demand_kw), 0)
+}
+
+// For each set of machines, how far its reserve in some hour is below zero.
+pub type Gaps = List<Kilowatts>
+
+fn gaps_at(machines: [Machine], at: Size, hour: Hour) -> Gaps {
+  proved require rules.are_well_formed(machines)
+
+  capacities = plant_capacities(machines, at, hour)
+  List.filled_by(only(machines.size), set => {
+    counted: List<Kilowatts> =
+      List.filled_by(machines.size, m => if includes(set, m) { capacities[m] } else { 0 })
+    max(-reserve_of(counted, hour.demand_kw), 0)
+  })
+}
+
+// Adds to each lineup's price the exposure that it's sure to have in hour number `at`. At standby,
+// that takes every stopped machine to be a spare if it could work.
+pub fn with_exposure(machines: [Machine], at: Size, hour: Hour, prices: [Cost?]) -> List<Cost?> {
+  proved require rules.are_well_formed(machines), prices.size == 1 << machines.size
+
+  if hour.protection is :not_asked { return prices }
+
+  gaps = gaps_at(machines, at, hour)
+  List.filled_by(prices.size, lineup => {
+    price = try prices[lineup]
+    counted = if hour.protection is :running { lineup } else { prices.size - 1 }
+    Cost { ..price, exposure_kwh: max(gaps[counted], price.shortfall_kwh) }
+  })
 }

@@ -464,10 +464,12 @@ pub spec fn is_allowed(machines: [Machine], hours: [Hour], planned: [HourPlan]) 
     }
 }
 
-// Plans compare by their shortfall, then their energy plus start costs, and then their starts.
-pub spec fn cost_of(planned: [HourPlan]) -> (Int, Int, Int) {
+// Plans compare by their shortfall, then their exposure, then their energy plus start costs, and
+// then their starts.
+pub spec fn cost_of(planned: [HourPlan]) -> (Int, Int, Int, Int) {
   (
     planned.sum(hour => hour.shortfall_kw),
+    planned.sum(hour => hour.exposure_kw),
     planned.sum(hour => hour.power_w + hour.assignments.sum(each => each.start_cost_wh)),
     planned.sum(hour => hour.assignments.count(each => each.is_starting)),
   )

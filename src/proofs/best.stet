@@ -19,6 +19,7 @@ spec fn hour_weight(hour: HourPlan) -> Int {
 
   weight_of(
     hour.shortfall_kw,
+    hour.exposure_kw,
     hour.power_w + hour.assignments.sum(each => each.start_cost_wh),
     hour.assignments.count(each => each.is_starting),
   )
@@ -167,6 +168,7 @@ proof fn starts_add_up(
   decreases count
   claim starts_weight(machines, before, after, count) == weight_of(
     0,
+    0,
     parts[..count].sum(each => each.start_cost_wh),
     parts[..count].count(each => each.is_starting),
   )
@@ -184,7 +186,7 @@ proof fn price_is_lowest(
   require machines.size <= lineups.max_machines, is_allowed_hour(machines, at, hour, planned)
   require is_price(machines, at, hour, running_in(planned), price)
 
-  spec weight = weight_of(planned.shortfall_kw, planned.power_w, 0)
+  spec weight = weight_of(planned.shortfall_kw, planned.exposure_kw, planned.power_w, 0)
   claim price is some(cost)
     and cost.weight() <= weight
     and if rules.has_best_loads(machines, hour, planned) { cost.weight() == weight }
@@ -269,10 +271,10 @@ proof fn weights_add_up(planned: [HourPlan]) {
   require every hour in planned { is_in_range(hour) }
 
   spec cost = cost_of(planned)
-  claim planned.sum(hour => hour_weight(hour)) == weight_of(cost.0, cost.1, cost.2)
-  claim cost.1 >= 0 and 0 <= cost.2 <= 8 * planned.size
+  claim planned.sum(hour => hour_weight(hour)) == weight_of(cost.0, cost.1, cost.2, cost.3)
+  claim 0 <= cost.1 <= 1_000_000 * planned.size and cost.2 >= 0 and 0 <= cost.3 <= 8 * planned.size
   claim if every hour in planned { hour.power_w <= 8_000_000_000 } {
-    cost.1 <= 16_000_000_000 * planned.size
+    cost.2 <= 16_000_000_000 * planned.size
   }
 
   last = planned.last() else return

@@ -307,7 +307,7 @@ pub proof fn fewer_starts(
 pub proof fn one_start(machines: [Machine], machine: Int, count: Int) {
   require 0 <= machine < machines.size <= max_machines, count <= machines.size
   claim starts_weight(machines, 0, 1 << machine, count)
-    == if machine < count { weight_of(0, machines[machine].start_cost_wh, 1) } else { 0 }
+    == if machine < count { weight_of(0, 0, machines[machine].start_cost_wh, 1) } else { 0 }
 
   if count > 0 { one_start(machines, machine, count - 1) }
 }

@@ -1,0 +1,84 @@
+// Plans for requests that ask for protection.
+
+import ../chiller { Plan, plan }
+import ../src/efficiency { Row }
+import ../src/hourly { Hour }
+import ../src/machine { Machine }
+import ../src/protection { Protection }
+import ../src/samples { period, points }
+import ../src/units { Kilowatts }
+
+const stopped = Machine {
+  rows: [Row { outdoor: 250, points: points([(200, 40_000), (1000, 120_000)]) }],
+  min_run_hours: 1,
+  min_rest_hours: 3,
+  start_cost_wh: 5000,
+  maintenance: [],
+  is_running: false,
+  hours_in_state: 10,
+}
+
+const running = Machine { ..stopped, is_running: true }
+
+fn asking(protection: Protection, demands: [Kilowatts]) -> List<Hour> {
+  demands.map(demand_kw => Hour { demand_kw, outdoor: 250, protection })
+}
+
+fn running_counts(planned: Plan) -> List<Int> {
+  planned.hours.map(hour => hour.assignments.count(each => each.status is :running))
+}
+
+fn expect_totals(
+  planned: Plan,
+  energy_wh: Int,
+  start_cost_wh: Int = 0,
+  shortfall_kwh: Int = 0,
+  exposure_kwh: Int = 0,
+  plant_gap_kwh: Int = 0,
+) {
+  expect planned.is_optimal and planned.shortfall_kwh == shortfall_kwh
+  expect (planned.exposure_kwh, planned.plant_gap_kwh) == (exposure_kwh, plant_gap_kwh)
+  expect (planned.energy_wh, planned.start_cost_wh) == (energy_wh, start_cost_wh)
+}
+
+test "a running spare is started, and stopped once it isn't needed" {
+  planned = plan([running, stopped, stopped], asking(:running, [800, 1500, 800]))
+  expect_totals(planned, 450_000, start_cost_wh: 10_000)
+  expect running_counts(planned) == [2, 3, 2]
+  expect planned.hours.map(hour => hour.running_reserve_kw) == [200, 500, 200]
+}
+
+test "a demand that's too low for a running spare is exposed, and still marked protected" {
+  planned = plan([running, stopped], asking(:running, [300]))
+  expect_totals(planned, 50_000, exposure_kwh: 300)
+  hour = planned.hours[0]
+  expect (hour.running_reserve_kw, hour.reserve_kw) == (-300, 700) and hour.is_protected
+}
+
+test "a plan comes as near as it can to a level that the plant can't meet" {
+  serviced = Machine { ..stopped, maintenance: [period(0, 1)] }
+  small = Machine {
+    ..stopped,
+    rows: [Row { outdoor: 250, points: points([(100, 30_000), (500, 80_000)]) }],
+  }
+
+  planned = plan([running, serviced, small], asking(:running, [800]))
+  expect_totals(planned, 120_000, start_cost_wh: 5000, exposure_kwh: 300, plant_gap_kwh: 300)
+  expect planned.hours[0].assignments.map(each => each.load_kw) == [700, 0, 100]
+}
+
+test "the totals add up hours that have a shortfall, no demand or a plant gap" {
+  hours = asking(:standby, [100]) + asking(:running, [0]) + asking(:standby, [2500])
+  planned = plan([stopped, stopped], hours)
+  expect_totals(
+    planned,
+    240_000,
+    start_cost_wh: 10_000,
+    shortfall_kwh: 600,
+    exposure_kwh: 1600,
+    plant_gap_kwh: 1500,
+  )
+  expect planned.hours.map(hour => (hour.shortfall_kw, hour.exposure_kw, hour.plant_gap_kw))
+    == [(100, 100, 0), (0, 0, 0), (500, 1500, 1500)]
+  expect planned.exposed_hours == 2
+}
