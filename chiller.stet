@@ -7,7 +7,7 @@ import ./src/lineups { Lineup, as_list, includes, price_lineups }
 import ./src/machine { Machine }
 import ./src/plans
 import ./src/problem { Problem, find_problem }
-import ./src/protection { with_exposure }
+import ./src/protection { standby_gaps, with_exposure }
 import ./src/rules
 import ./src/schedules
 import ./src/search { SearchWidth, choose_lineups }
@@ -97,7 +97,8 @@ export fn plan(
   prices = List.filled_by(hours.size, at => price_lineups(machines, at, hours[at]))
   proof plans.prices_are_searchable(machines, hours, prices)
   exposed = List.filled_by(hours.size, at => with_exposure(machines, at, hours[at], prices[at]))
-  choice = choose_lineups(machines, exposed, search_width)
+  gaps = List.filled_by(hours.size, at => standby_gaps(machines, at, hours[at]))
+  choice = choose_lineups(machines, exposed, gaps, search_width)
   proof plans.lineups_can_run(machines, hours, prices, choice.lineups)
   planned = follow(machines, hours, choice.lineups)
   prove every m, machine in machines { rules.respects_minimum_times(machine, m, planned) } by {

@@ -3,7 +3,7 @@
 import ./cost { Cost }
 import ./efficiency { curve_at }
 import ./hourly { Hour }
-import ./lineups { includes, max_machines, only }
+import ./lineups { Lineup, includes, max_machines, only }
 import ./machine { Machine }
 import ./rules
 import ./units { Kilowatts }
@@ -83,4 +83,20 @@ pub fn with_exposure(machines: [Machine], at: Size, hour: Hour, prices: [Cost?])
     counted = if hour.protection is :running { lineup } else { prices.size - 1 }
     Cost { ..price, exposure_kwh: max(gaps[counted], price.shortfall_kwh) }
   })
+}
+
+// Returns the gaps for an hour that asks for standby. Spares don't count in any other, so it has
+// none.
+pub fn standby_gaps(machines: [Machine], at: Size, hour: Hour) -> Gaps {
+  proved require rules.are_well_formed(machines)
+
+  if hour.protection is :standby { gaps_at(machines, at, hour) } else { [] }
+}
+
+// Returns the exposure that an hour has beyond its price's, if only the `available` machines are
+// running or on standby.
+pub fn added_exposure(gaps: [Kilowatts], available: Lineup, shortfall_kw: Int) -> Kilowatts {
+  if gaps.is_empty() { return 0 }
+  plant_gap_kw = gaps[gaps.size - 1]
+  max(gaps[available] - max(shortfall_kw, plant_gap_kw), 0)
 }

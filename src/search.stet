@@ -2,7 +2,8 @@
 //
 // It extends partial plans an hour at a time. All that the future needs to know of one is which
 // machines are running, and how much longer each is held as it is. So a partial plan is dropped if
-// another has the same lineup, costs no more and holds no machine for longer.
+// another has the same lineup, costs no more and holds no machine for longer. A shorter hold never
+// costs a spare, since a stopped machine is one only once it has rested.
 //
 // With long minimum times, that can still leave millions. So a pass keeps only the most promising
 // few in each hour, and notes the best that the others could have done. If that might beat the plan
@@ -16,6 +17,7 @@ import ./lineups {
   Holds, Lineup, includes, is_in, lineup_of, max_machines, only, start_cost, starts_weight,
 }
 import ./machine { Machine, State }
+import ./protection { Gaps, added_exposure }
 import ./rules { has_time_to_run, minimum_hours, state_count, states_of }
 import ./schedules {
   are_searchable, can_begin, can_finish, has_lawful_switches, hours_held, is_cheapest, is_lawful,
@@ -48,7 +50,8 @@ data Solution { lineups: List<Lineup>, cost: Cost }
 data Pass { found: Solution?, lowest_cut: Cost? }
 
 // `prices[at][lineup]` is the cost of running a lineup in an hour, or none if it can't run.
-type Search { machines: [Machine], prices: [List<Cost?>], bounds: Bounds }
+// `gaps[at]` says what exposure is added to that when machines aren't on standby.
+type Search { machines: [Machine], prices: [List<Cost?>], gaps: [Gaps], bounds: Bounds }
 
 // Each pass is this many times as wide as the one before.
 const widening = 8
@@ -58,6 +61,7 @@ const widening = 8
 pub fn choose_lineups(
   machines: [Machine],
   prices: [List<Cost?>],
+  gaps: [Gaps],
   max_width: SearchWidth,
 ) -> Choice {
   require machines.size <= max_machines
@@ -68,7 +72,7 @@ pub fn choose_lineups(
   claim if result.is_optimal { is_cheapest(machines, prices, result.lineups) }
   claim if max_width == Int.max_value() or max_width >= state_count(machines) { result.is_optimal }
 
-  search = Search { machines, prices, bounds: Bounds(machines, prices) }
+  search = Search { machines, prices, gaps, bounds: Bounds(machines, prices) }
   first = search.run(1, none)
   var width = 1, lowest_cut = first.lowest_cut
   var best = first.found else panic("every partial plan that's kept can be finished")
@@ -163,6 +167,7 @@ fn Search.extensions(self, partials: [Partial], at: Size, to_beat: Cost?) -> Lis
   var longer = List<Partial>()
   for parent, partial in partials {
     switchable = switchable_after(partial, startable)
+    spares = @spares_after(partial, startable)
     for lineup in 0..only(@machines.size) {
       invariant @are_next(partials, longer, at) and @have_true_bounds(longer, at + 1, to_beat)
       invariant every done in 0..parent {
@@ -174,7 +179,7 @@ fn Search.extensions(self, partials: [Partial], at: Size, to_beat: Cost?) -> Lis
       proof switches_are_checked(self, partial, lineup, at, startable, switchable)
       proof needed_may_follow(self, partial, lineup, at, to_beat)
       if ((lineup ^ partial.lineup) & ~switchable) != 0 { continue }
-      if @extend(partial, parent, lineup, at, to_beat) is some(next) { longer.push(next) }
+      if @extend(partial, parent, lineup, spares, at, to_beat) is some(next) { longer.push(next) }
     }
   }
 
@@ -222,12 +227,26 @@ fn switchable_after(partial: Partial, startable: Lineup) -> Lineup {
   switchable
 }
 
+// Returns the machines that are on standby in a partial plan's next hour, unless they run in it.
+fn Search.spares_after(self, partial: Partial, startable: Lineup) -> Lineup {
+  proved require @machines.size <= max_machines
+
+  var spares = 0
+  for m, machine in @machines {
+    rest_left = if includes(partial.lineup, m) { machine.min_rest_hours } else { partial.holds[m] }
+    if rest_left == 0 and includes(startable, m) { spares |= only(m) }
+  }
+
+  spares
+}
+
 // Returns the partial plan with one more lineup, or none if that can't be finished or can't win.
 fn Search.extend(
   self,
   partial: Partial,
   parent: Int,
   lineup: Lineup,
+  spares: Lineup,
   at: Size,
   to_beat: Cost?,
 ) -> Partial? {
@@ -247,7 +266,9 @@ fn Search.extend(
   proof needed_may_follow(self, partial, lineup, at, to_beat)
   price = try @prices[at][lineup]
   proof starts_of_change(self, partial, lineup)
-  cost = partial.cost.plus(price).plus(start_cost(@machines, lineup & ~partial.lineup))
+  starts = start_cost(@machines, lineup & ~partial.lineup)
+  exposure_kwh = added_exposure(@gaps[at], lineup | spares, price.shortfall_kwh)
+  cost = partial.cost.plus(price).plus(starts).plus(Cost { exposure_kwh })
   quick_bound = cost.plus(@bounds.if_unheld(at + 1, lineup))
   proof quick_bound_spares_rivals(self, partial, lineup, at, to_beat)
   if not beats(quick_bound, to_beat) { return none }

@@ -8,14 +8,16 @@ import ./units { Kilowatts }
 const large = Machine { ..machine_with([(200, 60_000), (1000, 140_000)]), is_running: true }
 const small = machine_with([(100, 20_000), (400, 80_000)])
 
-fn prices_for(machines: [Machine], demands: [Kilowatts]) -> List<List<Cost?>> {
-  List.filled_by(demands.size, at => {
+fn choice_for(machines: [Machine], demands: [Kilowatts], width: SearchWidth) -> Choice {
+  prices = List.filled_by(demands.size, at => {
     price_lineups(machines, at, Hour { demand_kw: demands[at], outdoor: 200 })
   })
+
+  choose_lineups(machines, prices, List.filled(demands.size, Gaps()), width)
 }
 
 fn lineups_for(machines: [Machine], demands: [Kilowatts]) -> List<Lineup> {
-  choose_lineups(machines, prices_for(machines, demands), 1000).lineups
+  choice_for(machines, demands, 1000).lineups
 }
 
 const dip: List<Kilowatts> = [900, 300, 300, 900]
@@ -63,8 +65,7 @@ test "a search that's too narrow says so, and a wider one does better" {
   cheap = Machine { ..small, is_running: true }
   costly = Machine { ..small, start_cost_wh: 100_000 }
   machines = [resting, cheap, costly]
-  prices = prices_for(machines, [300, 420])
 
-  expect choose_lineups(machines, prices, 1) == Choice { lineups: [2, 6], is_optimal: false }
-  expect choose_lineups(machines, prices, 8) == Choice { lineups: [1, 1], is_optimal: true }
+  expect choice_for(machines, [300, 420], 1) == Choice { lineups: [2, 6], is_optimal: false }
+  expect choice_for(machines, [300, 420], 8) == Choice { lineups: [1, 1], is_optimal: true }
 }

@@ -6,6 +6,7 @@ import ../chiller { Plan, plan }
 import ../src/efficiency { Point, Row }
 import ../src/hourly { Hour, HourPlan }
 import ../src/machine { Machine, Period }
+import ../src/protection { Protection }
 
 // Every power is a multiple of `unit_w`, points are at most 4 kW apart and rows are 4 tenths of a
 // degree apart. So a unit of 48 needs no rounding and gives many ties, and the others need it.
@@ -36,6 +37,12 @@ fn random_machine(edit rng: random.Rng) -> Machine {
 fn random_hour(edit rng: random.Rng) -> Hour {
   outdoor = if rng.below(12) == 0 { 10 * rng.below(2) - 1 } else { rng.below(9) }
   Hour { demand_kw: rng.below(13), outdoor }
+}
+
+// Has every hour ask for the same level, or each for its own.
+fn with_random_levels(edit rng: random.Rng, hours: [Hour]) -> List<Hour> {
+  common = Protection.all.get(1 + rng.below(3))
+  hours.map(hour => Hour { ..hour, protection: common else Protection.all[rng.below(3)] })
 }
 
 // Reads the straight line through two (position, power) pairs, and rounds up.
@@ -111,8 +118,22 @@ fn bits(number: Int, count: Size) -> List<Bool> {
   List.filled_by(count, at => (number >> at) % 2 == 1)
 }
 
-// Returns the least (shortfall, energy with start costs, starts) of any plan.
-fn best_by_trial(machines: [Machine], hours: [Hour]) -> (Int, Int, Int)? {
+fn reserve(offers: [Int], hour: Hour) -> Int {
+  offers.sorted()[..offers.size - 1].sum() - hour.demand_kw
+}
+
+// What a machine's capacity counts for, at the level that the hour asks for.
+fn counted_kw(machine: Machine, schedule: [Bool], at: Size, hour: Hour) -> Int {
+  if hour.protection is :running and not schedule[at] { return 0 }
+  available_kw(machine, schedule, at, hour)
+}
+
+fn exposure(counted: [Int], hour: Hour, shortfall: Int) -> Int {
+  if hour.protection is :not_asked { 0 } else { max(-reserve(counted, hour), shortfall) }
+}
+
+// Returns the least (shortfall, exposure, energy with start costs, starts) of any plan.
+fn best_by_trial(machines: [Machine], hours: [Hour]) -> (Int, Int, Int, Int)? {
   splits = hours.map(hour => List.filled_by(1 << machines.size, set => {
     var running = List<Machine>()
     for m, is_in in bits(set, machines.size) {
@@ -122,16 +143,20 @@ fn best_by_trial(machines: [Machine], hours: [Hour]) -> (Int, Int, Int)? {
     best_split(running, hour.outdoor, hour.demand_kw)
   }))
 
-  // Each option has the set that runs in each hour, the cost of its starts, and their number.
-  var options: List<(List<Int>, Int, Int)> = [(List.filled(hours.size, 0), 0, 0)]
+  // Each option has the set that runs in each hour, what each machine counts for in each hour, the
+  // cost of its starts, and their number.
+  var options: List<(List<Int>, List<List<Int>>, Int, Int)> = [
+    (List.filled(hours.size, 0), [], 0, 0),
+  ]
   for m, machine in machines {
-    var wider = List<(List<Int>, Int, Int)>()
+    var wider = List<(List<Int>, List<List<Int>>, Int, Int)>()
     for number in 0..1 << hours.size {
       schedule = bits(number, hours.size)
       starts = count_starts(machine, schedule) else continue
-      for (sets, cost, count) in options {
+      own = List.filled_by(hours.size, at => counted_kw(machine, schedule, at, hours[at]))
+      for (sets, counted, cost, count) in options {
         joined = List.filled_by(hours.size, at => sets[at] + (Int(schedule[at]) << m))
-        wider.push((joined, cost + starts * machine.start_cost_wh, count + starts))
+        wider.push((joined, counted + [own], cost + starts * machine.start_cost_wh, count + starts))
       }
     }
 
@@ -139,21 +164,22 @@ fn best_by_trial(machines: [Machine], hours: [Hour]) -> (Int, Int, Int)? {
   }
 
   options
-    .filter_map(((sets, cost, count)) => {
-      var shortfall = 0, energy = cost
+    .filter_map(((sets, counted, cost, count)) => {
+      var shortfall = 0, exposed = 0, energy = cost
       for at, set in sets {
         split = try splits[at][set]
         (shortfall, energy) = (shortfall + split.0, energy + split.1)
+        exposed += exposure(counted.map(own => own[at]), hours[at], split.0)
       }
 
-      (shortfall, energy, count)
+      (shortfall, exposed, energy, count)
     })
     .min()
 }
 
-fn cost_of(planned: Plan) -> (Int, Int, Int) {
+fn cost_of(planned: Plan) -> (Int, Int, Int, Int) {
   starts = planned.hours.sum(hour => hour.assignments.count(each => each.is_starting))
-  (planned.shortfall_kwh, planned.energy_wh + planned.start_cost_wh, starts)
+  (planned.shortfall_kwh, planned.exposure_kwh, planned.energy_wh + planned.start_cost_wh, starts)
 }
 
 // What a machine could carry in an hour: it either runs, or could have been started then.
@@ -165,6 +191,10 @@ fn available_kw(machine: Machine, schedule: [Bool], at: Size, hour: Hour) -> Int
     if count_starts(machine, schedule[..at] + [true]) is none { return 0 }
   }
 
+  capacity_kw(machine, hour)
+}
+
+fn capacity_kw(machine: Machine, hour: Hour) -> Int {
   for kw in reverse 0..12 {
     if power(machine, hour.outdoor, kw) is not none { return kw }
   }
@@ -203,6 +233,9 @@ fn expect_lawful(machines: [Machine], hours: [Hour], planned: Plan) {
   }
 
   expect planned.start_cost_wh == start_cost_wh
+  expect planned.exposure_kwh == planned.hours.sum(hour => hour.exposure_kw)
+  expect planned.plant_gap_kwh == planned.hours.sum(hour => hour.plant_gap_kw)
+  expect planned.exposed_hours == planned.hours.count(hour => hour.exposure_kw != 0)
 
   for at, hour in hours {
     actual = planned.hours[at]
@@ -220,10 +253,16 @@ fn expect_lawful(machines: [Machine], hours: [Hour], planned: Plan) {
     offers = List.filled_by(machines.size, m => available_kw(machines[m], schedules[m], at, hour))
     expect actual.assignments.map(each => Int(each.available_kw)) == offers
     expect actual.reserve_kw == offers.sum() - (offers.max() else 0) - hour.demand_kw
-    expect actual.running_kw
-      == List.filled_by(machines.size, m => Int(schedules[m][at]) * offers[m]).sum()
+    running = List.filled_by(machines.size, m => Int(schedules[m][at]) * offers[m])
+    expect (actual.running_kw, actual.running_reserve_kw) == (running.sum(), reserve(running, hour))
     expect actual.is_protected
       == (actual.shortfall_kw == 0 and offers.all(lost => offers.sum() - lost >= hour.demand_kw))
+
+    counted = if hour.protection is :running { running } else { offers }
+    expect actual.exposure_kw == exposure(counted, hour, actual.shortfall_kw)
+    whole_plant =
+      machines.map(machine => if is_out(machine, at) { 0 } else { capacity_kw(machine, hour) })
+    expect actual.plant_gap_kw == exposure(whole_plant, hour, 0)
   }
 }
 
@@ -232,7 +271,11 @@ test "the plan is lawful and the best there is, and is refused only if there's n
   count = 1 + rng.below(4)
   machines = List.filled_by(count, _ => random_machine(edit rng))
   hours = List.filled_by(if count == 4 { 3 } else { 7 - count }, _ => random_hour(edit rng))
+  expect_best(machines, hours)
+  expect_best(machines, with_random_levels(edit rng, hours))
+}
 
+fn expect_best(machines: [Machine], hours: [Hour]) {
   if best_by_trial(machines, hours) is some(best) {
     planned = plan(machines, hours)
     expect_lawful(machines, hours, planned)
@@ -265,7 +308,8 @@ fn random_plant(edit rng: random.Rng, count: Size) -> List<Machine> {
 test "the order of eight machines doesn't change what their plan costs" (seed: u64) {
   var rng = random.new(seed)
   var machines = random_plant(edit rng, 8)
-  hours = List.filled_by(5, _ => Hour { ..random_hour(edit rng), demand_kw: rng.below(30) })
+  var hours = List.filled_by(5, _ => Hour { ..random_hour(edit rng), demand_kw: rng.below(30) })
+  if each(false, true) { hours = with_random_levels(edit rng, hours) }
   planned = plan(machines, hours)
   expect_lawful(machines, hours, planned)
 
@@ -276,7 +320,8 @@ test "the order of eight machines doesn't change what their plan costs" (seed: u
 test "planning again partway through the day finds the rest of the same cost" (seed: u64) {
   var rng = random.new(seed)
   machines = random_plant(edit rng, 4)
-  hours = List.filled_by(24, _ => random_hour(edit rng))
+  var hours = List.filled_by(24, _ => random_hour(edit rng))
+  if each(false, true) { hours = with_random_levels(edit rng, hours) }
   whole = plan(machines, hours)
   expect_lawful(machines, hours, whole)
 
@@ -296,6 +341,7 @@ test "planning again partway through the day finds the rest of the same cost" (s
   rest = plan(carried, hours[done..])
   left = whole.hours[done..]
   expect rest.shortfall_kwh == left.sum(hour => hour.shortfall_kw)
+  expect rest.exposure_kwh == left.sum(hour => hour.exposure_kw)
   expect rest.energy_wh + rest.start_cost_wh
     == left.sum(hour => hour.assignments.sum(each => each.power_w + each.start_cost_wh))
 }

@@ -24,6 +24,12 @@ fn asking(protection: Protection, demands: [Kilowatts]) -> List<Hour> {
   demands.map(demand_kw => Hour { demand_kw, outdoor: 250, protection })
 }
 
+fn standby_in(hour: Size, demands: [Kilowatts]) -> List<Hour> {
+  var hours = asking(:not_asked, demands)
+  hours[hour].protection = :standby
+  hours
+}
+
 fn running_counts(planned: Plan) -> List<Int> {
   planned.hours.map(hour => hour.assignments.count(each => each.status is :running))
 }
@@ -81,4 +87,57 @@ test "the totals add up hours that have a shortfall, no demand or a plant gap" {
   expect planned.hours.map(hour => (hour.shortfall_kw, hour.exposure_kw, hour.plant_gap_kw))
     == [(100, 100, 0), (0, 0, 0), (500, 1500, 1500)]
   expect planned.exposed_hours == 2
+}
+
+const steady: List<Kilowatts> = [800, 800, 800, 800]
+
+test "a machine keeps running if its rest would leave no spare" {
+  planned = plan([running, running], asking(:standby, steady))
+  expect_totals(planned, 480_000)
+  expect planned.hours.all(hour => hour.assignments.map(each => each.load_kw) == [400, 400])
+  expect planned.protected_hours == 4
+}
+
+test "no power is spent on protection that wasn't asked for" {
+  planned = plan([running, running], asking(:not_asked, steady))
+  expect_totals(planned, 400_000)
+  expect running_counts(planned) == [1, 1, 1, 1]
+  expect planned.hours.map(hour => hour.is_protected) == [false, false, false, true]
+  expect planned.hours.all(hour => hour.running_reserve_kw == -800)
+}
+
+test "a machine stops only if it will have rested by the hour that needs a spare" {
+  rested = plan([running, running], standby_in(3, steady))
+  expect_totals(rested, 400_000)
+  expect running_counts(rested) == [1, 1, 1, 1]
+
+  kept_on = plan([running, running], standby_in(2, steady))
+  expect_totals(kept_on, 460_000)
+  expect running_counts(kept_on) == [2, 2, 2, 1]
+}
+
+test "a spare on standby isn't started" {
+  planned = plan([running, stopped, stopped], asking(:standby, [800, 1500, 800]))
+  expect_totals(planned, 390_000, start_cost_wh: 5000)
+  expect running_counts(planned) == [1, 2, 1]
+  expect planned.hours.map(hour => hour.running_reserve_kw) == [-800, -500, -800]
+}
+
+test "one kilowatt of cooling outweighs an hour's protection" {
+  planned = plan([running, running], standby_in(0, [800, 300, 300, 1001]))
+  expect_totals(planned, 340_100, start_cost_wh: 5000, exposure_kwh: 800)
+  expect running_counts(planned) == [1, 1, 1, 2] and planned.hours[0].exposure_kw == 800
+}
+
+test "the twin that couldn't restart before its maintenance is the one that keeps running" {
+  free = Machine { ..running, min_run_hours: 3, min_rest_hours: 0 }
+  due = each(0, 1)
+  var machines = [free, free]
+  machines[due].maintenance = [period(2, 4)]
+
+  planned = plan(machines, asking(:standby, [800]))
+  expect_totals(planned, 100_000)
+  hour = planned.hours[0]
+  expect hour.assignments[due].load_kw == 800 and hour.assignments[1 - due].status == :standby
+  expect hour.reserve_kw == 200
 }
