@@ -10,10 +10,12 @@ import ./lineups {
 }
 import ./machine { Machine }
 import ./outages { Outage, find_outage, is_forced, keeps_outage }
+import ./protection { Gaps, added_exposure }
 import ./schedules {
   are_searchable, can_finish, is_all_priced, is_priced, keeps_holds, lineup_before, still_held_on,
   weight_before,
 }
+import ./units { Kilowatts }
 
 pub type Bounds {
   machine_count: Size,
@@ -25,6 +27,7 @@ pub type Bounds {
   by_pattern: List<List<Cost?>>,
   // `outlooks[at][m]` is for machine m as hour `at` begins.
   outlooks: List<List<Outlook>>,
+  gaps: List<Gaps>,
 }
 
 data Outlook { if_running: Outage, if_stopped: Outage }
@@ -34,7 +37,7 @@ const held_on = 1
 const free = 2
 
 // `prices[at][lineup]` is the cost of running a lineup in an hour, or none if it can't run.
-pub fn Bounds.new(machines: [Machine], prices: [List<Cost?>]) -> Bounds {
+pub fn Bounds.new(machines: [Machine], prices: [List<Cost?>], gaps: [Gaps]) -> Bounds {
   proved require are_searchable(machines, prices)
   claim never panics except [total_overflows]
   claim terminates
@@ -54,7 +57,7 @@ pub fn Bounds.new(machines: [Machine], prices: [List<Cost?>]) -> Bounds {
 
   by_pattern = prices.map(hour_prices => cheapest_by_pattern(hour_prices, machines.size))
   outlooks = List.filled_by(prices.size + 1, at => outlooks_at(machines, prices, at))
-  Bounds { machine_count: machines.size, unheld, by_pattern, outlooks }
+  Bounds { machine_count: machines.size, unheld, by_pattern, outlooks, gaps }
 }
 
 fn outlooks_at(machines: [Machine], prices: [List<Cost?>], at: Size) -> List<Outlook> {
@@ -159,8 +162,9 @@ fn cheaper(a: Cost?, b: Cost?) -> Cost? {
 pub fn Bounds.if_unheld(self, at: Size, lineup: Lineup) -> Cost { @unheld[at][lineup] }
 
 // Returns a bound that respects the holds and the outages after them, but ignores starts while any
-// lasts. It's what shows that a machine will be resting when it's needed. It's none if and only if
-// the plan can't be finished, because the machines that are held on can't run in some hour.
+// lasts. It's what shows that a machine will be resting when it's needed, to run or as a spare.
+// It's none if and only if the plan can't be finished, because the machines that are held on can't
+// run in some hour.
 pub fn Bounds.if_held(self, at: Size, lineup: Lineup, holds: Holds) -> Cost? {
   proved require @has_room_for(at, holds)
   claim never panics except [total_overflows]
@@ -175,10 +179,34 @@ pub fn Bounds.if_held(self, at: Size, lineup: Lineup, holds: Holds) -> Cost? {
 
     least = @by_pattern[at + ahead][@pattern_for(at, lineup, holds, ahead)]
     prove least == @cheapest(at, lineup, holds, ahead)
-    cost = cost.plus(try least)
+    price = try least
+    exposure_kwh = @exposure_from_rests(at, lineup, holds, ahead, price.shortfall_kwh)
+    cost = cost.plus(price).plus(Cost { exposure_kwh })
   }
 
   cost
+}
+
+// Returns the exposure that's added some hours ahead, by the machines that will still be resting.
+fn Bounds.exposure_from_rests(
+  self,
+  at: Size,
+  lineup: Lineup,
+  holds: Holds,
+  ahead: Size,
+  shortfall_kw: Int,
+) -> Kilowatts {
+  proved require @has_room_for(at, holds), at + ahead < @by_pattern.size
+
+  gaps = @gaps[at + ahead]
+  if gaps.is_empty() { return 0 }
+
+  var available = 0
+  for m in 0..@machine_count {
+    if includes(lineup, m) or holds[m] <= ahead { available |= only(m) }
+  }
+
+  added_exposure(gaps, available, shortfall_kw)
 }
 
 // Returns machine m's outage, counted from the end of its hold.

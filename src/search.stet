@@ -72,7 +72,7 @@ pub fn choose_lineups(
   claim if result.is_optimal { is_cheapest(machines, prices, result.lineups) }
   claim if max_width == Int.max_value() or max_width >= state_count(machines) { result.is_optimal }
 
-  search = Search { machines, prices, gaps, bounds: Bounds(machines, prices) }
+  search = Search { machines, prices, gaps, bounds: Bounds(machines, prices, gaps) }
   first = search.run(1, none)
   var width = 1, lowest_cut = first.lowest_cut
   var best = first.found else panic("every partial plan that's kept can be finished")

@@ -141,3 +141,7 @@ test "the twin that couldn't restart before its maintenance is the one that keep
   expect hour.assignments[due].load_kw == 800 and hour.assignments[1 - due].status == :standby
   expect hour.reserve_kw == 200
 }
+
+test "even the narrowest search doesn't stop a machine that a later hour needs as a spare" {
+  expect plan([running, running], standby_in(each(0..4), steady), 1).exposure_kwh == 0
+}
