@@ -180,15 +180,16 @@ pub fn Bounds.if_held(self, at: Size, lineup: Lineup, holds: Holds) -> Cost? {
     least = @by_pattern[at + ahead][@pattern_for(at, lineup, holds, ahead)]
     prove least == @cheapest(at, lineup, holds, ahead)
     price = try least
-    exposure_kwh = @exposure_from_rests(at, lineup, holds, ahead, price.shortfall_kwh)
+    exposure_kwh = @exposure_ahead(at, lineup, holds, ahead, price.shortfall_kwh)
     cost = cost.plus(price).plus(Cost { exposure_kwh })
   }
 
   cost
 }
 
-// Returns the exposure that's added some hours ahead, by the machines that will still be resting.
-fn Bounds.exposure_from_rests(
+// Returns the exposure that's added some hours ahead, by the machines whose holds or outages keep
+// them from running or being on standby.
+fn Bounds.exposure_ahead(
   self,
   at: Size,
   lineup: Lineup,
@@ -203,7 +204,14 @@ fn Bounds.exposure_from_rests(
 
   var available = 0
   for m in 0..@machine_count {
-    if includes(lineup, m) or holds[m] <= ahead { available |= only(m) }
+    may_count = if ahead < holds[m] {
+      includes(lineup, m)
+    } else {
+      outage = @outage_after_hold(at, lineup, holds, m)
+      outage.may_be_spare or not (outage.from <= ahead - holds[m] < outage.until)
+    }
+
+    if may_count { available |= only(m) }
   }
 
   added_exposure(gaps, available, shortfall_kw)

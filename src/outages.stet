@@ -13,7 +13,12 @@ import ./schedules {
 import ./units { Hours }
 
 // The hours from `from` up to, but not including, `until`, counted from some given hour.
-pub data Outage { from: Hours = 0, until: Hours = 0 }
+pub data Outage {
+  from: Hours = 0,
+  until: Hours = 0,
+  // A machine is still on standby if only a later hour's weather or demand keeps it from starting.
+  may_be_spare: Bool = false,
+}
 
 // Returns hours in which machine m is sure to be stopped, given whether it's running as hour number
 // `at` begins. They're counted from that hour.
@@ -34,9 +39,12 @@ pub fn find_outage(
   reach = min(minimum, prices.size - at)
   blocked = prices[at..at + reach].find_where(hour => hour[only(m)] is none)
   outage = if blocked is some(ahead) {
-    if is_running { Outage { from: ahead, until: reach } } else { Outage { until: ahead } }
-  } else if not is_running
-      and (every hour in at..at + reach { not machine.has_time_to_run(hour) }) {
+    if is_running {
+      Outage { from: ahead, until: reach }
+    } else {
+      Outage { until: ahead, may_be_spare: not is_due(machine, at, ahead) }
+    }
+  } else if not is_running and is_due(machine, at, reach) {
     Outage { until: reach }  // Its maintenance comes just after the plan's end.
   } else {
     Outage {}
@@ -44,4 +52,14 @@ pub fn find_outage(
 
   proof cause_forces_outage(machines, prices, m, at, is_running, outage)
   outage
+}
+
+// Whether a machine is too near its maintenance to start in any of these hours, from number `at`
+// on.
+fn is_due(machine: Machine, at: Size, hours: Hours) -> Bool {
+  proved require at <= 1 << 48
+  claim never panics
+  claim result == every hour in at..at + hours { not has_time_to_run(machine, hour) }
+
+  every hour in at..at + hours { not machine.has_time_to_run(hour) }
 }

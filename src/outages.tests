@@ -24,6 +24,13 @@ test "a stopped machine is out once it's too late for a run" {
   expect outage_at(1, false, 3) == Outage { until: 2 }
 }
 
+test "a machine that can't start because of a later hour's weather may still be a spare" {
+  prices =
+    List.filled_by(3, at => price_lineups([slow], at, Hour { demand_kw: 100, outdoor: 250 * at }))
+  expect find_outage([slow], prices, 0, 0, false) == Outage { until: 2, may_be_spare: true }
+  expect find_outage([slow], prices, 0, 0, true) == Outage { from: 2, until: 3 }
+}
+
 test "maintenance after the plan's end only keeps a machine from starting" {
   expect outage_at(3, false, 6) == Outage {}
   expect outage_at(4, false, 6) == Outage { until: 2 }

@@ -145,3 +145,15 @@ test "the twin that couldn't restart before its maintenance is the one that keep
 test "even the narrowest search doesn't stop a machine that a later hour needs as a spare" {
   expect plan([running, running], standby_in(each(0..4), steady), 1).exposure_kwh == 0
 }
+
+// The frugal machine could run until hour 2, but would then rest until hour 8.
+test "even the narrowest search stops a machine before its maintenance, to be a spare after it" {
+  frugal = Machine {
+    ..running,
+    rows: [Row { outdoor: 250, points: points([(200, 30_000), (1000, 100_000)]) }],
+    min_rest_hours: 6,
+    maintenance: [period(2, 3)],
+  }
+
+  expect plan([frugal, stopped], standby_in(6, steady + steady), 1).exposure_kwh == 0
+}
