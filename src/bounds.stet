@@ -22,11 +22,12 @@ pub type Bounds {
   // `unheld[at][lineup]` is the least cost from hour `at` on, after running that lineup, if there
   // were no minimum times.
   unheld: List<List<Cost>>,
-  // `by_pattern[at][pattern]` is the least cost of one hour, among the lineups that fit a pattern.
+  // `by_pattern[at][pattern]` is the cheapest lineup in one hour, among those that fit a pattern.
   // That's a number in base 3, whose digit for each machine is one of the three below.
-  by_pattern: List<List<Cost?>>,
+  by_pattern: List<List<u8>>,
   // `outlooks[at][m]` is for machine m as hour `at` begins.
   outlooks: List<List<Outlook>>,
+  prices: List<List<Cost?>>,
   gaps: List<Gaps>,
 }
 
@@ -57,7 +58,7 @@ pub fn Bounds.new(machines: [Machine], prices: [List<Cost?>], gaps: [Gaps]) -> B
 
   by_pattern = prices.map(hour_prices => cheapest_by_pattern(hour_prices, machines.size))
   outlooks = List.filled_by(prices.size + 1, at => outlooks_at(machines, prices, at))
-  Bounds { machine_count: machines.size, unheld, by_pattern, outlooks, gaps }
+  Bounds { machine_count: machines.size, unheld, by_pattern, outlooks, prices, gaps }
 }
 
 fn outlooks_at(machines: [Machine], prices: [List<Cost?>], at: Size) -> List<Outlook> {
@@ -114,22 +115,26 @@ fn allow_switch(least: [Cost?], m: Size, start: Cost, machine_count: Size) -> Li
 
 // It begins with a block for each lineup. Each pass joins them in pairs, which turns one more of a
 // lineup's bits into a pattern's digit, from the lowest up.
-fn cheapest_by_pattern(prices: [Cost?], machine_count: Size) -> List<Cost?> {
+fn cheapest_by_pattern(prices: [Cost?], machine_count: Size) -> List<u8> {
   proved require machine_count <= max_machines, prices.size == 1 << machine_count
   claim never panics
-  claim result.size == pattern_count(machine_count) and is_by_pattern(prices, machine_count, result)
+  claim result.size == pattern_count(machine_count) and are_listed(prices, result)
+  claim is_by_pattern(prices, machine_count, prices_of(prices, result))
 
-  var blocks: List<List<Cost?>> = prices.map(price => [price])
+  var blocks: List<List<u8>> = List.filled_by(prices.size, lineup => [u8(lineup)])
 
   for m in 0..machine_count {
     invariant blocks.size == 1 << (machine_count - m)
     invariant every at, block in blocks {
-      block.size == pattern_count(m) and is_block(prices, m, at, block)
+      block.size == pattern_count(m)
+        and are_listed(prices, block)
+        and is_block(prices, m, at, prices_of(prices, block))
     }
 
-    joined = List.filled_by(blocks.size / 2, at => join(blocks[2 * at], blocks[2 * at + 1]))
-    prove every at, block in joined { is_block(prices, m + 1, at, block) } by {
-      joined_block(prices, m, at, blocks[2 * at], blocks[2 * at + 1], block)
+    joined = List.filled_by(blocks.size / 2, at => join(prices, blocks[2 * at], blocks[2 * at + 1]))
+    prove every at, block in joined { is_block(prices, m + 1, at, prices_of(prices, block)) } by {
+      (off, on) = (prices_of(prices, blocks[2 * at]), prices_of(prices, blocks[2 * at + 1]))
+      joined_block(prices, m, at, off, on, prices_of(prices, block))
     }
 
     blocks = joined
@@ -138,16 +143,24 @@ fn cheapest_by_pattern(prices: [Cost?], machine_count: Size) -> List<Cost?> {
   blocks.remove(0)
 }
 
-// Returns the costs with a machine held off, then with it held on, and then with it free.
-fn join(off: [Cost?], on: [Cost?]) -> List<Cost?> {
+// Returns the cheapest lineups with a machine held off, then with it held on, and then with it
+// free.
+fn join(prices: [Cost?], off: [u8], on: [u8]) -> List<u8> {
   proved require off.size == on.size <= pattern_count(max_machines)
-  claim is_joined(off, on, result)
+  proved require are_listed(prices, off), are_listed(prices, on)
+  claim never panics
+  claim are_listed(prices, result)
+  claim is_joined(prices_of(prices, off), prices_of(prices, on), prices_of(prices, result))
 
-  var joined = List<Cost?>()
+  var joined = List<u8>()
   joined.reserve(3 * off.size)
   joined.extend(off)
   joined.extend(on)
-  for at in 0..off.size { joined.push(cheaper(off[at], on[at])) }
+  for at in 0..off.size {
+    is_on_cheaper = prices[on[at]] is some(cost)
+      and if prices[off[at]] is some(other) { cost < other } else { true }
+    joined.push(if is_on_cheaper { on[at] } else { off[at] })
+  }
 
   joined
 }
@@ -177,7 +190,8 @@ pub fn Bounds.if_held(self, at: Size, lineup: Lineup, holds: Holds) -> Cost? {
   for ahead in 0..longest {
     invariant cost.weight() == rest + @held_weight(at, lineup, holds, ahead)
 
-    least = @by_pattern[at + ahead][@pattern_for(at, lineup, holds, ahead)]
+    cheapest = @by_pattern[at + ahead][@pattern_for(at, lineup, holds, ahead)]
+    least = @prices[at + ahead][cheapest]
     prove least == @cheapest(at, lineup, holds, ahead)
     price = try least
     exposure_kwh = @exposure_ahead(at, lineup, holds, ahead, price.shortfall_kwh)

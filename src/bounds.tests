@@ -40,7 +40,7 @@ test "the bound with holds is none at a dead end" {
 
 test "each pattern has the cheapest lineup that fits it" (energies: [u8?; 8]) {
   hour_prices: List<Cost?> = energies.map(each => energy(try each))
-  for pattern, least in cheapest_by_pattern(hour_prices, 3) {
+  for pattern, cheapest in cheapest_by_pattern(hour_prices, 3) {
     var fitting = List<Cost>()
     for lineup, price in hour_prices {
       fits = every m in 0..3 {
@@ -50,6 +50,6 @@ test "each pattern has the cheapest lineup that fits it" (energies: [u8?; 8]) {
       if fits and price is some(cost) { fitting.push(cost) }
     }
 
-    expect least == fitting.min()
+    expect hour_prices[cheapest] == fitting.min()
   }
 }

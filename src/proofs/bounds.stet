@@ -9,18 +9,32 @@ pub spec fn Bounds.has_shape(self, machine_count: Int, hour_count: Int) -> Bool 
     and @outlooks.size == hour_count + 1
     and (every at, each in @outlooks { fit_in(each, machine_count, hour_count - at) })
     and (every costs in @unheld { costs.size == 1 << machine_count })
-    and every costs in @by_pattern { costs.size == pattern_count(machine_count) }
+    and @prices.size == hour_count
+    and every at, cheapest in @by_pattern {
+      cheapest.size == pattern_count(machine_count) and are_listed(@prices[at], cheapest)
+    }
+}
+
+spec fn are_listed(prices: [Cost?], chosen: [u8]) -> Bool {
+  opaque
+
+  every lineup in chosen { lineup < prices.size }
+}
+
+spec fn prices_of(prices: [Cost?], chosen: [u8]) -> [Cost?] {
+  chosen.map(lineup => prices.get(lineup) else none)
 }
 
 pub spec fn Bounds.is_sound(self, machines: [Machine], prices: [List<Cost?>]) -> Bool {
   opaque
 
   @has_shape(machines.size, prices.size)
+    and @prices == prices
     and (every cost in @unheld[prices.size] { cost.weight() == 0 })
     and (every at, each in @outlooks { are_forced(machines, prices, at, each) })
     and every at, hour in prices {
       is_unheld_before(machines, hour, @unheld[at + 1], @unheld[at])
-        and is_by_pattern(hour, machines.size, @by_pattern[at])
+        and is_by_pattern(hour, machines.size, prices_of(hour, @by_pattern[at]))
     }
 }
 
@@ -408,7 +422,7 @@ spec fn Bounds.cheapest(self, at: Int, lineup: Lineup, holds: Holds, ahead: Int)
   opaque
 
   if @machine_count > max_machines { return none }
-  costs = @by_pattern.get(at + ahead) else return none
+  costs = prices_of(try @prices.get(at + ahead), try @by_pattern.get(at + ahead))
   costs.get(as_number(@digits_for(at, lineup, holds, ahead), @machine_count)) else none
 }
 
