@@ -1,7 +1,7 @@
 // Plans which chillers carry a data center's cooling load in each hour, and at what shares. The
 // caller controls the plant. README.md shows how to call this from C.
 
-import ./src/cost { total, total_overflows }
+import ./src/cost { Cost, total, total_overflows }
 import ./src/hourly { Hour, HourPlan, may_become, plan_hour }
 import ./src/lineups { Lineup, as_list, includes, price_lineups }
 import ./src/machine { Machine }
@@ -10,7 +10,7 @@ import ./src/problem { Problem, find_problem }
 import ./src/protection { standby_gaps, with_exposure }
 import ./src/rules
 import ./src/schedules
-import ./src/search { SearchWidth, choose_lineups }
+import ./src/search { Choice, SearchWidth, choose_lineups }
 
 // A search width that suits most plants. A larger one takes more time and memory, but only where
 // this one would have left `is_optimal` false.
@@ -25,7 +25,8 @@ pub data Plan {
   shortfall_kwh: Int,
   protected_hours: Int,
   // Whether the search ruled out every better plan. If not, this is the best that it found within
-  // its width. It's still safe for the machines, but a wider search may find less shortfall.
+  // its width. It's still safe for the machines, but a wider search may find less shortfall or
+  // exposure.
   is_optimal: Bool,
   exposure_kwh: Int,
   plant_gap_kwh: Int,
@@ -94,21 +95,46 @@ export fn plan(
   proof plans.problems_allow_no_plan(machines, hours)
   if find_problem(machines, hours) is some(problem) { fail problem }
 
-  prices = List.filled_by(hours.size, at => price_lineups(machines, at, hours[at]))
-  proof plans.prices_are_searchable(machines, hours, prices)
+  forecast = with_nothing_asked(hours)
+  prices = price_hours(machines, forecast)
+  found = itemize(machines, hours, choose(machines, hours, prices, search_width))
+  if found.is_optimal or hours == forecast { return found }
+
+  // Plans with little exposure may have crowded out the one with the least shortfall. So this also
+  // tries the lineups that the request would get with nothing asked.
+  lineups = choose(machines, forecast, prices, search_width).lineups
+  plain = itemize(machines, hours, Choice { lineups, is_optimal: false })
+  if plain.rank() < found.rank() { plain } else { found }
+}
+
+fn Plan.rank(self) -> (Int, Int, i128) {
+  (@shortfall_kwh, @exposure_kwh, i128(@energy_wh) + @start_cost_wh)
+}
+
+fn with_nothing_asked(hours: [Hour]) -> List<Hour> {
+  hours.map(hour => Hour { ..hour, protection: :not_asked })
+}
+
+fn price_hours(machines: [Machine], hours: [Hour]) -> List<List<Cost?>> {
+  proved require rules.are_well_formed(machines)
+
+  List.filled_by(hours.size, at => price_lineups(machines, at, hours[at]))
+}
+
+// Searches for the lineups, weighing the protection that the hours ask for.
+fn choose(machines: [Machine], hours: [Hour], prices: [List<Cost?>], width: SearchWidth) -> Choice {
   exposed = List.filled_by(hours.size, at => with_exposure(machines, at, hours[at], prices[at]))
   gaps = List.filled_by(hours.size, at => standby_gaps(machines, at, hours[at]))
-  choice = choose_lineups(machines, exposed, gaps, search_width)
-  proof plans.lineups_can_run(machines, hours, prices, choice.lineups)
+  choose_lineups(machines, exposed, gaps, width)
+}
+
+fn itemize(machines: [Machine], hours: [Hour], choice: Choice) -> Plan {
   planned = follow(machines, hours, choice.lineups)
   prove every m, machine in machines { rules.respects_minimum_times(machine, m, planned) } by {
     rules.steps_respect_minimum_times(machine, m, planned)
   }
 
   proof plans.lawful_is_allowed(machines, hours, planned)
-  prove if choice.is_optimal { rules.is_best(machines, hours, planned) } by {
-    plans.cheapest_is_best(machines, hours, prices, choice.lineups, planned)
-  }
 
   Plan {
     energy_wh: total(planned.map(hour => hour.power_w)),

@@ -458,6 +458,35 @@ test "an ordinary day for eight large machines is optimal at the default width" 
   expect hurried.0 == 0 and hurried.1 * 100 <= cost_of(planned).1 * 101
 }
 
+test "an ordinary day for eight large machines has no exposure beyond its plant gap" {
+  set_time_limit(120s)
+  var rng = random.new(each(1, 2, 3))
+  machines = megawatt_plant(edit rng)
+  protection = each(Protection.standby, Protection.running)
+  planned = plan(machines, day_for(edit rng, machines).map(hour => Hour { ..hour, protection }))
+  expect planned.shortfall_kwh == 0 and planned.exposure_kwh == planned.plant_gap_kwh
+}
+
+test "asking for protection costs no cooling, however narrow the search" (seed: u64) {
+  expect_no_cooling_lost(seed)
+}
+
+test "asking for protection costs no cooling on a day when it leads a narrow search astray" {
+  expect_no_cooling_lost(47)
+}
+
+fn expect_no_cooling_lost(seed: u64) {
+  var rng = random.new(seed)
+  machines = random_plant(edit rng, 4)
+  hours = List.filled_by(16, _ => random_hour(edit rng))
+  asking = with_random_levels(edit rng, hours)
+  for search_width in [1, 2, 5] {
+    planned = plan(machines, asking, search_width)
+    expect_lawful(machines, asking, planned)
+    expect planned.shortfall_kwh <= plan(machines, hours, search_width).shortfall_kwh
+  }
+}
+
 test "with no minimum times, the narrowest search is optimal" (seed: u64) {
   var rng = random.new(seed)
   machines = random_plant(edit rng, 8).map(machine => Machine {
