@@ -15,7 +15,6 @@ import ./schedules {
   are_searchable, can_finish, is_all_priced, is_priced, keeps_holds, lineup_before, still_held_on,
   weight_before,
 }
-import ./units { Kilowatts }
 
 pub type Bounds {
   machine_count: Size,
@@ -32,6 +31,9 @@ pub type Bounds {
 }
 
 data Outlook { if_running: Outage, if_stopped: Outage }
+
+// Each machine's outage, counted from the end of its hold.
+type Outages = [Outage; max_machines]
 
 const held_off = 0
 const held_on = 1
@@ -184,80 +186,64 @@ pub fn Bounds.if_held(self, at: Size, lineup: Lineup, holds: Holds) -> Cost? {
   claim terminates
   claim @is_held_bound(at, lineup, holds, result)
 
-  longest = @hours_constrained(at, lineup, holds)
+  forced = @outages_after_holds(at, lineup, holds)
+  longest = @hours_constrained(at, lineup, holds, forced)
   var cost = @unheld[at + longest][only(@machine_count) - 1]
   spec rest = cost.weight()
   for ahead in 0..longest {
     invariant cost.weight() == rest + @held_weight(at, lineup, holds, ahead)
 
-    cheapest = @by_pattern[at + ahead][@pattern_for(at, lineup, holds, ahead)]
+    cheapest = @by_pattern[at + ahead][@pattern_for(at, lineup, holds, forced, ahead)]
     least = @prices[at + ahead][cheapest]
     prove least == @cheapest(at, lineup, holds, ahead)
     price = try least
-    exposure_kwh = @exposure_ahead(at, lineup, holds, ahead, price.shortfall_kwh)
-    cost = cost.plus(price).plus(Cost { exposure_kwh })
+    cost = cost.plus(price)
+    if @gaps[at + ahead].is_empty() { continue }
+
+    available = @available_ahead(at, lineup, holds, forced, ahead)
+    exposure_kwh = added_exposure(@gaps[at + ahead], available, price.shortfall_kwh)
+    cost = cost.plus(Cost { exposure_kwh })
   }
 
   cost
 }
 
-// Returns the exposure that's added some hours ahead, by the machines whose holds or outages keep
-// them from running or being on standby.
-fn Bounds.exposure_ahead(
-  self,
-  at: Size,
-  lineup: Lineup,
-  holds: Holds,
-  ahead: Size,
-  shortfall_kw: Int,
-) -> Kilowatts {
-  proved require @has_room_for(at, holds), at + ahead < @by_pattern.size
+fn Bounds.outages_after_holds(self, at: Size, lineup: Lineup, holds: Holds) -> Outages {
+  proved require @has_room_for(at, holds)
+  claim never panics
+  claim @are_outages(at, lineup, holds, result)
 
-  gaps = @gaps[at + ahead]
-  if gaps.is_empty() { return 0 }
-
-  var available = 0
+  var found: Outages = [Outage {}; max_machines]
   for m in 0..@machine_count {
-    may_count = if ahead < holds[m] {
-      includes(lineup, m)
-    } else {
-      outage = @outage_after_hold(at, lineup, holds, m)
-      outage.may_be_spare or not (outage.from <= ahead - holds[m] < outage.until)
-    }
-
-    if may_count { available |= only(m) }
+    outlook = @outlooks[at + holds[m]][m]
+    found[m] = if includes(lineup, m) { outlook.if_running } else { outlook.if_stopped }
   }
 
-  added_exposure(gaps, available, shortfall_kw)
-}
-
-// Returns machine m's outage, counted from the end of its hold.
-fn Bounds.outage_after_hold(self, at: Size, lineup: Lineup, holds: Holds, m: Size) -> Outage {
-  proved require @has_room_for(at, holds), m < @machine_count
-  claim never panics
-  claim result == @outage(at, lineup, holds, m) and at + holds[m] + result.until <= @by_pattern.size
-
-  outlook = @outlooks[at + holds[m]][m]
-  if includes(lineup, m) { outlook.if_running } else { outlook.if_stopped }
+  found
 }
 
 // Returns how long it is until every hold and outage is over.
-fn Bounds.hours_constrained(self, at: Size, lineup: Lineup, holds: Holds) -> Size {
-  proved require @has_room_for(at, holds)
+fn Bounds.hours_constrained(self, at: Size, lineup: Lineup, holds: Holds, forced: Outages) -> Size {
+  proved require @has_room_for(at, holds), @are_outages(at, lineup, holds, forced)
   claim never panics
   claim result == @horizon(at, lineup, holds, @machine_count) and at + result <= @by_pattern.size
 
   var longest = 0
-  for m in 0..@machine_count {
-    longest = max(longest, holds[m] + @outage_after_hold(at, lineup, holds, m).until)
-  }
+  for m in 0..@machine_count { longest = max(longest, holds[m] + forced[m].until) }
 
   longest
 }
 
 // Returns the pattern that the holds and outages leave, some hours ahead.
-fn Bounds.pattern_for(self, at: Size, lineup: Lineup, holds: Holds, ahead: Size) -> Size {
-  proved require @has_room_for(at, holds)
+fn Bounds.pattern_for(
+  self,
+  at: Size,
+  lineup: Lineup,
+  holds: Holds,
+  forced: Outages,
+  ahead: Size,
+) -> Size {
+  proved require @has_room_for(at, holds), @are_outages(at, lineup, holds, forced)
   claim never panics
   claim result
     == as_number(@digits_for(at, lineup, holds, ahead), @machine_count)
@@ -272,8 +258,7 @@ fn Bounds.pattern_for(self, at: Size, lineup: Lineup, holds: Holds, ahead: Size)
     digit = if ahead < holds[m] {
       if includes(lineup, m) { held_on } else { held_off }
     } else {
-      outage = @outage_after_hold(at, lineup, holds, m)
-      if outage.from <= ahead - holds[m] < outage.until { held_off } else { free }
+      if forced[m].from <= ahead - holds[m] < forced[m].until { held_off } else { free }
     }
 
     pattern += digit * place
@@ -281,4 +266,30 @@ fn Bounds.pattern_for(self, at: Size, lineup: Lineup, holds: Holds, ahead: Size)
   }
 
   pattern
+}
+
+// Returns the machines that could be running or on standby some hours ahead, for all that their
+// holds and outages say.
+fn Bounds.available_ahead(
+  self,
+  at: Size,
+  lineup: Lineup,
+  holds: Holds,
+  forced: Outages,
+  ahead: Size,
+) -> Lineup {
+  proved require @has_room_for(at, holds), @are_outages(at, lineup, holds, forced)
+
+  var available = 0
+  for m in 0..@machine_count {
+    may_count = if ahead < holds[m] {
+      includes(lineup, m)
+    } else {
+      forced[m].may_be_spare or not (forced[m].from <= ahead - holds[m] < forced[m].until)
+    }
+
+    if may_count { available |= only(m) }
+  }
+
+  available
 }

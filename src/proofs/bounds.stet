@@ -238,6 +238,13 @@ spec fn Bounds.outage(self, at: Int, lineup: Lineup, holds: Holds, m: Int) -> Ou
   if is_in(lineup, m) { outlook.if_running } else { outlook.if_stopped }
 }
 
+spec fn Bounds.are_outages(self, at: Int, lineup: Lineup, holds: Holds, forced: Outages) -> Bool {
+  @machine_count <= max_machines and every m in 0..@machine_count {
+    forced[m] == @outage(at, lineup, holds, m)
+      and at + holds[m] + forced[m].until <= @by_pattern.size
+  }
+}
+
 // How long it is until the holds and outages of the first `count` machines are over.
 spec fn Bounds.horizon(self, at: Int, lineup: Lineup, holds: Holds, count: Int) -> Int {
   claim result >= 0 and every m in 0..min(count, max_machines) { holds[m] <= result }
