@@ -12,3 +12,6 @@ dist/tests
 dist/demo > dist/demo.txt
 grep -Fx 'Energy 8401.8 kWh, start costs 64.0 kWh, shortfall 100 kWh.' dist/demo.txt
 grep -Fx '14 of 24 hours are protected. No plan is better.' dist/demo.txt
+grep -Ex 'none +8465.8 +0.00 +100 +0 +0 +0 +14 +2' dist/demo.txt
+grep -Ex 'standby +8573.2 +1.27 +100 +6200 +6200 +7 +17 +9' dist/demo.txt
+grep -Ex 'running +8678.0 +2.51 +100 +6200 +6200 +7 +17 +17' dist/demo.txt

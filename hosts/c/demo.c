@@ -1,4 +1,5 @@
-// Plans a summer day for a plant of four chillers, and prints the plan.
+// Plans a summer day for a plant of four chillers, and prints the plan. Then it shows what each
+// level of protection costs and gains.
 #include <inttypes.h>
 #include <stdio.h>
 #include "chiller.h"
@@ -79,27 +80,74 @@ static void print_plan(const chiller_Plan *plan) {
          plan->is_optimal ? "No plan is better." : "A wider search might do better.");
 }
 
-int main(void) {
+static const char *const level_names[] = {
+  [chiller_Protection_not_asked] = "none",
+  [chiller_Protection_standby] = "standby",
+  [chiller_Protection_running] = "running",
+};
+
+// There's one plan for each level.
+static void print_levels(const chiller_Plan *plans) {
+  puts("\nWhat it costs and gains to ask for a level in every hour. Energy includes start costs.\n");
+  puts("level     energy  extra  shortfall  exposure  plant gap  exposed  protected  running spare");
+  puts("             kWh      %        kWh       kWh        kWh    hours      hours          hours");
+
+  const chiller_Plan *plain = &plans[chiller_Protection_not_asked];
+  double plain_wh = plain->energy_wh + plain->start_cost_wh;
+  for (size_t level = 0; level < COUNT(level_names); level++) {
+    const chiller_Plan *plan = &plans[level];
+    double wh = plan->energy_wh + plan->start_cost_wh;
+    int spare_hours = 0;
+    for (size_t at = 0; at < plan->hours.size; at++) spare_hours += plan->hours.data[at].running_reserve_kw >= 0;
+
+    printf("%-8s %7.1f %6.2f %10" PRId64 " %9" PRId64 " %10" PRId64 " %8" PRId64 " %10" PRId64 " %14d\n",
+           level_names[level], wh / 1000, 100 * (wh / plain_wh - 1), plan->shortfall_kwh, plan->exposure_kwh,
+           plan->plant_gap_kwh, plan->exposed_hours, plan->protected_hours, spare_hours);
+  }
+}
+
+// Plans the day with every hour asking for one level. If there's no plan, it says why and returns false.
+static bool plan_day(chiller_Heap *heap, chiller_Protection level, chiller_Plan *plan) {
+  chiller_Hour asking[COUNT(hours)];
+  for (size_t at = 0; at < COUNT(hours); at++) {
+    asking[at] = hours[at];
+    asking[at].protection = level;
+  }
+
   // The plain chiller_plan would abort the process on a number that's out of range, or if memory
   // ran out. The try_ form returns a status instead.
-  chiller_Heap heap = {0};
   chiller_PlanOrProblem result;
   chiller_TryStatus status = chiller_try_plan(
-    &heap, (chiller_MachineSlice){machines, COUNT(machines)}, (chiller_HourSlice){hours, COUNT(hours)},
+    heap, (chiller_MachineSlice){machines, COUNT(machines)}, (chiller_HourSlice){asking, COUNT(asking)},
     chiller_default_search_width, &result);
 
-  int exit_code = 1;
   if (status != chiller_RETURNED) {
     fprintf(stderr, "The planner stopped: %s\n", chiller_stopped());
-  } else if (result.kind == chiller_PlanOrProblem_failed) {
+    return false;
+  }
+
+  if (result.kind == chiller_PlanOrProblem_failed) {
     chiller_Text why = chiller_describe(&result.failed);
     fprintf(stderr, "There's no plan: %.*s\n", (int)why.size, why.data);
     chiller_drop_Text(&why);
-  } else {
-    print_plan(&result.ok);
-    exit_code = 0;
+    return false;
   }
 
-  chiller_free_heap(&heap);  // This frees the plan too.
-  return exit_code;
+  *plan = result.ok;
+  return true;
+}
+
+int main(void) {
+  chiller_Heap heap = {0};
+  chiller_Plan plans[COUNT(level_names)];
+  bool has_plans = true;
+  for (size_t level = 0; has_plans && level < COUNT(plans); level++) has_plans = plan_day(&heap, level, &plans[level]);
+
+  if (has_plans) {
+    print_plan(&plans[chiller_Protection_not_asked]);
+    print_levels(plans);
+  }
+
+  chiller_free_heap(&heap);  // This frees the plans too.
+  return has_plans ? 0 : 1;
 }

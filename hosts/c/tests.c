@@ -48,6 +48,20 @@ static void test_figures_arrive(void) {
   chiller_drop_Plan(&result.ok);
 }
 
+static void test_protection_figures_arrive(void) {
+  chiller_Hour hours[] = {{900, 200, chiller_Protection_standby}, {300, 200, chiller_Protection_running},
+                          {250, 200, chiller_Protection_running}};
+  chiller_PlanOrProblem result = chiller_plan(MACHINES(plant), HOURS(hours), chiller_default_search_width);
+  EXPECT(result.kind == chiller_PlanOrProblem_ok);
+  EXPECT(result.ok.exposure_kwh == 750 && result.ok.plant_gap_kwh == 500 && result.ok.exposed_hours == 2);
+
+  const chiller_HourPlan *hour = result.ok.hours.data;
+  EXPECT(hour[0].running_reserve_kw == -900 && hour[0].exposure_kw == 500 && hour[0].plant_gap_kw == 500);
+  EXPECT(hour[1].running_reserve_kw == 100 && hour[1].exposure_kw == 0 && hour[1].plant_gap_kw == 0);
+  EXPECT(hour[2].running_reserve_kw == -250 && hour[2].exposure_kw == 250 && hour[2].plant_gap_kw == 0);
+  chiller_drop_Plan(&result.ok);
+}
+
 static void test_problem_names_its_machine_and_hour(void) {
   chiller_Period service[] = {{.from_hour = 1, .until_hour = 2}};
   chiller_Machine machines[] = {plant[1], plant[0]};
@@ -162,6 +176,7 @@ static void test_largest_numbers(void) {
 
 int main(void) {
   test_figures_arrive();
+  test_protection_figures_arrive();
   test_problem_names_its_machine_and_hour();
   test_null_lists_are_empty();
   test_stopped_calls_return_a_status();
