@@ -1,9 +1,11 @@
 // Plans which chillers carry a data center's cooling load in each hour, and at what shares. The
 // caller controls the plant. README.md shows how to call this from C.
 
+part src/proofs/chiller
+
 import ./src/cost { Cost, total, total_overflows }
 import ./src/hourly { Hour, HourPlan, may_become, plan_hour }
-import ./src/lineups { Lineup, as_list, includes, price_lineups }
+import ./src/lineups { Lineup, as_list, have_no_exposure, includes, price_lineups }
 import ./src/machine { Machine }
 import ./src/plans
 import ./src/problem { Problem, find_problem }
@@ -71,6 +73,15 @@ export fn plan(
     }
   }
 
+  // An hour that asks for protection shows no exposure exactly when it really has it.
+  claim if succeeds {
+    every at, hour in hours {
+      if hour.protection is not :not_asked {
+        (result.hours[at].exposure_kw == 0) == rules.has_its_protection(hour, result.hours[at])
+      }
+    }
+  }
+
   claim if succeeds {
     every m, machine in machines {
       rules.has_lawful_steps(machine, m, result.hours)
@@ -94,16 +105,25 @@ export fn plan(
 
   proof plans.problems_allow_no_plan(machines, hours)
   if find_problem(machines, hours) is some(problem) { fail problem }
+  find_plan(machines, hours, search_width)
+}
+
+// Plans a request that has no problem.
+fn find_plan(machines: [Machine], hours: [Hour], search_width: SearchWidth) -> Plan {
+  proved require rules.has_no_problem(machines, hours)
 
   forecast = with_nothing_asked(hours)
   prices = price_hours(machines, forecast)
+  proof plans.same_prices(machines, forecast, hours, prices)
   found = itemize(machines, hours, choose(machines, hours, prices, search_width))
   if found.is_optimal or hours == forecast { return found }
 
   // Plans with little exposure may have crowded out the one with the least shortfall. So this also
   // tries the lineups that the request would get with nothing asked.
-  lineups = choose(machines, forecast, prices, search_width).lineups
-  plain = itemize(machines, hours, Choice { lineups, is_optimal: false })
+  proof plans.same_lack_of_problems(machines, hours, forecast)
+  choice = Choice { ..choose(machines, forecast, prices, search_width), is_optimal: false }
+  proof plans.lineups_can_run(machines, hours, prices, choice.lineups)
+  plain = itemize(machines, hours, choice)
   if plain.rank() < found.rank() { plain } else { found }
 }
 
@@ -112,26 +132,60 @@ fn Plan.rank(self) -> (Int, Int, i128) {
 }
 
 fn with_nothing_asked(hours: [Hour]) -> List<Hour> {
+  claim plans.is_same_forecast(hours, result)
+    and every hour in result { hour.protection is :not_asked }
+
   hours.map(hour => Hour { ..hour, protection: :not_asked })
 }
 
 fn price_hours(machines: [Machine], hours: [Hour]) -> List<List<Cost?>> {
   proved require rules.are_well_formed(machines)
+  claim never panics
+  claim terminates
+  claim plans.are_all_prices(machines, hours, result)
+    and every each in result { have_no_exposure(each) }
 
   List.filled_by(hours.size, at => price_lineups(machines, at, hours[at]))
 }
 
 // Searches for the lineups, weighing the protection that the hours ask for.
 fn choose(machines: [Machine], hours: [Hour], prices: [List<Cost?>], width: SearchWidth) -> Choice {
+  proved require rules.has_no_problem(machines, hours),
+    plans.are_all_prices(machines, hours, prices)
+  proved require every each in prices { have_no_exposure(each) }
+  claim never panics except [total_overflows]
+  claim terminates
+  claim plans.can_follow(machines, hours, result.lineups)
+  claim schedules.is_lawful(machines, prices, result.lineups)
+  claim if result.is_optimal { plans.gives_best_plan(machines, hours, result.lineups) }
+
   exposed = List.filled_by(hours.size, at => with_exposure(machines, at, hours[at], prices[at]))
   gaps = List.filled_by(hours.size, at => standby_gaps(machines, at, hours[at]))
-  choose_lineups(machines, exposed, gaps, width)
+  proof plans.prices_are_searchable(machines, hours, exposed)
+  choice = choose_lineups(machines, exposed, gaps, width)
+  proof plans.lineups_can_run(machines, hours, exposed, choice.lineups)
+  prove if choice.is_optimal { plans.gives_best_plan(machines, hours, choice.lineups) } by {
+    plans.cheapest_gives_best_plan(machines, hours, exposed, gaps, choice.lineups)
+  }
+
+  choice
 }
 
 fn itemize(machines: [Machine], hours: [Hour], choice: Choice) -> Plan {
+  proved require rules.are_well_formed(machines), plans.can_follow(machines, hours, choice.lineups)
+  claim never panics except [total_overflows]
+  claim terminates
+  claim result.is_optimal == choice.is_optimal and result.has_true_totals()
+  claim plans.is_plan_of(machines, hours, choice.lineups, result.hours)
+  claim keeps_the_rules(machines, hours, result.hours)
+
   planned = follow(machines, hours, choice.lineups)
   prove every m, machine in machines { rules.respects_minimum_times(machine, m, planned) } by {
     rules.steps_respect_minimum_times(machine, m, planned)
+  }
+
+  prove every at, hour in hours { shows_its_protection(hour, planned[at]) } by {
+    if hour.protection is not :not_asked { rules.unexposed_is_protected(hour, planned[at]) }
   }
 
   proof plans.lawful_is_allowed(machines, hours, planned)

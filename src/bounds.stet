@@ -10,10 +10,10 @@ import ./lineups {
 }
 import ./machine { Machine }
 import ./outages { Outage, find_outage, is_forced, keeps_outage }
-import ./protection { Gaps, added_exposure }
+import ./protection { Gaps, added_exposure, are_usable, exposed_weight }
 import ./schedules {
-  are_searchable, can_finish, is_all_priced, is_priced, keeps_holds, lineup_before, still_held_on,
-  weight_before,
+  are_searchable, available_in, can_finish, hours_held, is_all_priced, is_priced, keeps_holds,
+  lineup_before, still_held_on, weight_before,
 }
 
 pub type Bounds {
@@ -41,10 +41,10 @@ const free = 2
 
 // `prices[at][lineup]` is the cost of running a lineup in an hour, or none if it can't run.
 pub fn Bounds.new(machines: [Machine], prices: [List<Cost?>], gaps: [Gaps]) -> Bounds {
-  proved require are_searchable(machines, prices)
+  proved require are_searchable(machines, prices), are_usable(gaps, machines.size, prices.size)
   claim never panics except [total_overflows]
   claim terminates
-  claim result.has_shape(machines.size, prices.size) and result.is_sound(machines, prices)
+  claim result.has_shape(machines.size, prices.size) and result.is_sound(machines, prices, gaps)
 
   var unheld = List.filled(prices.size + 1, List.filled(only(machines.size), Cost {}))
   for at, hour_prices in reverse prices {
@@ -257,8 +257,10 @@ fn Bounds.pattern_for(
 
     digit = if ahead < holds[m] {
       if includes(lineup, m) { held_on } else { held_off }
+    } else if forced[m].from <= ahead - holds[m] < forced[m].until {
+      held_off
     } else {
-      if forced[m].from <= ahead - holds[m] < forced[m].until { held_off } else { free }
+      free
     }
 
     pattern += digit * place
@@ -279,9 +281,17 @@ fn Bounds.available_ahead(
   ahead: Size,
 ) -> Lineup {
   proved require @has_room_for(at, holds), @are_outages(at, lineup, holds, forced)
+  claim never panics
+  claim result == @available_for(at, lineup, holds, ahead) and 0 <= result < 1 << @machine_count
 
   var available = 0
   for m in 0..@machine_count {
+    invariant 0 <= available < 1 << m
+    invariant every done in 0..m {
+      is_in(available, done) == @may_count(at, lineup, holds, ahead, done)
+    }
+
+    proof lineups.highest_bit(available, m)
     may_count = if ahead < holds[m] {
       includes(lineup, m)
     } else {
@@ -291,5 +301,7 @@ fn Bounds.available_ahead(
     if may_count { available |= only(m) }
   }
 
+  proof members_ahead(self, at, lineup, holds, ahead)
+  proof lineups.same_members(available, @available_for(at, lineup, holds, ahead), @machine_count)
   available
 }

@@ -117,13 +117,20 @@ pub spec fn are_prices(machines: [Machine], at: Int, hour: Hour, prices: [Cost?]
     }
 }
 
-// Returns the cost of running each lineup in hour number `at`, apart from starts. It's none for a
-// lineup with a machine that can't run then, or whose lowest loads add up to more than the demand.
+pub spec fn have_no_exposure(prices: [Cost?]) -> Bool {
+  every each in prices {
+    if each is some(cost) { cost.exposure_kwh == 0 }
+  }
+}
+
+// Returns the cost of running each lineup in hour number `at`, apart from starts and exposure. It's
+// none for a lineup with a machine that can't run then, or whose lowest loads add up to more than
+// the demand.
 pub fn price_lineups(machines: [Machine], at: Size, hour: Hour) -> List<Cost?> {
   proved require rules.are_well_formed(machines)
   claim never panics
   claim terminates
-  claim are_prices(machines, at, hour, result)
+  claim are_prices(machines, at, hour, result) and have_no_exposure(result)
 
   curves: List<Curve?> = machines.map(machine => {
     if machine.is_in_maintenance(at) { none } else { curve_at(machine.rows, hour.outdoor) }
@@ -173,6 +180,7 @@ fn all_groups(curves: [Curve?], demand_kw: Kilowatts) -> List<Group?> {
 fn price(lower: Group?, upper: Group?, demand_kw: Kilowatts) -> Cost? {
   proved require is_usable(lower), is_usable(upper)
   claim is_joined(lower, upper, demand_kw, result)
+  claim if result is some(cost) { cost.exposure_kwh == 0 }
 
   (cooling_kw, power_w) = try (try lower).best_with(try upper)
   Cost { shortfall_kwh: demand_kw - cooling_kw, energy_wh: power_w }

@@ -1,6 +1,6 @@
 // Lemmas that tie the search's prices and schedules to the rules about a request and its plan.
 
-part proofs/best
+part proofs/best, proofs/exposure, proofs/forecast
 
 import ./cost { Cost, weight_of }
 import ./hourly { Assignment, Hour, HourPlan }
@@ -8,12 +8,13 @@ import ./lineups {
   Lineup, are_prices, as_list, is_in, is_part_of, is_price, lineup_of, starts_weight,
 }
 import ./machine { Machine, State }
+import ./protection { Gaps, added_kw, are_standby_gaps, are_usable, gap_kw, have_exposure }
 import ./rules {
   can_carry, can_run, cost_of, is_allowed, is_allowed_hour, minimum_hours, must_run, running_in,
 }
 import ./schedules {
-  are_searchable, can_begin, has_all_parts, has_lawful_switches, hours_held, is_lawful, is_priced,
-  lineup_before, price_weight, weight_before,
+  are_searchable, available_in, can_begin, has_all_parts, has_lawful_switches, hours_held,
+  is_lawful, is_priced, lineup_before, price_weight, weight_before,
 }
 import ./units { Kilowatts }
 
@@ -23,9 +24,28 @@ pub spec fn are_all_prices(machines: [Machine], hours: [Hour], prices: [List<Cos
     and every at, hour in hours { are_prices(machines, at, hour, prices[at]) }
 }
 
+// Whether the prices and the gaps weigh the protection that each hour asks for.
+pub spec fn weigh_exposure(
+  machines: [Machine],
+  hours: [Hour],
+  prices: [List<Cost?>],
+  gaps: [Gaps],
+) -> Bool {
+  opaque
+
+  rules.are_well_formed(machines)
+    and prices.size == hours.size <= 1 << 48
+    and are_usable(gaps, machines.size, hours.size)
+    and every at, hour in hours {
+      have_exposure(machines, at, hour, prices[at])
+        and are_standby_gaps(machines, at, hour, gaps[at])
+    }
+}
+
 pub spec fn can_follow(machines: [Machine], hours: [Hour], schedule: [Lineup]) -> Bool {
   schedule.size == hours.size and every at, hour in hours {
-    can_run(machines, at, hour, as_list(schedule[at], machines.size))
+    0 <= schedule[at] < 1 << machines.size
+      and can_run(machines, at, hour, as_list(schedule[at], machines.size))
       and has_lawful_switches(machines, schedule, at)
   }
 }

@@ -1,9 +1,14 @@
 // The levels of protection that an hour can ask for, and the figures that say how far it's met.
 
-import ./cost { Cost }
+part proofs/protection
+
+import ./cost { Cost, weight_of }
 import ./efficiency { curve_at }
 import ./hourly { Hour }
-import ./lineups { Lineup, includes, max_machines, only }
+import ./lineups {
+  Lineup, are_prices, as_list, have_no_exposure, includes, is_in, is_part_of, is_price,
+  max_machines, only,
+}
 import ./machine { Machine }
 import ./rules
 import ./units { Kilowatts }
@@ -61,34 +66,54 @@ pub type Gaps = List<Kilowatts>
 
 fn gaps_at(machines: [Machine], at: Size, hour: Hour) -> Gaps {
   proved require rules.are_well_formed(machines)
+  claim never panics
+  claim are_gaps(machines, at, hour, result) and are_falling(result, machines.size)
 
   capacities = plant_capacities(machines, at, hour)
-  List.filled_by(only(machines.size), set => {
-    counted: List<Kilowatts> =
-      List.filled_by(machines.size, m => if includes(set, m) { capacities[m] } else { 0 })
-    max(-reserve_of(counted, hour.demand_kw), 0)
-  })
+  prove capacities == true_capacities(machines, at, hour)
+  gaps = List.filled_by(only(machines.size), set => gap_of(capacities, set, hour.demand_kw))
+  proof gaps_are_falling(capacities, hour.demand_kw, gaps)
+  gaps
+}
+
+fn gap_of(capacities: [Kilowatts], set: Lineup, demand_kw: Kilowatts) -> Kilowatts {
+  proved require capacities.size <= max_machines
+  claim never panics
+  claim result == gap_among(capacities, set, demand_kw)
+
+  counted: List<Kilowatts> =
+    List.filled_by(capacities.size, m => if includes(set, m) { capacities[m] } else { 0 })
+  prove counted == among(capacities, set)
+  max(-reserve_of(counted, demand_kw), 0)
 }
 
 // Adds to each lineup's price the exposure that it's sure to have in hour number `at`. At standby,
 // that takes every stopped machine to be a spare if it could work.
 pub fn with_exposure(machines: [Machine], at: Size, hour: Hour, prices: [Cost?]) -> List<Cost?> {
-  proved require rules.are_well_formed(machines), prices.size == 1 << machines.size
+  proved require rules.are_well_formed(machines)
+  proved require are_prices(machines, at, hour, prices), have_no_exposure(prices)
+  claim never panics
+  claim are_prices(machines, at, hour, result) and have_exposure(machines, at, hour, result)
 
   if hour.protection is :not_asked { return prices }
 
   gaps = gaps_at(machines, at, hour)
-  List.filled_by(prices.size, lineup => {
+  exposed: List<Cost?> = List.filled_by(prices.size, lineup => {
     price = try prices[lineup]
     counted = if hour.protection is :running { lineup } else { prices.size - 1 }
     Cost { ..price, exposure_kwh: max(gaps[counted], price.shortfall_kwh) }
   })
+
+  proof still_are_prices(machines, at, hour, prices, exposed)
+  exposed
 }
 
 // Returns the gaps for an hour that asks for standby. Spares don't count in any other, so it has
 // none.
 pub fn standby_gaps(machines: [Machine], at: Size, hour: Hour) -> Gaps {
   proved require rules.are_well_formed(machines)
+  claim never panics
+  claim are_standby_gaps(machines, at, hour, result) and are_falling(result, machines.size)
 
   if hour.protection is :standby { gaps_at(machines, at, hour) } else { [] }
 }
@@ -96,6 +121,10 @@ pub fn standby_gaps(machines: [Machine], at: Size, hour: Hour) -> Gaps {
 // Returns the exposure that an hour has beyond its price's, if only the `available` machines are
 // running or on standby.
 pub fn added_exposure(gaps: [Kilowatts], available: Lineup, shortfall_kw: Int) -> Kilowatts {
+  proved require gaps.is_empty() or 0 <= available < gaps.size
+  claim never panics
+  claim result == added_kw(gaps, available, shortfall_kw)
+
   if gaps.is_empty() { return 0 }
   plant_gap_kw = gaps[gaps.size - 1]
   max(gaps[available] - max(shortfall_kw, plant_gap_kw), 0)

@@ -125,6 +125,8 @@ pub spec fn survives_any_loss(hour: Hour, planned: HourPlan) -> Bool {
 pub spec fn reserve_kw(capacities: [Kilowatts], demand_kw: Int) -> Int {
   opaque
 
+  claim result >= -demand_kw
+
   capacities.sum() - (capacities.max() else 0) - demand_kw
 }
 
@@ -475,11 +477,31 @@ pub spec fn cost_of(planned: [HourPlan]) -> (Int, Int, Int, Int) {
   )
 }
 
+// Whether a plan owns up to its exposure. In each hour that asks for protection, that has to be
+// worked out from the machines that really are running or on standby.
+pub spec fn states_its_exposure(machines: [Machine], hours: [Hour], planned: [HourPlan]) -> Bool {
+  opaque
+
+  planned.size == hours.size and every at, hour in hours {
+    has_true_exposure(hour, planned[at])
+      and if hour.protection is not :not_asked {
+        every m, machine in machines {
+          has_lawful_steps(machine, m, planned)
+            and has_true_status(machine, at, hour, planned[at].assignments[m])
+            and counts_its_capacity(machine, hour, planned[at].assignments[m])
+        }
+      }
+  }
+}
+
 pub spec fn is_best(machines: [Machine], hours: [Hour], planned: [HourPlan]) -> Bool {
   opaque
 
   every other: List<HourPlan> {
-    if is_allowed(machines, hours, other) { cost_of(planned) <= cost_of(other) }
+    if is_allowed(machines, hours, other) {
+      cost_of(planned).0 <= cost_of(other).0
+        and if states_its_exposure(machines, hours, other) { cost_of(planned) <= cost_of(other) }
+    }
   }
 }
 
@@ -493,6 +515,13 @@ pub spec fn state_count(machines: [Machine]) -> Int {
 
   last = machines.last() else return 1
   state_count(machines[..machines.size - 1]) * states_of(last)
+}
+
+pub proof fn unexposed_is_protected(hour: Hour, planned: HourPlan) {
+  require hour.protection is not :not_asked,
+    is_balanced(hour, planned),
+    has_true_exposure(hour, planned)
+  claim (planned.exposure_kw == 0) == has_its_protection(hour, planned)
 }
 
 pub proof fn steps_respect_minimum_times(machine: Machine, m: Int, planned: [HourPlan]) {

@@ -6,6 +6,7 @@ part proofs/schedules
 import ./cost { Cost }
 import ./lineups { Holds, Lineup, is_in, is_part_of, lineup_of, max_machines, starts_weight }
 import ./machine { Machine }
+import ./protection { Gaps, exposed_weight }
 import ./rules { has_time_to_run, minimum_hours, must_run }
 
 // In each hour, running nothing has a price, and so has any part of a lineup that has one.
@@ -29,8 +30,17 @@ pub spec fn is_priced(prices: [List<Cost?>], at: Int, lineup: Lineup) -> Bool {
   0 <= at < prices.size and 0 <= lineup < prices[at].size and prices[at][lineup] is not none
 }
 
-pub spec fn price_weight(prices: [List<Cost?>], at: Int, lineup: Lineup) -> Int {
-  if is_priced(prices, at, lineup) and prices[at][lineup] is some(cost) { cost.weight() } else { 0 }
+// What a lineup costs in an hour, if only the `available` machines are running or on standby.
+pub spec fn price_weight(
+  prices: [List<Cost?>],
+  gaps: [Gaps],
+  at: Int,
+  lineup: Lineup,
+  available: Lineup,
+) -> Int {
+  if not is_priced(prices, at, lineup) or at >= gaps.size { return 0 }
+  price = prices[at][lineup] else return 0
+  exposed_weight(gaps[at], available, price)
 }
 
 pub spec fn is_all_priced(prices: [List<Cost?>], schedule: [Lineup]) -> Bool {
@@ -67,6 +77,26 @@ pub spec fn hours_held(machine: Machine, m: Int, schedule: [Lineup], at: Int) ->
   max(hours_held(machine, m, schedule, at - 1) - 1, 0)
 }
 
+// Whether machine m runs in hour number `at`, or has rested and has time for a run.
+pub spec fn is_available(machine: Machine, m: Int, schedule: [Lineup], at: Int) -> Bool {
+  opaque
+
+  if not (0 <= at < schedule.size) { return false }
+  rest_left = if ran_before(machine, m, schedule, at) {
+    machine.min_rest_hours
+  } else {
+    hours_held(machine, m, schedule, at)
+  }
+
+  is_in(schedule[at], m) or (rest_left == 0 and has_time_to_run(machine, at))
+}
+
+pub spec fn available_in(machines: [Machine], schedule: [Lineup], at: Int) -> Lineup {
+  opaque
+
+  lineup_of(range_list(0, machines.size).map(m => is_available(machines[m], m, schedule, at)))
+}
+
 // Whether each machine that starts or stops as hour number `at` begins is free to.
 pub spec fn has_lawful_switches(machines: [Machine], schedule: [Lineup], at: Int) -> Bool {
   opaque
@@ -93,20 +123,21 @@ pub spec fn can_begin(machines: [Machine], prices: [List<Cost?>]) -> Bool {
 pub spec fn weight_before(
   machines: [Machine],
   prices: [List<Cost?>],
+  gaps: [Gaps],
   schedule: [Lineup],
   at: Int,
 ) -> Int {
   require at <= schedule.size
 
   if at <= 0 { return 0 }
-  weight_before(machines, prices, schedule, at - 1)
+  weight_before(machines, prices, gaps, schedule, at - 1)
     + starts_weight(
       machines,
       lineup_before(machines, schedule, at - 1),
       schedule[at - 1],
       machines.size,
     )
-    + price_weight(prices, at - 1, schedule[at - 1])
+    + price_weight(prices, gaps, at - 1, schedule[at - 1], available_in(machines, schedule, at - 1))
 }
 
 // Whether a schedule leaves each machine as it is in `lineup`, from hour `at` until its hold ends.
@@ -147,13 +178,18 @@ pub spec fn can_finish(
 }
 
 // Whether no lawful schedule for all the hours costs less than this one.
-pub spec fn is_cheapest(machines: [Machine], prices: [List<Cost?>], schedule: [Lineup]) -> Bool {
+pub spec fn is_cheapest(
+  machines: [Machine],
+  prices: [List<Cost?>],
+  gaps: [Gaps],
+  schedule: [Lineup],
+) -> Bool {
   opaque
 
   schedule.size == prices.size and every rival: List<Lineup> {
     if rival.size == prices.size and is_lawful(machines, prices, rival) {
-      weight_before(machines, prices, schedule, prices.size)
-        <= weight_before(machines, prices, rival, prices.size)
+      weight_before(machines, prices, gaps, schedule, prices.size)
+        <= weight_before(machines, prices, gaps, rival, prices.size)
     }
   }
 }

@@ -17,11 +17,11 @@ import ./lineups {
   Holds, Lineup, includes, is_in, lineup_of, max_machines, only, start_cost, starts_weight,
 }
 import ./machine { Machine, State }
-import ./protection { Gaps, added_exposure }
+import ./protection { Gaps, added_exposure, are_usable }
 import ./rules { has_time_to_run, minimum_hours, state_count, states_of }
 import ./schedules {
-  are_searchable, can_begin, can_finish, has_lawful_switches, hours_held, is_cheapest, is_lawful,
-  is_priced, lineup_before, price_weight, still_held_on, weight_before,
+  are_searchable, available_in, can_begin, can_finish, has_lawful_switches, hours_held, is_cheapest,
+  is_lawful, is_priced, lineup_before, price_weight, still_held_on, weight_before,
 }
 
 // The most partial plans that the search keeps for each hour.
@@ -66,10 +66,11 @@ pub fn choose_lineups(
 ) -> Choice {
   require machines.size <= max_machines
   proved require are_searchable(machines, prices), can_begin(machines, prices)
+  proved require are_usable(gaps, machines.size, prices.size)
   claim never panics except [total_overflows]
   claim terminates
   claim result.lineups.size == prices.size and is_lawful(machines, prices, result.lineups)
-  claim if result.is_optimal { is_cheapest(machines, prices, result.lineups) }
+  claim if result.is_optimal { is_cheapest(machines, prices, gaps, result.lineups) }
   claim if max_width == Int.max_value() or max_width >= state_count(machines) { result.is_optimal }
 
   search = Search { machines, prices, gaps, bounds: Bounds(machines, prices, gaps) }
@@ -168,6 +169,7 @@ fn Search.extensions(self, partials: [Partial], at: Size, to_beat: Cost?) -> Lis
   for parent, partial in partials {
     switchable = switchable_after(partial, startable)
     spares = @spares_after(partial, startable)
+    prove @are_spares(spares, partial, at)
     for lineup in 0..only(@machines.size) {
       invariant @are_next(partials, longer, at) and @have_true_bounds(longer, at + 1, to_beat)
       invariant every done in 0..parent {
@@ -230,9 +232,15 @@ fn switchable_after(partial: Partial, startable: Lineup) -> Lineup {
 // Returns the machines that are on standby in a partial plan's next hour, unless they run in it.
 fn Search.spares_after(self, partial: Partial, startable: Lineup) -> Lineup {
   proved require @machines.size <= max_machines
+  claim never panics
+  claim 0 <= result < 1 << @machines.size
+  claim every m in 0..@machines.size {
+    is_in(result, m) == (@has_rested(partial, m) and is_in(startable, m))
+  }
 
   var spares = 0
   for m, machine in @machines {
+    proof lineups.highest_bit(spares, m)
     rest_left = if includes(partial.lineup, m) { machine.min_rest_hours } else { partial.holds[m] }
     if rest_left == 0 and includes(startable, m) { spares |= only(m) }
   }
@@ -252,6 +260,7 @@ fn Search.extend(
 ) -> Partial? {
   proved require @is_valid(), @is_open(partial, at), at < @prices.size
   proved require 0 <= lineup < 1 << @machines.size, @may_follow(partial, lineup, at)
+  proved require @are_spares(spares, partial, at)
   claim never panics except [total_overflows]
   claim terminates
   claim if result is some(next) {
@@ -267,15 +276,17 @@ fn Search.extend(
   price = try @prices[at][lineup]
   proof starts_of_change(self, partial, lineup)
   starts = start_cost(@machines, lineup & ~partial.lineup)
+  proof spares_are_available(self, partial, lineup, at, spares)
   exposure_kwh = added_exposure(@gaps[at], lineup | spares, price.shortfall_kwh)
   cost = partial.cost.plus(price).plus(starts).plus(Cost { exposure_kwh })
+  prove cost.weight() == @next_weight(partial, lineup, at)
   quick_bound = cost.plus(@bounds.if_unheld(at + 1, lineup))
   proof quick_bound_spares_rivals(self, partial, lineup, at, to_beat)
   if not beats(quick_bound, to_beat) { return none }
 
   holds = @holds_after(partial, lineup, at)
   held = @bounds.if_held(at + 1, lineup, holds)
-  proof bounds.held_finds_dead_ends(@bounds, @machines, @prices, at + 1, lineup, holds, held)
+  proof bounds.held_finds_dead_ends(@bounds, @machines, @prices, @gaps, at + 1, lineup, holds, held)
   proof fewest_can_finish(self, partial, lineup, at, holds)
   proof held_bound_spares_rivals(self, partial, lineup, at, to_beat, holds, held)
   bound = max(quick_bound, cost.plus(try held))

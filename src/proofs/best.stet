@@ -33,7 +33,7 @@ pub proof fn lawful_is_allowed(machines: [Machine], hours: [Hour], planned: [Hou
       and rules.respects_minimum_times(machine, m, planned)
   }
 
-  claim is_allowed(machines, hours, planned)
+  claim is_allowed(machines, hours, planned) and rules.states_its_exposure(machines, hours, planned)
 }
 
 proof fn same_runs(machines: [Machine], schedule: [Lineup], planned: [HourPlan], m: Int, at: Int) {
@@ -186,10 +186,13 @@ proof fn price_is_lowest(
   require machines.size <= lineups.max_machines, is_allowed_hour(machines, at, hour, planned)
   require is_price(machines, at, hour, running_in(planned), price)
 
-  spec weight = weight_of(planned.shortfall_kw, planned.exposure_kw, planned.power_w, 0)
+  spec figures = (Int(planned.shortfall_kw), planned.power_w)
   claim price is some(cost)
-    and cost.weight() <= weight
-    and if rules.has_best_loads(machines, hour, planned) { cost.weight() == weight }
+    and cost.starts == 0
+    and (cost.shortfall_kwh, cost.energy_wh) <= figures
+    and if rules.has_best_loads(machines, hour, planned) {
+      (cost.shortfall_kwh, cost.energy_wh) == figures
+    }
 
   allowed_hour_can_run(machines, at, hour, planned)
 }
@@ -199,15 +202,22 @@ spec fn have_best_loads(machines: [Machine], hours: [Hour], planned: [HourPlan])
     and every at, hour in hours { rules.has_best_loads(machines, hour, planned[at]) }
 }
 
+// The most by which a plan could understate its hours' weight, by hiding their exposure.
+spec fn hidden_weight(is_stated: Bool, hour_count: Int) -> Int {
+  if is_stated { 0 } else { weight_of(0, 2_000_000 * hour_count, 0, 0) }
+}
+
 proof fn hour_costs_its_price(
   machines: [Machine],
   hours: [Hour],
   prices: [List<Cost?>],
+  gaps: [Gaps],
   schedule: [Lineup],
   planned: [HourPlan],
   at: Int,
 ) {
   require are_all_prices(machines, hours, prices),
+    weigh_exposure(machines, hours, prices, gaps),
     is_allowed(machines, hours, planned),
     follows(machines, schedule, planned),
     0 <= at < hours.size
@@ -217,9 +227,13 @@ proof fn hour_costs_its_price(
     lineup_before(machines, schedule, at),
     schedule[at],
     machines.size,
-  ) + price_weight(prices, at, schedule[at])
-  claim is_priced(prices, at, schedule[at]) and weight <= hour_weight(planned[at])
-  claim if have_best_loads(machines, hours, planned) { weight == hour_weight(planned[at]) }
+  ) + price_weight(prices, gaps, at, schedule[at], available_in(machines, schedule, at))
+  spec is_stated = rules.states_its_exposure(machines, hours, planned)
+  claim is_priced(prices, at, schedule[at])
+    and weight <= hour_weight(planned[at]) + hidden_weight(is_stated, 1)
+  claim if is_stated and have_best_loads(machines, hours, planned) {
+    weight == hour_weight(planned[at])
+  }
 
   parts = planned[at].assignments
   before = lineup_before(machines, schedule, at)
@@ -233,32 +247,41 @@ proof fn hour_costs_its_price(
   }
 
   starts_add_up(machines, before, schedule[at], parts, parts.size)
+  price = prices[at][schedule[at]] else return
+  prove gaps.size == hours.size <= 1 << 48 and have_exposure(machines, at, hours[at], prices[at])
+  prove price.exposure_kwh <= 1_000_000
+  if is_stated and price.shortfall_kwh == planned[at].shortfall_kw {
+    exposure_is_priced(machines, hours, prices, gaps, schedule, planned, at, price)
+  }
 }
 
 proof fn plan_costs_its_schedule(
   machines: [Machine],
   hours: [Hour],
   prices: [List<Cost?>],
+  gaps: [Gaps],
   schedule: [Lineup],
   planned: [HourPlan],
   at: Int,
 ) {
   require are_all_prices(machines, hours, prices),
+    weigh_exposure(machines, hours, prices, gaps),
     is_allowed(machines, hours, planned),
     follows(machines, schedule, planned),
     0 <= at <= hours.size
   decreases at
 
   spec weight = planned[..at].sum(hour => hour_weight(hour))
+  spec is_stated = rules.states_its_exposure(machines, hours, planned)
   claim every done in 0..at { is_priced(prices, done, schedule[done]) }
-  claim weight_before(machines, prices, schedule, at) <= weight
-  claim if have_best_loads(machines, hours, planned) {
-    weight_before(machines, prices, schedule, at) == weight
+  claim weight_before(machines, prices, gaps, schedule, at) <= weight + hidden_weight(is_stated, at)
+  claim if is_stated and have_best_loads(machines, hours, planned) {
+    weight_before(machines, prices, gaps, schedule, at) == weight
   }
 
   if at > 0 {
-    plan_costs_its_schedule(machines, hours, prices, schedule, planned, at - 1)
-    hour_costs_its_price(machines, hours, prices, schedule, planned, at - 1)
+    plan_costs_its_schedule(machines, hours, prices, gaps, schedule, planned, at - 1)
+    hour_costs_its_price(machines, hours, prices, gaps, schedule, planned, at - 1)
   }
 }
 
@@ -292,33 +315,80 @@ proof fn allowed_is_in_range(machines: [Machine], hours: [Hour], planned: [HourP
   }
 }
 
-pub proof fn cheapest_is_best(
+proof fn cheapest_is_best(
   machines: [Machine],
   hours: [Hour],
   prices: [List<Cost?>],
+  gaps: [Gaps],
   schedule: [Lineup],
   planned: [HourPlan],
 ) {
   require hours.size <= 1 << 48,
     are_all_prices(machines, hours, prices),
-    schedules.is_cheapest(machines, prices, schedule)
-  require is_allowed(machines, hours, planned),
-    follows(machines, schedule, planned),
-    have_best_loads(machines, hours, planned)
+    weigh_exposure(machines, hours, prices, gaps),
+    schedules.is_cheapest(machines, prices, gaps, schedule)
+  require is_plan_of(machines, hours, schedule, planned)
   claim rules.is_best(machines, hours, planned)
 
-  plan_costs_its_schedule(machines, hours, prices, schedule, planned, hours.size)
+  plan_costs_its_schedule(machines, hours, prices, gaps, schedule, planned, hours.size)
   weights_add_up(planned)
   prove planned[..hours.size] == planned
   prove every other: List<HourPlan> {
-    if is_allowed(machines, hours, other) { cost_of(planned) <= cost_of(other) }
+    if is_allowed(machines, hours, other) {
+      cost_of(planned).0 <= cost_of(other).0
+        and if rules.states_its_exposure(machines, hours, other) {
+          cost_of(planned) <= cost_of(other)
+        }
+    }
   } by {
     rival = schedule_of(other)
     allowed_has_schedule(machines, hours, other)
-    plan_costs_its_schedule(machines, hours, prices, rival, other, hours.size)
+    plan_costs_its_schedule(machines, hours, prices, gaps, rival, other, hours.size)
     allowed_is_in_range(machines, hours, other)
     weights_add_up(other)
     prove other[..hours.size] == other
     prove is_lawful(machines, prices, rival)
+  }
+}
+
+// Whether a plan runs these lineups at their best loads, and gives their true figures.
+pub spec fn is_plan_of(
+  machines: [Machine],
+  hours: [Hour],
+  schedule: [Lineup],
+  planned: [HourPlan],
+) -> Bool {
+  opaque
+
+  is_allowed(machines, hours, planned)
+    and follows(machines, schedule, planned)
+    and rules.states_its_exposure(machines, hours, planned)
+    and have_best_loads(machines, hours, planned)
+}
+
+pub spec fn gives_best_plan(machines: [Machine], hours: [Hour], schedule: [Lineup]) -> Bool {
+  opaque
+
+  every planned: List<HourPlan> {
+    if is_plan_of(machines, hours, schedule, planned) { rules.is_best(machines, hours, planned) }
+  }
+}
+
+pub proof fn cheapest_gives_best_plan(
+  machines: [Machine],
+  hours: [Hour],
+  prices: [List<Cost?>],
+  gaps: [Gaps],
+  schedule: [Lineup],
+) {
+  require hours.size <= 1 << 48, are_all_prices(machines, hours, prices)
+  require weigh_exposure(machines, hours, prices, gaps)
+  require schedules.is_cheapest(machines, prices, gaps, schedule)
+  claim gives_best_plan(machines, hours, schedule)
+
+  prove every planned: List<HourPlan> {
+    if is_plan_of(machines, hours, schedule, planned) { rules.is_best(machines, hours, planned) }
+  } by {
+    cheapest_is_best(machines, hours, prices, gaps, schedule, planned)
   }
 }

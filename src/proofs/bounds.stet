@@ -10,6 +10,7 @@ pub spec fn Bounds.has_shape(self, machine_count: Int, hour_count: Int) -> Bool 
     and (every at, each in @outlooks { fit_in(each, machine_count, hour_count - at) })
     and (every costs in @unheld { costs.size == 1 << machine_count })
     and @prices.size == hour_count
+    and are_usable(@gaps, machine_count, hour_count)
     and every at, cheapest in @by_pattern {
       cheapest.size == pattern_count(machine_count) and are_listed(@prices[at], cheapest)
     }
@@ -25,11 +26,17 @@ spec fn prices_of(prices: [Cost?], chosen: [u8]) -> [Cost?] {
   chosen.map(lineup => prices.get(lineup) else none)
 }
 
-pub spec fn Bounds.is_sound(self, machines: [Machine], prices: [List<Cost?>]) -> Bool {
+pub spec fn Bounds.is_sound(
+  self,
+  machines: [Machine],
+  prices: [List<Cost?>],
+  gaps: [Gaps],
+) -> Bool {
   opaque
 
   @has_shape(machines.size, prices.size)
     and @prices == prices
+    and @gaps == gaps
     and (every cost in @unheld[prices.size] { cost.weight() == 0 })
     and (every at, each in @outlooks { are_forced(machines, prices, at, each) })
     and every at, hour in prices {
@@ -273,6 +280,32 @@ spec fn Bounds.digits_for(self, at: Int, lineup: Lineup, holds: Holds, ahead: In
   })
 }
 
+spec fn Bounds.may_count(self, at: Int, lineup: Lineup, holds: Holds, ahead: Int, m: Int) -> Bool {
+  if not (0 <= m < max_machines) { return false }
+  if ahead < holds[m] { return is_in(lineup, m) }
+  @outage(at, lineup, holds, m).may_be_spare or not @is_out(at, lineup, holds, ahead, m)
+}
+
+spec fn Bounds.available_for(self, at: Int, lineup: Lineup, holds: Holds, ahead: Int) -> Lineup {
+  opaque
+
+  lineup_of(range_list(0, @machine_count).map(m => @may_count(at, lineup, holds, ahead, m)))
+}
+
+proof fn members_ahead(bounds: Bounds, at: Int, lineup: Lineup, holds: Holds, ahead: Int) {
+  require bounds.machine_count <= max_machines
+
+  spec available = bounds.available_for(at, lineup, holds, ahead)
+  claim 0 <= available < 1 << bounds.machine_count
+  claim every m in 0..bounds.machine_count {
+    is_in(available, m) == bounds.may_count(at, lineup, holds, ahead, m)
+  }
+
+  lineups.members_of(
+    range_list(0, bounds.machine_count).map(m => bounds.may_count(at, lineup, holds, ahead, m))
+  )
+}
+
 spec fn as_number(digits: [Int], count: Int) -> Int {
   require are_digits(digits), count <= max_machines
   claim 0 <= result < pattern_count(count)
@@ -435,8 +468,13 @@ spec fn Bounds.cheapest(self, at: Int, lineup: Lineup, holds: Holds, ahead: Int)
 
 spec fn Bounds.held_weight(self, at: Int, lineup: Lineup, holds: Holds, hours: Int) -> Int {
   if hours <= 0 { return 0 }
-  @held_weight(at, lineup, holds, hours - 1)
-    + if @cheapest(at, lineup, holds, hours - 1) is some(cost) { cost.weight() } else { 0 }
+  @held_weight(at, lineup, holds, hours - 1) + @hour_weight(at, lineup, holds, hours - 1)
+}
+
+spec fn Bounds.hour_weight(self, at: Int, lineup: Lineup, holds: Holds, ahead: Int) -> Int {
+  price = @cheapest(at, lineup, holds, ahead) else return 0
+  gaps = @gaps.get(at + ahead) else return 0
+  exposed_weight(gaps, @available_for(at, lineup, holds, ahead), price)
 }
 
 // Whether this is what `if_held` should return.
@@ -483,24 +521,25 @@ pub proof fn unheld_is_low_enough(
   bounds: Bounds,
   machines: [Machine],
   prices: [List<Cost?>],
+  gaps: [Gaps],
   schedule: [Lineup],
   at: Size,
   lineup: Lineup,
 ) {
   require are_searchable(machines, prices),
     bounds.has_shape(machines.size, prices.size),
-    bounds.is_sound(machines, prices)
+    bounds.is_sound(machines, prices, gaps)
   require schedule.size == prices.size, is_all_priced(prices, schedule), at <= prices.size
   require 0 <= lineup < 1 << machines.size,
     is_part_of(lineup_before(machines, schedule, at), lineup, machines.size)
   decreases prices.size - at
   claim bounds.if_unheld(at, lineup).weight()
-    <= weight_before(machines, prices, schedule, prices.size)
-      - weight_before(machines, prices, schedule, at)
+    <= weight_before(machines, prices, gaps, schedule, prices.size)
+      - weight_before(machines, prices, gaps, schedule, at)
 
   if at < prices.size {
     next = schedule[at]
-    unheld_is_low_enough(bounds, machines, prices, schedule, at + 1, next)
+    unheld_is_low_enough(bounds, machines, prices, gaps, schedule, at + 1, next)
     lineups.fewer_starts(
       machines,
       lineup,
@@ -516,12 +555,13 @@ proof fn cheapest_fits(
   bounds: Bounds,
   machines: [Machine],
   prices: [List<Cost?>],
+  gaps: [Gaps],
   at: Int,
   lineup: Lineup,
   holds: Holds,
   ahead: Int,
 ) {
-  require bounds.is_sound(machines, prices), 0 <= at + ahead < prices.size
+  require bounds.is_sound(machines, prices, gaps), 0 <= at + ahead < prices.size
   claim is_cheapest_fit(
     prices[at + ahead],
     bounds.digits_for(at, lineup, holds, ahead),
@@ -553,17 +593,18 @@ proof fn outages_are_kept(
   bounds: Bounds,
   machines: [Machine],
   prices: [List<Cost?>],
+  gaps: [Gaps],
   schedule: [Lineup],
   at: Size,
   lineup: Lineup,
   holds: Holds,
 ) {
-  require bounds.is_sound(machines, prices), bounds.has_room_for(at, holds)
+  require bounds.is_sound(machines, prices, gaps), bounds.has_room_for(at, holds)
   require at <= schedule.size == prices.size, schedules.is_lawful(machines, prices, schedule)
   require lineup == lineup_before(machines, schedule, at)
   require keeps_holds(schedule, at, lineup, holds, machines.size)
   claim every m in 0..machines.size {
-    keeps_outage(schedule, m, at + holds[m], bounds.outage(at, lineup, holds, m))
+    keeps_outage(machines[m], schedule, m, at + holds[m], bounds.outage(at, lineup, holds, m))
   } by {
     lineups.members_of(machines.map(machine => machine.is_running))
     prove schedules.ran_before(machines[m], m, schedule, at + holds[m]) == is_in(lineup, m)
@@ -579,32 +620,83 @@ proof fn outages_are_kept(
   }
 }
 
+// A machine that the bound leaves out isn't available in any schedule that's held as long.
+proof fn no_spare_is_missed(
+  bounds: Bounds,
+  machines: [Machine],
+  prices: [List<Cost?>],
+  gaps: [Gaps],
+  schedule: [Lineup],
+  at: Size,
+  lineup: Lineup,
+  holds: Holds,
+  ahead: Size,
+) {
+  require bounds.is_sound(machines, prices, gaps), bounds.has_room_for(at, holds)
+  require at + ahead < schedule.size == prices.size, schedules.is_lawful(machines, prices, schedule)
+  require lineup == lineup_before(machines, schedule, at)
+  require keeps_holds(schedule, at, lineup, holds, machines.size)
+  require every m, machine in machines { holds[m] <= hours_held(machine, m, schedule, at) }
+  claim is_part_of(
+    available_in(machines, schedule, at + ahead),
+    bounds.available_for(at, lineup, holds, ahead),
+    machines.size,
+  )
+
+  outages_are_kept(bounds, machines, prices, gaps, schedule, at, lineup, holds)
+  prove every m, machine in machines {
+    if schedules.is_available(machine, m, schedule, at + ahead) {
+      bounds.may_count(at, lineup, holds, ahead, m)
+    }
+  } by {
+    if ahead < holds[m] {
+      schedules.hold_is_kept(machines, schedule, m, at, at + ahead)
+    }
+  }
+
+  schedules.members_available(machines, schedule, at + ahead)
+  members_ahead(bounds, at, lineup, holds, ahead)
+}
+
 proof fn held_hours_are_low_enough(
   bounds: Bounds,
   machines: [Machine],
   prices: [List<Cost?>],
+  gaps: [Gaps],
   schedule: [Lineup],
   at: Size,
   lineup: Lineup,
   holds: Holds,
   hours: Size,
 ) {
-  require bounds.is_sound(machines, prices),
+  require bounds.is_sound(machines, prices, gaps),
     schedule.size == prices.size,
     schedules.is_lawful(machines, prices, schedule)
   require at + hours <= prices.size, keeps_holds(schedule, at, lineup, holds, machines.size)
   require bounds.has_room_for(at, holds), lineup == lineup_before(machines, schedule, at)
+  require every m, machine in machines { holds[m] <= hours_held(machine, m, schedule, at) }
   claim every ahead in 0..hours { bounds.cheapest(at, lineup, holds, ahead) is not none }
   claim bounds.held_weight(at, lineup, holds, hours)
-    <= weight_before(machines, prices, schedule, at + hours)
-      - weight_before(machines, prices, schedule, at)
+    <= weight_before(machines, prices, gaps, schedule, at + hours)
+      - weight_before(machines, prices, gaps, schedule, at)
 
   if hours > 0 {
     ahead = hours - 1
-    held_hours_are_low_enough(bounds, machines, prices, schedule, at, lineup, holds, ahead)
-    cheapest_fits(bounds, machines, prices, at, lineup, holds, ahead)
-    outages_are_kept(bounds, machines, prices, schedule, at, lineup, holds)
+    held_hours_are_low_enough(bounds, machines, prices, gaps, schedule, at, lineup, holds, ahead)
+    cheapest_fits(bounds, machines, prices, gaps, at, lineup, holds, ahead)
+    outages_are_kept(bounds, machines, prices, gaps, schedule, at, lineup, holds)
     fitting_is_keeping(bounds, schedule[at + ahead], at, lineup, holds, ahead, machines.size)
+    no_spare_is_missed(bounds, machines, prices, gaps, schedule, at, lineup, holds, ahead)
+    schedules.members_available(machines, schedule, at + ahead)
+    members_ahead(bounds, at, lineup, holds, ahead)
+    protection.more_spares_cost_less(
+      gaps[at + ahead],
+      machines.size,
+      bounds.available_for(at, lineup, holds, ahead),
+      bounds.cheapest(at, lineup, holds, ahead) else Cost {},
+      available_in(machines, schedule, at + ahead),
+      prices[at + ahead][schedule[at + ahead]] else Cost {},
+    )
   }
 }
 
@@ -613,6 +705,7 @@ pub proof fn held_is_low_enough(
   bounds: Bounds,
   machines: [Machine],
   prices: [List<Cost?>],
+  gaps: [Gaps],
   schedule: [Lineup],
   at: Size,
   lineup: Lineup,
@@ -620,33 +713,43 @@ pub proof fn held_is_low_enough(
   bound: Cost?,
 ) {
   require are_searchable(machines, prices),
-    bounds.is_sound(machines, prices),
+    bounds.is_sound(machines, prices, gaps),
     bounds.is_held_bound(at, lineup, holds, bound)
   require schedule.size == prices.size,
     schedules.is_lawful(machines, prices, schedule),
     keeps_holds(schedule, at, lineup, holds, machines.size)
   require at <= prices.size, lineup == lineup_before(machines, schedule, at)
+  require every m, machine in machines { holds[m] <= hours_held(machine, m, schedule, at) }
   claim bound is some(cost)
     and cost.weight()
-      <= weight_before(machines, prices, schedule, prices.size)
-        - weight_before(machines, prices, schedule, at)
+      <= weight_before(machines, prices, gaps, schedule, prices.size)
+        - weight_before(machines, prices, gaps, schedule, at)
 
   longest = bounds.horizon(at, lineup, holds, machines.size)
-  held_hours_are_low_enough(bounds, machines, prices, schedule, at, lineup, holds, longest)
-  unheld_is_low_enough(bounds, machines, prices, schedule, at + longest, (1 << machines.size) - 1)
+  held_hours_are_low_enough(bounds, machines, prices, gaps, schedule, at, lineup, holds, longest)
+  unheld_is_low_enough(
+    bounds,
+    machines,
+    prices,
+    gaps,
+    schedule,
+    at + longest,
+    (1 << machines.size) - 1,
+  )
 }
 
 proof fn held_on_is_enough(
   bounds: Bounds,
   machines: [Machine],
   prices: [List<Cost?>],
+  gaps: [Gaps],
   at: Size,
   lineup: Lineup,
   holds: Holds,
   ahead: Size,
 ) {
   require are_searchable(machines, prices),
-    bounds.is_sound(machines, prices),
+    bounds.is_sound(machines, prices, gaps),
     at + ahead < prices.size
 
   spec fewest = lineup_of(still_held_on(lineup, holds, ahead, machines.size))
@@ -658,7 +761,7 @@ proof fn held_on_is_enough(
 
   count = machines.size
   hour = prices[at + ahead]
-  cheapest_fits(bounds, machines, prices, at, lineup, holds, ahead)
+  cheapest_fits(bounds, machines, prices, gaps, at, lineup, holds, ahead)
   lineups.members_of(still_held_on(lineup, holds, ahead, count))
   fitting_is_keeping(bounds, fewest, at, lineup, holds, ahead, count)
   prove every other, price in hour {
@@ -675,13 +778,14 @@ pub proof fn held_finds_dead_ends(
   bounds: Bounds,
   machines: [Machine],
   prices: [List<Cost?>],
+  gaps: [Gaps],
   at: Size,
   lineup: Lineup,
   holds: Holds,
   bound: Cost?,
 ) {
   require are_searchable(machines, prices),
-    bounds.is_sound(machines, prices),
+    bounds.is_sound(machines, prices, gaps),
     bounds.is_held_bound(at, lineup, holds, bound)
   claim (bound is not none) == can_finish(prices, at, lineup, holds, machines.size)
 
@@ -690,6 +794,6 @@ pub proof fn held_finds_dead_ends(
     is_priced(prices, hour, lineup_of(still_held_on(lineup, holds, hour - at, machines.size)))
       == (hour - at >= longest or bounds.cheapest(at, lineup, holds, hour - at) is not none)
   } by {
-    held_on_is_enough(bounds, machines, prices, at, lineup, holds, hour - at)
+    held_on_is_enough(bounds, machines, prices, gaps, at, lineup, holds, hour - at)
   }
 }

@@ -6,9 +6,17 @@ spec fn is_whole(machines: [Machine], prices: [List<Cost?>], schedule: [Lineup])
   schedule.size == prices.size and is_lawful(machines, prices, schedule)
 }
 
-pub spec fn keeps_outage(schedule: [Lineup], m: Int, at: Int, outage: Outage) -> Bool {
+pub spec fn keeps_outage(
+  machine: Machine,
+  schedule: [Lineup],
+  m: Int,
+  at: Int,
+  outage: Outage,
+) -> Bool {
   every hour, lineup in schedule {
-    if outage.from <= hour - at < outage.until { not is_in(lineup, m) }
+    if outage.from <= hour - at < outage.until {
+      not is_in(lineup, m) and (outage.may_be_spare or not is_available(machine, m, schedule, hour))
+    }
   }
 }
 
@@ -25,7 +33,7 @@ pub spec fn is_forced(
   0 <= m < machines.size and 0 <= at <= prices.size and every schedule: List<Lineup> {
     if is_whole(machines, prices, schedule)
         and ran_before(machines[m], m, schedule, at) == is_running {
-      keeps_outage(schedule, m, at, outage)
+      keeps_outage(machines[m], schedule, m, at, outage)
     }
   }
 }
@@ -45,7 +53,8 @@ spec fn has_cause(
       if is_running {
         outage.until <= machine.min_rest_hours and not is_priced(prices, at + outage.from, 1 << m)
       } else {
-        (outage.until < min(machine.min_run_hours, prices.size - at)
+        (outage.may_be_spare
+            and outage.until < min(machine.min_run_hours, prices.size - at)
             and not is_priced(prices, at + outage.until, 1 << m))
           or every hour in at..at + outage.until { not has_time_to_run(machine, hour) }
       }
@@ -119,6 +128,23 @@ proof fn is_stopped_in_outage(
   }
 }
 
+proof fn is_no_spare_in_outage(
+  machine: Machine,
+  prices: [List<Cost?>],
+  schedule: [Lineup],
+  m: Int,
+  at: Int,
+  outage: Outage,
+  hour: Int,
+) {
+  require 0 <= at <= hour < schedule.size, outage.from <= hour - at < outage.until
+  require has_cause(machine, prices, m, at, ran_before(machine, m, schedule, at), outage)
+  require not is_in(schedule[hour], m)
+  claim outage.may_be_spare or not is_available(machine, m, schedule, hour)
+
+  switch_is_held(machine, m, schedule, at, hour)
+}
+
 proof fn cause_forces_outage(
   machines: [Machine],
   prices: [List<Cost?>],
@@ -137,9 +163,11 @@ proof fn cause_forces_outage(
           and ran_before(machines[m], m, schedule, at) == is_running
           and outage.from <= hour - at < outage.until {
         not is_in(lineup, m)
+          and (outage.may_be_spare or not is_available(machines[m], m, schedule, hour))
       }
     }
   } by {
     is_stopped_in_outage(machines, prices, schedule, m, at, outage, hour)
+    is_no_spare_in_outage(machines[m], prices, schedule, m, at, outage, hour)
   }
 }

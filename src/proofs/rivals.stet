@@ -9,7 +9,7 @@ spec fn Search.is_rival(self, rival: [Lineup]) -> Bool {
 }
 
 spec fn Search.weight(self, rival: [Lineup]) -> Int {
-  weight_before(@machines, @prices, rival, rival.size)
+  weight_before(@machines, @prices, @gaps, rival, rival.size)
 }
 
 spec fn is_below(weight: Int, to_beat: Cost?) -> Bool {
@@ -32,7 +32,7 @@ spec fn Search.covers(self, partial: Partial, rival: [Lineup], at: Int) -> Bool 
   opaque
 
   @is_no_freer(rival, at, partial.lineup, partial.holds)
-    and partial.cost.weight() <= weight_before(@machines, @prices, rival, at)
+    and partial.cost.weight() <= weight_before(@machines, @prices, @gaps, rival, at)
 }
 
 spec fn Search.leads_to(
@@ -132,13 +132,26 @@ proof fn keeps_up_with(search: Search, partial: Partial, at: Int, rival: [Lineup
   claim is_priced(search.prices, at, lineup) and 0 <= lineup < 1 << search.machines.size
   claim search.may_follow(partial, lineup, at)
   claim search.next_weight(partial, lineup, at)
-    <= weight_before(search.machines, search.prices, rival, at + 1)
+    <= weight_before(search.machines, search.prices, search.gaps, rival, at + 1)
   claim every m, machine in search.machines {
     search.next_hold(partial, lineup, at, m) <= hours_held(machine, m, rival, at + 1)
   }
 
   schedules.members_before(search.machines, search.prices, rival, at)
   prove has_lawful_switches(search.machines, rival, at)
+
+  // It holds no machine for longer than the rival does, so it has all of the rival's spares.
+  members_available(search, partial, lineup, at)
+  schedules.members_available(search.machines, rival, at)
+  price = search.prices[at][lineup] else Cost {}
+  protection.more_spares_cost_less(
+    search.gaps[at],
+    search.machines.size,
+    search.available(partial, lineup, at),
+    price,
+    available_in(search.machines, rival, at),
+    price,
+  )
 }
 
 proof fn unheld_bound_holds_for(search: Search, rival: [Lineup], at: Size) {
@@ -146,11 +159,13 @@ proof fn unheld_bound_holds_for(search: Search, rival: [Lineup], at: Size) {
 
   spec lineup = lineup_before(search.machines, rival, at)
   claim 0 <= lineup < 1 << search.machines.size
-  claim weight_before(search.machines, search.prices, rival, at)
+  claim weight_before(search.machines, search.prices, search.gaps, rival, at)
       + search.bounds.if_unheld(at, lineup).weight()
     <= search.weight(rival)
 
-  bounds.unheld_is_low_enough(search.bounds, search.machines, search.prices, rival, at, lineup)
+  bounds.unheld_is_low_enough(
+    search.bounds, search.machines, search.prices, search.gaps, rival, at, lineup,
+  )
 }
 
 proof fn held_bound_holds_for(
@@ -164,7 +179,7 @@ proof fn held_bound_holds_for(
   require search.is_valid(), search.is_rival(rival), search.is_no_freer(rival, at, lineup, holds)
   require search.bounds.is_held_bound(at, lineup, holds, held)
   claim held is some(cost)
-    and weight_before(search.machines, search.prices, rival, at) + cost.weight()
+    and weight_before(search.machines, search.prices, search.gaps, rival, at) + cost.weight()
       <= search.weight(rival)
 
   (machines, prices) = (search.machines, search.prices)
@@ -175,7 +190,9 @@ proof fn held_bound_holds_for(
     schedules.hold_is_kept(machines, rival, m, at, hour + 1)
   }
 
-  bounds.held_is_low_enough(search.bounds, machines, prices, rival, at, lineup, holds, held)
+  bounds.held_is_low_enough(
+    search.bounds, machines, prices, search.gaps, rival, at, lineup, holds, held,
+  )
 }
 
 proof fn quick_bound_spares_rivals(
@@ -196,6 +213,7 @@ proof fn quick_bound_spares_rivals(
   prove every rival: List<Lineup> {
     if search.leads_to(partial, lineup, at, to_beat, rival) { is_below(weight, to_beat) }
   } by {
+    keeps_up_with(search, partial, at, rival)
     unheld_bound_holds_for(search, rival, at + 1)
   }
 }

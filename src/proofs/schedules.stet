@@ -19,25 +19,48 @@ pub proof fn members_before(
   lineups.members_of(machines.map(machine => machine.is_running))
 }
 
+pub proof fn members_available(machines: [Machine], schedule: [Lineup], at: Int) {
+  require machines.size <= max_machines
+  claim 0 <= available_in(machines, schedule, at) < 1 << machines.size
+  claim every m, machine in machines {
+    is_in(available_in(machines, schedule, at), m) == is_available(machine, m, schedule, at)
+  }
+
+  lineups.members_of(
+    range_list(0, machines.size).map(m => is_available(machines[m], m, schedule, at))
+  )
+}
+
 // What comes later changes nothing before it.
 pub proof fn past_is_fixed(
   machines: [Machine],
   prices: [List<Cost?>],
+  gaps: [Gaps],
   schedule: [Lineup],
   next: Lineup,
   at: Int,
 ) {
-  require 0 <= at <= schedule.size
+  require machines.size <= max_machines, 0 <= at <= schedule.size
   decreases at
 
   spec longer = schedule + [next]
-  claim weight_before(machines, prices, longer, at) == weight_before(machines, prices, schedule, at)
+  claim weight_before(machines, prices, gaps, longer, at)
+    == weight_before(machines, prices, gaps, schedule, at)
   claim every m, machine in machines {
     hours_held(machine, m, longer, at) == hours_held(machine, m, schedule, at)
       and ran_before(machine, m, longer, at) == ran_before(machine, m, schedule, at)
   }
 
-  if at > 0 { past_is_fixed(machines, prices, schedule, next, at - 1) }
+  if at > 0 {
+    past_is_fixed(machines, prices, gaps, schedule, next, at - 1)
+    members_available(machines, longer, at - 1)
+    members_available(machines, schedule, at - 1)
+    lineups.same_members(
+      available_in(machines, longer, at - 1),
+      available_in(machines, schedule, at - 1),
+      machines.size,
+    )
+  }
 }
 
 // A lawful schedule leaves a machine as it is for as long as it's held.

@@ -5,14 +5,16 @@ part of search
 spec fn Search.is_valid(self) -> Bool {
   are_searchable(@machines, @prices)
     and can_begin(@machines, @prices)
+    and are_usable(@gaps, @machines.size, @prices.size)
     and @bounds.has_shape(@machines.size, @prices.size)
-    and @bounds.is_sound(@machines, @prices)
+    and @bounds.is_sound(@machines, @prices, @gaps)
 }
 
 spec fn Search.is_solution(self, solution: Solution) -> Bool {
   solution.lineups.size == @prices.size
     and is_lawful(@machines, @prices, solution.lineups)
-    and solution.cost.weight() == weight_before(@machines, @prices, solution.lineups, @prices.size)
+    and solution.cost.weight()
+      == weight_before(@machines, @prices, @gaps, solution.lineups, @prices.size)
 }
 
 // Whether a partial plan of `at` hours can be finished.
@@ -56,10 +58,74 @@ spec fn Search.are_next_holds(
   every m in 0..max_machines { holds[m] == @next_hold(partial, lineup, at, m) }
 }
 
+// Whether machine m would have no rest to finish, if it didn't run in a partial plan's next hour.
+spec fn Search.has_rested(self, partial: Partial, m: Int) -> Bool {
+  0 <= m < min(@machines.size, max_machines)
+    and if is_in(partial.lineup, m) {
+      @machines[m].min_rest_hours == 0
+    } else {
+      partial.holds[m] == 0
+    }
+}
+
+spec fn Search.is_spare(self, partial: Partial, at: Int, m: Int) -> Bool {
+  @has_rested(partial, m) and has_time_to_run(@machines[m], at)
+}
+
+spec fn Search.are_spares(self, spares: Lineup, partial: Partial, at: Int) -> Bool {
+  opaque
+
+  @machines.size <= max_machines
+    and 0 <= spares < 1 << @machines.size
+    and every m in 0..@machines.size { is_in(spares, m) == @is_spare(partial, at, m) }
+}
+
+spec fn Search.available(self, partial: Partial, lineup: Lineup, at: Int) -> Lineup {
+  opaque
+
+  lineup_of(range_list(0, @machines.size).map(m => is_in(lineup, m) or @is_spare(partial, at, m)))
+}
+
+proof fn members_available(search: Search, partial: Partial, lineup: Lineup, at: Int) {
+  spec count = search.machines.size
+
+  require count <= max_machines
+
+  spec available = search.available(partial, lineup, at)
+  claim 0 <= available < 1 << count
+  claim every m in 0..count {
+    is_in(available, m) == (is_in(lineup, m) or search.is_spare(partial, at, m))
+  }
+
+  lineups.members_of(
+    range_list(0, count).map(m => is_in(lineup, m) or search.is_spare(partial, at, m))
+  )
+}
+
+proof fn spares_are_available(
+  search: Search,
+  partial: Partial,
+  lineup: Lineup,
+  at: Int,
+  spares: Lineup,
+) {
+  spec count = search.machines.size
+
+  require count <= max_machines, 0 <= lineup < 1 << count, search.are_spares(spares, partial, at)
+
+  claim (lineup | spares) == search.available(partial, lineup, at)
+    and 0 <= (lineup | spares) < 1 << count
+
+  members_available(search, partial, lineup, at)
+  lineups.bit_operations(lineup, spares)
+  prove (lineup | spares) < 1 << count by { cases count }
+  lineups.same_members(lineup | spares, search.available(partial, lineup, at), count)
+}
+
 spec fn Search.next_weight(self, partial: Partial, lineup: Lineup, at: Int) -> Int {
   partial.cost.weight()
     + starts_weight(@machines, partial.lineup, lineup, @machines.size)
-    + price_weight(@prices, at, lineup)
+    + price_weight(@prices, @gaps, at, lineup, @available(partial, lineup, at))
 }
 
 // Whether `next` adds hour number `at` to a partial plan.
@@ -91,7 +157,7 @@ spec fn Search.ends(self, partial: Partial, schedule: [Lineup]) -> Bool {
   @machines.size <= max_machines
     and is_lawful(@machines, @prices, schedule)
     and partial.lineup == lineup_before(@machines, schedule, at)
-    and partial.cost.weight() == weight_before(@machines, @prices, schedule, at)
+    and partial.cost.weight() == weight_before(@machines, @prices, @gaps, schedule, at)
     and every m, machine in @machines {
       partial.holds[m] == min(hours_held(machine, m, schedule, at), @prices.size - at)
     }
@@ -152,10 +218,18 @@ proof fn next_ends_longer(search: Search, partial: Partial, schedule: [Lineup], 
   prove is_lawful(machines, prices, schedule) and at < prices.size and longer[at] == next.lineup
   schedules.members_before(machines, prices, schedule, at)
   prove every done in 0..at { has_lawful_switches(machines, longer, done) } by {
-    schedules.past_is_fixed(machines, prices, schedule, next.lineup, done)
+    schedules.past_is_fixed(machines, prices, search.gaps, schedule, next.lineup, done)
   }
 
   prove has_lawful_switches(machines, longer, at)
+  schedules.past_is_fixed(machines, prices, search.gaps, schedule, next.lineup, at)
+  members_available(search, partial, next.lineup, at)
+  schedules.members_available(machines, longer, at)
+  lineups.same_members(
+    search.available(partial, next.lineup, at),
+    available_in(machines, longer, at),
+    machines.size,
+  )
 }
 
 proof fn still_traced(
