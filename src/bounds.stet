@@ -286,7 +286,6 @@ fn Bounds.available_ahead(
 
   var available = 0
   for m in 0..@machine_count {
-    invariant 0 <= available < 1 << m
     invariant every done in 0..m {
       is_in(available, done) == @may_count(at, lineup, holds, ahead, done)
     }

@@ -6,8 +6,7 @@ import ./cost { Cost, weight_of }
 import ./efficiency { curve_at }
 import ./hourly { Hour }
 import ./lineups {
-  Lineup, are_prices, as_list, have_no_exposure, includes, is_in, is_part_of, is_price,
-  max_machines, only,
+  Lineup, are_prices, have_no_exposure, includes, is_in, is_part_of, max_machines, only,
 }
 import ./machine { Machine }
 import ./rules
@@ -98,14 +97,11 @@ pub fn with_exposure(machines: [Machine], at: Size, hour: Hour, prices: [Cost?])
   if hour.protection is :not_asked { return prices }
 
   gaps = gaps_at(machines, at, hour)
-  exposed: List<Cost?> = List.filled_by(prices.size, lineup => {
+  List.filled_by(prices.size, lineup => {
     price = try prices[lineup]
     counted = if hour.protection is :running { lineup } else { prices.size - 1 }
     Cost { ..price, exposure_kwh: max(gaps[counted], price.shortfall_kwh) }
   })
-
-  proof still_are_prices(machines, at, hour, prices, exposed)
-  exposed
 }
 
 // Returns the gaps for an hour that asks for standby. Spares don't count in any other, so it has

@@ -115,8 +115,10 @@ fn Search.run(self, width: Int, to_beat: Cost?) -> Pass {
   var partials: List<Partial> = [@beginning()], layers = List<List<Link>>(), cuts = List<Cost>()
   for at in 0..@prices.size {
     invariant layers.size == at and @are_open(partials, at) and @are_traced(partials, layers)
-    invariant to_beat is not none or partials.size > 0
     invariant cuts.size == 0 or (width <= 1 << 56 and width < state_count(@machines))
+
+    // This is why the first pass always finds a plan.
+    invariant to_beat is not none or partials.size > 0
 
     // This is why the search is exact: a better plan can only be lost by a cut.
     invariant @loses_no_rival(partials, at, cuts, to_beat)
@@ -169,7 +171,6 @@ fn Search.extensions(self, partials: [Partial], at: Size, to_beat: Cost?) -> Lis
   for parent, partial in partials {
     switchable = switchable_after(partial, startable)
     spares = @spares_after(partial, startable)
-    prove @are_spares(spares, partial, at)
     for lineup in 0..only(@machines.size) {
       invariant @are_next(partials, longer, at) and @have_true_bounds(longer, at + 1, to_beat)
       invariant every done in 0..parent {

@@ -249,7 +249,6 @@ proof fn hour_costs_its_price(
   starts_add_up(machines, before, schedule[at], parts, parts.size)
   price = prices[at][schedule[at]] else return
   prove gaps.size == hours.size <= 1 << 48 and have_exposure(machines, at, hours[at], prices[at])
-  prove price.exposure_kwh <= 1_000_000
   if is_stated and price.shortfall_kwh == planned[at].shortfall_kw {
     exposure_is_priced(machines, hours, prices, gaps, schedule, planned, at, price)
   }
@@ -302,7 +301,6 @@ proof fn weights_add_up(planned: [HourPlan]) {
 
   last = planned.last() else return
   weights_add_up(planned[..planned.size - 1])
-  prove planned == planned[..planned.size - 1] + [last]
   prove 0
     <= last.assignments.sum(each => each.start_cost_wh)
     <= last.assignments.size * 1_000_000_000

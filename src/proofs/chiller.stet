@@ -38,7 +38,6 @@ pub fn asking_costs_no_cooling(machines: [Machine], hours: [Hour], width: Search
 
   forecast = with_nothing_asked(hours)
   asked = plan(machines, hours, width)
-  proof plans.same_lack_of_problems(machines, hours, forecast)
   unasked = plan(machines, forecast, width)
   prove with_nothing_asked(forecast) == forecast
 
@@ -48,19 +47,15 @@ pub fn asking_costs_no_cooling(machines: [Machine], hours: [Hour], width: Search
   prove prices == price_hours(machines, forecast)
     and choice == choose(machines, forecast, prices, width)
   prove plans.is_plan_of(machines, forecast, choice.lineups, unasked.hours)
-  prove unasked.shortfall_kwh == rules.cost_of(unasked.hours).0
   proof plans.same_plans_are_allowed(machines, forecast, hours, unasked.hours)
   prove if asked.is_optimal { asked.shortfall_kwh <= unasked.shortfall_kwh }
 
-  proof plans.same_prices(machines, forecast, hours, prices)
   proof plans.lineups_can_run(machines, hours, prices, choice.lineups)
   doubted = Choice { ..choice, is_optimal: false }
   plain = itemize(machines, hours, doubted)
-  prove plain == itemize(machines, hours, doubted)
   prove if not asked.is_optimal { asked.shortfall_kwh <= plain.shortfall_kwh }
   proof plans.same_lineups_cool_as_much(
     machines, hours, forecast, doubted.lineups, plain.hours, unasked.hours,
   )
-  prove plain.shortfall_kwh <= unasked.shortfall_kwh
   asked.shortfall_kwh <= unasked.shortfall_kwh
 }

@@ -20,11 +20,7 @@ proof fn hold_is_what_is_left(
   claim hours_held(machine, m, schedule, at)
     == max(minimum - rules.hours_before(machine, m, planned, at), 0)
 
-  if at > 0 {
-    hold_is_what_is_left(machines, schedule, planned, m, at - 1)
-    same_runs(machines, schedule, planned, m, at - 1)
-    same_runs(machines, schedule, planned, m, at)
-  }
+  if at > 0 { hold_is_what_is_left(machines, schedule, planned, m, at - 1) }
 }
 
 proof fn available_is_counted(
@@ -53,8 +49,6 @@ proof fn available_is_counted(
   }
 
   hold_is_what_is_left(machines, schedule, planned, m, at)
-  same_runs(machines, schedule, planned, m, at)
-  same_runs(machines, schedule, planned, m, at + 1)
 }
 
 proof fn exposure_is_a_gap(
@@ -91,7 +85,6 @@ proof fn exposure_is_a_gap(
   }
 
   protection.gap_is_counted(machines, at, hour, set, counted)
-  prove rules.has_true_exposure(hour, planned[at])
 }
 
 proof fn exposure_is_priced(
@@ -115,16 +108,12 @@ proof fn exposure_is_priced(
   claim planned[at].exposure_kw
     == price.exposure_kwh + added_kw(gaps[at], available, price.shortfall_kwh)
 
-  prove have_exposure(machines, at, hours[at], prices[at])
-    and are_standby_gaps(machines, at, hours[at], gaps[at])
-  prove rules.has_true_exposure(hours[at], planned[at])
   if hours[at].protection is :not_asked { return }
 
   exposure_is_a_gap(machines, hours, schedule, planned, at)
   if hours[at].protection is :standby {
     all = (1 << machines.size) - 1
     schedules.members_available(machines, schedule, at)
-    lineups.none_and_all(machines.size)
     prove is_part_of(available, all, machines.size)
     prove gaps[at][all] <= gaps[at][available]
   }

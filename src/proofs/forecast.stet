@@ -14,15 +14,6 @@ pub spec fn is_same_forecast(a: [Hour], b: [Hour]) -> Bool {
 proof fn same_price(machines: [Machine], at: Int, a: Hour, b: Hour, running: [Bool], price: Cost?) {
   require is_same_hour(a, b), is_price(machines, at, a, running, price)
   claim is_price(machines, at, b, running, price)
-
-  prove every loads: List<Kilowatts> {
-    can_carry(machines, a, running, loads) == can_carry(machines, b, running, loads)
-      and if can_carry(machines, a, running, loads) {
-        rules.powers_w(machines, a, running, loads) == rules.powers_w(machines, b, running, loads)
-      }
-  }
-
-  prove can_run(machines, at, a, running) == can_run(machines, at, b, running)
 }
 
 pub proof fn same_prices(machines: [Machine], a: [Hour], b: [Hour], prices: [List<Cost?>]) {
@@ -51,10 +42,6 @@ pub proof fn same_plans_are_allowed(
 pub proof fn same_lack_of_problems(machines: [Machine], a: [Hour], b: [Hour]) {
   require is_same_forecast(a, b), rules.has_no_problem(machines, a)
   claim rules.has_no_problem(machines, b)
-
-  prove every at, hour in b { can_run(machines, at, hour, must_run(machines, at)) } by {
-    prove can_run(machines, at, a[at], must_run(machines, at))
-  }
 }
 
 pub proof fn same_lineups_cool_as_much(
@@ -70,7 +57,6 @@ pub proof fn same_lineups_cool_as_much(
     is_plan_of(machines, forecast, schedule, other)
   claim cost_of(planned).0 <= cost_of(other).0
 
-  same_plans_are_allowed(machines, forecast, hours, other)
   prove every at, hour in hours { planned[at].shortfall_kw <= other[at].shortfall_kw } by {
     allowed_hour_can_run(machines, at, hour, other[at])
     prove running_in(planned[at]) == running_in(other[at])

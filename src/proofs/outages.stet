@@ -128,23 +128,6 @@ proof fn is_stopped_in_outage(
   }
 }
 
-proof fn is_no_spare_in_outage(
-  machine: Machine,
-  prices: [List<Cost?>],
-  schedule: [Lineup],
-  m: Int,
-  at: Int,
-  outage: Outage,
-  hour: Int,
-) {
-  require 0 <= at <= hour < schedule.size, outage.from <= hour - at < outage.until
-  require has_cause(machine, prices, m, at, ran_before(machine, m, schedule, at), outage)
-  require not is_in(schedule[hour], m)
-  claim outage.may_be_spare or not is_available(machine, m, schedule, hour)
-
-  switch_is_held(machine, m, schedule, at, hour)
-}
-
 proof fn cause_forces_outage(
   machines: [Machine],
   prices: [List<Cost?>],
@@ -168,6 +151,5 @@ proof fn cause_forces_outage(
     }
   } by {
     is_stopped_in_outage(machines, prices, schedule, m, at, outage, hour)
-    is_no_spare_in_outage(machines[m], prices, schedule, m, at, outage, hour)
   }
 }

@@ -61,31 +61,6 @@ pub spec fn have_exposure(machines: [Machine], at: Size, hour: Hour, prices: [Co
   }
 }
 
-proof fn still_are_prices(
-  machines: [Machine],
-  at: Int,
-  hour: Hour,
-  prices: [Cost?],
-  exposed: [Cost?],
-) {
-  require are_prices(machines, at, hour, prices), exposed.size == prices.size
-  require every lineup, price in exposed {
-    if price is some(cost) {
-      prices[lineup] == Cost { ..cost, exposure_kwh: 0 }
-    } else {
-      prices[lineup] is none
-    }
-  }
-
-  claim are_prices(machines, at, hour, exposed)
-
-  prove every lineup, price in exposed {
-    is_price(machines, at, hour, as_list(lineup, machines.size), price)
-  } by {
-    prove is_price(machines, at, hour, as_list(lineup, machines.size), prices[lineup])
-  }
-}
-
 // A set's gap is that of any capacities that count just its machines.
 pub proof fn gap_is_counted(
   machines: [Machine],
@@ -111,9 +86,6 @@ pub proof fn gap_is_counted(
 proof fn more_has_more_reserve(less: [Kilowatts], more: [Kilowatts], demand_kw: Int) {
   require less.size == more.size, every m, kw in less { kw <= more[m] }
   claim rules.reserve_kw(less, demand_kw) <= rules.reserve_kw(more, demand_kw)
-
-  largest = more.find(more.max() else 0) else return
-  prove less.with_item_at(largest, 0).sum() <= more.with_item_at(largest, 0).sum()
 }
 
 proof fn gaps_are_falling(capacities: [Kilowatts], demand_kw: Int, gaps: [Kilowatts]) {

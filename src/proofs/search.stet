@@ -117,8 +117,6 @@ proof fn spares_are_available(
     and 0 <= (lineup | spares) < 1 << count
 
   members_available(search, partial, lineup, at)
-  lineups.bit_operations(lineup, spares)
-  prove (lineup | spares) < 1 << count by { cases count }
   lineups.same_members(lineup | spares, search.available(partial, lineup, at), count)
 }
 
