@@ -1,5 +1,5 @@
 # Chiller Lineup Planner
-A library for C programs that chooses which of up to eight chillers carry a data center's heat load in each hour, and at what shares. It looks for the plan with the least shortfall, and then the least energy plus start costs. For each hour it itemizes power by machine, and says whether the plant would survive the loss of any one. The caller controls the plant.
+A library for C programs that chooses which of up to eight chillers carry a data center's heat load in each hour, and at what shares. It looks for the plan with the least shortfall, then the least exposure where protection was asked for, and then the least energy plus start costs. For each hour it itemizes power by machine, and says whether the plant would survive the loss of any one. The caller controls the plant.
 
 ## Build it and run the demo
 ```sh
@@ -7,7 +7,7 @@ stet release chiller.stet --lib c -o out
 cc -O2 -Iout hosts/c/demo.c out/chiller_rt.c out/chiller_try.c out/libchiller.a -pthread -o out/demo
 out/demo
 ```
-The demo prints a summer day for four machines. out/chiller.h documents every field. `test/hosts.sh` runs the C tests.
+The demo prints a summer day for four machines, and what each level of protection costs and gains on it. out/chiller.h documents every field. `test/hosts.sh` runs the C tests.
 
 ## Call it
 ```c
@@ -47,21 +47,47 @@ int main(void) {
 
 - **A shortfall is part of a plan,** and not an error, so check `shortfall_kwh`.
 - **A problem** comes back in place of a plan for more than eight machines, a malformed table or period, or a running machine that can't finish its minimum run. `chiller_describe` words it, as the demo shows.
-- **A number out of range** stops the call, and `chiller_stopped()` says why. Loads go up to 1,000,000 kW, power to 1 GW, start costs to 1 GWh, minimum times to 1,000,000 hours, `hours_in_state` to 1,000,001, and temperatures from -100 to 100 °C. Use `chiller_try_plan`, since the plain `chiller_plan` then aborts the process.
+- **A number out of range,** or an unknown level of protection, stops the call, and `chiller_stopped()` says why. Loads go up to 1,000,000 kW, power to 1 GW, start costs to 1 GWh, minimum times to 1,000,000 hours, `hours_in_state` to 1,000,001, and temperatures from -100 to 100 °C. Use `chiller_try_plan`, since the plain `chiller_plan` then aborts the process.
 - **Tables** are interpolated in straight lines, and rounded up as NOTES.md says. Between two rows, a machine has only the loads that both cover. Beyond its first or last row it can't run.
 - **Loads are evened** between any two running machines, as far as that takes no more power. Twins can still differ, where a hump in their curve or a watt of rounding makes that cheaper.
 - **Reserve** is the capacity that's running or on standby, less the largest such machine's, less the demand. A machine isn't on standby while it rests, is in maintenance, is too near its maintenance for a minimum run, or is outside its table.
-- **`is_optimal`** says that the search ruled out every better plan. If it's false, the plan still keeps rules 1 to 5, 7 and 8 of NOTES.md, but a larger `search_width` may find less energy or even less shortfall.
+- **`is_optimal`** says that the search ruled out every better plan. If it's false, the plan still keeps rules 1 to 5, 7, 8, 10 and 11 of NOTES.md, but a better one may exist. **If such a plan has shortfall or exposure, retry with a larger `search_width`.** No width removes the exposure that's a plant gap.
+- **Pass extra hours** beyond those that you'll use, at least as many as the longest minimum time. A plan doesn't guard the hours after its end, so it may stop a machine whose rest leaves the next plan short or exposed.
 - **To plan on from any hour,** give each machine the running state and `hours_in_state` from its last assignment, and number its maintenance from the new hour 0.
 
-A day for eight machines of 1 to 3 MW takes about 0.3 s and 15 MB. Time grows with the hours, the kilowatts and the points in a row. It's about 4 s for a day with 100 points in each row, 30 to 50 s and 250 MB for a day at a gigawatt, and a minute and 1.5 GB for a year. Long minimum times with an erratic demand can take a few seconds for a day.
+## Ask for protection
+Set each hour's `.protection` to say which machines have to cover its demand after the loss of any one.
+
+| Level | The machines that count |
+|-|-|
+| `chiller_Protection_not_asked`, which is zero | Nothing is asked |
+| `chiller_Protection_standby` | Those that are running or on standby |
+| `chiller_Protection_running` | The running machines alone |
+
+The planner will then keep a machine running, start one early, or stop one early enough to be rested, even in hours that ask for nothing. It never gives up cooling for that. Where a level can't be met, the plan comes as near as it can, so check `exposure_kwh`.
+
+| An hour's figure | What it is | The plan's totals |
+|-|-|-|
+| `running_reserve_kw` | The running machines' capacity, less the largest of them, less the demand. It's given at every level | |
+| `exposure_kw` | How far the reserve that was asked for is below zero, or the hour's shortfall if that's larger | `exposure_kwh`, `exposed_hours` |
+| `plant_gap_kw` | How far the reserve would be below zero even with every machine that's neither in maintenance nor outside its table. No lineup can help: move maintenance, or add capacity | `plant_gap_kwh` |
+
+Exposure and plant gap are 0 in an hour that asks for nothing. `reserve_kw`, `is_protected` and `protected_hours` count the machines on standby, whatever was asked.
+
+A caller that sets no level only has to be recompiled. If it writes an hour as `{800, 250}`, `-Wextra` warns of the new field, so name the fields as the example does.
+
+## Time and memory
+A day for eight machines of 1 to 3 MW takes about 0.3 s and 15 MB. Time grows with the hours, the kilowatts and the points in a row. It's about 4 s for a day with 100 points in each row, 30 to 50 s and 250 MB for a day at a gigawatt, and a minute and 450 MB for a year. Long minimum times with an erratic demand can take a few seconds for a day.
+
+Protection usually adds little, but more often makes the search use its whole width. Of 1,200 drawn ordinary days, none took a second. At the default width, about one in nine wasn't marked optimal at standby, and one in forty at running. A longer plan that uses the whole width takes 1 to 2 s for each of its days.
 
 ## What's proved, checked and tested
-The claims are on `plan` in chiller.stet, and hold for requests of any size. They're written in the terms of src/rules.stet and src/table_rules.stet, which call none of the planner's code.
+The claims are on `plan` in chiller.stet and `asking_costs_no_cooling` in src/proofs/chiller.stet, and hold for requests of any size. They're written in the terms of src/rules.stet and src/table_rules.stet, which call none of the planner's code.
 
 **Proved** of every request:
 - It gets a plan unless it has more than eight machines, a malformed table or period, or a run that has begun and can't be finished. That last is refused only where the rules allow no plan at all.
 - A refusal is true: the machine that it names has that flaw in that row or period, or has to run in that hour and meets that obstacle.
+- At any width, its plan has no more shortfall than the same request gets at that width with nothing asked.
 - The call ends, and no slip in the planner can stop it, apart from the limits below.
 
 **Proved** of every plan that's returned:
@@ -73,20 +99,22 @@ The claims are on `plan` in chiller.stet, and hold for requests of any size. The
 - No load could move from one running machine to another to narrow their gap, inside their tables, for no more than the power that's reported.
 - Each stopped machine has the right status, and is a spare exactly when it could start. Running machines and spares count for their whole capacity in that weather, and the others for nothing.
 - `running_kw`, `available_kw` and `reserve_kw` follow from those capacities. An hour is marked protected exactly when it has no shortfall, and they'd cover the demand without any one machine.
+- Each hour's running reserve, exposure and plant gap are as the table above says. An hour that asks for protection has no exposure exactly when its demand is met, and the machines that count would cover it without any one of them.
 - Each start is charged its machine's start cost, and nothing else is. An hour's power is the sum of its machines', and the plan's totals are the sums of its hours'.
-- If it's marked optimal, no plan that the rules allow has less shortfall, or the same for less energy plus start costs, or both the same with fewer starts.
-- It's marked optimal if `search_width` is `INT64_MAX`, or at least the product of each machine's `min_run_hours + min_rest_hours`, taking a minimum of 0 as 1. So the default width is always enough for eight machines whose minimum times are an hour, six with 2 hours, four with 4 or three with 8.
+- If it's marked optimal, no plan that the rules allow is better, comparing first by shortfall, then by true exposure, then by energy plus start costs, and then by the number of starts.
+- It's marked optimal if `search_width` is `INT64_MAX`, or at least the product of each machine's `min_run_hours + min_rest_hours`, taking a minimum of 0 as 1. So whatever is asked, the default width is always enough for eight machines whose minimum times are an hour, six with 2 hours, four with 4 or three with 8.
 
 **Where the proofs stop:**
 - They don't limit time or memory, and a very wide search can need too much of either.
 - A total that doesn't fit in 64 bits stops the call. That would take over 500 million hours, a figure that's worked out by hand and not proved.
-- They don't say that a narrower search than that ends up optimal, or how good its choice of lineups is when it doesn't. Such a plan can have a shortfall that a wider search would avoid, as NOTES.md shows.
+- They don't say that a narrower search than that ends up optimal, or how good its choice of lineups is when it doesn't. Such a plan can have shortfall or exposure that a wider search would avoid.
 
 **Checked on every call:** the ranges of the numbers that C passes in. The search's lineups are also checked again as each hour is itemized, though it's proved that they pass.
 
 **Only tested:**
 - The default width is enough for some ordinary days with eight large machines, and on those a width of 1 meets the demand and comes within 1% of the best.
 - The search sees a forced stop coming, and stops or starts the machine early enough to meet the demand. That's tested at a width of 1 where only one machine has minimum times, and at the default width on a day for eight.
+- On those ordinary days, either level leaves no exposure beyond the plant gap. A search of width 1 sees that a rest or a forced stop will take away a spare, on two small plants.
 - How `chiller_describe` words a problem.
 - The same request gets the same plan.
 - The C interface, including calls from several threads.
@@ -100,10 +128,11 @@ As a check on the statements themselves, tests/model.tests has a separate readin
 | src/problem.stet | Refuses a request that can't be planned |
 | src/efficiency.stet, src/machine.stet | Tables, maintenance and minimum times |
 | src/sharing.stet, src/lineups.stet | The best split of a load, and each lineup's price in an hour |
+| src/protection.stet | The levels of protection, and the exposure that goes into a lineup's price |
 | src/evening.stet | Evens out a split, where that takes no more power |
 | src/search.stet, src/bounds.stet | Chooses the lineups across the hours |
 | src/outages.stet | The hours that a machine is sure to miss around a forced stop |
-| src/hourly.stet | Itemizes an hour, and works out its reserve |
+| src/hourly.stet | Itemizes an hour, and works out its reserves and exposure |
 | src/rules.stet, src/table_rules.stet | The rules, as statements for the claims |
 | src/splits.stet, src/schedules.stet, src/plans.stet | The terms that the proofs use on the way there |
 | src/proofs/, proofs/ | Lemmas, and the proofs that `stet prove` saved |
