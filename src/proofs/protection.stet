@@ -89,6 +89,7 @@ proof fn more_has_more_reserve(less: [Kilowatts], more: [Kilowatts], demand_kw: 
 }
 
 proof fn gaps_are_falling(capacities: [Kilowatts], demand_kw: Int, gaps: [Kilowatts]) {
+  require capacities.size <= max_machines
   require every set, gap in gaps { gap == gap_among(capacities, set, demand_kw) }
   claim are_falling(gaps, capacities.size)
 
