@@ -1,22 +1,25 @@
 # Notes
 
 ## Open questions about the spec
-None.
+1. **May a spare-only machine be stopped before its minimum run is over?** The ticket has the plan stop it straight away and give it no work, but rule 2 and SPEC.md forbid a stop that soon. For now rule 2 wins: the machine finishes that run, and stops in the first hour that it may. To have it stopped at once, a caller can pass it with a `min_run_hours` no greater than its `hours_in_state`.
+2. **Should it carry only its lowest load while it finishes that run?** That would spare its bearing, but could break rule 7, or leave shortfall while it has room. For now it shares the load as any running machine does, up to its capacity.
 
 ## Rules that must always hold
 1. **Every kilowatt is accounted for.** In each hour, the machines' loads plus the declared shortfall equal the demand, in whole kilowatts, and none of them is negative.
-2. **No machine is stopped or restarted too soon.** That includes a run or a rest that began before the plan.
+2. **No machine is stopped or restarted too soon.** That includes a run or a rest that began before the plan, and a machine that's spare only.
 3. **No machine is run outside its table,** in load or in outdoor temperature, and no power or capacity figure comes from outside it.
 4. **No machine is run, or counted on as a spare, during its maintenance.**
 5. **A protected hour survives the loss of any one machine.** What's still available covers the whole demand.
-6. **Cooling is never given up to save power.** A plan that's marked optimal has the least shortfall that the rules allow, then the least exposure, and then the least energy plus start costs.
+6. **Cooling is never given up to save power.** A plan that's marked optimal has the least shortfall that the rules and the spare-only marks allow, then the least exposure, and then the least energy plus start costs.
 7. **No machine carries more than another when load could be moved to bring them closer for no more power.** That goes for any two running machines, and any move of whole kilowatts that narrows their gap and leaves both inside their tables. Power is the whole watts that the plan reports, so a split that saves one watt still wins.
 8. **Evening the loads never costs a watt,** loses a kilowatt, or takes a machine outside its table.
 9. **Protection that was asked for is never given up to save power.** A plan that's marked optimal has the least exposure of any allowed plan with its shortfall.
 10. **An hour that asks for protection shows no exposure only if it really has it.** Its demand is met, and the machines that its level counts would cover it after the loss of any one.
 11. **Asking for protection never costs cooling,** or breaks a minimum time, a table or a maintenance period. At any width, a plan has no more shortfall than the same request gets at that width with nothing asked.
+12. **The plan never starts a spare-only machine,** even where that leaves shortfall or exposure. One that's running as the plan begins is stopped as soon as rule 2 allows.
 
 ## Other rules
+- A spare-only machine that's stopped has the status that any other would. It counts in the reserve and at the standby level when it's on standby, and the plant gap counts it as if it weren't marked.
 - Available capacity is what's running or could start in that hour, whatever its lowest load. The time that a start takes isn't modeled.
 - In an hour that asks for no protection, it's only reported: no power is spent on it, and it breaks no ties. Stopping a machine can leave such hours unprotected while it rests.
 - Any amount of energy is spent to avoid a kWh of exposure, even in hours that ask for nothing. Exposure is weighed by its total in kWh, whichever hours and levels it falls in.
@@ -24,7 +27,7 @@ None.
 - The search stops at its width, even if a plan with less shortfall or exposure may exist. The plan is then marked not optimal.
 - A plan that isn't optimal takes the lineups that the request gets with nothing asked, if they're better. Where that's for less shortfall, it may have far more exposure than a wider search would leave.
 - Demand below every table is shortfall. Nor is a machine started if its minimum run has an hour whose demand is below its table. A machine that can idle should have a point at 0 kW.
-- A running machine that can't finish its minimum run fails the call, which names the machine and the hour. Maintenance, the weather or a low demand may be in the way. Only the plan's own hours are checked for that.
+- A running machine that can't finish its minimum run fails the call, which names the machine and the hour, even if it's spare only. Maintenance, the weather or a low demand may be in the way. Only the plan's own hours are checked for that.
 - A handful is at most eight machines.
 - Power is rounded up to a whole watt at each step of reading a table. At a row's own temperature there's one step, between two of its points. Between two rows there are three:
   1. At each load that either row lists, each row's own power is read between its points.
