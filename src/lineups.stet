@@ -133,7 +133,8 @@ pub fn price_lineups(machines: [Machine], at: Size, hour: Hour) -> List<Cost?> {
   claim are_prices(machines, at, hour, result) and have_no_exposure(result)
 
   curves: List<Curve?> = machines.map(machine => {
-    if machine.is_in_maintenance(at) { none } else { curve_at(machine.rows, hour.outdoor) }
+    if machine.is_in_maintenance(at) or machine.is_set_aside(at) { return none }
+    curve_at(machine.rows, hour.outdoor)
   })
 
   // Joining two groups for one demand is far cheaper than building a group, so each lineup is a

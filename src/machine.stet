@@ -21,6 +21,9 @@ pub data Machine {
   is_running: Bool,
   // How long it has been running, or stopped, as the plan begins.
   hours_in_state: HoursInState,
+  // Whether it's kept for emergencies. The plan never starts it, and stops it as soon as its
+  // minimum run allows. It still counts as a spare when it's on standby.
+  is_spare_only: Bool = false,
 }
 
 // A mistake in a machine's description. The number is the position of the row or the period.
@@ -84,4 +87,12 @@ pub fn State.after_hour(self, is_running: Bool) -> State {
 pub fn Machine.hours_held(self, state: State) -> Hours {
   minimum = if state.is_running { @min_run_hours } else { @min_rest_hours }
   max(minimum - state.hours, 0)
+}
+
+// Whether its mark keeps it from running in this hour. A minimum run that has begun is finished
+// first.
+pub fn Machine.is_set_aside(self, hour: Size) -> Bool {
+  claim result == rules.is_set_aside(self, hour)
+
+  @is_spare_only and not (@is_running and hour < @hours_held(@first_state()))
 }

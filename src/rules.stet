@@ -84,6 +84,12 @@ pub spec fn has_time_to_run(machine: Machine, at: Int) -> Bool {
   every later in at..at + max(machine.min_run_hours, 1) { not is_in_maintenance(machine, later) }
 }
 
+// A spare-only machine may run only to finish the minimum run that it was in as the plan began.
+pub spec fn is_set_aside(machine: Machine, at: Int) -> Bool {
+  machine.is_spare_only
+    and (not machine.is_running or machine.hours_in_state + at >= machine.min_run_hours)
+}
+
 // A stopped machine has the first status that applies, so it's a spare exactly when it could start.
 pub spec fn has_true_status(machine: Machine, at: Int, hour: Hour, assignment: Assignment) -> Bool {
   assignment.status

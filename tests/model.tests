@@ -45,6 +45,11 @@ fn with_random_levels(edit rng: random.Rng, hours: [Hour]) -> List<Hour> {
   hours.map(hour => Hour { ..hour, protection: common else Protection.all[rng.below(3)] })
 }
 
+// Marks about a third of the machines as spare only.
+fn with_random_marks(edit rng: random.Rng, machines: [Machine]) -> List<Machine> {
+  machines.map(machine => Machine { ..machine, is_spare_only: rng.below(3) == 0 })
+}
+
 // Reads the straight line through two (position, power) pairs, and rounds up.
 fn on_line(a: (Int, Int), b: (Int, Int), position: Int) -> Int {
   if a.0 == b.0 { return a.1 }
@@ -101,6 +106,15 @@ fn count_starts(machine: Machine, schedule: [Bool]) -> Int? {
   starts
 }
 
+// A spare-only machine is never started, and there's no hour in which it runs but could have
+// stopped.
+fn respects_mark(machine: Machine, schedule: [Bool]) -> Bool {
+  if not machine.is_spare_only { return true }
+  count_starts(machine, schedule) == 0 and every at, is_running in schedule {
+    if is_running { count_starts(machine, schedule[..at] + [false]) is none }
+  }
+}
+
 // Returns the least (shortfall, power) that these machines can reach if they all run.
 fn best_split(running: [Machine], outdoor: Int, demand_kw: Int) -> (Int, Int)? {
   first = running.first() else return (demand_kw, 0)
@@ -153,6 +167,7 @@ fn best_by_trial(machines: [Machine], hours: [Hour]) -> (Int, Int, Int, Int)? {
     for number in 0..1 << hours.size {
       schedule = bits(number, hours.size)
       starts = count_starts(machine, schedule) else continue
+      if not respects_mark(machine, schedule) { continue }
       own = List.filled_by(hours.size, at => counted_kw(machine, schedule, at, hours[at]))
       for (sets, counted, cost, count) in options {
         joined = List.filled_by(hours.size, at => sets[at] + (Int(schedule[at]) << m))
@@ -228,7 +243,7 @@ fn expect_lawful(machines: [Machine], hours: [Hour], planned: Plan) {
   var start_cost_wh = 0
   for m, machine in machines {
     starts = count_starts(machine, schedules[m])
-    expect starts is not none
+    expect starts is not none and respects_mark(machine, schedules[m])
     start_cost_wh += (starts else 0) * machine.start_cost_wh
   }
 
@@ -275,6 +290,16 @@ test "the plan is lawful and the best there is, and is refused only if there's n
   expect_best(machines, with_random_levels(edit rng, hours))
 }
 
+test "the plan is the best of those that respect the marks" (seed: u64) {
+  var rng = random.new(seed)
+  count = 1 + rng.below(4)
+  var machines = with_random_marks(edit rng, List.filled_by(count, _ => random_machine(edit rng)))
+  machines[rng.below(count)].is_spare_only = true
+  hours = List.filled_by(if count == 4 { 3 } else { 7 - count }, _ => random_hour(edit rng))
+  expect_best(machines, hours)
+  expect_best(machines, with_random_levels(edit rng, hours))
+}
+
 fn expect_best(machines: [Machine], hours: [Hour]) {
   if best_by_trial(machines, hours) is some(best) {
     planned = plan(machines, hours)
@@ -310,6 +335,7 @@ test "the order of eight machines doesn't change what their plan costs" (seed: u
   var machines = random_plant(edit rng, 8)
   var hours = List.filled_by(5, _ => Hour { ..random_hour(edit rng), demand_kw: rng.below(30) })
   if each(false, true) { hours = with_random_levels(edit rng, hours) }
+  if each(false, true) { machines = with_random_marks(edit rng, machines) }
   planned = plan(machines, hours)
   expect_lawful(machines, hours, planned)
 
@@ -319,9 +345,10 @@ test "the order of eight machines doesn't change what their plan costs" (seed: u
 
 test "planning again partway through the day finds the rest of the same cost" (seed: u64) {
   var rng = random.new(seed)
-  machines = random_plant(edit rng, 4)
+  var machines = random_plant(edit rng, 4)
   var hours = List.filled_by(24, _ => random_hour(edit rng))
   if each(false, true) { hours = with_random_levels(edit rng, hours) }
+  if each(false, true) { machines = with_random_marks(edit rng, machines) }
   whole = plan(machines, hours)
   expect_lawful(machines, hours, whole)
 

@@ -1,50 +1,17 @@
 // Plans for requests that ask for protection.
 
-import ../chiller { Plan, plan }
+import ./helpers { asking, expect_totals, running, running_counts, steady, stopped }
+import ../chiller { plan }
 import ../src/efficiency { Row }
 import ../src/hourly { Hour }
 import ../src/machine { Machine }
-import ../src/protection { Protection }
 import ../src/samples { period, points }
 import ../src/units { Kilowatts }
-
-const stopped = Machine {
-  rows: [Row { outdoor: 250, points: points([(200, 40_000), (1000, 120_000)]) }],
-  min_run_hours: 1,
-  min_rest_hours: 3,
-  start_cost_wh: 5000,
-  maintenance: [],
-  is_running: false,
-  hours_in_state: 10,
-}
-
-const running = Machine { ..stopped, is_running: true }
-
-fn asking(protection: Protection, demands: [Kilowatts]) -> List<Hour> {
-  demands.map(demand_kw => Hour { demand_kw, outdoor: 250, protection })
-}
 
 fn standby_in(hour: Size, demands: [Kilowatts]) -> List<Hour> {
   var hours = asking(:not_asked, demands)
   hours[hour].protection = :standby
   hours
-}
-
-fn running_counts(planned: Plan) -> List<Int> {
-  planned.hours.map(hour => hour.assignments.count(each => each.status is :running))
-}
-
-fn expect_totals(
-  planned: Plan,
-  energy_wh: Int,
-  start_cost_wh: Int = 0,
-  shortfall_kwh: Int = 0,
-  exposure_kwh: Int = 0,
-  plant_gap_kwh: Int = 0,
-) {
-  expect planned.is_optimal and planned.shortfall_kwh == shortfall_kwh
-  expect (planned.exposure_kwh, planned.plant_gap_kwh) == (exposure_kwh, plant_gap_kwh)
-  expect (planned.energy_wh, planned.start_cost_wh) == (energy_wh, start_cost_wh)
 }
 
 test "a running spare is started, and stopped once it isn't needed" {
@@ -88,8 +55,6 @@ test "the totals add up hours that have a shortfall, no demand or a plant gap" {
     == [(100, 100, 0), (0, 0, 0), (500, 1500, 1500)]
   expect planned.exposed_hours == 2
 }
-
-const steady: List<Kilowatts> = [800, 800, 800, 800]
 
 test "a machine keeps running if its rest would leave no spare" {
   planned = plan([running, running], asking(:standby, steady))
