@@ -38,7 +38,10 @@ pub fn find_outage(
   minimum = if is_running { machine.min_rest_hours } else { machine.min_run_hours }
   reach = min(minimum, prices.size - at)
   blocked = prices[at..at + reach].find_where(hour => hour[only(m)] is none)
-  outage = if blocked is some(ahead) {
+  outage = if machine.is_spare_only and not is_running {
+    // It has no price in any hour, so its prices don't show when it stops being a spare.
+    Outage { until: hours_due(machine, at, reach) }
+  } else if blocked is some(ahead) {
     if is_running {
       Outage { from: ahead, until: reach }
     } else {
@@ -62,4 +65,17 @@ fn is_due(machine: Machine, at: Size, hours: Hours) -> Bool {
   claim result == every hour in at..at + hours { not has_time_to_run(machine, hour) }
 
   every hour in at..at + hours { not machine.has_time_to_run(hour) }
+}
+
+// Returns how many of these hours pass before a machine has time to run.
+fn hours_due(machine: Machine, at: Size, hours: Hours) -> Hours {
+  proved require at <= 1 << 48
+  claim never panics
+  claim result <= hours and every hour in at..at + result { not has_time_to_run(machine, hour) }
+
+  for ahead in 0..hours {
+    if machine.has_time_to_run(at + ahead) { return ahead }
+  }
+
+  hours
 }

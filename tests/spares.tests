@@ -113,3 +113,16 @@ test "a spare stops straight away if its minimum run has just ended" {
 test "a spare that can't finish its minimum run fails the call" {
   expect plan([just_started], asking(:not_asked, [800, 100])) fails :unfinished_run(_)
 }
+
+// The third machine is a spare in hour 0 alone. One that stopped then would rest until hour 3.
+test "even the narrowest search sees that maintenance will take away the spare" {
+  serviced = Machine {
+    ..stopped,
+    min_run_hours: 4,
+    maintenance: [period(4, 5)],
+    is_spare_only: each(false, true),
+  }
+
+  hours = asking(:standby, steady + List.filled(each(0, 2), 800))
+  expect plan([running, running, serviced], hours, 1).exposure_kwh == 0
+}
