@@ -90,6 +90,15 @@ export fn plan(
   }
 
   claim if succeeds {
+    every m, machine in machines {
+      if machine.is_spare_only {
+        rules.never_starts(machine, m, result.hours)
+          and rules.stops_when_it_may(machine, m, result.hours)
+      }
+    }
+  }
+
+  claim if succeeds {
     result.energy_wh == result.hours.sum(hour => hour.power_w)
       and result.start_cost_wh
         == result.hours.sum(hour => hour.assignments.sum(each => each.start_cost_wh))
@@ -178,6 +187,7 @@ fn itemize(machines: [Machine], hours: [Hour], choice: Choice) -> Plan {
   claim result.is_optimal == choice.is_optimal and result.has_true_totals()
   claim plans.is_plan_of(machines, hours, choice.lineups, result.hours)
   claim keeps_the_rules(machines, hours, result.hours)
+  claim keeps_the_marks(machines, result.hours)
 
   planned = follow(machines, hours, choice.lineups)
   prove every m, machine in machines { rules.respects_minimum_times(machine, m, planned) } by {
@@ -189,6 +199,7 @@ fn itemize(machines: [Machine], hours: [Hour], choice: Choice) -> Plan {
   }
 
   proof plans.lawful_is_allowed(machines, hours, planned)
+  proof allowed_keeps_the_marks(machines, hours, planned)
 
   Plan {
     energy_wh: total(planned.map(hour => hour.power_w)),

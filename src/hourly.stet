@@ -130,8 +130,7 @@ pub fn plan_hour(
 }
 
 spec fn can_work(machine: Machine, at: Int, hour: Hour) -> Bool {
-  not rules.is_in_maintenance(machine, at)
-    and table_rules.covers_weather(machine.rows, hour.outdoor)
+  rules.may_run(machine, at) and table_rules.covers_weather(machine.rows, hour.outdoor)
 }
 
 spec fn is_working_curve(
@@ -142,7 +141,7 @@ spec fn is_working_curve(
   curve: Curve,
 ) -> Bool {
   if is_running {
-    curve.matches(machine.rows, hour.outdoor) and not rules.is_in_maintenance(machine, at)
+    curve.matches(machine.rows, hour.outdoor) and rules.may_run(machine, at)
   } else {
     curve == Curve.stopped()
   }
@@ -155,6 +154,7 @@ fn working_curve(machine: Machine, is_running: Bool, at: Size, hour: Hour) -> Cu
 
   if not is_running { return Curve.stopped() }
   if machine.is_in_maintenance(at) { panic("a lineup has a machine that's in maintenance") }
+  if machine.is_set_aside(at) { panic("a lineup has a machine that's spare only") }
   curve_at(machine.rows, hour.outdoor) else panic("a lineup has a machine with no data")
 }
 

@@ -90,6 +90,10 @@ pub spec fn is_set_aside(machine: Machine, at: Int) -> Bool {
     and (not machine.is_running or machine.hours_in_state + at >= machine.min_run_hours)
 }
 
+pub spec fn may_run(machine: Machine, at: Int) -> Bool {
+  not is_in_maintenance(machine, at) and not is_set_aside(machine, at)
+}
+
 // A stopped machine has the first status that applies, so it's a spare exactly when it could start.
 pub spec fn has_true_status(machine: Machine, at: Int, hour: Hour, assignment: Assignment) -> Bool {
   assignment.status
@@ -212,6 +216,7 @@ pub spec fn is_lawful_assignment(
 ) -> Bool {
   keeps_to_table(machine, hour, assignment)
     and keeps_out_of_maintenance(machine, at, assignment)
+    and (if assignment.status is :running { not is_set_aside(machine, at) })
     and is_really_available(machine, hour, assignment)
     and has_true_status(machine, at, hour, assignment)
     and counts_its_capacity(machine, hour, assignment)
@@ -291,7 +296,7 @@ pub spec fn can_run(machines: [Machine], at: Int, hour: Hour, running: [Bool]) -
 
   running.size == machines.size
     and (every m, machine in machines {
-      if running[m] { not is_in_maintenance(machine, at) }
+      if running[m] { may_run(machine, at) }
     })
     and any loads: List<Kilowatts> { can_carry(machines, hour, running, loads) }
 }
@@ -413,6 +418,22 @@ pub spec fn respects_minimum_times(machine: Machine, m: Int, planned: [HourPlan]
   }
 }
 
+pub spec fn never_starts(machine: Machine, m: Int, planned: [HourPlan]) -> Bool {
+  every at in 0..planned.size {
+    not planned[at].assignments[m].is_starting
+      and if planned[at].assignments[m].status is :running { ran_before(machine, m, planned, at) }
+  }
+}
+
+// Whether machine m is stopped in every hour that's after the minimum run that it began with.
+pub spec fn stops_when_it_may(machine: Machine, m: Int, planned: [HourPlan]) -> Bool {
+  every at in 0..planned.size {
+    if planned[at].assignments[m].status is :running {
+      machine.is_running and machine.hours_in_state + at < machine.min_run_hours
+    }
+  }
+}
+
 pub spec fn hours_before(machine: Machine, m: Int, planned: [HourPlan], at: Int) -> Int {
   if at == 0 { machine.hours_in_state } else { planned[at - 1].assignments[m].hours_in_state }
 }
@@ -455,7 +476,7 @@ pub spec fn is_allowed_hour(machines: [Machine], at: Int, hour: Hour, planned: H
     and every m, each in planned.assignments {
       keeps_to_table(machines[m], hour, each)
         and pays_for_its_start(machines[m], each)
-        and (if each.status is :running { not is_in_maintenance(machines[m], at) })
+        and (if each.status is :running { may_run(machines[m], at) })
         and if each.is_starting { has_time_to_run(machines[m], at) }
     }
 }
@@ -528,6 +549,19 @@ pub proof fn unexposed_is_protected(hour: Hour, planned: HourPlan) {
     is_balanced(hour, planned),
     has_true_exposure(hour, planned)
   claim (planned.exposure_kw == 0) == has_its_protection(hour, planned)
+}
+
+pub proof fn allowed_keeps_mark(machines: [Machine], hours: [Hour], planned: [HourPlan], m: Int) {
+  require is_allowed(machines, hours, planned), 0 <= m < machines.size, machines[m].is_spare_only
+  claim never_starts(machines[m], m, planned) and stops_when_it_may(machines[m], m, planned)
+
+  // It runs only inside its first minimum run, and can't have stopped earlier in that.
+  prove stops_when_it_may(machines[m], m, planned)
+  prove every at in 0..planned.size {
+    if machines[m].is_running and machines[m].hours_in_state + at <= machines[m].min_run_hours {
+      ran_before(machines[m], m, planned, at)
+    }
+  }
 }
 
 pub proof fn steps_respect_minimum_times(machine: Machine, m: Int, planned: [HourPlan]) {

@@ -30,6 +30,29 @@ spec fn keeps_the_rules(machines: [Machine], hours: [Hour], planned: [HourPlan])
     and every m, machine in machines { rules.has_lawful_steps(machine, m, planned) }
 }
 
+spec fn keeps_the_marks(machines: [Machine], planned: [HourPlan]) -> Bool {
+  opaque
+
+  every m, machine in machines {
+    if machine.is_spare_only {
+      rules.never_starts(machine, m, planned) and rules.stops_when_it_may(machine, m, planned)
+    }
+  }
+}
+
+proof fn allowed_keeps_the_marks(machines: [Machine], hours: [Hour], planned: [HourPlan]) {
+  require rules.is_allowed(machines, hours, planned)
+  claim keeps_the_marks(machines, planned)
+
+  prove every m, machine in machines {
+    if machine.is_spare_only {
+      rules.never_starts(machine, m, planned) and rules.stops_when_it_may(machine, m, planned)
+    }
+  } by {
+    rules.allowed_keeps_mark(machines, hours, planned, m)
+  }
+}
+
 // At any width, a plan has no more shortfall than the same request gets with nothing asked. Nothing
 // calls this. It's here for its claim.
 pub fn asking_costs_no_cooling(machines: [Machine], hours: [Hour], width: SearchWidth) -> Bool {

@@ -138,10 +138,9 @@ proof fn halves(lineup: Lineup, half: Int, count: Int) {
 spec fn are_offered(machines: [Machine], at: Int, hour: Hour, curves: [Curve?]) -> Bool {
   curves.size == machines.size and every m, machine in machines {
     if curves[m] is some(curve) {
-      curve.matches(machine.rows, hour.outdoor) and not rules.is_in_maintenance(machine, at)
+      curve.matches(machine.rows, hour.outdoor) and rules.may_run(machine, at)
     } else {
-      rules.is_in_maintenance(machine, at)
-        or not table_rules.covers_weather(machine.rows, hour.outdoor)
+      not rules.may_run(machine, at) or not table_rules.covers_weather(machine.rows, hour.outdoor)
     }
   }
 }
