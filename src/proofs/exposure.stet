@@ -115,6 +115,8 @@ proof fn exposure_is_priced(
     all = (1 << machines.size) - 1
     schedules.members_available(machines, schedule, at)
     prove is_part_of(available, all, machines.size)
+
+    // The gap with every machine is the least that any set of them has.
     prove gaps[at][all] <= gaps[at][available]
   }
 }
