@@ -47,11 +47,11 @@ int main(void) {
 
 - **A shortfall is part of a plan,** and not an error, so check `shortfall_kwh`.
 - **A problem** comes back in place of a plan for more than eight machines, a malformed table or period, or a running machine that can't finish its minimum run. `chiller_describe` words it, as the demo shows.
-- **A number out of range,** or an unknown level of protection, stops the call, and `chiller_stopped()` says why. Loads go up to 1,000,000 kW, power to 1 GW, start costs to 1 GWh, minimum times to 1,000,000 hours, `hours_in_state` to 1,000,001, and temperatures from -100 to 100 °C. Use `chiller_try_plan`, since the plain `chiller_plan` then aborts the process.
+- **A number out of range,** an unknown level of protection, or a `bool` that's neither 0 nor 1, stops the call, and `chiller_stopped()` says why. Loads go up to 1,000,000 kW, power to 1 GW, start costs to 1 GWh, minimum times to 1,000,000 hours, `hours_in_state` to 1,000,001, and temperatures from -100 to 100 °C. Use `chiller_try_plan`, since the plain `chiller_plan` then aborts the process.
 - **Tables** are interpolated in straight lines, and rounded up as NOTES.md says. Between two rows, a machine has only the loads that both cover. Beyond its first or last row it can't run.
 - **Loads are evened** between any two running machines, as far as that takes no more power. Twins can still differ, where a hump in their curve or a watt of rounding makes that cheaper.
 - **Reserve** is the capacity that's running or on standby, less the largest such machine's, less the demand. A machine isn't on standby while it rests, is in maintenance, is too near its maintenance for a minimum run, or is outside its table.
-- **`is_optimal`** says that the search ruled out every better plan. If it's false, the plan still keeps rules 1 to 5, 7, 8, 10 and 11 of NOTES.md, but a better one may exist. **If such a plan has shortfall or exposure, retry with a larger `search_width`.** No width removes the exposure that's a plant gap.
+- **`is_optimal`** says that the search ruled out every better plan. If it's false, the plan still keeps rules 1 to 5, 7, 8 and 10 to 12 of NOTES.md, but a better one may exist. **If such a plan has shortfall or exposure, retry with a larger `search_width`.** No width removes the exposure that's a plant gap, or starts a machine that's spare only.
 - **Pass extra hours** beyond those that you'll use, at least as many as the longest minimum time. A plan doesn't guard the hours after its end, so it may stop a machine whose rest leaves the next plan short or exposed.
 - **To plan on from any hour,** give each machine the running state and `hours_in_state` from its last assignment, and number its maintenance from the new hour 0.
 
@@ -76,6 +76,25 @@ Exposure and plant gap are 0 in an hour that asks for nothing. `reserve_kw`, `is
 
 A caller that sets no level only has to be recompiled. If it writes an hour as `{800, 250}`, `-Wextra` warns of the new field, so name the fields as the example does.
 
+## Keep a machine as a spare only
+Set a machine's `.is_spare_only = true` if it's fit for emergencies and nothing else, such as one with a worn bearing that's waiting for parts. The mark holds for the whole plan, and any number of machines may have it. Left at zero, it changes nothing.
+
+| | Spare only | In maintenance |
+|-|-|-|
+| Use it when | The operators could start it if another machine were lost | It couldn't be started at all |
+| The plan starts it | Never | Not in those hours |
+| It counts in `reserve_kw`, and at the standby level | When it's on standby | No |
+| The plant gap counts its capacity | Yes | No |
+
+A machine can have both, so give a spare a maintenance period for the hours of its repair.
+
+- **Starting it is the operators' decision.** The plan leaves shortfall or exposure sooner than start it, so an hour can have a shortfall and a positive reserve. That hour isn't marked protected. To plan with the machine working, clear its mark.
+- **If it's running as the plan begins,** it's stopped in hour 0, and rests before it's on standby.
+- **If it's still in its minimum run,** it finishes that first, and shares the load as any running machine does. To have it stopped at once, pass it with a `min_run_hours` no greater than its `hours_in_state`. That shorter run is then also what's used to say when its maintenance is due.
+- **A stopped spare doesn't count at the running level.** The exposure that this leaves isn't plant gap.
+
+The mark is the last field of `chiller_Machine`, so a caller that marks nothing only has to be recompiled. One that fills in a machine field by field has to zero it first, and one that lists the fields without their names gets a warning from `-Wextra`.
+
 ## Time and memory
 A day for eight machines of 1 to 3 MW takes about 0.3 s and 15 MB. Time grows with the hours, the kilowatts and the points in a row. It's about 4 s for a day with 100 points in each row, 30 to 50 s and 250 MB for a day at a gigawatt, and a minute and 450 MB for a year. Long minimum times with an erratic demand can take a few seconds for a day.
 
@@ -93,16 +112,17 @@ The claims are on `plan` in chiller.stet and `asking_costs_no_cooling` in src/pr
 **Proved** of every plan that's returned:
 - In each hour, the loads plus the shortfall equal the demand. There's no shortfall while a running machine has room for more.
 - Minimum running and resting times are respected, including those that began before the plan.
+- A spare-only machine is never started. It runs only to finish the minimum run that it was in as the plan began.
 - No machine runs in its maintenance. None is started, or counted as a spare, if a minimum run would meet it.
 - Each running machine's load is within its table's data for that hour's temperature. Its power is exactly what the table gives, rounded as NOTES.md says, and so never beyond the table's lowest and highest figures. A stopped machine has no load and draws no power.
 - No other loads on an hour's running machines would leave less shortfall, or the same for less power. So evening the loads costs no watt.
 - No load could move from one running machine to another to narrow their gap, inside their tables, for no more than the power that's reported.
-- Each stopped machine has the right status, and is a spare exactly when it could start. Running machines and spares count for their whole capacity in that weather, and the others for nothing.
+- Each stopped machine has the right status, and is a spare exactly when it could start, whether or not it's marked spare only. Running machines and spares count for their whole capacity in that weather, and the others for nothing.
 - `running_kw`, `available_kw` and `reserve_kw` follow from those capacities. An hour is marked protected exactly when it has no shortfall, and they'd cover the demand without any one machine.
 - Each hour's running reserve, exposure and plant gap are as the table above says. An hour that asks for protection has no exposure exactly when its demand is met, and the machines that count would cover it without any one of them.
 - Each start is charged its machine's start cost, and nothing else is. An hour's power is the sum of its machines', and the plan's totals are the sums of its hours'.
-- If it's marked optimal, no plan that the rules allow is better, comparing first by shortfall, then by true exposure, then by energy plus start costs, and then by the number of starts.
-- It's marked optimal if `search_width` is `INT64_MAX`, or at least the product of each machine's `min_run_hours + min_rest_hours`, taking a minimum of 0 as 1. So whatever is asked, the default width is always enough for eight machines whose minimum times are an hour, six with 2 hours, four with 4 or three with 8.
+- If it's marked optimal, no plan that the rules and the spare-only marks allow is better, comparing first by shortfall, then by true exposure, then by energy plus start costs, and then by the number of starts.
+- It's marked optimal if `search_width` is `INT64_MAX`, or at least the product of each machine's `min_run_hours + min_rest_hours`, taking a minimum of 0 as 1. So whatever is asked or marked, the default width is always enough for eight machines whose minimum times are an hour, six with 2 hours, four with 4 or three with 8.
 
 **Where the proofs stop:**
 - They don't limit time or memory, and a very wide search can need too much of either.
@@ -114,7 +134,7 @@ The claims are on `plan` in chiller.stet and `asking_costs_no_cooling` in src/pr
 **Only tested:**
 - The default width is enough for some ordinary days with eight large machines, and on those a width of 1 meets the demand and comes within 1% of the best.
 - The search sees a forced stop coming, and stops or starts the machine early enough to meet the demand. That's tested at a width of 1 where only one machine has minimum times, and at the default width on a day for eight.
-- On those ordinary days, either level leaves no exposure beyond the plant gap. A search of width 1 sees that a rest or a forced stop will take away a spare, on two small plants.
+- On those ordinary days, either level leaves no exposure beyond the plant gap. A search of width 1 sees that a rest or a forced stop will take away a spare, on three small plants, one of which has a spare-only machine.
 - How `chiller_describe` words a problem.
 - The same request gets the same plan.
 - The C interface, including calls from several threads.
@@ -126,7 +146,7 @@ As a check on the statements themselves, tests/model.tests has a separate readin
 |-|-|
 | chiller.stet | `plan`, which joins the steps below |
 | src/problem.stet | Refuses a request that can't be planned |
-| src/efficiency.stet, src/machine.stet | Tables, maintenance and minimum times |
+| src/efficiency.stet, src/machine.stet | Tables, maintenance, minimum times and the spare-only mark |
 | src/sharing.stet, src/lineups.stet | The best split of a load, and each lineup's price in an hour |
 | src/protection.stet | The levels of protection, and the exposure that goes into a lineup's price |
 | src/evening.stet | Evens out a split, where that takes no more power |
