@@ -112,22 +112,25 @@ The claims are on `plan` in chiller.stet and `asking_costs_no_cooling` in src/pr
 **Proved** of every plan that's returned:
 - In each hour, the loads plus the shortfall equal the demand. There's no shortfall while a running machine has room for more.
 - Minimum running and resting times are respected, including those that began before the plan.
-- A spare-only machine is never started. It runs only to finish the minimum run that it was in as the plan began.
-- No machine runs in its maintenance. None is started, or counted as a spare, if a minimum run would meet it.
+- A spare-only machine is never started. It runs only to finish the minimum run that it was in as the plan began, and until then may carry any load in its table.
+- No machine runs in its maintenance. None is started, or on standby, if a minimum run would meet it.
 - Each running machine's load is within its table's data for that hour's temperature. Its power is exactly what the table gives, rounded as NOTES.md says, and so never beyond the table's lowest and highest figures. A stopped machine has no load and draws no power.
 - No other loads on an hour's running machines would leave less shortfall, or the same for less power. So evening the loads costs no watt.
 - No load could move from one running machine to another to narrow their gap, inside their tables, for no more than the power that's reported.
-- Each stopped machine has the right status, and is a spare exactly when it could start, whether or not it's marked spare only. Running machines and spares count for their whole capacity in that weather, and the others for nothing.
-- `running_kw`, `available_kw` and `reserve_kw` follow from those capacities. An hour is marked protected exactly when it has no shortfall, and they'd cover the demand without any one machine.
-- Each hour's running reserve, exposure and plant gap are as the table above says. An hour that asks for protection has no exposure exactly when its demand is met, and the machines that count would cover it without any one of them.
+- Each stopped machine has the right status, whether or not it's marked spare only. It's on standby exactly when it has rested, its table covers that hour's weather, and it has time for a minimum run before any maintenance.
+- Machines that are running or on standby count for their whole capacity in that weather, and the others for nothing.
+- `running_kw`, `available_kw` and `reserve_kw` follow from those capacities. An hour is marked protected exactly when it has no shortfall, and those capacities would cover the demand without any one machine.
+- Each hour's running reserve, exposure and plant gap are as the table above says. An hour that asks for protection has no exposure exactly when its demand is met, and the capacity of the machines that count would cover it without any one of them.
 - Each start is charged its machine's start cost, and nothing else is. An hour's power is the sum of its machines', and the plan's totals are the sums of its hours'.
 - If it's marked optimal, no plan that the rules and the spare-only marks allow is better, comparing first by shortfall, then by true exposure, then by energy plus start costs, and then by the number of starts.
-- It's marked optimal if `search_width` is `INT64_MAX`, or at least the product of each machine's `min_run_hours + min_rest_hours`, taking a minimum of 0 as 1. So whatever is asked or marked, the default width is always enough for eight machines whose minimum times are an hour, six with 2 hours, four with 4 or three with 8.
+- It's marked optimal if `search_width` is `INT64_MAX`, or is wide enough for the plant. To find that width, add each machine's `min_run_hours` and `min_rest_hours`, taking 0 as 1, and multiply those sums together. So whatever is asked or marked, the default of 4,096 is enough for a plant of eight machines whose minimum times are an hour, six with 2 hours, four with 4 or three with 8.
 
 **Where the proofs stop:**
-- They don't limit time or memory, and a very wide search can need too much of either.
+- Reserves, protection and exposure are proved of capacity alone. They count a machine on standby even if the demand is below its lowest load, or its minimum run would reach weather outside its table. The planner wouldn't start such a machine, so a new plan after a loss can have shortfall in an hour that was protected.
+- A plan that's marked optimal can have shortfall while a machine is on standby. The rules forbid a start if any hour of the minimum run, within the plan, has a demand below the machine's table or weather outside it.
+- The proofs don't limit time or memory, and a very wide search can need too much of either.
 - A total that doesn't fit in 64 bits stops the call. That would take over 500 million hours, a figure that's worked out by hand and not proved.
-- They don't say that a narrower search than that ends up optimal, or how good its choice of lineups is when it doesn't. Such a plan can have shortfall or exposure that a wider search would avoid.
+- They don't say that a search ends up optimal if it's narrower than the width that's given above, or how good its choice of lineups is when it doesn't. Such a plan can have shortfall or exposure that a wider search would avoid.
 
 **Checked on every call:** the ranges of the numbers that C passes in. The search's lineups are also checked again as each hour is itemized, though it's proved that they pass.
 
