@@ -37,3 +37,41 @@ These follow README.md and NOTES.md, or aren't covered by them, but could hurt a
 4. **A plan can leave the next one with no answer.** A stopped T with a minimum run of 4 is started for a plan of one hour of 900 kW. If the next plan begins with 100 kW, the call fails, with no plan for any machine or hour. README.md's extra hours help only if the forecast holds, and it warns only of a rest, not of a refusal.
 5. **The default width can leave shortfall or exposure that could be avoided.** Of 400 smooth 36-hour requests for eight machines, with minimum times of 4 to 12 and much maintenance, five did better at width 65,536. All five asked for standby, and were marked not optimal. One had 543 kWh more shortfall than the wider search, and another 7,489 kWh more exposure.
 6. **A stopped call frees the earlier plans on its heap.** Plan one request, then pass a demand of -1 with the same heap. Reading the first plan is now a use after free, and a further good request gets `chiller_HEAP_LOST`. That's how Stet's heaps work, but README.md doesn't say so, and the demo keeps three plans on one heap. A job that falls back on its last good plan needs a heap for each call.
+
+## 2027-01-08, of 2400a02
+This looked where the review above didn't. No wrong plan was found, and there's one more bug in speed. The code hasn't changed, so that review's bugs and questions are still open.
+
+### What was tried
+All of it was through a C caller of the release build.
+- 400 plans of one to two days with nothing marked, against a build of e8c6e53, from before the ticket. The plans were the same, and so was the total time. Listing the machines backward changed no shortfall or exposure, and marking one as a spare never left more of them than putting it in maintenance.
+- 800 days for eight machines, with twins, sudden dips in demand and several maintenance periods. The 90 that weren't marked optimal were retried at width 65,536.
+- 3,000 requests of 60 hours, planned whole and then in two parts as README.md says.
+- For time: 1,500 single hours with flat or tied tables of up to 100 points, tables of 2,001 rows, and 7,300 maintenance periods for each machine. None took a second.
+- Failed allocations, heap limits, 1,000 plans on one heap, threads with small stacks that mix good and stopped calls, each bounded field of a machine or an hour out of range, and the header as C++. Nothing leaked or went wrong.
+
+### Bugs
+**3. The retry that README.md advises takes minutes for one smooth day, and changes nothing.**
+
+Take the plant and the hours of bug 1, for 24 hours that all ask for standby, with every minimum run at 12. Machine 7 has the maintenance period {13, 15}. Machine 0 has the periods below.
+
+| Machine 0's maintenance | Width | Time | Optimal |
+|-|-|-|-|
+| {10, 21} | 4,096 or 65,536 | 0.05 s | Yes |
+| {10, 12} and {20, 21} | 4,096 | 0.9 s | No |
+| The same | 32,768 | 22 s | No |
+| The same | 65,536 | **83 s** | No |
+| The same | 131,072 | **178 s** | No |
+| The same | 262,144 | **Given up after 7 minutes** | |
+
+Every run that ended has no shortfall, 2,995 kWh of exposure, and 26,689,790 Wh of energy and starts. The two requests allow the same lineups and the same standby, since machine 0 has no time for a minimum run between its two periods. So the first row's plan is the best for both, and the others should take seconds too. With two periods, only 995 kWh of the exposure is reported as plant gap, so README.md tells the caller, in bold, to retry wider. It warns of "a very wide search", but gives no time for one, and here 16 times the width takes 90 times as long. Five of the 90 drawn retries also took over a minute.
+
+### For the owner to decide
+These follow README.md and NOTES.md, or aren't covered by them, but could hurt a user. T and E are as in TICKET.md. Every hour is at 25 °C and asks for nothing, unless that's given.
+
+7. **A healthy plant can be shut down now, to gain 1 kWh later.** A running T with a minimum rest of 4 gets demands of 900, 900, 900, 100, 1,000, 1,000 and 701 kW. The optimal plan stops it at once, and gives no cooling at all for four hours. With 699 in the last hour, it cools the first three hours instead. Shortfall is weighed only by its total, so a 2 kW change in a forecast six hours out decides this. Should sooner shortfall, or a whole hour without cooling, weigh more?
+8. **The extra hours that README.md asks for aren't enough, even when the forecast holds.** Take a running T, and a stopped E with minimum times of 4 and maintenance in hour 4 alone. There are five hours of 800 kW and then three of 1,500. Planned whole, there's no shortfall. To use hour 0, pass it with four extra hours, which is the longest minimum time. That plan starts E, and planning on from hour 1 leaves 1,500 kWh short. All three plans are marked optimal. A start commits a machine to its run and then perhaps its rest, so should README.md ask for their sum? Of the 3,000 drawn requests, 91 did worse in two parts.
+9. **One dip in demand can make the default width miss much of the cooling, with nothing asked and no maintenance.** Eight T have minimum times of 8 and `hours_in_state` 24, and the first three are running. Hour `h` of 24 has a demand of `4500 - 1500 cos(π h / 12)`, rounded down, except that hour 10 has 600. The default width leaves 4,505 kWh short, and a width of 32,768 leaves 810, in 4 s. Neither is marked optimal. This is item 5's gap, but larger: one drawn day was 11,564 kWh worse than its best plan. Should the library widen by itself while there's shortfall?
+10. **One hour that's 0.1 °C beyond the tables costs cooling in the hours around it.** Two running T have the same points in rows at 25 and 40 °C, and a minimum run of 4. Eight hours of 1,600 kW are at 39 °C, except that hour 2 is at 40.1. Hour 2 gets no cooling, as SPEC.md requires, but the rests also leave hours 0, 1, 3 and 4 each 600 kW short. The optimal plan stops one machine in hour 0. Should README.md tell callers to give rows beyond any weather that they expect?
+11. **Two easy slips in C aren't in README.md.**
+    - Passing a plan from `chiller_try_plan` to `chiller_drop_Plan`, as hosts/c/tests.c does with plans from `chiller_plan`, aborts the process with "double free or corruption". A plan on a heap needs `chiller_try_drop_Plan`. A freed heap also gives `chiller_HEAP_LOST` until it's zeroed again.
+    - README.md says that a caller that sets no level "only has to be recompiled". One that fills in `malloc`'s hours field by field passes whatever byte was there. A 2 silently asks for running protection, and a byte above that stops the call. README.md warns of this for machines, but not for hours.
