@@ -1,8 +1,7 @@
 # Notes
 
 ## Open questions about the spec
-1. **May a spare-only machine be stopped before its minimum run is over?** The ticket has the plan stop it straight away and give it no work, but rule 2 and SPEC.md forbid a stop that soon. For now rule 2 wins: the machine finishes that run, and stops in the first hour that it may. To have it stopped at once, a caller can pass it with a `min_run_hours` no greater than its `hours_in_state`.
-2. **Should it carry only its lowest load while it finishes that run?** That would spare its bearing, but could break rule 7, or leave shortfall while it has room. For now it shares the load as any running machine does, up to its capacity.
+None.
 
 ## Rules that must always hold
 1. **Every kilowatt is accounted for.** In each hour, the machines' loads plus the declared shortfall equal the demand, in whole kilowatts, and none of them is negative.
@@ -19,21 +18,22 @@
 12. **The plan never starts a spare-only machine,** even where that leaves shortfall or exposure. One that's running as the plan begins is stopped as soon as rule 2 allows.
 
 ## Other rules
+- A running spare-only machine finishes its minimum run. Until then it may carry any load in its table, even the whole demand.
 - A spare-only machine that's stopped has the status that any other would. It counts in the reserve and at the standby level when it's on standby, and the plant gap counts it as if it weren't marked.
-- Available capacity is what's running or could start in that hour, whatever its lowest load. The time that a start takes isn't modeled.
+- Available capacity is what's running or could start in that hour, whatever its lowest load. So a machine on standby counts even where the plan wouldn't start it. The time that a start takes isn't modeled.
 - In an hour that asks for no protection, it's only reported: no power is spent on it, and it breaks no ties. Stopping a machine can leave such hours unprotected while it rests.
 - Any amount of energy is spent to avoid a kWh of exposure, even in hours that ask for nothing. Exposure is weighed by its total in kWh, whichever hours and levels it falls in.
 - A level that can't be met doesn't fail the call. The plan comes as near as it can.
 - The search stops at its width, even if a plan with less shortfall or exposure may exist. The plan is then marked not optimal.
 - A plan that isn't optimal takes the lineups that the request gets with nothing asked, if they're better. Where that's for less shortfall, it may have far more exposure than a wider search would leave.
-- Demand below every table is shortfall. Nor is a machine started if its minimum run has an hour whose demand is below its table. A machine that can idle should have a point at 0 kW.
+- No machine overcools, cycles or runs beyond its table to avoid shortfall. So demand below every table is shortfall. Nor is a machine started if its minimum run has an hour whose demand is below its table. A machine that can idle should have a point at 0 kW.
 - A running machine that can't finish its minimum run fails the call, which names the machine and the hour, even if it's spare only. Maintenance, the weather or a low demand may be in the way. Only the plan's own hours are checked for that.
 - A handful is at most eight machines.
 - Power is rounded up to a whole watt at each step of reading a table. At a row's own temperature there's one step, between two of its points. Between two rows there are three:
   1. At each load that either row lists, each row's own power is read between its points.
   2. Those two figures are blended by the temperature.
   3. Any other load is read between the blended figures of the listed loads on each side of it.
-- Shortfall is weighed by its total in kWh, so the planner doesn't care which hours it falls in.
+- Shortfall is weighed by its total in kWh alone, so the planner doesn't care which hours it falls in.
 - Of plans that cost the same, the one with the fewest starts wins.
 - Where several splits of least power keep rule 7, any may be chosen, and the order of the machines can decide which. The same request always gets the same one.
 - A machine isn't started if its minimum run would meet its maintenance, even after the plan's last hour. Nothing else after that hour is weighed, so a run or a rest may outlast the plan. Pass some of the next day's hours to have them considered.

@@ -20,6 +20,12 @@ pub const stopped = Machine {
 
 pub const running = Machine { ..stopped, is_running: true }
 
+// It draws half the power.
+pub const efficient = Machine {
+  ..stopped,
+  rows: [Row { outdoor: 250, points: points([(200, 20_000), (1000, 60_000)]) }],
+}
+
 pub const steady: List<Kilowatts> = [800, 800, 800, 800]
 
 pub fn asking(protection: Protection, demands: [Kilowatts]) -> List<Hour> {

@@ -1,6 +1,6 @@
 // Plans for plants that have machines marked spare only.
 
-import ./helpers { asking, expect_totals, running, running_counts, steady, stopped }
+import ./helpers { asking, efficient, expect_totals, running, running_counts, steady, stopped }
 import ../chiller { Plan, plan }
 import ../src/efficiency { Row }
 import ../src/hourly { Status }
@@ -9,10 +9,7 @@ import ../src/samples { period, points }
 
 const spare = Machine { ..stopped, is_spare_only: true }
 
-const efficient_spare = Machine {
-  ..spare,
-  rows: [Row { outdoor: 250, points: points([(200, 20_000), (1000, 60_000)]) }],
-}
+const efficient_spare = Machine { ..efficient, is_spare_only: true }
 
 fn statuses(planned: Plan, machine: Size) -> List<Status> {
   planned.hours.map(hour => hour.assignments[machine].status)
@@ -29,7 +26,6 @@ test "a spare isn't started to save power, and counts in the reserve" {
   expect statuses(planned, 1) == [:standby, :standby, :standby, :standby]
   expect planned.hours.all(hour => hour.reserve_kw == 200) and planned.protected_hours == 4
 
-  efficient = Machine { ..efficient_spare, is_spare_only: false }
   unmarked = plan([running, efficient], asking(:not_asked, steady))
   expect_totals(unmarked, 200_000, start_cost_wh: 5000)
   expect unmarked.hours[0].assignments[1].is_starting
@@ -102,6 +98,13 @@ test "a spare finishes its minimum run, sharing the load, and then stops whateve
   expect_totals(planned, 190_000 + 230_000 + 120_000, shortfall_kwh: 500)
   expect statuses(planned, 1) == [:running, :running, :resting]
   expect loads(planned, 1) == [750, 950, 0]
+}
+
+test "a spare may carry the whole demand until its minimum run is over" {
+  worn = Machine { ..efficient_spare, is_running: true, min_run_hours: 4, hours_in_state: 1 }
+  planned = plan([running, worn], asking(:not_asked, List.filled(5, 800)))
+  expect_totals(planned, 350_000, start_cost_wh: 5000)
+  expect loads(planned, 0) == [0, 0, 0, 800, 800] and loads(planned, 1) == [800, 800, 800, 0, 0]
 }
 
 test "a spare stops straight away if its minimum run has just ended" {
