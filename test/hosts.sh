@@ -3,12 +3,13 @@
 set -e
 
 stet build --lib c chiller.stet -o dist/c
-for program in tests demo; do
+for program in tests speed demo; do
   cc -O2 -Wall -Wextra -Werror -Idist/c hosts/c/$program.c dist/c/chiller_rt.c dist/c/chiller_try.c \
     dist/c/libchiller.a -pthread -o dist/$program
 done
 
 dist/tests
+dist/speed
 dist/demo > dist/demo.txt
 grep -Fx 'Energy 8401.8 kWh, start costs 64.0 kWh, shortfall 100 kWh.' dist/demo.txt
 grep -Fx '14 of 24 hours are protected. No plan is better.' dist/demo.txt

@@ -1,0 +1,85 @@
+// Times the built library on large requests. The times are the processor's, so that other work on
+// the machine counts for little.
+#include <stdio.h>
+#include <stdlib.h>
+#include <time.h>
+#include "chiller.h"
+
+#define COUNT(array) (sizeof(array) / sizeof *(array))
+#define LIST(array) ((chiller_PeriodList){.data = (array), .size = COUNT(array), .capacity = 0})
+#define EXPECT(condition) expect(condition, #condition, __LINE__)
+
+static void expect(bool is_true, const char *what, int line) {
+  if (is_true) return;
+  printf("FAILED at line %d: %s\n", line, what);
+  exit(1);
+}
+
+typedef struct { chiller_Machine machines[8]; } Plant;
+
+// Returns machines of 1 to 2.75 MW, of which only the first is running.
+static Plant plant_with(int64_t min_run_hours, int64_t min_rest_hours) {
+  static chiller_Point points[8][3][4];
+  static chiller_Row rows[8][3];
+  const int64_t watts_per_kw[] = {150, 115, 110, 125};
+
+  Plant plant;
+  for (int m = 0; m < 8; m++) {
+    for (int row = 0; row < 3; row++) {
+      for (int at = 0; at < 4; at++) {
+        int64_t load_kw = (1000 + 250 * m) * (at + 1) / 4;
+        points[m][row][at] = (chiller_Point){load_kw, load_kw * (watts_per_kw[at] + 25 * row + m)};
+      }
+
+      rows[m][row] = (chiller_Row){200 * row, {points[m][row], 4, 0}};
+    }
+
+    plant.machines[m] = (chiller_Machine){
+      .rows = {rows[m], 3, 0}, .min_run_hours = min_run_hours, .min_rest_hours = min_rest_hours,
+      .start_cost_wh = 40000, .is_running = m == 0, .hours_in_state = 24};
+  }
+
+  return plant;
+}
+
+typedef struct { int64_t shortfall_kwh, exposure_kwh, plant_gap_kwh, cost_wh; double seconds; } Outcome;
+
+// Plans some smooth days, which rise to noon and fall again.
+static Outcome plan_days(const char *name, const Plant *plant, size_t days, chiller_Protection level, int64_t width) {
+  const int64_t demands[] = {4500, 4600, 4900, 5400, 6000, 6700, 7500, 8300, 9000, 9600, 10100, 10400, 10500};
+  const int64_t weather[] = {150, 152, 160, 173, 190, 209, 230, 250, 270, 286, 299, 307, 310};
+  static chiller_Hour hours[365 * 24];
+  for (size_t at = 0; at < 24 * days; at++) {
+    int rise = 12 - abs((int)(at % 24) - 12);
+    hours[at] = (chiller_Hour){.demand_kw = demands[rise], .outdoor = weather[rise], .protection = level};
+  }
+
+  clock_t start = clock();
+  chiller_PlanOrProblem result =
+    chiller_plan((chiller_MachineSlice){plant->machines, 8}, (chiller_HourSlice){hours, 24 * days}, width);
+  double seconds = (double)(clock() - start) / CLOCKS_PER_SEC;
+  printf("%6.2f s  %s\n", seconds, name);
+  EXPECT(result.kind == chiller_PlanOrProblem_ok);
+
+  chiller_Plan *plan = &result.ok;
+  Outcome outcome = {
+    plan->shortfall_kwh, plan->exposure_kwh, plan->plant_gap_kwh, plan->energy_wh + plan->start_cost_wh, seconds};
+  chiller_drop_Plan(plan);
+  return outcome;
+}
+
+static void test_retry_with_two_periods(void) {
+  Plant plant = plant_with(12, 2);
+  chiller_Period twice[] = {{10, 12}, {20, 21}}, once[] = {{13, 15}};
+  plant.machines[0].maintenance = LIST(twice);
+  plant.machines[7].maintenance = LIST(once);
+
+  Outcome day = plan_days("a retry with two periods", &plant, 1, chiller_Protection_standby, 65536);
+  EXPECT(day.shortfall_kwh == 0 && day.exposure_kwh == 3000 && day.plant_gap_kwh == 1000);
+  EXPECT(day.cost_wh == 26686782 && day.seconds < 10);
+}
+
+int main(void) {
+  test_retry_with_two_periods();
+  puts("The speed tests passed.");
+}
