@@ -568,3 +568,35 @@ test "even the narrowest search plans around one machine's forced stop" (seed: u
 
   expect plan(machines, hours, 1).shortfall_kwh == 0
 }
+
+// The search's work depends on how much it foresees. So a narrow one should do just as well however
+// a request happens to say that a machine is out.
+
+fn expect_same_outcome(machines: [Machine], reworded: [Machine], hours: [Hour]) {
+  for search_width in [1, 2, 8] {
+    (one, other) = (plan(machines, hours, search_width), plan(reworded, hours, search_width))
+    expect (cost_of(one), one.is_optimal) == (cost_of(other), other.is_optimal)
+  }
+}
+
+test "periods with no time for a run between them are planned as one" (seed: u64) {
+  var rng = random.new(seed)
+  var apart = random_plant(edit rng, 4)
+  apart[0].min_run_hours = 2 + rng.below(4)
+  apart[0].maintenance = []
+
+  from_hour = rng.below(6)
+  var until_hour = from_hour + 1
+  for _ in 0..2 + rng.below(2) {
+    apart[0].maintenance.push(Period { from_hour: until_hour - 1, until_hour })
+    until_hour += 1 + rng.below(apart[0].min_run_hours)
+  }
+
+  apart[0].maintenance.push(Period { from_hour: until_hour - 1, until_hour })
+  var joined = copy apart
+  joined[0].maintenance = [Period { from_hour, until_hour }]
+
+  hours = List.filled_by(16, _ => random_hour(edit rng))
+  expect_same_outcome(apart, joined, hours)
+  expect_same_outcome(apart, joined, with_random_levels(edit rng, hours))
+}

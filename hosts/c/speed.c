@@ -79,7 +79,27 @@ static void test_retry_with_two_periods(void) {
   EXPECT(day.cost_wh == 26686782 && day.seconds < 10);
 }
 
+// Whatever the search foresees, some days fill its width. These do, since the two largest machines
+// can't both be spares around their maintenance.
+static void test_retries_that_fill_the_width(double month_seconds) {
+  const int64_t minimum_hours[][2] = {{6, 6}, {6, 10}, {8, 6}};
+  for (size_t i = 0; i < COUNT(minimum_hours); i++) {
+    Plant plant = plant_with(minimum_hours[i][0], minimum_hours[i][1]);
+    chiller_Period first[] = {{13, 15}}, second[] = {{16, 17}};
+    plant.machines[7].maintenance = LIST(first);
+    plant.machines[6].maintenance = LIST(second);
+
+    Outcome day = plan_days("a retry that fills its width", &plant, 1, chiller_Protection_standby, 65536);
+    EXPECT(day.shortfall_kwh == 0 && day.exposure_kwh == 2750 && day.seconds < 12 * month_seconds);
+  }
+}
+
 int main(void) {
+  // This takes about a second. Limits that are counted in it suit a slow machine too.
+  Plant plant = plant_with(4, 2);
+  Outcome month = plan_days("an ordinary month", &plant, 30, chiller_Protection_not_asked, chiller_default_search_width);
+
+  test_retries_that_fill_the_width(month.seconds);
   test_retry_with_two_periods();
   puts("The speed tests passed.");
 }
