@@ -13,6 +13,7 @@ import ./src/protection { standby_gaps, with_exposure }
 import ./src/rules
 import ./src/schedules
 import ./src/search { Choice, SearchWidth, choose_lineups }
+import ./src/settled { settle }
 
 // A search width that suits most plants. A larger one takes more time and memory, but only where
 // this one would have left `is_optimal` false.
@@ -171,10 +172,12 @@ fn choose(machines: [Machine], hours: [Hour], prices: [List<Cost?>], width: Sear
   exposed = List.filled_by(hours.size, at => with_exposure(machines, at, hours[at], prices[at]))
   gaps = List.filled_by(hours.size, at => standby_gaps(machines, at, hours[at]))
   proof plans.prices_are_searchable(machines, hours, exposed)
-  choice = choose_lineups(machines, exposed, gaps, width)
-  proof plans.lineups_can_run(machines, hours, exposed, choice.lineups)
+  spec unsettled = exposed
+  terms = settle(machines, exposed, gaps)
+  choice = choose_lineups(machines, terms.prices, terms.gaps, width)
+  proof plans.lineups_can_run(machines, hours, unsettled, choice.lineups)
   prove if choice.is_optimal { plans.gives_best_plan(machines, hours, choice.lineups) } by {
-    plans.cheapest_gives_best_plan(machines, hours, exposed, gaps, choice.lineups)
+    plans.cheapest_gives_best_plan(machines, hours, unsettled, gaps, choice.lineups)
   }
 
   choice
