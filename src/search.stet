@@ -9,7 +9,7 @@
 // few in each hour, and notes the best that the others could have done. If that might beat the plan
 // that it found, a wider pass follows.
 
-part proofs/search, proofs/rivals, proofs/width
+part peers, proofs/search, proofs/rivals, proofs/width
 
 import ./bounds { Bounds }
 import ./cost { Cost, total_overflows }
@@ -349,24 +349,23 @@ fn most_promising(
     }
   }
 
-  var kept = List<Partial>(), kept_by_lineup = List.filled(only(max_machines), List<Partial>())
+  var kept = List<Partial>(), kept_by_lineup = List.filled(only(max_machines), Peers {})
   for at, partial in partials {
     invariant kept_by_lineup.size == 1 << max_machines and cuts == old cuts
     invariant every each in kept { partials.has(each) }
-    invariant every lineup, rivals in kept_by_lineup {
-      every rival in rivals { rival.lineup == lineup and kept.has(rival) }
+    invariant every lineup, peers in kept_by_lineup {
+      every peer in peers.partials { peer.lineup == lineup and kept.has(peer) }
     }
 
     invariant if at > 0 { kept.size > 0 and kept[0] == partials[0] } else { kept.size == 0 }
     invariant every done in 0..at { is_matched(kept, partials[done]) }
     invariant are_all_unlike(kept)
     invariant every each in kept {
-      kept_by_lineup[each.lineup].has(each)
+      kept_by_lineup[each.lineup].partials.has(each)
         and each.bound.weight() <= partials[at - 1].bound.weight()
     }
 
-    edit rivals = kept_by_lineup[partial.lineup]
-    if rivals.any(rival => is_as_good(rival, partial)) { continue }
+    if not kept_by_lineup[partial.lineup].admit(partial) { continue }
 
     proof one_more_unlike(kept, partial)
     if kept.size == width {
@@ -383,16 +382,10 @@ fn most_promising(
     }
 
     proof one_more_match(kept, partial)
-    rivals.push(partial)
     kept.push(partial)
   }
 
   kept
-}
-
-// Compares two partial plans that have the same lineup.
-fn is_as_good(a: Partial, b: Partial) -> Bool {
-  (every m in 0..max_machines { a.holds[m] <= b.holds[m] }) and a.cost <= b.cost
 }
 
 // Returns the lineups of the first plan in the last layer.

@@ -1,3 +1,4 @@
+import random
 import ./hourly { Hour }
 import ./lineups { price_lineups }
 import ./samples { machine_with, period }
@@ -68,4 +69,20 @@ test "a search that's too narrow says so, and a wider one does better" {
 
   expect choice_for(machines, [300, 420], 1) == Choice { lineups: [2, 6], is_optimal: false }
   expect choice_for(machines, [300, 420], 8) == Choice { lineups: [1, 1], is_optimal: true }
+}
+
+test "a partial plan is admitted exactly if no earlier one is as good" (seed: u64) {
+  var rng = random.new(seed)
+  var peers = Peers {}, admitted = List<Partial>()
+  shortest = [0, 124, 999_990][rng.below(3)]
+  for _ in 0..200 {
+    var holds: Holds = [0; max_machines]
+    for m in 0..max_machines { holds[m] = shortest + rng.below(6) }
+    cost = Cost { energy_wh: rng.below(3) }
+    partial = Partial { lineup: 0, holds, cost, bound: cost, parent: 0 }
+
+    is_needed = not admitted.any(earlier => is_as_good(earlier, partial))
+    expect peers.admit(partial) == is_needed
+    if is_needed { admitted.push(partial) }
+  }
 }
