@@ -1,7 +1,8 @@
 // Times the built library on large requests. The times are the processor's, so that other work on
-// the machine counts for little.
+// the machine counts for little. The argument `longest` picks the tests that take minutes.
 #include <stdio.h>
 #include <stdlib.h>
+#include <string.h>
 #include <time.h>
 #include "chiller.h"
 
@@ -94,12 +95,45 @@ static void test_retries_that_fill_the_width(double month_seconds) {
   }
 }
 
-int main(void) {
+static void test_month_with_a_long_rest(void) {
+  Plant plant = plant_with(4, 2);
+  plant.machines[0].is_running = false;
+  plant.machines[0].hours_in_state = 0;
+  plant.machines[0].min_rest_hours = 720;
+
+  Outcome month = plan_days("a month with a long rest", &plant, 30, chiller_Protection_not_asked, chiller_default_search_width);
+  EXPECT(month.shortfall_kwh == 0 && month.cost_wh == 788337010 && month.seconds < 10);
+}
+
+static void test_year_with_a_long_run(void) {
+  Plant plant = plant_with(4, 2);
+  Outcome ordinary = plan_days("an ordinary year", &plant, 365, chiller_Protection_not_asked, chiller_default_search_width);
+
+  plant.machines[0].min_run_hours = 10000;
+  Outcome held = plan_days("a year with a long run", &plant, 365, chiller_Protection_not_asked, chiller_default_search_width);
+  EXPECT(held.shortfall_kwh == 0 && held.cost_wh == ordinary.cost_wh && held.seconds < 2.5 * ordinary.seconds);
+}
+
+static void test_fortnight_of_day_long_minimums(double month_seconds) {
+  Plant plant = plant_with(24, 24);
+  Outcome fortnight =
+    plan_days("a fortnight of day-long minimums", &plant, 14, chiller_Protection_standby, chiller_default_search_width);
+  EXPECT(fortnight.shortfall_kwh == 0 && fortnight.exposure_kwh == 0 && fortnight.seconds < 14 * 2 * month_seconds);
+}
+
+int main(int argc, char **argv) {
   // This takes about a second. Limits that are counted in it suit a slow machine too.
   Plant plant = plant_with(4, 2);
   Outcome month = plan_days("an ordinary month", &plant, 30, chiller_Protection_not_asked, chiller_default_search_width);
 
-  test_retries_that_fill_the_width(month.seconds);
-  test_retry_with_two_periods();
+  if (argc > 1 && strcmp(argv[1], "longest") == 0) {
+    test_year_with_a_long_run();
+    test_fortnight_of_day_long_minimums(month.seconds);
+  } else {
+    test_retries_that_fill_the_width(month.seconds);
+    test_retry_with_two_periods();
+    test_month_with_a_long_rest();
+  }
+
   puts("The speed tests passed.");
 }
