@@ -600,3 +600,45 @@ test "periods with no time for a run between them are planned as one" (seed: u64
   expect_same_outcome(apart, joined, hours)
   expect_same_outcome(apart, joined, with_random_levels(edit rng, hours))
 }
+
+test "a rest that has begun is planned as maintenance would be" (seed: u64) {
+  var rng = random.new(seed)
+  var resting = random_plant(edit rng, 4)
+  until_hour = 1 + rng.below(20)
+  resting[0] = Machine {
+    ..resting[0],
+    is_running: false,
+    min_rest_hours: until_hour,
+    hours_in_state: 0,
+  }
+
+  var serviced = copy resting
+  serviced[0].hours_in_state = until_hour
+  serviced[0].maintenance.push(Period { from_hour: 0, until_hour })
+
+  hours = List.filled_by(16, _ => random_hour(edit rng))
+  expect_same_outcome(resting, serviced, hours)
+  expect_same_outcome(resting, serviced, with_random_levels(edit rng, hours))
+}
+
+test "machines that are held throughout leave the narrowest search optimal" (seed: u64) {
+  var rng = random.new(seed)
+  machines = random_plant(edit rng, 5).map(machine => {
+    if rng.below(2) == 0 {
+      return Machine { ..machine, min_run_hours: 1, min_rest_hours: 0 }
+    }
+
+    // It can idle, so it can finish its run.
+    points: List<Point> = [Point { load_kw: 0, power_w: 300 }, Point { load_kw: 5, power_w: 400 }]
+    Machine {
+      ..machine,
+      rows: [Row { outdoor: -10, points }, Row { outdoor: 10, points }],
+      min_run_hours: 100,
+      min_rest_hours: 100,
+      maintenance: [],
+    }
+  })
+
+  hours = List.filled_by(12, _ => random_hour(edit rng))
+  expect plan(machines, hours, 1).is_optimal
+}

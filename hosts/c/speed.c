@@ -105,6 +105,33 @@ static void test_month_with_a_long_rest(void) {
   EXPECT(month.shortfall_kwh == 0 && month.cost_wh == 788337010 && month.seconds < 10);
 }
 
+static void test_months_with_a_held_machine(double month_seconds) {
+  for (int m = 4; m < 8; m++) {
+    Plant plant = plant_with(4, 2);
+    chiller_Machine *held = &plant.machines[m];
+    held->is_running = m % 2 == 1;
+    held->min_run_hours = held->min_rest_hours = 10000;
+
+    Outcome month = plan_days("a month with a held machine", &plant, 30, chiller_Protection_not_asked, chiller_default_search_width);
+    EXPECT(month.shortfall_kwh == 0 && month.seconds < 4 * month_seconds);
+  }
+}
+
+// A long hold that the search itself may choose fills its width. A day's time still shouldn't
+// grow with the days that come after it.
+static void test_long_holds_that_may_be_chosen(double month_seconds) {
+  const int64_t minimum_hours[][2] = {{10000, 2}, {1000, 1000}};
+  for (size_t i = 0; i < COUNT(minimum_hours); i++) {
+    Plant plant = plant_with(4, 2);
+    plant.machines[7].min_run_hours = minimum_hours[i][0];
+    plant.machines[7].min_rest_hours = minimum_hours[i][1];
+    plant.machines[7].hours_in_state = 1000;
+
+    Outcome months = plan_days("two months with a hold to choose", &plant, 60, chiller_Protection_not_asked, 32);
+    EXPECT(months.shortfall_kwh == 0 && months.seconds < 12 * month_seconds);
+  }
+}
+
 static void test_year_with_a_long_run(void) {
   Plant plant = plant_with(4, 2);
   Outcome ordinary = plan_days("an ordinary year", &plant, 365, chiller_Protection_not_asked, chiller_default_search_width);
@@ -133,6 +160,8 @@ int main(int argc, char **argv) {
     test_retries_that_fill_the_width(month.seconds);
     test_retry_with_two_periods();
     test_month_with_a_long_rest();
+    test_months_with_a_held_machine(month.seconds);
+    test_long_holds_that_may_be_chosen(month.seconds);
   }
 
   puts("The speed tests passed.");
