@@ -15,6 +15,7 @@ import ./schedules {
   are_searchable, available_in, can_finish, hours_held, is_all_priced, is_priced, keeps_holds,
   lineup_before, still_held_on, weight_before,
 }
+import ./units { Hours }
 
 pub type Bounds {
   machine_count: Size,
@@ -28,7 +29,11 @@ pub type Bounds {
   outlooks: List<List<Outlook>>,
   prices: List<List<Cost?>>,
   gaps: List<Gaps>,
+  first_holds: List<FirstHold>,
 }
+
+// How a machine is held as the plan begins.
+data FirstHold { is_running: Bool, hours: Hours }
 
 data Outlook { if_running: Outage, if_stopped: Outage }
 
@@ -60,7 +65,12 @@ pub fn Bounds.new(machines: [Machine], prices: [List<Cost?>], gaps: [Gaps]) -> B
 
   by_pattern = prices.map(hour_prices => cheapest_by_pattern(hour_prices, machines.size))
   outlooks = List.filled_by(prices.size + 1, at => outlooks_at(machines, prices, at))
-  Bounds { machine_count: machines.size, unheld, by_pattern, outlooks, prices, gaps }
+  first_holds = machines.map(machine => FirstHold {
+    is_running: machine.is_running,
+    hours: machine.first_hold(),
+  })
+
+  Bounds { machine_count: machines.size, unheld, by_pattern, outlooks, prices, gaps, first_holds }
 }
 
 fn outlooks_at(machines: [Machine], prices: [List<Cost?>], at: Size) -> List<Outlook> {
@@ -222,14 +232,20 @@ fn Bounds.outages_after_holds(self, at: Size, lineup: Lineup, holds: Holds) -> O
   found
 }
 
-// Returns how long it is until every hold and outage is over.
+// Returns how long it is until every hold and outage is over. That leaves out a machine that's
+// still in its first hold, since src/settled.stet has put that, and the outage after it, in the
+// prices.
 fn Bounds.hours_constrained(self, at: Size, lineup: Lineup, holds: Holds, forced: Outages) -> Size {
   proved require @has_room_for(at, holds), @are_outages(at, lineup, holds, forced)
   claim never panics
   claim result == @horizon(at, lineup, holds, @machine_count) and at + result <= @by_pattern.size
 
   var longest = 0
-  for m in 0..@machine_count { longest = max(longest, holds[m] + forced[m].until) }
+  for m in 0..@machine_count {
+    first = @first_holds[m]
+    if includes(lineup, m) == first.is_running and at + holds[m] <= first.hours { continue }
+    longest = max(longest, holds[m] + forced[m].until)
+  }
 
   longest
 }

@@ -89,10 +89,13 @@ pub fn Machine.hours_held(self, state: State) -> Hours {
   max(minimum - state.hours, 0)
 }
 
+// Returns how many hours it has to stay as it is when the plan begins.
+pub fn Machine.first_hold(self) -> Hours { @hours_held(@first_state()) }
+
 // Whether its mark keeps it from running in this hour. A minimum run that has begun is finished
 // first.
 pub fn Machine.is_set_aside(self, hour: Size) -> Bool {
   claim result == rules.is_set_aside(self, hour)
 
-  @is_spare_only and not (@is_running and hour < @hours_held(@first_state()))
+  @is_spare_only and not (@is_running and hour < @first_hold())
 }

@@ -149,7 +149,7 @@ fn Search.beginning(self) -> Partial {
   for m, machine in @machines {
     proof lineups.highest_bit(lineup, m)
     if machine.is_running { lineup |= only(m) }
-    holds[m] = min(machine.hours_held(machine.first_state()), @prices.size)
+    holds[m] = min(machine.first_hold(), @prices.size)
   }
 
   partial = Partial { lineup, holds, cost: Cost {}, bound: Cost {}, parent: 0 }

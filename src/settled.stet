@@ -12,13 +12,15 @@ import ./units { Kilowatts }
 // What a machine does in some hour of every lawful schedule.
 type Fate =
   | open
+  // It's finishing the run that it was in as the plan began.
+  | running
   // It may still be on standby.
   | stopped
   // It's stopped, and isn't on standby.
   | unavailable
 
 // The machines that have each fate in some hour. Those that are unavailable are also stopped.
-data Settled { stopped: Lineup = 0, unavailable: Lineup = 0 }
+data Settled { running: Lineup = 0, stopped: Lineup = 0, unavailable: Lineup = 0 }
 
 // Each hour's prices and gaps, as the search takes them.
 pub data Terms { prices: List<List<Cost?>>, gaps: List<Gaps> }
@@ -53,6 +55,8 @@ fn fate_at(
   was_stopped: Bool,
 ) -> Fate {
   machine = machines[m]
+  if machine.is_running and at < machine.first_hold() { return :running }
+
   has_no_price = prices[at][only(m)] is none
   if not (was_stopped or has_no_price) { return :open }
   if at < earliest_start(machine) or not machine.has_time_to_run(at) { return :unavailable }
@@ -64,14 +68,14 @@ fn fate_at(
 
 // A machine that's running has to finish its run, and then rest, before it can start again.
 fn earliest_start(machine: Machine) -> Int {
-  machine.hours_held(machine.first_state())
-    + if machine.is_running { machine.min_rest_hours } else { 0 }
+  machine.first_hold() + if machine.is_running { machine.min_rest_hours } else { 0 }
 }
 
 // Takes each machine's fate in one hour.
 fn gather(fates: [Fate]) -> Settled {
   var settled = Settled {}
   for m, fate in fates {
+    if fate is :running { settled.running |= only(m) }
     if fate is :stopped | :unavailable { settled.stopped |= only(m) }
     if fate is :unavailable { settled.unavailable |= only(m) }
   }
@@ -80,12 +84,13 @@ fn gather(fates: [Fate]) -> Settled {
 }
 
 // A lineup has no price if one of its machines is sure to be stopped. The others take on the
-// exposure that the unavailable machines are sure to leave.
+// exposure that the unavailable machines are sure to leave. The search needs a price for any part
+// of a priced lineup, so one that leaves out a machine that's sure to run is priced with it.
 fn Settled.prices(self, prices: [Cost?], gaps: [Kilowatts]) -> List<Cost?> {
   possible = (prices.size - 1) & ~@unavailable
   List.filled_by(prices.size, lineup => {
     if (lineup & @stopped) != 0 { return none }
-    price = try prices[lineup]
+    price = try prices[lineup | @running]
     price.plus(Cost { exposure_kwh: added_exposure(gaps, possible, price.shortfall_kwh) })
   })
 }

@@ -34,3 +34,12 @@ test "the prices take on the exposure that an unavailable machine leaves" {
     == [Cost { exposure_kwh: 7 }, Cost { exposure_kwh: 7 }, none, none]
   expect settled.gaps(gaps) == [9, 7, 9, 7]
 }
+
+test "a machine that's finishing its run is in every lineup's price" {
+  started = Machine { ..slow, is_running: true, hours_in_state: 1 }
+  expect fates_for(started, [100, 100, 100]) == [:running, :running, :open]
+
+  prices: List<Cost?> = List.filled_by(4, energy_wh => Cost { energy_wh })
+  expect gather([:running, :open]).prices(prices, [])
+    == [prices[1], prices[1], prices[3], prices[3]]
+}
