@@ -1,7 +1,7 @@
 // Lower bounds on what the rest of a plan will cost. The search uses them to rank partial plans,
 // and to drop those that can't win. A bound that's ever too high would lose the best plan.
 
-part proofs/bounds
+part stretches, proofs/bounds
 
 import ./cost { Cost, total_overflows }
 import ./lineups {
@@ -25,6 +25,8 @@ pub type Bounds {
   // `by_pattern[at][pattern]` is the cheapest lineup in one hour, among those that fit a pattern.
   // That's a number in base 3, whose digit for each machine is one of the three below.
   by_pattern: List<List<u8>>,
+  // `by_day[day][pattern]` is what those cost over a whole day. It's empty if no hold is that long.
+  by_day: List<List<Cost?>>,
   // `outlooks[at][m]` is for machine m as hour `at` begins.
   outlooks: List<List<Outlook>>,
   prices: List<List<Cost?>>,
@@ -64,13 +66,23 @@ pub fn Bounds.new(machines: [Machine], prices: [List<Cost?>], gaps: [Gaps]) -> B
   }
 
   by_pattern = prices.map(hour_prices => cheapest_by_pattern(hour_prices, machines.size))
+  by_day = least_by_day(machines, prices, gaps, by_pattern)
   outlooks = List.filled_by(prices.size + 1, at => outlooks_at(machines, prices, at))
   first_holds = machines.map(machine => FirstHold {
     is_running: machine.is_running,
     hours: machine.first_hold(),
   })
 
-  Bounds { machine_count: machines.size, unheld, by_pattern, outlooks, prices, gaps, first_holds }
+  Bounds {
+    machine_count: machines.size,
+    unheld,
+    by_pattern,
+    by_day,
+    outlooks,
+    prices,
+    gaps,
+    first_holds,
+  }
 }
 
 fn outlooks_at(machines: [Machine], prices: [List<Cost?>], at: Size) -> List<Outlook> {
@@ -198,21 +210,17 @@ pub fn Bounds.if_held(self, at: Size, lineup: Lineup, holds: Holds) -> Cost? {
 
   forced = @outages_after_holds(at, lineup, holds)
   longest = @hours_constrained(at, lineup, holds, forced)
+  limits = Limits(lineup, holds, forced)
   var cost = @unheld[at + longest][only(@machine_count) - 1]
   spec rest = cost.weight()
-  for ahead in 0..longest {
+  var ahead = 0
+  while ahead < longest {
     invariant cost.weight() == rest + @held_weight(at, lineup, holds, ahead)
 
-    cheapest = @by_pattern[at + ahead][@pattern_for(at, lineup, holds, forced, ahead)]
-    least = @prices[at + ahead][cheapest]
-    prove least == @cheapest(at, lineup, holds, ahead)
-    price = try least
-    cost = cost.plus(price)
-    if @gaps[at + ahead].is_empty() { continue }
-
-    available = @available_ahead(at, lineup, holds, forced, ahead)
-    exposure_kwh = added_exposure(@gaps[at + ahead], available, price.shortfall_kwh)
-    cost = cost.plus(Cost { exposure_kwh })
+    Stretch { pattern, available, until } =
+      limits.stretch_from(i32(ahead), i32(longest), @machine_count)
+    cost = cost.plus(try @least_over(at + ahead, at + until, pattern, available))
+    ahead = until
   }
 
   cost
@@ -248,75 +256,4 @@ fn Bounds.hours_constrained(self, at: Size, lineup: Lineup, holds: Holds, forced
   }
 
   longest
-}
-
-// Returns the pattern that the holds and outages leave, some hours ahead.
-fn Bounds.pattern_for(
-  self,
-  at: Size,
-  lineup: Lineup,
-  holds: Holds,
-  forced: Outages,
-  ahead: Size,
-) -> Size {
-  proved require @has_room_for(at, holds), @are_outages(at, lineup, holds, forced)
-  claim never panics
-  claim result
-    == as_number(@digits_for(at, lineup, holds, ahead), @machine_count)
-    < pattern_count(@machine_count)
-
-  var pattern = 0, place = 1
-  for m in 0..@machine_count {
-    // The pattern spells the digits of the machines so far.
-    invariant pattern == as_number(@digits_for(at, lineup, holds, ahead), m)
-    invariant 0 <= pattern < place and place == pattern_count(m)
-
-    digit = if ahead < holds[m] {
-      if includes(lineup, m) { held_on } else { held_off }
-    } else if forced[m].from <= ahead - holds[m] < forced[m].until {
-      held_off
-    } else {
-      free
-    }
-
-    pattern += digit * place
-    place *= 3
-  }
-
-  pattern
-}
-
-// Returns the machines that could be running or on standby some hours ahead, for all that their
-// holds and outages say.
-fn Bounds.available_ahead(
-  self,
-  at: Size,
-  lineup: Lineup,
-  holds: Holds,
-  forced: Outages,
-  ahead: Size,
-) -> Lineup {
-  proved require @has_room_for(at, holds), @are_outages(at, lineup, holds, forced)
-  claim never panics
-  claim result == @available_for(at, lineup, holds, ahead) and 0 <= result < 1 << @machine_count
-
-  var available = 0
-  for m in 0..@machine_count {
-    invariant every done in 0..m {
-      is_in(available, done) == @may_count(at, lineup, holds, ahead, done)
-    }
-
-    proof lineups.highest_bit(available, m)
-    may_count = if ahead < holds[m] {
-      includes(lineup, m)
-    } else {
-      forced[m].may_be_spare or not (forced[m].from <= ahead - holds[m] < forced[m].until)
-    }
-
-    if may_count { available |= only(m) }
-  }
-
-  proof members_ahead(self, at, lineup, holds, ahead)
-  proof lineups.same_members(available, @available_for(at, lineup, holds, ahead), @machine_count)
-  available
 }

@@ -1,3 +1,4 @@
+import random
 import ./samples { machine_with }
 
 fn energy(energy_wh: Int) -> Cost { Cost { energy_wh } }
@@ -51,5 +52,25 @@ test "each pattern has the cheapest lineup that fits it" (energies: [u8?; 8]) {
     }
 
     expect hour_prices[cheapest] == fitting.min()
+  }
+}
+
+test "whole days add up to what their hours do" (seed: u64) {
+  var rng = random.new(seed)
+  long_prices = List.filled_by(100, _ => List.filled_by(4, lineup => {
+    if lineup == 3 and rng.below(100) == 0 { none } else { energy(rng.below(50)) }
+  }))
+
+  gaps: List<Gaps> = List.filled_by(100, _ => if rng.below(2) == 0 { [] } else { [9, 7, 4, 0] })
+  bounds = Bounds([Machine { ..twin, min_rest_hours: 100 }, twin], long_prices, gaps)
+  expect bounds.by_day.size == 4
+
+  from = rng.below(50)
+  until = from + rng.below(51)
+  for pattern in 0..9 {
+    for available in 0..4 {
+      expect bounds.least_over(from, until, pattern, available)
+        == least_by_hour(long_prices, gaps, bounds.by_pattern, from, until, pattern, available)
+    }
   }
 }
