@@ -8,6 +8,9 @@
 // With long minimum times, that can still leave millions. So a pass keeps only the most promising
 // few in each hour, and notes the best that the others could have done. If that might beat the plan
 // that it found, a wider pass follows.
+//
+// The most promising can all be heading for the same shortfall, which the bounds don't yet see. So
+// if the widest pass may have cut a plan with more cooling, further passes look for that alone.
 
 part peers, proofs/search, proofs/rivals, proofs/width
 
@@ -24,7 +27,8 @@ import ./schedules {
   is_lawful, is_priced, lineup_before, price_weight, still_held_on, weight_before,
 }
 
-// The most partial plans that the search keeps for each hour.
+// How many partial plans the search keeps for each hour. A pass for more cooling may keep about
+// twice as many.
 pub type SearchWidth = Int where it >= 1
 
 // `is_optimal` says that no other lineups cost less.
@@ -87,7 +91,10 @@ pub fn choose_lineups(
     invariant search.only_cuts_beat(best.cost, lowest_cut)
 
     is_optimal = not (lowest_cut is some(cut) and cut < best.cost)
-    if is_optimal or width == max_width { return Choice { lineups: best.lineups, is_optimal } }
+    if is_optimal { return Choice { lineups: best.lineups, is_optimal } }
+    if width == max_width and lowest_cut is some(cut) {
+      return Choice { lineups: search.with_more_cooling(best, cut, width).lineups, is_optimal }
+    }
 
     width = min(width * widening, max_width)
     pass = search.run(width, best.cost)
@@ -96,8 +103,34 @@ pub fn choose_lineups(
   }
 }
 
-// Looks for a plan that costs less than `to_beat`.
-fn Search.run(self, width: Int, to_beat: Cost?) -> Pass {
+// Returns a plan with less shortfall than `found`, or else that one. None has less than
+// `lowest_cut`.
+fn Search.with_more_cooling(
+  self,
+  take found: Solution,
+  lowest_cut: Cost,
+  max_width: Int,
+) -> Solution {
+  proved require @is_valid(), @is_solution(found), max_width >= 1
+  claim never panics except [total_overflows]
+  claim terminates
+  claim @is_solution(result)
+
+  // What a narrow pass finds leaves a wider one fewer partial plans to choose among.
+  var best = found
+  for width in [max_width / widening, max_width] {
+    share = width / only(max_machines)
+    if share == 0 or best.cost.shortfall_kwh <= lowest_cut.shortfall_kwh { continue }
+    pass = @run(width / widening, Cost { shortfall_kwh: best.cost.shortfall_kwh }, share)
+    if pass.found is some(better) { best = better }
+  }
+
+  best
+}
+
+// Looks for a plan that costs less than `to_beat`. Beside the most promising partial plans, it
+// keeps those that are best for cooling, if each lineup is given a `share` of them.
+fn Search.run(self, width: Int, to_beat: Cost?, share: Int = 0) -> Pass {
   proved require @is_valid(), width >= 1
   claim never panics except [total_overflows]
   claim terminates
@@ -126,7 +159,8 @@ fn Search.run(self, width: Int, to_beat: Cost?) -> Pass {
     longer = @extensions(partials, at, to_beat)
     spec tried = longer
     spec earlier_cuts = cuts
-    kept = most_promising(longer, width, edit cuts)
+    cooling = best_for_cooling(longer, share)
+    kept = most_promising(longer, width, edit cuts) + cooling
     proof still_loses_no_rival(self, partials, at, earlier_cuts, to_beat, tried, kept, cuts)
     proof only_narrow_overflows(self, partials, layers, tried, width)
     layer = kept.map(partial => Link { lineup: partial.lineup, parent: partial.parent })
@@ -383,6 +417,35 @@ fn most_promising(
 
     proof one_more_match(kept, partial)
     kept.push(partial)
+  }
+
+  kept
+}
+
+// Returns partial plans that no other makes needless, if only cooling counts. Each lineup gets up
+// to `share` of those that hold its machines least, which have the most ways to meet a surprise,
+// and then as many again of those with the least shortfall in sight.
+fn best_for_cooling(partials: [Partial], share: Int) -> List<Partial> {
+  proved require every partial in partials { 0 <= partial.lineup < 1 << max_machines }
+  claim never panics
+  claim terminates
+  claim every partial in result { partials.has(partial) }
+
+  if share <= 0 { return [] }
+
+  var kept = List<Partial>(), kept_by_lineup = List.filled(only(max_machines), Peers {})
+  for round in 1..=2 {
+    ranked = partials.sorted_by(each => {
+      (if round == 1 { 0 } else { each.bound.shortfall_kwh }, each.holds.sum(), each.bound)
+    })
+
+    for partial in ranked {
+      edit peers = kept_by_lineup[partial.lineup]
+      if peers.partials.size / round >= share { continue }
+
+      cost = Cost { shortfall_kwh: partial.cost.shortfall_kwh }
+      if peers.admit(Partial { ..partial, cost }) { kept.push(partial) }
+    }
   }
 
   kept
