@@ -175,6 +175,7 @@ fn choose(machines: [Machine], hours: [Hour], prices: [List<Cost?>], width: Sear
   spec unsettled = exposed
   terms = settle(machines, exposed, gaps)
   choice = choose_lineups(machines, terms.prices, terms.gaps, width)
+  proof settled.choice_carries_over(terms, machines, unsettled, gaps, choice.lineups)
   proof plans.lineups_can_run(machines, hours, unsettled, choice.lineups)
   prove if choice.is_optimal { plans.gives_best_plan(machines, hours, choice.lineups) } by {
     plans.cheapest_gives_best_plan(machines, hours, unsettled, gaps, choice.lineups)

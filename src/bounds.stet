@@ -1,7 +1,7 @@
 // Lower bounds on what the rest of a plan will cost. The search uses them to rank partial plans,
 // and to drop those that can't win. A bound that's ever too high would lose the best plan.
 
-part stretches, proofs/bounds
+part stretches, proofs/bounds, proofs/stretches
 
 import ./cost { Cost, total_overflows }
 import ./lineups {
@@ -12,8 +12,8 @@ import ./machine { Machine }
 import ./outages { Outage, find_outage, is_forced, keeps_outage }
 import ./protection { Gaps, added_exposure, are_usable, exposed_weight }
 import ./schedules {
-  are_searchable, available_in, can_finish, hours_held, is_all_priced, is_priced, keeps_holds,
-  lineup_before, still_held_on, weight_before,
+  are_searchable, available_in, can_begin, can_finish, hours_held, is_all_priced, is_priced,
+  keeps_holds, lineup_before, still_held_on, weight_before,
 }
 import ./units { Hours }
 
@@ -215,12 +215,16 @@ pub fn Bounds.if_held(self, at: Size, lineup: Lineup, holds: Holds) -> Cost? {
   spec rest = cost.weight()
   var ahead = 0
   while ahead < longest {
-    invariant cost.weight() == rest + @held_weight(at, lineup, holds, ahead)
+    decreases longest - ahead
+    invariant 0 <= ahead <= longest
+      and cost.weight() == rest + @held_weight(at, lineup, holds, ahead)
+    invariant every done in 0..ahead { @cheapest(at, lineup, holds, done) is not none }
 
-    Stretch { pattern, available, until } =
-      limits.stretch_from(i32(ahead), i32(longest), @machine_count)
-    cost = cost.plus(try @least_over(at + ahead, at + until, pattern, available))
-    ahead = until
+    stretch = limits.stretch_from(i32(ahead), i32(longest), @machine_count)
+    proof stretch_adds_up(self, at, lineup, holds, forced, limits, ahead, stretch, stretch.until)
+    least = @least_over(at + ahead, at + stretch.until, stretch.pattern, stretch.available)
+    cost = cost.plus(try least)
+    ahead = stretch.until
   }
 
   cost
@@ -247,9 +251,12 @@ fn Bounds.hours_constrained(self, at: Size, lineup: Lineup, holds: Holds, forced
   proved require @has_room_for(at, holds), @are_outages(at, lineup, holds, forced)
   claim never panics
   claim result == @horizon(at, lineup, holds, @machine_count) and at + result <= @by_pattern.size
+  claim result <= i32.max_value()
 
   var longest = 0
   for m in 0..@machine_count {
+    invariant longest == @horizon(at, lineup, holds, m)
+
     first = @first_holds[m]
     if includes(lineup, m) == first.is_running and at + holds[m] <= first.hours { continue }
     longest = max(longest, holds[m] + forced[m].until)

@@ -5,6 +5,8 @@ part of search
 
 // The partial plans that have been kept for one lineup, and their packed holds.
 type Peers { partials: List<Partial> = [], packed: List<u64> = [] }
+  claim @packed.size == @partials.size
+    and every at, each in @partials { @packed[at] == pack(each.holds) }
 
 // How many packed holds are compared at once.
 const batch_size = 32
@@ -14,11 +16,25 @@ const top_bits: u64 = 0x8080_8080_8080_8080
 
 // Adds a partial plan unless one that's here is as good. Returns whether it did.
 fn Peers.admit(edit self, partial: Partial) -> Bool {
+  claim never panics
+  claim terminates
+  claim result == every peer in old @partials { not is_as_good(peer, partial) }
+  claim @partials == if result { old @partials + [partial] } else { old @partials }
+
   own = pack(partial.holds)
+  prove every at, peer in @partials {
+    if is_as_good(peer, partial) { may_be_as_free(@packed[at], own) }
+  } by {
+    packing_keeps_order(peer.holds, partial.holds)
+  }
 
   // The latest have the nearest bounds, and are the likeliest to match.
   var end = @packed.size
   while end > 0 {
+    decreases end
+    invariant 0 <= end <= @packed.size
+    invariant every done in end..@partials.size { not is_as_good(@partials[done], partial) }
+
     start = max(end - batch_size, 0)
     if any_may_be_as_free(@packed[start..end], own) {
       for at in start..end {
@@ -50,7 +66,19 @@ fn pack(holds: Holds) -> u64 {
 fn may_be_as_free(a: u64, b: u64) -> Bool { (((b | top_bits) -% a) & top_bits) == top_bits }
 
 simd fn any_may_be_as_free(packed: [u64], own: u64) -> Bool {
+  claim result == any each in packed { may_be_as_free(each, own) }
+
   var found: u64 = 0
-  for each in packed { found |= u64(may_be_as_free(each, own)) }
+  for at, each in packed {
+    invariant (found != 0) == any done in 0..at { may_be_as_free(packed[done], own) }
+
+    found |= u64(may_be_as_free(each, own))
+  }
+
   found != 0
+}
+
+proof fn packing_keeps_order(a: Holds, b: Holds) {
+  require every m in 0..max_machines { a[m] <= b[m] }
+  claim may_be_as_free(pack(a), pack(b)) by bits
 }

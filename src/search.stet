@@ -119,6 +119,8 @@ fn Search.with_more_cooling(
   // What a narrow pass finds leaves a wider one fewer partial plans to choose among.
   var best = found
   for width in [max_width / widening, max_width] {
+    invariant @is_solution(best)
+
     share = width / only(max_machines)
     if share == 0 or best.cost.shortfall_kwh <= lowest_cut.shortfall_kwh { continue }
     pass = @run(width / widening, Cost { shortfall_kwh: best.cost.shortfall_kwh }, share)
@@ -370,7 +372,8 @@ fn most_promising(
   claim every partial in result { (old partials).has(partial) }
   claim if (old partials).size > 0 { result.size > 0 }
   claim cuts.size == (old cuts).size or (width <= 1 << 56 and overflows_width(old partials, width))
-  claim (old cuts).is_prefix_of(cuts) and is_best_first(result)
+  claim (old cuts).is_prefix_of(cuts)
+  claim every partial in old partials { result[0].bound.weight() <= partial.bound.weight() }
   claim every partial in old partials {
     is_matched(result, partial) or has_cut(cuts, partial.bound.weight())
   }
@@ -434,12 +437,17 @@ fn best_for_cooling(partials: [Partial], share: Int) -> List<Partial> {
   if share <= 0 { return [] }
 
   var kept = List<Partial>(), kept_by_lineup = List.filled(only(max_machines), Peers {})
-  for round in 1..=2 {
+  for round in 1..3 {
+    invariant kept_by_lineup.size == 1 << max_machines and every each in kept { partials.has(each) }
+
     ranked = partials.sorted_by(each => {
       (if round == 1 { 0 } else { each.bound.shortfall_kwh }, each.holds.sum(), each.bound)
     })
 
     for partial in ranked {
+      invariant kept_by_lineup.size == 1 << max_machines
+        and every each in kept { partials.has(each) }
+
       edit peers = kept_by_lineup[partial.lineup]
       if peers.partials.size / round >= share { continue }
 

@@ -2,11 +2,18 @@
 // search's bounds look only a little way ahead, so this writes it into the prices, where they see
 // all of it. Each lawful schedule stays lawful, and costs what it did.
 
-import ./cost { Cost }
-import ./lineups { Lineup, only }
+part proofs/settled
+
+import ./cost { Cost, total_overflows }
+import ./lineups { Lineup, is_in, is_part_of, lineup_of, max_machines, only }
 import ./machine { Machine }
-import ./outages { find_outage }
-import ./protection { Gaps, added_exposure }
+import ./outages { Outage, find_outage, is_forced }
+import ./protection { Gaps, added_exposure, are_falling, are_usable, exposed_weight }
+import ./rules { has_time_to_run, must_run }
+import ./schedules {
+  are_searchable, available_in, can_begin, has_all_parts, has_lawful_switches, hours_held,
+  is_available, is_cheapest, is_lawful, is_priced, ran_before, weight_before,
+}
 import ./units { Kilowatts }
 
 // What a machine does in some hour of every lawful schedule.
@@ -25,20 +32,48 @@ data Settled { running: Lineup = 0, stopped: Lineup = 0, unavailable: Lineup = 0
 // Each hour's prices and gaps, as the search takes them.
 pub data Terms { prices: List<List<Cost?>>, gaps: List<Gaps> }
 
+// It takes the prices so that a long plan's are freed before the search begins.
 pub fn settle(machines: [Machine], take prices: List<List<Cost?>>, gaps: [Gaps]) -> Terms {
+  proved require are_searchable(machines, prices), can_begin(machines, prices)
+  proved require are_usable(gaps, machines.size, prices.size)
+  claim never panics except [total_overflows]
+  claim terminates
+  claim are_searchable(machines, result.prices) and can_begin(machines, result.prices)
+  claim result.prices.size == gaps.size and are_usable(result.gaps, machines.size, gaps.size)
+  claim result.are_same_as(machines, old prices, gaps)
+
   fates = List.filled_by(machines.size, m => fates_of(machines, prices, m))
-  settled = List.filled_by(prices.size, at => gather(fates.map(own => own[at])))
-  Terms {
+  settled = List.filled_by(prices.size, at => {
+    in_hour = fates.map(own => own[at])
+    gathered = gather(in_hour)
+    proof fates_are_gathered(machines, prices, at, in_hour, gathered)
+    gathered
+  })
+
+  terms = Terms {
     prices: List.filled_by(prices.size, at => settled[at].prices(prices[at], gaps[at])),
     gaps: List.filled_by(prices.size, at => settled[at].gaps(gaps[at])),
   }
+
+  proof terms_are_the_same(terms, machines, prices, gaps, settled)
+  terms
 }
 
 // Returns machine m's fate in each hour.
 fn fates_of(machines: [Machine], prices: [List<Cost?>], m: Size) -> List<Fate> {
+  proved require are_searchable(machines, prices), m < machines.size
+  claim never panics
+  claim result.size == prices.size
+    and every at, fate in result { is_fate(machines, prices, m, at, fate) }
+
   var fates = List<Fate>(), was_stopped = not machines[m].is_running
   for at in 0..prices.size {
+    invariant fates.size == at
+      and every done, each in fates { is_fate(machines, prices, m, done, each) }
+    invariant if was_stopped { is_stopped_before(machines, prices, m, at) }
+
     fate = fate_at(machines, prices, m, at, was_stopped)
+    proof cause_settles_fate(machines, prices, m, at, fate)
     fates.push(fate)
     was_stopped = fate is :stopped | :unavailable
   }
@@ -54,6 +89,11 @@ fn fate_at(
   at: Size,
   was_stopped: Bool,
 ) -> Fate {
+  proved require are_searchable(machines, prices), m < machines.size, at < prices.size
+  proved require if was_stopped { is_stopped_before(machines, prices, m, at) }
+  claim never panics
+  claim has_cause(machines, prices, m, at, result)
+
   machine = machines[m]
   if machine.is_running and at < machine.first_hold() { return :running }
 
@@ -73,8 +113,17 @@ fn earliest_start(machine: Machine) -> Int {
 
 // Takes each machine's fate in one hour.
 fn gather(fates: [Fate]) -> Settled {
+  proved require fates.size <= max_machines
+  claim never panics
+  claim result.fits(fates.size) and every m, fate in fates { result.has_fate(m, fate) }
+
   var settled = Settled {}
   for m, fate in fates {
+    invariant settled.fits(m) and every done in 0..m { settled.has_fate(done, fates[done]) }
+
+    proof lineups.highest_bit(settled.running, m)
+    proof lineups.highest_bit(settled.stopped, m)
+    proof lineups.highest_bit(settled.unavailable, m)
     if fate is :running { settled.running |= only(m) }
     if fate is :stopped | :unavailable { settled.stopped |= only(m) }
     if fate is :unavailable { settled.unavailable |= only(m) }
@@ -87,6 +136,11 @@ fn gather(fates: [Fate]) -> Settled {
 // exposure that the unavailable machines are sure to leave. The search needs a price for any part
 // of a priced lineup, so one that leaves out a machine that's sure to run is priced with it.
 fn Settled.prices(self, prices: [Cost?], gaps: [Kilowatts]) -> List<Cost?> {
+  proved require any count in 0..=max_machines { @fits(count) and prices.size == 1 << count }
+  proved require gaps.size == 0 or gaps.size == prices.size
+  claim never panics except [total_overflows]
+  claim @are_prices(prices, gaps, result)
+
   possible = (prices.size - 1) & ~@unavailable
   List.filled_by(prices.size, lineup => {
     if (lineup & @stopped) != 0 { return none }
@@ -96,5 +150,9 @@ fn Settled.prices(self, prices: [Cost?], gaps: [Kilowatts]) -> List<Cost?> {
 }
 
 fn Settled.gaps(self, gaps: [Kilowatts]) -> Gaps {
+  proved require @unavailable >= 0
+  claim never panics
+  claim @are_gaps(gaps, result)
+
   List.filled_by(gaps.size, set => gaps[set & ~@unavailable])
 }

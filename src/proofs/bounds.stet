@@ -2,6 +2,8 @@
 
 part of bounds
 
+import ../rules
+
 pub spec fn Bounds.has_shape(self, machine_count: Int, hour_count: Int) -> Bool {
   @machine_count == machine_count <= max_machines
     and @unheld.size == hour_count + 1
@@ -9,10 +11,10 @@ pub spec fn Bounds.has_shape(self, machine_count: Int, hour_count: Int) -> Bool 
     and @outlooks.size == hour_count + 1
     and (every at, each in @outlooks { fit_in(each, machine_count, hour_count - at) })
     and (every costs in @unheld { costs.size == 1 << machine_count })
-    and @prices.size == hour_count
-    and are_usable(@gaps, machine_count, hour_count)
-    and every at, cheapest in @by_pattern {
-      cheapest.size == pattern_count(machine_count) and are_listed(@prices[at], cheapest)
+    and @first_holds.size == machine_count
+    and are_tables(@prices, @gaps, @by_pattern, machine_count)
+    and every day, costs in @by_day {
+      is_day(@prices, @gaps, @by_pattern, machine_count, day, costs)
     }
 }
 
@@ -37,6 +39,9 @@ pub spec fn Bounds.is_sound(
   @has_shape(machines.size, prices.size)
     and @prices == prices
     and @gaps == gaps
+    and (every m, first in @first_holds {
+      first.is_running == machines[m].is_running and first.hours == machines[m].first_hold()
+    })
     and (every cost in @unheld[prices.size] { cost.weight() == 0 })
     and (every at, each in @outlooks { are_forced(machines, prices, at, each) })
     and every at, hour in prices {
@@ -252,13 +257,23 @@ spec fn Bounds.are_outages(self, at: Int, lineup: Lineup, holds: Holds, forced: 
   }
 }
 
-// How long it is until the holds and outages of the first `count` machines are over.
+spec fn Bounds.is_in_first_hold(self, at: Int, lineup: Lineup, holds: Holds, m: Int) -> Bool {
+  first = @first_holds.get(m) else return false
+  is_in(lineup, m) == first.is_running and at + (holds.get(m) else 0) <= first.hours
+}
+
+// How long it is until the holds and outages of the first `count` machines are over, leaving out
+// those that are in their first holds.
 spec fn Bounds.horizon(self, at: Int, lineup: Lineup, holds: Holds, count: Int) -> Int {
-  claim result >= 0 and every m in 0..min(count, max_machines) { holds[m] <= result }
+  claim result >= 0 and every m in 0..min(count, max_machines) {
+    holds[m] <= result or @is_in_first_hold(at, lineup, holds, m)
+  }
 
   if count <= 0 { return 0 }
   m = count - 1
-  max(@horizon(at, lineup, holds, m), (holds.get(m) else 0) + @outage(at, lineup, holds, m).until)
+  others = @horizon(at, lineup, holds, m)
+  if @is_in_first_hold(at, lineup, holds, m) { return others }
+  max(others, (holds.get(m) else 0) + @outage(at, lineup, holds, m).until)
 }
 
 spec fn Bounds.is_out(self, at: Int, lineup: Lineup, holds: Holds, ahead: Int, m: Int) -> Bool {
@@ -750,12 +765,13 @@ proof fn held_on_is_enough(
 ) {
   require are_searchable(machines, prices),
     bounds.is_sound(machines, prices, gaps),
+    can_begin(machines, prices),
     at + ahead < prices.size
 
   spec fewest = lineup_of(still_held_on(lineup, holds, ahead, machines.size))
   claim (bounds.cheapest(at, lineup, holds, ahead) is not none)
     == is_priced(prices, at + ahead, fewest)
-  claim if every m in 0..machines.size { holds[m] <= ahead } {
+  claim if ahead >= bounds.horizon(at, lineup, holds, machines.size) {
     is_priced(prices, at + ahead, fewest)
   }
 
@@ -770,6 +786,11 @@ proof fn held_on_is_enough(
     }
   } by {
     prove is_part_of(fewest, other, count)
+  }
+
+  if ahead >= bounds.horizon(at, lineup, holds, count) {
+    lineups.members_of(rules.must_run(machines, at + ahead))
+    prove is_part_of(fewest, lineup_of(rules.must_run(machines, at + ahead)), count)
   }
 }
 
@@ -786,6 +807,7 @@ pub proof fn held_finds_dead_ends(
 ) {
   require are_searchable(machines, prices),
     bounds.is_sound(machines, prices, gaps),
+    can_begin(machines, prices),
     bounds.is_held_bound(at, lineup, holds, bound)
   claim (bound is not none) == can_finish(prices, at, lineup, holds, machines.size)
 

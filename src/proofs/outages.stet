@@ -61,7 +61,7 @@ spec fn has_cause(
     }
 }
 
-proof fn running_is_priced_alone(
+pub proof fn running_is_priced_alone(
   machines: [Machine],
   prices: [List<Cost?>],
   m: Int,
