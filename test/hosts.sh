@@ -3,12 +3,19 @@
 set -e
 
 stet build --lib c chiller.stet -o dist/c
-for program in tests speed demo; do
+for program in tests job speed demo; do
   cc -O2 -Wall -Wextra -Werror -Idist/c hosts/c/$program.c dist/c/chiller_rt.c dist/c/chiller_try.c \
     dist/c/libchiller.a -pthread -o dist/$program
 done
 
+# Runs a program, and fails if it reads freed memory or leaks. Without valgrind, it just runs it.
+checked() {
+  if command -v valgrind > /dev/null; then set -- valgrind -q --leak-check=full --error-exitcode=1 "$@"; fi
+  "$@"
+}
+
 dist/tests
+checked dist/job
 dist/speed
 dist/demo > dist/demo.txt
 grep -Fx 'Energy 8401.8 kWh, start costs 64.0 kWh, shortfall 100 kWh.' dist/demo.txt
