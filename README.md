@@ -12,7 +12,36 @@ The demo prints a summer day for four machines, and what each level of protectio
 ## Call it
 ```c
 #include <stdio.h>
+#include <stdlib.h>
 #include "chiller.h"
+
+// A stopped call frees everything on its heap, so each plan has a heap of its own. A heap can't be
+// moved once it has been used, so pass this around by its address.
+typedef struct { chiller_Heap heap; chiller_Plan plan; } KeptPlan;
+
+static void free_plan(KeptPlan *kept) {
+  if (kept != NULL) chiller_free_heap(&kept->heap);
+  free(kept);
+}
+
+// Replaces *last with a new plan. If there isn't one, it returns false and leaves *last as it was.
+static bool replan(KeptPlan **last, chiller_MachineSlice machines, chiller_HourSlice hours) {
+  KeptPlan *next = calloc(1, sizeof *next);
+  if (next == NULL) return false;
+
+  chiller_PlanOrProblem result;
+  chiller_TryStatus status =
+    chiller_try_plan(&next->heap, machines, hours, chiller_default_search_width, &result);
+  if (status != chiller_RETURNED || result.kind != chiller_PlanOrProblem_ok) {
+    free_plan(next);
+    return false;
+  }
+
+  next->plan = result.ok;
+  free_plan(*last);
+  *last = next;
+  return true;
+}
 
 int main(void) {
   // A point is {cooling in kW, power in W}, and a row is for one outdoor temperature in tenths
@@ -24,23 +53,26 @@ int main(void) {
   chiller_Machine machines[] = {rested, rested};
   chiller_Hour hours[] = {{.demand_kw = 800, .outdoor = 250}, {.demand_kw = 1900, .outdoor = 250}};
 
-  chiller_Heap heap = {0};
-  chiller_PlanOrProblem result;
-  chiller_TryStatus status = chiller_try_plan(&heap, (chiller_MachineSlice){machines, 2},
-    (chiller_HourSlice){hours, 2}, chiller_default_search_width, &result);
+  KeptPlan *last = NULL;
+  if (!replan(&last, (chiller_MachineSlice){machines, 2}, (chiller_HourSlice){hours, 2})) return 1;
 
-  bool has_plan = status == chiller_RETURNED && result.kind == chiller_PlanOrProblem_ok;
-  for (size_t at = 0; has_plan && at < result.ok.hours.size; at++) {
-    chiller_HourPlan hour = result.ok.hours.data[at];
+  hours[0].demand_kw = -1;  // A bad reading stops the next call.
+  if (!replan(&last, (chiller_MachineSlice){machines, 2}, (chiller_HourSlice){hours, 2})) {
+    puts("Keeping the last good plan.");
+  }
+
+  for (size_t at = 0; at < last->plan.hours.size; at++) {
+    chiller_HourPlan hour = last->plan.hours.data[at];
     printf("%ld W, %ld kW short, %s\n", (long)hour.power_w, (long)hour.shortfall_kw,
            hour.is_protected ? "protected" : "unprotected");
   }
 
-  chiller_free_heap(&heap);  // This frees the plan.
-  return has_plan ? 0 : 1;
+  free_plan(last);
+  return 0;
 }
 ```
 ```text
+Keeping the last good plan.
 145000 W, 0 kW short, protected
 325000 W, 100 kW short, unprotected
 ```
@@ -48,6 +80,7 @@ int main(void) {
 - **A shortfall is part of a plan,** and not an error, so check `shortfall_kwh`.
 - **A problem** comes back in place of a plan for more than eight machines, a malformed table or period, or a running machine that can't finish its minimum run. `chiller_describe` words it, as the demo shows.
 - **A number out of range,** an unknown level of protection, or a `bool` that's neither 0 nor 1, stops the call, and `chiller_stopped()` says why. Loads go up to 1,000,000 kW, power to 1 GW, start costs to 1 GWh, minimum times to 1,000,000 hours, `hours_in_state` to 1,000,001, and temperatures from -100 to 100 °C. Use `chiller_try_plan`, since the plain `chiller_plan` then aborts the process.
+- **A stopped call destroys every plan on its heap,** including earlier ones, and so does one that runs out of memory. Reading such a plan reads freed memory, and later calls on that heap give `chiller_HEAP_LOST`. So give each call a new, zeroed heap, and free the last good plan's only once you have the next, as `replan` does. Free a plan by freeing its heap: `chiller_drop_Plan` is only for one from the plain `chiller_plan`.
 - **Tables** are interpolated in straight lines, and rounded up as NOTES.md says. Between two rows, a machine has only the loads that both cover. Beyond its first or last row it can't run.
 - **Loads are evened** between any two running machines, as far as that takes no more power. Twins can still differ, where a hump in their curve or a watt of rounding makes that cheaper.
 - **Reserve** is the capacity that's running or on standby, less the largest such machine's, less the demand. A machine isn't on standby while it rests, is in maintenance, is too near its maintenance for a minimum run, or is outside its table.

@@ -106,7 +106,8 @@ static void print_levels(const chiller_Plan *plans) {
   }
 }
 
-// Plans the day with every hour asking for one level. If there's no plan, it says why and returns false.
+// Plans the day with every hour asking for one level, on a heap that holds nothing else. If there's
+// no plan, it says why and returns false.
 static bool plan_day(chiller_Heap *heap, chiller_Protection level, chiller_Plan *plan) {
   chiller_Hour asking[COUNT(hours)];
   for (size_t at = 0; at < COUNT(hours); at++) {
@@ -138,16 +139,19 @@ static bool plan_day(chiller_Heap *heap, chiller_Protection level, chiller_Plan 
 }
 
 int main(void) {
-  chiller_Heap heap = {0};
+  // A stopped call frees everything on its heap, so each plan has its own.
+  chiller_Heap heaps[COUNT(level_names)] = {0};
   chiller_Plan plans[COUNT(level_names)];
   bool has_plans = true;
-  for (size_t level = 0; has_plans && level < COUNT(plans); level++) has_plans = plan_day(&heap, level, &plans[level]);
+  for (size_t level = 0; has_plans && level < COUNT(plans); level++) {
+    has_plans = plan_day(&heaps[level], level, &plans[level]);
+  }
 
   if (has_plans) {
     print_plan(&plans[chiller_Protection_not_asked]);
     print_levels(plans);
   }
 
-  chiller_free_heap(&heap);  // This frees the plans too.
+  for (size_t level = 0; level < COUNT(heaps); level++) chiller_free_heap(&heaps[level]);  // This frees the plans too.
   return has_plans ? 0 : 1;
 }
