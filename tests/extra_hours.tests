@@ -1,0 +1,42 @@
+// Follows README.md's advice on how many hours to pass beyond those that a job will use.
+
+import ./helpers { asking, efficient, running }
+import ../chiller { plan }
+import ../src/hourly { Hour }
+import ../src/machine { Machine }
+import ../src/samples { period }
+
+fn advised_extra_hours(machines: [Machine]) -> Size {
+  machines.map(machine => max(machine.min_run_hours, machine.min_rest_hours)).max() else 0
+}
+
+// Plans hour 0 with some extra hours, and then plans on from hour 1. Returns which machines ran in
+// hour 0, and the shortfall of all the hours.
+fn plan_in_two_parts(machines: [Machine], hours: [Hour], extra_hours: Size) -> (List<Bool>, Int) {
+  used = plan(machines, hours.first_items(1 + extra_hours)).hours[0]
+  carried = List.filled_by(machines.size, m => Machine {
+    ..machines[m],
+    is_running: used.assignments[m].status is :running,
+    hours_in_state: used.assignments[m].hours_in_state,
+    maintenance: machines[m].maintenance.map(
+      each => period(each.from_hour - 1, each.until_hour - 1)
+    ),
+  })
+
+  shortfall_kwh = used.shortfall_kw + plan(carried, hours[1..]).shortfall_kwh
+  (carried.map(machine => machine.is_running), shortfall_kwh)
+}
+
+test "the extra hours show that a start would leave a machine resting at the peak" {
+  serviced = Machine {
+    ..efficient,
+    min_run_hours: 4,
+    min_rest_hours: 4,
+    maintenance: [period(4, 5)],
+  }
+
+  machines = [running, serviced]
+  hours = asking(:not_asked, [800, 800, 800, 800, 800, 1500, 1500, 1500, 1500])
+  expect plan_in_two_parts(machines, hours, 4) == ([false, true], 1500)
+  expect plan_in_two_parts(machines, hours, advised_extra_hours(machines)) == ([true, false], 0)
+}
