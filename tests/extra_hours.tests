@@ -40,3 +40,15 @@ test "the extra hours show that a start would leave a machine resting at the pea
   expect plan_in_two_parts(machines, hours, 4) == ([false, true], 1500)
   expect plan_in_two_parts(machines, hours, advised_extra_hours(machines)) == ([true, false], 0)
 }
+
+// A start commits a machine to its run, and a forced stop then to its rest.
+test "the extra hours reach the end of any run and rest that one machine's start commits it to" {
+  (min_run_hours, min_rest_hours) = (each(1..7), each(1..7))
+  serviced_at = each(1..13)
+  peak_at = serviced_at + each(1..4)
+  maintenance = [period(serviced_at, serviced_at + 1)]
+  machines = [running, Machine { ..efficient, min_run_hours, min_rest_hours, maintenance }]
+  hours = asking(:not_asked, List.filled_by(20, at => if at < peak_at { 800 } else { 1500 }))
+  expect plan_in_two_parts(machines, hours, advised_extra_hours(machines)).1
+    == plan(machines, hours).shortfall_kwh
+}
