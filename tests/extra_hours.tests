@@ -7,7 +7,7 @@ import ../src/machine { Machine }
 import ../src/samples { period }
 
 fn advised_extra_hours(machines: [Machine]) -> Size {
-  machines.map(machine => max(machine.min_run_hours, machine.min_rest_hours)).max() else 0
+  machines.map(machine => machine.min_run_hours + machine.min_rest_hours).max() else 0
 }
 
 // Plans hour 0 with some extra hours, and then plans on from hour 1. Returns which machines ran in
@@ -47,8 +47,17 @@ test "the extra hours reach the end of any run and rest that one machine's start
   serviced_at = each(1..13)
   peak_at = serviced_at + each(1..4)
   maintenance = [period(serviced_at, serviced_at + 1)]
-  machines = [running, Machine { ..efficient, min_run_hours, min_rest_hours, maintenance }]
+  free = Machine { ..running, min_rest_hours: 0 }
+  machines = [free, Machine { ..efficient, min_run_hours, min_rest_hours, maintenance }]
   hours = asking(:not_asked, List.filled_by(20, at => if at < peak_at { 800 } else { 1500 }))
   expect plan_in_two_parts(machines, hours, advised_extra_hours(machines)).1
     == plan(machines, hours).shortfall_kwh
+}
+
+// The efficient machine has to run through the other's rest, and only then can begin its own.
+test "the extra hours are no guarantee where one machine's rest follows another's" {
+  machines = [running, Machine { ..efficient, maintenance: [period(3, 4)] }]
+  hours = asking(:not_asked, [800, 800, 800, 800, 800, 1500])
+  expect plan(machines, hours).shortfall_kwh == 0
+  expect plan_in_two_parts(machines, hours, advised_extra_hours(machines)) == ([false, true], 500)
 }
