@@ -172,3 +172,27 @@ test "rows are blended and rounded at their listed loads, before a load between 
   // The blends of 0.1 and 10.1 W become 1 and 11. Blending at 5 kW itself would give 1.
   expect power_between([(0, 0), (100, 10)], [(0, 1), (100, 11)], 5, 210) == 2
 }
+
+// On the settled prices, starting the last machine in hour 0 ties with the best choice, and wins.
+test "a narrow search doesn't lose the best plan to a tie in the tighter bounds" {
+  machines: List<Machine> = [
+    Machine { ..machine_with([(0, 40), (1, 70)]), min_run_hours: 4, start_cost_wh: 10 },
+    Machine {
+      ..machine_with([(1, 10), (7, 90)]),
+      min_run_hours: 4,
+      min_rest_hours: 4,
+      maintenance: [period(0, 2), period(3, 6)],
+      is_running: true,
+    },
+    Machine {
+      ..machine_with([(1, 50), (4, 100)]),
+      min_rest_hours: 3,
+      start_cost_wh: 10,
+      maintenance: [period(1, 3)],
+    },
+  ]
+
+  planned = plan(machines, mild([5, 8, 7, 9, 8, 8]), 1)
+  expect planned.is_optimal and planned.shortfall_kwh == 27
+  expect planned.energy_wh + planned.start_cost_wh == 740
+}
