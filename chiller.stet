@@ -13,11 +13,14 @@ import ./src/protection { standby_gaps, with_exposure }
 import ./src/rules
 import ./src/schedules
 import ./src/search { Choice, SearchWidth, choose_lineups }
-import ./src/settled { settle }
+import ./src/settled { Terms, settle }
 
 // A search width that suits most plants. A larger one takes more time and memory, but only where
 // this one would have left `is_optimal` false.
 export const default_search_width = 4096
+
+// A search that's this narrow takes less time than pricing the hours does.
+const narrow_width = 64
 
 pub data Plan {
   // One for each hour that was given.
@@ -168,13 +171,46 @@ fn choose(machines: [Machine], hours: [Hour], prices: [List<Cost?>], width: Sear
   claim plans.can_follow(machines, hours, result.lineups)
   claim schedules.is_lawful(machines, prices, result.lineups)
   claim if result.is_optimal { plans.gives_best_plan(machines, hours, result.lineups) }
+  claim if width == Int.max_value() or width >= rules.state_count(machines) { result.is_optimal }
+
+  found = search_once(machines, hours, prices, width, is_settled: true)
+  if found.is_optimal or width > narrow_width { return found }
+
+  // Settling the prices changes which partial plans tie. A narrow search has no room to spare for
+  // that, and takes little time, so it gets a second chance without.
+  other = search_once(machines, hours, prices, width, is_settled: false)
+  if other.is_optimal { other } else { found }
+}
+
+fn search_once(
+  machines: [Machine],
+  hours: [Hour],
+  prices: [List<Cost?>],
+  width: SearchWidth,
+  is_settled: Bool,
+) -> Choice {
+  proved require rules.has_no_problem(machines, hours),
+    plans.are_all_prices(machines, hours, prices)
+  proved require every each in prices { have_no_exposure(each) }
+  claim never panics except [total_overflows]
+  claim terminates
+  claim plans.can_follow(machines, hours, result.lineups)
+  claim schedules.is_lawful(machines, prices, result.lineups)
+  claim if result.is_optimal { plans.gives_best_plan(machines, hours, result.lineups) }
+  claim if width == Int.max_value() or width >= rules.state_count(machines) { result.is_optimal }
 
   exposed = List.filled_by(hours.size, at => with_exposure(machines, at, hours[at], prices[at]))
   gaps = List.filled_by(hours.size, at => standby_gaps(machines, at, hours[at]))
   proof plans.prices_are_searchable(machines, hours, exposed)
   spec unsettled = exposed
-  terms = settle(machines, exposed, gaps)
-  choice = choose_lineups(machines, terms.prices, terms.gaps, width)
+  terms = if is_settled {
+    settle(machines, exposed, gaps)
+  } else {
+    Terms { prices: exposed, gaps: copy gaps }
+  }
+
+  prove terms.are_same_as(machines, unsettled, gaps)
+  choice = choose_lineups(machines, terms.prices, terms.gaps, width, is_settled)
   proof settled.choice_carries_over(terms, machines, unsettled, gaps, choice.lineups)
   proof plans.lineups_can_run(machines, hours, unsettled, choice.lineups)
   prove if choice.is_optimal { plans.gives_best_plan(machines, hours, choice.lineups) } by {

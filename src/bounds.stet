@@ -34,7 +34,7 @@ pub type Bounds {
   first_holds: List<FirstHold>,
 }
 
-// How a machine is held as the plan begins.
+// How a machine is held as the plan begins, as far as the prices already say so.
 data FirstHold { is_running: Bool, hours: Hours }
 
 data Outlook { if_running: Outage, if_stopped: Outage }
@@ -47,7 +47,12 @@ const held_on = 1
 const free = 2
 
 // `prices[at][lineup]` is the cost of running a lineup in an hour, or none if it can't run.
-pub fn Bounds.new(machines: [Machine], prices: [List<Cost?>], gaps: [Gaps]) -> Bounds {
+pub fn Bounds.new(
+  machines: [Machine],
+  prices: [List<Cost?>],
+  gaps: [Gaps],
+  is_settled: Bool = false,
+) -> Bounds {
   proved require are_searchable(machines, prices), are_usable(gaps, machines.size, prices.size)
   claim never panics except [total_overflows]
   claim terminates
@@ -70,7 +75,7 @@ pub fn Bounds.new(machines: [Machine], prices: [List<Cost?>], gaps: [Gaps]) -> B
   outlooks = List.filled_by(prices.size + 1, at => outlooks_at(machines, prices, at))
   first_holds = machines.map(machine => FirstHold {
     is_running: machine.is_running,
-    hours: machine.first_hold(),
+    hours: if is_settled { machine.first_hold() } else { 0 },
   })
 
   Bounds {

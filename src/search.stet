@@ -61,12 +61,13 @@ type Search { machines: [Machine], prices: [List<Cost?>], gaps: [Gaps], bounds: 
 const widening = 8
 
 // Returns the cheapest lineups that it can find. The machines that are held on as the plan begins
-// have to be able to finish their runs.
+// have to be able to finish their runs. `is_settled` says that the prices come from `settle`.
 pub fn choose_lineups(
   machines: [Machine],
   prices: [List<Cost?>],
   gaps: [Gaps],
   max_width: SearchWidth,
+  is_settled: Bool = false,
 ) -> Choice {
   require machines.size <= max_machines
   proved require are_searchable(machines, prices), can_begin(machines, prices)
@@ -77,7 +78,7 @@ pub fn choose_lineups(
   claim if result.is_optimal { is_cheapest(machines, prices, gaps, result.lineups) }
   claim if max_width == Int.max_value() or max_width >= state_count(machines) { result.is_optimal }
 
-  search = Search { machines, prices, gaps, bounds: Bounds(machines, prices, gaps) }
+  search = Search { machines, prices, gaps, bounds: Bounds(machines, prices, gaps, is_settled) }
   first = search.run(1, none)
   var width = 1, lowest_cut = first.lowest_cut
   var best = first.found else panic("every partial plan that's kept can be finished")

@@ -3,9 +3,12 @@
 import ../chiller { Plan }
 import ../src/efficiency { Row }
 import ../src/hourly { Hour }
+import ../src/lineups { price_lineups }
 import ../src/machine { Machine }
-import ../src/protection { Protection }
+import ../src/protection { Protection, standby_gaps, with_exposure }
 import ../src/samples { points }
+import ../src/search { Choice, SearchWidth, choose_lineups }
+import ../src/settled { settle }
 import ../src/units { Kilowatts }
 
 pub const stopped = Machine {
@@ -47,4 +50,15 @@ pub fn expect_totals(
   expect planned.is_optimal and planned.shortfall_kwh == shortfall_kwh
   expect (planned.exposure_kwh, planned.plant_gap_kwh) == (exposure_kwh, plant_gap_kwh)
   expect (planned.energy_wh, planned.start_cost_wh) == (energy_wh, start_cost_wh)
+}
+
+// Returns what a plan's first search finds, without the second chance that a narrow one gets.
+pub fn settled_choice(machines: [Machine], hours: [Hour], width: SearchWidth) -> Choice {
+  prices = List.filled_by(hours.size, at => {
+    with_exposure(machines, at, hours[at], price_lineups(machines, at, hours[at]))
+  })
+
+  gaps = List.filled_by(hours.size, at => standby_gaps(machines, at, hours[at]))
+  terms = settle(machines, prices, gaps)
+  choose_lineups(machines, terms.prices, terms.gaps, width, is_settled: true)
 }

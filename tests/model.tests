@@ -2,6 +2,7 @@
 // model is written from the rules, and calls none of the planner's code.
 
 import random
+import ./helpers { settled_choice }
 import ../chiller { Plan, plan }
 import ../src/efficiency { Point, Row }
 import ../src/hourly { Hour, HourPlan }
@@ -574,8 +575,8 @@ test "even the narrowest search plans around one machine's forced stop" (seed: u
 
 fn expect_same_outcome(machines: [Machine], reworded: [Machine], hours: [Hour]) {
   for search_width in [1, 2, 8] {
-    (one, other) = (plan(machines, hours, search_width), plan(reworded, hours, search_width))
-    expect (cost_of(one), one.is_optimal) == (cost_of(other), other.is_optimal)
+    expect settled_choice(machines, hours, search_width)
+      == settled_choice(reworded, hours, search_width)
   }
 }
 

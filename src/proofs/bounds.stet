@@ -40,7 +40,7 @@ pub spec fn Bounds.is_sound(
     and @prices == prices
     and @gaps == gaps
     and (every m, first in @first_holds {
-      first.is_running == machines[m].is_running and first.hours == machines[m].first_hold()
+      first.is_running == machines[m].is_running and first.hours <= machines[m].first_hold()
     })
     and (every cost in @unheld[prices.size] { cost.weight() == 0 })
     and (every at, each in @outlooks { are_forced(machines, prices, at, each) })
