@@ -209,8 +209,9 @@ fn search_once(
     Terms { prices: exposed, gaps: copy gaps }
   }
 
-  prove terms.are_same_as(machines, unsettled, gaps)
   choice = choose_lineups(machines, terms.prices, terms.gaps, width, is_settled)
+
+  // This is why a plan that's optimal on those terms really is.
   proof settled.choice_carries_over(terms, machines, unsettled, gaps, choice.lineups)
   proof plans.lineups_can_run(machines, hours, unsettled, choice.lineups)
   prove if choice.is_optimal { plans.gives_best_plan(machines, hours, choice.lineups) } by {

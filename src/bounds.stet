@@ -223,7 +223,6 @@ pub fn Bounds.if_held(self, at: Size, lineup: Lineup, holds: Holds) -> Cost? {
     decreases longest - ahead
     invariant 0 <= ahead <= longest
       and cost.weight() == rest + @held_weight(at, lineup, holds, ahead)
-    invariant every done in 0..ahead { @cheapest(at, lineup, holds, done) is not none }
 
     stretch = limits.stretch_from(i32(ahead), i32(longest), @machine_count)
     proof stretch_adds_up(self, at, lineup, holds, forced, limits, ahead, stretch, stretch.until)
@@ -260,8 +259,6 @@ fn Bounds.hours_constrained(self, at: Size, lineup: Lineup, holds: Holds, forced
 
   var longest = 0
   for m in 0..@machine_count {
-    invariant longest == @horizon(at, lineup, holds, m)
-
     first = @first_holds[m]
     if includes(lineup, m) == first.is_running and at + holds[m] <= first.hours { continue }
     longest = max(longest, holds[m] + forced[m].until)

@@ -32,8 +32,6 @@ fn Peers.admit(edit self, partial: Partial) -> Bool {
   var end = @packed.size
   while end > 0 {
     decreases end
-    invariant 0 <= end <= @packed.size
-    invariant every done in end..@partials.size { not is_as_good(@partials[done], partial) }
 
     start = max(end - batch_size, 0)
     if any_may_be_as_free(@packed[start..end], own) {
@@ -69,11 +67,7 @@ simd fn any_may_be_as_free(packed: [u64], own: u64) -> Bool {
   claim result == any each in packed { may_be_as_free(each, own) }
 
   var found: u64 = 0
-  for at, each in packed {
-    invariant (found != 0) == any done in 0..at { may_be_as_free(packed[done], own) }
-
-    found |= u64(may_be_as_free(each, own))
-  }
+  for each in packed { found |= u64(may_be_as_free(each, own)) }
 
   found != 0
 }

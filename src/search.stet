@@ -120,8 +120,6 @@ fn Search.with_more_cooling(
   // What a narrow pass finds leaves a wider one fewer partial plans to choose among.
   var best = found
   for width in [max_width / widening, max_width] {
-    invariant @is_solution(best)
-
     share = width / only(max_machines)
     if share == 0 or best.cost.shortfall_kwh <= lowest_cut.shortfall_kwh { continue }
     pass = @run(width / widening, Cost { shortfall_kwh: best.cost.shortfall_kwh }, share)
@@ -150,6 +148,7 @@ fn Search.run(self, width: Int, to_beat: Cost?, share: Int = 0) -> Pass {
 
   var partials: List<Partial> = [@beginning()], layers = List<List<Link>>(), cuts = List<Cost>()
   for at in 0..@prices.size {
+    // Each partial plan can be finished, and traced back to a lawful schedule.
     invariant layers.size == at and @are_open(partials, at) and @are_traced(partials, layers)
     invariant cuts.size == 0 or (width <= 1 << 56 and width < state_count(@machines))
 
@@ -446,9 +445,6 @@ fn best_for_cooling(partials: [Partial], share: Int) -> List<Partial> {
     })
 
     for partial in ranked {
-      invariant kept_by_lineup.size == 1 << max_machines
-        and every each in kept { partials.has(each) }
-
       edit peers = kept_by_lineup[partial.lineup]
       if peers.partials.size / round >= share { continue }
 

@@ -68,10 +68,6 @@ fn fates_of(machines: [Machine], prices: [List<Cost?>], m: Size) -> List<Fate> {
 
   var fates = List<Fate>(), was_stopped = not machines[m].is_running
   for at in 0..prices.size {
-    invariant fates.size == at
-      and every done, each in fates { is_fate(machines, prices, m, done, each) }
-    invariant if was_stopped { is_stopped_before(machines, prices, m, at) }
-
     fate = fate_at(machines, prices, m, at, was_stopped)
     proof cause_settles_fate(machines, prices, m, at, fate)
     fates.push(fate)
@@ -119,8 +115,6 @@ fn gather(fates: [Fate]) -> Settled {
 
   var settled = Settled {}
   for m, fate in fates {
-    invariant settled.fits(m) and every done in 0..m { settled.has_fate(done, fates[done]) }
-
     proof lineups.highest_bit(settled.running, m)
     proof lineups.highest_bit(settled.stopped, m)
     proof lineups.highest_bit(settled.unavailable, m)

@@ -74,7 +74,6 @@ simd fn Limits.stretch_from(self, ahead: i32, end: i32, machine_count: Size) -> 
   for m in 0..machine_count {
     // The pattern spells the digits of the machines so far.
     invariant pattern == as_number(@digits(ahead), m) and place == pattern_count(m)
-    invariant 0 <= available < 1 << m and ahead < until <= end
     invariant every done in 0..m {
       is_in(available, done) == @may_count(ahead, done) and until <= changes[done]
     }
@@ -116,9 +115,6 @@ fn not_held_off(pattern: Size, machine_count: Size) -> Lineup {
 
   var found = 0, digits = pattern
   for m in 0..machine_count {
-    invariant 0 <= found < 1 << m
-
-    proof lineups.highest_bit(found, m)
     if digits % 3 != held_off { found |= only(m) }
     digits /= 3
   }
@@ -153,7 +149,6 @@ fn Bounds.least_over(self, from: Size, until: Size, pattern: Size, available: Li
       cost,
     )
 
-    prove is_day(@prices, @gaps, @by_pattern, @machine_count, day, @by_day[day])
     cost = cost.plus(try @by_day[day][pattern])
   }
 
@@ -183,8 +178,6 @@ fn least_by_hour(
 
   var cost = Cost {}
   for at in from..until {
-    invariant is_least_over(prices, gaps, by_pattern, from, at, pattern, available, cost)
-
     prove prices[at][by_pattern[at][pattern]] == least_in(prices, by_pattern, at, pattern)
     price = try prices[at][by_pattern[at][pattern]]
     exposure_kwh = added_exposure(gaps[at], available, price.shortfall_kwh)

@@ -69,6 +69,8 @@ pub fn asking_costs_no_cooling(machines: [Machine], hours: [Hour], width: Search
   choice = choose(machines, forecast, prices, width)
   prove prices == price_hours(machines, forecast)
     and choice == choose(machines, forecast, prices, width)
+
+  // An optimal plan has beaten the other call's, which is allowed for its request too.
   prove plans.is_plan_of(machines, forecast, choice.lineups, unasked.hours)
   proof plans.same_plans_are_allowed(machines, forecast, hours, unasked.hours)
   prove if asked.is_optimal { asked.shortfall_kwh <= unasked.shortfall_kwh }

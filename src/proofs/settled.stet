@@ -83,11 +83,8 @@ proof fn schedule_meets_fate(
   require has_cause(machines, prices, m, at, fate), is_whole(machines, prices, schedule)
   claim meets_fate(machines[m], m, schedule, at, fate)
 
-  prove has_lawful_switches(machines, schedule, at)
-
   start_is_no_earlier(machines, schedule, m, at)
   outages.running_is_priced_alone(machines, prices, m, at, schedule[at])
-  if fate is :running { schedules.hold_is_kept(machines, schedule, m, 0, at + 1) }
 }
 
 proof fn cause_settles_fate(
@@ -150,7 +147,6 @@ proof fn part_is_inside(part: Lineup, whole: Lineup, count: Int) {
   claim 0 <= (part | whole) < 1 << count and 0 <= (part & ~whole) < 1 << count
 
   lineups.bit_operations(part, whole)
-  prove ((part & whole) == 0) == ((part & ~whole) == part) by bits
   if is_part_of(part, whole, count) { lineups.same_members(part | whole, whole, count) }
   if every m in 0..count { not (is_in(part, m) and is_in(whole, m)) } {
     lineups.same_members(part & ~whole, part, count)
@@ -182,7 +178,6 @@ proof fn fates_are_gathered(
   prove every schedule: List<Lineup> {
     if is_whole(machines, prices, schedule) { settled.is_kept(machines, schedule, at) }
   } by {
-    prove every m, fate in fates { meets_fate(machines[m], m, schedule, at, fate) }
     schedules.members_available(machines, schedule, at)
     part_is_inside(settled.running, schedule[at], count)
     part_is_inside(schedule[at], settled.stopped, count)
@@ -226,8 +221,6 @@ proof fn gaps_still_fall(settled: Settled, gaps: [Kilowatts], new: [Kilowatts], 
       if is_part_of(part, whole, count) { new[whole] <= new[part] }
     }
   } by {
-    lineups.bit_operations(whole, settled.unavailable)
-    lineups.bit_operations(part, settled.unavailable)
     prove is_part_of(part & ~settled.unavailable, whole & ~settled.unavailable, count)
   }
 }
@@ -255,21 +248,13 @@ proof fn parts_are_still_priced(
       }
     }
   } by {
-    prove settled.is_price(prices, gaps, whole, new[whole])
-    prove settled.is_price(prices, gaps, part, new[part])
     lineups.bit_operations(whole, settled.running)
     lineups.bit_operations(part, settled.running)
-    part_is_inside(whole, settled.running, count)
     part_is_inside(part, settled.running, count)
-    part_is_inside(whole, settled.stopped, count)
     part_is_inside(part, settled.stopped, count)
     prove is_part_of(part | settled.running, whole | settled.running, count)
     prove is_part_of(part, whole | settled.running, count)
   }
-
-  prove every lineup in 0..new.size { is_part_of(lineup, lineup, count) }
-  prove settled.is_price(prices, gaps, 0, new[0])
-  prove settled.is_price(prices, gaps, settled.running, new[settled.running])
 }
 
 spec fn Terms.follow_from(
@@ -328,12 +313,8 @@ proof fn hour_costs_the_same(
 
   if gaps.size == 0 { return }
   possible = all & ~settled.unavailable
-  lineups.none_and_all(count)
   lineups.bit_operations(all, settled.unavailable)
-  lineups.bit_operations(available, settled.unavailable)
   prove is_part_of(available, possible, count) and is_part_of(possible, all, count)
-  prove gaps[all] <= gaps[possible] <= gaps[available]
-  prove new_gaps[all] == gaps[possible] and new_gaps[available] == gaps[available]
 }
 
 proof fn schedule_costs_the_same(

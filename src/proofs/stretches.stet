@@ -193,6 +193,4 @@ proof fn stretch_adds_up(
   same_digits(limits.digits(ahead), bounds.digits_for(at, lineup, holds, last), count)
   members_ahead(bounds, at, lineup, holds, last)
   lineups.same_members(stretch.available, bounds.available_for(at, lineup, holds, last), count)
-  prove bounds.cheapest(at, lineup, holds, last)
-    == least_in(prices, by_pattern, at + last, stretch.pattern)
 }
