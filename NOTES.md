@@ -24,7 +24,7 @@ None.
 - In an hour that asks for no protection, it's only reported: no power is spent on it, and it breaks no ties. Stopping a machine can leave such hours unprotected while it rests.
 - Any amount of energy is spent to avoid a kWh of exposure, even in hours that ask for nothing. Exposure is weighed by its total in kWh, whichever hours and levels it falls in.
 - A level that can't be met doesn't fail the call. The plan comes as near as it can.
-- The search stops at its width, even if a plan with less shortfall or exposure may exist. The plan is then marked not optimal.
+- The search stops at its width, even if a plan with less shortfall or exposure may exist. The plan is then marked not optimal. At a width of 256 or more, if it may have missed some cooling, it first searches again for that alone, and takes any plan with less shortfall, whatever its exposure and energy.
 - A plan that isn't optimal takes the lineups that the request gets with nothing asked, if they're better. Where that's for less shortfall, it may have far more exposure than a wider search would leave.
 - No machine overcools, cycles or runs beyond its table to avoid shortfall. So demand below every table is shortfall. Nor is a machine started if its minimum run has an hour whose demand is below its table. A machine that can idle should have a point at 0 kW.
 - A running machine that can't finish its minimum run fails the call, which names the machine and the hour, even if it's spare only. Maintenance, the weather or a low demand may be in the way. Only the plan's own hours are checked for that.

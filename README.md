@@ -7,7 +7,7 @@ stet release chiller.stet --lib c -o out
 cc -O2 -Iout hosts/c/demo.c out/chiller_rt.c out/chiller_try.c out/libchiller.a -pthread -o out/demo
 out/demo
 ```
-The demo prints a summer day for four machines, and what each level of protection costs and gains on it. out/chiller.h documents every field. `test/hosts.sh` runs the C tests.
+The demo prints a summer day for four machines, and what each level of protection costs and gains on it. out/chiller.h documents every field. `test/hosts.sh` runs the C tests, and `slow/speed.sh` times the longest plans.
 
 ## Call it
 ```c
@@ -84,7 +84,7 @@ Keeping the last good plan.
 - **Tables** are interpolated in straight lines, and rounded up as NOTES.md says. Between two rows, a machine has only the loads that both cover. Beyond its first or last row it can't run.
 - **Loads are evened** between any two running machines, as far as that takes no more power. Twins can still differ, where a hump in their curve or a watt of rounding makes that cheaper.
 - **Reserve** is the capacity that's running or on standby, less the largest such machine's, less the demand. A machine isn't on standby while it rests, is in maintenance, is too near its maintenance for a minimum run, or is outside its table.
-- **`is_optimal`** says that the search ruled out every better plan. If it's false, the plan still keeps rules 1 to 5, 7, 8 and 10 to 12 of NOTES.md, but a better one may exist. **If such a plan has shortfall or exposure, retry with a larger `search_width`.** No width removes the exposure that's a plant gap, or starts a machine that's spare only.
+- **`is_optimal`** says that the search ruled out every better plan. If it's false, the plan still keeps rules 1 to 5, 7, 8 and 10 to 12 of NOTES.md, but a better one may exist. **If such a plan has shortfall or exposure, retry with a larger `search_width`,** such as 65,536. "What can still be missed" and "Time and memory" say what that may gain and cost. No width removes the exposure that's a plant gap, or starts a machine that's spare only.
 - **Pass extra hours** beyond those that you'll use: at least the largest sum of one machine's `min_run_hours` and `min_rest_hours`. A plan doesn't guard the hours after its end, so it may start or stop a machine whose run and rest leave the next plan short or exposed. **No number of extra hours is a guarantee,** even with a perfect forecast, since one machine's rest can put off another's.
 - **To plan on from any hour,** give each machine the running state and `hours_in_state` from its last assignment, and number its maintenance from the new hour 0.
 
@@ -128,10 +128,35 @@ A machine can have both, so give a spare a maintenance period for the hours of i
 
 The mark is the last field of `chiller_Machine`, so a caller that marks nothing only has to be recompiled. One that fills in a machine field by field has to zero it first, and one that lists the fields without their names gets a warning from `-Wextra`.
 
-## Time and memory
-A day for eight machines of 1 to 3 MW takes about 0.3 s and 15 MB. Time grows with the hours, the kilowatts and the points in a row. It's about 4 s for a day with 100 points in each row, 30 to 50 s and 250 MB for a day at a gigawatt, and a minute and 450 MB for a year. Long minimum times with an erratic demand can take a few seconds for a day.
+## What can still be missed
+A plan that's marked optimal misses nothing. One that isn't may have missed any of these, and no practical width is enough for every request.
 
-Protection usually adds little, but more often makes the search use its whole width. Of 1,200 drawn ordinary days, none took a second. At the default width, about one in nine wasn't marked optimal at standby, and one in forty at running. A longer plan that uses the whole width takes 1 to 2 s for each of its days.
+- **Cooling.** If the search may have dropped a plan with less shortfall, it searches again for cooling alone. That finds, for instance, that running fewer machines before a dip in demand leaves more of them rested after it. It needs a width of at least 256, and can still miss when eight machines with long minimum times meet deep dips. Of 400 such drawn requests, 3 are known to have avoidable shortfall at the default width, the worst of them 1,223 kWh.
+- **Protection.** There's no such second search for exposure, so a dip can leave thousands of kWh of it that a wider search avoids.
+- **Energy.** A plan from the second search may start machines earlier than it has to. On drawn days, wider searches saved up to 2.5%.
+
+## Time and memory
+A day for eight machines of 1 to 3 MW takes up to about 0.3 s and 15 MB. Time grows with the hours, the kilowatts and the points in a row. It's about 4 s for a day with 100 points in each row, 30 to 50 s and 250 MB for a day at a gigawatt, and up to a minute and 450 MB for a year, or 550 MB if a minimum time is longer than a day.
+
+Protection usually adds little, but more often makes the search use its whole width. Of 1,200 drawn ordinary days, none took a second. At the default width, about one in nine wasn't marked optimal at standby, and one in forty at running.
+
+The figures below are for eight machines, on a processor that plans an ordinary day in 0.07 s and a year in 25 s.
+
+| At the default width | Time |
+|-|-|
+| A machine is held on or off for the whole plan | About what it takes without |
+| A machine with a minimum time of weeks is free to start or stop, which can fill the width | About 1 s for each day |
+| Every minimum time is 24 hours, or a week | 1 to 2 s for each day |
+| Deep dips with long minimum times, which need the search for cooling | 1 to 7 s for each day |
+
+A search stops widening once its plan is optimal, so more width then costs nothing. Until then, time grows about in step with the width: four times the width takes two to four times as long. These are single days that fill it.
+
+| Width | A smooth day, with standby and maintenance | Eight near twins, with one dip | The slowest of 400 drawn with dips |
+|-|-|-|-|
+| 4,096 | 0.4 s, 10 MB | 0.9 s, 40 MB | 7 s, 110 MB |
+| 16,384 | 1.2 s, 30 MB | 2.2 s, 70 MB | 21 s, 290 MB |
+| 65,536 | 4 s, 120 MB | 8 s, 160 MB | 66 s, 690 MB |
+| 262,144 | 17 s, 270 MB | 18 s, 500 MB, and optimal | 124 s, 1.3 GB |
 
 ## What's proved, checked and tested
 The claims are on `plan` in chiller.stet and `asking_costs_no_cooling` in src/proofs/chiller.stet, and hold for requests of any size. They're written in the terms of src/rules.stet and src/table_rules.stet, which call none of the planner's code.
@@ -171,9 +196,12 @@ The claims are on `plan` in chiller.stet and `asking_costs_no_cooling` in src/pr
 - The default width is enough for some ordinary days with eight large machines, and on those a width of 1 meets the demand and comes within 1% of the best.
 - The search sees a forced stop coming, and stops or starts the machine early enough to meet the demand. That's tested at a width of 1 where only one machine has minimum times, and at the default width on a day for eight.
 - On those ordinary days, either level leaves no exposure beyond the plant gap. A search of width 1 sees that a rest or a forced stop will take away a spare, on three small plants, one of which has a spare-only machine.
+- On a day for eight machines with one dip in demand, the default width leaves the least shortfall. On 16 drawn days like it, it leaves no more than six plain schedules do.
+- A machine that's held as the plan begins, or is out between two periods, doesn't slow the search. A smooth day at a width of 65,536 takes seconds.
+- The extra hours that are asked for are enough for small plants in which only one machine has minimum times, and one hour of maintenance.
 - How `chiller_describe` words a problem.
 - The same request gets the same plan.
-- The C interface, including calls from several threads.
+- The C interface, including calls from several threads, and the example above, which keeps its last good plan through stopped and refused calls.
 
 As a check on the statements themselves, tests/model.tests has a separate reading of the rules. It tries every schedule and every split for small plants, with tables that need rounding.
 
@@ -186,7 +214,9 @@ As a check on the statements themselves, tests/model.tests has a separate readin
 | src/sharing.stet, src/lineups.stet | The best split of a load, and each lineup's price in an hour |
 | src/protection.stet | The levels of protection, and the exposure that goes into a lineup's price |
 | src/evening.stet | Evens out a split, where that takes no more power |
-| src/search.stet, src/bounds.stet | Chooses the lineups across the hours |
+| src/settled.stet | Writes into the prices what no choice of lineups can change |
+| src/search.stet, src/peers.stet | Chooses the lineups across the hours |
+| src/bounds.stet, src/stretches.stet | The least that the rest of a plan could cost |
 | src/outages.stet | The hours that a machine is sure to miss around a forced stop |
 | src/hourly.stet | Itemizes an hour, and works out its reserves and exposure |
 | src/rules.stet, src/table_rules.stet | The rules, as statements for the claims |
