@@ -69,6 +69,17 @@ static Outcome plan_days(const char *name, const Plant *plant, size_t days, chil
   return outcome;
 }
 
+// Whether a call took less than some ordinary months, each of which takes about a second. That suits
+// a slow machine too. A shared one's pace can change, so the month is timed again before this says no.
+static bool is_within_months(Outcome outcome, double months) {
+  static double month_seconds;
+  if (outcome.seconds < months * month_seconds) return true;
+
+  Plant plant = plant_with(4, 2);
+  month_seconds = plan_days("an ordinary month", &plant, 30, chiller_Protection_not_asked, chiller_default_search_width).seconds;
+  return outcome.seconds < months * month_seconds;
+}
+
 static void test_retry_with_two_periods(void) {
   Plant plant = plant_with(12, 2);
   chiller_Period twice[] = {{10, 12}, {20, 21}}, once[] = {{13, 15}};
@@ -82,7 +93,7 @@ static void test_retry_with_two_periods(void) {
 
 // Whatever the search foresees, some days fill its width. These do, since the two largest machines
 // can't both be spares around their maintenance.
-static void test_retries_that_fill_the_width(double month_seconds) {
+static void test_retries_that_fill_the_width(void) {
   const int64_t minimum_hours[][2] = {{6, 6}, {6, 10}, {8, 6}};
   for (size_t i = 0; i < COUNT(minimum_hours); i++) {
     Plant plant = plant_with(minimum_hours[i][0], minimum_hours[i][1]);
@@ -91,7 +102,7 @@ static void test_retries_that_fill_the_width(double month_seconds) {
     plant.machines[6].maintenance = LIST(second);
 
     Outcome day = plan_days("a retry that fills its width", &plant, 1, chiller_Protection_standby, 65536);
-    EXPECT(day.shortfall_kwh == 0 && day.exposure_kwh == 2750 && day.seconds < 12 * month_seconds);
+    EXPECT(day.shortfall_kwh == 0 && day.exposure_kwh == 2750 && is_within_months(day, 12));
   }
 }
 
@@ -105,7 +116,7 @@ static void test_month_with_a_long_rest(void) {
   EXPECT(month.shortfall_kwh == 0 && month.cost_wh == 788337010 && month.seconds < 10);
 }
 
-static void test_months_with_a_held_machine(double month_seconds) {
+static void test_months_with_a_held_machine(void) {
   for (int m = 4; m < 8; m++) {
     Plant plant = plant_with(4, 2);
     chiller_Machine *held = &plant.machines[m];
@@ -113,13 +124,13 @@ static void test_months_with_a_held_machine(double month_seconds) {
     held->min_run_hours = held->min_rest_hours = 10000;
 
     Outcome month = plan_days("a month with a held machine", &plant, 30, chiller_Protection_not_asked, chiller_default_search_width);
-    EXPECT(month.shortfall_kwh == 0 && month.seconds < 4 * month_seconds);
+    EXPECT(month.shortfall_kwh == 0 && is_within_months(month, 4));
   }
 }
 
 // A long hold that the search itself may choose fills its width. A day's time still shouldn't
 // grow with the days that come after it.
-static void test_long_holds_that_may_be_chosen(double month_seconds) {
+static void test_long_holds_that_may_be_chosen(void) {
   const int64_t minimum_hours[][2] = {{10000, 2}, {1000, 1000}};
   for (size_t i = 0; i < COUNT(minimum_hours); i++) {
     Plant plant = plant_with(4, 2);
@@ -128,7 +139,7 @@ static void test_long_holds_that_may_be_chosen(double month_seconds) {
     plant.machines[7].hours_in_state = 1000;
 
     Outcome months = plan_days("two months with a hold to choose", &plant, 60, chiller_Protection_not_asked, 32);
-    EXPECT(months.shortfall_kwh == 0 && months.seconds < 12 * month_seconds);
+    EXPECT(months.shortfall_kwh == 0 && is_within_months(months, 12));
   }
 }
 
@@ -141,27 +152,23 @@ static void test_year_with_a_long_run(void) {
   EXPECT(held.shortfall_kwh == 0 && held.cost_wh == ordinary.cost_wh && held.seconds < 2.5 * ordinary.seconds);
 }
 
-static void test_fortnight_of_day_long_minimums(double month_seconds) {
+static void test_fortnight_of_day_long_minimums(void) {
   Plant plant = plant_with(24, 24);
   Outcome fortnight =
     plan_days("a fortnight of day-long minimums", &plant, 14, chiller_Protection_standby, chiller_default_search_width);
-  EXPECT(fortnight.shortfall_kwh == 0 && fortnight.exposure_kwh == 0 && fortnight.seconds < 14 * 2 * month_seconds);
+  EXPECT(fortnight.shortfall_kwh == 0 && fortnight.exposure_kwh == 0 && is_within_months(fortnight, 14 * 2));
 }
 
 int main(int argc, char **argv) {
-  // This takes about a second. Limits that are counted in it suit a slow machine too.
-  Plant plant = plant_with(4, 2);
-  Outcome month = plan_days("an ordinary month", &plant, 30, chiller_Protection_not_asked, chiller_default_search_width);
-
   if (argc > 1 && strcmp(argv[1], "longest") == 0) {
     test_year_with_a_long_run();
-    test_fortnight_of_day_long_minimums(month.seconds);
+    test_fortnight_of_day_long_minimums();
   } else {
-    test_retries_that_fill_the_width(month.seconds);
+    test_retries_that_fill_the_width();
     test_retry_with_two_periods();
     test_month_with_a_long_rest();
-    test_months_with_a_held_machine(month.seconds);
-    test_long_holds_that_may_be_chosen(month.seconds);
+    test_months_with_a_held_machine();
+    test_long_holds_that_may_be_chosen();
   }
 
   puts("The speed tests passed.");
