@@ -84,7 +84,7 @@ Keeping the last good plan.
 - **Tables** are interpolated in straight lines, and rounded up as NOTES.md says. Between two rows, a machine has only the loads that both cover. Beyond its first or last row it can't run.
 - **Loads are evened** between any two running machines, as far as that takes no more power. Twins can still differ, where a hump in their curve or a watt of rounding makes that cheaper.
 - **Reserve** is the capacity that's running or on standby, less the largest such machine's, less the demand. A machine isn't on standby while it rests, is in maintenance, is too near its maintenance for a minimum run, or is outside its table.
-- **`is_optimal`** says that the search ruled out every better plan. If it's false, the plan still keeps rules 1 to 5, 7, 8 and 10 to 12 of NOTES.md, but a better one may exist. **If such a plan has shortfall or exposure, retry with a larger `search_width`,** such as 65,536. "What can still be missed" and "Time and memory" say what that may gain and cost. No width removes the exposure that's a plant gap, or starts a machine that's spare only.
+- **`is_optimal`** says that the search ruled out every better plan. If it's false, the plan still keeps the rules in NOTES.md, but a better one may exist. **If such a plan has shortfall or exposure, retry with a larger `search_width`,** such as 65,536. "What can still be missed" and "Time and memory" say what that may gain and cost. No width removes the exposure that's a plant gap, or starts a machine that's spare only.
 - **Pass extra hours** beyond those that you'll use: at least the largest sum of one machine's `min_run_hours` and `min_rest_hours`. A plan doesn't guard the hours after its end, so it may start or stop a machine whose run and rest leave the next plan short or exposed. **No number of extra hours is a guarantee,** even with a perfect forecast, since one machine's rest can put off another's.
 - **To plan on from any hour,** give each machine the running state and `hours_in_state` from its last assignment, and number its maintenance from the new hour 0.
 
