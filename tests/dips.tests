@@ -34,6 +34,15 @@ test "a little cooling is given up before a dip, to have enough machines rested 
   expect plan(plant(8, 8, each(0, 1000)), asking(:not_asked, demands)).shortfall_kwh == 810
 }
 
+test "the search for cooling begins at a width of 256" {
+  set_time_limit(120s)
+  var demands = copy smooth
+  demands[10] = 600
+  (search_width, shortfall_kwh) = each((255, 4505), (256, 810))
+  planned = plan(plant(8, 8, 0), asking(:not_asked, demands), search_width)
+  expect planned.shortfall_kwh == shortfall_kwh and not planned.is_optimal
+}
+
 // Returns the shortfall of a schedule that an engineer might write by hand. It runs `early`
 // machines from hour 0 to the dip, and as many as it can through it. The others start just after
 // it, and those that it stopped start again once they've rested.

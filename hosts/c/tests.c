@@ -1,5 +1,6 @@
 // Tests what only a C caller can see: the layout of values, who owns memory, and how calls end.
 #include <pthread.h>
+#include <stddef.h>
 #include <stdio.h>
 #include <stdlib.h>
 #include <string.h>
@@ -136,6 +137,47 @@ static void test_any_other_level_stops_the_call(void) {
   }
 }
 
+static chiller_Point typical_points[] = {{200, 40000}, {1000, 120000}};
+static chiller_Row typical_rows[] = {{250, LIST(typical_points)}};
+static const chiller_Machine typical = {
+  .rows = LIST(typical_rows), .min_run_hours = 1, .min_rest_hours = 3, .start_cost_wh = 5000,
+  .is_running = true, .hours_in_state = 10};
+static const chiller_Hour steady = {.demand_kw = 800, .outdoor = 250};
+
+static void test_a_bad_bool_stops_the_call(void) {
+  const size_t offsets[] = {offsetof(chiller_Machine, is_running), offsetof(chiller_Machine, is_spare_only)};
+  for (size_t i = 0; i < COUNT(offsets); i++) {
+    chiller_Machine machine = typical;
+    memset((char *)&machine + offsets[i], 2, 1);
+    EXPECT(status_of(machine, steady, chiller_default_search_width, 0) == chiller_PANICKED);
+  }
+}
+
+static void test_a_number_out_of_range_is_named(void) {
+  chiller_Machine machine = typical;
+  machine.hours_in_state = 1000002;
+  EXPECT(status_of(machine, steady, chiller_default_search_width, 0) == chiller_PANICKED);
+  EXPECT(strstr(chiller_stopped(), "HoursInState") != NULL);
+
+  machine.hours_in_state = 1000001;
+  chiller_PlanOrProblem result =
+    chiller_plan((chiller_MachineSlice){&machine, 1}, (chiller_HourSlice){&steady, 1}, chiller_default_search_width);
+  EXPECT(result.kind == chiller_PlanOrProblem_ok && result.ok.energy_wh == 100000);
+  chiller_drop_Plan(&result.ok);
+}
+
+static void test_a_freed_heap_is_lost_until_it_is_zeroed(void) {
+  chiller_Heap heap = {0};
+  chiller_PlanOrProblem result;
+  EXPECT(chiller_try_plan(&heap, MACHINES(plant), HOURS(day), 1, &result) == chiller_RETURNED);
+  chiller_free_heap(&heap);
+  EXPECT(chiller_try_plan(&heap, MACHINES(plant), HOURS(day), 1, &result) == chiller_HEAP_LOST);
+
+  heap = (chiller_Heap){0};
+  EXPECT(chiller_try_plan(&heap, MACHINES(plant), HOURS(day), 1, &result) == chiller_RETURNED);
+  chiller_free_heap(&heap);
+}
+
 static void *plan_repeatedly(void *unused) {
   for (int round = 0; round < 100; round++) test_figures_arrive();
   return unused;
@@ -198,6 +240,9 @@ int main(void) {
   test_null_lists_are_empty();
   test_stopped_calls_return_a_status();
   test_any_other_level_stops_the_call();
+  test_a_bad_bool_stops_the_call();
+  test_a_number_out_of_range_is_named();
+  test_a_freed_heap_is_lost_until_it_is_zeroed();
   test_threads_share_a_request();
   test_full_plant_for_two_days();
   test_largest_numbers();
