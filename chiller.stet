@@ -5,15 +5,15 @@ part src/proofs/chiller
 
 import ./src/cost { Cost, total, total_overflows }
 import ./src/hourly { Hour, HourPlan, may_become, plan_hour }
-import ./src/lineups { Lineup, as_list, have_no_exposure, includes, price_lineups }
+import ./src/lineups { Lineup, as_list, have_no_exposure, includes }
 import ./src/machine { Machine }
 import ./src/plans
 import ./src/problem { Problem, find_problem }
-import ./src/protection { standby_gaps, with_exposure }
 import ./src/rules
 import ./src/schedules
 import ./src/search { Choice, SearchWidth, choose_lineups }
-import ./src/settled { Terms, settle }
+import ./src/settled { settle }
+import ./src/terms { Terms, price_hours }
 
 // A search width that suits most plants. A larger one takes more time and memory, but only where
 // this one would have left `is_optimal` false.
@@ -151,16 +151,6 @@ fn with_nothing_asked(hours: [Hour]) -> List<Hour> {
   hours.map(hour => Hour { ..hour, protection: :not_asked })
 }
 
-fn price_hours(machines: [Machine], hours: [Hour]) -> List<List<Cost?>> {
-  proved require rules.are_well_formed(machines)
-  claim never panics
-  claim terminates
-  claim plans.are_all_prices(machines, hours, result)
-    and every each in result { have_no_exposure(each) }
-
-  List.filled_by(hours.size, at => price_lineups(machines, at, hours[at]))
-}
-
 // Searches for the lineups, weighing the protection that the hours ask for.
 fn choose(machines: [Machine], hours: [Hour], prices: [List<Cost?>], width: SearchWidth) -> Choice {
   proved require rules.has_no_problem(machines, hours),
@@ -173,52 +163,13 @@ fn choose(machines: [Machine], hours: [Hour], prices: [List<Cost?>], width: Sear
   claim if result.is_optimal { plans.gives_best_plan(machines, hours, result.lineups) }
   claim if width == Int.max_value() or width >= rules.state_count(machines) { result.is_optimal }
 
-  found = search_once(machines, hours, prices, width, is_settled: true)
+  found = choose_lineups(machines, settle(machines, Terms(machines, hours, prices)), width)
   if found.is_optimal or width > narrow_width { return found }
 
   // Settling the prices changes which partial plans tie. A narrow search has no room to spare for
   // that, and takes little time, so it gets a second chance without.
-  other = search_once(machines, hours, prices, width, is_settled: false)
+  other = choose_lineups(machines, Terms(machines, hours, prices), width)
   if other.is_optimal { other } else { found }
-}
-
-fn search_once(
-  machines: [Machine],
-  hours: [Hour],
-  prices: [List<Cost?>],
-  width: SearchWidth,
-  is_settled: Bool,
-) -> Choice {
-  proved require rules.has_no_problem(machines, hours),
-    plans.are_all_prices(machines, hours, prices)
-  proved require every each in prices { have_no_exposure(each) }
-  claim never panics except [total_overflows]
-  claim terminates
-  claim plans.can_follow(machines, hours, result.lineups)
-  claim schedules.is_lawful(machines, prices, result.lineups)
-  claim if result.is_optimal { plans.gives_best_plan(machines, hours, result.lineups) }
-  claim if width == Int.max_value() or width >= rules.state_count(machines) { result.is_optimal }
-
-  exposed = List.filled_by(hours.size, at => with_exposure(machines, at, hours[at], prices[at]))
-  gaps = List.filled_by(hours.size, at => standby_gaps(machines, at, hours[at]))
-  proof plans.prices_are_searchable(machines, hours, exposed)
-  spec unsettled = exposed
-  terms = if is_settled {
-    settle(machines, exposed, gaps)
-  } else {
-    Terms { prices: exposed, gaps: copy gaps }
-  }
-
-  choice = choose_lineups(machines, terms.prices, terms.gaps, width, is_settled)
-
-  // This is why a plan that's optimal on those terms really is.
-  proof settled.choice_carries_over(terms, machines, unsettled, gaps, choice.lineups)
-  proof plans.lineups_can_run(machines, hours, unsettled, choice.lineups)
-  prove if choice.is_optimal { plans.gives_best_plan(machines, hours, choice.lineups) } by {
-    plans.cheapest_gives_best_plan(machines, hours, unsettled, gaps, choice.lineups)
-  }
-
-  choice
 }
 
 fn itemize(machines: [Machine], hours: [Hour], choice: Choice) -> Plan {

@@ -15,6 +15,7 @@ import ./schedules {
   are_searchable, available_in, can_begin, can_finish, hours_held, is_all_priced, is_priced,
   keeps_holds, lineup_before, still_held_on, weight_before,
 }
+import ./terms { Terms }
 import ./units { Hours }
 
 pub type Bounds {
@@ -46,18 +47,14 @@ const held_off = 0
 const held_on = 1
 const free = 2
 
-// `prices[at][lineup]` is the cost of running a lineup in an hour, or none if it can't run.
-pub fn Bounds.new(
-  machines: [Machine],
-  prices: [List<Cost?>],
-  gaps: [Gaps],
-  is_settled: Bool = false,
-) -> Bounds {
-  proved require are_searchable(machines, prices), are_usable(gaps, machines.size, prices.size)
+pub fn Bounds.new(machines: [Machine], terms: Terms) -> Bounds {
+  proved require terms.suit(machines)
   claim never panics except [total_overflows]
   claim terminates
-  claim result.has_shape(machines.size, prices.size) and result.is_sound(machines, prices, gaps)
+  claim result.has_shape(machines.size, terms.prices.size)
+  claim result.is_sound(machines, terms.prices, terms.gaps)
 
+  (prices, gaps) = (terms.prices[..], terms.gaps[..])
   var unheld = List.filled(prices.size + 1, List.filled(only(machines.size), Cost {}))
   for at, hour_prices in reverse prices {
     invariant unheld.size == prices.size + 1
@@ -73,9 +70,9 @@ pub fn Bounds.new(
   by_pattern = prices.map(hour_prices => cheapest_by_pattern(hour_prices, machines.size))
   by_day = least_by_day(machines, prices, gaps, by_pattern)
   outlooks = List.filled_by(prices.size + 1, at => outlooks_at(machines, prices, at))
-  first_holds = machines.map(machine => FirstHold {
-    is_running: machine.is_running,
-    hours: if is_settled { machine.first_hold() } else { 0 },
+  first_holds = List.filled_by(machines.size, m => FirstHold {
+    is_running: machines[m].is_running,
+    hours: terms.priced_holds[m],
   })
 
   Bounds {

@@ -15,7 +15,7 @@ const prices: List<List<Cost?>> = [
 fn holds_of(first: Int, second: Int) -> Holds { [first, second, 0, 0, 0, 0, 0, 0] }
 
 test "the bound without holds counts the starts that are worth making" {
-  bounds = Bounds([twin, twin], prices, [[], []])
+  bounds = Bounds([twin, twin], Terms { prices, gaps: [[], []] })
   expect bounds.if_unheld(0, 0) == Cost { energy_wh: 70, starts: 2 }
   expect bounds.if_unheld(0, 1) == energy(70)
   expect bounds.if_unheld(0, 2) == Cost { energy_wh: 65, starts: 1 }
@@ -23,20 +23,22 @@ test "the bound without holds counts the starts that are worth making" {
 }
 
 test "the bound with holds sees a shortfall coming" {
-  bounds = Bounds([twin, twin], prices, [[], []])
+  bounds = Bounds([twin, twin], Terms { prices, gaps: [[], []] })
   expect bounds.if_held(0, 2, holds_of(1, 0)) == energy(60)
   expect bounds.if_held(0, 2, holds_of(2, 0)) == Cost { shortfall_kwh: 7, energy_wh: 20 }
   expect bounds.if_held(0, 3, holds_of(2, 1)) == energy(85)
 }
 
 test "the bound with holds sees that a spare will still be resting" {
-  bounds = Bounds([twin, twin], [prices[0], prices[0]], [[], [9, 9, 9, 0]])
+  terms = Terms { prices: [prices[0], prices[0]], gaps: [[], [9, 9, 9, 0]] }
+  bounds = Bounds([twin, twin], terms)
   expect bounds.if_held(0, 2, holds_of(1, 0)) == energy(40)
   expect bounds.if_held(0, 2, holds_of(2, 0)) == Cost { exposure_kwh: 9, energy_wh: 40 }
 }
 
 test "the bound with holds is none at a dead end" {
-  expect Bounds([twin, twin], prices, [[], []]).if_held(0, 2, holds_of(0, 2)) is none
+  expect Bounds([twin, twin], Terms { prices, gaps: [[], []] }).if_held(0, 2, holds_of(0, 2))
+    is none
 }
 
 test "each pattern has the cheapest lineup that fits it" (energies: [u8?; 8]) {
@@ -62,7 +64,8 @@ test "whole days add up to what their hours do" (seed: u64) {
   }))
 
   gaps: List<Gaps> = List.filled_by(100, _ => if rng.below(2) == 0 { [] } else { [9, 7, 4, 0] })
-  bounds = Bounds([Machine { ..twin, min_rest_hours: 100 }, twin], long_prices, gaps)
+  machines = [Machine { ..twin, min_rest_hours: 100 }, twin]
+  bounds = Bounds(machines, Terms { prices: long_prices, gaps })
   expect bounds.by_day.size == 4
 
   from = rng.below(50)

@@ -26,6 +26,7 @@ import ./schedules {
   are_searchable, available_in, can_begin, can_finish, has_lawful_switches, hours_held, is_cheapest,
   is_lawful, is_priced, lineup_before, price_weight, still_held_on, weight_before,
 }
+import ./terms { Terms }
 
 // How many partial plans the search keeps for each hour. A pass for more cooling may keep about
 // twice as many.
@@ -60,25 +61,22 @@ type Search { machines: [Machine], prices: [List<Cost?>], gaps: [Gaps], bounds: 
 // Each pass is this many times as wide as the one before.
 const widening = 8
 
-// Returns the cheapest lineups that it can find. The machines that are held on as the plan begins
-// have to be able to finish their runs. `is_settled` says that the prices come from `settle`.
-pub fn choose_lineups(
-  machines: [Machine],
-  prices: [List<Cost?>],
-  gaps: [Gaps],
-  max_width: SearchWidth,
-  is_settled: Bool = false,
-) -> Choice {
+// Returns the cheapest lineups that it can find.
+pub fn choose_lineups(machines: [Machine], terms: Terms, max_width: SearchWidth) -> Choice {
   require machines.size <= max_machines
-  proved require are_searchable(machines, prices), can_begin(machines, prices)
-  proved require are_usable(gaps, machines.size, prices.size)
+  proved require terms.suit(machines)
   claim never panics except [total_overflows]
   claim terminates
-  claim result.lineups.size == prices.size and is_lawful(machines, prices, result.lineups)
-  claim if result.is_optimal { is_cheapest(machines, prices, gaps, result.lineups) }
+  claim result.lineups.size == terms.prices.size
+    and is_lawful(machines, terms.prices, result.lineups)
+  claim if result.is_optimal {
+    is_cheapest(machines, terms.prices, terms.gaps, result.lineups)
+  }
+
   claim if max_width == Int.max_value() or max_width >= state_count(machines) { result.is_optimal }
 
-  search = Search { machines, prices, gaps, bounds: Bounds(machines, prices, gaps, is_settled) }
+  (prices, gaps) = (terms.prices[..], terms.gaps[..])
+  search = Search { machines, prices, gaps, bounds: Bounds(machines, terms) }
   first = search.run(1, none)
   var width = 1, lowest_cut = first.lowest_cut
   var best = first.found else panic("every partial plan that's kept can be finished")

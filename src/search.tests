@@ -1,7 +1,7 @@
 import random
 import ./hourly { Hour }
-import ./lineups { price_lineups }
 import ./samples { machine_with, period }
+import ./terms { price_hours }
 import ./units { Kilowatts }
 
 // At 300 kW the small machine draws 10 kW less than the large one. Only the large one can carry
@@ -10,11 +10,8 @@ const large = Machine { ..machine_with([(200, 60_000), (1000, 140_000)]), is_run
 const small = machine_with([(100, 20_000), (400, 80_000)])
 
 fn choice_for(machines: [Machine], demands: [Kilowatts], width: SearchWidth) -> Choice {
-  prices = List.filled_by(demands.size, at => {
-    price_lineups(machines, at, Hour { demand_kw: demands[at], outdoor: 200 })
-  })
-
-  choose_lineups(machines, prices, List.filled(demands.size, Gaps()), width)
+  hours = demands.map(demand_kw => Hour { demand_kw, outdoor: 200 })
+  choose_lineups(machines, Terms(machines, hours, price_hours(machines, hours)), width)
 }
 
 fn lineups_for(machines: [Machine], demands: [Kilowatts]) -> List<Lineup> {

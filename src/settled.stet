@@ -5,7 +5,7 @@
 part proofs/settled
 
 import ./cost { Cost, total_overflows }
-import ./lineups { Lineup, is_in, is_part_of, lineup_of, max_machines, only }
+import ./lineups { Holds, Lineup, is_in, is_part_of, lineup_of, max_machines, only }
 import ./machine { Machine }
 import ./outages { Outage, find_outage, is_forced }
 import ./protection { Gaps, added_exposure, are_falling, are_usable, exposed_weight }
@@ -14,6 +14,7 @@ import ./schedules {
   are_searchable, available_in, can_begin, has_all_parts, has_lawful_switches, hours_held,
   is_available, is_cheapest, is_lawful, is_priced, ran_before, weight_before,
 }
+import ./terms { Terms }
 import ./units { Kilowatts }
 
 // What a machine does in some hour of every lawful schedule.
@@ -29,19 +30,15 @@ type Fate =
 // The machines that have each fate in some hour. Those that are unavailable are also stopped.
 data Settled { running: Lineup = 0, stopped: Lineup = 0, unavailable: Lineup = 0 }
 
-// Each hour's prices and gaps, as the search takes them.
-pub data Terms { prices: List<List<Cost?>>, gaps: List<Gaps> }
-
-// It takes the prices so that a long plan's are freed before the search begins.
-pub fn settle(machines: [Machine], take prices: List<List<Cost?>>, gaps: [Gaps]) -> Terms {
-  proved require are_searchable(machines, prices), can_begin(machines, prices)
-  proved require are_usable(gaps, machines.size, prices.size)
+// It takes the given terms so that a long plan's are freed before the search begins.
+pub fn settle(machines: [Machine], take given: Terms) -> Terms {
+  proved require given.suit(machines)
   claim never panics except [total_overflows]
   claim terminates
-  claim are_searchable(machines, result.prices) and can_begin(machines, result.prices)
-  claim result.prices.size == gaps.size and are_usable(result.gaps, machines.size, gaps.size)
-  claim result.are_same_as(machines, old prices, gaps)
+  claim result.suit(machines)
+  claim are_same_terms(result, machines, (old given).prices, (old given).gaps)
 
+  (prices, gaps) = (given.prices[..], given.gaps[..])
   fates = List.filled_by(machines.size, m => fates_of(machines, prices, m))
   settled = List.filled_by(prices.size, at => {
     in_hour = fates.map(own => own[at])
@@ -50,9 +47,13 @@ pub fn settle(machines: [Machine], take prices: List<List<Cost?>>, gaps: [Gaps])
     gathered
   })
 
+  var priced_holds: Holds = [0; max_machines]
+  for m, machine in machines { priced_holds[m] = machine.first_hold() }
+
   terms = Terms {
     prices: List.filled_by(prices.size, at => settled[at].prices(prices[at], gaps[at])),
     gaps: List.filled_by(prices.size, at => settled[at].gaps(gaps[at])),
+    priced_holds,
   }
 
   proof terms_are_the_same(terms, machines, prices, gaps, settled)

@@ -1,15 +1,12 @@
 import ./hourly { Hour }
-import ./lineups { price_lineups }
 import ./samples { machine_with, period }
+import ./terms { price_hours }
 
 const slow = Machine { ..machine_with([(100, 20_000)]), min_run_hours: 3, min_rest_hours: 2 }
 
 fn fates_for(machine: Machine, demands: [Kilowatts]) -> List<Fate> {
-  prices = List.filled_by(demands.size, at => {
-    price_lineups([machine], at, Hour { demand_kw: demands[at], outdoor: 200 })
-  })
-
-  fates_of([machine], prices, 0)
+  hours = demands.map(demand_kw => Hour { demand_kw, outdoor: 200 })
+  fates_of([machine], price_hours([machine], hours), 0)
 }
 
 test "a machine is unavailable between periods that leave no time for a run" {

@@ -3,12 +3,12 @@
 import ../chiller { Plan }
 import ../src/efficiency { Row }
 import ../src/hourly { Hour }
-import ../src/lineups { price_lineups }
 import ../src/machine { Machine }
-import ../src/protection { Protection, standby_gaps, with_exposure }
+import ../src/protection { Protection }
 import ../src/samples { points }
 import ../src/search { Choice, SearchWidth, choose_lineups }
 import ../src/settled { settle }
+import ../src/terms { Terms, price_hours }
 import ../src/units { Kilowatts }
 
 pub const stopped = Machine {
@@ -54,11 +54,6 @@ pub fn expect_totals(
 
 // Returns what a plan's first search finds, without the second chance that a narrow one gets.
 pub fn settled_choice(machines: [Machine], hours: [Hour], width: SearchWidth) -> Choice {
-  prices = List.filled_by(hours.size, at => {
-    with_exposure(machines, at, hours[at], price_lineups(machines, at, hours[at]))
-  })
-
-  gaps = List.filled_by(hours.size, at => standby_gaps(machines, at, hours[at]))
-  terms = settle(machines, prices, gaps)
-  choose_lineups(machines, terms.prices, terms.gaps, width, is_settled: true)
+  terms = Terms(machines, hours, price_hours(machines, hours))
+  choose_lineups(machines, settle(machines, terms), width)
 }

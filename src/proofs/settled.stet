@@ -257,35 +257,35 @@ proof fn parts_are_still_priced(
   }
 }
 
-spec fn Terms.follow_from(
-  self,
+spec fn follows_from(
+  terms: Terms,
   machines: [Machine],
   prices: [List<Cost?>],
   gaps: [Gaps],
   settled: [Settled],
 ) -> Bool {
-  settled.size == prices.size == gaps.size == @prices.size == @gaps.size
+  settled.size == prices.size == gaps.size == terms.prices.size == terms.gaps.size
     and every at, each in settled {
       each.is_true(machines, prices, at)
-        and each.are_prices(prices[at], gaps[at], @prices[at])
-        and each.are_gaps(gaps[at], @gaps[at])
+        and each.are_prices(prices[at], gaps[at], terms.prices[at])
+        and each.are_gaps(gaps[at], terms.gaps[at])
     }
 }
 
 // Whether the same schedules are lawful on these terms as on the given ones, and cost the same.
-pub spec fn Terms.are_same_as(
-  self,
+pub spec fn are_same_terms(
+  terms: Terms,
   machines: [Machine],
   prices: [List<Cost?>],
   gaps: [Gaps],
 ) -> Bool {
   opaque
 
-  @prices.size == prices.size and every schedule: List<Lineup> {
+  terms.prices.size == prices.size and every schedule: List<Lineup> {
     if schedule.size == prices.size {
-      is_lawful(machines, @prices, schedule) == is_lawful(machines, prices, schedule)
+      is_lawful(machines, terms.prices, schedule) == is_lawful(machines, prices, schedule)
         and if is_lawful(machines, prices, schedule) {
-          weight_before(machines, @prices, @gaps, schedule, prices.size)
+          weight_before(machines, terms.prices, terms.gaps, schedule, prices.size)
             == weight_before(machines, prices, gaps, schedule, prices.size)
         }
     }
@@ -327,7 +327,7 @@ proof fn schedule_costs_the_same(
   at: Int,
 ) {
   require are_searchable(machines, prices), are_usable(gaps, machines.size, prices.size)
-  require terms.follow_from(machines, prices, gaps, settled), is_whole(machines, prices, schedule)
+  require follows_from(terms, machines, prices, gaps, settled), is_whole(machines, prices, schedule)
   require 0 <= at <= schedule.size
   decreases at
   claim every done in 0..at { is_priced(terms.prices, done, schedule[done]) }
@@ -361,10 +361,10 @@ proof fn terms_are_the_same(
 ) {
   require are_searchable(machines, prices), can_begin(machines, prices)
   require are_usable(gaps, machines.size, prices.size)
-  require terms.follow_from(machines, prices, gaps, settled)
+  require follows_from(terms, machines, prices, gaps, settled)
   claim are_searchable(machines, terms.prices) and can_begin(machines, terms.prices)
   claim are_usable(terms.gaps, machines.size, prices.size)
-  claim terms.are_same_as(machines, prices, gaps)
+  claim are_same_terms(terms, machines, prices, gaps)
 
   prove every at, new in terms.gaps {
     new.size == gaps[at].size and are_falling(new, machines.size)
@@ -403,7 +403,7 @@ pub proof fn choice_carries_over(
   gaps: [Gaps],
   schedule: [Lineup],
 ) {
-  require terms.are_same_as(machines, prices, gaps)
+  require are_same_terms(terms, machines, prices, gaps)
   require schedule.size == prices.size, is_lawful(machines, terms.prices, schedule)
   claim is_lawful(machines, prices, schedule)
   claim if is_cheapest(machines, terms.prices, terms.gaps, schedule) {
