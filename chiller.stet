@@ -5,15 +5,15 @@ part src/proofs/chiller
 
 import ./src/cost { Cost, total, total_overflows }
 import ./src/hourly { Hour, HourPlan, may_become, plan_hour }
-import ./src/lineups { Lineup, as_list, have_no_exposure, includes }
+import ./src/lineups { Lineup, as_list, includes }
 import ./src/machine { Machine }
 import ./src/plans
 import ./src/problem { Problem, find_problem }
 import ./src/rules
 import ./src/schedules
-import ./src/search { Choice, SearchWidth, choose_lineups }
+import ./src/search { Choice, Search, SearchWidth, min_cooling_width }
 import ./src/settled { settle }
-import ./src/terms { Terms, price_hours }
+import ./src/terms { Terms, are_hours_priced, price_hours }
 
 // A search width that suits most plants. A larger one takes more time and memory, but only where
 // this one would have left `is_optimal` false.
@@ -121,7 +121,20 @@ export fn plan(
   find_plan(machines, hours, search_width)
 }
 
-// Plans a request that has no problem.
+// Plans a request that has no problem. It makes these searches in order, and stops as soon as one
+// is optimal.
+//
+// 1. Every request gets the first search. It's on settled terms, which let its bounds see the most.
+// 2. There's then at most one second try, which depends on the width.
+//    - Up to `narrow_width`, it's the same search on unsettled terms. Settling changes which
+//      partial plans tie, and a narrow search has no room to keep them all. This one's lineups are
+//      used only if they're optimal. A wider search rarely loses a tie, and would be slow unsettled.
+//    - From `min_cooling_width`, it's the search for cooling, if the first may have cut a plan with
+//      less shortfall. All that the first kept can be heading for a shortfall that the bounds don't
+//      yet see.
+// 3. If any hour asks for protection, 1 and 2 are repeated with nothing asked, and the better plan
+//    wins. Plans with little exposure may have crowded out the one with the least shortfall, and
+//    asking must never cost cooling.
 fn find_plan(machines: [Machine], hours: [Hour], search_width: SearchWidth) -> Plan {
   proved require rules.has_no_problem(machines, hours)
 
@@ -131,13 +144,50 @@ fn find_plan(machines: [Machine], hours: [Hour], search_width: SearchWidth) -> P
   found = itemize(machines, hours, choose(machines, hours, prices, search_width))
   if found.is_optimal or hours == forecast { return found }
 
-  // Plans with little exposure may have crowded out the one with the least shortfall. So this also
-  // tries the lineups that the request would get with nothing asked.
   proof plans.same_lack_of_problems(machines, hours, forecast)
   choice = Choice { ..choose(machines, forecast, prices, search_width), is_optimal: false }
   proof plans.lineups_can_run(machines, hours, prices, choice.lineups)
   plain = itemize(machines, hours, choice)
   if plain.rank() < found.rank() { plain } else { found }
+}
+
+// Makes the first search and any second try, for the protection that these hours ask for.
+fn choose(machines: [Machine], hours: [Hour], prices: [List<Cost?>], width: SearchWidth) -> Choice {
+  proved require are_hours_priced(machines, hours, prices)
+  claim never panics except [total_overflows]
+  claim terminates
+  claim plans.can_follow(machines, hours, result.lineups)
+  claim schedules.is_lawful(machines, prices, result.lineups)
+  claim if result.is_optimal { plans.gives_best_plan(machines, hours, result.lineups) }
+  claim if width == Int.max_value() or width >= rules.state_count(machines) { result.is_optimal }
+
+  search = first_search(machines, hours, prices)
+  found = search.cheapest(width)
+  if found.is_optimal() { return found.choice() }
+
+  if width <= narrow_width {
+    drop(search)  // A long plan's prices and bounds are large.
+    other = Search(machines, Terms(machines, hours, prices)).cheapest(width)
+    if other.is_optimal() { return other.choice() }
+  } else if width >= min_cooling_width {
+    return search.with_more_cooling(found, width)
+  }
+
+  found.choice()
+}
+
+pub fn first_search(machines: [Machine], hours: [Hour], prices: [List<Cost?>]) -> Search {
+  proved require are_hours_priced(machines, hours, prices)
+  claim never panics except [total_overflows]
+  claim terminates
+  claim result.is_valid() and result.machines == machines
+  claim plans.stand_for(machines, hours, result.prices, result.gaps)
+
+  given = Terms(machines, hours, prices)
+  spec unsettled = given
+  terms = settle(machines, given)
+  proof settled.still_stand_for(terms, machines, hours, unsettled.prices, unsettled.gaps)
+  Search(machines, terms)
 }
 
 fn Plan.rank(self) -> (Int, Int, i128) {
@@ -149,27 +199,6 @@ fn with_nothing_asked(hours: [Hour]) -> List<Hour> {
     and every hour in result { hour.protection is :not_asked }
 
   hours.map(hour => Hour { ..hour, protection: :not_asked })
-}
-
-// Searches for the lineups, weighing the protection that the hours ask for.
-fn choose(machines: [Machine], hours: [Hour], prices: [List<Cost?>], width: SearchWidth) -> Choice {
-  proved require rules.has_no_problem(machines, hours),
-    plans.are_all_prices(machines, hours, prices)
-  proved require every each in prices { have_no_exposure(each) }
-  claim never panics except [total_overflows]
-  claim terminates
-  claim plans.can_follow(machines, hours, result.lineups)
-  claim schedules.is_lawful(machines, prices, result.lineups)
-  claim if result.is_optimal { plans.gives_best_plan(machines, hours, result.lineups) }
-  claim if width == Int.max_value() or width >= rules.state_count(machines) { result.is_optimal }
-
-  found = choose_lineups(machines, settle(machines, Terms(machines, hours, prices)), width)
-  if found.is_optimal or width > narrow_width { return found }
-
-  // Settling the prices changes which partial plans tie. A narrow search has no room to spare for
-  // that, and takes little time, so it gets a second chance without.
-  other = choose_lineups(machines, Terms(machines, hours, prices), width)
-  if other.is_optimal { other } else { found }
 }
 
 fn itemize(machines: [Machine], hours: [Hour], choice: Choice) -> Plan {

@@ -133,3 +133,47 @@ pub proof fn lineups_can_run(
     is_lawful(machines, prices, schedule)
   claim can_follow(machines, hours, schedule)
 }
+
+// Whether each lawful schedule on these prices can be followed, and the cheapest gives the best
+// plan.
+pub spec fn stand_for(
+  machines: [Machine],
+  hours: [Hour],
+  prices: [List<Cost?>],
+  gaps: [Gaps],
+) -> Bool {
+  opaque
+
+  prices.size == hours.size and every schedule: List<Lineup> {
+    if schedule.size == hours.size and is_lawful(machines, prices, schedule) {
+      can_follow(machines, hours, schedule)
+        and if schedules.is_cheapest(machines, prices, gaps, schedule) {
+          gives_best_plan(machines, hours, schedule)
+        }
+    }
+  }
+}
+
+pub proof fn prices_stand_for(
+  machines: [Machine],
+  hours: [Hour],
+  prices: [List<Cost?>],
+  gaps: [Gaps],
+) {
+  require are_all_prices(machines, hours, prices), weigh_exposure(machines, hours, prices, gaps)
+  claim stand_for(machines, hours, prices, gaps)
+
+  prove every schedule: List<Lineup> {
+    if schedule.size == hours.size and is_lawful(machines, prices, schedule) {
+      can_follow(machines, hours, schedule)
+        and if schedules.is_cheapest(machines, prices, gaps, schedule) {
+          gives_best_plan(machines, hours, schedule)
+        }
+    }
+  } by {
+    lineups_can_run(machines, hours, prices, schedule)
+    if schedules.is_cheapest(machines, prices, gaps, schedule) {
+      cheapest_gives_best_plan(machines, hours, prices, gaps, schedule)
+    }
+  }
+}

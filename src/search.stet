@@ -9,8 +9,7 @@
 // few in each hour, and notes the best that the others could have done. If that might beat the plan
 // that it found, a wider pass follows.
 //
-// The most promising can all be heading for the same shortfall, which the bounds don't yet see. So
-// if the widest pass may have cut a plan with more cooling, further passes look for that alone.
+// `find_plan`, in chiller.stet, says which searches a request gets.
 
 part peers, proofs/search, proofs/rivals, proofs/width
 
@@ -54,77 +53,99 @@ data Solution { lineups: List<Lineup>, cost: Cost }
 // `lowest_cut` is the lowest bound among the partial plans that there wasn't room for.
 data Pass { found: Solution?, lowest_cut: Cost? }
 
-// `prices[at][lineup]` is the cost of running a lineup in an hour, or none if it can't run.
-// `gaps[at]` says what exposure is added to that when machines aren't on standby.
-type Search { machines: [Machine], prices: [List<Cost?>], gaps: [Gaps], bounds: Bounds }
+// The best plan that a search found, and the lowest bound that its last pass cut.
+pub type Outcome { best: Solution, lowest_cut: Cost? }
+
+// Its prices and gaps are those of the terms that it was given.
+pub type Search {
+  pub readonly machines: [Machine],
+  pub readonly prices: List<List<Cost?>>,
+  pub readonly gaps: List<Gaps>,
+  bounds: Bounds,
+}
 
 // Each pass is this many times as wide as the one before.
 const widening = 8
 
-// Returns the cheapest lineups that it can find.
-pub fn choose_lineups(machines: [Machine], terms: Terms, max_width: SearchWidth) -> Choice {
+// The search for cooling needs room for a partial plan with each lineup of eight machines.
+pub const min_cooling_width = 256
+
+pub fn Search.new(machines: [Machine], take terms: Terms) -> Search {
   require machines.size <= max_machines
   proved require terms.suit(machines)
   claim never panics except [total_overflows]
   claim terminates
-  claim result.lineups.size == terms.prices.size
-    and is_lawful(machines, terms.prices, result.lineups)
-  claim if result.is_optimal {
-    is_cheapest(machines, terms.prices, terms.gaps, result.lineups)
-  }
+  claim result.is_valid() and result.machines == machines
+  claim result.prices == (old terms).prices and result.gaps == (old terms).gaps
 
-  claim if max_width == Int.max_value() or max_width >= state_count(machines) { result.is_optimal }
-
-  (prices, gaps) = (terms.prices[..], terms.gaps[..])
-  search = Search { machines, prices, gaps, bounds: Bounds(machines, terms) }
-  first = search.run(1, none)
-  var width = 1, lowest_cut = first.lowest_cut
-  var best = first.found else panic("every partial plan that's kept can be finished")
-  loop {
-    decreases max_width - width
-    invariant 1 <= width <= max_width and search.is_solution(best)
-    invariant if lowest_cut is not none { width <= 1 << 56 and prices.size > 0 }
-    invariant if lowest_cut is not none { width < state_count(machines) }
-
-    // A better plan could only have come from a partial plan that was cut.
-    invariant search.only_cuts_beat(best.cost, lowest_cut)
-
-    is_optimal = not (lowest_cut is some(cut) and cut < best.cost)
-    if is_optimal { return Choice { lineups: best.lineups, is_optimal } }
-    if width == max_width and lowest_cut is some(cut) {
-      return Choice { lineups: search.with_more_cooling(best, cut, width).lineups, is_optimal }
-    }
-
-    width = min(width * widening, max_width)
-    pass = search.run(width, best.cost)
-    lowest_cut = pass.lowest_cut
-    if pass.found is some(better) { best = better }
-  }
+  bounds = Bounds(machines, terms)
+  Search { machines, prices: take terms.prices, gaps: take terms.gaps, bounds }
 }
 
-// Returns a plan with less shortfall than `found`, or else that one. None has less than
-// `lowest_cut`.
-fn Search.with_more_cooling(
-  self,
-  take found: Solution,
-  lowest_cut: Cost,
-  max_width: Int,
-) -> Solution {
-  proved require @is_valid(), @is_solution(found), max_width >= 1
+// Looks for the cheapest lineups, in passes that widen until one is optimal or has `max_width`.
+pub fn Search.cheapest(self, max_width: SearchWidth) -> Outcome {
+  proved require @is_valid()
   claim never panics except [total_overflows]
   claim terminates
-  claim @is_solution(result)
+  claim @has_outcome(result) and @is_true_choice(result.choice())
+  claim if max_width == Int.max_value() or max_width >= state_count(@machines) {
+    result.is_optimal()
+  }
+
+  first = @run(1, none)
+  var width = 1
+  var outcome = Outcome {
+    best: first.found else panic("every partial plan that's kept can be finished"),
+    lowest_cut: first.lowest_cut,
+  }
+
+  while not outcome.is_optimal() and width < max_width {
+    decreases max_width - width
+    invariant 1 <= width <= max_width and @has_outcome(outcome)
+    invariant if outcome.lowest_cut is not none { width <= 1 << 56 and @prices.size > 0 }
+    invariant if outcome.lowest_cut is not none { width < state_count(@machines) }
+
+    // A better plan could only have come from a partial plan that was cut.
+    invariant @only_cuts_beat(outcome.best.cost, outcome.lowest_cut)
+
+    width = min(width * widening, max_width)
+    pass = @run(width, outcome.best.cost)
+    outcome.lowest_cut = pass.lowest_cut
+    if pass.found is some(better) { outcome.best = better }
+  }
+
+  outcome
+}
+
+pub fn Outcome.is_optimal(self) -> Bool { not (@lowest_cut is some(cut) and cut < @best.cost) }
+
+pub fn Outcome.choice(self) -> Choice {
+  Choice { lineups: @best.lineups, is_optimal: @is_optimal() }
+}
+
+// Returns lineups with less shortfall than those that `cheapest` found, or else the same ones.
+pub fn Search.with_more_cooling(self, found: Outcome, max_width: SearchWidth) -> Choice {
+  proved require @is_valid(),
+    @has_outcome(found),
+    not found.is_optimal(),
+    max_width >= min_cooling_width
+  claim never panics except [total_overflows]
+  claim terminates
+  claim @is_true_choice(result) and not result.is_optimal
+
+  // No plan has less shortfall than this.
+  lowest_cut = found.lowest_cut else panic("a search that cut nothing is optimal")
 
   // What a narrow pass finds leaves a wider one fewer partial plans to choose among.
-  var best = found
+  var best = found.best
   for width in [max_width / widening, max_width] {
-    share = width / only(max_machines)
+    share = width / min_cooling_width
     if share == 0 or best.cost.shortfall_kwh <= lowest_cut.shortfall_kwh { continue }
     pass = @run(width / widening, Cost { shortfall_kwh: best.cost.shortfall_kwh }, share)
     if pass.found is some(better) { best = better }
   }
 
-  best
+  Choice { lineups: best.lineups, is_optimal: false }
 }
 
 // Looks for a plan that costs less than `to_beat`. Beside the most promising partial plans, it

@@ -11,7 +11,7 @@ const small = machine_with([(100, 20_000), (400, 80_000)])
 
 fn choice_for(machines: [Machine], demands: [Kilowatts], width: SearchWidth) -> Choice {
   hours = demands.map(demand_kw => Hour { demand_kw, outdoor: 200 })
-  choose_lineups(machines, Terms(machines, hours, price_hours(machines, hours)), width)
+  Search(machines, Terms(machines, hours, price_hours(machines, hours))).cheapest(width).choice()
 }
 
 fn lineups_for(machines: [Machine], demands: [Kilowatts]) -> List<Lineup> {

@@ -33,12 +33,9 @@ pub fn price_hours(machines: [Machine], hours: [Hour]) -> List<List<Cost?>> {
 
 // Adds the protection that the hours ask for to what `price_hours` returned.
 pub fn Terms.new(machines: [Machine], hours: [Hour], prices: [List<Cost?>]) -> Terms {
-  proved require rules.has_no_problem(machines, hours),
-    plans.are_all_prices(machines, hours, prices)
-  proved require every each in prices { have_no_exposure(each) }
+  proved require are_hours_priced(machines, hours, prices)
   claim never panics
-  claim result.suit(machines) and plans.are_all_prices(machines, hours, result.prices)
-  claim plans.weigh_exposure(machines, hours, result.prices, result.gaps)
+  claim result.suit(machines) and plans.stand_for(machines, hours, result.prices, result.gaps)
 
   terms = Terms {
     prices: List.filled_by(hours.size, at => with_exposure(machines, at, hours[at], prices[at])),
@@ -46,7 +43,15 @@ pub fn Terms.new(machines: [Machine], hours: [Hour], prices: [List<Cost?>]) -> T
   }
 
   proof plans.prices_are_searchable(machines, hours, terms.prices)
+  proof plans.prices_stand_for(machines, hours, terms.prices, terms.gaps)
   terms
+}
+
+// Whether the request has no problem, and these are its prices apart from exposure.
+pub spec fn are_hours_priced(machines: [Machine], hours: [Hour], prices: [List<Cost?>]) -> Bool {
+  rules.has_no_problem(machines, hours)
+    and plans.are_all_prices(machines, hours, prices)
+    and every each in prices { have_no_exposure(each) }
 }
 
 // Whether these machines' lineups can be searched on these terms.

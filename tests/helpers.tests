@@ -6,9 +6,6 @@ import ../src/hourly { Hour }
 import ../src/machine { Machine }
 import ../src/protection { Protection }
 import ../src/samples { points }
-import ../src/search { Choice, SearchWidth, choose_lineups }
-import ../src/settled { settle }
-import ../src/terms { Terms, price_hours }
 import ../src/units { Kilowatts }
 
 pub const stopped = Machine {
@@ -50,10 +47,4 @@ pub fn expect_totals(
   expect planned.is_optimal and planned.shortfall_kwh == shortfall_kwh
   expect (planned.exposure_kwh, planned.plant_gap_kwh) == (exposure_kwh, plant_gap_kwh)
   expect (planned.energy_wh, planned.start_cost_wh) == (energy_wh, start_cost_wh)
-}
-
-// Returns what a plan's first search finds, without the second chance that a narrow one gets.
-pub fn settled_choice(machines: [Machine], hours: [Hour], width: SearchWidth) -> Choice {
-  terms = Terms(machines, hours, price_hours(machines, hours))
-  choose_lineups(machines, settle(machines, terms), width)
 }

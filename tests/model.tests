@@ -2,12 +2,12 @@
 // model is written from the rules, and calls none of the planner's code.
 
 import random
-import ./helpers { settled_choice }
-import ../chiller { Plan, plan }
+import ../chiller { Plan, first_search, plan }
 import ../src/efficiency { Point, Row }
 import ../src/hourly { Hour, HourPlan }
 import ../src/machine { Machine, Period }
 import ../src/protection { Protection }
+import ../src/terms { price_hours }
 
 // Every power is a multiple of `unit_w`, points are at most 4 kW apart and rows are 4 tenths of a
 // degree apart. So a unit of 48 needs no rounding and gives many ties, and the others need it.
@@ -574,9 +574,10 @@ test "even the narrowest search plans around one machine's forced stop" (seed: u
 // a request happens to say that a machine is out.
 
 fn expect_same_outcome(machines: [Machine], reworded: [Machine], hours: [Hour]) {
-  for search_width in [1, 2, 8] {
-    expect settled_choice(machines, hours, search_width)
-      == settled_choice(reworded, hours, search_width)
+  search = first_search(machines, hours, price_hours(machines, hours))
+  other = first_search(reworded, hours, price_hours(reworded, hours))
+  for width in [1, 2, 8] {
+    expect search.cheapest(width).choice() == other.cheapest(width).choice()
   }
 }
 

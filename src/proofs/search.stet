@@ -2,7 +2,7 @@
 
 part of search
 
-spec fn Search.is_valid(self) -> Bool {
+pub spec fn Search.is_valid(self) -> Bool {
   are_searchable(@machines, @prices)
     and can_begin(@machines, @prices)
     and are_usable(@gaps, @machines.size, @prices.size)
@@ -15,6 +15,15 @@ spec fn Search.is_solution(self, solution: Solution) -> Bool {
     and is_lawful(@machines, @prices, solution.lineups)
     and solution.cost.weight()
       == weight_before(@machines, @prices, @gaps, solution.lineups, @prices.size)
+}
+
+pub spec fn Search.has_outcome(self, outcome: Outcome) -> Bool { @is_solution(outcome.best) }
+
+// Whether the lineups are lawful, and the cheapest if they're marked optimal.
+pub spec fn Search.is_true_choice(self, choice: Choice) -> Bool {
+  choice.lineups.size == @prices.size
+    and is_lawful(@machines, @prices, choice.lineups)
+    and if choice.is_optimal { is_cheapest(@machines, @prices, @gaps, choice.lineups) }
 }
 
 // Whether a partial plan of `at` hours can be finished.

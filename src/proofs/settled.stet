@@ -2,6 +2,9 @@
 
 part of settled
 
+import ../hourly { Hour }
+import ../plans { stand_for }
+
 spec fn is_whole(machines: [Machine], prices: [List<Cost?>], schedule: [Lineup]) -> Bool {
   schedule.size == prices.size and is_lawful(machines, prices, schedule)
 }
@@ -396,7 +399,29 @@ proof fn terms_are_the_same(
 }
 
 // What the search finds on the settled terms holds on the given ones.
-pub proof fn choice_carries_over(
+pub proof fn still_stand_for(
+  terms: Terms,
+  machines: [Machine],
+  hours: [Hour],
+  prices: [List<Cost?>],
+  gaps: [Gaps],
+) {
+  require are_same_terms(terms, machines, prices, gaps), stand_for(machines, hours, prices, gaps)
+  claim stand_for(machines, hours, terms.prices, terms.gaps)
+
+  prove every schedule: List<Lineup> {
+    if schedule.size == prices.size and is_lawful(machines, terms.prices, schedule) {
+      is_lawful(machines, prices, schedule)
+        and if is_cheapest(machines, terms.prices, terms.gaps, schedule) {
+          is_cheapest(machines, prices, gaps, schedule)
+        }
+    }
+  } by {
+    choice_carries_over(terms, machines, prices, gaps, schedule)
+  }
+}
+
+proof fn choice_carries_over(
   terms: Terms,
   machines: [Machine],
   prices: [List<Cost?>],
