@@ -11,7 +11,7 @@
 //
 // `find_plan`, in chiller.stet, says which searches a request gets.
 
-part peers, proofs/search, proofs/rivals, proofs/width
+part cooling, peers, proofs/search, proofs/rivals, proofs/width
 
 import ./bounds { Bounds }
 import ./cost { Cost, total_overflows }
@@ -50,6 +50,12 @@ data Link { lineup: Lineup, parent: Int }
 
 data Solution { lineups: List<Lineup>, cost: Cost }
 
+// What a pass is looking for.
+type Aim =
+  | least_cost
+  // It also keeps the partial plans that are best for cooling, by this quota for each lineup.
+  | more_cooling(Quota)
+
 // `lowest_cut` is the lowest bound among the partial plans that there wasn't room for.
 data Pass { found: Solution?, lowest_cut: Cost? }
 
@@ -66,9 +72,6 @@ pub type Search {
 
 // Each pass is this many times as wide as the one before.
 const widening = 8
-
-// The search for cooling needs room for a partial plan with each lineup of eight machines.
-pub const min_cooling_width = 256
 
 pub fn Search.new(machines: [Machine], take terms: Terms) -> Search {
   require machines.size <= max_machines
@@ -92,7 +95,7 @@ pub fn Search.cheapest(self, max_width: SearchWidth) -> Outcome {
     result.is_optimal()
   }
 
-  first = @run(1, none)
+  first = @run(:least_cost, 1, none)
   var width = 1
   var outcome = Outcome {
     best: first.found else panic("every partial plan that's kept can be finished"),
@@ -109,7 +112,7 @@ pub fn Search.cheapest(self, max_width: SearchWidth) -> Outcome {
     invariant @only_cuts_beat(outcome.best.cost, outcome.lowest_cut)
 
     width = min(width * widening, max_width)
-    pass = @run(width, outcome.best.cost)
+    pass = @run(:least_cost, width, outcome.best.cost)
     outcome.lowest_cut = pass.lowest_cut
     if pass.found is some(better) { outcome.best = better }
   }
@@ -123,34 +126,9 @@ pub fn Outcome.choice(self) -> Choice {
   Choice { lineups: @best.lineups, is_optimal: @is_optimal() }
 }
 
-// Returns lineups with less shortfall than those that `cheapest` found, or else the same ones.
-pub fn Search.with_more_cooling(self, found: Outcome, max_width: SearchWidth) -> Choice {
-  proved require @is_valid(),
-    @has_outcome(found),
-    not found.is_optimal(),
-    max_width >= min_cooling_width
-  claim never panics except [total_overflows]
-  claim terminates
-  claim @is_true_choice(result) and not result.is_optimal
-
-  // No plan has less shortfall than this.
-  lowest_cut = found.lowest_cut else panic("a search that cut nothing is optimal")
-
-  // What a narrow pass finds leaves a wider one fewer partial plans to choose among.
-  var best = found.best
-  for width in [max_width / widening, max_width] {
-    share = width / min_cooling_width
-    if share == 0 or best.cost.shortfall_kwh <= lowest_cut.shortfall_kwh { continue }
-    pass = @run(width / widening, Cost { shortfall_kwh: best.cost.shortfall_kwh }, share)
-    if pass.found is some(better) { best = better }
-  }
-
-  Choice { lineups: best.lineups, is_optimal: false }
-}
-
-// Looks for a plan that costs less than `to_beat`. Beside the most promising partial plans, it
-// keeps those that are best for cooling, if each lineup is given a `share` of them.
-fn Search.run(self, width: Int, to_beat: Cost?, share: Int = 0) -> Pass {
+// Makes one pass, which keeps the `width` most promising partial plans in each hour, and any others
+// that its aim calls for. It looks for a plan that costs less than `to_beat`.
+fn Search.run(self, aim: Aim, width: Int, to_beat: Cost?) -> Pass {
   proved require @is_valid(), width >= 1
   claim never panics except [total_overflows]
   claim terminates
@@ -180,8 +158,12 @@ fn Search.run(self, width: Int, to_beat: Cost?, share: Int = 0) -> Pass {
     longer = @extensions(partials, at, to_beat)
     spec tried = longer
     spec earlier_cuts = cuts
-    cooling = best_for_cooling(longer, share)
-    kept = most_promising(longer, width, edit cuts) + cooling
+    others: List<Partial> = match aim {
+      :least_cost => []
+      :more_cooling(quota) => best_for_cooling(longer, quota)
+    }
+
+    kept = most_promising(longer, width, edit cuts) + others
     proof still_loses_no_rival(self, partials, at, earlier_cuts, to_beat, tried, kept, cuts)
     proof only_narrow_overflows(self, partials, layers, tried, width)
     layer = kept.map(partial => Link { lineup: partial.lineup, parent: partial.parent })
@@ -439,37 +421,6 @@ fn most_promising(
 
     proof one_more_match(kept, partial)
     kept.push(partial)
-  }
-
-  kept
-}
-
-// Returns partial plans that no other makes needless, if only cooling counts. Each lineup gets up
-// to `share` of those that hold its machines least, which have the most ways to meet a surprise,
-// and then as many again of those with the least shortfall in sight.
-fn best_for_cooling(partials: [Partial], share: Int) -> List<Partial> {
-  proved require every partial in partials { 0 <= partial.lineup < 1 << max_machines }
-  claim never panics
-  claim terminates
-  claim every partial in result { partials.has(partial) }
-
-  if share <= 0 { return [] }
-
-  var kept = List<Partial>(), kept_by_lineup = List.filled(only(max_machines), Peers {})
-  for round in 1..3 {
-    invariant kept_by_lineup.size == 1 << max_machines and every each in kept { partials.has(each) }
-
-    ranked = partials.sorted_by(each => {
-      (if round == 1 { 0 } else { each.bound.shortfall_kwh }, each.holds.sum(), each.bound)
-    })
-
-    for partial in ranked {
-      edit peers = kept_by_lineup[partial.lineup]
-      if peers.partials.size / round >= share { continue }
-
-      cost = Cost { shortfall_kwh: partial.cost.shortfall_kwh }
-      if peers.admit(Partial { ..partial, cost }) { kept.push(partial) }
-    }
   }
 
   kept
