@@ -51,20 +51,28 @@ fn with_random_marks(edit rng: random.Rng, machines: [Machine]) -> List<Machine>
   machines.map(machine => Machine { ..machine, is_spare_only: rng.below(3) == 0 })
 }
 
-// Reads the straight line through two (position, power) pairs, and rounds up.
-fn on_line(a: (Int, Int), b: (Int, Int), position: Int) -> Int {
-  if a.0 == b.0 { return a.1 }
-  (a.1 * (b.0 - position) + b.1 * (position - a.0)).ceil_div(b.0 - a.0)
+// The power at some load, or at some temperature.
+data Reading { position: Int, power_w: Int }
+
+// Reads the straight line through two readings, and rounds up.
+fn on_line(a: Reading, b: Reading, position: Int) -> Int {
+  if a.position == b.position { return a.power_w }
+  weighted = a.power_w * (b.position - position) + b.power_w * (position - a.position)
+  weighted.ceil_div(b.position - a.position)
 }
+
+fn reading(position: Int, power_w: Int) -> Reading { Reading { position, power_w } }
 
 fn power_in_row(row: Row, kw: Int) -> Int? {
   a = try row.points.last_where(point => point.load_kw <= kw)
   b = try row.points.first_where(point => point.load_kw >= kw)
-  on_line((a.load_kw, a.power_w), (b.load_kw, b.power_w), kw)
+  on_line(reading(a.load_kw, a.power_w), reading(b.load_kw, b.power_w), kw)
 }
 
 fn blended_power(a: Row, b: Row, outdoor: Int, kw: Int) -> Int? {
-  on_line((a.outdoor, try power_in_row(a, kw)), (b.outdoor, try power_in_row(b, kw)), outdoor)
+  cool = reading(a.outdoor, try power_in_row(a, kw))
+  warm = reading(b.outdoor, try power_in_row(b, kw))
+  on_line(cool, warm, outdoor)
 }
 
 // Takes the three steps that NOTES.md gives.
@@ -75,8 +83,8 @@ fn power(machine: Machine, outdoor: Int, kw: Int) -> Int? {
   below = try listed.filter(load => load <= kw).max()
   above = try listed.filter(load => load >= kw).min()
   on_line(
-    (below, try blended_power(a, b, outdoor, below)),
-    (above, try blended_power(a, b, outdoor, above)),
+    reading(below, try blended_power(a, b, outdoor, below)),
+    reading(above, try blended_power(a, b, outdoor, above)),
     kw,
   )
 }
@@ -116,14 +124,19 @@ fn respects_mark(machine: Machine, schedule: [Bool]) -> Bool {
   }
 }
 
-// Returns the least (shortfall, power) that these machines can reach if they all run.
-fn best_split(running: [Machine], outdoor: Int, demand_kw: Int) -> (Int, Int)? {
-  first = running.first() else return (demand_kw, 0)
-  var options = List<(Int, Int)>()
+data Split { shortfall_kw: Int, power_w: Int }
+
+Split is Ordered
+
+// Returns the least shortfall, and then the least power, that these machines can reach if they all
+// run.
+fn best_split(running: [Machine], outdoor: Int, demand_kw: Int) -> Split? {
+  first = running.first() else return Split { shortfall_kw: demand_kw, power_w: 0 }
+  var options = List<Split>()
   for kw in 0..=demand_kw {
-    own = power(first, outdoor, kw) else continue
-    (shortfall, others) = best_split(running[1..], outdoor, demand_kw - kw) else continue
-    options.push((shortfall, own + others))
+    own_w = power(first, outdoor, kw) else continue
+    others = best_split(running[1..], outdoor, demand_kw - kw) else continue
+    options.push(Split { ..others, power_w: own_w + others.power_w })
   }
 
   options.min()
@@ -147,8 +160,23 @@ fn exposure(counted: [Int], hour: Hour, shortfall: Int) -> Int {
   if hour.protection is :not_asked { 0 } else { max(-reserve(counted, hour), shortfall) }
 }
 
-// Returns the least (shortfall, exposure, energy with start costs, starts) of any plan.
-fn best_by_trial(machines: [Machine], hours: [Hour]) -> (Int, Int, Int, Int)? {
+// What plans are compared by, in this order.
+data Score { shortfall_kwh: Int, exposure_kwh: Int, energy_and_starts_wh: Int, starts: Int }
+
+Score is Ordered
+
+// A schedule for each of the first few machines.
+data Trial {
+  // The set that runs in each hour.
+  sets: List<Int>,
+  // What each machine counts for in each hour.
+  counted: List<List<Int>> = [],
+  start_cost_wh: Int = 0,
+  starts: Int = 0,
+}
+
+// Returns the best score of any plan, or none if the rules allow no plan.
+fn best_by_trial(machines: [Machine], hours: [Hour]) -> Score? {
   splits = hours.map(hour => List.filled_by(1 << machines.size, set => {
     var running = List<Machine>()
     for m, is_in in bits(set, machines.size) {
@@ -158,44 +186,50 @@ fn best_by_trial(machines: [Machine], hours: [Hour]) -> (Int, Int, Int, Int)? {
     best_split(running, hour.outdoor, hour.demand_kw)
   }))
 
-  // Each option has the set that runs in each hour, what each machine counts for in each hour, the
-  // cost of its starts, and their number.
-  var options: List<(List<Int>, List<List<Int>>, Int, Int)> = [
-    (List.filled(hours.size, 0), [], 0, 0),
-  ]
+  var trials: List<Trial> = [Trial { sets: List.filled(hours.size, 0) }]
   for m, machine in machines {
-    var wider = List<(List<Int>, List<List<Int>>, Int, Int)>()
+    var wider = List<Trial>()
     for number in 0..1 << hours.size {
       schedule = bits(number, hours.size)
       starts = count_starts(machine, schedule) else continue
       if not respects_mark(machine, schedule) { continue }
       own = List.filled_by(hours.size, at => counted_kw(machine, schedule, at, hours[at]))
-      for (sets, counted, cost, count) in options {
-        joined = List.filled_by(hours.size, at => sets[at] + (Int(schedule[at]) << m))
-        wider.push((joined, counted + [own], cost + starts * machine.start_cost_wh, count + starts))
+      for trial in trials {
+        wider.push(Trial {
+          sets: List.filled_by(hours.size, at => trial.sets[at] + (Int(schedule[at]) << m)),
+          counted: trial.counted + [own],
+          start_cost_wh: trial.start_cost_wh + starts * machine.start_cost_wh,
+          starts: trial.starts + starts,
+        })
       }
     }
 
-    options = wider
+    trials = wider
   }
 
-  options
-    .filter_map(((sets, counted, cost, count)) => {
-      var shortfall = 0, exposed = 0, energy = cost
-      for at, set in sets {
-        split = try splits[at][set]
-        (shortfall, energy) = (shortfall + split.0, energy + split.1)
-        exposed += exposure(counted.map(own => own[at]), hours[at], split.0)
-      }
-
-      (shortfall, exposed, energy, count)
-    })
-    .min()
+  trials.filter_map(trial => trial.score(hours, splits)).min()
 }
 
-fn cost_of(planned: Plan) -> (Int, Int, Int, Int) {
-  starts = planned.hours.sum(hour => hour.assignments.count(each => each.is_starting))
-  (planned.shortfall_kwh, planned.exposure_kwh, planned.energy_wh + planned.start_cost_wh, starts)
+// `splits[at][set]` is the best split for a set of machines in an hour, or none if it can't run.
+fn Trial.score(self, hours: [Hour], splits: [List<Split?>]) -> Score? {
+  var shortfall_kwh = 0, exposure_kwh = 0, energy_and_starts_wh = @start_cost_wh
+  for at, set in @sets {
+    split = try splits[at][set]
+    shortfall_kwh += split.shortfall_kw
+    exposure_kwh += exposure(@counted.map(own => own[at]), hours[at], split.shortfall_kw)
+    energy_and_starts_wh += split.power_w
+  }
+
+  Score { shortfall_kwh, exposure_kwh, energy_and_starts_wh, starts: @starts }
+}
+
+fn score_of(planned: Plan) -> Score {
+  Score {
+    shortfall_kwh: planned.shortfall_kwh,
+    exposure_kwh: planned.exposure_kwh,
+    energy_and_starts_wh: planned.energy_wh + planned.start_cost_wh,
+    starts: planned.hours.sum(hour => hour.assignments.count(each => each.is_starting)),
+  }
 }
 
 // What a machine could carry in an hour: it either runs, or could have been started then.
@@ -305,13 +339,13 @@ fn expect_best(machines: [Machine], hours: [Hour]) {
   if best_by_trial(machines, hours) is some(best) {
     planned = plan(machines, hours)
     expect_lawful(machines, hours, planned)
-    expect cost_of(planned) == best and planned.is_optimal
+    expect score_of(planned) == best and planned.is_optimal
 
     // A narrow search may do worse, but then it has to say so.
     for search_width in 1..=3 {
       hurried = plan(machines, hours, search_width)
       expect_lawful(machines, hours, hurried)
-      if hurried.is_optimal { expect cost_of(hurried) == best }
+      if hurried.is_optimal { expect score_of(hurried) == best }
     }
   } else {
     expect plan(machines, hours) fails :unfinished_run(_)
@@ -341,7 +375,7 @@ test "the order of eight machines doesn't change what their plan costs" (seed: u
   expect_lawful(machines, hours, planned)
 
   rng.shuffle(edit machines)
-  expect planned.is_optimal and cost_of(plan(machines, hours)) == cost_of(planned)
+  expect planned.is_optimal and score_of(plan(machines, hours)) == score_of(planned)
 }
 
 test "planning again partway through the day finds the rest of the same cost" (seed: u64) {
@@ -482,8 +516,9 @@ test "an ordinary day for eight large machines is optimal at the default width" 
   expect planned.is_optimal and planned.shortfall_kwh == 0
 
   // Even the narrowest search meets the demand, and wastes under a hundredth.
-  hurried = cost_of(plan(machines, hours, 1))
-  expect hurried.0 == 0 and hurried.1 * 100 <= cost_of(planned).1 * 101
+  hurried = score_of(plan(machines, hours, 1))
+  expect hurried.shortfall_kwh == 0
+  expect hurried.energy_and_starts_wh * 100 <= score_of(planned).energy_and_starts_wh * 101
 }
 
 test "an ordinary day for eight large machines has no exposure beyond its plant gap" {
