@@ -1,18 +1,8 @@
 import ./src/efficiency { Row }
 import ./src/hourly { Status }
-import ./src/samples { machine_with, period, points }
+import ./src/samples { large, machine_with, mild, one_row, period, points, small }
 import ./src/units { Kilowatts, Temperature, Watts }
-
-const large = Machine { ..machine_with([(200, 60_000), (1000, 140_000)]), is_running: true }
-const small = machine_with([(100, 20_000), (400, 80_000)])
-
-fn mild(demands: [Kilowatts]) -> List<Hour> {
-  demands.map(demand_kw => Hour { demand_kw, outdoor: 200 })
-}
-
-fn statuses(planned: Plan, machine: Size) -> List<Status> {
-  planned.hours.map(hour => hour.assignments[machine].status)
-}
+import ./tests/helpers { statuses }
 
 test "a plan's totals add up its hours" {
   planned = plan([large, Machine { ..small, start_cost_wh: 500 }], mild([900, 300, 1500]))
@@ -96,10 +86,10 @@ test "a bad request gets no plan" {
 }
 
 // Returns a machine that has one row, at 25 degrees, and has just begun its minimum run.
-fn must_run(pairs: [(Kilowatts, Watts)]) -> Machine {
+fn started_with(pairs: [(Kilowatts, Watts)]) -> Machine {
   Machine {
     ..machine_with(pairs),
-    rows: [Row { outdoor: 250, points: points(pairs) }],
+    rows: one_row(pairs),
     min_run_hours: 2,
     is_running: true,
     hours_in_state: 0,
@@ -112,8 +102,8 @@ fn loads_and_power(machines: [Machine], demand_kw: Kilowatts) -> (List<Kilowatts
   (hour.assignments.map(each => each.load_kw), hour.power_w)
 }
 
-const big = must_run([(500, 88_000), (1000, 142_000), (1500, 213_000), (2000, 312_000)])
-const little = must_run([(150, 30_000), (500, 72_000), (800, 132_000)])
+const big = started_with([(500, 88_000), (1000, 142_000), (1500, 213_000), (2000, 312_000)])
+const little = started_with([(150, 30_000), (500, 72_000), (800, 132_000)])
 
 test "twins share evenly, wherever another machine is listed" {
   expect loads_and_power([little, big, big], 3000) == ([500, 1250, 1250], 427_000)
@@ -132,18 +122,18 @@ test "three of a kind share evenly beside two of another" {
 }
 
 test "unlike machines share as evenly as their tables allow" {
-  machines = [100, 1000, 600].map(kw => must_run([(0, 0), (kw, 100 * kw)]))
+  machines = [100, 1000, 600].map(kw => started_with([(0, 0), (kw, 100 * kw)]))
   expect loads_and_power(machines, 1500) == ([100, 800, 600], 150_000)
 }
 
 test "twins share unevenly when that saves power" {
-  humped = must_run([(0, 0), (100, 30_000), (500, 40_000)])
+  humped = started_with([(0, 0), (100, 30_000), (500, 40_000)])
   (loads, power_w) = loads_and_power([humped, humped], 500)
   expect (loads.sorted(), power_w) == ([0, 500], 40_000)
 }
 
 test "one watt that rounding saves outweighs an even share" {
-  twin = must_run([(0, 0), (300, 1000)])
+  twin = started_with([(0, 0), (300, 1000)])
   (loads, power_w) = loads_and_power([twin, twin], 302)
   expect (loads.sorted(), power_w) == ([150, 152], 1007)
 }

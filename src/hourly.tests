@@ -1,8 +1,5 @@
 import ./efficiency { Row }
-import ./samples { machine_with, period, points }
-
-const large = machine_with([(200, 30_000), (1000, 150_000)])
-const small = machine_with([(100, 20_000), (600, 120_000)])
+import ./samples { lag, lead, period, points }
 
 fn first_hour(
   machines: [Machine],
@@ -15,7 +12,7 @@ fn first_hour(
 }
 
 test "an hour is itemized by machine" {
-  machines = [Machine { ..large, is_running: true }, Machine { ..small, start_cost_wh: 700 }, small]
+  machines = [Machine { ..lead, is_running: true }, Machine { ..lag, start_cost_wh: 700 }, lag]
   planned = first_hour(machines, [true, true, false], 1150)
   expect planned.assignments.map(a => (a.status, a.load_kw, a.power_w, a.available_kw))
     == [(:running, 1000, 150_000, 1000), (:running, 150, 30_000, 600), (:standby, 0, 0, 600)]
@@ -27,67 +24,67 @@ test "an hour is itemized by machine" {
 
 test "protection ends at the first kilowatt that the largest loss would leave uncovered" {
   lineup = [true, true, false]
-  expect first_hour([large, small, small], lineup, 1200).is_protected
-  planned = first_hour([large, small, small], lineup, 1201)
+  expect first_hour([lead, lag, lag], lineup, 1200).is_protected
+  planned = first_hour([lead, lag, lag], lineup, 1201)
   expect not planned.is_protected and planned.reserve_kw == -1 and planned.shortfall_kw == 0
 }
 
 test "one machine can't protect itself, but a twin can" {
-  expect not first_hour([large], [true], 200).is_protected
-  expect first_hour([large, large], [true, false], 1000).is_protected
+  expect not first_hour([lead], [true], 200).is_protected
+  expect first_hour([lead, lead], [true, false], 1000).is_protected
 }
 
 test "an hour with a shortfall isn't protected, whatever is on standby" {
-  planned = first_hour([large, large], [false, false], 50)
+  planned = first_hour([lead, lead], [false, false], 50)
   expect planned.shortfall_kw == 50 and planned.reserve_kw == 950 and not planned.is_protected
 }
 
 test "a machine that couldn't be started is no spare" {
   for (spare, status) in [
-    (Machine { ..large, maintenance: [period(0, 1)] }, Status.in_maintenance),
-    (Machine { ..large, rows: large.rows[..1] }, Status.outside_table),
-    (Machine { ..large, min_rest_hours: 3, hours_in_state: 2 }, Status.resting),
-    (Machine { ..large, min_rest_hours: 1, is_running: true }, Status.resting),
-    (Machine { ..large, min_run_hours: 3, maintenance: [period(2, 4)] }, Status.maintenance_due),
+    (Machine { ..lead, maintenance: [period(0, 1)] }, Status.in_maintenance),
+    (Machine { ..lead, rows: lead.rows[..1] }, Status.outside_table),
+    (Machine { ..lead, min_rest_hours: 3, hours_in_state: 2 }, Status.resting),
+    (Machine { ..lead, min_rest_hours: 1, is_running: true }, Status.resting),
+    (Machine { ..lead, min_run_hours: 3, maintenance: [period(2, 4)] }, Status.maintenance_due),
   ] {
-    planned = first_hour([large, spare], [true, false], 500)
+    planned = first_hour([lead, spare], [true, false], 500)
     expect planned.assignments[1].status == status and planned.available_kw == 1000
     expect not planned.is_protected
   }
 }
 
 test "a machine is a spare as soon as it has rested" {
-  rested = Machine { ..large, min_rest_hours: 3, hours_in_state: 3 }
-  expect first_hour([large, rested], [true, false], 500).is_protected
+  rested = Machine { ..lead, min_rest_hours: 3, hours_in_state: 3 }
+  expect first_hour([lead, rested], [true, false], 500).is_protected
 }
 
 test "a spare counts for its capacity in the hour's weather" {
   hot = Row { outdoor: 400, points: points([(200, 40_000), (700, 160_000)]) }
-  derated = Machine { ..large, rows: [large.rows[0], hot] }
-  expect first_hour([large, derated], [true, false], 800).reserve_kw == -100
+  derated = Machine { ..lead, rows: [lead.rows[0], hot] }
+  expect first_hour([lead, derated], [true, false], 800).reserve_kw == -100
 }
 
 test "exposure is how far the reserve that was asked for is below zero" {
   (protection, exposure_kw) =
     each((Protection.not_asked, 0), (Protection.standby, 100), (Protection.running, 700))
-  planned = first_hour([large, small, small], [true, true, false], 1300, protection)
+  planned = first_hour([lead, lag, lag], [true, true, false], 1300, protection)
   expect (planned.reserve_kw, planned.running_reserve_kw) == (-100, -700)
   expect planned.exposure_kw == exposure_kw
 }
 
 test "a shortfall is exposure, whatever is on standby" {
-  expect first_hour([large, large], [false, false], 50, :standby).exposure_kw == 50
-  expect first_hour([large, large], [false, false], 50).exposure_kw == 0
+  expect first_hour([lead, lead], [false, false], 50, :standby).exposure_kw == 50
+  expect first_hour([lead, lead], [false, false], 50).exposure_kw == 0
 }
 
 test "the plant gap counts every machine that's neither in maintenance nor outside its table" {
   for (other, plant_gap_kw) in [
-    (Machine { ..large, maintenance: [period(0, 1)] }, 200),
-    (Machine { ..large, rows: large.rows[..1] }, 200),
-    (Machine { ..large, min_rest_hours: 3, hours_in_state: 2 }, 0),
-    (Machine { ..large, min_run_hours: 3, maintenance: [period(2, 4)] }, 0),
+    (Machine { ..lead, maintenance: [period(0, 1)] }, 200),
+    (Machine { ..lead, rows: lead.rows[..1] }, 200),
+    (Machine { ..lead, min_rest_hours: 3, hours_in_state: 2 }, 0),
+    (Machine { ..lead, min_run_hours: 3, maintenance: [period(2, 4)] }, 0),
   ] {
-    (machines, lineup) = ([large, small, other], [true, false, false])
+    (machines, lineup) = ([lead, lag, other], [true, false, false])
     expect first_hour(machines, lineup, 800, :standby).plant_gap_kw == plant_gap_kw
     expect first_hour(machines, lineup, 800, :running).plant_gap_kw == plant_gap_kw
     expect first_hour(machines, lineup, 800).plant_gap_kw == 0

@@ -1,14 +1,11 @@
-import ./samples { Sketch, least_power_by_trial, machine_with, period }
-
-const large = machine_with([(200, 30_000), (1000, 150_000)])
-const small = machine_with([(100, 20_000), (600, 120_000)])
+import ./samples { Demand, Sketches, lag, lead, least_power_by_trial, machine_with, period }
 
 fn prices(machines: [Machine], demand_kw: Kilowatts) -> List<Cost?> {
   price_lineups(machines, 3, Hour { demand_kw, outdoor: 200 })
 }
 
 test "each lineup has its shortfall and its least power" {
-  expect prices([large, small], 800) == [
+  expect prices([lead, lag], 800) == [
     Cost { shortfall_kwh: 800 },
     Cost { energy_wh: 120_000 },
     Cost { shortfall_kwh: 200, energy_wh: 120_000 },
@@ -17,25 +14,19 @@ test "each lineup has its shortfall and its least power" {
 }
 
 test "a lineup can't run below its lowest loads" {
-  expect prices([large, small], 300)[3] == Cost { energy_wh: 50_000 }
-  expect prices([large, small], 299)[3] is none
+  expect prices([lead, lag], 300)[3] == Cost { energy_wh: 50_000 }
+  expect prices([lead, lag], 299)[3] is none
 }
 
 test "a lineup can't have a machine that's in maintenance or outside its table" {
-  out = each(
-    Machine { ..small, maintenance: [period(3, 4)] },
-    Machine { ..small, rows: small.rows[1..] },
-  )
-  expect prices([large, out], 800).map(cost => cost is none) == [false, false, true, true]
+  out = each(Machine { ..lag, maintenance: [period(3, 4)] }, Machine { ..lag, rows: lag.rows[1..] })
+  expect prices([lead, out], 800).map(cost => cost is none) == [false, false, true, true]
 }
 
 test "any shortfall costs more than any energy" {
   expect Cost { energy_wh: Int.max_value() } < Cost { shortfall_kwh: 1 }
   expect Cost { starts: 99 } < Cost { energy_wh: 1 }
 }
-
-type Sketches = List<Sketch> where it.size <= 4
-type Demand = Int where 0 <= it <= 50
 
 test "every price is the best of all splits" (sketches: Sketches, demand_kw: Demand) {
   curves = sketches.map(sketch => sketch.curve())

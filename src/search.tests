@@ -1,16 +1,10 @@
 import random
-import ./hourly { Hour }
-import ./samples { machine_with, period }
+import ./samples { large, mild, period, small }
 import ./terms { price_hours }
 import ./units { Kilowatts }
 
-// At 300 kW the small machine draws 10 kW less than the large one. Only the large one can carry
-// 900 kW.
-const large = Machine { ..machine_with([(200, 60_000), (1000, 140_000)]), is_running: true }
-const small = machine_with([(100, 20_000), (400, 80_000)])
-
 fn choice_for(machines: [Machine], demands: [Kilowatts], width: SearchWidth) -> Choice {
-  hours = demands.map(demand_kw => Hour { demand_kw, outdoor: 200 })
+  hours = mild(demands)
   Search(machines, Terms(machines, hours, price_hours(machines, hours))).cheapest(width).choice()
 }
 

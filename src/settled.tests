@@ -1,12 +1,10 @@
-import ./hourly { Hour }
-import ./samples { machine_with, period }
+import ./samples { machine_with, mild, period }
 import ./terms { price_hours }
 
 const slow = Machine { ..machine_with([(100, 20_000)]), min_run_hours: 3, min_rest_hours: 2 }
 
 fn fates_for(machine: Machine, demands: [Kilowatts]) -> List<Fate> {
-  hours = demands.map(demand_kw => Hour { demand_kw, outdoor: 200 })
-  fates_of([machine], price_hours([machine], hours), 0)
+  fates_of([machine], price_hours([machine], mild(demands)), 0)
 }
 
 test "a machine is unavailable between periods that leave no time for a run" {

@@ -1,4 +1,4 @@
-import ./samples { Sketch, curve_of, least_power_by_trial }
+import ./samples { Demand, Sketches, curve_of, least_power_by_trial }
 
 const convex = curve_of([(200, 30_000), (600, 70_000), (1000, 150_000)])
 
@@ -24,9 +24,6 @@ test "machines that can't carry the demand all run at capacity" {
   expect share([convex, curve_of([(50, 9000)])], 5000) == [1000, 50]
   expect share([], 5000) == []
 }
-
-type Sketches = List<Sketch> where it.size <= 4
-type Demand = Int where 0 <= it <= 50
 
 test "no other split takes less power" (sketches: Sketches, above_minimum: Demand) {
   curves = sketches.map(sketch => sketch.curve())

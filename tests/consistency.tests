@@ -2,6 +2,7 @@
 
 import random
 import ./drawn { random_hour, random_plant, with_random_levels, with_random_marks }
+import ./helpers { carried_on }
 import ./model { expect_lawful, score_of }
 import ../chiller { first_search, plan }
 import ../src/hourly { Hour }
@@ -31,19 +32,7 @@ test "planning again partway through the day finds the rest of the same cost" (s
   expect_lawful(machines, hours, whole)
 
   done = 1 + rng.below(23)
-  carried = List.filled_by(machines.size, m => {
-    last = whole.hours[done - 1].assignments[m]
-    Machine {
-      ..machines[m],
-      is_running: last.status is :running,
-      hours_in_state: last.hours_in_state,
-      maintenance: machines[m].maintenance.map(period => {
-        Period { from_hour: period.from_hour - done, until_hour: period.until_hour - done }
-      }),
-    }
-  })
-
-  rest = plan(carried, hours[done..])
+  rest = plan(carried_on(machines, whole, done), hours[done..])
   left = whole.hours[done..]
   expect rest.shortfall_kwh == left.sum(hour => hour.shortfall_kw)
   expect rest.exposure_kwh == left.sum(hour => hour.exposure_kw)

@@ -3,10 +3,9 @@
 import random
 import ./helpers { asking, stopped }
 import ../chiller { plan }
-import ../src/efficiency { Row }
 import ../src/machine { Machine }
 import ../src/protection { Protection }
-import ../src/samples { points }
+import ../src/samples { one_row }
 import ../src/units { Hours, Kilowatts, Watts }
 
 const smooth: List<Kilowatts> = [
@@ -19,7 +18,7 @@ const smooth: List<Kilowatts> = [
 fn plant(min_run_hours: Hours, min_rest_hours: Hours, step_w: Watts) -> List<Machine> {
   List.filled_by(8, m => Machine {
     ..stopped,
-    rows: [Row { outdoor: 250, points: points([(200, 40_000), (1000, 120_000 + step_w * m)]) }],
+    rows: one_row([(200, 40_000), (1000, 120_000 + step_w * m)]),
     min_run_hours,
     min_rest_hours,
     is_running: m < 3,

@@ -1,6 +1,6 @@
 // Follows README.md's advice on how many hours to pass beyond those that a job will use.
 
-import ./helpers { asking, efficient, running }
+import ./helpers { asking, carried_on, efficient, running }
 import ../chiller { plan }
 import ../src/hourly { Hour }
 import ../src/machine { Machine }
@@ -10,21 +10,17 @@ fn advised_extra_hours(machines: [Machine]) -> Size {
   machines.map(machine => machine.min_run_hours + machine.min_rest_hours).max() else 0
 }
 
-// Plans hour 0 with some extra hours, and then plans on from hour 1. Returns which machines ran in
-// hour 0, and the shortfall of all the hours.
-fn plan_in_two_parts(machines: [Machine], hours: [Hour], extra_hours: Size) -> (List<Bool>, Int) {
-  used = plan(machines, hours.first_items(1 + extra_hours)).hours[0]
-  carried = List.filled_by(machines.size, m => Machine {
-    ..machines[m],
-    is_running: used.assignments[m].status is :running,
-    hours_in_state: used.assignments[m].hours_in_state,
-    maintenance: machines[m].maintenance.map(
-      each => period(each.from_hour - 1, each.until_hour - 1)
-    ),
-  })
+// Which machines ran in hour 0, and the shortfall of all the hours.
+data TwoParts { ran_first: List<Bool>, shortfall_kwh: Int }
 
-  shortfall_kwh = used.shortfall_kw + plan(carried, hours[1..]).shortfall_kwh
-  (carried.map(machine => machine.is_running), shortfall_kwh)
+// Plans hour 0 with some extra hours, and then plans on from hour 1.
+fn plan_in_two_parts(machines: [Machine], hours: [Hour], extra_hours: Size) -> TwoParts {
+  first = plan(machines, hours.first_items(1 + extra_hours))
+  carried = carried_on(machines, first, 1)
+  TwoParts {
+    ran_first: carried.map(machine => machine.is_running),
+    shortfall_kwh: first.hours[0].shortfall_kw + plan(carried, hours[1..]).shortfall_kwh,
+  }
 }
 
 test "the extra hours show that a start would leave a machine resting at the peak" {
@@ -37,8 +33,10 @@ test "the extra hours show that a start would leave a machine resting at the pea
 
   machines = [running, serviced]
   hours = asking(:not_asked, [800, 800, 800, 800, 800, 1500, 1500, 1500, 1500])
-  expect plan_in_two_parts(machines, hours, 4) == ([false, true], 1500)
-  expect plan_in_two_parts(machines, hours, advised_extra_hours(machines)) == ([true, false], 0)
+  expect plan_in_two_parts(machines, hours, 4)
+    == TwoParts { ran_first: [false, true], shortfall_kwh: 1500 }
+  expect plan_in_two_parts(machines, hours, advised_extra_hours(machines))
+    == TwoParts { ran_first: [true, false], shortfall_kwh: 0 }
 }
 
 // A start commits a machine to its run, and a forced stop then to its rest.
@@ -50,7 +48,7 @@ test "the extra hours reach the end of any run and rest that one machine's start
   free = Machine { ..running, min_rest_hours: 0 }
   machines = [free, Machine { ..efficient, min_run_hours, min_rest_hours, maintenance }]
   hours = asking(:not_asked, List.filled_by(20, at => if at < peak_at { 800 } else { 1500 }))
-  expect plan_in_two_parts(machines, hours, advised_extra_hours(machines)).1
+  expect plan_in_two_parts(machines, hours, advised_extra_hours(machines)).shortfall_kwh
     == plan(machines, hours).shortfall_kwh
 }
 
@@ -59,5 +57,6 @@ test "the extra hours are no guarantee where one machine's rest follows another'
   machines = [running, Machine { ..efficient, maintenance: [period(3, 4)] }]
   hours = asking(:not_asked, [800, 800, 800, 800, 800, 1500])
   expect plan(machines, hours).shortfall_kwh == 0
-  expect plan_in_two_parts(machines, hours, advised_extra_hours(machines)) == ([false, true], 500)
+  expect plan_in_two_parts(machines, hours, advised_extra_hours(machines))
+    == TwoParts { ran_first: [false, true], shortfall_kwh: 500 }
 }

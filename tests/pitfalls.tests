@@ -1,12 +1,12 @@
 // Plans that keep the rules and may still surprise a caller. README.md or NOTES.md warns of each.
 
-import ./helpers { asking, expect_totals, running, running_counts, stopped }
+import ./helpers { asking, carried_on, expect_totals, running, running_counts, stopped }
 import ../chiller { plan }
 import ../src/efficiency { Row }
 import ../src/hourly { Hour }
 import ../src/machine { Machine }
 import ../src/problem { describe }
-import ../src/samples { points }
+import ../src/samples { one_row }
 
 test "one hour outside the tables costs cooling in the hours around it" {
   row = running.rows[0]
@@ -24,10 +24,9 @@ test "a start near a plan's end gets the next plan refused, if the demand falls"
   planned = plan([machine], asking(:not_asked, [900]))
   expect_totals(planned, 110_000, start_cost_wh: 5000)
 
-  last = planned.hours[0].assignments[0]
-  next = Machine { ..machine, is_running: last.is_starting, hours_in_state: last.hours_in_state }
+  next = carried_on([machine], planned, 1)
   var complaint = ""
-  _ = plan([next], asking(:not_asked, [100])) catch problem { complaint = describe(problem) }
+  _ = plan(next, asking(:not_asked, [100])) catch problem { complaint = describe(problem) }
   expect complaint == "machine 0 can't finish its minimum run: in hour 0, the demand is too low"
 }
 
@@ -43,11 +42,7 @@ test "hours of cooling are given up now, to gain one kilowatt-hour later" {
 }
 
 test "a machine on standby protects an hour whose demand is too low for it to run" {
-  oversized = Machine {
-    ..stopped,
-    rows: [Row { outdoor: 250, points: points([(600, 80_000), (2000, 240_000)]) }],
-  }
-
+  oversized = Machine { ..stopped, rows: one_row([(600, 80_000), (2000, 240_000)]) }
   hours = asking(:standby, [300])
   planned = plan([running, oversized], hours)
   expect_totals(planned, 50_000)

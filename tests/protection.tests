@@ -1,11 +1,10 @@
 // Plans for requests that ask for protection.
 
-import ./helpers { asking, expect_totals, running, running_counts, steady, stopped }
+import ./helpers { asking, expect_totals, half_size, running, running_counts, steady, stopped }
 import ../chiller { plan }
-import ../src/efficiency { Row }
 import ../src/hourly { Hour }
 import ../src/machine { Machine }
-import ../src/samples { period, points }
+import ../src/samples { one_row, period }
 import ../src/units { Kilowatts }
 
 fn standby_in(hour: Size, demands: [Kilowatts]) -> List<Hour> {
@@ -30,12 +29,7 @@ test "a demand that's too low for a running spare is exposed, and still marked p
 
 test "a plan comes as near as it can to a level that the plant can't meet" {
   serviced = Machine { ..stopped, maintenance: [period(0, 1)] }
-  small = Machine {
-    ..stopped,
-    rows: [Row { outdoor: 250, points: points([(100, 30_000), (500, 80_000)]) }],
-  }
-
-  planned = plan([running, serviced, small], asking(:running, [800]))
+  planned = plan([running, serviced, half_size], asking(:running, [800]))
   expect_totals(planned, 120_000, start_cost_wh: 5000, exposure_kwh: 300, plant_gap_kwh: 300)
   expect planned.hours[0].assignments.map(each => each.load_kw) == [700, 0, 100]
 }
@@ -115,7 +109,7 @@ test "even the narrowest search doesn't stop a machine that a later hour needs a
 test "even the narrowest search stops a machine before its maintenance, to be a spare after it" {
   frugal = Machine {
     ..running,
-    rows: [Row { outdoor: 250, points: points([(200, 30_000), (1000, 100_000)]) }],
+    rows: one_row([(200, 30_000), (1000, 100_000)]),
     min_rest_hours: 6,
     maintenance: [period(2, 3)],
   }

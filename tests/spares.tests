@@ -1,19 +1,15 @@
 // Plans for plants that have machines marked spare only.
 
-import ./helpers { asking, efficient, expect_totals, running, running_counts, steady, stopped }
+import ./helpers {
+  asking, efficient, expect_totals, half_size, running, running_counts, statuses, steady, stopped,
+}
 import ../chiller { Plan, plan }
-import ../src/efficiency { Row }
-import ../src/hourly { Status }
 import ../src/machine { Machine }
-import ../src/samples { period, points }
+import ../src/samples { period }
 
 const spare = Machine { ..stopped, is_spare_only: true }
 
 const efficient_spare = Machine { ..efficient, is_spare_only: true }
-
-fn statuses(planned: Plan, machine: Size) -> List<Status> {
-  planned.hours.map(hour => hour.assignments[machine].status)
-}
 
 fn loads(planned: Plan, machine: Size) -> List<Int> {
   planned.hours.map(hour => hour.assignments[machine].load_kw)
@@ -62,12 +58,7 @@ test "a spare isn't started to meet the demand" {
 }
 
 test "a spare isn't started for the running level, and doesn't count at it" {
-  small = Machine {
-    ..stopped,
-    rows: [Row { outdoor: 250, points: points([(100, 30_000), (500, 80_000)]) }],
-  }
-
-  planned = plan([running, spare, small], asking(:running, [800]))
+  planned = plan([running, spare, half_size], asking(:running, [800]))
   expect_totals(planned, 120_000, start_cost_wh: 5000, exposure_kwh: 300)
   hour = planned.hours[0]
   expect hour.assignments.map(each => each.load_kw) == [700, 0, 100]
