@@ -4,19 +4,7 @@
 #include "example.c"
 #undef main
 
-#define EXPECT(condition) expect(condition, #condition, __LINE__)
-
-static void expect(bool is_true, const char *what, int line) {
-  if (is_true) return;
-  printf("FAILED at line %d: %s\n", line, what);
-  exit(1);
-}
-
-static chiller_Point points[] = {{200, 40000}, {1000, 120000}};
-static chiller_Row rows[] = {{250, {points, 2, 0}}};
-static const chiller_Machine running = {
-  .rows = {rows, 1, 0}, .min_run_hours = 1, .min_rest_hours = 3, .start_cost_wh = 5000,
-  .is_running = true, .hours_in_state = 10};
+#include "testing.h"
 
 static bool plan_hour(KeptPlan **last, chiller_Machine machine, int64_t demand_kw) {
   chiller_Hour hour = {.demand_kw = demand_kw, .outdoor = 250};
@@ -25,10 +13,10 @@ static bool plan_hour(KeptPlan **last, chiller_Machine machine, int64_t demand_k
 
 static void test_a_plan_outlives_a_stopped_call(void) {
   KeptPlan *last = NULL;
-  EXPECT(plan_hour(&last, running, 800));
-  EXPECT(!plan_hour(&last, running, -1));
+  EXPECT(plan_hour(&last, running_machine(), 800));
+  EXPECT(!plan_hour(&last, running_machine(), -1));
   EXPECT(last->plan.hours.data[0].power_w == 100000);
-  EXPECT(plan_hour(&last, running, 800) && last->plan.hours.data[0].power_w == 100000);
+  EXPECT(plan_hour(&last, running_machine(), 800) && last->plan.hours.data[0].power_w == 100000);
   free_plan(last);
 }
 
@@ -39,7 +27,7 @@ static void test_any_order_of_calls_keeps_the_last_good_plan(void) {
     int64_t last_kw = 0;
     for (int call = 0, rest = order; call < 4; call++, rest /= 3) {
       bool is_good = rest % 3 == 0, is_stopped = rest % 3 == 1;
-      chiller_Machine machine = is_good || is_stopped ? running : (chiller_Machine){0};
+      chiller_Machine machine = is_good || is_stopped ? running_machine() : (chiller_Machine){0};
       EXPECT(plan_hour(&last, machine, is_stopped ? -1 : 500 + call) == is_good);
       if (is_good) last_kw = 500 + call;
       EXPECT((last == NULL ? 0 : last->plan.hours.data[0].assignments.data[0].load_kw) == last_kw);

@@ -5,16 +5,7 @@
 #include <string.h>
 #include <time.h>
 #include "chiller.h"
-
-#define COUNT(array) (sizeof(array) / sizeof *(array))
-#define LIST(array) ((chiller_PeriodList){.data = (array), .size = COUNT(array), .capacity = 0})
-#define EXPECT(condition) expect(condition, #condition, __LINE__)
-
-static void expect(bool is_true, const char *what, int line) {
-  if (is_true) return;
-  printf("FAILED at line %d: %s\n", line, what);
-  exit(1);
-}
+#include "testing.h"
 
 typedef struct { chiller_Machine machines[8]; } Plant;
 
@@ -83,8 +74,8 @@ static bool is_within_months(Outcome outcome, double months) {
 static void test_retry_with_two_periods(void) {
   Plant plant = plant_with(12, 2);
   chiller_Period twice[] = {{10, 12}, {20, 21}}, once[] = {{13, 15}};
-  plant.machines[0].maintenance = LIST(twice);
-  plant.machines[7].maintenance = LIST(once);
+  plant.machines[0].maintenance = (chiller_PeriodList)LIST(twice);
+  plant.machines[7].maintenance = (chiller_PeriodList)LIST(once);
 
   Outcome day = plan_days("a retry with two periods", &plant, 1, chiller_Protection_standby, 65536);
   EXPECT(day.shortfall_kwh == 0 && day.exposure_kwh == 3000 && day.plant_gap_kwh == 1000);
@@ -98,8 +89,8 @@ static void test_retries_that_fill_the_width(void) {
   for (size_t i = 0; i < COUNT(minimum_hours); i++) {
     Plant plant = plant_with(minimum_hours[i][0], minimum_hours[i][1]);
     chiller_Period first[] = {{13, 15}}, second[] = {{16, 17}};
-    plant.machines[7].maintenance = LIST(first);
-    plant.machines[6].maintenance = LIST(second);
+    plant.machines[7].maintenance = (chiller_PeriodList)LIST(first);
+    plant.machines[6].maintenance = (chiller_PeriodList)LIST(second);
 
     Outcome day = plan_days("a retry that fills its width", &plant, 1, chiller_Protection_standby, 65536);
     EXPECT(day.shortfall_kwh == 0 && day.exposure_kwh == 2750 && is_within_months(day, 12));

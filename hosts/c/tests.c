@@ -5,18 +5,10 @@
 #include <stdlib.h>
 #include <string.h>
 #include "chiller.h"
+#include "testing.h"
 
-#define COUNT(array) (sizeof(array) / sizeof *(array))
-#define LIST(array) {.data = (array), .size = COUNT(array), .capacity = 0}
 #define MACHINES(array) ((chiller_MachineSlice){(array), COUNT(array)})
 #define HOURS(array) ((chiller_HourSlice){(array), COUNT(array)})
-#define EXPECT(condition) expect(condition, #condition, __LINE__)
-
-static void expect(bool is_true, const char *what, int line) {
-  if (is_true) return;
-  printf("FAILED at line %d: %s\n", line, what);
-  exit(1);
-}
 
 static chiller_Point large_points[] = {{200, 60000}, {1000, 140000}};
 static chiller_Point small_points[] = {{100, 20000}, {400, 80000}};
@@ -137,24 +129,19 @@ static void test_any_other_level_stops_the_call(void) {
   }
 }
 
-static chiller_Point typical_points[] = {{200, 40000}, {1000, 120000}};
-static chiller_Row typical_rows[] = {{250, LIST(typical_points)}};
-static const chiller_Machine typical = {
-  .rows = LIST(typical_rows), .min_run_hours = 1, .min_rest_hours = 3, .start_cost_wh = 5000,
-  .is_running = true, .hours_in_state = 10};
 static const chiller_Hour steady = {.demand_kw = 800, .outdoor = 250};
 
 static void test_a_bad_bool_stops_the_call(void) {
   const size_t offsets[] = {offsetof(chiller_Machine, is_running), offsetof(chiller_Machine, is_spare_only)};
   for (size_t i = 0; i < COUNT(offsets); i++) {
-    chiller_Machine machine = typical;
+    chiller_Machine machine = running_machine();
     memset((char *)&machine + offsets[i], 2, 1);
     EXPECT(status_of(machine, steady, chiller_default_search_width, 0) == chiller_PANICKED);
   }
 }
 
 static void test_a_number_out_of_range_is_named(void) {
-  chiller_Machine machine = typical;
+  chiller_Machine machine = running_machine();
   machine.hours_in_state = 1000002;
   EXPECT(status_of(machine, steady, chiller_default_search_width, 0) == chiller_PANICKED);
   EXPECT(strstr(chiller_stopped(), "HoursInState") != NULL);
