@@ -201,7 +201,7 @@ fn cheaper(a: Cost?, b: Cost?) -> Cost? {
 pub fn Bounds.if_unheld(self, at: Size, lineup: Lineup) -> Cost { @unheld[at][lineup] }
 
 // Returns a bound that respects the holds and the outages after them, but ignores starts while any
-// lasts. It's what shows that a machine will be resting when it's needed, to run or as a spare.
+// lasts. It's what shows that a machine will be resting when it's needed, to run or on standby.
 // It's none if and only if the plan can't be finished, because the machines that are held on can't
 // run in some hour.
 pub fn Bounds.if_held(self, at: Size, lineup: Lineup, holds: Holds) -> Cost? {

@@ -29,7 +29,7 @@ test "the bound with holds sees a shortfall coming" {
   expect bounds.if_held(0, 3, holds_of(2, 1)) == energy(85)
 }
 
-test "the bound with holds sees that a spare will still be resting" {
+test "the bound with holds sees that a rest will keep a machine off standby" {
   terms = Terms { prices: [prices[0], prices[0]], gaps: [[], [9, 9, 9, 0]] }
   bounds = Bounds([twin, twin], terms)
   expect bounds.if_held(0, 2, holds_of(1, 0)) == energy(40)

@@ -39,26 +39,26 @@ test "an hour with a shortfall isn't protected, whatever is on standby" {
   expect planned.shortfall_kw == 50 and planned.reserve_kw == 950 and not planned.is_protected
 }
 
-test "a machine that couldn't be started is no spare" {
-  for (spare, status) in [
+test "a machine that couldn't be started isn't on standby" {
+  for (other, status) in [
     (Machine { ..lead, maintenance: [period(0, 1)] }, Status.in_maintenance),
     (Machine { ..lead, rows: lead.rows[..1] }, Status.outside_table),
     (Machine { ..lead, min_rest_hours: 3, hours_in_state: 2 }, Status.resting),
     (Machine { ..lead, min_rest_hours: 1, is_running: true }, Status.resting),
     (Machine { ..lead, min_run_hours: 3, maintenance: [period(2, 4)] }, Status.maintenance_due),
   ] {
-    planned = first_hour([lead, spare], [true, false], 500)
+    planned = first_hour([lead, other], [true, false], 500)
     expect planned.assignments[1].status == status and planned.available_kw == 1000
     expect not planned.is_protected
   }
 }
 
-test "a machine is a spare as soon as it has rested" {
+test "a machine is on standby as soon as it has rested" {
   rested = Machine { ..lead, min_rest_hours: 3, hours_in_state: 3 }
   expect first_hour([lead, rested], [true, false], 500).is_protected
 }
 
-test "a spare counts for its capacity in the hour's weather" {
+test "a machine on standby counts for its capacity in the hour's weather" {
   hot = Row { outdoor: 400, points: points([(200, 40_000), (700, 160_000)]) }
   derated = Machine { ..lead, rows: [lead.rows[0], hot] }
   expect first_hour([lead, derated], [true, false], 800).reserve_kw == -100

@@ -22,7 +22,7 @@ pub data Machine {
   // How long it has been running, or stopped, as the plan begins.
   hours_in_state: HoursInState,
   // Whether it's kept for emergencies. The plan never starts it, and stops it as soon as its
-  // minimum run allows. It still counts as a spare when it's on standby.
+  // minimum run allows. It still counts in the reserve when it's on standby.
   is_spare_only: Bool = false,
 }
 

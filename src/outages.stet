@@ -17,7 +17,7 @@ pub data Outage {
   from: Hours = 0,
   until: Hours = 0,
   // A machine is still on standby if only a later hour's weather or demand keeps it from starting.
-  may_be_spare: Bool = false,
+  may_be_on_standby: Bool = false,
 }
 
 // Returns hours in which machine m is sure to be stopped, given whether it's running as hour number
@@ -39,13 +39,13 @@ pub fn find_outage(
   reach = min(minimum, prices.size - at)
   blocked = prices[at..at + reach].find_where(hour => hour[only(m)] is none)
   outage = if machine.is_spare_only and not is_running {
-    // It has no price in any hour, so its prices don't show when it stops being a spare.
+    // It has no price in any hour, so its prices don't show when it leaves standby.
     Outage { until: hours_due(machine, at, reach) }
   } else if blocked is some(ahead) {
     if is_running {
       Outage { from: ahead, until: reach }
     } else {
-      Outage { until: ahead, may_be_spare: not is_due(machine, at, ahead) }
+      Outage { until: ahead, may_be_on_standby: not is_due(machine, at, ahead) }
     }
   } else if not is_running and is_due(machine, at, reach) {
     Outage { until: reach }  // Its maintenance comes just after the plan's end.

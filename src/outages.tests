@@ -24,10 +24,10 @@ test "a stopped machine is out once it's too late for a run" {
   expect outage_at(1, false, 3) == Outage { until: 2 }
 }
 
-test "a machine that can't start because of a later hour's weather may still be a spare" {
+test "a machine that can't start because of a later hour's weather may still be on standby" {
   prices =
     List.filled_by(3, at => price_lineups([slow], at, Hour { demand_kw: 100, outdoor: 250 * at }))
-  expect find_outage([slow], prices, 0, 0, false) == Outage { until: 2, may_be_spare: true }
+  expect find_outage([slow], prices, 0, 0, false) == Outage { until: 2, may_be_on_standby: true }
   expect find_outage([slow], prices, 0, 0, true) == Outage { from: 2, until: 3 }
 }
 

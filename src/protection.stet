@@ -87,7 +87,7 @@ fn gap_of(capacities: [Kilowatts], set: Lineup, demand_kw: Kilowatts) -> Kilowat
 }
 
 // Adds to each lineup's price the exposure that it's sure to have in hour number `at`. At standby,
-// that takes every stopped machine to be a spare if it could work.
+// that takes every stopped machine to be available if it could work.
 pub fn with_exposure(machines: [Machine], at: Size, hour: Hour, prices: [Cost?]) -> List<Cost?> {
   proved require rules.are_well_formed(machines)
   proved require are_prices(machines, at, hour, prices), have_no_exposure(prices)
@@ -104,8 +104,8 @@ pub fn with_exposure(machines: [Machine], at: Size, hour: Hour, prices: [Cost?])
   })
 }
 
-// Returns the gaps for an hour that asks for standby. Spares don't count in any other, so it has
-// none.
+// Returns the gaps for an hour that asks for standby. Any other hour has none, since stopped
+// machines don't count in it.
 pub fn standby_gaps(machines: [Machine], at: Size, hour: Hour) -> Gaps {
   proved require rules.are_well_formed(machines)
   claim never panics

@@ -39,11 +39,11 @@ pub spec fn is_itemized(planned: HourPlan) -> Bool {
 
 // The reserve is what the worst single loss would leave beyond the demand.
 pub spec fn has_true_reserve(hour: Hour, planned: HourPlan) -> Bool {
-  spare_kw = planned.assignments.sum(each => each.available_kw) - hour.demand_kw
-  if planned.assignments.is_empty() { return planned.reserve_kw == spare_kw }
+  surplus_kw = planned.assignments.sum(each => each.available_kw) - hour.demand_kw
+  if planned.assignments.is_empty() { return planned.reserve_kw == surplus_kw }
 
-  (every lost in planned.assignments { planned.reserve_kw <= spare_kw - lost.available_kw })
-    and any lost in planned.assignments { planned.reserve_kw == spare_kw - lost.available_kw }
+  (every lost in planned.assignments { planned.reserve_kw <= surplus_kw - lost.available_kw })
+    and any lost in planned.assignments { planned.reserve_kw == surplus_kw - lost.available_kw }
 }
 
 pub spec fn keeps_to_table(machine: Machine, hour: Hour, assignment: Assignment) -> Bool {
@@ -94,7 +94,8 @@ pub spec fn may_run(machine: Machine, at: Int) -> Bool {
   not is_in_maintenance(machine, at) and not is_set_aside(machine, at)
 }
 
-// A stopped machine has the first status that applies, so it's a spare exactly when it could start.
+// A stopped machine has the first status that applies, so it's on standby exactly when it could
+// start.
 pub spec fn has_true_status(machine: Machine, at: Int, hour: Hour, assignment: Assignment) -> Bool {
   assignment.status
     == if assignment.status is :running {
@@ -468,7 +469,7 @@ pub spec fn has_lawful_steps(machine: Machine, m: Int, planned: [HourPlan]) -> B
 }
 
 // Whether an hour's figures are true, and each machine that runs or starts in it may. Its loads
-// needn't be even or cheap, and its spares aren't looked at.
+// needn't be even or cheap, and its machines on standby aren't looked at.
 pub spec fn is_allowed_hour(machines: [Machine], at: Int, hour: Hour, planned: HourPlan) -> Bool {
   planned.assignments.size == machines.size
     and is_balanced(hour, planned)

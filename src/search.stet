@@ -3,7 +3,7 @@
 // It extends partial plans an hour at a time. All that the future needs to know of one is which
 // machines are running, and how much longer each is held as it is. So a partial plan is dropped if
 // another has the same lineup, costs no more and holds no machine for longer. A shorter hold never
-// costs a spare, since a stopped machine is one only once it has rested.
+// adds exposure, since a stopped machine is on standby only once it has rested.
 //
 // With long minimum times, that can still leave millions. So a pass keeps only the most promising
 // few in each hour, and notes the best that the others could have done. If that might beat the plan
@@ -207,7 +207,7 @@ fn Search.extensions(self, partials: [Partial], at: Size, to_beat: Cost?) -> Lis
   var longer = List<Partial>()
   for parent, partial in partials {
     switchable = switchable_after(partial, startable)
-    spares = @spares_after(partial, startable)
+    standby = @standby_after(partial, startable)
     for lineup in 0..only(@machines.size) {
       invariant @are_next(partials, longer, at) and @have_true_bounds(longer, at + 1, to_beat)
       invariant every done in 0..parent {
@@ -219,7 +219,7 @@ fn Search.extensions(self, partials: [Partial], at: Size, to_beat: Cost?) -> Lis
       proof switches_are_checked(self, partial, lineup, at, startable, switchable)
       proof needed_may_follow(self, partial, lineup, at, to_beat)
       if ((lineup ^ partial.lineup) & ~switchable) != 0 { continue }
-      if @extend(partial, parent, lineup, spares, at, to_beat) is some(next) { longer.push(next) }
+      if @extend(partial, parent, lineup, standby, at, to_beat) is some(next) { longer.push(next) }
     }
   }
 
@@ -268,7 +268,7 @@ fn switchable_after(partial: Partial, startable: Lineup) -> Lineup {
 }
 
 // Returns the machines that are on standby in a partial plan's next hour, unless they run in it.
-fn Search.spares_after(self, partial: Partial, startable: Lineup) -> Lineup {
+fn Search.standby_after(self, partial: Partial, startable: Lineup) -> Lineup {
   proved require @machines.size <= max_machines
   claim never panics
   claim 0 <= result < 1 << @machines.size
@@ -276,14 +276,14 @@ fn Search.spares_after(self, partial: Partial, startable: Lineup) -> Lineup {
     is_in(result, m) == (@has_rested(partial, m) and is_in(startable, m))
   }
 
-  var spares = 0
+  var standby = 0
   for m, machine in @machines {
-    proof lineups.highest_bit(spares, m)
+    proof lineups.highest_bit(standby, m)
     rest_left = if includes(partial.lineup, m) { machine.min_rest_hours } else { partial.holds[m] }
-    if rest_left == 0 and includes(startable, m) { spares |= only(m) }
+    if rest_left == 0 and includes(startable, m) { standby |= only(m) }
   }
 
-  spares
+  standby
 }
 
 // Returns the partial plan with one more lineup, or none if that can't be finished or can't win.
@@ -292,13 +292,13 @@ fn Search.extend(
   partial: Partial,
   parent: Int,
   lineup: Lineup,
-  spares: Lineup,
+  standby: Lineup,
   at: Size,
   to_beat: Cost?,
 ) -> Partial? {
   proved require @is_valid(), @is_open(partial, at), at < @prices.size
   proved require 0 <= lineup < 1 << @machines.size, @may_follow(partial, lineup, at)
-  proved require @are_spares(spares, partial, at)
+  proved require @are_on_standby(standby, partial, at)
   claim never panics except [total_overflows]
   claim terminates
   claim if result is some(next) {
@@ -314,19 +314,19 @@ fn Search.extend(
   price = try @prices[at][lineup]
   proof starts_of_change(self, partial, lineup)
   starts = start_cost(@machines, lineup & ~partial.lineup)
-  proof spares_are_available(self, partial, lineup, at, spares)
-  exposure_kwh = added_exposure(@gaps[at], lineup | spares, price.shortfall_kwh)
+  proof standby_is_available(self, partial, lineup, at, standby)
+  exposure_kwh = added_exposure(@gaps[at], lineup | standby, price.shortfall_kwh)
   cost = partial.cost.plus(price).plus(starts).plus(Cost { exposure_kwh })
   prove cost.weight() == @next_weight(partial, lineup, at)
   quick_bound = cost.plus(@bounds.if_unheld(at + 1, lineup))
-  proof quick_bound_spares_rivals(self, partial, lineup, at, to_beat)
+  proof quick_bound_keeps_rivals(self, partial, lineup, at, to_beat)
   if not beats(quick_bound, to_beat) { return none }
 
   holds = @holds_after(partial, lineup, at)
   held = @bounds.if_held(at + 1, lineup, holds)
   proof bounds.held_finds_dead_ends(@bounds, @machines, @prices, @gaps, at + 1, lineup, holds, held)
   proof fewest_can_finish(self, partial, lineup, at, holds)
-  proof held_bound_spares_rivals(self, partial, lineup, at, to_beat, holds, held)
+  proof held_bound_keeps_rivals(self, partial, lineup, at, to_beat, holds, held)
   bound = max(quick_bound, cost.plus(try held))
   if not beats(bound, to_beat) { return none }
 

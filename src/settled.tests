@@ -13,7 +13,7 @@ test "a machine is unavailable between periods that leave no time for a run" {
     == [:open, :unavailable, :unavailable, :unavailable, :unavailable, :open]
 }
 
-test "a machine that a low demand keeps stopped may still be a spare" {
+test "a machine that a low demand keeps stopped may still be on standby" {
   expect fates_for(slow, [100, 0, 100, 0, 100]) == [:stopped, :stopped, :stopped, :stopped, :open]
 }
 

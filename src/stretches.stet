@@ -14,7 +14,7 @@ data Limits {
   out_from: Lanes = [0; max_machines],
   out_until: Lanes = [0; max_machines],
   // This is 1 if it may be on standby in its outage.
-  may_be_spare: Lanes = [0; max_machines],
+  may_be_on_standby: Lanes = [0; max_machines],
 }
 
 // `available` has the machines that could be running or on standby.
@@ -32,7 +32,7 @@ fn Limits.new(lineup: Lineup, holds: Holds, forced: Outages) -> Limits {
     limits.held_digit[m] = if includes(lineup, m) { held_on } else { held_off }
     limits.out_from[m] = i32(holds[m] + forced[m].from)
     limits.out_until[m] = i32(holds[m] + forced[m].until)
-    limits.may_be_spare[m] = i32(forced[m].may_be_spare)
+    limits.may_be_on_standby[m] = i32(forced[m].may_be_on_standby)
   }
 
   limits
@@ -58,7 +58,7 @@ simd fn Limits.stretch_from(self, ahead: i32, end: i32, machine_count: Size) -> 
     is_held = ahead < @held_until[m]
     is_out = (@out_from[m] <= ahead) & (ahead < @out_until[m])
     digits[m] = if is_held { @held_digit[m] } else if is_out { held_off } else { free }
-    counts[m] = if digits[m] != held_off { 1 } else if is_out { @may_be_spare[m] } else { 0 }
+    counts[m] = if digits[m] != held_off { 1 } else if is_out { @may_be_on_standby[m] } else { 0 }
     changes[m] = if is_held {
       @held_until[m]
     } else if ahead < @out_from[m] {
@@ -123,7 +123,8 @@ fn not_held_off(pattern: Size, machine_count: Size) -> Lineup {
 }
 
 // Returns the least cost of the hours from `from` up to `until`, if each lineup fits the pattern
-// and only the `available` machines count as spares. It's none if some hour has no such lineup.
+// and only the `available` machines count in the reserve. It's none if some hour has no such
+// lineup.
 fn Bounds.least_over(self, from: Size, until: Size, pattern: Size, available: Lineup) -> Cost? {
   proved require @has_shape(@machine_count, @by_pattern.size), from <= until <= @by_pattern.size
   proved require pattern < pattern_count(@machine_count), 0 <= available < 1 << @machine_count

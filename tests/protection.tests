@@ -13,14 +13,14 @@ fn standby_in(hour: Size, demands: [Kilowatts]) -> List<Hour> {
   hours
 }
 
-test "a running spare is started, and stopped once it isn't needed" {
+test "a machine is started for the running level, and stopped once it isn't needed" {
   planned = plan([running, stopped, stopped], asking(:running, [800, 1500, 800]))
   expect_totals(planned, 450_000, start_cost_wh: 10_000)
   expect running_counts(planned) == [2, 3, 2]
   expect planned.hours.map(hour => hour.running_reserve_kw) == [200, 500, 200]
 }
 
-test "a demand that's too low for a running spare is exposed, and still marked protected" {
+test "a demand that's too low for the running level is exposed, and still marked protected" {
   planned = plan([running, stopped], asking(:running, [300]))
   expect_totals(planned, 50_000, exposure_kwh: 300)
   hour = planned.hours[0]
@@ -50,7 +50,7 @@ test "the totals add up hours that have a shortfall, no demand or a plant gap" {
   expect planned.exposed_hours == 2
 }
 
-test "a machine keeps running if its rest would leave no spare" {
+test "a machine keeps running if its rest would leave none on standby" {
   planned = plan([running, running], asking(:standby, steady))
   expect_totals(planned, 480_000)
   expect planned.hours.all(hour => hour.assignments.map(each => each.load_kw) == [400, 400])
@@ -65,7 +65,7 @@ test "no power is spent on protection that wasn't asked for" {
   expect planned.hours.all(hour => hour.running_reserve_kw == -800)
 }
 
-test "a machine stops only if it will have rested by the hour that needs a spare" {
+test "a machine stops only if it will have rested by the hour that asks for standby" {
   rested = plan([running, running], standby_in(3, steady))
   expect_totals(rested, 400_000)
   expect running_counts(rested) == [1, 1, 1, 1]
@@ -75,7 +75,7 @@ test "a machine stops only if it will have rested by the hour that needs a spare
   expect running_counts(kept_on) == [2, 2, 2, 1]
 }
 
-test "a spare on standby isn't started" {
+test "no machine is started for the standby level" {
   planned = plan([running, stopped, stopped], asking(:standby, [800, 1500, 800]))
   expect_totals(planned, 390_000, start_cost_wh: 5000)
   expect running_counts(planned) == [1, 2, 1]
@@ -101,12 +101,12 @@ test "the twin that couldn't restart before its maintenance is the one that keep
   expect hour.reserve_kw == 200
 }
 
-test "even the narrowest search doesn't stop a machine that a later hour needs as a spare" {
+test "even the narrowest search doesn't stop a machine that a later hour needs on standby" {
   expect plan([running, running], standby_in(each(0..4), steady), 1).exposure_kwh == 0
 }
 
 // The frugal machine could run until hour 2, but would then rest until hour 8.
-test "even the narrowest search stops a machine before its maintenance, to be a spare after it" {
+test "even the narrowest search stops a machine before its maintenance, to be on standby after it" {
   frugal = Machine {
     ..running,
     rows: one_row([(200, 30_000), (1000, 100_000)]),

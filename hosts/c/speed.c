@@ -83,7 +83,7 @@ static void test_retry_with_two_periods(void) {
 }
 
 // Whatever the search foresees, some days fill its width. These do, since the two largest machines
-// can't both be spares around their maintenance.
+// can't both be on standby around their maintenance.
 static void test_retries_that_fill_the_width(void) {
   const int64_t minimum_hours[][2] = {{6, 6}, {6, 10}, {8, 6}};
   for (size_t i = 0; i < COUNT(minimum_hours); i++) {

@@ -56,7 +56,7 @@ static void test_protection_figures_arrive(void) {
 }
 
 // Without its mark, the small machine would start for the dip and run through the peak.
-static void test_a_spare_is_marked(void) {
+static void test_a_machine_is_marked_spare_only(void) {
   chiller_Machine machines[] = {plant[0], plant[1]};
   machines[1].is_spare_only = true;
   chiller_PlanOrProblem result = chiller_plan(MACHINES(machines), HOURS(day), chiller_default_search_width);
@@ -64,8 +64,8 @@ static void test_a_spare_is_marked(void) {
   EXPECT(result.ok.energy_wh == 340000 && result.ok.start_cost_wh == 0 && result.ok.shortfall_kwh == 500);
 
   for (size_t at = 0; at < COUNT(day); at++) {
-    const chiller_Assignment *spare = &result.ok.hours.data[at].assignments.data[1];
-    EXPECT(spare->status == chiller_Status_standby && spare->available_kw == 400);
+    const chiller_Assignment *marked = &result.ok.hours.data[at].assignments.data[1];
+    EXPECT(marked->status == chiller_Status_standby && marked->available_kw == 400);
   }
 
   chiller_drop_Plan(&result.ok);
@@ -222,7 +222,7 @@ static void test_largest_numbers(void) {
 int main(void) {
   test_figures_arrive();
   test_protection_figures_arrive();
-  test_a_spare_is_marked();
+  test_a_machine_is_marked_spare_only();
   test_problem_names_its_machine_and_hour();
   test_null_lists_are_empty();
   test_stopped_calls_return_a_status();

@@ -298,7 +298,7 @@ spec fn Bounds.digits_for(self, at: Int, lineup: Lineup, holds: Holds, ahead: In
 spec fn Bounds.may_count(self, at: Int, lineup: Lineup, holds: Holds, ahead: Int, m: Int) -> Bool {
   if not (0 <= m < max_machines) { return false }
   if ahead < holds[m] { return is_in(lineup, m) }
-  @outage(at, lineup, holds, m).may_be_spare or not @is_out(at, lineup, holds, ahead, m)
+  @outage(at, lineup, holds, m).may_be_on_standby or not @is_out(at, lineup, holds, ahead, m)
 }
 
 spec fn Bounds.available_for(self, at: Int, lineup: Lineup, holds: Holds, ahead: Int) -> Lineup {
@@ -636,7 +636,7 @@ proof fn outages_are_kept(
 }
 
 // A machine that the bound leaves out isn't available in any schedule that's held as long.
-proof fn no_spare_is_missed(
+proof fn no_standby_is_missed(
   bounds: Bounds,
   machines: [Machine],
   prices: [List<Cost?>],
@@ -701,10 +701,10 @@ proof fn held_hours_are_low_enough(
     cheapest_fits(bounds, machines, prices, gaps, at, lineup, holds, ahead)
     outages_are_kept(bounds, machines, prices, gaps, schedule, at, lineup, holds)
     fitting_is_keeping(bounds, schedule[at + ahead], at, lineup, holds, ahead, machines.size)
-    no_spare_is_missed(bounds, machines, prices, gaps, schedule, at, lineup, holds, ahead)
+    no_standby_is_missed(bounds, machines, prices, gaps, schedule, at, lineup, holds, ahead)
     schedules.members_available(machines, schedule, at + ahead)
     members_ahead(bounds, at, lineup, holds, ahead)
-    protection.more_spares_cost_less(
+    protection.more_available_costs_less(
       gaps[at + ahead],
       machines.size,
       bounds.available_for(at, lineup, holds, ahead),

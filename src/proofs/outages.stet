@@ -15,7 +15,8 @@ pub spec fn keeps_outage(
 ) -> Bool {
   every hour, lineup in schedule {
     if outage.from <= hour - at < outage.until {
-      not is_in(lineup, m) and (outage.may_be_spare or not is_available(machine, m, schedule, hour))
+      not is_in(lineup, m)
+        and (outage.may_be_on_standby or not is_available(machine, m, schedule, hour))
     }
   }
 }
@@ -53,7 +54,7 @@ spec fn has_cause(
       if is_running {
         outage.until <= machine.min_rest_hours and not is_priced(prices, at + outage.from, 1 << m)
       } else {
-        (outage.may_be_spare
+        (outage.may_be_on_standby
             and outage.until < min(machine.min_run_hours, prices.size - at)
             and not is_priced(prices, at + outage.until, 1 << m))
           or every hour in at..at + outage.until { not has_time_to_run(machine, hour) }
@@ -146,7 +147,7 @@ proof fn cause_forces_outage(
           and ran_before(machines[m], m, schedule, at) == is_running
           and outage.from <= hour - at < outage.until {
         not is_in(lineup, m)
-          and (outage.may_be_spare or not is_available(machines[m], m, schedule, hour))
+          and (outage.may_be_on_standby or not is_available(machines[m], m, schedule, hour))
       }
     }
   } by {

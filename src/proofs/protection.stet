@@ -1,4 +1,4 @@
-// What the gaps hold, and lemmas on why one more spare never adds exposure.
+// What the gaps hold, and lemmas on why one more available machine never adds exposure.
 
 part of protection
 
@@ -133,7 +133,7 @@ pub spec fn exposed_weight(gaps: [Kilowatts], available: Lineup, price: Cost) ->
   price.weight() + weight_of(0, added_kw(gaps, available, price.shortfall_kwh), 0, 0)
 }
 
-pub proof fn more_spares_cost_less(
+pub proof fn more_available_costs_less(
   gaps: [Kilowatts],
   count: Int,
   more: Lineup,

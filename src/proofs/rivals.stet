@@ -140,11 +140,11 @@ proof fn keeps_up_with(search: Search, partial: Partial, at: Int, rival: [Lineup
   schedules.members_before(search.machines, search.prices, rival, at)
   prove has_lawful_switches(search.machines, rival, at)
 
-  // It holds no machine for longer than the rival does, so it has all of the rival's spares.
+  // It holds no machine for longer than the rival does, so it has at least the same on standby.
   members_available(search, partial, lineup, at)
   schedules.members_available(search.machines, rival, at)
   price = search.prices[at][lineup] else Cost {}
-  protection.more_spares_cost_less(
+  protection.more_available_costs_less(
     search.gaps[at],
     search.machines.size,
     search.available(partial, lineup, at),
@@ -195,7 +195,7 @@ proof fn held_bound_holds_for(
   )
 }
 
-proof fn quick_bound_spares_rivals(
+proof fn quick_bound_keeps_rivals(
   search: Search,
   partial: Partial,
   lineup: Lineup,
@@ -218,7 +218,7 @@ proof fn quick_bound_spares_rivals(
   }
 }
 
-proof fn held_bound_spares_rivals(
+proof fn held_bound_keeps_rivals(
   search: Search,
   partial: Partial,
   lineup: Lineup,
@@ -233,12 +233,12 @@ proof fn held_bound_spares_rivals(
   require search.bounds.is_held_bound(at + 1, lineup, holds, held)
   require if lineup == search.fewest(partial) { held is not none }
 
-  spec is_spared = held is some(cost)
+  spec is_kept = held is some(cost)
     and is_below(search.next_weight(partial, lineup, at) + cost.weight(), to_beat)
-  claim if search.needs(partial, lineup, at, to_beat) { is_spared }
+  claim if search.needs(partial, lineup, at, to_beat) { is_kept }
 
   prove every rival: List<Lineup> {
-    if search.leads_to(partial, lineup, at, to_beat, rival) { is_spared }
+    if search.leads_to(partial, lineup, at, to_beat, rival) { is_kept }
   } by {
     keeps_up_with(search, partial, at, rival)
     held_bound_holds_for(search, rival, at + 1, lineup, holds, held)

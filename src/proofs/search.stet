@@ -77,22 +77,24 @@ spec fn Search.has_rested(self, partial: Partial, m: Int) -> Bool {
     }
 }
 
-spec fn Search.is_spare(self, partial: Partial, at: Int, m: Int) -> Bool {
+spec fn Search.is_on_standby(self, partial: Partial, at: Int, m: Int) -> Bool {
   @has_rested(partial, m) and has_time_to_run(@machines[m], at)
 }
 
-spec fn Search.are_spares(self, spares: Lineup, partial: Partial, at: Int) -> Bool {
+spec fn Search.are_on_standby(self, standby: Lineup, partial: Partial, at: Int) -> Bool {
   opaque
 
   @machines.size <= max_machines
-    and 0 <= spares < 1 << @machines.size
-    and every m in 0..@machines.size { is_in(spares, m) == @is_spare(partial, at, m) }
+    and 0 <= standby < 1 << @machines.size
+    and every m in 0..@machines.size { is_in(standby, m) == @is_on_standby(partial, at, m) }
 }
 
 spec fn Search.available(self, partial: Partial, lineup: Lineup, at: Int) -> Lineup {
   opaque
 
-  lineup_of(range_list(0, @machines.size).map(m => is_in(lineup, m) or @is_spare(partial, at, m)))
+  lineup_of(
+    range_list(0, @machines.size).map(m => is_in(lineup, m) or @is_on_standby(partial, at, m))
+  )
 }
 
 proof fn members_available(search: Search, partial: Partial, lineup: Lineup, at: Int) {
@@ -103,30 +105,32 @@ proof fn members_available(search: Search, partial: Partial, lineup: Lineup, at:
   spec available = search.available(partial, lineup, at)
   claim 0 <= available < 1 << count
   claim every m in 0..count {
-    is_in(available, m) == (is_in(lineup, m) or search.is_spare(partial, at, m))
+    is_in(available, m) == (is_in(lineup, m) or search.is_on_standby(partial, at, m))
   }
 
   lineups.members_of(
-    range_list(0, count).map(m => is_in(lineup, m) or search.is_spare(partial, at, m))
+    range_list(0, count).map(m => is_in(lineup, m) or search.is_on_standby(partial, at, m))
   )
 }
 
-proof fn spares_are_available(
+proof fn standby_is_available(
   search: Search,
   partial: Partial,
   lineup: Lineup,
   at: Int,
-  spares: Lineup,
+  standby: Lineup,
 ) {
   spec count = search.machines.size
 
-  require count <= max_machines, 0 <= lineup < 1 << count, search.are_spares(spares, partial, at)
+  require count <= max_machines,
+    0 <= lineup < 1 << count,
+    search.are_on_standby(standby, partial, at)
 
-  claim (lineup | spares) == search.available(partial, lineup, at)
-    and 0 <= (lineup | spares) < 1 << count
+  claim (lineup | standby) == search.available(partial, lineup, at)
+    and 0 <= (lineup | standby) < 1 << count
 
   members_available(search, partial, lineup, at)
-  lineups.same_members(lineup | spares, search.available(partial, lineup, at), count)
+  lineups.same_members(lineup | standby, search.available(partial, lineup, at), count)
 }
 
 spec fn Search.next_weight(self, partial: Partial, lineup: Lineup, at: Int) -> Int {

@@ -107,7 +107,7 @@ spec fn Limits.digits(self, ahead: Int) -> [Int] {
 spec fn Limits.may_count(self, ahead: Int, m: Int) -> Bool {
   require 0 <= m < max_machines
 
-  @digit(ahead, m) != held_off or (@is_out(ahead, m) and @may_be_spare[m] == 1)
+  @digit(ahead, m) != held_off or (@is_out(ahead, m) and @may_be_on_standby[m] == 1)
 }
 
 spec fn Limits.are_for(self, lineup: Lineup, holds: Holds, forced: Outages) -> Bool {
@@ -116,14 +116,14 @@ spec fn Limits.are_for(self, lineup: Lineup, holds: Holds, forced: Outages) -> B
       and @held_digit[m] == (if is_in(lineup, m) { held_on } else { held_off })
       and @out_from[m] == holds[m] + forced[m].from
       and @out_until[m] == holds[m] + forced[m].until
-      and @may_be_spare[m] == if forced[m].may_be_spare { 1 } else { 0 }
+      and @may_be_on_standby[m] == if forced[m].may_be_on_standby { 1 } else { 0 }
   }
 }
 
 spec fn Limits.is_valid(self) -> Bool {
   every m in 0..max_machines {
     held_off <= @held_digit[m] <= held_on
-      and 0 <= @may_be_spare[m] <= 1
+      and 0 <= @may_be_on_standby[m] <= 1
       and @held_until[m] <= @out_from[m]
   }
 }

@@ -7,16 +7,16 @@ import ../chiller { Plan, plan }
 import ../src/machine { Machine }
 import ../src/samples { period }
 
-const spare = Machine { ..stopped, is_spare_only: true }
+const spare_only = Machine { ..stopped, is_spare_only: true }
 
-const efficient_spare = Machine { ..efficient, is_spare_only: true }
+const efficient_spare_only = Machine { ..efficient, is_spare_only: true }
 
 fn loads(planned: Plan, machine: Size) -> List<Int> {
   planned.hours.map(hour => hour.assignments[machine].load_kw)
 }
 
-test "a spare isn't started to save power, and counts in the reserve" {
-  planned = plan([running, efficient_spare], asking(:not_asked, steady))
+test "a spare-only machine isn't started to save power, and counts in the reserve" {
+  planned = plan([running, efficient_spare_only], asking(:not_asked, steady))
   expect_totals(planned, 400_000)
   expect loads(planned, 0) == [800, 800, 800, 800]
   expect statuses(planned, 1) == [:standby, :standby, :standby, :standby]
@@ -27,9 +27,9 @@ test "a spare isn't started to save power, and counts in the reserve" {
   expect unmarked.hours[0].assignments[1].is_starting
 }
 
-test "a running spare is stopped straight away, even though its rest leaves exposure" {
+test "a running spare-only machine is stopped straight away, even though its rest leaves exposure" {
   planned =
-    plan([stopped, Machine { ..efficient_spare, is_running: true }], asking(:standby, steady))
+    plan([stopped, Machine { ..efficient_spare_only, is_running: true }], asking(:standby, steady))
   expect_totals(planned, 400_000, start_cost_wh: 5000, exposure_kwh: 2400)
   expect planned.hours[0].assignments[0].is_starting
   expect statuses(planned, 1) == [:resting, :resting, :resting, :standby]
@@ -37,8 +37,8 @@ test "a running spare is stopped straight away, even though its rest leaves expo
   expect planned.hours.map(hour => hour.is_protected) == [false, false, false, true]
 }
 
-test "no machine is kept running for protection that the spare gives" {
-  planned = plan([running, running, spare], asking(:standby, steady))
+test "no machine is kept running for protection that a spare-only one gives" {
+  planned = plan([running, running, spare_only], asking(:standby, steady))
   expect_totals(planned, 400_000)
   expect running_counts(planned) == [1, 1, 1, 1] and planned.protected_hours == 4
 
@@ -48,8 +48,8 @@ test "no machine is kept running for protection that the spare gives" {
   expect running_counts(without) == [2, 2, 2, 2]
 }
 
-test "a spare isn't started to meet the demand" {
-  planned = plan([running, spare, spare], asking(:standby, [1500]))
+test "a spare-only machine isn't started to meet the demand" {
+  planned = plan([running, spare_only, spare_only], asking(:standby, [1500]))
   expect_totals(planned, 120_000, shortfall_kwh: 500, exposure_kwh: 500)
   hour = planned.hours[0]
   expect hour.assignments.map(each => (each.status, each.load_kw))
@@ -57,24 +57,24 @@ test "a spare isn't started to meet the demand" {
   expect hour.reserve_kw == 500 and not hour.is_protected
 }
 
-test "a spare isn't started for the running level, and doesn't count at it" {
-  planned = plan([running, spare, half_size], asking(:running, [800]))
+test "a spare-only machine isn't started for the running level, and doesn't count at it" {
+  planned = plan([running, spare_only, half_size], asking(:running, [800]))
   expect_totals(planned, 120_000, start_cost_wh: 5000, exposure_kwh: 300)
   hour = planned.hours[0]
   expect hour.assignments.map(each => each.load_kw) == [700, 0, 100]
   expect (hour.running_reserve_kw, hour.reserve_kw) == (-300, 700) and hour.is_protected
 }
 
-test "a spare has the statuses of any stopped machine around its maintenance" {
-  serviced = Machine { ..spare, min_run_hours: 2, maintenance: [period(2, 3)] }
+test "a spare-only machine has the statuses of any stopped machine around its maintenance" {
+  serviced = Machine { ..spare_only, min_run_hours: 2, maintenance: [period(2, 3)] }
   planned = plan([running, serviced], asking(:not_asked, steady))
   expect_totals(planned, 400_000)
   expect statuses(planned, 1) == [:standby, :maintenance_due, :in_maintenance, :standby]
   expect planned.hours.map(hour => hour.reserve_kw) == [200, -800, -800, 200]
 }
 
-test "nothing runs if every machine is a spare" {
-  planned = plan([spare, spare], asking(:not_asked, [500, 0]))
+test "nothing runs if every machine is spare only" {
+  planned = plan([spare_only, spare_only], asking(:not_asked, [500, 0]))
   expect_totals(planned, 0, shortfall_kwh: 500)
   expect running_counts(planned) == [0, 0]
   expect planned.hours.map(hour => (hour.shortfall_kw, hour.reserve_kw, hour.is_protected))
@@ -82,34 +82,34 @@ test "nothing runs if every machine is a spare" {
 }
 
 // This one has to run in hours 0 and 1.
-const just_started = Machine { ..spare, is_running: true, min_run_hours: 3, hours_in_state: 1 }
+const just_started = Machine { ..spare_only, is_running: true, min_run_hours: 3, hours_in_state: 1 }
 
-test "a spare finishes its minimum run, sharing the load, and then stops whatever the demand" {
+test "a spare-only machine shares the load for its minimum run, then stops whatever the demand" {
   planned = plan([running, just_started], asking(:not_asked, [1500, 1900, 1500]))
   expect_totals(planned, 190_000 + 230_000 + 120_000, shortfall_kwh: 500)
   expect statuses(planned, 1) == [:running, :running, :resting]
   expect loads(planned, 1) == [750, 950, 0]
 }
 
-test "a spare may carry the whole demand until its minimum run is over" {
-  worn = Machine { ..efficient_spare, is_running: true, min_run_hours: 4, hours_in_state: 1 }
+test "a spare-only machine may carry the whole demand until its minimum run is over" {
+  worn = Machine { ..efficient_spare_only, is_running: true, min_run_hours: 4, hours_in_state: 1 }
   planned = plan([running, worn], asking(:not_asked, List.filled(5, 800)))
   expect_totals(planned, 350_000, start_cost_wh: 5000)
   expect loads(planned, 0) == [0, 0, 0, 800, 800] and loads(planned, 1) == [800, 800, 800, 0, 0]
 }
 
-test "a spare stops straight away if its minimum run has just ended" {
+test "a spare-only machine stops straight away if its minimum run has just ended" {
   hours = each(0, 1, 3)
   finished = Machine { ..just_started, min_run_hours: hours, hours_in_state: hours }
   expect statuses(plan([finished], asking(:not_asked, [800])), 0) == [:resting]
 }
 
-test "a spare that can't finish its minimum run fails the call" {
+test "a spare-only machine that can't finish its minimum run fails the call" {
   expect plan([just_started], asking(:not_asked, [800, 100])) fails :unfinished_run(_)
 }
 
-// The third machine is a spare in hour 0 alone. One that stopped then would rest until hour 3.
-test "even the narrowest search sees that maintenance will take away the spare" {
+// The third machine is on standby in hour 0 alone. One that stopped then would rest until hour 3.
+test "even the narrowest search sees that maintenance will take a machine off standby" {
   serviced = Machine {
     ..stopped,
     min_run_hours: 4,
