@@ -263,13 +263,13 @@ fn follow(machines: [Machine], hours: [Hour], lineups: [Lineup]) -> List<HourPla
 
     invariant planned.size == at and plans.are_states(machines, lineups, at, states)
 
-    lineup = List.filled_by(machines.size, m => includes(lineups[at], m))
-    prove lineup == as_list(lineups[at], machines.size)
-    prove every m, machine in machines { may_become(machine, states[m], lineup[m], at) } by {
+    running = List.filled_by(machines.size, m => includes(lineups[at], m))
+    prove running == as_list(lineups[at], machines.size)
+    prove every m, machine in machines { may_become(machine, states[m], running[m], at) } by {
       prove schedules.has_lawful_switches(machines, lineups, at)
     }
 
-    planned.push(plan_hour(machines, states, lineup, at, hour))
+    planned.push(plan_hour(machines, states, running, at, hour))
     states = planned[at].assignments.map(assignment => assignment.state())
   }
 

@@ -176,7 +176,7 @@ fn join(prices: [Cost?], off: [u8], on: [u8]) -> List<u8> {
   proved require are_listed(prices, off), are_listed(prices, on)
   claim never panics
   claim are_listed(prices, result)
-  claim is_joined(prices_of(prices, off), prices_of(prices, on), prices_of(prices, result))
+  claim joins_blocks(prices_of(prices, off), prices_of(prices, on), prices_of(prices, result))
 
   var joined = List<u8>()
   joined.reserve(3 * off.size)

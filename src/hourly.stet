@@ -82,21 +82,21 @@ pub spec fn may_become(machine: Machine, before: State, is_running: Bool, at: In
     }
 }
 
-// Plans hour number `at`, in which the machines pass from the states `before` to running or not as
-// `lineup` says.
+// Plans hour number `at`. `before` has each machine's state as it begins, and `running` says
+// whether each runs in it.
 pub fn plan_hour(
   machines: [Machine],
   before: [State],
-  lineup: [Bool],
+  running: [Bool],
   at: Size,
   hour: Hour,
 ) -> HourPlan {
-  require before.size == machines.size, lineup.size == machines.size
-  proved require rules.are_well_formed(machines), rules.can_run(machines, at, hour, lineup)
-  proved require every m, machine in machines { may_become(machine, before[m], lineup[m], at) }
+  require before.size == machines.size, running.size == machines.size
+  proved require rules.are_well_formed(machines), rules.can_run(machines, at, hour, running)
+  proved require every m, machine in machines { may_become(machine, before[m], running[m], at) }
   claim never panics
   claim terminates
-  claim rules.running_in(result) == lineup
+  claim rules.running_in(result) == running
   claim rules.is_lawful_hour(machines, at, hour, result)
   claim rules.is_evenly_loaded(machines, hour, result.assignments)
   claim rules.has_best_loads(machines, hour, result)
@@ -104,12 +104,12 @@ pub fn plan_hour(
     rules.is_lawful_step(machine, before[m].is_running, before[m].hours, result.assignments[m])
   }
 
-  curves = List.filled_by(machines.size, m => working_curve(machines[m], lineup[m], at, hour))
+  curves = List.filled_by(machines.size, m => working_curve(machines[m], running[m], at, hour))
   prove every m in 0..machines.size {
-    is_working_curve(machines[m], lineup[m], at, hour, curves[m])
+    is_working_curve(machines[m], running[m], at, hour, curves[m])
   }
 
-  proof splits.lowest_loads_fit(machines, at, hour, lineup, curves)
+  proof splits.lowest_loads_fit(machines, at, hour, running, curves)
   loads = share(curves, hour.demand_kw)
 
   var assignments = List<Assignment>()
@@ -120,11 +120,11 @@ pub fn plan_hour(
       rules.is_lawful_assignment(machines[done], at, hour, assignments[done])
     }
 
-    assignments.push(assign(machine, before[m], lineup[m], at, hour, curves[m], loads[m]))
+    assignments.push(assign(machine, before[m], running[m], at, hour, curves[m], loads[m]))
   }
 
   proof even_by_the_tables(machines, hour, curves, loads, assignments)
-  proof best_by_the_tables(machines, hour, lineup, curves, loads, assignments)
+  proof best_by_the_tables(machines, hour, running, curves, loads, assignments)
   planned = add_up(assignments, hour, plant_gap(machines, at, hour))
   planned
 }

@@ -3,12 +3,12 @@ import ./samples { lag, lead, period, points }
 
 fn first_hour(
   machines: [Machine],
-  lineup: [Bool],
+  running: [Bool],
   demand_kw: Kilowatts,
   protection: Protection = :not_asked,
 ) -> HourPlan {
   before = machines.map(machine => machine.first_state())
-  plan_hour(machines, before, lineup, 0, Hour { demand_kw, outdoor: 200, protection })
+  plan_hour(machines, before, running, 0, Hour { demand_kw, outdoor: 200, protection })
 }
 
 test "an hour is itemized by machine" {
@@ -23,9 +23,9 @@ test "an hour is itemized by machine" {
 }
 
 test "protection ends at the first kilowatt that the largest loss would leave uncovered" {
-  lineup = [true, true, false]
-  expect first_hour([lead, lag, lag], lineup, 1200).is_protected
-  planned = first_hour([lead, lag, lag], lineup, 1201)
+  running = [true, true, false]
+  expect first_hour([lead, lag, lag], running, 1200).is_protected
+  planned = first_hour([lead, lag, lag], running, 1201)
   expect not planned.is_protected and planned.reserve_kw == -1 and planned.shortfall_kw == 0
 }
 
@@ -84,9 +84,9 @@ test "the plant gap counts every machine that's neither in maintenance nor outsi
     (Machine { ..lead, min_rest_hours: 3, hours_in_state: 2 }, 0),
     (Machine { ..lead, min_run_hours: 3, maintenance: [period(2, 4)] }, 0),
   ] {
-    (machines, lineup) = ([lead, lag, other], [true, false, false])
-    expect first_hour(machines, lineup, 800, :standby).plant_gap_kw == plant_gap_kw
-    expect first_hour(machines, lineup, 800, :running).plant_gap_kw == plant_gap_kw
-    expect first_hour(machines, lineup, 800).plant_gap_kw == 0
+    (machines, running) = ([lead, lag, other], [true, false, false])
+    expect first_hour(machines, running, 800, :standby).plant_gap_kw == plant_gap_kw
+    expect first_hour(machines, running, 800, :running).plant_gap_kw == plant_gap_kw
+    expect first_hour(machines, running, 800).plant_gap_kw == 0
   }
 }

@@ -180,7 +180,7 @@ fn all_groups(curves: [Curve?], demand_kw: Kilowatts) -> List<Group?> {
 
 fn price(lower: Group?, upper: Group?, demand_kw: Kilowatts) -> Cost? {
   proved require is_usable(lower), is_usable(upper)
-  claim is_joined(lower, upper, demand_kw, result)
+  claim is_price_of_groups(lower, upper, demand_kw, result)
   claim if result is some(cost) { cost.exposure_kwh == 0 }
 
   (cooling_kw, power_w) = try (try lower).best_with(try upper)

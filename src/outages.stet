@@ -8,7 +8,8 @@ import ./lineups { Lineup, is_in, is_part_of, only }
 import ./machine { Machine }
 import ./rules { has_time_to_run }
 import ./schedules {
-  are_searchable, has_lawful_switches, hours_held, is_available, is_lawful, is_priced, ran_before,
+  are_searchable, has_lawful_switches, hours_held, is_available, is_lawful, is_priced, is_whole,
+  ran_before,
 }
 import ./units { Hours }
 

@@ -71,7 +71,7 @@ fn find_unfinished_run(machines: [Machine], at: Size, hour: Hour) -> UnfinishedR
       }
     }
 
-    if not machine.is_running or machine.hours_held(machine.first_state()) <= at {
+    if not machine.is_running or machine.first_hold() <= at {
       spec lowest = lowest + [0]
       continue
     }

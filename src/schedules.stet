@@ -114,6 +114,11 @@ pub spec fn is_lawful(machines: [Machine], prices: [List<Cost?>], schedule: [Lin
     and every at in 0..schedule.size { has_lawful_switches(machines, schedule, at) }
 }
 
+// Whether a schedule is lawful, and has a lineup for every hour.
+pub spec fn is_whole(machines: [Machine], prices: [List<Cost?>], schedule: [Lineup]) -> Bool {
+  schedule.size == prices.size and is_lawful(machines, prices, schedule)
+}
+
 // Whether the runs that have begun can be finished, with no other machine running.
 pub spec fn can_begin(machines: [Machine], prices: [List<Cost?>]) -> Bool {
   every at in 0..prices.size { is_priced(prices, at, lineup_of(must_run(machines, at))) }

@@ -374,7 +374,7 @@ fn most_promising(
   claim if (old partials).size > 0 { result.size > 0 }
   claim cuts.size == (old cuts).size or (width <= 1 << 56 and overflows_width(old partials, width))
   claim (old cuts).is_prefix_of(cuts)
-  claim every partial in old partials { result[0].bound.weight() <= partial.bound.weight() }
+  claim is_best_first(result + old partials)
   claim every partial in old partials {
     is_matched(result, partial) or has_cut(cuts, partial.bound.weight())
   }

@@ -12,7 +12,7 @@ import ./protection { Gaps, added_exposure, are_falling, are_usable, exposed_wei
 import ./rules { has_time_to_run, must_run }
 import ./schedules {
   are_searchable, available_in, can_begin, has_all_parts, has_lawful_switches, hours_held,
-  is_available, is_cheapest, is_lawful, is_priced, ran_before, weight_before,
+  is_available, is_cheapest, is_lawful, is_priced, is_whole, ran_before, weight_before,
 }
 import ./terms { Terms }
 import ./units { Kilowatts }
@@ -89,7 +89,7 @@ fn fate_at(
   proved require are_searchable(machines, prices), m < machines.size, at < prices.size
   proved require if was_stopped { is_stopped_before(machines, prices, m, at) }
   claim never panics
-  claim has_cause(machines, prices, m, at, result)
+  claim fate_has_cause(machines, prices, m, at, result)
 
   machine = machines[m]
   if machine.is_running and at < machine.first_hold() { return :running }

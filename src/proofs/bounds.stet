@@ -376,7 +376,7 @@ spec fn is_block(prices: [Cost?], count: Int, at: Int, block: [Cost?]) -> Bool {
     and is_by_pattern(prices[at * (1 << count)..(at + 1) * (1 << count)], count, block)
 }
 
-spec fn is_joined(off: [Cost?], on: [Cost?], joined: [Cost?]) -> Bool {
+spec fn joins_blocks(off: [Cost?], on: [Cost?], joined: [Cost?]) -> Bool {
   on.size == off.size and joined.size == 3 * off.size and every at in 0..off.size {
     joined[at] == off[at]
       and joined[off.size + at] == on[at]
@@ -392,7 +392,7 @@ proof fn joined_block(
   on: [Cost?],
   joined: [Cost?],
 ) {
-  require 0 <= count < max_machines, is_joined(off, on, joined)
+  require 0 <= count < max_machines, joins_blocks(off, on, joined)
   require is_block(prices, count, 2 * at, off), is_block(prices, count, 2 * at + 1, on)
   claim is_block(prices, count + 1, at, joined)
 
@@ -413,7 +413,7 @@ proof fn joined_patterns(
   require 0 <= count < max_machines, without.size == 1 << count, with_it.size == 1 << count
   require is_by_pattern(without, count, off),
     is_by_pattern(with_it, count, on),
-    is_joined(off, on, joined)
+    joins_blocks(off, on, joined)
   claim is_by_pattern(without + with_it, count + 1, joined)
 
   prove every digits: List<Int> {

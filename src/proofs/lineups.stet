@@ -145,7 +145,7 @@ spec fn are_offered(machines: [Machine], at: Int, hour: Hour, curves: [Curve?]) 
   }
 }
 
-spec fn is_joined(lower: Group?, upper: Group?, demand_kw: Int, price: Cost?) -> Bool {
+spec fn is_price_of_groups(lower: Group?, upper: Group?, demand_kw: Int, price: Cost?) -> Bool {
   require is_usable(lower), is_usable(upper)
 
   a = lower else return price is none
@@ -179,7 +179,7 @@ proof fn halves_give_least(
 
   require is_group_for(curves[..half], low, demand_kw, lower),
     is_group_for(curves[half..], high, demand_kw, upper)
-  require is_usable(lower), is_usable(upper), is_joined(lower, upper, demand_kw, price)
+  require is_usable(lower), is_usable(upper), is_price_of_groups(lower, upper, demand_kw, price)
 
   claim is_least_cost(curves, lineup, demand_kw, price)
 

@@ -2,10 +2,6 @@
 
 part of outages
 
-spec fn is_whole(machines: [Machine], prices: [List<Cost?>], schedule: [Lineup]) -> Bool {
-  schedule.size == prices.size and is_lawful(machines, prices, schedule)
-}
-
 pub spec fn keeps_outage(
   machine: Machine,
   schedule: [Lineup],
@@ -40,7 +36,7 @@ pub spec fn is_forced(
 }
 
 // Either the machine can't run in the hour at the outage's edge, or it has no time for a run.
-spec fn has_cause(
+spec fn outage_has_cause(
   machine: Machine,
   prices: [List<Cost?>],
   m: Int,
@@ -112,7 +108,14 @@ proof fn is_stopped_in_outage(
 ) {
   require are_searchable(machines, prices), is_whole(machines, prices, schedule)
   require 0 <= m < machines.size, 0 <= at <= prices.size, outage.from <= hour - at < outage.until
-  require has_cause(machines[m], prices, m, at, ran_before(machines[m], m, schedule, at), outage)
+  require outage_has_cause(
+    machines[m],
+    prices,
+    m,
+    at,
+    ran_before(machines[m], m, schedule, at),
+    outage,
+  )
   claim not is_in(schedule[hour], m)
 
   (from, until) = (at + outage.from, at + outage.until)
@@ -138,7 +141,7 @@ proof fn cause_forces_outage(
   outage: Outage,
 ) {
   require are_searchable(machines, prices), 0 <= m < machines.size, 0 <= at <= prices.size
-  require has_cause(machines[m], prices, m, at, is_running, outage)
+  require outage_has_cause(machines[m], prices, m, at, is_running, outage)
   claim is_forced(machines, prices, m, at, is_running, outage)
 
   prove every schedule: List<Lineup> {

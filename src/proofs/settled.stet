@@ -5,10 +5,6 @@ part of settled
 import ../hourly { Hour }
 import ../plans { stand_for }
 
-spec fn is_whole(machines: [Machine], prices: [List<Cost?>], schedule: [Lineup]) -> Bool {
-  schedule.size == prices.size and is_lawful(machines, prices, schedule)
-}
-
 spec fn is_stopped(fate: Fate) -> Bool { fate is :stopped | :unavailable }
 
 spec fn meets_fate(machine: Machine, m: Int, schedule: [Lineup], at: Int, fate: Fate) -> Bool {
@@ -51,7 +47,7 @@ proof fn start_is_no_earlier(machines: [Machine], schedule: [Lineup], m: Int, at
 }
 
 // Whether there's a reason for a fate, in the machine's times or in its prices.
-spec fn has_cause(
+spec fn fate_has_cause(
   machines: [Machine],
   prices: [List<Cost?>],
   m: Size,
@@ -83,7 +79,7 @@ proof fn schedule_meets_fate(
   schedule: [Lineup],
 ) {
   require are_searchable(machines, prices), m < machines.size, at < prices.size
-  require has_cause(machines, prices, m, at, fate), is_whole(machines, prices, schedule)
+  require fate_has_cause(machines, prices, m, at, fate), is_whole(machines, prices, schedule)
   claim meets_fate(machines[m], m, schedule, at, fate)
 
   start_is_no_earlier(machines, schedule, m, at)
@@ -98,7 +94,7 @@ proof fn cause_settles_fate(
   fate: Fate,
 ) {
   require are_searchable(machines, prices), m < machines.size, at < prices.size
-  require has_cause(machines, prices, m, at, fate)
+  require fate_has_cause(machines, prices, m, at, fate)
   claim is_fate(machines, prices, m, at, fate)
   claim if is_stopped(fate) { is_stopped_before(machines, prices, m, at + 1) }
 
