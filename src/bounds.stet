@@ -218,6 +218,8 @@ pub fn Bounds.if_held(self, at: Size, lineup: Lineup, holds: Holds) -> Cost? {
   var ahead = 0
   while ahead < longest {
     decreases longest - ahead
+
+    // The stretches so far add up to what their hours do.
     invariant 0 <= ahead <= longest
       and cost.weight() == rest + @held_weight(at, lineup, holds, ahead)
 

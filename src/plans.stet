@@ -171,7 +171,6 @@ pub proof fn prices_stand_for(
         }
     }
   } by {
-    lineups_can_run(machines, hours, prices, schedule)
     if schedules.is_cheapest(machines, prices, gaps, schedule) {
       cheapest_gives_best_plan(machines, hours, prices, gaps, schedule)
     }

@@ -105,7 +105,6 @@ pub fn Search.cheapest(self, max_width: SearchWidth) -> Outcome {
   while not outcome.is_optimal() and width < max_width {
     decreases max_width - width
     invariant 1 <= width <= max_width and @has_outcome(outcome)
-    invariant if outcome.lowest_cut is not none { width <= 1 << 56 and @prices.size > 0 }
     invariant if outcome.lowest_cut is not none { width < state_count(@machines) }
 
     // A better plan could only have come from a partial plan that was cut.

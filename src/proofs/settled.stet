@@ -248,11 +248,9 @@ proof fn parts_are_still_priced(
     }
   } by {
     lineups.bit_operations(whole, settled.running)
-    lineups.bit_operations(part, settled.running)
     part_is_inside(part, settled.running, count)
     part_is_inside(part, settled.stopped, count)
     prove is_part_of(part | settled.running, whole | settled.running, count)
-    prove is_part_of(part, whole | settled.running, count)
   }
 }
 
@@ -404,30 +402,4 @@ pub proof fn still_stand_for(
 ) {
   require are_same_terms(terms, machines, prices, gaps), stand_for(machines, hours, prices, gaps)
   claim stand_for(machines, hours, terms.prices, terms.gaps)
-
-  prove every schedule: List<Lineup> {
-    if schedule.size == prices.size and is_lawful(machines, terms.prices, schedule) {
-      is_lawful(machines, prices, schedule)
-        and if is_cheapest(machines, terms.prices, terms.gaps, schedule) {
-          is_cheapest(machines, prices, gaps, schedule)
-        }
-    }
-  } by {
-    choice_carries_over(terms, machines, prices, gaps, schedule)
-  }
-}
-
-proof fn choice_carries_over(
-  terms: Terms,
-  machines: [Machine],
-  prices: [List<Cost?>],
-  gaps: [Gaps],
-  schedule: [Lineup],
-) {
-  require are_same_terms(terms, machines, prices, gaps)
-  require schedule.size == prices.size, is_lawful(machines, terms.prices, schedule)
-  claim is_lawful(machines, prices, schedule)
-  claim if is_cheapest(machines, terms.prices, terms.gaps, schedule) {
-    is_cheapest(machines, prices, gaps, schedule)
-  }
 }
