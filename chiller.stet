@@ -124,11 +124,13 @@ export fn plan(
 // Plans a request that has no problem. It makes these searches in order, and stops as soon as one
 // is optimal.
 //
-// 1. Every request gets the first search. It's on settled terms, which let its bounds see the most.
+// 1. Every request gets the first search. Its terms are settled: what no lineup can change is
+//    written into the prices, so that its bounds see it. src/settled.stet does that.
 // 2. There's then at most one second try, which depends on the width.
 //    - Up to `narrow_width`, it's the same search on unsettled terms. Settling changes which
 //      partial plans tie, and a narrow search has no room to keep them all. This one's lineups are
-//      used only if they're optimal. A wider search rarely loses a tie, and would be slow unsettled.
+//      used only if they're optimal. A wider search rarely loses by a tie, and can take minutes
+//      on unsettled terms.
 //    - From `min_cooling_width`, it's the search for cooling, if the first may have cut a plan with
 //      less shortfall. All that the first kept can be heading for a shortfall that the bounds don't
 //      yet see.
